@@ -1,0 +1,74 @@
+import ../repaint { apply }
+import ../src/geometry { Layout }
+import ../src/steps { Step }
+import ./model { plainly_applied, rect, scroll, upload }
+
+// Two pixels in a row, and then a byte of padding.
+const narrow = Layout { width: 2, height: 4, bytes_per_pixel: 1, stride: 3 }
+
+fn applied(steps: [Step]) -> Text {
+  var buffer = copy "ab.cd.ef.gh".bytes
+  apply(edit buffer, "AB!CD!EF!GH", narrow, steps)
+  buffer.utf8_lossy()
+}
+
+test "an upload writes its rectangle and no padding" {
+  expect applied([upload(1, 1, 2, 3)]) == "ab.cD.eF.gh"
+  expect applied([upload(0, 0, 2, 4)]) == "AB.CD.EF.GH"
+}
+
+test "a scroll may overlap itself, in either direction" {
+  expect applied([scroll(rect(0, 0, 2, 3), 1)]) == "cd.ef.gh.gh"
+  expect applied([scroll(rect(0, 1, 2, 4), 0)]) == "ab.ab.cd.ef"
+  expect applied([scroll(rect(1, 1, 2, 4), 0)]) == "ab.cb.ed.gf"
+}
+
+test "a step sees what the earlier ones did" {
+  expect applied([upload(0, 0, 2, 1), scroll(rect(0, 3, 2, 4), 0)]) == "AB.cd.ef.AB"
+}
+
+test "a list with a step outside the frame changes nothing" {
+  bad = each(
+    upload(0, 0, 3, 1),
+    upload(0, 0, 1, 5),
+    scroll(rect(0, 0, 2, 2), 3),
+    scroll(rect(0, 3, 2, 5), 0),
+    scroll(rect(0, 0, 1, 0x7fff_ffff), 0x7fff_ffff),
+  )
+
+  var buffer = copy "ab.cd.ef.gh".bytes
+  expect apply(edit buffer, "AB!CD!EF!GH", narrow, [
+    upload(0, 0, 1, 1),
+    bad,
+  ]) fails :step_outside_frame
+  expect buffer == "ab.cd.ef.gh".bytes
+}
+
+test "a bad layout or a short buffer is refused" {
+  var buffer = List.filled(11, u8(0))
+  after = List.filled(11, u8(1))
+  expect apply(edit buffer, after, Layout { ..narrow, stride: 1 }, []) fails :bad_layout
+  expect apply(edit buffer, after, Layout { ..narrow, bytes_per_pixel: 0 }, []) fails :bad_layout
+  expect apply(edit buffer[..10], after, narrow, []) fails :buffer_too_small
+  expect apply(edit buffer, after[..10], narrow, []) fails :buffer_too_small
+}
+
+type Small = Int where 0 <= it < 6
+data Sketch { is_scroll: Bool, xs: (Small, Small), ys: (Small, Small), from_top: Small }
+
+test "any list does what the plain version does" (sketches: List<Sketch>, padding: Small) {
+  bytes_per_pixel = each(1, 3, 4)
+  layout = Layout { width: 6, height: 6, bytes_per_pixel, stride: 6 * bytes_per_pixel + padding }
+  before = List.filled_by(6 * layout.stride, i => u8(i))
+  after = before.map(byte => ~byte)
+  steps = sketches.map(sketch => {
+    ((x1, x2), (y1, y2)) = (sketch.xs, sketch.ys)
+    area = rect(min(x1, x2), min(y1, y2), max(x1, x2) + 1, max(y1, y2) + 1)
+    from_top = sketch.from_top % (7 - area.height())
+    if sketch.is_scroll { scroll(area, from_top) } else { Step.upload(area) }
+  })
+
+  var buffer = copy before
+  apply(edit buffer, after, layout, steps)
+  expect buffer == plainly_applied(before, after, layout, steps)
+}

@@ -1,0 +1,34 @@
+// A slow, plain account of what a list means. It calls none of the library's code.
+
+import ../src/geometry { Layout, Rect }
+import ../src/steps { Scroll, Step }
+
+pub fn rect(left: Int, top: Int, right: Int, bottom: Int) -> Rect {
+  Rect { left, top, right, bottom }
+}
+
+pub fn upload(left: Int, top: Int, right: Int, bottom: Int) -> Step {
+  :upload(rect(left, top, right, bottom))
+}
+
+pub fn scroll(to: Rect, from_top: Int) -> Step { :scroll(Scroll { to, from_top }) }
+
+// Each step reads from a snapshot, so it doesn't matter here whether a scroll overlaps itself.
+pub fn plainly_applied(before: [u8], after: [u8], layout: Layout, steps: [Step]) -> List<u8> {
+  var buffer = copy before
+  for step in steps {
+    (to, from_top, source) = match step {
+      :scroll(moved) => (moved.to, moved.from_top, copy buffer)
+      :upload(area) => (area, area.top, copy after)
+    }
+
+    for y in to.top..to.bottom {
+      for column in to.left * layout.bytes_per_pixel..to.right * layout.bytes_per_pixel {
+        buffer[y * layout.stride + column] =
+          source[(y - to.top + from_top) * layout.stride + column]
+      }
+    }
+  }
+
+  buffer
+}
