@@ -1,13 +1,29 @@
 // Finds a short list of copies and uploads that turns a window's old frame into its new one.
 
-import ./src/geometry { Layout }
+import ./src/damage { find_damage }
+import ./src/geometry { Frames, Layout, Rect, bounds }
 import ./src/steps { Step }
 
 // Why a call was refused.
 // - bad_layout: a pixel has no bytes, or a row is longer than the stride.
 // - buffer_too_small: a buffer ends before the layout's last pixel.
+// - no_capacity: the frames differ, but the list may have no steps.
 // - step_outside_frame: a step would read or write outside the frame.
-pub type Problem = bad_layout | buffer_too_small | step_outside_frame
+pub type Problem = bad_layout | buffer_too_small | no_capacity | step_outside_frame
+
+// Returns at most `capacity` steps that turn the frame `before` into `after`. Both have the given
+// layout.
+export fn plan(before: [u8], after: [u8], layout: Layout, capacity: u64) -> List<Step>
+    fails Problem {
+  check_buffers(layout, before.size, after.size)
+  if layout.width == 0 or layout.height == 0 { return [] }
+
+  frames = Frames { before, after, layout }
+  damage = find_damage(frames, Rect { left: 0, top: 0, right: layout.width, bottom: layout.height })
+  changed = bounds(damage) else return []
+  if capacity == 0 { fail :no_capacity }
+  [:upload(changed)]
+}
 
 // Carries out the steps on `buffer`, in order and in place. Uploads are read from `after`, the new
 // frame. If the call is refused, the buffer is left as it was.

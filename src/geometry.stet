@@ -10,6 +10,23 @@ pub data Rect { left: Extent, top: Extent, right: Extent, bottom: Extent }
 pub fn Rect.width(self) -> Extent { @right - @left }
 pub fn Rect.height(self) -> Extent { @bottom - @top }
 
+// The smallest rectangle that holds both.
+pub fn Rect.joined(self, other: Rect) -> Rect {
+  Rect {
+    left: min(@left, other.left),
+    top: min(@top, other.top),
+    right: max(@right, other.right),
+    bottom: max(@bottom, other.bottom),
+  }
+}
+
+// The smallest rectangle that holds them all.
+pub fn bounds(areas: [Rect]) -> Rect? {
+  var all = try areas.first()
+  for area in areas { all = all.joined(area) }
+  all
+}
+
 // The shape of a frame. Row y starts at byte y * stride, and whatever lies between one row's last
 // pixel and the next row is padding. Pixels are only compared and copied, so any format will do.
 pub data Layout { width: Extent, height: Extent, bytes_per_pixel: Extent, stride: Extent }
@@ -25,3 +42,12 @@ pub fn Layout.fits_in(self, buffer_size: Size) -> Bool {
 }
 
 pub fn Layout.contains(self, area: Rect) -> Bool { area.right <= @width and area.bottom <= @height }
+
+// The two frames that are being compared.
+pub data Frames { before: [u8], after: [u8], layout: Layout }
+  where layout.is_valid(), layout.fits_in(before.size), layout.fits_in(after.size)
+
+// The bytes of the pixels from `left` up to `right`, in row y of a frame.
+pub inline fn Layout.pixels(self, frame: [u8], left: Int, right: Int, y: Int) -> [u8] {
+  frame[y * @stride + left * @bytes_per_pixel..y * @stride + right * @bytes_per_pixel]
+}

@@ -1,0 +1,38 @@
+// Draws pairs of frames for the tests.
+
+import random
+import ../src/geometry { Layout, Rect }
+
+pub data Scene { layout: Layout, before: List<u8>, after: List<u8> }
+
+// Two blank frames. Their padding differs, which mustn't count as a change.
+pub fn Scene.new(width: Int, height: Int, bytes_per_pixel: Int = 1, padding: Int = 3) -> Scene {
+  row_size = width * bytes_per_pixel
+  stride = row_size + padding
+  size = max(height * stride - padding, 0)
+  Scene {
+    layout: Layout { width, height, bytes_per_pixel, stride },
+    before: List.filled_by(size, i => if i % stride < row_size { u8(0) } else { 0xaa }),
+    after: List.filled_by(size, i => if i % stride < row_size { u8(0) } else { 0xbb }),
+  }
+}
+
+// Draws noise over an area of the new frame. None of its bytes is blank.
+pub fn Scene.scribble(edit self, area: Rect, seed: u64 = 1) {
+  var rng = random.new(seed)
+  for y in area.top..area.bottom {
+    for column in area.left * @layout.bytes_per_pixel..area.right * @layout.bytes_per_pixel {
+      @after[y * @layout.stride + column] = u8(1 + rng.below(255))
+    }
+  }
+}
+
+// What the old buffer has to become: the new frame's pixels, with its own padding.
+pub fn Scene.wanted(self) -> List<u8> {
+  row_size = @layout.width * @layout.bytes_per_pixel
+  List.filled_by(@before.size, i => if i % @layout.stride < row_size {
+    @after[i]
+  } else {
+    @before[i]
+  })
+}
