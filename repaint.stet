@@ -1,7 +1,9 @@
 // Finds a short list of copies and uploads that turns a window's old frame into its new one.
 
+import ./src/costs { Costs }
 import ./src/damage { find_damage }
-import ./src/geometry { Frames, Layout, Rect, bounds }
+import ./src/geometry { Frames, Layout, Rect }
+import ./src/merge { cover }
 import ./src/steps { Step }
 
 // Why a call was refused.
@@ -11,18 +13,25 @@ import ./src/steps { Step }
 // - step_outside_frame: a step would read or write outside the frame.
 pub type Problem = bad_layout | buffer_too_small | no_capacity | step_outside_frame
 
-// Returns at most `capacity` steps that turn the frame `before` into `after`. Both have the given
-// layout.
-export fn plan(before: [u8], after: [u8], layout: Layout, capacity: u64) -> List<Step>
+// Prices to start from, until you've measured your own. One more step costs as much as uploading
+// 64 by 64 pixels, and scrolling a pixel costs a tenth of uploading it.
+export fn default_costs() -> Costs {
+  Costs { per_upload: 40_960, per_uploaded_pixel: 10, per_scroll: 40_960, per_scrolled_pixel: 1 }
+}
+
+// Returns at most `capacity` steps that turn the frame `before` into `after`, and that cost no more
+// than one upload of the whole frame. Both frames have the given layout.
+export fn plan(before: [u8], after: [u8], layout: Layout, costs: Costs, capacity: u64) -> List<Step>
     fails Problem {
   check_buffers(layout, before.size, after.size)
   if layout.width == 0 or layout.height == 0 { return [] }
 
   frames = Frames { before, after, layout }
   damage = find_damage(frames, Rect { left: 0, top: 0, right: layout.width, bottom: layout.height })
-  changed = bounds(damage) else return []
+  if damage.is_empty() { return [] }
   if capacity == 0 { fail :no_capacity }
-  [:upload(changed)]
+  limit = Size(min(capacity, u64(damage.size)))
+  cover(damage, costs, limit).map(area => Step.upload(area))
 }
 
 // Carries out the steps on `buffer`, in order and in place. Uploads are read from `after`, the new

@@ -9,6 +9,7 @@ pub data Rect { left: Extent, top: Extent, right: Extent, bottom: Extent }
 
 pub fn Rect.width(self) -> Extent { @right - @left }
 pub fn Rect.height(self) -> Extent { @bottom - @top }
+pub fn Rect.pixel_count(self) -> Int { @width() * @height() }
 
 // The smallest rectangle that holds both.
 pub fn Rect.joined(self, other: Rect) -> Rect {

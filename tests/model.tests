@@ -1,5 +1,6 @@
 // A slow, plain account of what a list means. It calls none of the library's code.
 
+import ../src/costs { Costs }
 import ../src/geometry { Layout, Rect }
 import ../src/steps { Scroll, Step }
 
@@ -31,4 +32,15 @@ pub fn plainly_applied(before: [u8], after: [u8], layout: Layout, steps: [Step])
   }
 
   buffer
+}
+
+pub fn plain_cost(steps: [Step], costs: Costs) -> Int {
+  steps.sum(step => {
+    (to, per_step, per_pixel) = match step {
+      :scroll(moved) => (moved.to, costs.per_scroll, costs.per_scrolled_pixel)
+      :upload(area) => (area, costs.per_upload, costs.per_uploaded_pixel)
+    }
+
+    (to.right - to.left) * (to.bottom - to.top) * per_pixel + per_step
+  })
 }

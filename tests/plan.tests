@@ -1,13 +1,17 @@
-import ../repaint { apply, plan }
+import ../repaint { apply, default_costs, plan }
+import ../src/costs { Costs }
 import ../src/geometry { Layout }
 import ../src/steps { Step }
-import ./model { plainly_applied, rect, upload }
+import ./model { plain_cost, plainly_applied, rect, upload }
 import ./scene { Scene }
 
 // Plans a scene, and checks the rules that every list has to keep.
-fn checked_plan(scene: Scene, capacity: u64 = 16) -> List<Step> {
-  steps = plan(scene.before, scene.after, scene.layout, capacity)
+fn checked_plan(scene: Scene, capacity: u64 = 16, costs: Costs = default_costs()) -> List<Step> {
+  steps = plan(scene.before, scene.after, scene.layout, costs, capacity)
   expect steps.size <= capacity
+
+  pixel_count = scene.layout.width * scene.layout.height
+  expect plain_cost(steps, costs) <= pixel_count * costs.per_uploaded_pixel + costs.per_upload
 
   wanted = scene.wanted()
   expect steps.is_empty() == (scene.before == wanted)
@@ -45,7 +49,70 @@ test "frames that differ need a capacity of at least 1" {
 
 test "a bad layout or a short frame isn't planned" {
   layout = Layout { width: 2, height: 2, bytes_per_pixel: 1, stride: 3 }
-  expect plan("ab.cd", "ab.cd", Layout { ..layout, stride: 1 }, 1) fails :bad_layout
-  expect plan("ab.c", "ab.cd", layout, 1) fails :buffer_too_small
-  expect plan("ab.cd", "ab.c", layout, 1) fails :buffer_too_small
+  expect plan(
+    "ab.cd",
+    "ab.cd",
+    Layout { ..layout, stride: 1 },
+    default_costs(),
+    1,
+  ) fails :bad_layout
+  expect plan("ab.c", "ab.cd", layout, default_costs(), 1) fails :buffer_too_small
+  expect plan("ab.cd", "ab.c", layout, default_costs(), 1) fails :buffer_too_small
+}
+
+// Prices at which one more step costs as much as uploading so many pixels.
+fn step_costing(pixels: u32) -> Costs {
+  Costs {
+    per_upload: pixels * 10,
+    per_uploaded_pixel: 10,
+    per_scroll: pixels * 10,
+    per_scrolled_pixel: 1,
+  }
+}
+
+test "two changes are merged only if the pixels between them cost less than an upload" {
+  var scene = Scene(100, 20)
+  scene.scribble(rect(0, 0, 10, 10))
+  scene.scribble(rect(70, 0, 80, 10))
+  expect checked_plan(scene, costs: step_costing(599))
+    == [upload(0, 0, 10, 10), upload(70, 0, 80, 10)]
+  expect checked_plan(scene, costs: step_costing(601)) == [upload(0, 0, 80, 10)]
+}
+
+test "a small capacity merges the closest changes" {
+  var scene = Scene(200, 100)
+  for area in [rect(0, 0, 8, 8), rect(190, 0, 200, 8), rect(190, 40, 200, 48)] {
+    scene.scribble(area)
+  }
+
+  expect checked_plan(scene, 3, step_costing(1)).size == 3
+  expect checked_plan(scene, 2, step_costing(1)) == [upload(0, 0, 8, 8), upload(190, 0, 200, 48)]
+  expect checked_plan(scene, 1, step_costing(1)) == [upload(0, 0, 200, 48)]
+}
+
+test "an outline is uploaded without its inside" {
+  var scene = Scene(400, 300)
+  for side in [
+    rect(0, 0, 400, 2),
+    rect(0, 0, 2, 300),
+    rect(398, 0, 400, 300),
+    rect(0, 298, 400, 300),
+  ] {
+    scene.scribble(side)
+  }
+
+  steps = checked_plan(scene)
+  expect steps.size == 4
+  expect plain_cost(steps, default_costs())
+    < plain_cost([upload(0, 0, 400, 300)], default_costs()) / 3
+}
+
+test "a dot in every tile fills the capacity, however large that is" {
+  var scene = Scene(400, 300)
+  for y in 0..300 by 32 {
+    for x in 0..400 by 32 { scene.scribble(rect(x, y, x + 1, y + 1)) }
+  }
+
+  capacity = each(1, 10, 64, 65, 129, 130)
+  expect checked_plan(scene, u64(capacity), step_costing(0)).size == capacity
 }

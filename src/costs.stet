@@ -1,0 +1,23 @@
+// What a list costs to carry out.
+
+import ./geometry { Rect }
+
+// The caller's prices, all in one unit of its choice, such as picoseconds. A step costs the fixed
+// price of its kind, plus the price of each pixel that it writes.
+pub data Costs {
+  per_upload: u32,
+  per_uploaded_pixel: u32,
+  per_scroll: u32,
+  per_scrolled_pixel: u32,
+}
+
+pub fn Costs.of_upload(self, area: Rect) -> i128 {
+  i128(@per_upload) + i128(@per_uploaded_pixel) * area.pixel_count()
+}
+
+pub fn Costs.of_uploads(self, areas: [Rect]) -> i128 { areas.sum(area => @of_upload(area)) }
+
+// The most pixels that are worth uploading needlessly, to save one upload.
+pub fn Costs.affordable_waste(self) -> Int {
+  if @per_uploaded_pixel == 0 { Int.max_value() } else { @per_upload / @per_uploaded_pixel }
+}
