@@ -27,7 +27,8 @@ export fn plan(before: [u8], after: [u8], layout: Layout, costs: Costs, capacity
   if layout.width == 0 or layout.height == 0 { return [] }
 
   frames = Frames { before, after, layout }
-  damage = find_damage(frames, Rect { left: 0, top: 0, right: layout.width, bottom: layout.height })
+  damage =
+    find_damage(frames, [], Rect { left: 0, top: 0, right: layout.width, bottom: layout.height })
   if damage.is_empty() { return [] }
   if capacity == 0 { fail :no_capacity }
   limit = Size(min(capacity, u64(damage.size)))

@@ -1,0 +1,41 @@
+import ../src/damage { find_damage }
+import ../src/geometry { Frames, Rect, bounds }
+import ../src/steps { Scroll, Step }
+import ./model { plainly_applied, rect }
+import ./scene { Scene }
+
+type Place = Int where 0 <= it < 40
+data Sketch { xs: (Place, Place), ys: (Place, Place), from_top: Place }
+type Sketches = List<Sketch> where it.size <= 5
+
+fn Sketch.scroll(self) -> Scroll {
+  ((x1, x2), (y1, y2)) = (@xs, @ys)
+  to = rect(min(x1, x2), min(y1, y2), max(x1, x2) + 1, max(y1, y2) + 1)
+  Scroll { to, from_top: @from_top % (41 - to.height()) }
+}
+
+test "the damage is just what's wrong after any scrolls" (made: Sketches, tried: Sketches) {
+  var scene = Scene(40, 40, 2)
+  scene.scribble(rect(0, 0, 40, 40))
+  (layout, before) = (scene.layout, scene.wanted())
+  after = plainly_applied(before, before, layout, made.map(sketch => Step.scroll(sketch.scroll())))
+
+  // Sharing some scrolls with the new frame leaves both right and wrong pixels to tell apart.
+  scrolls = (made + tried).map(sketch => sketch.scroll())
+  shown = plainly_applied(before, before, layout, scrolls.map(scroll => Step.scroll(scroll)))
+
+  var expected = List<Rect>()
+  for tile in [rect(0, 0, 32, 32), rect(32, 0, 40, 32), rect(0, 32, 32, 40), rect(32, 32, 40, 40)] {
+    var wrong = List<Rect>()
+    for y in tile.top..tile.bottom {
+      for x in tile.left..tile.right {
+        at = y * layout.stride + x * 2
+        if shown[at..at + 2] != after[at..at + 2] { wrong.push(rect(x, y, x + 1, y + 1)) }
+      }
+    }
+
+    if bounds(wrong) is some(box) { expected.push(box) }
+  }
+
+  expect find_damage(Frames { before, after, layout }, scrolls, rect(0, 0, 40, 40)) == expected
+}
