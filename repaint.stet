@@ -2,9 +2,10 @@
 
 import ./src/costs { Costs }
 import ./src/damage { find_damage }
-import ./src/geometry { Frames, Layout, Rect }
+import ./src/geometry { Frames, Layout, Rect, bounds }
 import ./src/merge { cover }
-import ./src/steps { Step }
+import ./src/scrolls { find_scrolls }
+import ./src/steps { Scroll, Step }
 
 // Why a call was refused.
 // - bad_layout: a pixel has no bytes, or a row is longer than the stride.
@@ -27,12 +28,37 @@ export fn plan(before: [u8], after: [u8], layout: Layout, costs: Costs, capacity
   if layout.width == 0 or layout.height == 0 { return [] }
 
   frames = Frames { before, after, layout }
-  damage =
-    find_damage(frames, [], Rect { left: 0, top: 0, right: layout.width, bottom: layout.height })
+  whole = Rect { left: 0, top: 0, right: layout.width, bottom: layout.height }
+  damage = find_damage(frames, [], whole)
   if damage.is_empty() { return [] }
   if capacity == 0 { fail :no_capacity }
-  limit = Size(min(capacity, u64(damage.size)))
-  cover(damage, costs, limit).map(area => Step.upload(area))
+
+  // No list could be longer than this in any case.
+  limit = Size(min(capacity, u64(after.size)))
+  plain = cover(damage, costs, limit).map(area => Step.upload(area))
+  scrolled =
+    with_scrolls(frames, damage, find_scrolls(frames, damage), costs, limit) else return plain
+  if costs.of_steps(scrolled) < costs.of_steps(plain) { scrolled } else { plain }
+}
+
+// Returns the scrolls, followed by uploads of whatever they leave wrong. Returns none if there are
+// no scrolls, or no room for the uploads.
+fn with_scrolls(
+  frames: Frames,
+  damage: [Rect],
+  scrolls: [Scroll],
+  costs: Costs,
+  limit: Size,
+) -> List<Step>? {
+  // Outside these two areas the frames are equal, and stay so.
+  written = try bounds(scrolls.map(scroll => scroll.to))
+  changed = try bounds(damage)
+  left_over = find_damage(frames, scrolls, changed.joined(written))
+
+  steps = scrolls.map(scroll => Step.scroll(scroll))
+  if left_over.is_empty() { return steps }
+  if scrolls.size >= limit { return none }
+  steps + cover(left_over, costs, limit - scrolls.size).map(area => Step.upload(area))
 }
 
 // Carries out the steps on `buffer`, in order and in place. Uploads are read from `after`, the new

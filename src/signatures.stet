@@ -43,6 +43,19 @@ pub fn damaged_columns(frames: Frames, damage: [Rect], changed: Rect) -> List<Co
   columns
 }
 
+// Hashes the rest. A scroll may read those tiles, or spoil them.
+pub fn hash_clean_tiles(edit columns: [Column], frames: Frames) {
+  layout = frames.layout
+  for y in 0..layout.height {
+    for edit column in columns {
+      if not column.is_damaged[y / tile_size] {
+        column.before[y] = hash(layout.pixels(frames.before, column.left, column.right, y))
+        column.after[y] = column.before[y]
+      }
+    }
+  }
+}
+
 inline fn hash(strip: [u8]) -> u32 {
   // Each block has its own key, so that their order counts and none waits for the one before it.
   var sum: u64 = 0, key: u64 = 0x2d35_8dcc_aa6c_78a5, at = 0

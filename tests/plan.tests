@@ -2,7 +2,7 @@ import ../repaint { apply, default_costs, plan }
 import ../src/costs { Costs }
 import ../src/geometry { Layout }
 import ../src/steps { Step }
-import ./model { plain_cost, plainly_applied, rect, upload }
+import ./model { plain_cost, plainly_applied, rect, scroll, upload }
 import ./scene { Scene }
 
 // Plans a scene, and checks the rules that every list has to keep.
@@ -115,4 +115,52 @@ test "a dot in every tile fills the capacity, however large that is" {
 
   capacity = each(1, 10, 64, 65, 129, 130)
   expect checked_plan(scene, u64(capacity), step_costing(0)).size == capacity
+}
+
+// A window that's full of detail, and hasn't changed yet.
+fn busy_scene(width: Int, height: Int, bytes_per_pixel: Int = 1) -> Scene {
+  var scene = Scene(width, height, bytes_per_pixel)
+  scene.scribble(rect(0, 0, width, height))
+  scene.settle()
+  scene
+}
+
+test "a window that scrolled gives one copy, and an upload of the new rows" {
+  shift = each(1, 7, 32, 90)
+  var up = busy_scene(100, 200, each(1, 3))
+  var down = copy up
+  up.scroll(rect(0, 0, 100, 200), shift)
+  down.scroll(rect(0, 0, 100, 200), -shift)
+  expect checked_plan(up)
+    == [scroll(rect(0, 0, 100, 200 - shift), shift), upload(0, 200 - shift, 100, 200)]
+  expect checked_plan(down) == [scroll(rect(0, shift, 100, 200), 0), upload(0, 0, 100, shift)]
+}
+
+test "a pane scrolls without what's around it, and a pointer above it is mended afterward" {
+  var scene = busy_scene(200, 200)
+  scene.scroll(rect(32, 15, 160, 190), 10)
+  scene.scribble(rect(70, 50, 76, 58), 5)
+  expect checked_plan(scene, costs: step_costing(500))
+    == [scroll(rect(32, 15, 160, 180), 25), upload(70, 50, 76, 58), upload(32, 180, 160, 190)]
+}
+
+test "a scroll is passed over if it costs more, or leaves no room for its upload" {
+  var scene = busy_scene(100, 200)
+  scene.scroll(rect(0, 0, 100, 200), 5)
+  full = [upload(0, 0, 100, 200)]
+  expect checked_plan(scene, 1) == full
+  expect checked_plan(scene, costs: Costs { ..default_costs(), per_scrolled_pixel: 10 }) == full
+  expect checked_plan(scene, costs: Costs { ..default_costs(), per_scroll: 200_000 }) == full
+}
+
+test "a striped table scrolls by its text, and not by its stripes" {
+  var scene = Scene(256, 200)
+  for y in 0..200 {
+    scene.after[y * scene.layout.stride..][..256].fill(u8(1 + y % 8))
+  }
+
+  scene.scribble(rect(96, 0, 128, 200))
+  scene.settle()
+  scene.scroll(rect(0, 0, 256, 200), 19)
+  expect checked_plan(scene) == [scroll(rect(0, 0, 256, 181), 19), upload(0, 181, 256, 200)]
 }

@@ -36,3 +36,18 @@ pub fn Scene.wanted(self) -> List<u8> {
     @before[i]
   })
 }
+
+// Makes the new frame the old one too, to start a change from.
+pub fn Scene.settle(edit self) { @before = @wanted() }
+
+// Moves a pane's contents up in the new frame, or down if `shift` is negative, and draws the rows
+// that come into view.
+pub fn Scene.scroll(edit self, pane: Rect, shift: Int, seed: u64 = 99) {
+  shown = copy @after
+  @scribble(pane, seed)
+  for y in max(pane.top, pane.top - shift)..min(pane.bottom, pane.bottom - shift) {
+    for column in pane.left * @layout.bytes_per_pixel..pane.right * @layout.bytes_per_pixel {
+      @after[y * @layout.stride + column] = shown[(y + shift) * @layout.stride + column]
+    }
+  }
+}

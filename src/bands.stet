@@ -1,0 +1,76 @@
+// Grows a match into the band of strips that's best scrolled with it.
+
+import ./matches { Match }
+import ./signatures { Column }
+
+pub data Span { start: Size, end: Size }
+
+// Some rows of some columns, to be filled from `shift` rows below. `gain` is its strips' total.
+pub data Band { columns: Span, rows: Span, shift: Int, gain: Int }
+
+// What it's worth to scroll one strip. One that's wrong either way counts a little against the
+// band, so that chance matches aren't joined across a picture that changed altogether.
+inline fn strip_gain(before: u32, moved: u32, after: u32) -> Int {
+  if moved == after {
+    if before == after { 0 } else { 8 }
+  } else {
+    if before == after { -8 } else { -1 }
+  }
+}
+
+// Takes turns choosing the best rows for the columns and the best columns for the rows. No turn can
+// lower the gain, and two of each are enough for a pane.
+pub fn grown_band(columns: [Column], height: Size, seed: Match) -> Band? {
+  shift = seed.shift
+  reachable = Span { start: max(-shift, 0), end: min(height - shift, height) }
+  var band = Band {
+    columns: Span { start: seed.column, end: seed.column + 1 },
+    rows: reachable,
+    shift,
+    gain: 0,
+  }
+
+  for _ in 0..2 {
+    (rows, _) =
+      try best_span(row_gains(columns[band.columns.start..band.columns.end], reachable, shift))
+    band.rows = Span { start: reachable.start + rows.start, end: reachable.start + rows.end }
+    (band.columns, band.gain) =
+      try best_span(columns.map(column => column_gain(column, band.rows, shift)))
+  }
+
+  band
+}
+
+simd fn row_gains(columns: [Column], rows: Span, shift: Int) -> List<Int> {
+  var gains = List.filled(rows.end - rows.start, 0)
+  for column in columns {
+    before = column.before[rows.start..rows.end]
+    moved = column.before[rows.start + shift..rows.end + shift]
+    after = column.after[rows.start..rows.end]
+    for y in 0..gains.size { gains[y] += strip_gain(before[y], moved[y], after[y]) }
+  }
+
+  gains
+}
+
+simd fn column_gain(column: Column, rows: Span, shift: Int) -> Int {
+  before = column.before[rows.start..rows.end]
+  moved = column.before[rows.start + shift..rows.end + shift]
+  after = column.after[rows.start..rows.end]
+  var gain = 0
+  for y in 0..after.size { gain += strip_gain(before[y], moved[y], after[y]) }
+  gain
+}
+
+// Returns the span with the largest total, without any ends that add nothing, and that total.
+// Returns none if no gain is positive.
+pub fn best_span(gains: [Int]) -> (Span, Int)? {
+  var best = Span { start: 0, end: 0 }, best_total = 0, start = 0, total = 0
+  for at, gain in gains {
+    if total <= 0 { (start, total) = (at, 0) }
+    total += gain
+    if total > best_total { (best, best_total) = (Span { start, end: at + 1 }, total) }
+  }
+
+  if best_total > 0 { (best, best_total) } else { none }
+}
