@@ -35,9 +35,12 @@ export fn plan(before: [u8], after: [u8], layout: Layout, costs: Costs, capacity
 
   // No list could be longer than this in any case.
   limit = Size(min(capacity, u64(after.size)))
-  plain = cover(damage, costs, limit).map(area => Step.upload(area))
-  scrolled =
-    with_scrolls(frames, damage, find_scrolls(frames, damage), costs, limit) else return plain
+  uploads = cover(damage, costs, limit)
+  plain = uploads.map(area => Step.upload(area))
+
+  // A scroll usually brings new rows into view, so half of the list is kept for uploads.
+  scrolls = find_scrolls(frames, damage, uploads, costs, limit.ceil_div(2))
+  scrolled = with_scrolls(frames, damage, scrolls, costs, limit) else return plain
   if costs.of_steps(scrolled) < costs.of_steps(plain) { scrolled } else { plain }
 }
 

@@ -8,13 +8,16 @@ pub data Span { start: Size, end: Size }
 // Some rows of some columns, to be filled from `shift` rows below. `gain` is its strips' total.
 pub data Band { columns: Span, rows: Span, shift: Int, gain: Int }
 
+// The hash that marks a strip of the new frame as belonging to a band.
+const reserved: u32 = 1
+
 // What it's worth to scroll one strip. One that's wrong either way counts a little against the
 // band, so that chance matches aren't joined across a picture that changed altogether.
 inline fn strip_gain(before: u32, moved: u32, after: u32) -> Int {
   if moved == after {
     if before == after { 0 } else { 8 }
   } else {
-    if before == after { -8 } else { -1 }
+    if before == after or after == reserved { -8 } else { -1 }
   }
 }
 
@@ -73,4 +76,26 @@ pub fn best_span(gains: [Int]) -> (Span, Int)? {
   }
 
   if best_total > 0 { (best, best_total) } else { none }
+}
+
+// How many of the band's strips would still need uploading after it's scrolled.
+pub fn Band.wrong_strips(self, columns: [Column]) -> Int {
+  var count = 0
+  for column in columns[@columns.start..@columns.end] {
+    moved = column.before[@rows.start + @shift..@rows.end + @shift]
+    for y, strip in column.after[@rows.start..@rows.end] { count += Int(strip != moved[y]) }
+  }
+
+  count
+}
+
+// Keeps later bands out of this one.
+pub fn Band.reserve(self, edit columns: [Column]) {
+  for edit column in columns[@columns.start..@columns.end] {
+    column.after[@rows.start..@rows.end].fill(reserved)
+  }
+}
+
+pub fn is_reserved(columns: [Column], found: Match) -> Bool {
+  columns[found.column].after[found.top] == reserved
 }

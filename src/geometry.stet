@@ -11,6 +11,13 @@ pub fn Rect.width(self) -> Extent { @right - @left }
 pub fn Rect.height(self) -> Extent { @bottom - @top }
 pub fn Rect.pixel_count(self) -> Int { @width() * @height() }
 
+// How many pixels are in both.
+pub fn Rect.overlap(self, other: Rect) -> Int {
+  width = min(@right, other.right) - max(@left, other.left)
+  height = min(@bottom, other.bottom) - max(@top, other.top)
+  if width > 0 and height > 0 { width * height } else { 0 }
+}
+
 // The smallest rectangle that holds both.
 pub fn Rect.joined(self, other: Rect) -> Rect {
   Rect {

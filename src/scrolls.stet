@@ -1,20 +1,54 @@
 // Guesses which areas scrolled. Nothing here has to be right, since whatever a scroll leaves wrong
 // is uploaded afterward.
 
-import ./bands { Band, grown_band }
+import ./bands { Band, grown_band, is_reserved }
+import ./costs { Costs }
+import ./damage { tile_size }
 import ./geometry { Frames, Rect, bounds }
 import ./matches { Match, find_matches }
 import ./signatures { Column, damaged_columns, hash_clean_tiles }
 import ./steps { Scroll }
 
-pub fn find_scrolls(frames: Frames, damage: [Rect]) -> List<Scroll> {
+// Each scroll takes another search, so this bounds the time spent on a frame that was shuffled.
+const max_scrolls = 16
+
+// Returns up to `limit` scrolls, in the order to apply them. `uploads` is what would cover the
+// damage without any.
+pub fn find_scrolls(
+  frames: Frames,
+  damage: [Rect],
+  uploads: [Rect],
+  costs: Costs,
+  limit: Size,
+) -> List<Scroll> {
+  if costs.of_uploads(uploads) <= costs.per_scroll { return [] }
+
   height = frames.layout.height
   var columns = damaged_columns(frames, damage, bounds(damage) else return [])
-  matches = find_matches(columns, height)
+  var matches = find_matches(columns, height)
   if matches.is_empty() { return [] }
 
   hash_clean_tiles(edit columns, frames)
-  band = best_band(columns, height, matches) else return []
+  var scrolls = List<Scroll>()
+  for _ in 0..min(limit, max_scrolls) {
+    band = best_band(columns, height, matches) else break
+    scroll = scroll_of(band, columns)
+    (place, spoiled) = best_place(scrolls, scroll)
+
+    // Bands come best first, so once one doesn't pay, the rest are unlikely to.
+    covered = uploads.sum(area => i128(area.overlap(scroll.to)))
+    saved = covered - spoiled - i128(band.wrong_strips(columns)) * tile_size
+    if saved * costs.per_uploaded_pixel <= costs.of_scroll(scroll) { break }
+
+    scrolls.insert(place, scroll)
+    band.reserve(edit columns)
+    matches.retain(found => not is_reserved(columns, found))
+  }
+
+  scrolls
+}
+
+fn scroll_of(band: Band, columns: [Column]) -> Scroll {
   to = Rect {
     left: columns[band.columns.start].left,
     top: band.rows.start,
@@ -22,7 +56,20 @@ pub fn find_scrolls(frames: Frames, damage: [Rect]) -> List<Scroll> {
     bottom: band.rows.end,
   }
 
-  [Scroll { to, from_top: to.top + band.shift }]
+  Scroll { to, from_top: to.top + band.shift }
+}
+
+// One scroll can overwrite what a later one reads. Returns the place in the list where a new one
+// would spoil the fewest pixels in that way, and how many.
+fn best_place(scrolls: [Scroll], added: Scroll) -> (Size, i128) {
+  var spoiled = scrolls.sum(later => i128(added.to.overlap(later.source())))
+  var best = (Size(0), spoiled)
+  for at, passed in scrolls {
+    spoiled += passed.to.overlap(added.source()) - added.to.overlap(passed.source())
+    if spoiled < best.1 { best = (at + 1, spoiled) }
+  }
+
+  best
 }
 
 // Repeated content, such as a table's stripes, matches at several shifts. So the most popular few

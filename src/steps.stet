@@ -6,6 +6,10 @@ import ./geometry { Extent, Layout, Rect }
 // `from_top`, as they were before this step. The two areas may overlap.
 pub data Scroll { to: Rect, from_top: Extent }
 
+pub fn Scroll.source(self) -> Rect {
+  Rect { ..@to, top: @from_top, bottom: @from_top + @to.height() }
+}
+
 // A scroll moves pixels that are already in the buffer. An upload takes its rectangle from the new
 // frame.
 pub type Step = scroll(Scroll) | upload(Rect)

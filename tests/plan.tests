@@ -164,3 +164,41 @@ test "a striped table scrolls by its text, and not by its stripes" {
   scene.scroll(rect(0, 0, 256, 200), 19)
   expect checked_plan(scene) == [scroll(rect(0, 0, 256, 181), 19), upload(0, 181, 256, 200)]
 }
+
+test "two panes scroll separately, in opposite directions" {
+  var scene = busy_scene(192, 200)
+  scene.scroll(rect(0, 0, 64, 200), 10)
+  scene.scroll(rect(96, 0, 192, 200), -20, 98)
+  steps = checked_plan(scene, costs: step_costing(500))
+  expect steps.size == 4
+  expect steps.has(scroll(rect(0, 0, 64, 190), 10)) and steps.has(scroll(rect(96, 20, 192, 200), 0))
+}
+
+test "two panes with the same shift leave what's between them alone" {
+  var scene = busy_scene(288, 200)
+  scene.scroll(rect(0, 0, 64, 200), 10)
+  scene.scroll(rect(192, 0, 288, 200), 10, 98)
+  steps = checked_plan(scene, costs: step_costing(500))
+  expect steps.has(scroll(rect(0, 0, 64, 190), 10))
+    and steps.has(scroll(rect(192, 0, 288, 190), 10))
+}
+
+test "when rows are inserted in two places, the lower band moves before it's overwritten" {
+  second = each(80, 220)  // Either band may be the larger one, which is found first.
+  var scene = busy_scene(128, 300)
+  scene.scroll(rect(0, second, 128, 300), -10)
+  scene.scroll(rect(0, 0, 128, 300), -10, 98)
+  expect checked_plan(scene, costs: step_costing(500)) == [
+    scroll(rect(0, second + 20, 128, 300), second),
+    scroll(rect(0, 10, 128, second + 10), 0),
+    upload(0, 0, 128, 10),
+    upload(0, second + 10, 128, second + 20),
+  ]
+}
+
+test "when two bands trade places, the larger is copied and the other uploaded" {
+  var scene = busy_scene(128, 200)
+  scene.after = scene.before + [0, 0, 0]
+  scene.after.rotate_left(60 * scene.layout.stride)
+  expect checked_plan(scene) == [scroll(rect(0, 0, 128, 140), 60), upload(0, 140, 128, 200)]
+}
