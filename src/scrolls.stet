@@ -4,6 +4,7 @@
 import ./bands { Band, grown_band, is_reserved }
 import ./costs { Costs }
 import ./damage { tile_size }
+import ./edges { fitted_to_pane }
 import ./geometry { Frames, Rect, bounds }
 import ./matches { Match, find_matches }
 import ./signatures { Column, damaged_columns, hash_clean_tiles }
@@ -32,7 +33,7 @@ pub fn find_scrolls(
   var scrolls = List<Scroll>()
   for _ in 0..min(limit, max_scrolls) {
     band = best_band(columns, height, matches) else break
-    scroll = scroll_of(band, columns)
+    scroll = fitted_to_pane(frames, scroll_of(band, columns))
     (place, spoiled) = best_place(scrolls, scroll)
 
     // Bands come best first, so once one doesn't pay, the rest are unlikely to.

@@ -202,3 +202,11 @@ test "when two bands trade places, the larger is copied and the other uploaded" 
   scene.after.rotate_left(60 * scene.layout.stride)
   expect checked_plan(scene) == [scroll(rect(0, 0, 128, 140), 60), upload(0, 140, 128, 200)]
 }
+
+test "a pane's sides needn't lie on a tile's edge" {
+  (left, right) = (each(0, 1, 31, 45), each(97, 127, 139, 140))
+  var scene = busy_scene(140, 120, each(1, 3))
+  scene.scroll(rect(left, 0, right, 120), 9)
+  expect checked_plan(scene, costs: step_costing(500))
+    == [scroll(rect(left, 0, right, 111), 9), upload(left, 111, right, 120)]
+}

@@ -1,0 +1,47 @@
+// Moves a scroll's sides from the edges of tiles to the edges of its pane.
+
+import ./damage { tile_size }
+import ./geometry { Frames, Rect }
+import ./steps { Scroll }
+
+// Each side may move by up to a tile, in or out.
+pub fn fitted_to_pane(frames: Frames, scroll: Scroll) -> Scroll {
+  to = scroll.to
+  left_inner = min(to.left + tile_size, to.right)
+  left_gains = pixel_gains(frames, scroll, max(to.left - tile_size, 0), left_inner)
+  left = left_inner - best_reach(left_gains.reversed())
+
+  right_inner = max(to.right - tile_size, to.left)
+  right_outer = min(to.right + tile_size, frames.layout.width)
+  right = right_inner + best_reach(pixel_gains(frames, scroll, right_inner, right_outer))
+
+  if left < right { Scroll { ..scroll, to: Rect { ..to, left, right } } } else { scroll }
+}
+
+// For each column of pixels from `left` up to `right`: the bytes that scrolling it would put right,
+// less those that it would spoil.
+simd fn pixel_gains(frames: Frames, scroll: Scroll, left: Int, right: Int) -> List<Int> {
+  layout = frames.layout
+  var gains = List.filled((right - left) * layout.bytes_per_pixel, 0)
+  for row in 0..scroll.to.height() {
+    before = layout.pixels(frames.before, left, right, scroll.to.top + row)
+    moved = layout.pixels(frames.before, left, right, scroll.from_top + row)
+    after = layout.pixels(frames.after, left, right, scroll.to.top + row)
+    for at in 0..gains.size {
+      gains[at] += Int(moved[at] == after[at]) - Int(before[at] == after[at])
+    }
+  }
+
+  gains.chunks(layout.bytes_per_pixel).map(bytes => bytes.sum())
+}
+
+// The fewest gains from the start that give the largest total.
+fn best_reach(gains: [Int]) -> Size {
+  var best: Size = 0, best_total = 0, total = 0
+  for at, gain in gains {
+    total += gain
+    if total > best_total { (best, best_total) = (at + 1, total) }
+  }
+
+  best
+}
