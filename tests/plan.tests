@@ -1,6 +1,6 @@
 import ../repaint { apply, default_costs, plan }
 import ../src/costs { Costs }
-import ../src/geometry { Layout }
+import ../src/geometry { Layout, Rect }
 import ../src/steps { Step }
 import ./model { plain_cost, plainly_applied, rect, scroll, upload }
 import ./scene { Scene }
@@ -209,4 +209,34 @@ test "a pane's sides needn't lie on a tile's edge" {
   scene.scroll(rect(left, 0, right, 120), 9)
   expect checked_plan(scene, costs: step_costing(500))
     == [scroll(rect(left, 0, right, 111), 9), upload(left, 111, right, 120)]
+}
+
+type Place = Int where 0 <= it < 100
+type Shift = Int where -40 <= it <= 40
+type Capacity = u64 where 1 <= it <= 12
+data Corners { xs: (Place, Place), ys: (Place, Place) }
+type Change = scribble(Corners) | scroll(Corners, Shift) | scroll_all(Shift)
+type Changes = List<Change> where it.size <= 6
+
+fn Corners.area(self) -> Rect {
+  ((x1, x2), (y1, y2)) = (@xs, @ys)
+  rect(min(x1, x2), min(y1, y2), max(x1, x2) + 1, max(y1, y2) + 1)
+}
+
+test "any changes at any prices keep the rules" (
+  changes: Changes,
+  capacity: Capacity,
+  costs: Costs,
+) {
+  var scene = busy_scene(100, 100)
+  for at, change in changes {
+    match change {
+      :scribble(corners) => scene.scribble(corners.area(), u64(2 + at))
+      :scroll(corners, shift) => scene.scroll(corners.area(), shift, u64(2 + at))
+      :scroll_all(shift) => scene.scroll(rect(0, 0, 100, 100), shift, u64(2 + at))
+    }
+  }
+
+  _ = checked_plan(scene, capacity, costs)
+  _ = checked_plan(scene, capacity, step_costing(10))  // Generated prices seldom favor scrolls.
 }
