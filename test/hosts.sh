@@ -1,0 +1,22 @@
+#!/bin/sh
+# Builds the library for C, and runs the programs in hosts/c against it.
+set -eu
+
+stet build --lib c repaint.stet -o dist/c
+for program in demo; do
+  cc -O2 -Wall -Wextra -Werror -iquote dist/c "hosts/c/$program.c" dist/c/repaint_rt.c \
+    dist/c/librepaint.a -pthread -o "dist/$program"
+done
+
+dist/demo > dist/demo.txt
+diff - dist/demo.txt <<END
+The first frame
+  upload 800x600 at (0, 0)
+Nothing changes
+The caret appears
+  upload 2x16 at (400, 200)
+The document scrolls by 48 rows
+  copy 650x522 at (150, 30) from row 78
+  upload 2x64 at (400, 152)
+  upload 650x48 at (150, 552)
+END
