@@ -3,7 +3,7 @@
 set -eu
 
 stet build --lib c repaint.stet -o dist/c
-for program in demo; do
+for program in demo checks; do
   cc -O2 -Wall -Wextra -Werror -iquote dist/c "hosts/c/$program.c" dist/c/repaint_rt.c \
     dist/c/librepaint.a -pthread -o "dist/$program"
 done
@@ -20,3 +20,5 @@ The document scrolls by 48 rows
   upload 2x64 at (400, 152)
   upload 650x48 at (150, 552)
 END
+
+dist/checks

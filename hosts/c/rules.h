@@ -1,0 +1,71 @@
+// Checks a list against the rules, in plain C. The tests and the benchmark share it.
+#include <stdio.h>
+#include <stdlib.h>
+#include <string.h>
+#include "repaint.h"
+
+#define EXPECT(condition) \
+  ((condition) ? (void)0 : (fprintf(stderr, "%s:%d: failed: %s\n", __FILE__, __LINE__, #condition), exit(1)))
+
+typedef struct {
+  repaint_Layout layout;
+  size_t size;
+  uint8_t *before, *after;
+} Frames;
+
+static inline uint32_t scramble(uint32_t n) {
+  n = (n ^ n >> 16) * 0x7feb352d;
+  n = (n ^ n >> 15) * 0x846ca68b;
+  return n ^ n >> 16;
+}
+
+static inline uint8_t *copy_of(const uint8_t *bytes, size_t size) {
+  uint8_t *copy = malloc(size);
+  EXPECT(copy);
+  return memcpy(copy, bytes, size);
+}
+
+static inline repaint_StepList planned(const Frames *frames, repaint_Costs costs, uint64_t capacity) {
+  repaint_Bytes before = {frames->before, frames->size}, after = {frames->after, frames->size};
+  repaint_StepListOrProblem plan = repaint_plan(before, after, &frames->layout, &costs, capacity);
+  EXPECT(plan.kind == repaint_StepListOrProblem_ok);
+  return plan.ok;
+}
+
+static inline void apply_to(uint8_t *buffer, const Frames *frames, repaint_StepList steps) {
+  repaint_NothingOrProblem applied =
+      repaint_apply((repaint_MutableBytes){buffer, frames->size}, (repaint_Bytes){frames->after, frames->size},
+                    &frames->layout, (repaint_StepSlice){steps.data, steps.size});
+  EXPECT(applied.kind == repaint_NothingOrProblem_ok);
+}
+
+// Returns the list's cost as a share of a full repaint's.
+static inline double check_rules(const Frames *frames, repaint_Costs costs, uint64_t capacity,
+                                 repaint_StepList steps) {
+  repaint_Layout layout = frames->layout;
+  EXPECT(steps.size <= capacity);
+
+  int64_t cost = 0, full_cost = costs.per_upload + layout.width * layout.height * costs.per_uploaded_pixel;
+  for (size_t i = 0; i < steps.size; i++) {
+    bool is_scroll = steps.data[i].kind == repaint_Step_scroll;
+    repaint_Rect to = is_scroll ? steps.data[i].scroll.to : steps.data[i].upload;
+    int64_t pixels = (to.right - to.left) * (to.bottom - to.top);
+    cost += is_scroll ? costs.per_scroll + pixels * costs.per_scrolled_pixel
+                      : costs.per_upload + pixels * costs.per_uploaded_pixel;
+  }
+  EXPECT(cost <= full_cost);
+
+  // The new frame's pixels, with the old buffer's padding.
+  uint8_t *wanted = copy_of(frames->before, frames->size);
+  for (int64_t y = 0; y < layout.height; y++) {
+    memcpy(wanted + y * layout.stride, frames->after + y * layout.stride, layout.width * layout.bytes_per_pixel);
+  }
+  EXPECT((steps.size == 0) == (memcmp(frames->before, wanted, frames->size) == 0));
+
+  uint8_t *buffer = copy_of(frames->before, frames->size);
+  apply_to(buffer, frames, steps);
+  EXPECT(memcmp(buffer, wanted, frames->size) == 0);
+  free(buffer);
+  free(wanted);
+  return (double)cost / (double)full_cost;
+}
