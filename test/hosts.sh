@@ -3,7 +3,7 @@
 set -eu
 
 stet build --lib c repaint.stet -o dist/c
-for program in demo checks; do
+for program in demo checks bench; do
   cc -O2 -Wall -Wextra -Werror -iquote dist/c "hosts/c/$program.c" dist/c/repaint_rt.c \
     dist/c/librepaint.a -pthread -o "dist/$program"
 done
@@ -22,3 +22,5 @@ The document scrolls by 48 rows
 END
 
 dist/checks
+dist/bench 1920 1080 1
+dist/bench 7680 4320 1
