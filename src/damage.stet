@@ -1,5 +1,6 @@
 // Finds the pixels that would still be wrong after some scrolls, tile by tile.
 
+import ./compare { end_of_differences, first_difference }
 import ./geometry { Frames, Rect }
 import ./steps { Scroll }
 
@@ -11,23 +12,39 @@ pub const tile_size = 32
 pub fn find_damage(frames: Frames, scrolls: [Scroll], area: Rect) -> List<Rect> {
   var damage = List<Rect>()
   var boxes = List<Rect?>.filled(area.right.ceil_div(tile_size), none)
-  for y in area.top..area.bottom {
-    // Going along whole rows, and not down each tile, reads memory in order.
-    var x = area.left
-    while x < area.right {
-      run = traced(scrolls, Run { left: x, right: area.right, y, from_y: y })
-      mark_changes(edit boxes, frames, run)
-      x = run.right
-    }
+  var top = area.top
+  while top < area.bottom {
+    bottom = min(tile_end(top), area.bottom)
 
-    if (y + 1) % tile_size == 0 or y + 1 == area.bottom {
-      for edit box in boxes {
-        if box.take() is some(changed) { damage.push(changed) }
+    // Going along whole rows reads memory in order. Taking the outer ones first soon stretches a
+    // busy tile's box over the inner ones, which then needn't be read.
+    for done in 0..(bottom - top).ceil_div(2) {
+      mark_row(edit boxes, frames, scrolls, area, top + done)
+      if bottom - 1 - done > top + done {
+        mark_row(edit boxes, frames, scrolls, area, bottom - 1 - done)
       }
     }
+
+    for edit box in boxes {
+      if box.take() is some(changed) { damage.push(changed) }
+    }
+
+    top = bottom
   }
 
   damage
+}
+
+// Where the tile that holds this row or column ends.
+inline fn tile_end(at: Int) -> Int { (at / tile_size + 1) * tile_size }
+
+fn mark_row(edit boxes: [Rect?], frames: Frames, scrolls: [Scroll], area: Rect, y: Int) {
+  var x = area.left
+  while x < area.right {
+    run = traced(scrolls, Run { left: x, right: area.right, y, from_y: y })
+    mark_run(edit boxes, frames, run)
+    x = run.right
+  }
 }
 
 // The pixels from `left` up to `right` in row y, which show what the old frame had in row `from_y`.
@@ -53,30 +70,25 @@ fn traced(scrolls: [Scroll], start: Run) -> Run {
 }
 
 // Grows each tile's box to hold the run's wrong pixels.
-fn mark_changes(edit boxes: [Rect?], frames: Frames, run: Run) {
+simd fn mark_run(edit boxes: [Rect?], frames: Frames, run: Run) {
+  size = frames.layout.bytes_per_pixel
+  shown = frames.layout.pixels(frames.before, 0, run.right, run.from_y)
+  wanted = frames.layout.pixels(frames.after, 0, run.right, run.y)
   var x = run.left
   while x < run.right {
-    left = x + equal_at_start(frames, Run { ..run, left: x })
+    end = min(tile_end(x), run.right)
+    if boxes[x / tile_size] is some(box) and box.has(x, run.y) and end <= box.right {
+      x = end
+      continue
+    }
+
+    left = first_difference(shown, wanted, x * size) / size
     if left == run.right { return }
 
-    tile = left / tile_size
-    x = min((tile + 1) * tile_size, run.right)
-    right = x - equal_at_end(frames, Run { ..run, left, right: x })
+    x = min(tile_end(left), run.right)
+    right = end_of_differences(shown, wanted, x * size).ceil_div(size)
     changed = Rect { left, top: run.y, right, bottom: run.y + 1 }
+    tile = left / tile_size
     boxes[tile] = if boxes[tile] is some(box) { box.joined(changed) } else { changed }
   }
-}
-
-fn equal_at_start(frames: Frames, run: Run) -> Int {
-  layout = frames.layout
-  shown = layout.pixels(frames.before, run.left, run.right, run.from_y)
-  wanted = layout.pixels(frames.after, run.left, run.right, run.y)
-  shown.common_prefix(wanted).size / layout.bytes_per_pixel
-}
-
-fn equal_at_end(frames: Frames, run: Run) -> Int {
-  layout = frames.layout
-  shown = layout.pixels(frames.before, run.left, run.right, run.from_y)
-  wanted = layout.pixels(frames.after, run.left, run.right, run.y)
-  shown.common_suffix(wanted).size / layout.bytes_per_pixel
 }

@@ -24,6 +24,13 @@ simd fn pixel_gains(frames: Frames, scroll: Scroll, left: Int, right: Int) -> Li
   layout = frames.layout
   var gains = List.filled((right - left) * layout.bytes_per_pixel, 0)
   for row in 0..scroll.to.height() {
+    // Each row is in another page, where the processor wouldn't think to look ahead.
+    ahead = (scroll.to.top + row + 8) * layout.stride + left * layout.bytes_per_pixel
+    for at in ahead..ahead + gains.size by 64 {
+      frames.before.prefetch(at)
+      frames.after.prefetch(at)
+    }
+
     before = layout.pixels(frames.before, left, right, scroll.to.top + row)
     moved = layout.pixels(frames.before, left, right, scroll.from_top + row)
     after = layout.pixels(frames.after, left, right, scroll.to.top + row)

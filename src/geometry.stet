@@ -11,6 +11,8 @@ pub fn Rect.width(self) -> Extent { @right - @left }
 pub fn Rect.height(self) -> Extent { @bottom - @top }
 pub fn Rect.pixel_count(self) -> Int { @width() * @height() }
 
+pub fn Rect.has(self, x: Int, y: Int) -> Bool { @left <= x < @right and @top <= y < @bottom }
+
 // How many pixels are in both.
 pub fn Rect.overlap(self, other: Rect) -> Int {
   width = min(@right, other.right) - max(@left, other.left)

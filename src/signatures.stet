@@ -3,7 +3,7 @@
 // only lead to a worse list, since pixels are compared again before anything is left out of one.
 
 import ./damage { tile_size }
-import ./geometry { Frames, Rect }
+import ./geometry { Frames, Layout, Rect }
 
 // One column of tiles, with a hash for each row. A strip that hasn't been hashed is 0 in both.
 pub data Column {
@@ -16,7 +16,7 @@ pub data Column {
 
 // Returns the columns that `changed` spans, with only the damaged tiles hashed. That's enough to
 // tell whether anything moved, and most frames need no more.
-pub fn damaged_columns(frames: Frames, damage: [Rect], changed: Rect) -> List<Column> {
+pub simd fn damaged_columns(frames: Frames, damage: [Rect], changed: Rect) -> List<Column> {
   layout = frames.layout
   first = changed.left / tile_size
   var columns = List.filled_by(changed.right.ceil_div(tile_size) - first, at => Column {
@@ -34,8 +34,8 @@ pub fn damaged_columns(frames: Frames, damage: [Rect], changed: Rect) -> List<Co
   for y in 0..layout.height {
     for edit column in columns {
       if column.is_damaged[y / tile_size] {
-        column.before[y] = hash(layout.pixels(frames.before, column.left, column.right, y))
-        column.after[y] = hash(layout.pixels(frames.after, column.left, column.right, y))
+        column.before[y] = column.hash_strip(frames.before, layout, y)
+        column.after[y] = column.hash_strip(frames.after, layout, y)
       }
     }
   }
@@ -44,35 +44,47 @@ pub fn damaged_columns(frames: Frames, damage: [Rect], changed: Rect) -> List<Co
 }
 
 // Hashes the rest. A scroll may read those tiles, or spoil them.
-pub fn hash_clean_tiles(edit columns: [Column], frames: Frames) {
+pub simd fn hash_clean_tiles(edit columns: [Column], frames: Frames) {
   layout = frames.layout
   for y in 0..layout.height {
     for edit column in columns {
       if not column.is_damaged[y / tile_size] {
-        column.before[y] = hash(layout.pixels(frames.before, column.left, column.right, y))
+        column.before[y] = column.hash_strip(frames.before, layout, y)
         column.after[y] = column.before[y]
       }
     }
   }
 }
 
-inline fn hash(strip: [u8]) -> u32 {
-  // Each block has its own key, so that their order counts and none waits for the one before it.
-  var sum: u64 = 0, key: u64 = 0x2d35_8dcc_aa6c_78a5, at = 0
-  while at + 16 <= strip.size {
-    sum +%= mix(strip.load_le64(at), strip.load_le64(at + 8), key)
-    key +%= 0x9e37_79b9_7f4a_7c15
-    at += 16
-  }
-
-  if at < strip.size {
-    sum +%= mix(strip[at..].load_le64_padded(), strip[at..].last_items(8).load_le64_padded(), key)
-  }
-
-  u32.wrap(sum ^ (sum >> 32))
+inline fn Column.hash_strip(self, frame: [u8], layout: Layout, y: Int) -> u32 {
+  // Hashing mostly waits for memory, so ask for the strip below this one now.
+  below = (y + 1) * layout.stride + @left * layout.bytes_per_pixel
+  frame.prefetch(below)
+  frame.prefetch(below + 64)
+  hash(layout.pixels(frame, @left, @right, y))
 }
 
-inline fn mix(first: u64, second: u64, key: u64) -> u64 {
-  (a, b) = (first ^ key, second ^ 0x8bb8_4b93_962e_acc9)
-  a.mul_high(b) ^ (a *% b)
+const lane_keys: [u32; 8] = [
+  0x2d35_8dcd, 0xaa6c_78a5, 0x8bb8_4b93, 0x962e_acc9, 0x4b33_a62f, 0xd433_d4a3, 0x4d5a_2da5,
+  0x1de1_aa47,
+]
+
+inline fn hash(strip: [u8]) -> u32 {
+  var lanes = lane_keys, at: Size = 0
+  while at + 32 <= strip.size {
+    for k in 0..8 { lanes[k] = mix(lanes[k], strip.load_le32(at + 4 * k)) }
+    at += 32
+  }
+
+  var sum: u32 = 0
+  for k in 0..8 { sum +%= lanes[k] *% lane_keys[k] }
+
+  // Only a strip at the frame's right edge can have bytes left over.
+  for byte in strip[at..] { sum = mix(sum, byte) }
+  sum
+}
+
+inline fn mix(state: u32, word: u32) -> u32 {
+  product = (state ^ word) *% 0x9e37_79b1
+  product ^ (product >> 15)
 }
