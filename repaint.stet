@@ -3,9 +3,10 @@
 import ./src/costs { Costs }
 import ./src/damage { find_damage }
 import ./src/geometry { Frames, Layout, Rect, bounds }
+import ./src/meaning { byte_after, byte_at }
 import ./src/merge { cover }
 import ./src/scrolls { find_scrolls }
-import ./src/steps { Scroll, Step }
+import ./src/steps { Scroll, Step, move_rows, upload_rows }
 
 // Why a call was refused.
 // - bad_layout: a pixel has no bytes, or a row is longer than the stride.
@@ -67,10 +68,40 @@ fn with_scrolls(
 // Carries out the steps on `buffer`, in order and in place. Uploads are read from `after`, the new
 // frame. If the call is refused, the buffer is left as it was.
 export fn apply(edit buffer: [u8], after: [u8], layout: Layout, steps: [Step]) fails Problem {
+  claim never panics
+  claim never allocates
+  claim terminates
+  claim succeeds
+    == (layout.is_valid()
+      and layout.fits_in(buffer.size)
+      and layout.fits_in(after.size)
+      and every step in steps { step.is_inside(layout) })
+  claim if fails { buffer == old buffer }
+  claim if succeeds {
+    every y: Size {
+      every column in 0..layout.stride {
+        byte_at(buffer, layout, column, y)
+          == byte_after(steps, old buffer, after, layout, column, y)
+      }
+    }
+  }
+
   check_buffers(layout, buffer.size, after.size)
   if not steps.all(step => step.is_inside(layout)) { fail :step_outside_frame }
 
-  for step in steps { step.apply(edit buffer, after, layout) }
+  for at, step in steps {
+    invariant every y: Size {
+      every column in 0..layout.stride {
+        byte_at(buffer, layout, column, y)
+          == byte_after(steps[..at], old buffer, after, layout, column, y)
+      }
+    }
+
+    match step {
+      :scroll(scroll) => move_rows(edit buffer, layout, scroll)
+      :upload(area) => upload_rows(edit buffer, after, layout, area)
+    }
+  }
 }
 
 fn check_buffers(layout: Layout, before_size: Size, after_size: Size) fails Problem {
