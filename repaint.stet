@@ -2,11 +2,10 @@
 
 import ./src/costs { Costs }
 import ./src/damage { find_damage }
-import ./src/geometry { Frames, Layout, Rect, bounds }
-import ./src/meaning { byte_after, byte_at }
-import ./src/merge { cover }
-import ./src/scrolls { find_scrolls }
-import ./src/steps { Scroll, Step, move_rows, upload_rows }
+import ./src/geometry { Frames, Layout, Rect }
+import ./src/meaning { byte_after, byte_at, cost_of }
+import ./src/planner { cheapest_list }
+import ./src/steps { Step, move_rows, upload_rows }
 
 // Why a call was refused.
 // - bad_layout: a pixel has no bytes, or a row is longer than the stride.
@@ -25,6 +24,32 @@ export fn default_costs() -> Costs {
 // than one upload of the whole frame. Both frames have the given layout.
 export fn plan(before: [u8], after: [u8], layout: Layout, costs: Costs, capacity: u64) -> List<Step>
     fails Problem {
+  // The list turns each byte of the old frame's pixels into the new frame's.
+  claim if succeeds {
+    every y in 0..layout.height, column in 0..layout.row_size() {
+      byte_after(result, before, after, layout, column, y) == byte_at(after, layout, column, y)
+    }
+  }
+
+  claim if succeeds {
+    every step in result { step.is_inside(layout) }
+  }
+
+  claim if succeeds { result.size <= capacity }
+  claim if succeeds {
+    cost_of(result, costs)
+      <= Int(costs.per_upload) + layout.width * layout.height * costs.per_uploaded_pixel
+  }
+
+  // Identical frames give an empty list, and any that fit the layout give some list.
+  spec fits = layout.is_valid() and layout.fits_in(before.size) and layout.fits_in(after.size)
+  spec is_identical = every y in 0..layout.height, column in 0..layout.row_size() {
+    byte_at(before, layout, column, y) == byte_at(after, layout, column, y)
+  }
+
+  claim if succeeds { result.is_empty() == is_identical }
+  claim succeeds == (fits and (capacity > 0 or is_identical))
+
   check_buffers(layout, before.size, after.size)
   if layout.width == 0 or layout.height == 0 { return [] }
 
@@ -34,35 +59,8 @@ export fn plan(before: [u8], after: [u8], layout: Layout, costs: Costs, capacity
   if damage.is_empty() { return [] }
   if capacity == 0 { fail :no_capacity }
 
-  // No list could be longer than this in any case.
-  limit = Size(min(capacity, u64(after.size)))
-  uploads = cover(damage, costs, limit)
-  plain = uploads.map(area => Step.upload(area))
-
-  // A scroll usually brings new rows into view, so half of the list is kept for uploads.
-  scrolls = find_scrolls(frames, damage, uploads, costs, limit.ceil_div(2))
-  scrolled = with_scrolls(frames, damage, scrolls, costs, limit) else return plain
-  if costs.of_steps(scrolled) < costs.of_steps(plain) { scrolled } else { plain }
-}
-
-// Returns the scrolls, followed by uploads of whatever they leave wrong. Returns none if there are
-// no scrolls, or no room for the uploads.
-fn with_scrolls(
-  frames: Frames,
-  damage: [Rect],
-  scrolls: [Scroll],
-  costs: Costs,
-  limit: Size,
-) -> List<Step>? {
-  // Outside these two areas the frames are equal, and stay so.
-  written = try bounds(scrolls.map(scroll => scroll.to))
-  changed = try bounds(damage)
-  left_over = find_damage(frames, scrolls, changed.joined(written))
-
-  steps = scrolls.map(scroll => Step.scroll(scroll))
-  if left_over.is_empty() { return steps }
-  if scrolls.size >= limit { return none }
-  steps + cover(left_over, costs, limit - scrolls.size).map(area => Step.upload(area))
+  // Even a step for every byte would be within this limit.
+  cheapest_list(frames, damage, costs, Size(min(capacity, u64(after.size))))
 }
 
 // Carries out the steps on `buffer`, in order and in place. Uploads are read from `after`, the new

@@ -24,6 +24,10 @@ inline fn strip_gain(before: u32, moved: u32, after: u32) -> Int {
 // Takes turns choosing the best rows for the columns and the best columns for the rows. No turn can
 // lower the gain, and two of each are enough for a pane.
 pub fn grown_band(columns: [Column], height: Size, seed: Match) -> Band? {
+  claim if result is some(band) {
+    band.rows.end <= height and band.rows.end + band.shift <= height
+  }
+
   shift = seed.shift
   reachable = Span { start: max(-shift, 0), end: min(height - shift, height) }
   var band = Band {
@@ -45,6 +49,8 @@ pub fn grown_band(columns: [Column], height: Size, seed: Match) -> Band? {
 }
 
 simd fn row_gains(columns: [Column], rows: Span, shift: Int) -> List<Int> {
+  claim result.size == rows.end - rows.start
+
   var gains = List.filled(rows.end - rows.start, 0)
   for column in columns {
     before = column.before[rows.start..rows.end]
@@ -68,6 +74,8 @@ simd fn column_gain(column: Column, rows: Span, shift: Int) -> Int {
 // Returns the span with the largest total, without any ends that add nothing, and that total.
 // Returns none if no gain is positive.
 pub fn best_span(gains: [Int]) -> (Span, Int)? {
+  claim if result is some((span, _)) { span.start < span.end <= gains.size }
+
   var best = Span { start: 0, end: 0 }, best_total = 0, start = 0, total = 0
   for at, gain in gains {
     if total <= 0 { (start, total) = (at, 0) }

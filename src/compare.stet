@@ -1,5 +1,7 @@
 // Finds where two rows differ, a vector at a time. Call these from a `simd` function.
 
+import masks
+
 const block = 32
 
 // How far ahead to ask for memory. A scan that keeps stopping at differences would otherwise wait
@@ -9,6 +11,9 @@ const lookahead = 1024
 // The first place from `start` on where the bytes differ, or their size if there's none.
 pub inline fn first_difference(a: [u8], b: [u8], start: Size) -> Size {
   require start <= a.size, a.size == b.size
+  claim start <= result <= a.size
+  claim every i in start..result { a[i] == b[i] }
+  claim result == a.size or a[result] != b[result]
 
   var at = start
   while at + block <= a.size {
@@ -26,6 +31,8 @@ pub inline fn first_difference(a: [u8], b: [u8], start: Size) -> Size {
 // The place just after the last difference before `end`, or 0 if there's none.
 pub inline fn end_of_differences(a: [u8], b: [u8], end: Size) -> Size {
   require end <= a.size, a.size == b.size
+  claim result <= end
+  claim every i in result..end { a[i] == b[i] }
 
   var at = end
   while at >= block {
@@ -41,11 +48,7 @@ pub inline fn end_of_differences(a: [u8], b: [u8], end: Size) -> Size {
 // A bit for each byte of a block, which is set if they differ there.
 inline fn differences(a: [u8], b: [u8], at: Size) -> u32 {
   require at + block <= a.size, a.size == b.size
+  claim every k in 0..block { has_bit32(result, k) == (a[at + k] != b[at + k]) }
 
-  var found: u32 = 0
-  for k in 0..block {
-    found |= if a[at + k] != b[at + k] { u32(1) << k } else { 0 }
-  }
-
-  found
+  masks.bitmask_x32(k => a[at + k] != b[at + k])
 }

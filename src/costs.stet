@@ -1,6 +1,7 @@
 // What a list costs to carry out.
 
 import ./geometry { Rect }
+import ./meaning { cost_of, cost_of_uploads }
 import ./steps { Scroll, Step }
 
 // The caller's prices, all in one unit of its choice, such as picoseconds. A step costs the fixed
@@ -16,13 +17,19 @@ pub fn Costs.of_upload(self, area: Rect) -> i128 {
   i128(@per_upload) + i128(@per_uploaded_pixel) * area.pixel_count()
 }
 
-pub fn Costs.of_uploads(self, areas: [Rect]) -> i128 { areas.sum(area => @of_upload(area)) }
+pub fn Costs.of_uploads(self, areas: [Rect]) -> i128 {
+  claim result == cost_of_uploads(areas, self)
+
+  areas.sum(area => @of_upload(area))
+}
 
 pub fn Costs.of_scroll(self, scroll: Scroll) -> i128 {
   i128(@per_scroll) + i128(@per_scrolled_pixel) * scroll.to.pixel_count()
 }
 
 pub fn Costs.of_steps(self, steps: [Step]) -> i128 {
+  claim result == cost_of(steps, self)
+
   steps.sum(step => match step {
     :scroll(scroll) => @of_scroll(scroll)
     :upload(area) => @of_upload(area)

@@ -6,6 +6,9 @@ import ./steps { Scroll }
 
 // Each side may move by up to a tile, in or out.
 pub fn fitted_to_pane(frames: Frames, scroll: Scroll) -> Scroll {
+  proved require scroll.is_inside(frames.layout)
+  claim result.is_inside(frames.layout)
+
   to = scroll.to
   left_inner = min(to.left + tile_size, to.right)
   left_gains = pixel_gains(frames, scroll, max(to.left - tile_size, 0), left_inner)
@@ -21,6 +24,8 @@ pub fn fitted_to_pane(frames: Frames, scroll: Scroll) -> Scroll {
 // For each column of pixels from `left` up to `right`: the bytes that scrolling it would put right,
 // less those that it would spoil.
 simd fn pixel_gains(frames: Frames, scroll: Scroll, left: Int, right: Int) -> List<Int> {
+  claim result.size == right - left
+
   layout = frames.layout
   var gains = List.filled((right - left) * layout.bytes_per_pixel, 0)
   for row in 0..scroll.to.height() {
@@ -39,11 +44,13 @@ simd fn pixel_gains(frames: Frames, scroll: Scroll, left: Int, right: Int) -> Li
     }
   }
 
-  gains.chunks(layout.bytes_per_pixel).map(bytes => bytes.sum())
+  List.filled_by(right - left, x => gains[layout.column(x)..layout.column(x + 1)].sum())
 }
 
 // The fewest gains from the start that give the largest total.
 fn best_reach(gains: [Int]) -> Size {
+  claim result <= gains.size
+
   var best: Size = 0, best_total = 0, total = 0
   for at, gain in gains {
     total += gain

@@ -1,5 +1,7 @@
 // Rectangles, and where a frame's pixels lie in its buffer.
 
+import ./meaning { lie_within }
+
 // A position or a length: any C `int` that isn't negative.
 pub type Extent = Int where 0 <= it <= 0x7fff_ffff
 
@@ -12,6 +14,10 @@ pub fn Rect.height(self) -> Extent { @bottom - @top }
 pub fn Rect.pixel_count(self) -> Int { @width() * @height() }
 
 pub fn Rect.has(self, x: Int, y: Int) -> Bool { @left <= x < @right and @top <= y < @bottom }
+
+pub fn Rect.contains(self, other: Rect) -> Bool {
+  @left <= other.left and @top <= other.top and other.right <= @right and other.bottom <= @bottom
+}
 
 // How many pixels are in both.
 pub fn Rect.overlap(self, other: Rect) -> Int {
@@ -32,6 +38,12 @@ pub fn Rect.joined(self, other: Rect) -> Rect {
 
 // The smallest rectangle that holds them all.
 pub fn bounds(areas: [Rect]) -> Rect? {
+  claim (result is none) == areas.is_empty()
+  claim if result is some(box) { lie_within(areas, box) }
+  claim every outer: Rect {
+    if result is some(box) and lie_within(areas, outer) { outer.contains(box) }
+  }
+
   var all = try areas.first()
   for area in areas { all = all.joined(area) }
   all
@@ -43,6 +55,9 @@ pub data Layout { width: Extent, height: Extent, bytes_per_pixel: Extent, stride
 
 // The bytes in a row, without its padding.
 pub fn Layout.row_size(self) -> Int { @width * @bytes_per_pixel }
+
+// Where pixel x starts in a row, in bytes.
+pub fn Layout.column(self, x: Extent) -> Int { x * @bytes_per_pixel }
 
 pub fn Layout.is_valid(self) -> Bool { @bytes_per_pixel > 0 and @row_size() <= @stride }
 

@@ -1,8 +1,9 @@
 // What a list of steps means, for claims to use. None of this runs. A `column` counts bytes from
 // the start of a row.
 
-import ./geometry { Layout, Rect }
-import ./steps { Step }
+import ./costs { Costs }
+import ./geometry { Frames, Layout, Rect }
+import ./steps { Scroll, Step }
 
 pub spec fn byte_at(frame: [u8], layout: Layout, column: Int, y: Int) -> u8 {
   frame.get(y * layout.stride + column) else 0
@@ -30,5 +31,58 @@ pub spec fn byte_after(
     :scroll(scroll) if holds(scroll.to, layout, column, y) =>
       byte_after(earlier, before, after, layout, column, y - scroll.to.top + scroll.from_top)
     else => byte_after(earlier, before, after, layout, column, y)
+  }
+}
+
+pub spec fn covers(areas: [Rect], layout: Layout, column: Int, y: Int) -> Bool {
+  any area in areas { holds(area, layout, column, y) }
+}
+
+// The row of the old frame that a byte shows after some scrolls.
+pub spec fn source_row(scrolls: [Scroll], layout: Layout, column: Int, y: Int) -> Int {
+  last = scrolls.last() else return y
+  from_y = if holds(last.to, layout, column, y) { y - last.to.top + last.from_top } else { y }
+  source_row(scrolls[..scrolls.size - 1], layout, column, from_y)
+}
+
+// Whether a byte still differs from the new frame's after some scrolls.
+pub spec fn is_wrong(frames: Frames, scrolls: [Scroll], column: Int, y: Int) -> Bool {
+  layout = frames.layout
+  byte_at(frames.before, layout, column, source_row(scrolls, layout, column, y))
+    != byte_at(frames.after, layout, column, y)
+}
+
+// Whether the old frame's pixels all equal the new one's after some scrolls.
+pub spec fn is_finished(frames: Frames, scrolls: [Scroll]) -> Bool {
+  every y in 0..frames.layout.height, column in 0..frames.layout.row_size() {
+    not is_wrong(frames, scrolls, column, y)
+  }
+}
+
+pub spec fn lie_within(areas: [Rect], outer: Rect) -> Bool {
+  every area in areas { outer.contains(area) }
+}
+
+// Whether each box is inside one of the areas.
+pub spec fn enclose(areas: [Rect], boxes: [Rect]) -> Bool {
+  every box in boxes {
+    any area in areas { area.contains(box) }
+  }
+}
+
+pub spec fn cost_of(steps: [Step], costs: Costs) -> Int {
+  steps.sum(step => cost_of_step(step, costs))
+}
+
+pub spec fn cost_of_uploads(areas: [Rect], costs: Costs) -> Int {
+  cost_of(areas.map(area => Step.upload(area)), costs)
+}
+
+spec fn cost_of_step(step: Step, costs: Costs) -> Int {
+  match step {
+    :upload(area) => Int(costs.per_upload)
+      + (area.right - area.left) * (area.bottom - area.top) * costs.per_uploaded_pixel
+    :scroll(Scroll { to, .. }) =>
+      Int(costs.per_scroll) + (to.right - to.left) * (to.bottom - to.top) * costs.per_scrolled_pixel
   }
 }

@@ -2,6 +2,7 @@
 
 import ./costs { Costs }
 import ./geometry { Rect, bounds }
+import ./meaning { cost_of_uploads, enclose, lie_within }
 
 // With no more rectangles than this, there's time to compare every pair before each merge.
 const few = 64
@@ -10,12 +11,20 @@ const few = 64
 // They never cost more than the one box around it.
 pub fn cover(damage: [Rect], costs: Costs, limit: Size) -> List<Rect> {
   require limit > 0
+  claim result.size <= limit, enclose(result, damage), stay_within(result, damage)
+  claim if bounds(damage) is some(box) { cost_of_uploads(result, costs) <= costs.of_upload(box) }
 
   var best: List<Rect> = [bounds(damage) else return []]
   var areas = thinned(damage, costs.affordable_waste(), max(limit, few))
 
   // A merge that loses can lead to one that gains more, so go all the way and keep the best.
   loop {
+    invariant best.size <= limit, enclose(best, damage), stay_within(best, damage)
+    invariant enclose(areas, damage), stay_within(areas, damage)
+    invariant if bounds(damage) is some(box) {
+      cost_of_uploads(best, costs) <= costs.of_upload(box)
+    }
+
     if areas.size <= limit and costs.of_uploads(areas) < costs.of_uploads(best) { best = areas }
     if not 2 < areas.size <= few { return best }
     merge_closest_pair(edit areas)
@@ -25,8 +34,12 @@ pub fn cover(damage: [Rect], costs: Costs, limit: Size) -> List<Rect> {
 // Makes the merges that pay, and then ever more wasteful ones until only `goal` rectangles are
 // left.
 fn thinned(damage: [Rect], affordable_waste: Int, goal: Size) -> List<Rect> {
+  claim enclose(result, damage), stay_within(result, damage)
+
   var areas = swept(damage, affordable_waste, 1)
-  for power in 8..=62 {
+  for power in 8..63 {
+    invariant enclose(areas, damage), stay_within(areas, damage)
+
     if areas.size <= goal { break }
     if 1 << power > affordable_waste { areas = swept(areas, 1 << power, goal) }
   }
@@ -40,10 +53,16 @@ const reach = 64
 // Goes through the boxes once, and merges each with its closest recent neighbors, as long as that
 // wastes at most `max_waste` pixels at a time and leaves at least `goal` rectangles.
 fn swept(boxes: [Rect], max_waste: Int, goal: Size) -> List<Rect> {
+  claim enclose(result, boxes), stay_within(result, boxes)
+
   var areas = List<Rect>()
   for at, box in boxes {
+    invariant enclose(areas, boxes[..at]), stay_within(areas, boxes)
+
     var grown = box
     while areas.size + boxes.size - at > goal {
+      invariant enclose(areas + [grown], boxes[..at + 1]), stay_within(areas + [grown], boxes)
+
       recent = max(areas.size - reach, 0)
       closest = recent + (areas[recent..].find_min_by(area => waste(area, grown)) else break)
       if waste(areas[closest], grown) > max_waste { break }
@@ -58,6 +77,7 @@ fn swept(boxes: [Rect], max_waste: Int, goal: Size) -> List<Rect> {
 
 fn merge_closest_pair(edit areas: List<Rect>) {
   require areas.size >= 2
+  claim areas.size == old areas.size - 1, enclose(areas, old areas), stay_within(areas, old areas)
 
   var first = 0, second = 1, least = waste(areas[0], areas[1])
   for j in 2..areas.size {
@@ -74,4 +94,11 @@ fn merge_closest_pair(edit areas: List<Rect>) {
 // How many more pixels one upload of both would take. It's negative if they overlap enough.
 inline fn waste(a: Rect, b: Rect) -> Int {
   a.joined(b).pixel_count() - a.pixel_count() - b.pixel_count()
+}
+
+// Whether the areas lie within the box around `boxes`.
+pub spec fn stay_within(areas: [Rect], boxes: [Rect]) -> Bool {
+  every outer: Rect {
+    if lie_within(boxes, outer) { lie_within(areas, outer) }
+  }
 }

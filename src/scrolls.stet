@@ -7,7 +7,7 @@ import ./damage { tile_size }
 import ./edges { fitted_to_pane }
 import ./geometry { Frames, Rect, bounds }
 import ./matches { Match, find_matches }
-import ./signatures { Column, damaged_columns, hash_clean_tiles }
+import ./signatures { Column, are_columns_of, damaged_columns, hash_clean_tiles }
 import ./steps { Scroll }
 
 // Each scroll takes another search, so this bounds the time spent on a frame that was shuffled.
@@ -22,6 +22,9 @@ pub fn find_scrolls(
   costs: Costs,
   limit: Size,
 ) -> List<Scroll> {
+  claim result.size <= limit
+  claim every scroll in result { scroll.is_inside(frames.layout) }
+
   if costs.of_uploads(uploads) <= costs.per_scroll { return [] }
 
   height = frames.layout.height
@@ -32,6 +35,9 @@ pub fn find_scrolls(
   hash_clean_tiles(edit columns, frames)
   var scrolls = List<Scroll>()
   for _ in 0..min(limit, max_scrolls) {
+    invariant are_columns_of(columns, frames.layout)
+    invariant every scroll in scrolls { scroll.is_inside(frames.layout) }
+
     band = best_band(columns, height, matches) else break
     scroll = fitted_to_pane(frames, scroll_of(band, columns))
     (place, spoiled) = best_place(scrolls, scroll)
@@ -80,6 +86,10 @@ const shifts_to_try = 6
 data Tally { fixed: Int, longest: Match }
 
 fn best_band(columns: [Column], height: Size, matches: [Match]) -> Band? {
+  claim if result is some(band) {
+    band.rows.end <= height and band.rows.end + band.shift <= height
+  }
+
   var tallies = Map<Int, Tally>()
   for found in matches {
     edit tally = tallies.get_or_insert(found.shift, Tally { fixed: 0, longest: found })

@@ -14,9 +14,15 @@ pub data Column {
   is_damaged: List<Bool>,
 }
 
+pub spec fn are_columns_of(columns: [Column], layout: Layout) -> Bool {
+  every column in columns { column.right <= layout.width }
+}
+
 // Returns the columns that `changed` spans, with only the damaged tiles hashed. That's enough to
 // tell whether anything moved, and most frames need no more.
 pub simd fn damaged_columns(frames: Frames, damage: [Rect], changed: Rect) -> List<Column> {
+  claim are_columns_of(result, frames.layout)
+
   layout = frames.layout
   first = changed.left / tile_size
   var columns = List.filled_by(changed.right.ceil_div(tile_size) - first, at => Column {
@@ -45,6 +51,9 @@ pub simd fn damaged_columns(frames: Frames, damage: [Rect], changed: Rect) -> Li
 
 // Hashes the rest. A scroll may read those tiles, or spoil them.
 pub simd fn hash_clean_tiles(edit columns: [Column], frames: Frames) {
+  proved require are_columns_of(columns, frames.layout)
+  claim are_columns_of(columns, frames.layout)
+
   layout = frames.layout
   for y in 0..layout.height {
     for edit column in columns {

@@ -11,20 +11,23 @@ pub fn Scroll.source(self) -> Rect {
   Rect { ..@to, top: @from_top, bottom: @from_top + @to.height() }
 }
 
+pub fn Scroll.is_inside(self, layout: Layout) -> Bool {
+  layout.contains(@to) and @from_top + @to.height() <= layout.height
+}
+
 // A scroll moves pixels that are already in the buffer. An upload takes its rectangle from the new
 // frame.
 pub type Step = scroll(Scroll) | upload(Rect)
 
 pub fn Step.is_inside(self, layout: Layout) -> Bool {
   match self {
-    :scroll(scroll) =>
-      layout.contains(scroll.to) and scroll.from_top + scroll.to.height() <= layout.height
+    :scroll(scroll) => scroll.is_inside(layout)
     :upload(area) => layout.contains(area)
   }
 }
 
 pub fn move_rows(edit buffer: [u8], layout: Layout, scroll: Scroll) {
-  require layout.is_valid(), layout.fits_in(buffer.size), Step.scroll(scroll).is_inside(layout)
+  require layout.is_valid(), layout.fits_in(buffer.size), scroll.is_inside(layout)
   claim every y: Size {
     every column in 0..layout.stride {
       from_y = if holds(scroll.to, layout, column, y) {
