@@ -84,6 +84,15 @@ export fn apply(edit buffer: [u8], after: [u8], layout: Layout, steps: [Step]) f
     }
   }
 
+  // Padding, and whatever follows the frame, is left alone.
+  claim every y: Size {
+    every column in 0..layout.stride {
+      if y >= layout.height or column >= layout.row_size() {
+        byte_at(buffer, layout, column, y) == byte_at(old buffer, layout, column, y)
+      }
+    }
+  }
+
   check_buffers(layout, buffer.size, after.size)
   if not steps.all(step => step.is_inside(layout)) { fail :step_outside_frame }
 
