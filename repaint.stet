@@ -2,7 +2,7 @@
 
 import ./src/costs { Costs }
 import ./src/damage { find_damage }
-import ./src/geometry { Frames, Layout, Rect }
+import ./src/geometry { Extent, Frames, Layout, Rect, max_extent }
 import ./src/meaning { byte_after, byte_at, cost_of }
 import ./src/planner { cheapest_list }
 import ./src/steps { Step, move_rows, upload_rows }
@@ -24,6 +24,9 @@ export fn default_costs() -> Costs {
 // than one upload of the whole frame. Both frames have the given layout.
 export fn plan(before: [u8], after: [u8], layout: Layout, costs: Costs, capacity: u64) -> List<Step>
     fails Problem {
+  claim never panics
+  claim terminates
+
   // The list turns each byte of the old frame's pixels into the new frame's.
   claim if succeeds {
     every y in 0..layout.height, column in 0..layout.row_size() {
@@ -59,8 +62,8 @@ export fn plan(before: [u8], after: [u8], layout: Layout, costs: Costs, capacity
   if damage.is_empty() { return [] }
   if capacity == 0 { fail :no_capacity }
 
-  // Even a step for every byte would be within this limit.
-  cheapest_list(frames, damage, costs, Size(min(capacity, u64(after.size))))
+  // A shorter list is always allowed, and with this many steps at most, their costs can't overflow.
+  cheapest_list(frames, damage, costs, Extent(min(capacity, max_extent)))
 }
 
 // Carries out the steps on `buffer`, in order and in place. Uploads are read from `after`, the new

@@ -1,8 +1,8 @@
 // What a list costs to carry out.
 
-import ./geometry { Rect }
-import ./meaning { cost_of, cost_of_uploads }
-import ./steps { Scroll, Step }
+import ./geometry { Rect, max_extent }
+import ./meaning { cost_of, cost_of_step, cost_of_uploads }
+import ./steps { Step }
 
 // The caller's prices, all in one unit of its choice, such as picoseconds. A step costs the fixed
 // price of its kind, plus the price of each pixel that it writes.
@@ -13,27 +13,37 @@ pub data Costs {
   per_scrolled_pixel: u32,
 }
 
-pub fn Costs.of_upload(self, area: Rect) -> i128 {
-  i128(@per_upload) + i128(@per_uploaded_pixel) * area.pixel_count()
-}
+// A price has 32 bits and a count of pixels has 62, so no step costs as much as this.
+const step_cost_bound: i128 = 1 << 95
 
-pub fn Costs.of_uploads(self, areas: [Rect]) -> i128 {
-  claim result == cost_of_uploads(areas, self)
+pub fn Costs.of_step(self, step: Step) -> i128 {
+  claim result == cost_of_step(step, self), 0 <= result < step_cost_bound
 
-  areas.sum(area => @of_upload(area))
-}
-
-pub fn Costs.of_scroll(self, scroll: Scroll) -> i128 {
-  i128(@per_scroll) + i128(@per_scrolled_pixel) * scroll.to.pixel_count()
+  match step {
+    :scroll(scroll) => i128(@per_scroll) + i128(@per_scrolled_pixel) * scroll.to.pixel_count()
+    :upload(area) => i128(@per_upload) + i128(@per_uploaded_pixel) * area.pixel_count()
+  }
 }
 
 pub fn Costs.of_steps(self, steps: [Step]) -> i128 {
+  require steps.size <= max_extent
   claim result == cost_of(steps, self)
 
-  steps.sum(step => match step {
-    :scroll(scroll) => @of_scroll(scroll)
-    :upload(area) => @of_upload(area)
-  })
+  var total: i128 = 0
+  for at, step in steps {
+    invariant total == cost_of(steps[..at], self), 0 <= total <= at * step_cost_bound
+
+    total += @of_step(step)
+  }
+
+  total
+}
+
+pub fn Costs.of_uploads(self, areas: [Rect]) -> i128 {
+  require areas.size <= max_extent
+  claim result == cost_of_uploads(areas, self)
+
+  @of_steps(areas.map(area => Step.upload(area)))
 }
 
 // The most pixels that are worth uploading needlessly, to save one upload.

@@ -1,7 +1,7 @@
 // Moves a scroll's sides from the edges of tiles to the edges of its pane.
 
 import ./damage { tile_size }
-import ./geometry { Frames, Rect }
+import ./geometry { Extent, Frames, Rect }
 import ./steps { Scroll }
 
 // Each side may move by up to a tile, in or out.
@@ -23,12 +23,15 @@ pub fn fitted_to_pane(frames: Frames, scroll: Scroll) -> Scroll {
 
 // For each column of pixels from `left` up to `right`: the bytes that scrolling it would put right,
 // less those that it would spoil.
-simd fn pixel_gains(frames: Frames, scroll: Scroll, left: Int, right: Int) -> List<Int> {
+simd fn pixel_gains(frames: Frames, scroll: Scroll, left: Extent, right: Extent) -> List<Int> {
+  proved require scroll.is_inside(frames.layout), left <= right <= frames.layout.width
   claim result.size == right - left
 
   layout = frames.layout
   var gains = List.filled((right - left) * layout.bytes_per_pixel, 0)
   for row in 0..scroll.to.height() {
+    invariant every gain in gains { -row <= gain <= row }
+
     // Each row is in another page, where the processor wouldn't think to look ahead.
     ahead = (scroll.to.top + row + 8) * layout.stride + left * layout.bytes_per_pixel
     for at in ahead..ahead + gains.size by 64 {
@@ -51,7 +54,7 @@ simd fn pixel_gains(frames: Frames, scroll: Scroll, left: Int, right: Int) -> Li
 fn best_reach(gains: [Int]) -> Size {
   claim result <= gains.size
 
-  var best: Size = 0, best_total = 0, total = 0
+  var best: Size = 0, best_total: i128 = 0, total: i128 = 0
   for at, gain in gains {
     total += gain
     if total > best_total { (best, best_total) = (at + 1, total) }

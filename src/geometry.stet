@@ -2,8 +2,10 @@
 
 import ./meaning { lie_within }
 
+pub const max_extent = 0x7fff_ffff
+
 // A position or a length: any C `int` that isn't negative.
-pub type Extent = Int where 0 <= it <= 0x7fff_ffff
+pub type Extent = Int where 0 <= it <= max_extent
 
 // The pixels from (left, top) up to, but not including, (right, bottom). It's never empty.
 pub data Rect { left: Extent, top: Extent, right: Extent, bottom: Extent }
@@ -21,9 +23,20 @@ pub fn Rect.contains(self, other: Rect) -> Bool {
 
 // How many pixels are in both.
 pub fn Rect.overlap(self, other: Rect) -> Int {
+  claim 0 <= result < 1 << 62
+
   width = min(@right, other.right) - max(@left, other.left)
   height = min(@bottom, other.bottom) - max(@top, other.top)
   if width > 0 and height > 0 { width * height } else { 0 }
+}
+
+// The total of its overlaps with each of the others.
+pub fn Rect.total_overlap(self, others: [Rect]) -> i128 {
+  claim 0 <= result <= others.size << 62
+
+  var total: i128 = 0
+  for other in others { total += @overlap(other) }
+  total
 }
 
 // The smallest rectangle that holds both.
@@ -73,6 +86,6 @@ pub data Frames { before: [u8], after: [u8], layout: Layout }
   where layout.is_valid(), layout.fits_in(before.size), layout.fits_in(after.size)
 
 // The bytes of the pixels from `left` up to `right`, in row y of a frame.
-pub inline fn Layout.pixels(self, frame: [u8], left: Int, right: Int, y: Int) -> [u8] {
+pub inline fn Layout.pixels(self, frame: [u8], left: Extent, right: Extent, y: Extent) -> [u8] {
   frame[y * @stride + left * @bytes_per_pixel..y * @stride + right * @bytes_per_pixel]
 }

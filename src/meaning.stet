@@ -78,7 +78,7 @@ pub spec fn cost_of_uploads(areas: [Rect], costs: Costs) -> Int {
   cost_of(areas.map(area => Step.upload(area)), costs)
 }
 
-spec fn cost_of_step(step: Step, costs: Costs) -> Int {
+pub spec fn cost_of_step(step: Step, costs: Costs) -> Int {
   match step {
     :upload(area) => Int(costs.per_upload)
       + (area.right - area.left) * (area.bottom - area.top) * costs.per_uploaded_pixel

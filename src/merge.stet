@@ -1,18 +1,20 @@
 // Merges many small boxes into a few rectangles, weighing wasted pixels against another upload.
 
 import ./costs { Costs }
-import ./geometry { Rect, bounds }
-import ./meaning { cost_of_uploads, enclose, lie_within }
+import ./geometry { Extent, Rect, bounds }
+import ./meaning { cost_of_step, cost_of_uploads, enclose, lie_within }
 
 // With no more rectangles than this, there's time to compare every pair before each merge.
 const few = 64
 
 // Returns at most `limit` rectangles that hold all of `damage`, which should be in reading order.
 // They never cost more than the one box around it.
-pub fn cover(damage: [Rect], costs: Costs, limit: Size) -> List<Rect> {
+pub fn cover(damage: [Rect], costs: Costs, limit: Extent) -> List<Rect> {
   require limit > 0
   claim result.size <= limit, enclose(result, damage), stay_within(result, damage)
-  claim if bounds(damage) is some(box) { cost_of_uploads(result, costs) <= costs.of_upload(box) }
+  claim if bounds(damage) is some(box) {
+    cost_of_uploads(result, costs) <= cost_of_step(:upload(box), costs)
+  }
 
   var best: List<Rect> = [bounds(damage) else return []]
   var areas = thinned(damage, costs.affordable_waste(), max(limit, few))
@@ -22,7 +24,7 @@ pub fn cover(damage: [Rect], costs: Costs, limit: Size) -> List<Rect> {
     invariant best.size <= limit, enclose(best, damage), stay_within(best, damage)
     invariant enclose(areas, damage), stay_within(areas, damage)
     invariant if bounds(damage) is some(box) {
-      cost_of_uploads(best, costs) <= costs.of_upload(box)
+      cost_of_uploads(best, costs) <= cost_of_step(:upload(box), costs)
     }
 
     if areas.size <= limit and costs.of_uploads(areas) < costs.of_uploads(best) { best = areas }

@@ -2,13 +2,13 @@
 
 import ./costs { Costs }
 import ./damage { find_damage }
-import ./geometry { Frames, Rect, bounds }
-import ./meaning { byte_after, byte_at, cost_of, covers, holds, is_wrong, source_row }
+import ./geometry { Extent, Frames, Rect, bounds }
+import ./meaning { byte_after, byte_at, cost_of, cost_of_step, covers, holds, is_wrong, source_row }
 import ./merge { cover }
 import ./scrolls { find_scrolls }
 import ./steps { Scroll, Step }
 
-pub fn cheapest_list(frames: Frames, damage: [Rect], costs: Costs, limit: Size) -> List<Step> {
+pub fn cheapest_list(frames: Frames, damage: [Rect], costs: Costs, limit: Extent) -> List<Step> {
   proved require limit > 0, not damage.is_empty(), can_finish(frames, [], damage)
   claim result.size <= limit, is_right(result, frames)
   claim cost_of(result, costs)
@@ -22,10 +22,10 @@ pub fn cheapest_list(frames: Frames, damage: [Rect], costs: Costs, limit: Size) 
   prove if bounds(damage) is some(box) {
     whole.contains(box)
       and box.pixel_count() <= whole.pixel_count()
-      and costs.of_upload(box) <= costs.of_upload(whole)
+      and cost_of_step(:upload(box), costs) <= cost_of_step(:upload(whole), costs)
   }
 
-  prove cost_of(plain, costs) <= costs.of_upload(whole)
+  prove cost_of(plain, costs) <= cost_of_step(:upload(whole), costs)
 
   // A scroll usually brings new rows into view, so half of the list is kept for uploads.
   scrolls = find_scrolls(frames, damage, uploads, costs, limit.ceil_div(2))
@@ -40,7 +40,7 @@ fn with_scrolls(
   damage: [Rect],
   scrolls: [Scroll],
   costs: Costs,
-  limit: Size,
+  limit: Extent,
 ) -> List<Step>? {
   proved require scrolls.size <= limit, every scroll in scrolls { scroll.is_inside(frames.layout) }
   proved require can_finish(frames, [], damage)

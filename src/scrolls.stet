@@ -1,13 +1,13 @@
 // Guesses which areas scrolled. Nothing here has to be right, since whatever a scroll leaves wrong
 // is uploaded afterward.
 
-import ./bands { Band, grown_band, is_reserved }
+import ./bands { Band, fits, grown_band, unreserved }
 import ./costs { Costs }
 import ./damage { tile_size }
 import ./edges { fitted_to_pane }
-import ./geometry { Frames, Rect, bounds }
-import ./matches { Match, find_matches }
-import ./signatures { Column, are_columns_of, damaged_columns, hash_clean_tiles }
+import ./geometry { Extent, Frames, Layout, Rect, bounds, max_extent }
+import ./matches { Match, find_matches, is_within }
+import ./signatures { Column, are_columns_of, damaged_columns, hash_clean_tiles, have_height }
 import ./steps { Scroll }
 
 // Each scroll takes another search, so this bounds the time spent on a frame that was shuffled.
@@ -20,15 +20,18 @@ pub fn find_scrolls(
   damage: [Rect],
   uploads: [Rect],
   costs: Costs,
-  limit: Size,
+  limit: Extent,
 ) -> List<Scroll> {
+  proved require uploads.size <= max_extent, every box in damage { frames.layout.contains(box) }
   claim result.size <= limit
   claim every scroll in result { scroll.is_inside(frames.layout) }
 
   if costs.of_uploads(uploads) <= costs.per_scroll { return [] }
 
   height = frames.layout.height
-  var columns = damaged_columns(frames, damage, bounds(damage) else return [])
+  changed = bounds(damage) else return []
+  prove Rect { left: 0, top: 0, right: frames.layout.width, bottom: height }.contains(changed)
+  var columns = damaged_columns(frames, damage, changed)
   var matches = find_matches(columns, height)
   if matches.is_empty() { return [] }
 
@@ -36,26 +39,32 @@ pub fn find_scrolls(
   var scrolls = List<Scroll>()
   for _ in 0..min(limit, max_scrolls) {
     invariant are_columns_of(columns, frames.layout)
+    invariant every found in matches { is_within(found, columns.size, height) }
     invariant every scroll in scrolls { scroll.is_inside(frames.layout) }
 
     band = best_band(columns, height, matches) else break
-    scroll = fitted_to_pane(frames, scroll_of(band, columns))
+    scroll = fitted_to_pane(frames, scroll_of(band, columns, frames.layout))
     (place, spoiled) = best_place(scrolls, scroll)
 
     // Bands come best first, so once one doesn't pay, the rest are unlikely to.
-    covered = uploads.sum(area => i128(area.overlap(scroll.to)))
-    saved = covered - spoiled - i128(band.wrong_strips(columns)) * tile_size
-    if saved * costs.per_uploaded_pixel <= costs.of_scroll(scroll) { break }
+    covered = scroll.to.total_overlap(uploads)
+    prove 0 <= covered <= 1 << 93, -(1 << 70) <= spoiled <= 1 << 70
+    saved = covered - spoiled - i128(band.wrong_strips(columns, height)) * tile_size
+    prove -(1 << 94) <= saved <= 1 << 94
+    if saved * costs.per_uploaded_pixel <= costs.of_step(:scroll(scroll)) { break }
 
     scrolls.insert(place, scroll)
-    band.reserve(edit columns)
-    matches.retain(found => not is_reserved(columns, found))
+    band.reserve(edit columns, frames.layout)
+    matches = unreserved(matches, columns, height)
   }
 
   scrolls
 }
 
-fn scroll_of(band: Band, columns: [Column]) -> Scroll {
+fn scroll_of(band: Band, columns: [Column], layout: Layout) -> Scroll {
+  proved require are_columns_of(columns, layout), fits(band, columns.size, layout.height)
+  claim result.is_inside(layout)
+
   to = Rect {
     left: columns[band.columns.start].left,
     top: band.rows.start,
@@ -69,7 +78,14 @@ fn scroll_of(band: Band, columns: [Column]) -> Scroll {
 // One scroll can overwrite what a later one reads. Returns the place in the list where a new one
 // would spoil the fewest pixels in that way, and how many.
 fn best_place(scrolls: [Scroll], added: Scroll) -> (Size, i128) {
-  var spoiled = scrolls.sum(later => i128(added.to.overlap(later.source())))
+  proved require scrolls.size <= max_scrolls
+  proved require every scroll in scrolls + [added] {
+    scroll.from_top + scroll.to.height() <= max_extent
+  }
+
+  claim result.0 <= scrolls.size, -(1 << 70) <= result.1 <= 1 << 70
+
+  var spoiled = added.to.total_overlap(scrolls.map(later => later.source()))
   var best = (Size(0), spoiled)
   for at, passed in scrolls {
     spoiled += passed.to.overlap(added.source()) - added.to.overlap(passed.source())
@@ -83,15 +99,19 @@ fn best_place(scrolls: [Scroll], added: Scroll) -> (Size, i128) {
 // are all tried, and the one that explains the most wins.
 const shifts_to_try = 6
 
-data Tally { fixed: Int, longest: Match }
+data Tally { fixed: i128, longest: Match }
 
-fn best_band(columns: [Column], height: Size, matches: [Match]) -> Band? {
-  claim if result is some(band) {
-    band.rows.end <= height and band.rows.end + band.shift <= height
-  }
+fn best_band(columns: [Column], height: Extent, matches: [Match]) -> Band? {
+  proved require columns.size <= max_extent, have_height(columns, height)
+  proved require every found in matches { is_within(found, columns.size, height) }
+  claim if result is some(band) { fits(band, columns.size, height) }
 
   var tallies = Map<Int, Tally>()
-  for found in matches {
+  for at, found in matches {
+    invariant every _, tally in tallies {
+      0 <= tally.fixed <= at * max_extent and is_within(tally.longest, columns.size, height)
+    }
+
     edit tally = tallies.get_or_insert(found.shift, Tally { fixed: 0, longest: found })
     tally.fixed += found.fixed
     if found.fixed > tally.longest.fixed { tally.longest = found }

@@ -3,24 +3,37 @@
 // only lead to a worse list, since pixels are compared again before anything is left out of one.
 
 import ./damage { tile_size }
-import ./geometry { Frames, Layout, Rect }
+import ./geometry { Extent, Frames, Layout, Rect }
 
 // One column of tiles, with a hash for each row. A strip that hasn't been hashed is 0 in both.
 pub data Column {
-  left: Int,
-  right: Int,
+  left: Extent,
+  right: Extent,
   before: List<u32>,
   after: List<u32>,
   is_damaged: List<Bool>,
 }
 
 pub spec fn are_columns_of(columns: [Column], layout: Layout) -> Bool {
-  every column in columns { column.right <= layout.width }
+  columns.size <= layout.width
+    and have_height(columns, layout.height)
+    and every at, column in columns {
+      column.left == columns[0].left + at * tile_size and column.left < column.right <= layout.width
+    }
+}
+
+pub spec fn have_height(columns: [Column], height: Int) -> Bool {
+  every column in columns {
+    column.before.size == height
+      and column.after.size == height
+      and column.is_damaged.size * tile_size >= height
+  }
 }
 
 // Returns the columns that `changed` spans, with only the damaged tiles hashed. That's enough to
 // tell whether anything moved, and most frames need no more.
 pub simd fn damaged_columns(frames: Frames, damage: [Rect], changed: Rect) -> List<Column> {
+  proved require frames.layout.contains(changed), every box in damage { changed.contains(box) }
   claim are_columns_of(result, frames.layout)
 
   layout = frames.layout
@@ -34,11 +47,17 @@ pub simd fn damaged_columns(frames: Frames, damage: [Rect], changed: Rect) -> Li
   })
 
   for box in damage {
+    invariant are_columns_of(columns, layout)
+
     columns[box.left / tile_size - first].is_damaged[box.top / tile_size] = true
   }
 
   for y in 0..layout.height {
+    invariant are_columns_of(columns, layout)
+
     for edit column in columns {
+      invariant are_columns_of(columns, layout)
+
       if column.is_damaged[y / tile_size] {
         column.before[y] = column.hash_strip(frames.before, layout, y)
         column.after[y] = column.hash_strip(frames.after, layout, y)
@@ -52,11 +71,15 @@ pub simd fn damaged_columns(frames: Frames, damage: [Rect], changed: Rect) -> Li
 // Hashes the rest. A scroll may read those tiles, or spoil them.
 pub simd fn hash_clean_tiles(edit columns: [Column], frames: Frames) {
   proved require are_columns_of(columns, frames.layout)
-  claim are_columns_of(columns, frames.layout)
+  claim are_columns_of(columns, frames.layout), columns.size == old columns.size
 
   layout = frames.layout
   for y in 0..layout.height {
+    invariant are_columns_of(columns, layout)
+
     for edit column in columns {
+      invariant are_columns_of(columns, layout)
+
       if not column.is_damaged[y / tile_size] {
         column.before[y] = column.hash_strip(frames.before, layout, y)
         column.after[y] = column.before[y]
@@ -65,7 +88,7 @@ pub simd fn hash_clean_tiles(edit columns: [Column], frames: Frames) {
   }
 }
 
-inline fn Column.hash_strip(self, frame: [u8], layout: Layout, y: Int) -> u32 {
+inline fn Column.hash_strip(self, frame: [u8], layout: Layout, y: Extent) -> u32 {
   // Hashing mostly waits for memory, so ask for the strip below this one now.
   below = (y + 1) * layout.stride + @left * layout.bytes_per_pixel
   frame.prefetch(below)
