@@ -28,7 +28,5 @@ pub fn plan_and_apply(edit buffer: [u8], after: [u8], layout: Layout, costs: Cos
       == if at < frame_size and at % stride < row_size { after[at] } else { old buffer[at] }
   } by {
     prove buffer[at] == byte_at(buffer, layout, at % stride, at / stride)
-    prove (at < frame_size and at % stride < row_size)
-      == (at / stride < layout.height and at % stride < row_size)
   }
 }

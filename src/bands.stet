@@ -124,8 +124,6 @@ pub fn Band.reserve(self, edit columns: [Column], layout: Layout) {
   claim are_columns_of(columns, layout), columns.size == old columns.size
 
   for at in @columns.start..@columns.end {
-    invariant are_columns_of(columns, layout)
-
     columns[at].after[@rows.start..@rows.end].fill(reserved)
   }
 }

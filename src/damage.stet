@@ -11,21 +11,20 @@ pub const tile_size = 32
 // Compares the new frame with what the scrolls would make of the old one, within `area`. Returns
 // the smallest box around the wrong pixels of each tile that has any, in reading order.
 pub fn find_damage(frames: Frames, scrolls: [Scroll], area: Rect) -> List<Rect> {
+  spec start = frames.layout.column(area.left)
+  spec end = frames.layout.column(area.right)
   proved require can_compare(frames.layout, scrolls, area)
   claim every box in result { frames.layout.contains(box) }
   claim if is_finished(frames, scrolls) { result.is_empty() }
-  claim every y in area.top..area.bottom, column in frames.layout.column(
-    area.left
-  )..frames.layout.column(area.right) {
+  claim every y in area.top..area.bottom, column in start..end {
     if is_wrong(frames, scrolls, column, y) { covers(result, frames.layout, column, y) }
   }
 
   var damage = List<Rect>()
   var top = area.top
   while top < area.bottom {
-    invariant every y in area.top..top, column in frames.layout.column(
-      area.left
-    )..frames.layout.column(area.right) {
+    // Whatever is wrong above `top` is in a box already.
+    invariant every y in area.top..top, column in start..end {
       if is_wrong(frames, scrolls, column, y) { covers(damage, frames.layout, column, y) }
     }
 
@@ -38,12 +37,12 @@ pub fn find_damage(frames: Frames, scrolls: [Scroll], area: Rect) -> List<Rect> 
 }
 
 fn damage_in_tile_row(frames: Frames, scrolls: [Scroll], area: Rect) -> List<Rect> {
+  spec start = frames.layout.column(area.left)
+  spec end = frames.layout.column(area.right)
   proved require can_compare(frames.layout, scrolls, area)
   claim every box in result { frames.layout.contains(box) }
   claim if is_finished(frames, scrolls) { result.is_empty() }
-  claim every y in area.top..area.bottom, column in frames.layout.column(
-    area.left
-  )..frames.layout.column(area.right) {
+  claim every y in area.top..area.bottom, column in start..end {
     if is_wrong(frames, scrolls, column, y) { covers(result, frames.layout, column, y) }
   }
 
@@ -53,10 +52,7 @@ fn damage_in_tile_row(frames: Frames, scrolls: [Scroll], area: Rect) -> List<Rec
   // tile's box over the inner ones, which then needn't be read.
   var top = area.top, bottom = area.bottom
   while top < bottom {
-    invariant are_sound(boxes, frames, scrolls)
-    invariant every y in area.top..area.bottom, column in frames.layout.column(
-      area.left
-    )..frames.layout.column(area.right) {
+    invariant every y in area.top..area.bottom, column in start..end {
       if not top <= y < bottom and is_wrong(frames, scrolls, column, y) {
         is_marked(boxes, frames.layout, column, y)
       }
@@ -78,20 +74,17 @@ fn damage_in_tile_row(frames: Frames, scrolls: [Scroll], area: Rect) -> List<Rec
 inline fn tile_end(at: Extent) -> Int { (at / tile_size + 1) * tile_size }
 
 fn mark_row(edit boxes: [Rect?], frames: Frames, scrolls: [Scroll], area: Rect, row: Extent) {
+  spec start = frames.layout.column(area.left)
+  spec end = frames.layout.column(area.right)
   proved require can_compare(frames.layout, scrolls, area), row < frames.layout.height
   proved require area.right <= boxes.size * tile_size, are_sound(boxes, frames, scrolls)
   claim are_sound(boxes, frames, scrolls), have_grown(boxes, old boxes)
-  claim every column in frames.layout.column(area.left)..frames.layout.column(area.right) {
+  claim every column in start..end {
     if is_wrong(frames, scrolls, column, row) { is_marked(boxes, frames.layout, column, row) }
   }
 
   var x = area.left
   while x < area.right {
-    invariant are_sound(boxes, frames, scrolls), have_grown(boxes, old boxes)
-    invariant every column in frames.layout.column(area.left)..frames.layout.column(x) {
-      if is_wrong(frames, scrolls, column, row) { is_marked(boxes, frames.layout, column, row) }
-    }
-
     run = traced(scrolls, frames.layout, Run { left: x, right: area.right, y: row, from_y: row })
     mark_run(edit boxes, frames, scrolls, run)
     x = run.right
@@ -112,8 +105,6 @@ fn traced(scrolls: [Scroll], layout: Layout, start: Run) -> Run {
 
   var run = start
   for at, scroll in reverse scrolls {
-    invariant run.left == start.left, start.left < run.right <= start.right
-    invariant run.y == start.y, run.from_y < layout.height
     invariant every column in layout.column(run.left)..layout.column(run.right) {
       source_row(scrolls, layout, column, run.y)
         == source_row(scrolls[..at], layout, column, run.from_y)
@@ -152,8 +143,6 @@ simd fn mark_run(edit boxes: [Rect?], frames: Frames, scrolls: [Scroll], run: Ru
 
   var x = run.left
   while x < run.right {
-    invariant run.left <= x <= run.right
-    invariant are_sound(boxes, frames, scrolls), have_grown(boxes, old boxes)
     invariant every column in frames.layout.column(run.left)..frames.layout.column(x) {
       if shown[column] != wanted[column] { is_marked(boxes, frames.layout, column, run.y) }
     }
@@ -175,10 +164,12 @@ simd fn mark_run(edit boxes: [Rect?], frames: Frames, scrolls: [Scroll], run: Ru
   }
 }
 
+// Whether the area and the scrolls are all inside the frame.
 spec fn can_compare(layout: Layout, scrolls: [Scroll], area: Rect) -> Bool {
   layout.contains(area) and every scroll in scrolls { scroll.is_inside(layout) }
 }
 
+// Whether every byte of the run really comes from its `from_y`.
 spec fn is_traced(run: Run, scrolls: [Scroll], layout: Layout) -> Bool {
   every column in layout.column(run.left)..layout.column(run.right) {
     source_row(scrolls, layout, column, run.y) == run.from_y

@@ -26,7 +26,6 @@ pub fn find_matches(columns: [Column], height: Extent) -> List<Match> {
   var first_rows = List.filled(2 << height.bit_width(), u32(0))
   for at, column in columns {
     invariant every found in matches { is_within(found, at, height) }
-    invariant every row in first_rows { row < height or row == 0 }
 
     if column.before != column.after { match_column(edit matches, edit first_rows, at, column) }
   }

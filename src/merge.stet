@@ -23,9 +23,6 @@ pub fn cover(damage: [Rect], costs: Costs, limit: Extent) -> List<Rect> {
   loop {
     invariant best.size <= limit, enclose(best, damage), stay_within(best, damage)
     invariant enclose(areas, damage), stay_within(areas, damage)
-    invariant if bounds(damage) is some(box) {
-      cost_of_uploads(best, costs) <= cost_of_step(:upload(box), costs)
-    }
 
     if areas.size <= limit and costs.of_uploads(areas) < costs.of_uploads(best) { best = areas }
     if not 2 < areas.size <= few { return best }
@@ -40,8 +37,6 @@ fn thinned(damage: [Rect], affordable_waste: Int, goal: Size) -> List<Rect> {
 
   var areas = swept(damage, affordable_waste, 1)
   for power in 8..63 {
-    invariant enclose(areas, damage), stay_within(areas, damage)
-
     if areas.size <= goal { break }
     if 1 << power > affordable_waste { areas = swept(areas, 1 << power, goal) }
   }
@@ -59,8 +54,6 @@ fn swept(boxes: [Rect], max_waste: Int, goal: Size) -> List<Rect> {
 
   var areas = List<Rect>()
   for at, box in boxes {
-    invariant enclose(areas, boxes[..at]), stay_within(areas, boxes)
-
     var grown = box
     while areas.size + boxes.size - at > goal {
       invariant enclose(areas + [grown], boxes[..at + 1]), stay_within(areas + [grown], boxes)

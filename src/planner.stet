@@ -8,6 +8,7 @@ import ./merge { cover }
 import ./scrolls { find_scrolls }
 import ./steps { Scroll, Step }
 
+// `damage` is what differs between the frames.
 pub fn cheapest_list(frames: Frames, damage: [Rect], costs: Costs, limit: Extent) -> List<Step> {
   proved require limit > 0, not damage.is_empty(), can_finish(frames, [], damage)
   claim result.size <= limit, is_right(result, frames)
@@ -16,16 +17,12 @@ pub fn cheapest_list(frames: Frames, damage: [Rect], costs: Costs, limit: Extent
 
   uploads = cover(damage, costs, limit)
   spec whole = Rect { left: 0, top: 0, right: frames.layout.width, bottom: frames.layout.height }
-  prove every area in uploads { whole.contains(area) }
   plain = as_steps(frames, [], uploads)
-  prove plain == uploads.map(area => Step.upload(area))
   prove if bounds(damage) is some(box) {
     whole.contains(box)
       and box.pixel_count() <= whole.pixel_count()
       and cost_of_step(:upload(box), costs) <= cost_of_step(:upload(whole), costs)
   }
-
-  prove cost_of(plain, costs) <= cost_of_step(:upload(whole), costs)
 
   // A scroll usually brings new rows into view, so half of the list is kept for uploads.
   scrolls = find_scrolls(frames, damage, uploads, costs, limit.ceil_div(2))
@@ -46,21 +43,17 @@ fn with_scrolls(
   proved require can_finish(frames, [], damage)
   claim if result is some(steps) { steps.size <= limit and is_right(steps, frames) }
 
-  // Outside these two areas the frames are equal, and stay so.
   written = try bounds(scrolls.map(scroll => scroll.to))
   changed = try bounds(damage)
   spec whole = Rect { left: 0, top: 0, right: frames.layout.width, bottom: frames.layout.height }
-  prove whole.contains(written), whole.contains(changed)
+
+  // Outside these two areas the frames are equal, and stay so, which saves comparing them again.
   prove every y in 0..frames.layout.height, column in 0..frames.layout.row_size() {
     if not holds(written, frames.layout, column, y) {
       source_row(scrolls, frames.layout, column, y) == y
     }
   } by {
     unmoved(frames, scrolls, written, column, y)
-  }
-
-  prove every y in 0..frames.layout.height, column in 0..frames.layout.row_size() {
-    if is_wrong(frames, [], column, y) { holds(changed, frames.layout, column, y) }
   }
 
   left_over = find_damage(frames, scrolls, changed.joined(written))
@@ -110,12 +103,15 @@ pub spec fn is_right(steps: [Step], frames: Frames) -> Bool {
     }
 }
 
+// A byte that no scroll writes stays in its row.
 proof fn unmoved(frames: Frames, scrolls: [Scroll], written: Rect, column: Int, y: Int) {
   require every scroll in scrolls { written.contains(scroll.to) }
   require not holds(written, frames.layout, column, y)
   claim source_row(scrolls, frames.layout, column, y) == y
 }
 
+// With the scrolls first, a byte ends up as the new frame's if an upload holds it, and otherwise as
+// the scrolls left it.
 proof fn scrolls_then_uploads(
   steps: [Step],
   frames: Frames,

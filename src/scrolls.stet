@@ -38,10 +38,6 @@ pub fn find_scrolls(
   hash_clean_tiles(edit columns, frames)
   var scrolls = List<Scroll>()
   for _ in 0..min(limit, max_scrolls) {
-    invariant are_columns_of(columns, frames.layout)
-    invariant every found in matches { is_within(found, columns.size, height) }
-    invariant every scroll in scrolls { scroll.is_inside(frames.layout) }
-
     band = best_band(columns, height, matches) else break
     scroll = fitted_to_pane(frames, scroll_of(band, columns, frames.layout))
     (place, spoiled) = best_place(scrolls, scroll)
@@ -50,7 +46,6 @@ pub fn find_scrolls(
     covered = scroll.to.total_overlap(uploads)
     prove 0 <= covered <= 1 << 93, -(1 << 70) <= spoiled <= 1 << 70
     saved = covered - spoiled - i128(band.wrong_strips(columns, height)) * tile_size
-    prove -(1 << 94) <= saved <= 1 << 94
     if saved * costs.per_uploaded_pixel <= costs.of_step(:scroll(scroll)) { break }
 
     scrolls.insert(place, scroll)

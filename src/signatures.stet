@@ -47,8 +47,6 @@ pub simd fn damaged_columns(frames: Frames, damage: [Rect], changed: Rect) -> Li
   })
 
   for box in damage {
-    invariant are_columns_of(columns, layout)
-
     columns[box.left / tile_size - first].is_damaged[box.top / tile_size] = true
   }
 
@@ -56,8 +54,6 @@ pub simd fn damaged_columns(frames: Frames, damage: [Rect], changed: Rect) -> Li
     invariant are_columns_of(columns, layout)
 
     for edit column in columns {
-      invariant are_columns_of(columns, layout)
-
       if column.is_damaged[y / tile_size] {
         column.before[y] = column.hash_strip(frames.before, layout, y)
         column.after[y] = column.hash_strip(frames.after, layout, y)
@@ -75,11 +71,7 @@ pub simd fn hash_clean_tiles(edit columns: [Column], frames: Frames) {
 
   layout = frames.layout
   for y in 0..layout.height {
-    invariant are_columns_of(columns, layout)
-
     for edit column in columns {
-      invariant are_columns_of(columns, layout)
-
       if not column.is_damaged[y / tile_size] {
         column.before[y] = column.hash_strip(frames.before, layout, y)
         column.after[y] = column.before[y]
