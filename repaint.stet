@@ -3,7 +3,7 @@
 import ./src/costs { Costs }
 import ./src/damage { find_damage }
 import ./src/geometry { Extent, Frames, Layout, Rect, max_extent }
-import ./src/meaning { byte_after, byte_at, cost_of }
+import ./src/meaning { byte_after, byte_at, cost_of, has_room, stays_inside }
 import ./src/planner { cheapest_list }
 import ./src/steps { Step, move_rows, upload_rows }
 
@@ -29,13 +29,13 @@ export fn plan(before: [u8], after: [u8], layout: Layout, costs: Costs, capacity
 
   // The list turns each byte of the old frame's pixels into the new frame's.
   claim if succeeds {
-    every y in 0..layout.height, column in 0..layout.row_size() {
+    every y in 0..layout.height, column in 0..layout.width * layout.bytes_per_pixel {
       byte_after(result, before, after, layout, column, y) == byte_at(after, layout, column, y)
     }
   }
 
   claim if succeeds {
-    every step in result { step.is_inside(layout) }
+    every step in result { stays_inside(step, layout) }
   }
 
   claim if succeeds { result.size <= capacity }
@@ -45,8 +45,9 @@ export fn plan(before: [u8], after: [u8], layout: Layout, costs: Costs, capacity
   }
 
   // Identical frames give an empty list, and any that fit the layout give some list.
-  spec fits = layout.is_valid() and layout.fits_in(before.size) and layout.fits_in(after.size)
-  spec is_identical = every y in 0..layout.height, column in 0..layout.row_size() {
+  spec fits = has_room(layout, before.size) and has_room(layout, after.size)
+  spec is_identical = every y in 0..layout.height, column in 0
+      ..layout.width * layout.bytes_per_pixel {
     byte_at(before, layout, column, y) == byte_at(after, layout, column, y)
   }
 
@@ -73,10 +74,9 @@ export fn apply(edit buffer: [u8], after: [u8], layout: Layout, steps: [Step]) f
   claim never allocates
   claim terminates
   claim succeeds
-    == (layout.is_valid()
-      and layout.fits_in(buffer.size)
-      and layout.fits_in(after.size)
-      and every step in steps { step.is_inside(layout) })
+    == (has_room(layout, buffer.size)
+      and has_room(layout, after.size)
+      and every step in steps { stays_inside(step, layout) })
   claim if fails { buffer == old buffer }
   claim if succeeds {
     every y: Size {
@@ -90,7 +90,7 @@ export fn apply(edit buffer: [u8], after: [u8], layout: Layout, steps: [Step]) f
   // Padding, and whatever follows the frame, is left alone.
   claim every y: Size {
     every column in 0..layout.stride {
-      if y >= layout.height or column >= layout.row_size() {
+      if y >= layout.height or column >= layout.width * layout.bytes_per_pixel {
         byte_at(buffer, layout, column, y) == byte_at(old buffer, layout, column, y)
       }
     }

@@ -5,6 +5,24 @@ import ./costs { Costs }
 import ./geometry { Frames, Layout, Rect }
 import ./steps { Scroll, Step }
 
+// Whether the layout makes sense, and a buffer of this size reaches its last pixel.
+pub spec fn has_room(layout: Layout, buffer_size: Int) -> Bool {
+  row_size = layout.width * layout.bytes_per_pixel
+  is_empty = layout.width == 0 or layout.height == 0
+  layout.bytes_per_pixel > 0
+    and row_size <= layout.stride
+    and (is_empty or (layout.height - 1) * layout.stride + row_size <= buffer_size)
+}
+
+// Whether all that the step reads and writes is inside the frame.
+pub spec fn stays_inside(step: Step, layout: Layout) -> Bool {
+  match step {
+    :upload(area) => area.right <= layout.width and area.bottom <= layout.height
+    :scroll(Scroll { to, from_top }) =>
+      to.right <= layout.width and max(to.top, from_top) + to.bottom - to.top <= layout.height
+  }
+}
+
 pub spec fn byte_at(frame: [u8], layout: Layout, column: Int, y: Int) -> u8 {
   frame.get(y * layout.stride + column) else 0
 }
