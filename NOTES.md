@@ -18,3 +18,12 @@
 4. Identical frames give an empty list.
 5. No step reaches outside the window, and nothing is written outside its pixels.
 6. A list or a buffer that doesn't fit the window is refused, and my buffer is left as it was.
+
+## Other rules
+- A list has its scrolls first and its uploads last. Uploads may overlap each other.
+- A list has at most 16 scrolls, and they take at most half of the capacity, rounded up.
+- A list uses scrolls only if that makes it cheaper than the one found with uploads alone.
+- A scroll is noticed only if at least 4 rows moved together, across the full width of some tile. So
+  a pane that's narrower than 63 pixels may be uploaded instead.
+- If two bands trade places, only one is copied, since it overwrites the other.
+- A frame with no width or no height gives an empty list, and needs no buffer.
