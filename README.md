@@ -61,8 +61,8 @@ needs about a tenth of one frame's memory, at 4 bytes a pixel.
 ## Speed
 
 hosts/c/bench.c times a text editor's frames. These are its best times for `repaint_plan`, on one
-core of a shared Xeon server, where `memcmp` of two equal 4K frames takes 5.1 ms. When the server
-was busy, everything took about twice as long.
+core of a shared Xeon server, where `memcmp` of two equal 4K frames takes 5.1 ms. Times vary by
+about a factor of two with the server's load.
 
 | What happened | 1920x1080 | 3840x2160 | The 4K list's cost, of a full repaint's |
 |-|-:|-:|-:|
