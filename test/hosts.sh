@@ -3,7 +3,7 @@
 set -eu
 
 stet build --lib c repaint.stet -o dist/c
-for program in demo checks bench; do
+for program in demo checks bench load; do
   cc -O2 -Wall -Wextra -Werror -iquote dist/c "hosts/c/$program.c" dist/c/repaint_rt.c \
     dist/c/librepaint.a -pthread -o "dist/$program"
 done
@@ -24,3 +24,7 @@ END
 dist/checks
 dist/bench 1920 1080 1
 dist/bench 7680 4320 1
+
+# This is the hash of the lists that the library gave before it was tuned.
+dist/load 100 > dist/load.txt
+grep -x 'lists 312992c0' dist/load.txt

@@ -1,6 +1,5 @@
 // Times the library on a text editor's frames, and checks each list. The arguments are the window's
 // width and height, and how many times to run each case.
-#include <time.h>
 #include "rules.h"
 
 enum { CAPACITY = 16, SIDEBAR = 301, TOOLBAR = 45, STATUS = 25, SCROLLBAR = 14, LINE = 22, LETTER = 11 };
@@ -38,12 +37,6 @@ static void draw(uint8_t *frame, View view) {
   for (int y = 0; y < height; y++) {
     for (int x = 0; x < width; x++) ((uint32_t *)frame)[(size_t)y * width + x] = pixel(view, x, y);
   }
-}
-
-static double now_ms(void) {
-  struct timespec time;
-  clock_gettime(CLOCK_MONOTONIC, &time);
-  return time.tv_sec * 1e3 + time.tv_nsec / 1e6;
 }
 
 // Runs a statement `rounds` times, and sets `best` to its shortest time.

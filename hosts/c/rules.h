@@ -2,6 +2,7 @@
 #include <stdio.h>
 #include <stdlib.h>
 #include <string.h>
+#include <time.h>
 #include "repaint.h"
 
 #define EXPECT(condition) \
@@ -17,6 +18,12 @@ static inline uint32_t scramble(uint32_t n) {
   n = (n ^ n >> 16) * 0x7feb352d;
   n = (n ^ n >> 15) * 0x846ca68b;
   return n ^ n >> 16;
+}
+
+static inline double now_ms(void) {
+  struct timespec time;
+  clock_gettime(CLOCK_MONOTONIC, &time);
+  return time.tv_sec * 1e3 + time.tv_nsec / 1e6;
 }
 
 static inline uint8_t *copy_of(const uint8_t *bytes, size_t size) {
@@ -37,6 +44,17 @@ static inline void apply_to(uint8_t *buffer, const Frames *frames, repaint_StepL
       repaint_apply((repaint_MutableBytes){buffer, frames->size}, (repaint_Bytes){frames->after, frames->size},
                     &frames->layout, (repaint_StepSlice){steps.data, steps.size});
   EXPECT(applied.kind == repaint_NothingOrProblem_ok);
+}
+
+// Adds a list to a running hash, by which two builds' answers can be compared.
+static inline uint32_t digested(uint32_t digest, repaint_StepList steps) {
+  for (size_t i = 0; i < steps.size; i++) {
+    bool is_scroll = steps.data[i].kind == repaint_Step_scroll;
+    repaint_Rect to = is_scroll ? steps.data[i].scroll.to : steps.data[i].upload;
+    int64_t numbers[] = {to.left, to.top, to.right, to.bottom, is_scroll ? steps.data[i].scroll.from_top : -1};
+    for (int n = 0; n < 5; n++) digest = scramble(digest + numbers[n]);
+  }
+  return scramble(digest + 1);
 }
 
 // Returns the list's cost as a share of a full repaint's.
