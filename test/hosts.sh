@@ -21,10 +21,13 @@ The document scrolls by 48 rows
   upload 650x48 at (150, 552)
 END
 
-dist/checks
 dist/bench 1920 1080 1
 dist/bench 7680 4320 1
 
-# This is the hash of the lists that the library gave before it was tuned.
+# These are hashes of the lists that the plain version gave, when it was the library.
+dist/checks > dist/checks.txt
+grep -x 'lists 66423502' dist/checks.txt
+dist/checks 60 2000 > dist/large.txt
+grep -x 'lists db971d0a' dist/large.txt
 dist/load 100 > dist/load.txt
 grep -x 'lists 312992c0' dist/load.txt

@@ -1,11 +1,14 @@
+import random
 import ../repaint { apply, default_costs, plan }
 import ../src/costs { Costs }
-import ../src/geometry { Layout, Rect }
+import ../src/geometry { Frames, Layout, Rect, max_extent }
 import ../src/steps { Step }
 import ./model { plain_cost, plainly_applied, rect, scroll, upload }
+import ./plain/planner { plain_plan }
 import ./scene { Scene }
 
-// Plans a scene, and checks the rules that every list has to keep.
+// Plans a scene, and checks the rules that every list has to keep, and that it's the plain
+// version's.
 fn checked_plan(scene: Scene, capacity: u64 = 16, costs: Costs = default_costs()) -> List<Step> {
   steps = plan(scene.before, scene.after, scene.layout, costs, capacity)
   expect steps.size <= capacity
@@ -20,6 +23,9 @@ fn checked_plan(scene: Scene, capacity: u64 = 16, costs: Costs = default_costs()
   var buffer = copy scene.before
   apply(edit buffer, scene.after, scene.layout, steps)
   expect buffer == wanted
+
+  frames = Frames { before: scene.before, after: scene.after, layout: scene.layout }
+  expect steps == plain_plan(frames, costs, Int(min(capacity, max_extent)))
   steps
 }
 
@@ -239,4 +245,32 @@ test "any changes at any prices keep the rules" (
 
   _ = checked_plan(scene, capacity, costs)
   _ = checked_plan(scene, capacity, step_costing(10))  // Generated prices seldom favor scrolls.
+}
+
+fn any_area(edit rng: random.Rng, layout: Layout) -> Rect {
+  (left, top) = (rng.below(layout.width) / 3, rng.below(layout.height) / 3)
+  right = layout.width - rng.below(2) * rng.below(layout.width - left)
+  rect(left, top, right, layout.height - rng.below(2) * rng.below(layout.height - top))
+}
+
+test "windows of text, in any size and format, give the plain version's list" (seed: u64) {
+  set_time_limit(120s)
+  var rng = random.new(seed)
+  bytes_per_pixel = [1, 2, 3, 4, 4, 4, 4, 5][rng.below(8)]
+  var scene = Scene(1 + rng.below(200), 1 + rng.below(140), bytes_per_pixel, rng.below(9))
+  for n in 0..3 {
+    scene.write(any_area(edit rng, scene.layout), seed +% u64(n))
+  }
+
+  scene.settle()
+  for n in 0..1 + rng.below(3) {
+    area = any_area(edit rng, scene.layout)
+    if rng.below(4) == 0 {
+      scene.write(area, u64(n))
+    } else {
+      scene.scroll(area, rng.below(81) - 40, u64(n))
+    }
+  }
+
+  _ = checked_plan(scene, u64(1 + rng.below(20)), step_costing(u32([0, 10, 200][rng.below(3)])))
 }

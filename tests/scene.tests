@@ -51,3 +51,20 @@ pub fn Scene.scroll(edit self, pane: Rect, shift: Int, seed: u64 = 99) {
     }
   }
 }
+
+// Draws ragged lines from a few letters, over stripes. Unlike noise, that matches at many shifts.
+pub fn Scene.write(edit self, area: Rect, seed: u64) {
+  var rng = random.new(seed)
+  letters = List.filled_by(3 * 7, _ => if rng.below(3) == 0 { 0 } else { u8(rng.below(3)) })
+  (size, stripe) = (@layout.bytes_per_pixel, u8(rng.below(2) * 8))
+  for top in area.top..area.bottom by 7 {
+    words = List.filled_by(rng.below(area.width() / 8 + 2), _ => rng.below(3))
+    for y in top..min(top + 7, area.bottom) {
+      edit row = @after[y * @layout.stride..][area.left * size..area.right * size]
+      row.fill(if top % 2 == 0 { stripe } else { 0 })
+      for at, letter in words {
+        row[min(at * 16 * size + letter, row.size - 1)] += letters[letter * 7 + y - top]
+      }
+    }
+  }
+}

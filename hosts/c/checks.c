@@ -1,18 +1,25 @@
 // Tests the built library from C: random windows on several threads at once, and bad calls.
-// An argument gives the number of windows for each thread.
+// Arguments give the number of windows for each thread, and their largest side. It prints a hash of
+// the lists.
 #include <pthread.h>
 #include "rules.h"
 
 enum { THREADS = 4 };
-static int windows_per_thread = 1500;
+static int windows_per_thread = 1500, max_side = 260;
 
 static int64_t below(uint32_t *seed, int64_t limit) { return scramble(++*seed) % limit; }
 
+// Zero half of the time. C leaves the order of operands open, so the two numbers are drawn in turn.
+static int64_t maybe_below(uint32_t *seed, int64_t limit) {
+  int64_t is_drawn = below(seed, 2);
+  return is_drawn * below(seed, limit);
+}
+
 static repaint_Rect any_area(uint32_t *seed, repaint_Layout layout) {
   // Areas reach the window's edges often, as panes do.
-  int64_t left = below(seed, 2) * below(seed, layout.width), top = below(seed, 2) * below(seed, layout.height);
-  int64_t right = layout.width - below(seed, 2) * below(seed, layout.width - left);
-  return (repaint_Rect){left, top, right, layout.height - below(seed, 2) * below(seed, layout.height - top)};
+  int64_t left = maybe_below(seed, layout.width), top = maybe_below(seed, layout.height);
+  int64_t right = layout.width - maybe_below(seed, layout.width - left);
+  return (repaint_Rect){left, top, right, layout.height - maybe_below(seed, layout.height - top)};
 }
 
 // Draws noise, a flat color, stripes or sparse dots. All but the first match at many shifts.
@@ -41,9 +48,12 @@ static void scroll(uint32_t *seed, Frames *frames) {
 }
 
 static Frames any_frames(uint32_t *seed) {
-  repaint_Layout layout = {1 + below(seed, 260), 1 + below(seed, 260), 1 + below(seed, 4), 0};
+  repaint_Layout layout = {0};
+  layout.width = 1 + below(seed, max_side);
+  layout.height = 1 + below(seed, max_side);
+  layout.bytes_per_pixel = 1 + below(seed, 4);
   int64_t row_size = layout.width * layout.bytes_per_pixel;
-  layout.stride = row_size + below(seed, 2) * below(seed, 20);
+  layout.stride = row_size + maybe_below(seed, 20);
 
   Frames frames = {.layout = layout, .size = (layout.height - 1) * layout.stride + row_size};
   frames.before = calloc(frames.size, 1);
@@ -63,20 +73,20 @@ static Frames any_frames(uint32_t *seed) {
 static void *try_random_windows(void *first_seed) {
   static const uint32_t step_prices[] = {0, 50, 2000, 40960, UINT32_MAX}, pixel_prices[] = {10, 10, 1, 0, UINT32_MAX};
   static const uint64_t capacities[] = {1, 2, 3, 5, 16, 100, UINT64_MAX};
-  uint32_t seed = (uintptr_t)first_seed;
+  uint32_t seed = (uintptr_t)first_seed, digest = 0;
   int scrolled = 0;
   for (int n = 0; n < windows_per_thread; n++) {
     Frames frames = any_frames(&seed);
-    repaint_Costs costs = {
-      .per_upload = step_prices[below(&seed, 5)],
-      .per_uploaded_pixel = pixel_prices[below(&seed, 5)],
-      .per_scroll = step_prices[below(&seed, 5)],
-      .per_scrolled_pixel = pixel_prices[2 + below(&seed, 3)],
-    };
+    repaint_Costs costs;
+    costs.per_upload = step_prices[below(&seed, 5)];
+    costs.per_uploaded_pixel = pixel_prices[below(&seed, 5)];
+    costs.per_scroll = step_prices[below(&seed, 5)];
+    costs.per_scrolled_pixel = pixel_prices[2 + below(&seed, 3)];
     uint64_t capacity = capacities[below(&seed, 7)];
 
     repaint_StepList steps = planned(&frames, costs, capacity);
     check_rules(&frames, costs, capacity, steps);
+    digest = digested(digest, steps);
     scrolled += steps.size > 0 && steps.data[0].kind == repaint_Step_scroll;
     repaint_drop_StepList(&steps);
     free(frames.before);
@@ -84,7 +94,7 @@ static void *try_random_windows(void *first_seed) {
   }
 
   EXPECT(scrolled > windows_per_thread / 20);  // Uploads alone would keep every rule.
-  return NULL;
+  return (void *)(uintptr_t)digest;
 }
 
 static bool apply_stops(repaint_MutableBytes buffer, repaint_Bytes after, repaint_Layout layout, repaint_Step step) {
@@ -126,11 +136,19 @@ static void try_bad_calls(void) {
 
 int main(int argument_count, char **arguments) {
   if (argument_count > 1) windows_per_thread = atoi(arguments[1]);
+  if (argument_count > 2) max_side = atoi(arguments[2]);
   try_bad_calls();
 
   pthread_t threads[THREADS];
   for (uintptr_t i = 0; i < THREADS; i++) {
     EXPECT(pthread_create(&threads[i], NULL, try_random_windows, (void *)(i << 30)) == 0);
   }
-  for (int i = 0; i < THREADS; i++) pthread_join(threads[i], NULL);
+
+  uint32_t digest = 0;
+  for (int i = 0; i < THREADS; i++) {
+    void *its_digest;
+    pthread_join(threads[i], &its_digest);
+    digest = scramble(digest + (uintptr_t)its_digest);
+  }
+  printf("lists %08x\n", digest);
 }

@@ -1,0 +1,73 @@
+// The plain version of src/merge.stet.
+
+import ../../src/costs { Costs }
+import ../../src/geometry { Extent, Rect, bounds }
+
+// With no more rectangles than this, there's time to compare every pair before each merge.
+const few = 64
+
+// Returns at most `limit` rectangles that hold all of `damage`, which should be in reading order.
+// They never cost more than the one box around it.
+pub fn cover(damage: [Rect], costs: Costs, limit: Extent) -> List<Rect> {
+  var best: List<Rect> = [bounds(damage) else return []]
+  var areas = thinned(damage, costs.affordable_waste(), max(limit, few))
+
+  // A merge that loses can lead to one that gains more, so go all the way and keep the best.
+  loop {
+    if areas.size <= limit and costs.of_uploads(areas) < costs.of_uploads(best) { best = areas }
+    if not 2 < areas.size <= few { return best }
+    merge_closest_pair(edit areas)
+  }
+}
+
+// Makes the merges that pay, and then ever more wasteful ones until only `goal` rectangles are
+// left.
+fn thinned(damage: [Rect], affordable_waste: Int, goal: Size) -> List<Rect> {
+  var areas = swept(damage, affordable_waste, 1)
+  for power in 8..63 {
+    if areas.size <= goal { break }
+    if 1 << power > affordable_waste { areas = swept(areas, 1 << power, goal) }
+  }
+
+  areas
+}
+
+// How many of the latest rectangles a sweep compares a box with. It keeps a sweep's time linear.
+const reach = 64
+
+// Goes through the boxes once, and merges each with its closest recent neighbors, as long as that
+// wastes at most `max_waste` pixels at a time and leaves at least `goal` rectangles.
+fn swept(boxes: [Rect], max_waste: Int, goal: Size) -> List<Rect> {
+  var areas = List<Rect>()
+  for at, box in boxes {
+    var grown = box
+    while areas.size + boxes.size - at > goal {
+      recent = max(areas.size - reach, 0)
+      closest = recent + (areas[recent..].find_min_by(area => waste(area, grown)) else break)
+      if waste(areas[closest], grown) > max_waste { break }
+      grown = grown.joined(areas.remove(closest))
+    }
+
+    areas.push(grown)
+  }
+
+  areas
+}
+
+fn merge_closest_pair(edit areas: List<Rect>) {
+  var first = 0, second = 1, least = waste(areas[0], areas[1])
+  for j in 2..areas.size {
+    for i in 0..j {
+      wasted = waste(areas[i], areas[j])
+      if wasted < least { (first, second, least) = (i, j, wasted) }
+    }
+  }
+
+  removed = areas.remove(second)
+  areas[first] = areas[first].joined(removed)
+}
+
+// How many more pixels one upload of both would take. It's negative if they overlap enough.
+fn waste(a: Rect, b: Rect) -> Int {
+  a.joined(b).pixel_count() - a.pixel_count() - b.pixel_count()
+}

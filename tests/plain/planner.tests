@@ -1,0 +1,28 @@
+// The planner as it was before it was tuned. The library has to give exactly the same lists, so to
+// change what it answers, change this folder first.
+
+import ../../src/costs { Costs }
+import ../../src/geometry { Extent, Frames }
+import ../../src/steps { Step }
+import ./damage { find_damage }
+import ./merge { cover }
+import ./scrolls { find_scrolls }
+
+pub fn plain_plan(frames: Frames, costs: Costs, limit: Extent) -> List<Step> {
+  damage = find_damage(frames, [])
+  if damage.is_empty() { return [] }
+
+  uploads = cover(damage, costs, limit)
+  plain = uploads.map(area => Step.upload(area))
+  scrolls = find_scrolls(frames, damage, uploads, costs, limit.ceil_div(2))
+  if scrolls.is_empty() { return plain }
+
+  var scrolled = scrolls.map(scroll => Step.scroll(scroll))
+  left_over = find_damage(frames, scrolls)
+  if not left_over.is_empty() {
+    if scrolls.size >= limit { return plain }
+    scrolled += cover(left_over, costs, limit - scrolls.size).map(area => Step.upload(area))
+  }
+
+  if costs.of_steps(scrolled) < costs.of_steps(plain) { scrolled } else { plain }
+}
