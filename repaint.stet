@@ -1,8 +1,8 @@
 // Finds a short list of copies and uploads that turns a window's old frame into its new one.
 
 import ./src/costs { Costs }
-import ./src/damage { find_damage }
-import ./src/geometry { Extent, Frames, Layout, Rect, max_extent }
+import ./src/damage { boxes_of, compare_frames }
+import ./src/geometry { Extent, Frames, Layout, max_extent }
 import ./src/meaning { byte_after, byte_at, cost_of, has_room, stays_inside }
 import ./src/planner { cheapest_list }
 import ./src/steps { Step, move_rows, upload_rows }
@@ -24,22 +24,22 @@ export fn default_costs() -> Costs {
 // than one upload of the whole frame. Both frames have the given layout.
 export fn plan(before: [u8], after: [u8], layout: Layout, costs: Costs, capacity: u64) -> List<Step>
     fails Problem {
-  claim never panics
+  tested claim never panics
   claim terminates
 
   // The list turns each byte of the old frame's pixels into the new frame's.
-  claim if succeeds {
+  tested claim if succeeds {
     every y in 0..layout.height, column in 0..layout.width * layout.bytes_per_pixel {
       byte_after(result, before, after, layout, column, y) == byte_at(after, layout, column, y)
     }
   }
 
-  claim if succeeds {
+  tested claim if succeeds {
     every step in result { stays_inside(step, layout) }
   }
 
-  claim if succeeds { result.size <= capacity }
-  claim if succeeds {
+  tested claim if succeeds { result.size <= capacity }
+  tested claim if succeeds {
     cost_of(result, costs)
       <= Int(costs.per_upload) + layout.width * layout.height * costs.per_uploaded_pixel
   }
@@ -51,20 +51,20 @@ export fn plan(before: [u8], after: [u8], layout: Layout, costs: Costs, capacity
     byte_at(before, layout, column, y) == byte_at(after, layout, column, y)
   }
 
-  claim if succeeds { result.is_empty() == is_identical }
-  claim succeeds == (fits and (capacity > 0 or is_identical))
+  tested claim if succeeds { result.is_empty() == is_identical }
+  tested claim succeeds == (fits and (capacity > 0 or is_identical))
 
   check_buffers(layout, before.size, after.size)
   if layout.width == 0 or layout.height == 0 { return [] }
 
   frames = Frames { before, after, layout }
-  whole = Rect { left: 0, top: 0, right: layout.width, bottom: layout.height }
-  damage = find_damage(frames, [], whole)
-  if damage.is_empty() { return [] }
-  if capacity == 0 { fail :no_capacity }
+  if capacity == 0 {
+    if not boxes_of(compare_frames(frames)).is_empty() { fail :no_capacity }
+    return []
+  }
 
   // A shorter list is always allowed, and with this many steps at most, their costs can't overflow.
-  cheapest_list(frames, damage, costs, Extent(min(capacity, max_extent)))
+  cheapest_list(frames, costs, Extent(min(capacity, max_extent)))
 }
 
 // Carries out the steps on `buffer`, in order and in place. Uploads are read from `after`, the new

@@ -1,12 +1,67 @@
 // Finds where two rows differ, a vector at a time. Call these from a `simd` function.
 
 import masks
+import ./geometry { Extent }
 
 const block = 32
 
-// How far ahead to ask for memory. A scan that keeps stopping at differences would otherwise wait
-// for each line.
-const lookahead = 1024
+// Memory is read fastest as several streams at once, so rows are gone through in groups.
+pub const group_size = 8
+
+// How many bytes of each row of a group are compared at a time.
+pub const step_size = 128
+
+// How far ahead to ask for memory, in each row of a group.
+const lookahead = 512
+
+// Where to prefetch while a group's rows, of `row_size` bytes, are read at `at`. Near their end,
+// that's the start of the next group.
+pub inline fn ahead_of(at: Size, row_size: Size, stride: Extent) -> Int {
+  if at + lookahead < row_size {
+    at + lookahead
+  } else {
+    at + lookahead - row_size + group_size * stride
+  }
+}
+
+pub inline fn prefetch_step(frame: [u8], at: Int) {
+  frame.prefetch(at)
+  frame.prefetch(at + 64)
+}
+
+// Goes from `start` along the first `count` rows of `a` and `b`, and returns where the first step
+// with a difference begins, or `row_size` if there's none. The last step may be cut short.
+pub inline fn skip_equal(
+  a: [u8],
+  b: [u8],
+  stride: Extent,
+  count: Extent,
+  row_size: Size,
+  start: Size,
+) -> Size {
+  var at = start
+  while at + step_size <= row_size {
+    ahead = ahead_of(at, row_size, stride)
+    var differing = [u8(0); 64]
+    for row in 0..count {
+      prefetch_step(a, row * stride + ahead)
+      prefetch_step(b, row * stride + ahead)
+      (x, y) = (a[row * stride + at..][..step_size], b[row * stride + at..][..step_size])
+      for k in 0..64 { differing[k] |= (x[k] ^ y[k]) | (x[k + 64] ^ y[k + 64]) }
+    }
+
+    if masks.bitmask_x64(k => differing[k] != 0) != 0 { return at }
+    at += step_size
+  }
+
+  if at == row_size { return at }
+  for row in 0..count {
+    (x, y) = (a[row * stride..][..row_size], b[row * stride..][..row_size])
+    if first_difference(x, y, at) < row_size { return at }
+  }
+
+  row_size
+}
 
 // The first place from `start` on where the bytes differ, or their size if there's none.
 pub inline fn first_difference(a: [u8], b: [u8], start: Size) -> Size {
@@ -17,8 +72,6 @@ pub inline fn first_difference(a: [u8], b: [u8], start: Size) -> Size {
 
   var at = start
   while at + block <= a.size {
-    a.prefetch(at + lookahead)
-    b.prefetch(at + lookahead)
     found = differences(a, b, at)
     if found != 0 { return at + found.trailing_zeros() }
     at += block

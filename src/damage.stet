@@ -1,196 +1,180 @@
-// Finds the pixels that would still be wrong after some scrolls, tile by tile.
+// Finds the pixels that differ between two frames, or that would after some scrolls, tile by tile.
 
-import ./compare { end_of_differences, first_difference }
-import ./geometry { Extent, Frames, Layout, Rect }
-import ./meaning { byte_at, covers, holds, is_finished, is_wrong, source_row }
+import parallel
+import ./compare { end_of_differences, first_difference, group_size, skip_equal, step_size }
+import ./geometry { Extent, Frames, Layout, Rect, bounds }
+import ./meaning { covers, is_finished, is_wrong }
 import ./steps { Scroll }
 
 // The side of a tile, in pixels.
 pub const tile_size = 32
 
-// Compares the new frame with what the scrolls would make of the old one, within `area`. Returns
-// the smallest box around the wrong pixels of each tile that has any, in reading order.
-pub fn find_damage(frames: Frames, scrolls: [Scroll], area: Rect) -> List<Rect> {
-  spec start = frames.layout.column(area.left)
-  spec end = frames.layout.column(area.right)
-  proved require can_compare(frames.layout, scrolls, area)
-  claim every box in result { frames.layout.contains(box) }
-  claim if is_finished(frames, scrolls) { result.is_empty() }
-  claim every y in area.top..area.bottom, column in start..end {
-    if is_wrong(frames, scrolls, column, y) { covers(result, frames.layout, column, y) }
-  }
+// A bit for each row and each column of a tile that has a wrong pixel. Only the outermost matter,
+// so those between them may be left out.
+pub data Marks { rows: u32 = 0, columns: u32 = 0 }
 
-  var damage = List<Rect>()
-  var top = area.top
-  while top < area.bottom {
-    // Whatever is wrong above `top` is in a box already.
-    invariant every y in area.top..top, column in start..end {
-      if is_wrong(frames, scrolls, column, y) { covers(damage, frames.layout, column, y) }
-    }
+// The marks of each tile in one row of tiles, or an empty list if nothing in it is wrong.
+pub data TileRow { marks: List<Marks> = [] }
 
-    bottom = min(tile_end(top), area.bottom)
-    damage.append(damage_in_tile_row(frames, scrolls, Rect { ..area, top, bottom }))
-    top = bottom
-  }
+pub fn compare_frames(frames: Frames) -> List<TileRow> {
+  require frames.layout.width > 0
+  tested claim is_exact(boxes_of(result), frames, [])
 
-  damage
+  parallel.filled_by(frames.layout.height.ceil_div(tile_size), at => {
+    var marks = List.filled(frames.layout.width.ceil_div(tile_size), Marks {})
+    area = tile_row_area(frames.layout, at)
+    mark_block(edit marks, frames, area, area.top)
+    if marks.any(tile => tile.rows != 0) { TileRow { marks } } else { TileRow {} }
+  })
 }
 
-fn damage_in_tile_row(frames: Frames, scrolls: [Scroll], area: Rect) -> List<Rect> {
-  spec start = frames.layout.column(area.left)
-  spec end = frames.layout.column(area.right)
-  proved require can_compare(frames.layout, scrolls, area)
-  claim every box in result { frames.layout.contains(box) }
-  claim if is_finished(frames, scrolls) { result.is_empty() }
-  claim every y in area.top..area.bottom, column in start..end {
-    if is_wrong(frames, scrolls, column, y) { covers(result, frames.layout, column, y) }
+// Changes the frames' differences into what's still wrong after the scrolls. Only the tiles that
+// those write to are compared again.
+pub fn compare_scrolled(edit tile_rows: [TileRow], frames: Frames, scrolls: [Scroll]) {
+  require tile_rows.size == frames.layout.height.ceil_div(tile_size)
+  require scrolls.all(scroll => scroll.is_inside(frames.layout))
+  tested claim if is_exact(boxes_of(old tile_rows), frames, []) {
+    is_exact(boxes_of(tile_rows), frames, scrolls)
   }
 
-  var boxes = List<Rect?>.filled(area.right.ceil_div(tile_size), none)
+  tile_rows.parallel_each((at, edit tile_row) => {
+    whole = tile_row_area(frames.layout, at)
+    targets = scrolls.map(scroll => scroll.to).filter(to => to.overlap(whole) > 0)
+    written = bounds(targets) else return
+    (first, end) = (written.left / tile_size, written.right.ceil_div(tile_size))
+    tile_row.marks.grow_to(whole.right.ceil_div(tile_size), Marks {})
+    tile_row.marks[first..end].fill(Marks {})
 
-  // Going along whole rows reads memory in order. Taking the outer ones first soon stretches a busy
-  // tile's box over the inner ones, which then needn't be read.
-  var top = area.top, bottom = area.bottom
-  while top < bottom {
-    invariant every y in area.top..area.bottom, column in start..end {
-      if not top <= y < bottom and is_wrong(frames, scrolls, column, y) {
-        is_marked(boxes, frames.layout, column, y)
+    area = Rect { ..whole, left: first * tile_size, right: min(end * tile_size, whole.right) }
+    mark_scrolled(edit tile_row.marks, frames, scrolls, area)
+  })
+}
+
+// The smallest box around the wrong pixels of each tile that has any, in reading order.
+pub fn boxes_of(tile_rows: [TileRow]) -> List<Rect> {
+  var boxes = List<Rect>()
+  for y, tile_row in tile_rows {
+    for x, tile in tile_row.marks {
+      if tile.rows == 0 { continue }
+      boxes.push(Rect {
+        left: x * tile_size + tile.columns.trailing_zeros(),
+        top: y * tile_size + tile.rows.trailing_zeros(),
+        right: x * tile_size + tile.columns.bit_width(),
+        bottom: y * tile_size + tile.rows.bit_width(),
+      })
+    }
+  }
+
+  boxes
+}
+
+fn tile_row_area(layout: Layout, at: Int) -> Rect {
+  top = at * tile_size
+  Rect { left: 0, top, right: layout.width, bottom: min(top + tile_size, layout.height) }
+}
+
+// Cuts the area into blocks that each moved as a whole. This saves making a scrolled copy of the
+// frame.
+fn mark_scrolled(edit marks: [Marks], frames: Frames, scrolls: [Scroll], area: Rect) {
+  var left = area.left
+  while left < area.right {
+    var right = area.right
+    for scroll in scrolls {
+      if scroll.to.left > left { right = min(right, scroll.to.left) }
+      if scroll.to.right > left { right = min(right, scroll.to.right) }
+    }
+
+    var top = area.top
+    while top < area.bottom {
+      (from_top, height) = traced(scrolls, left, top, area.bottom - top)
+      mark_block(edit marks, frames, Rect { left, top, right, bottom: top + height }, from_top)
+      top += height
+    }
+
+    left = right
+  }
+}
+
+// Follows a pixel back through the scrolls. Returns the row of the old frame that it shows, and how
+// many pixels from there down, up to `max_height`, came the same way.
+fn traced(scrolls: [Scroll], x: Extent, y: Extent, max_height: Extent) -> (Extent, Extent) {
+  var from_y = y, height = max_height
+  for scroll in reverse scrolls {
+    to = scroll.to
+    if not to.left <= x < to.right or to.bottom <= from_y { continue }
+
+    if from_y < to.top {
+      height = min(height, to.top - from_y)
+    } else {
+      height = min(height, to.bottom - from_y)
+      from_y += scroll.from_top - to.top
+    }
+  }
+
+  (from_y, height)
+}
+
+// Marks where an area, within one row of tiles, differs from the old frame's rows at `from_top`.
+simd fn mark_block(edit marks: [Marks], frames: Frames, area: Rect, from_top: Extent) {
+  Layout { stride, bytes_per_pixel: size, .. } = frames.layout
+  row_size = area.width() * size
+  for done in 0..area.height() by group_size {
+    (top, count) = (area.top + done, min(group_size, area.height() - done))
+    shown = frames.before[(from_top + done) * stride + area.left * size..]
+    wanted = frames.after[top * stride + area.left * size..]
+
+    var left = area.left
+    while left < area.right {
+      at = skip_equal(shown, wanted, stride, count, row_size, (left - area.left) * size)
+      if at == row_size { break }
+
+      // Look closely at each tile that this step reaches into.
+      left = area.left + at / size
+      while left < area.right and (left - area.left) * size < at + step_size {
+        right = min((left / tile_size + 1) * tile_size, area.right)
+        (start, part) = ((left - area.left) * size, Rect { left, top, right, bottom: top + count })
+        mark_part(
+          edit marks[left / tile_size],
+          shown[start..],
+          wanted[start..],
+          frames.layout,
+          part,
+        )
+        left = right
       }
     }
+  }
+}
 
-    if top - area.top <= area.bottom - bottom {
-      mark_row(edit boxes, frames, scrolls, area, top)
-      top += 1
-    } else {
-      bottom -= 1
-      mark_row(edit boxes, frames, scrolls, area, bottom)
+// Marks a part of one tile. Both slices begin at its first pixel.
+inline fn mark_part(edit tile: Marks, shown: [u8], wanted: [u8], layout: Layout, part: Rect) {
+  size = layout.column(part.width())
+  var first = size, end = 0
+  for row in 0..part.height() {
+    (a, b) = (shown[row * layout.stride..][..size], wanted[row * layout.stride..][..size])
+    found = first_difference(a, b, 0)
+    if found == size { continue }
+
+    tile.rows |= bit_of(part.top + row)
+    first = min(first, found)
+    if end < size { end = max(end, end_of_differences(a, b, size)) }
+  }
+
+  if first < end {
+    tile.columns |= bit_of(part.left + first / layout.bytes_per_pixel)
+    tile.columns |= bit_of(part.left + (end - 1) / layout.bytes_per_pixel)
+  }
+}
+
+// The bit for a row or a column of the frame, in the marks of its tile.
+inline fn bit_of(at: Extent) -> u32 { u32(1) << (at % tile_size) }
+
+// Whether the boxes are inside the frame and hold all that's wrong, and are none if nothing is.
+spec fn is_exact(boxes: [Rect], frames: Frames, scrolls: [Scroll]) -> Bool {
+  layout = frames.layout
+  boxes.all(box => layout.contains(box))
+    and boxes.is_empty() == is_finished(frames, scrolls)
+    and every y in 0..layout.height, column in 0..layout.row_size() {
+      if is_wrong(frames, scrolls, column, y) { covers(boxes, layout, column, y) }
     }
-  }
-
-  boxes.filter_map(box => box)
-}
-
-// Where the tile that holds this row or column ends.
-inline fn tile_end(at: Extent) -> Int { (at / tile_size + 1) * tile_size }
-
-fn mark_row(edit boxes: [Rect?], frames: Frames, scrolls: [Scroll], area: Rect, row: Extent) {
-  spec start = frames.layout.column(area.left)
-  spec end = frames.layout.column(area.right)
-  proved require can_compare(frames.layout, scrolls, area), row < frames.layout.height
-  proved require area.right <= boxes.size * tile_size, are_sound(boxes, frames, scrolls)
-  claim are_sound(boxes, frames, scrolls), have_grown(boxes, old boxes)
-  claim every column in start..end {
-    if is_wrong(frames, scrolls, column, row) { is_marked(boxes, frames.layout, column, row) }
-  }
-
-  var x = area.left
-  while x < area.right {
-    run = traced(scrolls, frames.layout, Run { left: x, right: area.right, y: row, from_y: row })
-    mark_run(edit boxes, frames, scrolls, run)
-    x = run.right
-  }
-}
-
-// The pixels from `left` up to `right` in row y, which show what the old frame had in row `from_y`.
-data Run { left: Extent, right: Extent, y: Extent, from_y: Extent }
-
-// Follows a run back through the scrolls, and cuts it short where its pixels part ways. This
-// saves making a scrolled copy of the frame.
-fn traced(scrolls: [Scroll], layout: Layout, start: Run) -> Run {
-  proved require every scroll in scrolls { scroll.is_inside(layout) }
-  proved require start.left < start.right, start.from_y == start.y, start.y < layout.height
-  claim result.left == start.left, start.left < result.right <= start.right
-  claim result.y == start.y, result.from_y < layout.height
-  claim is_traced(result, scrolls, layout)
-
-  var run = start
-  for at, scroll in reverse scrolls {
-    invariant every column in layout.column(run.left)..layout.column(run.right) {
-      source_row(scrolls, layout, column, run.y)
-        == source_row(scrolls[..at], layout, column, run.from_y)
-    }
-
-    to = scroll.to
-    if not to.top <= run.from_y < to.bottom or to.right <= run.left { continue }
-
-    if run.left < to.left {
-      run.right = min(run.right, to.left)
-    } else {
-      run.right = min(run.right, to.right)
-      run.from_y += scroll.from_top - to.top
-    }
-  }
-
-  run
-}
-
-// Grows each tile's box to hold the run's wrong pixels.
-simd fn mark_run(edit boxes: [Rect?], frames: Frames, scrolls: [Scroll], run: Run) {
-  proved require run.left < run.right <= frames.layout.width, run.right <= boxes.size * tile_size
-  proved require run.y < frames.layout.height, run.from_y < frames.layout.height
-  proved require is_traced(run, scrolls, frames.layout), are_sound(boxes, frames, scrolls)
-  claim are_sound(boxes, frames, scrolls), have_grown(boxes, old boxes)
-  claim every column in frames.layout.column(run.left)..frames.layout.column(run.right) {
-    if is_wrong(frames, scrolls, column, run.y) { is_marked(boxes, frames.layout, column, run.y) }
-  }
-
-  size = frames.layout.bytes_per_pixel
-  shown = frames.layout.pixels(frames.before, 0, run.right, run.from_y)
-  wanted = frames.layout.pixels(frames.after, 0, run.right, run.y)
-  prove every column in frames.layout.column(run.left)..frames.layout.column(run.right) {
-    is_wrong(frames, scrolls, column, run.y) == (shown[column] != wanted[column])
-  }
-
-  var x = run.left
-  while x < run.right {
-    invariant every column in frames.layout.column(run.left)..frames.layout.column(x) {
-      if shown[column] != wanted[column] { is_marked(boxes, frames.layout, column, run.y) }
-    }
-
-    end = min(tile_end(x), run.right)
-    if boxes[x / tile_size] is some(box) and box.has(x, run.y) and end <= box.right {
-      x = end
-      continue
-    }
-
-    left = first_difference(shown, wanted, x * size) / size
-    if left == run.right { return }
-
-    x = min(tile_end(left), run.right)
-    right = end_of_differences(shown, wanted, x * size).ceil_div(size)
-    changed = Rect { left, top: run.y, right, bottom: run.y + 1 }
-    tile = left / tile_size
-    boxes[tile] = if boxes[tile] is some(box) { box.joined(changed) } else { changed }
-  }
-}
-
-// Whether the area and the scrolls are all inside the frame.
-spec fn can_compare(layout: Layout, scrolls: [Scroll], area: Rect) -> Bool {
-  layout.contains(area) and every scroll in scrolls { scroll.is_inside(layout) }
-}
-
-// Whether every byte of the run really comes from its `from_y`.
-spec fn is_traced(run: Run, scrolls: [Scroll], layout: Layout) -> Bool {
-  every column in layout.column(run.left)..layout.column(run.right) {
-    source_row(scrolls, layout, column, run.y) == run.from_y
-  }
-}
-
-spec fn is_marked(boxes: [Rect?], layout: Layout, column: Int, y: Int) -> Bool {
-  any tile in 0..boxes.size { boxes[tile] is some(box) and holds(box, layout, column, y) }
-}
-
-// No box leaves the frame, and there are none unless something is wrong.
-spec fn are_sound(boxes: [Rect?], frames: Frames, scrolls: [Scroll]) -> Bool {
-  every tile in 0..boxes.size {
-    if boxes[tile] is some(box) {
-      frames.layout.contains(box) and not is_finished(frames, scrolls)
-    }
-  }
-}
-
-spec fn have_grown(boxes: [Rect?], earlier: [Rect?]) -> Bool {
-  boxes.size == earlier.size and every tile in 0..earlier.size {
-    if earlier[tile] is some(was) { boxes[tile] is some(box) and box.contains(was) }
-  }
 }

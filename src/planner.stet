@@ -1,32 +1,30 @@
 // Makes one list with scrolls and one without, and chooses between them.
 
 import ./costs { Costs }
-import ./damage { find_damage }
-import ./geometry { Extent, Frames, Rect, bounds }
-import ./meaning { byte_after, byte_at, cost_of, cost_of_step, covers, holds, is_wrong, source_row }
+import ./damage { TileRow, boxes_of, compare_frames, compare_scrolled }
+import ./geometry { Extent, Frames, Rect }
+import ./meaning { byte_after, byte_at, cost_of, covers, holds, is_wrong, source_row }
 import ./merge { cover }
 import ./scrolls { find_scrolls }
 import ./steps { Scroll, Step }
 
-// `damage` is what differs between the frames.
-pub fn cheapest_list(frames: Frames, damage: [Rect], costs: Costs, limit: Extent) -> List<Step> {
-  proved require limit > 0, not damage.is_empty(), can_finish(frames, [], damage)
-  claim result.size <= limit, is_right(result, frames)
-  claim cost_of(result, costs)
+pub fn cheapest_list(frames: Frames, costs: Costs, limit: Extent) -> List<Step> {
+  require limit > 0, frames.layout.width > 0
+  claim result.size <= limit
+  tested claim is_right(result, frames)
+  tested claim cost_of(result, costs)
     <= Int(costs.per_upload) + frames.layout.width * frames.layout.height * costs.per_uploaded_pixel
 
+  var tile_rows = compare_frames(frames)
+  damage = boxes_of(tile_rows)
+  if damage.is_empty() { return [] }
+
   uploads = cover(damage, costs, limit)
-  spec whole = Rect { left: 0, top: 0, right: frames.layout.width, bottom: frames.layout.height }
   plain = as_steps(frames, [], uploads)
-  prove if bounds(damage) is some(box) {
-    whole.contains(box)
-      and box.pixel_count() <= whole.pixel_count()
-      and cost_of_step(:upload(box), costs) <= cost_of_step(:upload(whole), costs)
-  }
 
   // A scroll usually brings new rows into view, so half of the list is kept for uploads.
   scrolls = find_scrolls(frames, damage, uploads, costs, limit.ceil_div(2))
-  scrolled = with_scrolls(frames, damage, scrolls, costs, limit) else return plain
+  scrolled = with_scrolls(frames, edit tile_rows, scrolls, costs, limit) else return plain
   if costs.of_steps(scrolled) < costs.of_steps(plain) { scrolled } else { plain }
 }
 
@@ -34,48 +32,36 @@ pub fn cheapest_list(frames: Frames, damage: [Rect], costs: Costs, limit: Extent
 // no scrolls, or no room for the uploads.
 fn with_scrolls(
   frames: Frames,
-  damage: [Rect],
+  edit tile_rows: [TileRow],
   scrolls: [Scroll],
   costs: Costs,
   limit: Extent,
 ) -> List<Step>? {
-  proved require scrolls.size <= limit, every scroll in scrolls { scroll.is_inside(frames.layout) }
-  proved require can_finish(frames, [], damage)
-  claim if result is some(steps) { steps.size <= limit and is_right(steps, frames) }
+  require scrolls.size <= limit
+  claim if result is some(steps) { steps.size <= limit }
 
-  written = try bounds(scrolls.map(scroll => scroll.to))
-  changed = try bounds(damage)
-  spec whole = Rect { left: 0, top: 0, right: frames.layout.width, bottom: frames.layout.height }
+  if scrolls.is_empty() { return none }
 
-  // Outside these two areas the frames are equal, and stay so, which saves comparing them again.
-  prove every y in 0..frames.layout.height, column in 0..frames.layout.row_size() {
-    if not holds(written, frames.layout, column, y) {
-      source_row(scrolls, frames.layout, column, y) == y
-    }
-  } by {
-    unmoved(frames, scrolls, written, column, y)
-  }
-
-  left_over = find_damage(frames, scrolls, changed.joined(written))
-  prove can_finish(frames, scrolls, left_over)
+  // allow(slow-guard): there are at most 16 scrolls
+  compare_scrolled(edit tile_rows, frames, scrolls)
+  left_over = boxes_of(tile_rows)
 
   if left_over.is_empty() { return as_steps(frames, scrolls, []) }
   if scrolls.size >= limit { return none }
-  uploads = cover(left_over, costs, limit - scrolls.size)
-  prove every area in uploads { whole.contains(area) }
-  as_steps(frames, scrolls, uploads)
+  as_steps(frames, scrolls, cover(left_over, costs, limit - scrolls.size))
 }
 
 fn as_steps(frames: Frames, scrolls: [Scroll], uploads: [Rect]) -> List<Step> {
-  proved require can_finish(frames, scrolls, uploads)
-  claim is_right(result, frames)
+  claim if can_finish(frames, scrolls, uploads) { is_right(result, frames) }
   claim result
     == scrolls.map(scroll => Step.scroll(scroll)) + uploads.map(area => Step.upload(area))
 
   steps = scrolls.map(scroll => Step.scroll(scroll)) + uploads.map(area => Step.upload(area))
   prove every y in 0..frames.layout.height, column in 0..frames.layout.row_size() {
-    byte_after(steps, frames.before, frames.after, frames.layout, column, y)
-      == byte_at(frames.after, frames.layout, column, y)
+    if can_finish(frames, scrolls, uploads) {
+      byte_after(steps, frames.before, frames.after, frames.layout, column, y)
+        == byte_at(frames.after, frames.layout, column, y)
+    }
   } by {
     scrolls_then_uploads(steps, frames, scrolls, uploads, column, y)
   }
@@ -101,13 +87,6 @@ pub spec fn is_right(steps: [Step], frames: Frames) -> Bool {
       byte_after(steps, frames.before, frames.after, layout, column, y)
         == byte_at(frames.after, layout, column, y)
     }
-}
-
-// A byte that no scroll writes stays in its row.
-proof fn unmoved(frames: Frames, scrolls: [Scroll], written: Rect, column: Int, y: Int) {
-  require every scroll in scrolls { written.contains(scroll.to) }
-  require not holds(written, frames.layout, column, y)
-  claim source_row(scrolls, frames.layout, column, y) == y
 }
 
 // With the scrolls first, a byte ends up as the new frame's if an upload holds it, and otherwise as

@@ -1,4 +1,4 @@
-import ../src/damage { find_damage }
+import ../src/damage { boxes_of, compare_frames, compare_scrolled }
 import ../src/geometry { Frames, Rect, bounds }
 import ../src/steps { Scroll, Step }
 import ./model { plainly_applied, rect }
@@ -37,5 +37,8 @@ test "the damage is just what's wrong after any scrolls" (made: Sketches, tried:
     if bounds(wrong) is some(box) { expected.push(box) }
   }
 
-  expect find_damage(Frames { before, after, layout }, scrolls, rect(0, 0, 40, 40)) == expected
+  frames = Frames { before, after, layout }
+  var tile_rows = compare_frames(frames)
+  compare_scrolled(edit tile_rows, frames, scrolls)
+  expect boxes_of(tile_rows) == expected
 }
