@@ -1,11 +1,12 @@
 // Finds a short list of copies and uploads that turns a window's old frame into its new one.
 
 import ./src/costs { Costs }
-import ./src/damage { boxes_of, compare_frames }
+import ./src/damage { boxes_of }
 import ./src/geometry { Extent, Frames, Layout, max_extent }
 import ./src/meaning { byte_after, byte_at, cost_of, has_room, stays_inside }
 import ./src/planner { cheapest_list }
 import ./src/steps { Step, move_rows, upload_rows }
+import ./src/survey { survey }
 
 // Why a call was refused.
 // - bad_layout: a pixel has no bytes, or a row is longer than the stride.
@@ -59,7 +60,7 @@ export fn plan(before: [u8], after: [u8], layout: Layout, costs: Costs, capacity
 
   frames = Frames { before, after, layout }
   if capacity == 0 {
-    if not boxes_of(compare_frames(frames)).is_empty() { fail :no_capacity }
+    if not boxes_of(survey(frames, false)).is_empty() { fail :no_capacity }
     return []
   }
 

@@ -1,91 +1,165 @@
 // Grows a match into the band of strips that's best scrolled with it.
 
-import ./geometry { Extent, Layout, max_extent }
-import ./matches { Match, Shift, is_within }
-import ./signatures { Column, are_columns_of, have_height }
+import parallel
+import ./damage { TileRow, tile_size }
+import ./geometry { Extent, Span, max_extent }
+import ./matches { Match, Shift }
+import ./signatures { after_at, before_at }
 
-pub data Span { start: Extent, end: Extent } where start < end
-
-// Some rows of some columns, to be filled from `shift` rows below. `gain` is its strips' total.
-pub data Band { columns: Span, rows: Span, shift: Shift, gain: i128 }
-
-pub spec fn fits(band: Band, column_count: Int, height: Int) -> Bool {
-  band.columns.end <= column_count and can_shift(band.rows, band.shift, height)
-}
-
-spec fn can_shift(rows: Span, shift: Int, height: Int) -> Bool {
-  rows.end <= height and 0 <= rows.start + shift and rows.end + shift <= height
-}
+// Some rows of some columns, to be filled from `shift` rows below.
+pub data Band { columns: Span, rows: Span, shift: Shift }
 
 // The hash that marks a strip of the new frame as belonging to a band.
 const reserved: u32 = 1
 
 // What it's worth to scroll one strip. One that's wrong either way counts a little against the
 // band, so that chance matches aren't joined across a picture that changed altogether.
-inline fn strip_gain(before: u32, moved: u32, after: u32) -> Int {
+inline fn strip_gain(before: u32, moved: u32, after: u32) -> i32 {
   if moved == after {
     if before == after { 0 } else { 8 }
   } else {
-    if before == after or after == reserved { -8 } else { -1 }
+    if (before == after) | (after == reserved) { -8 } else { -1 }
   }
 }
 
-// Takes turns choosing the best rows for the columns and the best columns for the rows. No turn can
-// lower the gain, and two of each are enough for a pane.
-pub fn grown_band(columns: [Column], height: Extent, seed: Match) -> Band? {
-  proved require columns.size <= max_extent, have_height(columns, height)
-  proved require is_within(seed, columns.size, height)
-  claim if result is some(band) { fits(band, columns.size, height) }
-
+// Takes turns choosing the best rows for the columns and the best of `columns` for the rows. No
+// turn can lower the gain, and two of each are enough for a pane. Returns the band and its total
+// gain.
+pub fn grown_band(
+  tile_rows: [TileRow],
+  columns: Span,
+  height: Extent,
+  seed: Match,
+) -> (Band, i128)? {
   shift = seed.shift
   reachable = Span { start: max(-shift, 0), end: min(height - shift, height) }
   var band = Band {
     columns: Span { start: seed.column, end: seed.column + 1 },
     rows: reachable,
     shift,
-    gain: 0,
   }
 
-  for _ in 0..2 {
-    invariant fits(band, columns.size, height), band.shift == shift
+  var gain: i128 = 0
 
-    (rows, _) =
-      try best_span(row_gains(columns[band.columns.start..band.columns.end], reachable, shift))
-    band.rows = Span { start: reachable.start + rows.start, end: reachable.start + rows.end }
-    (band.columns, band.gain) =
-      try best_span(columns.map(column => column_gain(column, band.rows, shift)))
+  for turn in 0..2 {
+    (best_rows, _) = try best_span(row_gains(tile_rows, Band { ..band, rows: reachable }))
+    rows = Span { start: reachable.start + best_rows.start, end: reachable.start + best_rows.end }
+    if turn > 0 and rows == band.rows { break }
+
+    (best_columns, total) = try best_span(column_gains(tile_rows, Band { columns, rows, shift }))
+    band.rows = rows
+    band.columns = Span {
+      start: columns.start + best_columns.start,
+      end: columns.start + best_columns.end,
+    }
+
+    gain = total
   }
 
-  band
+  (band, gain)
 }
 
-simd fn row_gains(columns: [Column], rows: Span, shift: Shift) -> List<Int> {
-  proved require every column in columns {
-    column.after.size == column.before.size and can_shift(rows, shift, column.before.size)
-  }
+// What a band covers of one row of tiles. Its strips come from `upper`, starting `offset` rows into
+// each tile, and then from the top of `lower`.
+data Slab { own: [u32], upper: [u32], lower: [u32], offset: TileOffset, rows: Span }
+type TileOffset = Int where 0 <= it < tile_size
 
-  claim result.size == rows.end - rows.start
-
-  var gains = List.filled(rows.end - rows.start, 0)
-  for at, column in columns {
-    invariant every gain in gains { gain.abs() <= 8 * at }
-
-    before = column.before[rows.start..rows.end]
-    moved = column.before[rows.start + shift..rows.end + shift]
-    after = column.after[rows.start..rows.end]
-    for y in 0..gains.size { gains[y] += strip_gain(before[y], moved[y], after[y]) }
-  }
-
-  gains
+fn Band.tile_rows(self) -> Span {
+  Span { start: @rows.start / tile_size, end: @rows.end.ceil_div(tile_size) }
 }
 
-simd fn column_gain(column: Column, rows: Span, shift: Shift) -> Int {
-  before = column.before[rows.start..rows.end]
-  moved = column.before[rows.start + shift..rows.end + shift]
-  after = column.after[rows.start..rows.end]
-  var gain = 0
-  for y in 0..after.size { gain += strip_gain(before[y], moved[y], after[y]) }
-  gain
+// The band's rows in a row of tiles, counted from the top of that.
+fn Band.rows_in(self, at: Size) -> Span {
+  Span {
+    start: max(@rows.start - at * tile_size, 0),
+    end: min(@rows.end - at * tile_size, tile_size),
+  }
+}
+
+inline fn Band.slab(self, tile_rows: [TileRow], at: Size) -> Slab {
+  // Where a source lies outside the frame, so do its rows outside the band, and any will do.
+  upper = at + @shift.floor_div(tile_size)
+  Slab {
+    own: tile_rows[at].hashes,
+    upper: tile_rows[max(upper, 0)].hashes,
+    lower: tile_rows[min(upper + 1, tile_rows.size - 1)].hashes,
+    offset: @shift.floor_mod(tile_size),
+    rows: @rows_in(at),
+  }
+}
+
+// Scores each strip of one tile, or gives it 0 if it's outside the band.
+inline fn Slab.scores(self, column: Size, score: fn(u32, u32, u32) -> i32) -> [i32; tile_size] {
+  before = @own[before_at(column)..][..tile_size]
+  after = @own[after_at(column)..][..tile_size]
+  upper = @upper[before_at(column) + @offset..][..tile_size]
+  lower = @lower[before_at(column) + @offset - tile_size..][..tile_size]
+  (split, start, end) = (i32(tile_size - @offset), i32(@rows.start), i32(@rows.end))
+
+  var scores = [i32(0); tile_size]
+  for k in 0..tile_size {
+    (from_upper, from_lower) = (upper[k], lower[k])
+    found = score(before[k], if i32(k) < split { from_upper } else { from_lower }, after[k])
+    scores[k] = if (start <= i32(k)) & (i32(k) < end) { found } else { 0 }
+  }
+
+  scores
+}
+
+// Adds up each row's scores. A row has under 2^26 strips and a score is at most 8, so nothing
+// wraps.
+inline fn Slab.row_totals(
+  self,
+  columns: Span,
+  score: fn(u32, u32, u32) -> i32,
+) -> [i32; tile_size] {
+  var totals = [i32(0); tile_size]
+  for column in columns.start..columns.end {
+    scores = @scores(column, score)
+    for k in 0..tile_size { totals[k] +%= scores[k] }
+  }
+
+  totals
+}
+
+fn row_gains(tile_rows: [TileRow], band: Band) -> List<Int> {
+  span = band.tile_rows()
+  totals =
+    parallel.filled_by(span.end - span.start, at => gains_by_row(tile_rows, band, span.start + at))
+  List.filled_by(band.rows.end - band.rows.start, row => {
+    y = band.rows.start + row
+    Int(totals[y / tile_size - span.start][y % tile_size])
+  })
+}
+
+simd fn gains_by_row(tile_rows: [TileRow], band: Band, at: Size) -> [i32; tile_size] {
+  band.slab(tile_rows, at).row_totals(band.columns, strip_gain)
+}
+
+// How many parts the rows of tiles are divided into, to add up their columns on several cores.
+const part_count = 8
+
+fn column_gains(tile_rows: [TileRow], band: Band) -> List<Int> {
+  span = band.tile_rows()
+  parallel.fold(
+    span.end - span.start,
+    part_count,
+    List.filled(band.columns.end - band.columns.start, 0),
+    (edit gains, at) => add_gains_by_column(edit gains, tile_rows, band, span.start + at),
+    (edit gains, take part) => {
+      for at, gain in part { gains[at] += gain }
+    },
+  )
+}
+
+simd fn add_gains_by_column(edit gains: [Int], tile_rows: [TileRow], band: Band, at: Size) {
+  slab = band.slab(tile_rows, at)
+  for column, edit gain in gains {
+    scores = slab.scores(band.columns.start + column, strip_gain)
+    var total: i32 = 0
+    for k in 0..tile_size { total +%= scores[k] }
+    gain += total
+  }
 }
 
 // Returns the span with the largest total, without any ends that add nothing, and that total.
@@ -105,33 +179,31 @@ pub fn best_span(gains: [Int]) -> (Span, i128)? {
 }
 
 // How many of the band's strips would still need uploading after it's scrolled.
-pub fn Band.wrong_strips(self, columns: [Column], height: Extent) -> Int {
-  proved require have_height(columns, height), fits(self, columns.size, height)
-  claim result >= 0
+pub fn Band.wrong_strips(self, tile_rows: [TileRow]) -> Int {
+  span = @tile_rows()
+  parallel
+    .filled_by(span.end - span.start, at => count_wrong(tile_rows, self, span.start + at))
+    .sum()
+}
 
-  var count = 0
-  for column in columns[@columns.start..@columns.end] {
-    moved = column.before[@rows.start + @shift..@rows.end + @shift]
-    for y, strip in column.after[@rows.start..@rows.end] { count += Int(strip != moved[y]) }
-  }
-
-  count
+simd fn count_wrong(tile_rows: [TileRow], band: Band, at: Size) -> Int {
+  totals =
+    band.slab(tile_rows, at).row_totals(band.columns, (_, moved, after) => i32(moved != after))
+  totals.sum(count => Int(count))
 }
 
 // Keeps later bands out of this one.
-pub fn Band.reserve(self, edit columns: [Column], layout: Layout) {
-  proved require are_columns_of(columns, layout), fits(self, columns.size, layout.height)
-  claim are_columns_of(columns, layout), columns.size == old columns.size
-
-  for at in @columns.start..@columns.end {
-    columns[at].after[@rows.start..@rows.end].fill(reserved)
-  }
+pub fn Band.reserve(self, edit tile_rows: [TileRow]) {
+  span = @tile_rows()
+  tile_rows[span.start..span.end].parallel_each((at, edit tile_row) => {
+    rows = @rows_in(span.start + at)
+    for column in @columns.start..@columns.end {
+      tile_row.hashes[after_at(column)..][rows.start..rows.end].fill(reserved)
+    }
+  })
 }
 
-pub fn unreserved(matches: [Match], columns: [Column], height: Extent) -> List<Match> {
-  proved require have_height(columns, height)
-  proved require every found in matches { is_within(found, columns.size, height) }
-  claim every found in result { is_within(found, columns.size, height) }
-
-  matches.filter(found => columns[found.column].after[found.top] != reserved)
+pub fn is_reserved(found: Match, tile_rows: [TileRow]) -> Bool {
+  tile_rows[found.top / tile_size].hashes[after_at(found.column) + found.top % tile_size]
+    == reserved
 }

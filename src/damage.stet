@@ -1,6 +1,5 @@
 // Finds the pixels that differ between two frames, or that would after some scrolls, tile by tile.
 
-import parallel
 import ./compare { end_of_differences, first_difference, group_size, skip_equal, step_size }
 import ./geometry { Extent, Frames, Layout, Rect, bounds }
 import ./meaning { covers, is_finished, is_wrong }
@@ -13,19 +12,12 @@ pub const tile_size = 32
 // so those between them may be left out.
 pub data Marks { rows: u32 = 0, columns: u32 = 0 }
 
-// The marks of each tile in one row of tiles, or an empty list if nothing in it is wrong.
-pub data TileRow { marks: List<Marks> = [] }
+// One row of tiles. `marks` has an item for each tile, or is empty if nothing in the row is wrong.
+// `hashes` is described in signatures.stet.
+pub data TileRow { marks: List<Marks> = [], hashes: List<u32> = [] }
 
-pub fn compare_frames(frames: Frames) -> List<TileRow> {
-  require frames.layout.width > 0
-  tested claim is_exact(boxes_of(result), frames, [])
-
-  parallel.filled_by(frames.layout.height.ceil_div(tile_size), at => {
-    var marks = List.filled(frames.layout.width.ceil_div(tile_size), Marks {})
-    area = tile_row_area(frames.layout, at)
-    mark_block(edit marks, frames, area, area.top)
-    if marks.any(tile => tile.rows != 0) { TileRow { marks } } else { TileRow {} }
-  })
+pub fn TileRow.is_damaged(self, column: Int) -> Bool {
+  @marks.get(column) is some(tile) and tile.rows != 0
 }
 
 // Changes the frames' differences into what's still wrong after the scrolls. Only the tiles that
@@ -68,7 +60,7 @@ pub fn boxes_of(tile_rows: [TileRow]) -> List<Rect> {
   boxes
 }
 
-fn tile_row_area(layout: Layout, at: Int) -> Rect {
+pub fn tile_row_area(layout: Layout, at: Int) -> Rect {
   top = at * tile_size
   Rect { left: 0, top, right: layout.width, bottom: min(top + tile_size, layout.height) }
 }
@@ -115,7 +107,7 @@ fn traced(scrolls: [Scroll], x: Extent, y: Extent, max_height: Extent) -> (Exten
 }
 
 // Marks where an area, within one row of tiles, differs from the old frame's rows at `from_top`.
-simd fn mark_block(edit marks: [Marks], frames: Frames, area: Rect, from_top: Extent) {
+pub simd fn mark_block(edit marks: [Marks], frames: Frames, area: Rect, from_top: Extent) {
   Layout { stride, bytes_per_pixel: size, .. } = frames.layout
   row_size = area.width() * size
   for done in 0..area.height() by group_size {
@@ -170,7 +162,7 @@ inline fn mark_part(edit tile: Marks, shown: [u8], wanted: [u8], layout: Layout,
 inline fn bit_of(at: Extent) -> u32 { u32(1) << (at % tile_size) }
 
 // Whether the boxes are inside the frame and hold all that's wrong, and are none if nothing is.
-spec fn is_exact(boxes: [Rect], frames: Frames, scrolls: [Scroll]) -> Bool {
+pub spec fn is_exact(boxes: [Rect], frames: Frames, scrolls: [Scroll]) -> Bool {
   layout = frames.layout
   boxes.all(box => layout.contains(box))
     and boxes.is_empty() == is_finished(frames, scrolls)

@@ -6,7 +6,7 @@ import ./steps { Scroll }
 
 // Each side may move by up to a tile, in or out.
 pub fn fitted_to_pane(frames: Frames, scroll: Scroll) -> Scroll {
-  proved require scroll.is_inside(frames.layout)
+  require scroll.is_inside(frames.layout)
   claim result.is_inside(frames.layout)
 
   to = scroll.to
@@ -24,7 +24,7 @@ pub fn fitted_to_pane(frames: Frames, scroll: Scroll) -> Scroll {
 // For each column of pixels from `left` up to `right`: the bytes that scrolling it would put right,
 // less those that it would spoil.
 simd fn pixel_gains(frames: Frames, scroll: Scroll, left: Extent, right: Extent) -> List<Int> {
-  proved require scroll.is_inside(frames.layout), left <= right <= frames.layout.width
+  require scroll.is_inside(frames.layout), left <= right <= frames.layout.width
   claim result.size == right - left
 
   layout = frames.layout

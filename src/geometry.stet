@@ -7,6 +7,9 @@ pub const max_extent = 0x7fff_ffff
 // A position or a length: any C `int` that isn't negative.
 pub type Extent = Int where 0 <= it <= max_extent
 
+// Some rows or columns, from `start` up to but not including `end`.
+pub data Span { start: Extent, end: Extent } where start < end
+
 // The pixels from (left, top) up to, but not including, (right, bottom). It's never empty.
 pub data Rect { left: Extent, top: Extent, right: Extent, bottom: Extent }
   where left < right, top < bottom

@@ -1,7 +1,8 @@
 // Finds runs of strips that moved up or down within one column.
 
-import ./geometry { Extent, max_extent }
-import ./signatures { Column, have_height }
+import ./damage { TileRow, tile_size }
+import ./geometry { Extent, Span, max_extent }
+import ./signatures { after_at, before_at }
 
 pub type Shift = Int where -max_extent <= it <= max_extent
 
@@ -9,38 +10,38 @@ pub type Shift = Int where -max_extent <= it <= max_extent
 // that changed, and that a scroll would therefore put right.
 pub data Match { column: Size, top: Extent, shift: Shift, fixed: Extent }
 
-pub spec fn is_within(found: Match, column_count: Int, height: Int) -> Bool {
-  found.column < column_count and found.top < height and -height < found.shift < height
-}
-
 // A single strip often occurs many times, so a match starts from this many in a row.
 const key_rows = 4
 
-pub fn find_matches(columns: [Column], height: Extent) -> List<Match> {
-  proved require have_height(columns, height)
-  claim every found in result { is_within(found, columns.size, height) }
-
+pub fn find_matches(tile_rows: [TileRow], columns: Span, height: Extent) -> List<Match> {
   var matches = List<Match>()
 
   // Where each key first occurs in the old column. A stale or colliding entry is just a bad guess.
   var first_rows = List.filled(2 << height.bit_width(), u32(0))
-  for at, column in columns {
-    invariant every found in matches { is_within(found, at, height) }
-
+  for at in columns.start..columns.end {
+    column = damaged_column(tile_rows, at, height)
     if column.before != column.after { match_column(edit matches, edit first_rows, at, column) }
   }
 
   matches
 }
 
-fn match_column(edit matches: List<Match>, edit first_rows: [u32], at: Size, column: Column) {
-  spec height = column.before.size
-  proved require column.after.size == height, height <= max_extent, not first_rows.is_empty()
-  proved require every row in first_rows { row < height or row == 0 }
-  proved require every found in matches { is_within(found, at + 1, height) }
-  claim every row in first_rows { row < height or row == 0 }
-  claim every found in matches { is_within(found, at + 1, height) }
+// One column's hashes, with 0 for the strips of tiles that have no damage.
+data Column { before: List<u32>, after: List<u32> }
 
+fn damaged_column(tile_rows: [TileRow], at: Size, height: Extent) -> Column {
+  var column = Column { before: List.filled(height, u32(0)), after: List.filled(height, u32(0)) }
+  for y, tile_row in tile_rows {
+    if not tile_row.is_damaged(at) { continue }
+    count = min(tile_size, height - y * tile_size)
+    column.before[y * tile_size..][..count].copy_from(tile_row.hashes[before_at(at)..][..count])
+    column.after[y * tile_size..][..count].copy_from(tile_row.hashes[after_at(at)..][..count])
+  }
+
+  column
+}
+
+fn match_column(edit matches: List<Match>, edit first_rows: [u32], at: Size, column: Column) {
   (before, after) = (column.before[..], column.after[..])
   for y in reverse 0..before.size - key_rows + 1 {
     // A flat area matches at any shift, so a key has to begin at an edge.

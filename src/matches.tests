@@ -1,13 +1,12 @@
-fn matches_of(before: [u32], after: [u32]) -> List<Match> {
-  column = Column {
-    left: 0,
-    right: 32,
-    before: hashed(before),
-    after: hashed(after),
-    is_damaged: [],
-  }
+import ./damage { Marks }
+import ./signatures { blank_hashes }
 
-  find_matches([column], before.size)
+fn matches_of(before: [u32], after: [u32]) -> List<Match> {
+  var hashes = blank_hashes(1)
+  hashes[before_at(0)..][..before.size].copy_from(hashed(before))
+  hashes[after_at(0)..][..after.size].copy_from(hashed(after))
+  tile_row = TileRow { marks: [Marks { rows: 1, columns: 1 }], hashes }
+  find_matches([tile_row], Span { start: 0, end: 1 }, before.size)
 }
 
 fn hashed(strips: [u32]) -> List<u32> { strips.map(strip => strip *% 0x9e37_79b9) }

@@ -1,29 +1,32 @@
 // Makes one list with scrolls and one without, and chooses between them.
 
 import ./costs { Costs }
-import ./damage { TileRow, boxes_of, compare_frames, compare_scrolled }
-import ./geometry { Extent, Frames, Rect }
+import ./damage { TileRow, boxes_of, compare_scrolled }
+import ./geometry { Extent, Frames, Rect, bounds }
 import ./meaning { byte_after, byte_at, cost_of, covers, holds, is_wrong, source_row }
 import ./merge { cover }
 import ./scrolls { find_scrolls }
 import ./steps { Scroll, Step }
+import ./survey { survey }
 
 pub fn cheapest_list(frames: Frames, costs: Costs, limit: Extent) -> List<Step> {
-  require limit > 0, frames.layout.width > 0
+  require limit > 0, frames.layout.width > 0, frames.layout.height > 0
   claim result.size <= limit
   tested claim is_right(result, frames)
   tested claim cost_of(result, costs)
     <= Int(costs.per_upload) + frames.layout.width * frames.layout.height * costs.per_uploaded_pixel
 
-  var tile_rows = compare_frames(frames)
+  // No scroll is looked for if one would cost more than a full repaint.
+  whole = Rect { left: 0, top: 0, right: frames.layout.width, bottom: frames.layout.height }
+  var tile_rows = survey(frames, costs.of_step(:upload(whole)) > costs.per_scroll)
   damage = boxes_of(tile_rows)
-  if damage.is_empty() { return [] }
+  changed = bounds(damage) else return []
 
   uploads = cover(damage, costs, limit)
   plain = as_steps(frames, [], uploads)
 
   // A scroll usually brings new rows into view, so half of the list is kept for uploads.
-  scrolls = find_scrolls(frames, damage, uploads, costs, limit.ceil_div(2))
+  scrolls = find_scrolls(frames, edit tile_rows, changed, uploads, costs, limit.ceil_div(2))
   scrolled = with_scrolls(frames, edit tile_rows, scrolls, costs, limit) else return plain
   if costs.of_steps(scrolled) < costs.of_steps(plain) { scrolled } else { plain }
 }

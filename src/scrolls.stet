@@ -1,69 +1,62 @@
 // Guesses which areas scrolled. Nothing here has to be right, since whatever a scroll leaves wrong
 // is uploaded afterward.
 
-import ./bands { Band, fits, grown_band, unreserved }
+import ./bands { Band, grown_band, is_reserved }
 import ./costs { Costs }
-import ./damage { tile_size }
+import ./damage { TileRow, tile_size }
 import ./edges { fitted_to_pane }
-import ./geometry { Extent, Frames, Layout, Rect, bounds, max_extent }
-import ./matches { Match, find_matches, is_within }
-import ./signatures { Column, are_columns_of, damaged_columns, hash_clean_tiles, have_height }
+import ./geometry { Extent, Frames, Layout, Rect, Span, max_extent }
+import ./matches { Match, find_matches }
+import ./signatures { hash_clean_rows }
 import ./steps { Scroll }
 
 // Each scroll takes another search, so this bounds the time spent on a frame that was shuffled.
 const max_scrolls = 16
 
-// Returns up to `limit` scrolls, in the order to apply them. `uploads` is what would cover the
-// damage without any.
+// Returns up to `limit` scrolls, in the order to apply them. `changed` is the box around the
+// damage, and `uploads` is what would cover it without any scrolls. This spoils the hashes.
 pub fn find_scrolls(
   frames: Frames,
-  damage: [Rect],
+  edit tile_rows: [TileRow],
+  changed: Rect,
   uploads: [Rect],
   costs: Costs,
   limit: Extent,
 ) -> List<Scroll> {
-  proved require uploads.size <= max_extent, every box in damage { frames.layout.contains(box) }
   claim result.size <= limit
-  claim every scroll in result { scroll.is_inside(frames.layout) }
 
   if costs.of_uploads(uploads) <= costs.per_scroll { return [] }
 
   height = frames.layout.height
-  changed = bounds(damage) else return []
-  prove Rect { left: 0, top: 0, right: frames.layout.width, bottom: height }.contains(changed)
-  var columns = damaged_columns(frames, damage, changed)
-  var matches = find_matches(columns, height)
+  columns = Span { start: changed.left / tile_size, end: changed.right.ceil_div(tile_size) }
+  var matches = find_matches(tile_rows, columns, height)
   if matches.is_empty() { return [] }
 
-  hash_clean_tiles(edit columns, frames)
+  hash_clean_rows(edit tile_rows, frames, columns)
   var scrolls = List<Scroll>()
   for _ in 0..min(limit, max_scrolls) {
-    band = best_band(columns, height, matches) else break
-    scroll = fitted_to_pane(frames, scroll_of(band, columns, frames.layout))
+    band = best_band(tile_rows, columns, height, matches) else break
+    scroll = fitted_to_pane(frames, scroll_of(band, frames.layout))
     (place, spoiled) = best_place(scrolls, scroll)
 
     // Bands come best first, so once one doesn't pay, the rest are unlikely to.
     covered = scroll.to.total_overlap(uploads)
-    prove 0 <= covered <= 1 << 93, -(1 << 70) <= spoiled <= 1 << 70
-    saved = covered - spoiled - i128(band.wrong_strips(columns, height)) * tile_size
+    saved = covered - spoiled - i128(band.wrong_strips(tile_rows)) * tile_size
     if saved * costs.per_uploaded_pixel <= costs.of_step(:scroll(scroll)) { break }
 
     scrolls.insert(place, scroll)
-    band.reserve(edit columns, frames.layout)
-    matches = unreserved(matches, columns, height)
+    band.reserve(edit tile_rows)
+    matches.retain(found => not is_reserved(found, tile_rows))
   }
 
   scrolls
 }
 
-fn scroll_of(band: Band, columns: [Column], layout: Layout) -> Scroll {
-  proved require are_columns_of(columns, layout), fits(band, columns.size, layout.height)
-  claim result.is_inside(layout)
-
+fn scroll_of(band: Band, layout: Layout) -> Scroll {
   to = Rect {
-    left: columns[band.columns.start].left,
+    left: band.columns.start * tile_size,
     top: band.rows.start,
-    right: columns[band.columns.end - 1].right,
+    right: min(band.columns.end * tile_size, layout.width),
     bottom: band.rows.end,
   }
 
@@ -73,12 +66,7 @@ fn scroll_of(band: Band, columns: [Column], layout: Layout) -> Scroll {
 // One scroll can overwrite what a later one reads. Returns the place in the list where a new one
 // would spoil the fewest pixels in that way, and how many.
 fn best_place(scrolls: [Scroll], added: Scroll) -> (Size, i128) {
-  proved require scrolls.size <= max_scrolls
-  proved require every scroll in scrolls + [added] {
-    scroll.from_top + scroll.to.height() <= max_extent
-  }
-
-  claim result.0 <= scrolls.size, -(1 << 70) <= result.1 <= 1 << 70
+  claim result.0 <= scrolls.size
 
   var spoiled = added.to.total_overlap(scrolls.map(later => later.source()))
   var best = (Size(0), spoiled)
@@ -96,17 +84,9 @@ const shifts_to_try = 6
 
 data Tally { fixed: i128, longest: Match }
 
-fn best_band(columns: [Column], height: Extent, matches: [Match]) -> Band? {
-  proved require columns.size <= max_extent, have_height(columns, height)
-  proved require every found in matches { is_within(found, columns.size, height) }
-  claim if result is some(band) { fits(band, columns.size, height) }
-
+fn best_band(tile_rows: [TileRow], columns: Span, height: Extent, matches: [Match]) -> Band? {
   var tallies = Map<Int, Tally>()
-  for at, found in matches {
-    invariant every _, tally in tallies {
-      0 <= tally.fixed <= at * max_extent and is_within(tally.longest, columns.size, height)
-    }
-
+  for found in matches {
     edit tally = tallies.get_or_insert(found.shift, Tally { fixed: 0, longest: found })
     tally.fixed += found.fixed
     if found.fixed > tally.longest.fixed { tally.longest = found }
@@ -114,6 +94,7 @@ fn best_band(columns: [Column], height: Extent, matches: [Match]) -> Band? {
 
   popular = tallies.values().sorted_by(tally => -tally.fixed)
   bands = popular.first_items(shifts_to_try)
-    .filter_map(tally => grown_band(columns, height, tally.longest))
-  bands.max_by(band => band.gain)
+    .filter_map(tally => grown_band(tile_rows, columns, height, tally.longest))
+  (band, _) = try bands.max_by(((_, gain)) => gain)
+  band
 }

@@ -2,90 +2,49 @@
 // one tile, and each strip is reduced to a hash. Two strips may share a hash by accident. That can
 // only lead to a worse list, since pixels are compared again before anything is left out of one.
 
-import ./damage { tile_size }
-import ./geometry { Extent, Frames, Layout, Rect }
+import ./compare { prefetch_step }
+import ./damage { TileRow, tile_row_area, tile_size }
+import ./geometry { Extent, Frames, Layout, Span }
 
-// One column of tiles, with a hash for each row. A strip that hasn't been hashed is 0 in both.
-pub data Column {
-  left: Extent,
-  right: Extent,
-  before: List<u32>,
-  after: List<u32>,
-  is_damaged: List<Bool>,
+// A row of tiles keeps its hashes tile by tile: first the new frame's strips, and then the old
+// one's. Strips below the frame are 0. There's room at the end to read a tile's worth from any
+// strip.
+pub inline fn after_at(column: Size) -> Int { 2 * column * tile_size }
+pub inline fn before_at(column: Size) -> Int { (2 * column + 1) * tile_size }
+
+pub fn blank_hashes(column_count: Size) -> List<u32> {
+  List.filled(before_at(column_count), u32(0))
 }
 
-pub spec fn are_columns_of(columns: [Column], layout: Layout) -> Bool {
-  columns.size <= layout.width
-    and have_height(columns, layout.height)
-    and every at, column in columns {
-      column.left == columns[0].left + at * tile_size and column.left < column.right <= layout.width
-    }
-}
-
-pub spec fn have_height(columns: [Column], height: Int) -> Bool {
-  every column in columns {
-    column.before.size == height
-      and column.after.size == height
-      and column.is_damaged.size * tile_size >= height
-  }
-}
-
-// Returns the columns that `changed` spans, with only the damaged tiles hashed. That's enough to
-// tell whether anything moved, and most frames need no more.
-pub simd fn damaged_columns(frames: Frames, damage: [Rect], changed: Rect) -> List<Column> {
-  proved require frames.layout.contains(changed), every box in damage { changed.contains(box) }
-  claim are_columns_of(result, frames.layout)
-
-  layout = frames.layout
-  first = changed.left / tile_size
-  var columns = List.filled_by(changed.right.ceil_div(tile_size) - first, at => Column {
-    left: (first + at) * tile_size,
-    right: min((first + at + 1) * tile_size, layout.width),
-    before: List.filled(layout.height, u32(0)),
-    after: List.filled(layout.height, u32(0)),
-    is_damaged: List.filled(layout.height.ceil_div(tile_size), false),
+// Hashes some columns of the rows of tiles that have no damage. A scroll may read those tiles, or
+// spoil them.
+pub fn hash_clean_rows(edit tile_rows: [TileRow], frames: Frames, columns: Span) {
+  tile_rows.parallel_each((at, edit tile_row) => {
+    if not tile_row.hashes.is_empty() { return }
+    tile_row.hashes = blank_hashes(columns.end)
+    hash_tiles(edit tile_row, frames, at, columns)
   })
-
-  for box in damage {
-    columns[box.left / tile_size - first].is_damaged[box.top / tile_size] = true
-  }
-
-  for y in 0..layout.height {
-    invariant are_columns_of(columns, layout)
-
-    for edit column in columns {
-      if column.is_damaged[y / tile_size] {
-        column.before[y] = column.hash_strip(frames.before, layout, y)
-        column.after[y] = column.hash_strip(frames.after, layout, y)
-      }
-    }
-  }
-
-  columns
 }
 
-// Hashes the rest. A scroll may read those tiles, or spoil them.
-pub simd fn hash_clean_tiles(edit columns: [Column], frames: Frames) {
-  proved require are_columns_of(columns, frames.layout)
-  claim are_columns_of(columns, frames.layout), columns.size == old columns.size
-
+// Hashes some tiles of the row of tiles at `at`, once they've been marked.
+pub simd fn hash_tiles(edit tile_row: TileRow, frames: Frames, at: Size, columns: Span) {
   layout = frames.layout
-  for y in 0..layout.height {
-    for edit column in columns {
-      if not column.is_damaged[y / tile_size] {
-        column.before[y] = column.hash_strip(frames.before, layout, y)
-        column.after[y] = column.before[y]
+  area = tile_row_area(layout, at)
+  for row in 0..area.height() {
+    y = area.top + row
+    for column in columns.start..columns.end {
+      (left, right) = (column * tile_size, min((column + 1) * tile_size, layout.width))
+      prefetch_step(frames.before, (y + 2) * layout.stride + layout.column(left))
+
+      before = hash(layout.pixels(frames.before, left, right, y))
+      tile_row.hashes[before_at(column) + row] = before
+      tile_row.hashes[after_at(column) + row] = if tile_row.is_damaged(column) {
+        hash(layout.pixels(frames.after, left, right, y))
+      } else {
+        before
       }
     }
   }
-}
-
-inline fn Column.hash_strip(self, frame: [u8], layout: Layout, y: Extent) -> u32 {
-  // Hashing mostly waits for memory, so ask for the strip below this one now.
-  below = (y + 1) * layout.stride + @left * layout.bytes_per_pixel
-  frame.prefetch(below)
-  frame.prefetch(below + 64)
-  hash(layout.pixels(frame, @left, @right, y))
 }
 
 const lane_keys: [u32; 8] = [
@@ -93,7 +52,7 @@ const lane_keys: [u32; 8] = [
   0x1de1_aa47,
 ]
 
-inline fn hash(strip: [u8]) -> u32 {
+pub inline fn hash(strip: [u8]) -> u32 {
   var lanes = lane_keys, at: Size = 0
   while at + 32 <= strip.size {
     for k in 0..8 { lanes[k] = mix(lanes[k], strip.load_le32(at + 4 * k)) }

@@ -1,4 +1,5 @@
 import ./geometry { Layout }
+import ./survey { survey }
 
 test "every byte of a strip counts, whatever its length" {
   blank = List.filled(each(1, 7, 9, 15, 16, 17, 96, 128), each(u8(0), 0xff))
@@ -12,7 +13,7 @@ test "every byte of a strip counts, whatever its length" {
   expect hashes.size == blank.size + 1
 }
 
-test "only the damaged tiles are hashed" {
+test "only the rows of tiles that have damage are hashed at first" {
   before = List.filled(100 * 40, u8(7))
   var after = copy before
   after[35 * 100 + 99] = 8
@@ -22,12 +23,13 @@ test "only the damaged tiles are hashed" {
     layout: Layout { width: 100, height: 40, bytes_per_pixel: 1, stride: 100 },
   }
 
-  dot = Rect { left: 99, top: 35, right: 100, bottom: 36 }
+  var tile_rows = survey(frames, true)
+  expect tile_rows[0].hashes.is_empty()
 
-  [column] = damaged_columns(frames, [dot], dot) else panic("one column is damaged")
-  expect (column.left, column.right) == (96, 100)
+  hash_clean_rows(edit tile_rows, frames, Span { start: 3, end: 4 })
   for y in 0..40 {
-    expect (column.before[y] == 0) == (y < 32)
-    expect (column.before[y] == column.after[y]) == (y != 35)
+    hashes = tile_rows[y / 32].hashes[y % 32..]
+    expect hashes[before_at(3)] == hash([7, 7, 7, 7])
+    expect (hashes[before_at(3)] == hashes[after_at(3)]) == (y != 35)
   }
 }

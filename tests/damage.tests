@@ -1,6 +1,7 @@
-import ../src/damage { boxes_of, compare_frames, compare_scrolled }
+import ../src/damage { boxes_of, compare_scrolled }
 import ../src/geometry { Frames, Rect, bounds }
 import ../src/steps { Scroll, Step }
+import ../src/survey { survey }
 import ./model { plainly_applied, rect }
 import ./scene { Scene }
 
@@ -38,7 +39,7 @@ test "the damage is just what's wrong after any scrolls" (made: Sketches, tried:
   }
 
   frames = Frames { before, after, layout }
-  var tile_rows = compare_frames(frames)
+  var tile_rows = survey(frames, each(false, true))
   compare_scrolled(edit tile_rows, frames, scrolls)
   expect boxes_of(tile_rows) == expected
 }
