@@ -1,7 +1,7 @@
 // Grows a match into the band of strips that's best scrolled with it.
 
 import parallel
-import ./damage { TileRow, tile_size }
+import ./damage { TileRow, part_count, tile_size }
 import ./geometry { Extent, Span, max_extent }
 import ./matches { Match, Shift }
 import ./signatures { after_at, before_at }
@@ -124,9 +124,8 @@ inline fn Slab.row_totals(
 
 fn row_gains(tile_rows: [TileRow], band: Band) -> List<Int> {
   span = band.tile_rows()
-  totals =
-    parallel.filled_by(span.end - span.start, at => gains_by_row(tile_rows, band, span.start + at))
-  List.filled_by(band.rows.end - band.rows.start, row => {
+  totals = parallel.filled_by(span.size(), at => gains_by_row(tile_rows, band, span.start + at))
+  List.filled_by(band.rows.size(), row => {
     y = band.rows.start + row
     Int(totals[y / tile_size - span.start][y % tile_size])
   })
@@ -136,15 +135,12 @@ simd fn gains_by_row(tile_rows: [TileRow], band: Band, at: Size) -> [i32; tile_s
   band.slab(tile_rows, at).row_totals(band.columns, strip_gain)
 }
 
-// How many parts the rows of tiles are divided into, to add up their columns on several cores.
-const part_count = 8
-
 fn column_gains(tile_rows: [TileRow], band: Band) -> List<Int> {
   span = band.tile_rows()
   parallel.fold(
-    span.end - span.start,
+    span.size(),
     part_count,
-    List.filled(band.columns.end - band.columns.start, 0),
+    List.filled(band.columns.size(), 0),
     (edit gains, at) => add_gains_by_column(edit gains, tile_rows, band, span.start + at),
     (edit gains, take part) => {
       for at, gain in part { gains[at] += gain }
@@ -181,9 +177,7 @@ pub fn best_span(gains: [Int]) -> (Span, i128)? {
 // How many of the band's strips would still need uploading after it's scrolled.
 pub fn Band.wrong_strips(self, tile_rows: [TileRow]) -> Int {
   span = @tile_rows()
-  parallel
-    .filled_by(span.end - span.start, at => count_wrong(tile_rows, self, span.start + at))
-    .sum()
+  parallel.filled_by(span.size(), at => count_wrong(tile_rows, self, span.start + at)).sum()
 }
 
 simd fn count_wrong(tile_rows: [TileRow], band: Band, at: Size) -> Int {

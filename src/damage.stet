@@ -8,6 +8,9 @@ import ./steps { Scroll }
 // The side of a tile, in pixels.
 pub const tile_size = 32
 
+// How many parts a job is cut into for several cores, where their results have to be joined.
+pub const part_count = 8
+
 // A bit for each row and each column of a tile that has a wrong pixel. Only the outermost matter,
 // so those between them may be left out.
 pub data Marks { rows: u32 = 0, columns: u32 = 0 }

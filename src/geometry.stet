@@ -10,6 +10,8 @@ pub type Extent = Int where 0 <= it <= max_extent
 // Some rows or columns, from `start` up to but not including `end`.
 pub data Span { start: Extent, end: Extent } where start < end
 
+pub fn Span.size(self) -> Extent { @end - @start }
+
 // The pixels from (left, top) up to, but not including, (right, bottom). It's never empty.
 pub data Rect { left: Extent, top: Extent, right: Extent, bottom: Extent }
   where left < right, top < bottom
