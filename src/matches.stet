@@ -1,6 +1,8 @@
 // Finds runs of strips that moved up or down within one column.
 
-import ./damage { TileRow, tile_size }
+import masks
+import parallel
+import ./damage { TileRow, part_count, tile_size }
 import ./geometry { Extent, Span, max_extent }
 import ./signatures { after_at, before_at }
 
@@ -13,62 +15,200 @@ pub data Match { column: Size, top: Extent, shift: Shift, fixed: Extent }
 // A single strip often occurs many times, so a match starts from this many in a row.
 const key_rows = 4
 
-pub fn find_matches(tile_rows: [TileRow], columns: Span, height: Extent) -> List<Match> {
-  var matches = List<Match>()
+// Rows are looked at this many at a time, with a bit for each.
+const block = 32
 
-  // Where each key first occurs in the old column. A stale or colliding entry is just a bad guess.
-  var first_rows = List.filled(2 << height.bit_width(), u32(0))
-  for at in columns.start..columns.end {
-    column = damaged_column(tile_rows, at, height)
-    if column.before != column.after { match_column(edit matches, edit first_rows, at, column) }
+// Marks a slot that no column has filled. It's above every row.
+const no_row = u32.max_value()
+
+// A part with fewer columns than this wouldn't be worth its own table.
+const min_part_size = 8
+
+// The columns share a table of where each key first occurs in the old frame. An entry that's left
+// from an earlier column is just a bad guess, but it can change where the next match starts. So
+// that the answer doesn't depend on how the columns are divided, each part first works out what it
+// will leave in the table, and then starts from what the earlier parts left.
+pub fn find_matches(tile_rows: [TileRow], columns: Span, height: Extent) -> List<Match> {
+  if height < key_rows { return [] }
+
+  part_size = max(columns.size().ceil_div(part_count), min_part_size)
+  parts = List.filled_by(columns.size().ceil_div(part_size), at => {
+    start = columns.start + at * part_size
+    Span { start, end: min(start + part_size, columns.end) }
+  })
+
+  var tables = parallel.filled_by(parts.size, at => if at == 0 {
+    blank_table(height, 0)
+  } else {
+    entries_left_by(tile_rows, parts[at - 1], height)
+  })
+
+  for at in 1..tables.size { inherit(edit tables[at], tables[at - 1]) }
+
+  var matches = List.filled(parts.size, List<Match>())
+  parallel.each_index(parts.size, at => {
+    matches[at] = match_part(edit tables[at], tile_rows, parts[at], height)
+  })
+
+  matches.flatten()
+}
+
+fn blank_table(height: Extent, row: u32) -> List<u32> { List.filled(2 << height.bit_width(), row) }
+
+simd fn inherit(edit first_rows: [u32], earlier: [u32]) {
+  require earlier.size == first_rows.size
+
+  for at in 0..first_rows.size {
+    first_rows[at] = if first_rows[at] == no_row { earlier[at] } else { first_rows[at] }
+  }
+}
+
+fn entries_left_by(tile_rows: [TileRow], part: Span, height: Extent) -> List<u32> {
+  var first_rows = blank_table(height, no_row), column = Column.new(height)
+  for at in part.start..part.end {
+    if column.load(tile_rows, at) { column.add_keys(edit first_rows) }
+  }
+
+  first_rows
+}
+
+fn match_part(
+  edit first_rows: [u32],
+  tile_rows: [TileRow],
+  part: Span,
+  height: Extent,
+) -> List<Match> {
+  var matches = List<Match>(), column = Column.new(height)
+  for at in part.start..part.end {
+    if column.load(tile_rows, at) {
+      column.add_keys(edit first_rows)
+      column.add_matches(edit matches, first_rows, at)
+    }
   }
 
   matches
 }
 
-// One column's hashes, with 0 for the strips of tiles that have no damage.
-data Column { before: List<u32>, after: List<u32> }
+// One column's hashes, with 0 for the strips of tiles that have no damage. Those that aren't 0 lie
+// from `top` up to `bottom`. The lists run on below the frame, so a block can start at any row.
+data Column { before: List<u32>, after: List<u32>, height: Extent, top: Size = 0, bottom: Size = 0 }
 
-fn damaged_column(tile_rows: [TileRow], at: Size, height: Extent) -> Column {
-  var column = Column { before: List.filled(height, u32(0)), after: List.filled(height, u32(0)) }
+fn Column.new(height: Extent) -> Column {
+  size = height + block + key_rows
+  Column { before: List.filled(size, u32(0)), after: List.filled(size, u32(0)), height }
+}
+
+// Changes to another column. Returns whether any of its hashes differ between the frames.
+simd fn Column.load(edit self, tile_rows: [TileRow], at: Size) -> Bool {
+  @before[@top..@bottom].fill(0)
+  @after[@top..@bottom].fill(0)
+  (@top, @bottom) = (0, 0)
+
+  var differing = [u32(0); tile_size]
   for y, tile_row in tile_rows {
     if not tile_row.is_damaged(at) { continue }
-    count = min(tile_size, height - y * tile_size)
-    column.before[y * tile_size..][..count].copy_from(tile_row.hashes[before_at(at)..][..count])
-    column.after[y * tile_size..][..count].copy_from(tile_row.hashes[after_at(at)..][..count])
+    for line in 0..4 { tile_row.hashes.prefetch(after_at(at + 1) + 16 * line) }
+
+    before = tile_row.hashes[before_at(at)..][..tile_size]
+    after = tile_row.hashes[after_at(at)..][..tile_size]
+    @before[y * tile_size..][..tile_size].copy_from(before)
+    @after[y * tile_size..][..tile_size].copy_from(after)
+    for k in 0..tile_size { differing[k] |= before[k] ^ after[k] }
+
+    if @bottom == 0 { @top = y * tile_size }
+    @bottom = (y + 1) * tile_size
   }
 
-  column
+  masks.bitmask_x32(k => differing[k] != 0) != 0
 }
 
-fn match_column(edit matches: List<Match>, edit first_rows: [u32], at: Size, column: Column) {
-  (before, after) = (column.before[..], column.after[..])
-  for y in reverse 0..before.size - key_rows + 1 {
+simd fn Column.add_keys(self, edit first_rows: [u32]) {
+  slot_mask = first_rows.size - 1
+  start = max(@top - 1, 0)
+
+  // Going upward leaves each key's first row in its slot.
+  var end = min(@bottom, @height - key_rows + 1)
+  while end > start {
+    top = max(end - block, start)
+    strips = @before[top..][..block + key_rows]
+    keys = keys_of(strips)
+
     // A flat area matches at any shift, so a key has to begin at an edge.
-    if before[y] != before[y + 1] { first_rows[slot(before, y, first_rows.size)] = u32(y) }
-  }
-
-  var y = 0
-  while y + key_rows <= after.size {
-    if after[y] == before[y] or after[y] == after[y + 1] {
-      y += 1
-      continue
+    var edges = masks.bitmask_x32(k => strips[k] != strips[k + 1]) & first_bits(end - top)
+    while edges != 0 {
+      k = edges.bit_width() - 1
+      edges ^= u32(1) << k
+      first_rows[Int(keys[k]) & slot_mask] = u32(top + k)
     }
 
-    from_y = Int(first_rows[slot(after, y, first_rows.size)])
-    length = after[y..].common_prefix(before[from_y..]).size
-    if length >= key_rows {
-      var fixed = 0
-      for row in y..y + length { fixed += Int(after[row] != before[row]) }
-      matches.push(Match { column: at, top: y, shift: from_y - y, fixed })
-    }
-
-    y += max(length, 1)
+    end = top
   }
 }
 
-inline fn slot(strips: [u32], y: Int, slot_count: Size) -> Size {
-  var key: u32 = 0
-  for strip in strips[y..y + key_rows] { key = key.rotate_left(5) +% strip }
-  Int(key) & (slot_count - 1)
+simd fn Column.add_matches(self, edit matches: List<Match>, first_rows: [u32], at: Size) {
+  slot_mask = first_rows.size - 1
+  end = min(@bottom, @height - key_rows + 1)
+  var top = @top
+  while top < end {
+    (before, after) = (@before[top..][..block], @after[top..][..block + key_rows])
+    keys = keys_of(after)
+    var starts = masks.bitmask_x32(k => (after[k] != before[k]) & (after[k] != after[k + 1]))
+    starts &= first_bits(min(end - top, block))
+
+    var next = top + block
+    while starts != 0 {
+      k = starts.trailing_zeros()
+      starts &= starts - 1
+      from_y = Int(first_rows[Int(keys[k]) & slot_mask])
+      if (after[k] ^ @before[from_y]) | (after[k + 1] ^ @before[from_y + 1]) != 0 { continue }
+
+      y = top + k
+      (length, fixed) = @run(y, from_y)
+      if length >= key_rows {
+        matches.push(Match { column: at, top: y, shift: from_y - y, fixed })
+      }
+
+      if k + length >= block {
+        next = y + length
+        break
+      }
+
+      starts &= ~first_bits(k + length)
+    }
+
+    top = next
+  }
+}
+
+// How many of the new strips from `y` equal the old ones from `from_y`, and how many of those
+// changed.
+inline fn Column.run(self, y: Size, from_y: Size) -> (Size, Size) {
+  limit = @height - max(y, from_y)
+  var length = 0, fixed = 0
+  loop {
+    (before, after) = (@before[y + length..][..block], @after[y + length..][..block])
+    moved = @before[from_y + length..][..block]
+    count = min(masks.bitmask_x32(k => after[k] != moved[k]).trailing_zeros(), limit - length)
+    fixed += (masks.bitmask_x32(k => after[k] != before[k]) & first_bits(count)).count_ones()
+    length += count
+    if count < block { return (length, fixed) }
+  }
+}
+
+// The key that starts at each row of a block.
+inline fn keys_of(strips: [u32]) -> [u32; block] {
+  require strips.size == block + key_rows
+
+  var keys = [u32(0); block]
+  for row in 0..key_rows {
+    for k in 0..block { keys[k] = keys[k].rotate_left(5) +% strips[k + row] }
+  }
+
+  keys
+}
+
+inline fn first_bits(count: Int) -> u32 {
+  require 0 <= count <= block
+
+  u32((1 << count) - 1)
 }

@@ -82,19 +82,42 @@ fn best_place(scrolls: [Scroll], added: Scroll) -> (Size, i128) {
 // are all tried, and the one that explains the most wins.
 const shifts_to_try = 6
 
-data Tally { fixed: i128, longest: Match }
+data Tally { fixed: Int, longest: Match }
 
 fn best_band(tile_rows: [TileRow], columns: Span, height: Extent, matches: [Match]) -> Band? {
-  var tallies = Map<Int, Tally>()
+  seeds = popular_seeds(matches, height)
+  bands = seeds.filter_map(seed => grown_band(tile_rows, columns, height, seed))
+  (band, _) = try bands.max_by(((_, gain)) => gain)
+  band
+}
+
+// The longest match at each of the shifts that would fix the most. Ties go to the earliest.
+fn popular_seeds(matches: [Match], height: Extent) -> List<Match> {
+  if matches.is_empty() { return [] }
+
+  // Each shift's place among the tallies, counted from 1.
+  var places = List.filled(2 * height, u32(0)), tallies = List<Tally>()
   for found in matches {
-    edit tally = tallies.get_or_insert(found.shift, Tally { fixed: 0, longest: found })
+    edit place = places[found.shift + height]
+    if place == 0 {
+      tallies.push(Tally { fixed: 0, longest: found })
+      place = u32(tallies.size)
+    }
+
+    edit tally = tallies[Int(place) - 1]
     tally.fixed += found.fixed
     if found.fixed > tally.longest.fixed { tally.longest = found }
   }
 
-  popular = tallies.values().sorted_by(tally => -tally.fixed)
-  bands = popular.first_items(shifts_to_try)
-    .filter_map(tally => grown_band(tile_rows, columns, height, tally.longest))
-  (band, _) = try bands.max_by(((_, gain)) => gain)
-  band
+  var popular = List<Tally>()
+  for tally in tallies {
+    if popular.size == shifts_to_try and tally.fixed <= popular[shifts_to_try - 1].fixed {
+      continue
+    }
+
+    popular.insert(popular.count(other => other.fixed >= tally.fixed), tally)
+    popular.truncate(shifts_to_try)
+  }
+
+  popular.map(tally => tally.longest)
 }
