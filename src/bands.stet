@@ -2,7 +2,7 @@
 
 import parallel
 import ./damage { TileRow, part_count, tile_size }
-import ./geometry { Extent, Span, max_extent }
+import ./geometry { Extent, Span }
 import ./matches { Match, Shift }
 import ./signatures { after_at, before_at }
 
@@ -30,33 +30,23 @@ pub fn grown_band(
   columns: Span,
   height: Extent,
   seed: Match,
-) -> (Band, i128)? {
+) -> (Band, Int)? {
   shift = seed.shift
   reachable = Span { start: max(-shift, 0), end: min(height - shift, height) }
-  var band = Band {
-    columns: Span { start: seed.column, end: seed.column + 1 },
+  seed_column = Span { start: seed.column, end: seed.column + 1 }
+  first_rows = try best_rows(tile_rows, Band { columns: seed_column, rows: reachable, shift })
+  var gains = column_gains(tile_rows, Band { columns, rows: first_rows, shift })
+  (first_columns, _) = try best_span(gains)
+
+  rows = try best_rows(tile_rows, Band {
+    columns: first_columns.moved(columns.start),
     rows: reachable,
     shift,
-  }
+  })
 
-  var gain: i128 = 0
-
-  for turn in 0..2 {
-    (best_rows, _) = try best_span(row_gains(tile_rows, Band { ..band, rows: reachable }))
-    rows = Span { start: reachable.start + best_rows.start, end: reachable.start + best_rows.end }
-    if turn > 0 and rows == band.rows { break }
-
-    (best_columns, total) = try best_span(column_gains(tile_rows, Band { columns, rows, shift }))
-    band.rows = rows
-    band.columns = Span {
-      start: columns.start + best_columns.start,
-      end: columns.start + best_columns.end,
-    }
-
-    gain = total
-  }
-
-  (band, gain)
+  update_column_gains(edit gains, tile_rows, Band { columns, rows, shift }, first_rows)
+  (best_columns, gain) = try best_span(gains)
+  (Band { columns: best_columns.moved(columns.start), rows, shift }, gain)
 }
 
 // What a band covers of one row of tiles. Its strips come from `upper`, starting `offset` rows into
@@ -122,17 +112,41 @@ inline fn Slab.row_totals(
   totals
 }
 
-fn row_gains(tile_rows: [TileRow], band: Band) -> List<Int> {
+fn best_rows(tile_rows: [TileRow], band: Band) -> Span? {
   span = band.tile_rows()
-  totals = parallel.filled_by(span.size(), at => gains_by_row(tile_rows, band, span.start + at))
-  List.filled_by(band.rows.size(), row => {
-    y = band.rows.start + row
-    Int(totals[y / tile_size - span.start][y % tile_size])
+  var gains = List.filled(span.size() * tile_size, 0)
+  parallel.each_index(span.size(), at => {
+    set_gains_by_row(edit gains.chunk(at, tile_size), tile_rows, band, span.start + at)
   })
+
+  // The rows outside the band gain nothing, so they're never at an end of the best span.
+  (rows, _) = try best_span(gains)
+  rows.moved(span.start * tile_size)
 }
 
-simd fn gains_by_row(tile_rows: [TileRow], band: Band, at: Size) -> [i32; tile_size] {
-  band.slab(tile_rows, at).row_totals(band.columns, strip_gain)
+simd fn set_gains_by_row(edit gains: [Int], tile_rows: [TileRow], band: Band, at: Size) {
+  require gains.size == tile_size
+
+  totals = band.slab(tile_rows, at).row_totals(band.columns, strip_gain)
+  for k in 0..tile_size { gains[k] = totals[k] }
+}
+
+// Changes the gains that the band's columns had over `earlier` rows into those over its own. Its
+// ends have seldom moved far, so it's usually quicker to count only the rows that they passed.
+fn update_column_gains(edit gains: List<Int>, tile_rows: [TileRow], band: Band, earlier: Span) {
+  rows = band.rows
+  if (rows.start - earlier.start).abs() + (rows.end - earlier.end).abs() >= rows.size() {
+    gains = column_gains(tile_rows, band)
+    return
+  }
+
+  for (from, to) in [(rows.start, earlier.start), (earlier.end, rows.end)] {
+    if from == to { continue }
+    passed = Span { start: min(from, to), end: max(from, to) }
+    for at, gain in column_gains(tile_rows, Band { ..band, rows: passed }) {
+      gains[at] += (to - from).sign() * gain
+    }
+  }
 }
 
 fn column_gains(tile_rows: [TileRow], band: Band) -> List<Int> {
@@ -160,18 +174,24 @@ simd fn add_gains_by_column(edit gains: [Int], tile_rows: [TileRow], band: Band,
 
 // Returns the span with the largest total, without any ends that add nothing, and that total.
 // Returns none if no gain is positive.
-pub fn best_span(gains: [Int]) -> (Span, i128)? {
-  require gains.size <= max_extent
+pub fn best_span(gains: [Int]) -> (Span, Int)? {
   claim if result is some((span, _)) { span.start < span.end <= gains.size }
 
-  var best: Span? = none, best_total: i128 = 0, start = 0, total: i128 = 0
+  // The loop only finds the end, which it can do without a branch that's hard to predict.
+  var end = 0, best_total = 0, total = 0
   for at, gain in gains {
-    if total <= 0 { (start, total) = (at, 0) }
-    total += gain
-    if total > best_total { (best, best_total) = (Span { start, end: at + 1 }, total) }
+    total = max(total, 0) + gain
+    end = if total > best_total { at + 1 } else { end }
+    best_total = max(best_total, total)
   }
 
-  (try best, best_total)
+  var missing = best_total
+  for start in reverse 0..end {
+    missing -= gains[start]
+    if missing == 0 { return (Span { start, end }, best_total) }
+  }
+
+  none
 }
 
 // How many of the band's strips would still need uploading after it's scrolled.

@@ -12,6 +12,10 @@ pub data Span { start: Extent, end: Extent } where start < end
 
 pub fn Span.size(self) -> Extent { @end - @start }
 
+pub fn Span.moved(self, distance: Int) -> Span {
+  Span { start: @start + distance, end: @end + distance }
+}
+
 // The pixels from (left, top) up to, but not including, (right, bottom). It's never empty.
 pub data Rect { left: Extent, top: Extent, right: Extent, bottom: Extent }
   where left < right, top < bottom

@@ -1,6 +1,7 @@
 // Guesses which areas scrolled. Nothing here has to be right, since whatever a scroll leaves wrong
 // is uploaded afterward.
 
+import parallel
 import ./bands { Band, grown_band, is_reserved }
 import ./costs { Costs }
 import ./damage { TileRow, tile_size }
@@ -86,7 +87,9 @@ data Tally { fixed: Int, longest: Match }
 
 fn best_band(tile_rows: [TileRow], columns: Span, height: Extent, matches: [Match]) -> Band? {
   seeds = popular_seeds(matches, height)
-  bands = seeds.filter_map(seed => grown_band(tile_rows, columns, height, seed))
+  bands = parallel
+    .map(seeds, seed => grown_band(tile_rows, columns, height, seed))
+    .filter_map(band => band)
   (band, _) = try bands.max_by(((_, gain)) => gain)
   band
 }
