@@ -2,6 +2,7 @@
 // one tile, and each strip is reduced to a hash. Two strips may share a hash by accident. That can
 // only lead to a worse list, since pixels are compared again before anything is left out of one.
 
+import arrays
 import ./compare { prefetch_step }
 import ./damage { TileRow, tile_row_area, tile_size }
 import ./geometry { Extent, Frames, Layout, Span }
@@ -52,7 +53,9 @@ const lane_keys: [u32; 8] = [
   0x1de1_aa47,
 ]
 
-pub inline fn hash(strip: [u8]) -> u32 {
+const pair_keys: [u32; 16] = arrays.filled_by(k => lane_keys[k % 8])
+
+inline fn hash(strip: [u8]) -> u32 {
   var lanes = lane_keys, at: Size = 0
   while at + 32 <= strip.size {
     for k in 0..8 { lanes[k] = mix(lanes[k], strip.load_le32(at + 4 * k)) }
@@ -65,6 +68,50 @@ pub inline fn hash(strip: [u8]) -> u32 {
   // Only a strip at the frame's right edge can have bytes left over.
   for byte in strip[at..] { sum = mix(sum, byte) }
   sum
+}
+
+// The first half of `hash` for two strips of 128 bytes, side by side. a's lanes come first.
+pub inline fn pair_lanes(a: [u8], b: [u8]) -> [u32; 16] {
+  require a.size == 128, b.size == 128
+
+  var lanes = pair_keys
+  for half in 0..2 {
+    var x = [u32(0); 16], y = [u32(0); 16]
+    for k in 0..16 { x[k] = a.load_le32(64 * half + 4 * k) }
+    for k in 0..16 { y[k] = b.load_le32(64 * half + 4 * k) }
+    for k in 0..16 {
+      lanes[k] = mix(lanes[k], if k < 8 { x[k] } else { y[k - 8] })
+    }
+
+    for k in 0..16 {
+      lanes[k] = mix(lanes[k], if k < 8 { x[k + 8] } else { y[k] })
+    }
+  }
+
+  for k in 0..16 { lanes[k] *%= pair_keys[k] }
+  lanes
+}
+
+// The second half, for eight pairs at once. Returns the hash of each a, and then of each b.
+pub inline fn pair_hashes(lanes: [[u32; 16]; 8]) -> [u32; 16] {
+  folded(
+    folded(folded(lanes[0], lanes[1]), folded(lanes[2], lanes[3])),
+    folded(folded(lanes[4], lanes[5]), folded(lanes[6], lanes[7])),
+  )
+}
+
+// Adds neighboring lanes. Each half of the result has four sums from that half of x, and then four
+// from y's.
+inline fn folded(x: [u32; 16], y: [u32; 16]) -> [u32; 16] {
+  var sums = [u32(0); 16]
+  for side in 0..2 {
+    for k in 0..16 {
+      at = k / 8 * 8 + k % 4 * 2 + side
+      sums[k] +%= if k % 8 < 4 { x[at] } else { y[at] }
+    }
+  }
+
+  sums
 }
 
 inline fn mix(state: u32, word: u32) -> u32 {

@@ -1,3 +1,4 @@
+import random
 import ./geometry { Layout }
 import ./survey { survey }
 
@@ -32,4 +33,12 @@ test "only the rows of tiles that have damage are hashed at first" {
     expect hashes[before_at(3)] == hash([7, 7, 7, 7])
     expect (hashes[before_at(3)] == hashes[after_at(3)]) == (y != 35)
   }
+}
+
+test "strips that are hashed side by side get the hashes that they would alone" (seed: u64) {
+  var rng = random.new(seed)
+  strips = List.filled_by(16, _ => List.filled_by(128, _ => u8(rng.below(256))))
+  var lanes = [[u32(0); 16]; 8]
+  for row in 0..8 { lanes[row] = pair_lanes(strips[row], strips[8 + row]) }
+  expect pair_hashes(lanes)[..] == strips.map(strip => hash(strip))
 }

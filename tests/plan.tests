@@ -257,7 +257,8 @@ test "windows of text, in any size and format, give the plain version's list" (s
   set_time_limit(120s)
   var rng = random.new(seed)
   bytes_per_pixel = [1, 2, 3, 4, 4, 4, 4, 5][rng.below(8)]
-  var scene = Scene(1 + rng.below(200), 1 + rng.below(140), bytes_per_pixel, rng.below(9))
+  height = if rng.below(2) == 0 { 8 + 8 * rng.below(17) } else { 1 + rng.below(140) }
+  var scene = Scene(1 + rng.below(200), height, bytes_per_pixel, rng.below(9))
   for n in 0..3 {
     scene.write(any_area(edit rng, scene.layout), seed +% u64(n))
   }
