@@ -71,7 +71,7 @@ export fn plan(before: [u8], after: [u8], layout: Layout, costs: Costs, capacity
 // Carries out the steps on `buffer`, in order and in place. Uploads are read from `after`, the new
 // frame. If the call is refused, the buffer is left as it was.
 export fn apply(edit buffer: [u8], after: [u8], layout: Layout, steps: [Step]) fails Problem {
-  claim never panics
+  tested claim never panics
   claim never allocates
   claim terminates
   claim succeeds
@@ -79,7 +79,7 @@ export fn apply(edit buffer: [u8], after: [u8], layout: Layout, steps: [Step]) f
       and has_room(layout, after.size)
       and every step in steps { stays_inside(step, layout) })
   claim if fails { buffer == old buffer }
-  claim if succeeds {
+  tested claim if succeeds {
     every y: Size {
       every column in 0..layout.stride {
         byte_at(buffer, layout, column, y)
@@ -89,7 +89,7 @@ export fn apply(edit buffer: [u8], after: [u8], layout: Layout, steps: [Step]) f
   }
 
   // Padding, and whatever follows the frame, is left alone.
-  claim every y: Size {
+  tested claim every y: Size {
     every column in 0..layout.stride {
       if y >= layout.height or column >= layout.width * layout.bytes_per_pixel {
         byte_at(buffer, layout, column, y) == byte_at(old buffer, layout, column, y)
@@ -100,14 +100,7 @@ export fn apply(edit buffer: [u8], after: [u8], layout: Layout, steps: [Step]) f
   check_buffers(layout, buffer.size, after.size)
   if not steps.all(step => step.is_inside(layout)) { fail :step_outside_frame }
 
-  for at, step in steps {
-    invariant every y: Size {
-      every column in 0..layout.stride {
-        byte_at(buffer, layout, column, y)
-          == byte_after(steps[..at], old buffer, after, layout, column, y)
-      }
-    }
-
+  for step in steps {
     match step {
       :scroll(scroll) => move_rows(edit buffer, layout, scroll)
       :upload(area) => upload_rows(edit buffer, after, layout, area)

@@ -20,7 +20,7 @@ pub inline fn ahead_of(at: Size, row_size: Size, stride: Extent) -> Int {
   if at + lookahead < row_size {
     at + lookahead
   } else {
-    at + lookahead - row_size + group_size * stride
+    at + min(lookahead - row_size, 0) + group_size * stride
   }
 }
 

@@ -72,3 +72,19 @@ test "any list does what the plain version does" (sketches: List<Sketch>, paddin
   apply(edit buffer, after, layout, steps)
   expect buffer == plainly_applied(before, after, layout, steps)
 }
+
+test "large steps, which go through their rows in other orders, do what the plain version does" {
+  layout = Layout { width: 1100, height: 131, bytes_per_pixel: 4, stride: 4403 }
+  before = List.filled_by(131 * layout.stride, i => u8(i % 251))
+  after = before.map(byte => ~byte)
+  steps = [
+    scroll(rect(1, 0, 1099, 70), 61),
+    upload(3, 2, 1100, 69),
+    scroll(rect(0, 62, 1100, 131), 0),
+    scroll(rect(0, 0, 1100, 3), 128),
+  ]
+
+  var buffer = copy before
+  apply(edit buffer, after, layout, steps)
+  expect buffer == plainly_applied(before, after, layout, steps)
+}
