@@ -1,7 +1,7 @@
 // Finds a short list of copies and uploads that turns a window's old frame into its new one.
 
 import ./src/costs { Costs }
-import ./src/damage { boxes_of }
+import ./src/damage { damaged_columns }
 import ./src/geometry { Extent, Frames, Layout, max_extent }
 import ./src/meaning { byte_after, byte_at, cost_of, has_room, stays_inside }
 import ./src/planner { cheapest_list }
@@ -60,7 +60,7 @@ export fn plan(before: [u8], after: [u8], layout: Layout, costs: Costs, capacity
 
   frames = Frames { before, after, layout }
   if capacity == 0 {
-    if not boxes_of(survey(frames, false)).is_empty() { fail :no_capacity }
+    if damaged_columns(survey(frames, false)) is not none { fail :no_capacity }
     return []
   }
 

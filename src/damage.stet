@@ -1,7 +1,7 @@
 // Finds the pixels that differ between two frames, or that would after some scrolls, tile by tile.
 
 import ./compare { end_of_differences, first_difference, group_size, skip_equal, step_size }
-import ./geometry { Extent, Frames, Layout, Rect, bounds }
+import ./geometry { Extent, Frames, Layout, Rect, Span, bounds, max_extent }
 import ./meaning { covers, is_finished, is_wrong }
 import ./steps { Scroll }
 
@@ -61,6 +61,19 @@ pub fn boxes_of(tile_rows: [TileRow]) -> List<Rect> {
   }
 
   boxes
+}
+
+// The columns of tiles from the first that has any damage to the last.
+pub fn damaged_columns(tile_rows: [TileRow]) -> Span? {
+  var start = max_extent, end = 0
+  for tile_row in tile_rows {
+    start = min(start, tile_row.marks.find_where(tile => tile.rows != 0) else start)
+    if tile_row.marks.find_last_where(tile => tile.rows != 0) is some(last) {
+      end = max(end, last + 1)
+    }
+  }
+
+  if start < end { Span { start, end } } else { none }
 }
 
 pub fn tile_row_area(layout: Layout, at: Int) -> Rect {

@@ -1,8 +1,10 @@
 // Makes one list with scrolls and one without, and chooses between them.
 
+import parallel
 import ./costs { Costs }
-import ./damage { TileRow, boxes_of, compare_scrolled }
-import ./geometry { Extent, Frames, Rect, bounds }
+import ./damage { TileRow, boxes_of, compare_scrolled, damaged_columns }
+import ./geometry { Extent, Frames, Rect }
+import ./matches { find_matches }
 import ./meaning { byte_after, byte_at, cost_of, covers, holds, is_wrong, source_row }
 import ./merge { cover }
 import ./scrolls { find_scrolls }
@@ -18,15 +20,21 @@ pub fn cheapest_list(frames: Frames, costs: Costs, limit: Extent) -> List<Step> 
 
   // No scroll is looked for if one would cost more than a full repaint.
   whole = Rect { left: 0, top: 0, right: frames.layout.width, bottom: frames.layout.height }
-  var tile_rows = survey(frames, costs.of_step(:upload(whole)) > costs.per_scroll)
-  damage = boxes_of(tile_rows)
-  changed = bounds(damage) else return []
+  can_scroll = costs.of_step(:upload(whole)) > costs.per_scroll
+  var tile_rows = survey(frames, can_scroll)
+  columns = damaged_columns(tile_rows) else return []
 
-  uploads = cover(damage, costs, limit)
+  // Merging takes only one core, so the others start looking for scrolls meanwhile.
+  (matches, uploads) = parallel.both_complete(
+    () => if can_scroll { find_matches(tile_rows, columns, frames.layout.height) } else { [] },
+    () => cover(boxes_of(tile_rows), costs, limit),
+  )
+
   plain = as_steps(frames, [], uploads)
 
   // A scroll usually brings new rows into view, so half of the list is kept for uploads.
-  scrolls = find_scrolls(frames, edit tile_rows, changed, uploads, costs, limit.ceil_div(2))
+  scrolls =
+    find_scrolls(frames, edit tile_rows, columns, matches, uploads, costs, limit.ceil_div(2))
   scrolled = with_scrolls(frames, edit tile_rows, scrolls, costs, limit) else return plain
   if costs.of_steps(scrolled) < costs.of_steps(plain) { scrolled } else { plain }
 }

@@ -7,36 +7,32 @@ import ./costs { Costs }
 import ./damage { TileRow, tile_size }
 import ./edges { fitted_to_pane }
 import ./geometry { Extent, Frames, Layout, Rect, Span, max_extent }
-import ./matches { Match, find_matches }
+import ./matches { Match }
 import ./signatures { hash_clean_rows }
 import ./steps { Scroll }
 
 // Each scroll takes another search, so this bounds the time spent on a frame that was shuffled.
 const max_scrolls = 16
 
-// Returns up to `limit` scrolls, in the order to apply them. `changed` is the box around the
-// damage, and `uploads` is what would cover it without any scrolls. This spoils the hashes.
+// Returns up to `limit` scrolls, in the order to apply them. `columns` holds all of the damage, and
+// `uploads` is what would cover it without any scrolls. This spoils the hashes.
 pub fn find_scrolls(
   frames: Frames,
   edit tile_rows: [TileRow],
-  changed: Rect,
+  columns: Span,
+  take matches: List<Match>,
   uploads: [Rect],
   costs: Costs,
   limit: Extent,
 ) -> List<Scroll> {
   claim result.size <= limit
 
-  if costs.of_uploads(uploads) <= costs.per_scroll { return [] }
-
-  height = frames.layout.height
-  columns = Span { start: changed.left / tile_size, end: changed.right.ceil_div(tile_size) }
-  var matches = find_matches(tile_rows, columns, height)
-  if matches.is_empty() { return [] }
+  if matches.is_empty() or costs.of_uploads(uploads) <= costs.per_scroll { return [] }
 
   hash_clean_rows(edit tile_rows, frames, columns)
   var scrolls = List<Scroll>()
   for _ in 0..min(limit, max_scrolls) {
-    band = best_band(tile_rows, columns, height, matches) else break
+    band = best_band(tile_rows, columns, frames.layout.height, matches) else break
     scroll = fitted_to_pane(frames, scroll_of(band, frames.layout))
     (place, spoiled) = best_place(scrolls, scroll)
 
