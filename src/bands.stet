@@ -2,9 +2,11 @@
 
 import parallel
 import ./damage { TileRow, part_count, tile_size }
-import ./geometry { Extent, Span }
-import ./matches { Match, Shift }
+import ./geometry { Extent, Span, max_extent }
+import ./matches { Match }
 import ./signatures { after_at, before_at }
+
+type Shift = Int where -max_extent <= it <= max_extent
 
 // Some rows of some columns, to be filled from `shift` rows below.
 pub data Band { columns: Span, rows: Span, shift: Shift }
@@ -31,7 +33,7 @@ pub fn grown_band(
   height: Extent,
   seed: Match,
 ) -> (Band, Int)? {
-  shift = seed.shift
+  shift = Int(seed.shift)
   reachable = Span { start: max(-shift, 0), end: min(height - shift, height) }
   seed_column = Span { start: seed.column, end: seed.column + 1 }
   first_rows = try best_rows(tile_rows, Band { columns: seed_column, rows: reachable, shift })
@@ -217,7 +219,10 @@ pub fn Band.reserve(self, edit tile_rows: [TileRow]) {
   })
 }
 
-pub fn is_reserved(found: Match, tile_rows: [TileRow]) -> Bool {
-  tile_rows[found.top / tile_size].hashes[after_at(found.column) + found.top % tile_size]
-    == reserved
+// Whether a match begins at a reserved strip, once this band has been reserved. Most such matches
+// lie in the band, which saves looking them up.
+pub fn Band.rules_out(self, found: Match, tile_rows: [TileRow]) -> Bool {
+  (column, top) = (Int(found.column), Int(found.top))
+  if @columns.start <= column < @columns.end and @rows.start <= top < @rows.end { return true }
+  tile_rows[top / tile_size].hashes[after_at(column) + top % tile_size] == reserved
 }

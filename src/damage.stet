@@ -48,6 +48,7 @@ pub fn compare_scrolled(edit tile_rows: [TileRow], frames: Frames, scrolls: [Scr
 // The smallest box around the wrong pixels of each tile that has any, in reading order.
 pub fn boxes_of(tile_rows: [TileRow]) -> List<Rect> {
   var boxes = List<Rect>()
+  boxes.reserve(tile_rows.sum(tile_row => tile_row.marks.count(tile => tile.rows != 0)))
   for y, tile_row in tile_rows {
     for x, tile in tile_row.marks {
       if tile.rows == 0 { continue }

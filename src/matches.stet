@@ -3,14 +3,12 @@
 import masks
 import parallel
 import ./damage { TileRow, part_count, tile_size }
-import ./geometry { Extent, Span, max_extent }
+import ./geometry { Extent, Span }
 import ./signatures { after_at, before_at }
-
-pub type Shift = Int where -max_extent <= it <= max_extent
 
 // The rows from `top` in one column now show what was `shift` rows below them. `fixed` counts those
 // that changed, and that a scroll would therefore put right.
-pub data Match { column: Size, top: Extent, shift: Shift, fixed: Extent }
+pub data Match { column: i32, top: i32, shift: i32, fixed: i32 }
 
 // A single strip often occurs many times, so a match starts from this many in a row.
 const key_rows = 4
@@ -165,7 +163,12 @@ simd fn Column.add_matches(self, edit matches: List<Match>, first_rows: [u32], a
       y = top + k
       (length, fixed) = @run(y, from_y)
       if length >= key_rows {
-        matches.push(Match { column: at, top: y, shift: from_y - y, fixed })
+        matches.push(Match {
+          column: i32(at),
+          top: i32(y),
+          shift: i32(from_y - y),
+          fixed: i32(fixed),
+        })
       }
 
       if k + length >= block {

@@ -35,6 +35,8 @@ pub fn cheapest_list(frames: Frames, costs: Costs, limit: Extent) -> List<Step> 
   // A scroll usually brings new rows into view, so half of the list is kept for uploads.
   scrolls =
     find_scrolls(frames, edit tile_rows, columns, matches, uploads, costs, limit.ceil_div(2))
+  for edit tile_row in tile_rows { tile_row.hashes = [] }
+
   scrolled = with_scrolls(frames, edit tile_rows, scrolls, costs, limit) else return plain
   if costs.of_steps(scrolled) < costs.of_steps(plain) { scrolled } else { plain }
 }

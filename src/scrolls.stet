@@ -2,7 +2,7 @@
 // is uploaded afterward.
 
 import parallel
-import ./bands { Band, grown_band, is_reserved }
+import ./bands { Band, grown_band }
 import ./costs { Costs }
 import ./damage { TileRow, tile_size }
 import ./edges { fitted_to_pane }
@@ -43,7 +43,7 @@ pub fn find_scrolls(
 
     scrolls.insert(place, scroll)
     band.reserve(edit tile_rows)
-    matches.retain(found => not is_reserved(found, tile_rows))
+    matches.retain(found => not band.rules_out(found, tile_rows))
   }
 
   scrolls
@@ -97,7 +97,7 @@ fn popular_seeds(matches: [Match], height: Extent) -> List<Match> {
   // Each shift's place among the tallies, counted from 1.
   var places = List.filled(2 * height, u32(0)), tallies = List<Tally>()
   for found in matches {
-    edit place = places[found.shift + height]
+    edit place = places[Int(found.shift) + height]
     if place == 0 {
       tallies.push(Tally { fixed: 0, longest: found })
       place = u32(tallies.size)
