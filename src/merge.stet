@@ -3,6 +3,7 @@
 import ./costs { Costs }
 import ./geometry { Extent, Rect, bounds }
 import ./meaning { cost_of_step, cost_of_uploads, enclose, lie_within }
+import ./nearest { Sieve, waste }
 
 // With no more rectangles than this, there's time to compare every pair before each merge.
 const few = 64
@@ -49,19 +50,20 @@ const reach = 64
 
 // Goes through the boxes once, and merges each with its closest recent neighbors, as long as that
 // wastes at most `max_waste` pixels at a time and leaves at least `goal` rectangles.
-fn swept(boxes: [Rect], max_waste: Int, goal: Size) -> List<Rect> {
+simd fn swept(boxes: [Rect], max_waste: Int, goal: Size) -> List<Rect> {
   claim enclose(result, boxes), stay_within(result, boxes)
 
-  var areas = List<Rect>()
+  var areas = List<Rect>(), sieve = Sieve.new()
   for at, box in boxes {
     var grown = box
     while areas.size + boxes.size - at > goal {
       invariant enclose(areas + [grown], boxes[..at + 1]), stay_within(areas + [grown], boxes)
 
-      recent = max(areas.size - reach, 0)
-      closest = recent + (areas[recent..].find_min_by(area => waste(area, grown)) else break)
+      if areas.is_empty() { break }
+      closest = sieve.nearest(areas, max(areas.size - reach, 0), grown, max_waste)
       if waste(areas[closest], grown) > max_waste { break }
       grown = grown.joined(areas.remove(closest))
+      sieve.forget_from(closest)
     }
 
     areas.push(grown)
@@ -84,11 +86,6 @@ fn merge_closest_pair(edit areas: List<Rect>) {
 
   removed = areas.remove(second)
   areas[first] = areas[first].joined(removed)
-}
-
-// How many more pixels one upload of both would take. It's negative if they overlap enough.
-inline fn waste(a: Rect, b: Rect) -> Int {
-  a.joined(b).pixel_count() - a.pixel_count() - b.pixel_count()
 }
 
 // Whether the areas lie within the box around `boxes`.
