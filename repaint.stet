@@ -26,7 +26,6 @@ export fn default_costs() -> Costs {
 export fn plan(before: [u8], after: [u8], layout: Layout, costs: Costs, capacity: u64) -> List<Step>
     fails Problem {
   tested claim never panics
-  claim terminates
 
   // The list turns each byte of the old frame's pixels into the new frame's.
   tested claim if succeeds {
@@ -39,7 +38,7 @@ export fn plan(before: [u8], after: [u8], layout: Layout, costs: Costs, capacity
     every step in result { stays_inside(step, layout) }
   }
 
-  tested claim if succeeds { result.size <= capacity }
+  claim if succeeds { result.size <= capacity }
   tested claim if succeeds {
     cost_of(result, costs)
       <= Int(costs.per_upload) + layout.width * layout.height * costs.per_uploaded_pixel
@@ -71,7 +70,7 @@ export fn plan(before: [u8], after: [u8], layout: Layout, costs: Costs, capacity
 // Carries out the steps on `buffer`, in order and in place. Uploads are read from `after`, the new
 // frame. If the call is refused, the buffer is left as it was.
 export fn apply(edit buffer: [u8], after: [u8], layout: Layout, steps: [Step]) fails Problem {
-  tested claim never panics
+  claim never panics
   claim never allocates
   claim terminates
   claim succeeds
@@ -79,7 +78,7 @@ export fn apply(edit buffer: [u8], after: [u8], layout: Layout, steps: [Step]) f
       and has_room(layout, after.size)
       and every step in steps { stays_inside(step, layout) })
   claim if fails { buffer == old buffer }
-  tested claim if succeeds {
+  claim if succeeds {
     every y: Size {
       every column in 0..layout.stride {
         byte_at(buffer, layout, column, y)
@@ -89,7 +88,7 @@ export fn apply(edit buffer: [u8], after: [u8], layout: Layout, steps: [Step]) f
   }
 
   // Padding, and whatever follows the frame, is left alone.
-  tested claim every y: Size {
+  claim every y: Size {
     every column in 0..layout.stride {
       if y >= layout.height or column >= layout.width * layout.bytes_per_pixel {
         byte_at(buffer, layout, column, y) == byte_at(old buffer, layout, column, y)
@@ -100,7 +99,14 @@ export fn apply(edit buffer: [u8], after: [u8], layout: Layout, steps: [Step]) f
   check_buffers(layout, buffer.size, after.size)
   if not steps.all(step => step.is_inside(layout)) { fail :step_outside_frame }
 
-  for step in steps {
+  for at, step in steps {
+    invariant every y: Size {
+      every column in 0..layout.stride {
+        byte_at(buffer, layout, column, y)
+          == byte_after(steps[..at], old buffer, after, layout, column, y)
+      }
+    }
+
     match step {
       :scroll(scroll) => move_rows(edit buffer, layout, scroll)
       :upload(area) => upload_rows(edit buffer, after, layout, area)

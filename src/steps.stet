@@ -36,7 +36,7 @@ const narrow = 1024
 
 pub fn move_rows(edit buffer: [u8], layout: Layout, scroll: Scroll) {
   require layout.is_valid(), layout.fits_in(buffer.size), scroll.is_inside(layout)
-  tested claim every y: Size {
+  claim every y: Size {
     every column in 0..layout.stride {
       from_y = if holds(scroll.to, layout, column, y) {
         y - scroll.to.top + scroll.from_top
@@ -56,9 +56,43 @@ pub fn move_rows(edit buffer: [u8], layout: Layout, scroll: Scroll) {
   row_size = layout.column(to.width())
   period = if row_size >= narrow and distance > far / row_size { distance } else { 1 }
   for first in 0..min(period, to.height()) {
-    for done in first..to.height() by period {
+    invariant is_partly_moved(buffer, old buffer, layout, scroll, period, first, 0)
+
+    var done = first
+    while done < to.height() {
+      invariant done >= 0, done % period == first
+      invariant is_partly_moved(buffer, old buffer, layout, scroll, period, first, done)
+
       row = if to.top < scroll.from_top { done } else { to.height() - 1 - done }
       move_row(edit buffer, layout, to, scroll.from_top + row, to.top + row)
+      done += period
+    }
+  }
+}
+
+// Whether just these rows have moved, counted from the edge that they move toward: those whose
+// remainder by `period` is below `first`, and those with that remainder that come before `done`.
+spec fn is_partly_moved(
+  buffer: [u8],
+  original: [u8],
+  layout: Layout,
+  scroll: Scroll,
+  period: Int,
+  first: Int,
+  done: Int,
+) -> Bool {
+  to = scroll.to
+  every y: Size {
+    every column in 0..layout.stride {
+      row = if to.top < scroll.from_top { y - to.top } else { to.bottom - 1 - y }
+      is_done = row % period < first or (row % period == first and row < done)
+      from_y = if holds(to, layout, column, y) and is_done {
+        y - to.top + scroll.from_top
+      } else {
+        y
+      }
+
+      byte_at(buffer, layout, column, y) == byte_at(original, layout, column, from_y)
     }
   }
 }
@@ -86,37 +120,89 @@ const large = 256 << 10
 pub simd fn upload_rows(edit buffer: [u8], after: [u8], layout: Layout, area: Rect) {
   require layout.is_valid(), layout.fits_in(buffer.size), layout.fits_in(after.size)
   require layout.contains(area)
-  tested claim every y: Size {
+  claim every y: Size {
     every column in 0..layout.stride {
       source = if holds(area, layout, column, y) { after } else { old buffer }
       byte_at(buffer, layout, column, y) == byte_at(source, layout, column, y)
     }
   }
 
-  (stride, row_size) = (layout.stride, layout.column(area.width()))
-  in_steps = if area.pixel_count() > large / layout.bytes_per_pixel {
-    row_size / step_size * step_size
-  } else {
-    0
+  (left, right) = (layout.column(area.left), layout.column(area.right))
+  is_large = area.pixel_count() > large / layout.bytes_per_pixel
+  var top = area.top
+  while top < area.bottom {
+    invariant is_partly_uploaded(buffer, old buffer, after, layout, area, top, top, left)
+
+    bottom = min(top + group_size, area.bottom)
+    var start = left
+    while is_large and start + step_size <= right {
+      invariant is_partly_uploaded(buffer, old buffer, after, layout, area, top, bottom, start)
+
+      ahead = left + ahead_of(start - left, right - left, layout.stride)
+      upload_part(edit buffer, after, layout, top, bottom, start, step_size, ahead)
+      start += step_size
+    }
+
+    upload_part(edit buffer, after, layout, top, bottom, start, right - start, start)
+    top = bottom
+  }
+}
+
+// Copies `size` bytes from `start` in each of some rows, and prefetches each row at `ahead`.
+inline fn upload_part(
+  edit buffer: [u8],
+  after: [u8],
+  layout: Layout,
+  top: Extent,
+  bottom: Extent,
+  start: Size,
+  size: Size,
+  ahead: Int,
+) {
+  require layout.is_valid(), layout.fits_in(buffer.size), layout.fits_in(after.size)
+  require layout.width > 0,
+    top <= bottom <= layout.height,
+    start + size <= layout.row_size(),
+    0 <= ahead < 1 << 40
+  claim every y: Size {
+    every column in 0..layout.stride {
+      source = if top <= y < bottom and start <= column < start + size { after } else { old buffer }
+      byte_at(buffer, layout, column, y) == byte_at(source, layout, column, y)
+    }
   }
 
-  for top in area.top..area.bottom by group_size {
-    count = min(group_size, area.bottom - top)
-    start = top * stride + layout.column(area.left)
-    for at in 0..in_steps by step_size {
-      ahead = ahead_of(at, row_size, stride)
-      for row in 0..count {
-        prefetch_step(after, start + row * stride + ahead)
-        prefetch_step(buffer, start + row * stride + ahead)
-        buffer[start + row * stride + at..][..step_size].copy_from(
-          after[start + row * stride + at..][..step_size]
-        )
+  for row in top..bottom {
+    invariant every y: Size {
+      every column in 0..layout.stride {
+        source = if top <= y < row and start <= column < start + size { after } else { old buffer }
+        byte_at(buffer, layout, column, y) == byte_at(source, layout, column, y)
       }
     }
 
-    for row in 0..count {
-      (from, end) = (start + row * stride + in_steps, start + row * stride + row_size)
-      buffer[from..end].copy_from(after[from..end])
+    at = row * layout.stride
+    prefetch_step(after, at + ahead)
+    prefetch_step(buffer, at + ahead)
+    buffer[at + start..at + start + size].copy_from(after[at + start..at + start + size])
+  }
+}
+
+// Whether just the area's rows above `top` have been uploaded, and those from there to `bottom` up
+// to the byte at `end`.
+spec fn is_partly_uploaded(
+  buffer: [u8],
+  original: [u8],
+  after: [u8],
+  layout: Layout,
+  area: Rect,
+  top: Int,
+  bottom: Int,
+  end: Int,
+) -> Bool {
+  every y: Size {
+    every column in 0..layout.stride {
+      is_done = y < top or (y < bottom and column < end)
+      source = if is_done and holds(area, layout, column, y) { after } else { original }
+      byte_at(buffer, layout, column, y) == byte_at(source, layout, column, y)
     }
   }
 }
