@@ -98,8 +98,7 @@ inline fn Slab.scores(self, column: Size, score: fn(u32, u32, u32) -> i32) -> [i
   scores
 }
 
-// Adds up each row's scores. A row has under 2^26 strips and a score is at most 8, so nothing
-// wraps.
+// Adds up each row's scores. A row has at most 2^26 strips, so the totals fit.
 inline fn Slab.row_totals(
   self,
   columns: Span,
@@ -108,7 +107,7 @@ inline fn Slab.row_totals(
   var totals = [i32(0); tile_size]
   for column in columns.start..columns.end {
     scores = @scores(column, score)
-    for k in 0..tile_size { totals[k] +%= scores[k] }
+    for k in 0..tile_size { totals[k] += scores[k] }
   }
 
   totals
@@ -169,7 +168,7 @@ simd fn add_gains_by_column(edit gains: [Int], tile_rows: [TileRow], band: Band,
   for column, edit gain in gains {
     scores = slab.scores(band.columns.start + column, strip_gain)
     var total: i32 = 0
-    for k in 0..tile_size { total +%= scores[k] }
+    for k in 0..tile_size { total += scores[k] }
     gain += total
   }
 }

@@ -7,7 +7,7 @@ import ./steps { Scroll }
 
 const side_size = 2 * tile_size
 
-// Rows are counted in batches, which are short enough that a count can't wrap around in an i8.
+// Rows are counted in batches, which are short enough that a count fits an i8.
 const batch_size = 64
 
 // Each side may move by up to a tile, in or out.
@@ -68,7 +68,7 @@ simd fn add_pixel_gains(
     moved = layout.pixels(frames.before, side.start, side.end, from_y)[..by_byte.size]
     after = layout.pixels(frames.after, side.start, side.end, y)[..by_byte.size]
     for at in 0..by_byte.size {
-      by_byte[at] +%= i8(moved[at] == after[at]) - i8(before[at] == after[at])
+      by_byte[at] += i8(moved[at] == after[at]) - i8(before[at] == after[at])
     }
   }
 

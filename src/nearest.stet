@@ -9,12 +9,14 @@ const lanes = 16
 // With fewer rectangles than this, sifting doesn't pay.
 const min_to_sift = 4
 
+type Side = i32 where it >= 0
+
 // The sides of some rectangles, in a form that suits vectors.
 data Block {
-  left: [i32; lanes] = [0; lanes],
-  top: [i32; lanes] = [0; lanes],
-  right: [i32; lanes] = [0; lanes],
-  bottom: [i32; lanes] = [0; lanes],
+  left: [Side; lanes] = [0; lanes],
+  top: [Side; lanes] = [0; lanes],
+  right: [Side; lanes] = [0; lanes],
+  bottom: [Side; lanes] = [0; lanes],
 }
 
 // A copy of the first `count` rectangles of a list. It catches up with the list when it's used.
@@ -40,7 +42,8 @@ pub inline fn Sieve.nearest(
   last = areas.size - 1
   limit = min(waste(areas[last], box), max_waste)
   if last - start < min_to_sift or max(limit.abs(), box.pixel_count()) > i32.max_value() {
-    return start + (areas[start..].find_min_by(area => waste(area, box)) else 0)
+    return start
+      + (areas[start..].find_min_by(area => waste(area, box)) else panic("there are areas"))
   }
 
   if @count < last { @catch_up(areas[..last]) }
@@ -79,9 +82,9 @@ inline fn Block.sift(self, box: Rect, limit: Int) -> u32 {
   (left, top, right, bottom) = (i32(box.left), i32(box.top), i32(box.right), i32(box.bottom))
   (pixel_count, most) = (i32(box.pixel_count()), i32(limit))
   masks.bitmask_x16(k => {
-    width = max(@right[k], right) -% min(@left[k], left)
-    height = max(@bottom[k], bottom) -% min(@top[k], top)
-    own = (@right[k] -% @left[k]) *% (@bottom[k] -% @top[k])
+    width = max(@right[k], right) - min(@left[k], left)
+    height = max(@bottom[k], bottom) - min(@top[k], top)
+    own = (@right[k] - @left[k]) *% (@bottom[k] - @top[k])
     width *% height -% own -% pixel_count <= most
   })
 }
