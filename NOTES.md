@@ -9,6 +9,8 @@
   passes them: one for each step and one for each pixel, for uploads and for copies.
 - **Should sideways scrolling be recognized?** SPEC.md speaks of "bands of rows", so we assume not.
   It's uploaded like any other change.
+- **May `repaint_apply` start threads?** We assume not, since it promises not to allocate. It's now
+  about two fifths of the time for a desktop's frames, and is limited by one core's speed at copying.
 
 ## Rules that must always hold
 1. After I apply the list, my old buffer shows the new frame byte for byte, even if a scroll

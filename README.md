@@ -55,40 +55,59 @@ bool present(uint8_t *shown, const uint8_t *drawn, int width, int height) {
   rectangle, or `repaint_apply` with two buffers that overlap aborts the process, as running out of
   memory does. Make the call inside `repaint_TRY` to get a status instead.
 
-The library keeps no state, so any thread may call it. While it looks for scrolls, `repaint_plan`
-needs about a tenth of one frame's memory, at 4 bytes a pixel.
+The library keeps no state, so any thread may call it. `repaint_plan` shares a large frame among the
+idle cores, on threads that end before it returns, and gives the same list on any number of them.
+Call `repaint_limit_threads(1)` to keep it on your own thread, or `repaint_use_helpers` to keep the
+threads between frames, which saves about 0.1 ms a call. `repaint_apply` always stays on your thread.
+
+While it looks for scrolls, `repaint_plan` needs about a twelfth of one frame's memory, at 4 bytes a
+pixel. That's 2.6 MB at 4K, and its threads take about 1.5 MB more.
 
 ## Speed
 
-hosts/c/bench.c times a text editor's frames. These are its best times for `repaint_plan`, on one
-core of a shared Xeon server, where `memcmp` of two equal 4K frames takes 5.1 ms. Times vary by
-about a factor of two with the server's load.
+hosts/c/load.c plans and applies 1,200 successive frames of a desktop window, half at each size.
+That takes 2.2 s on four cores of a shared Xeon server, 2.4 s without AVX-512, and 4.4 s on one core.
+These are its mean times on four cores, where `memcmp` of two equal 4K frames takes 3 ms. Most of the
+time goes on waiting for memory, so it varies by up to a factor of two with the server's load.
 
-| What happened | 1920x1080 | 3840x2160 | The 4K list's cost, of a full repaint's |
-|-|-:|-:|-:|
-| Nothing | 0.6 ms | 4.9 ms | 0% |
-| The caret and the status line changed | 0.7 ms | 4.4 ms | 0.6% |
-| One of two documents scrolled | 2.1 ms | 10.6 ms | 5% |
-| Both scrolled, by different amounts | 3.4 ms | 22.7 ms | 10% |
-| Every pixel changed | 1.3 ms | 9.1 ms | 100% |
-| Rows were shuffled, the slowest case | 4.4 ms | 33.7 ms | 95% |
+| What happened | Plan, 1920x1080 | Apply | Plan, 3840x2160 | Apply |
+|-|-:|-:|-:|-:|
+| Nothing | 0.3 ms | 0 | 0.9 ms | 0 |
+| A caret, typing or the status line | 0.3 ms | 0 | 1.0 ms | 0 |
+| One pane scrolled | 0.8 ms | 0.5 ms | 2.7 ms | 1.6 ms |
+| Two panes scrolled | 1.0 ms | 0.7 ms | 3.4 ms | 2.4 ms |
+| A pane jumped to another page | 1.0 ms | 0.7 ms | 3.1 ms | 2.1 ms |
+| A video played | 0.4 ms | 0.2 ms | 1.4 ms | 0.8 ms |
+
+hosts/c/bench.c times single frames, and says what each list costs. Scrolling one of two documents
+at 4K costs 5% of a full repaint. Its slowest case, with the rows shuffled, takes about 4 ms to plan.
 
 ## What's proved
 
-For all frames, prices and capacities (the claims are in repaint.stet and proved.stet):
+For all frames, lists, prices and capacities (the claims are in repaint.stet):
 
-- Applying the planned list leaves the new frame's pixels in the old buffer, byte for byte, even
-  when a scroll overlaps itself. Padding and any bytes after the frame are left alone.
-- The list is never longer than the capacity, never costs more than one upload of the whole frame,
-  and never reaches outside the frame.
-- The list is empty exactly when the two frames' pixels are identical.
-- Planning is refused only for a bad layout, a short buffer, or a capacity of 0 when the frames
-  differ. Applying is refused only for a bad layout, a short buffer or a step outside the frame, and
-  then changes nothing.
-- Both calls end and never panic, if there's enough memory. Applying allocates none.
+- Applying a list carries out its steps in order, byte for byte, even when a scroll overlaps itself.
+  Padding and any bytes after the frame are left alone.
+- Applying is refused exactly for a bad layout, a short buffer or a step outside the frame, and then
+  changes nothing. It always ends, never panics and allocates no memory.
+- A planned list is never longer than the capacity.
 
 ## What's only tested
 
+These were proved before the planner was tuned. They're now `tested` claims in repaint.stet and
+proved.stet, and the tests in Stet and in C check them too:
+
+- Applying the planned list leaves the new frame's pixels in the old buffer, byte for byte.
+- The list never costs more than one upload of the whole frame, and never reaches outside the frame.
+- The list is empty exactly when the two frames' pixels are identical.
+- Planning is refused only for a bad layout, a short buffer, or a capacity of 0 when the frames
+  differ.
+- Planning never panics, if there's enough memory. That it always ends has no claim now, and rests on
+  the tests finishing.
+
+So are these:
+
+- That the planner gives exactly the lists of its plain version, which is in tests/plain.
 - That the list is a good one: that scrolls are found and fitted to their panes, that rectangles are
   tight, and that merges pay. It's a search, and needn't find the cheapest list.
 - The built library as C calls it, on random windows from four threads and on frames up to 8K.

@@ -1,5 +1,6 @@
 // The rule that takes both calls to state. It names only the buffers' own bytes, so it doesn't
-// depend on what src/meaning.stet says that a list means.
+// depend on what src/meaning.stet says that a list means. It's only tested until plan's claims are
+// proved again.
 
 import ./repaint { apply, plan }
 import ./src/costs { Costs }
