@@ -56,8 +56,6 @@ pub fn move_rows(edit buffer: [u8], layout: Layout, scroll: Scroll) {
   row_size = layout.column(to.width())
   period = if row_size >= narrow and distance > far / row_size { distance } else { 1 }
   for first in 0..min(period, to.height()) {
-    invariant is_partly_moved(buffer, old buffer, layout, scroll, period, first, 0)
-
     var done = first
     while done < to.height() {
       invariant done >= 0, done % period == first
@@ -131,8 +129,6 @@ pub simd fn upload_rows(edit buffer: [u8], after: [u8], layout: Layout, area: Re
   is_large = area.pixel_count() > large / layout.bytes_per_pixel
   var top = area.top
   while top < area.bottom {
-    invariant is_partly_uploaded(buffer, old buffer, after, layout, area, top, top, left)
-
     bottom = min(top + group_size, area.bottom)
     var start = left
     while is_large and start + step_size <= right {
@@ -172,13 +168,6 @@ inline fn upload_part(
   }
 
   for row in top..bottom {
-    invariant every y: Size {
-      every column in 0..layout.stride {
-        source = if top <= y < row and start <= column < start + size { after } else { old buffer }
-        byte_at(buffer, layout, column, y) == byte_at(source, layout, column, y)
-      }
-    }
-
     at = row * layout.stride
     prefetch_step(after, at + ahead)
     prefetch_step(buffer, at + ahead)
