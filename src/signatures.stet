@@ -2,7 +2,6 @@
 // one tile, and each strip is reduced to a hash. Two strips may share a hash by accident. That can
 // only lead to a worse list, since pixels are compared again before anything is left out of one.
 
-import arrays
 import ./compare { prefetch_step }
 import ./damage { TileRow, tile_row_area, tile_size }
 import ./geometry { Extent, Frames, Layout, Span }
@@ -53,7 +52,13 @@ const lane_keys: [u32; 8] = [
   0x1de1_aa47,
 ]
 
-const pair_keys: [u32; 16] = arrays.filled_by(k => lane_keys[k % 8])
+const pair_keys = twice(lane_keys)
+
+fn twice(keys: [u32; 8]) -> [u32; 16] {
+  var both = [u32(0); 16]
+  for k in 0..16 { both[k] = keys[k % 8] }
+  both
+}
 
 inline fn hash(strip: [u8]) -> u32 {
   var lanes = lane_keys, at: Size = 0

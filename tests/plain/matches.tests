@@ -55,6 +55,8 @@ pub fn hash_clean_tiles(edit columns: [Column], frames: Frames) {
 }
 
 fn Column.hash_strip(self, frame: [u8], layout: Layout, y: Extent) -> u32 {
+  require layout.fits_in(frame.size)
+
   hash(layout.pixels(frame, @left, @right, y))
 }
 
