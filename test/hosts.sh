@@ -3,10 +3,16 @@
 set -eu
 
 stet build --lib c repaint.stet -o dist/c
-for program in demo checks bench load; do
+
+compile() {
+  program=$1
+  shift
   cc -O2 -Wall -Wextra -Werror -iquote dist/c "hosts/c/$program.c" dist/c/repaint_rt.c \
-    dist/c/librepaint.a -pthread -o "dist/$program"
-done
+    dist/c/librepaint.a -pthread -o "dist/$program" "$@"
+}
+
+for program in demo checks bench load; do compile "$program"; done
+compile threads -Wl,--wrap=pthread_create,--wrap=pthread_join
 
 dist/demo > dist/demo.txt
 diff - dist/demo.txt <<END
@@ -31,3 +37,5 @@ dist/checks 60 2000 > dist/large.txt
 grep -x 'lists db971d0a' dist/large.txt
 dist/load 100 > dist/load.txt
 grep -x 'lists 312992c0' dist/load.txt
+dist/threads > dist/threads.txt
+grep -x 'lists bd5f193b' dist/threads.txt
