@@ -1,21 +1,24 @@
 #!/bin/sh
-# Builds the library for C, and runs the programs in hosts/c against it.
+# Builds the library for C, and runs the programs in hosts/c against it. It may be given a folder
+# to build in, and then options for the build.
 set -eu
 
-stet build --lib c repaint.stet -o dist/c
+out=${1:-dist/native}
+[ $# -eq 0 ] || shift
+stet build --lib c repaint.stet -o "$out/c" "$@"
 
 compile() {
   program=$1
   shift
-  cc -O2 -Wall -Wextra -Werror -iquote dist/c "hosts/c/$program.c" dist/c/repaint_rt.c \
-    dist/c/librepaint.a -pthread -o "dist/$program" "$@"
+  cc -O2 -Wall -Wextra -Werror -iquote "$out/c" "hosts/c/$program.c" "$out/c/repaint_rt.c" \
+    "$out/c/librepaint.a" -pthread -o "$out/$program" "$@"
 }
 
 for program in demo checks bench load; do compile "$program"; done
 compile threads -Wl,--wrap=pthread_create,--wrap=pthread_join
 
-dist/demo > dist/demo.txt
-diff - dist/demo.txt <<END
+"$out/demo" > "$out/demo.txt"
+diff - "$out/demo.txt" <<END
 The first frame
   upload 800x600 at (0, 0)
 Nothing changes
@@ -27,15 +30,15 @@ The document scrolls by 48 rows
   upload 650x48 at (150, 552)
 END
 
-dist/bench 1920 1080 1
-dist/bench 7680 4320 1
+"$out/bench" 1920 1080 1
+"$out/bench" 7680 4320 1
 
 # These are hashes of the lists that the plain version gave, when it was the library.
-dist/checks > dist/checks.txt
-grep -x 'lists 66423502' dist/checks.txt
-dist/checks 60 2000 > dist/large.txt
-grep -x 'lists db971d0a' dist/large.txt
-dist/load 100 > dist/load.txt
-grep -x 'lists 312992c0' dist/load.txt
-dist/threads > dist/threads.txt
-grep -x 'lists bd5f193b' dist/threads.txt
+"$out/checks" > "$out/checks.txt"
+grep -x 'lists 66423502' "$out/checks.txt"
+"$out/checks" 60 2000 > "$out/large.txt"
+grep -x 'lists db971d0a' "$out/large.txt"
+"$out/load" 100 > "$out/load.txt"
+grep -x 'lists 312992c0' "$out/load.txt"
+"$out/threads" > "$out/threads.txt"
+grep -x 'lists bd5f193b' "$out/threads.txt"
