@@ -39,15 +39,27 @@ pub inline fn skip_equal(
   row_size: Size,
   start: Size,
 ) -> Size {
+  proved require 0 < count <= group_size, start <= row_size
+  proved require (count - 1) * stride + row_size <= min(a.size, b.size)
+  claim never panics
+  claim start <= result <= row_size
+  claim every row in 0..count, column in start..result { not differs(a, b, stride, row, column) }
+
   var at = start
   while at + step_size <= row_size {
+    invariant every row in 0..count, column in start..at { not differs(a, b, stride, row, column) }
+
     ahead = ahead_of(at, row_size, stride)
     var differing = [u8(0); 64]
     for row in 0..count {
+      invariant every done in 0..row, column in at..at + step_size {
+        if differs(a, b, stride, done, column) { differing[(column - at) % 64] != 0 }
+      }
+
       prefetch_step(a, row * stride + ahead)
       prefetch_step(b, row * stride + ahead)
       (x, y) = (a[row * stride + at..][..step_size], b[row * stride + at..][..step_size])
-      for k in 0..64 { differing[k] |= (x[k] ^ y[k]) | (x[k + 64] ^ y[k + 64]) }
+      add_differences(edit differing, x, y)
     }
 
     if masks.bitmask_x64(k => differing[k] != 0) != 0 { return at }
@@ -56,11 +68,30 @@ pub inline fn skip_equal(
 
   if at == row_size { return at }
   for row in 0..count {
+    invariant every done in 0..row, column in at..row_size {
+      not differs(a, b, stride, done, column)
+    }
+
     (x, y) = (a[row * stride..][..row_size], b[row * stride..][..row_size])
     if first_difference(x, y, at) < row_size { return at }
   }
 
   row_size
+}
+
+// Makes a lane nonzero if the two steps differ at either of its bytes.
+inline fn add_differences(edit lanes: [u8; 64], a: [u8], b: [u8]) {
+  require a.size == step_size, b.size == step_size
+  claim every k in 0..64 {
+    (lanes[k] == 0) == ((old lanes)[k] == 0 and a[k] == b[k] and a[k + 64] == b[k + 64])
+  }
+
+  for k in 0..64 { lanes[k] |= (a[k] ^ b[k]) | (a[k + 64] ^ b[k + 64]) }
+}
+
+// Whether two blocks of rows differ at a byte. `column` counts bytes from the start of a row.
+pub spec fn differs(a: [u8], b: [u8], stride: Int, row: Int, column: Int) -> Bool {
+  a.get(row * stride + column) != b.get(row * stride + column)
 }
 
 // The first place from `start` on where the bytes differ, or their size if there's none.

@@ -1,7 +1,13 @@
 // Finds the pixels that differ between two frames, or that would after some scrolls, tile by tile.
 
-import ./compare { end_of_differences, first_difference, group_size, skip_equal, step_size }
+import ./compare {
+  differs, end_of_differences, first_difference, group_size, skip_equal, step_size,
+}
 import ./geometry { Extent, Frames, Layout, Rect, Span, bounds, max_extent }
+import ./marking {
+  are_complete, are_sound, end_of, has_damage, has_grown, have_grown, is_sound, is_wider,
+  is_wrong_pixel, shows, spans, start_of, wrong_byte_is_damage,
+}
 import ./meaning { covers, is_finished, is_wrong }
 import ./steps { Scroll }
 
@@ -96,7 +102,13 @@ fn mark_scrolled(edit marks: [Marks], frames: Frames, scrolls: [Scroll], area: R
     var top = area.top
     while top < area.bottom {
       (from_top, height) = traced(scrolls, left, top, area.bottom - top)
-      mark_block(edit marks, frames, Rect { left, top, right, bottom: top + height }, from_top)
+      mark_block(
+        edit marks,
+        frames,
+        Rect { left, top, right, bottom: top + height },
+        from_top,
+        proof_only(scrolls),
+      )
       top += height
     }
 
@@ -124,59 +136,180 @@ fn traced(scrolls: [Scroll], x: Extent, y: Extent, max_height: Extent) -> (Exten
 }
 
 // Marks where an area, within one row of tiles, differs from the old frame's rows at `from_top`.
-pub simd fn mark_block(edit marks: [Marks], frames: Frames, area: Rect, from_top: Extent) {
-  Layout { stride, bytes_per_pixel: size, .. } = frames.layout
-  row_size = area.width() * size
-  for done in 0..area.height() by group_size {
-    (top, count) = (area.top + done, min(group_size, area.height() - done))
-    shown = frames.before[(from_top + done) * stride + area.left * size..]
-    wanted = frames.after[top * stride + area.left * size..]
+// Those are what it shows after the scrolls.
+pub simd fn mark_block(
+  edit marks: [Marks],
+  frames: Frames,
+  area: Rect,
+  from_top: Extent,
+  scrolls: ProofOnly<List<Scroll>>,
+) {
+  spec down = area.top / tile_size
+  proved require shows(frames.layout, scrolls, area, from_top), area.right <= marks.size * tile_size
+  proved require are_sound(marks, frames, scrolls, down)
+  claim never panics
+  claim are_sound(marks, frames, scrolls, down), have_grown(marks, old marks)
+  claim are_complete(marks, frames, scrolls, area.left, area.top, area.right, area.bottom)
 
-    var left = area.left
-    while left < area.right {
-      at = skip_equal(shown, wanted, stride, count, row_size, (left - area.left) * size)
-      if at == row_size { break }
+  var top = area.top
+  while top < area.bottom {
+    invariant area.top <= top <= area.bottom
+    invariant are_sound(marks, frames, scrolls, down), have_grown(marks, old marks)
+    invariant are_complete(marks, frames, scrolls, area.left, area.top, area.right, top)
 
-      // Look closely at each tile that this step reaches into.
-      left = area.left + at / size
-      while left < area.right and (left - area.left) * size < at + step_size {
-        right = min((left / tile_size + 1) * tile_size, area.right)
-        (start, part) = ((left - area.left) * size, Rect { left, top, right, bottom: top + count })
-        mark_part(
-          edit marks[left / tile_size],
-          shown[start..],
-          wanted[start..],
-          frames.layout,
-          part,
-        )
-        left = right
-      }
+    group = Rect { ..area, top, bottom: min(top + group_size, area.bottom) }
+    mark_group(edit marks, frames, group, from_top + top - area.top, scrolls)
+    top = group.bottom
+  }
+}
+
+inline fn mark_group(
+  edit marks: [Marks],
+  frames: Frames,
+  group: Rect,
+  from_top: Extent,
+  scrolls: ProofOnly<List<Scroll>>,
+) {
+  spec down = group.top / tile_size
+  proved require shows(frames.layout, scrolls, group, from_top), group.height() <= group_size
+  proved require group.right <= marks.size * tile_size, are_sound(marks, frames, scrolls, down)
+  claim never panics
+  claim are_sound(marks, frames, scrolls, down), have_grown(marks, old marks)
+  claim are_complete(marks, frames, scrolls, group.left, group.top, group.right, group.bottom)
+
+  var left = group.left
+  while left < group.right {
+    invariant group.left <= left <= group.right
+    invariant are_sound(marks, frames, scrolls, down), have_grown(marks, old marks)
+    invariant are_complete(marks, frames, scrolls, group.left, group.top, left, group.bottom)
+    decreases group.right - left
+
+    step = next_wrong_step(frames, group, from_top, left, scrolls) else break
+
+    // Look closely at each tile that this step reaches into.
+    left = step.start
+    while left < step.end {
+      invariant step.start <= left <= group.right
+      invariant are_sound(marks, frames, scrolls, down), have_grown(marks, old marks)
+      invariant are_complete(marks, frames, scrolls, group.left, group.top, left, group.bottom)
+
+      right = min((left / tile_size + 1) * tile_size, group.right)
+      part = Rect { ..group, left, right }
+      mark_part(edit marks[left / tile_size], frames, part, from_top, scrolls)
+      left = right
     }
   }
 }
 
-// Marks a part of one tile. Both slices begin at its first pixel.
-inline fn mark_part(edit tile: Marks, shown: [u8], wanted: [u8], layout: Layout, part: Rect) {
+// The pixels that the group's first step with a difference reaches into, from `left` on.
+inline fn next_wrong_step(
+  frames: Frames,
+  group: Rect,
+  from_top: Extent,
+  left: Extent,
+  scrolls: ProofOnly<List<Scroll>>,
+) -> Span? {
+  proved require shows(frames.layout, scrolls, group, from_top), group.height() <= group_size
+  proved require group.left <= left < group.right
+  claim never panics
+  claim if result is some(step) { left <= step.start and step.end <= group.right }
+  claim every x in left..(result?.start else group.right), y in group.top..group.bottom {
+    not is_wrong_pixel(frames, scrolls, x, y)
+  }
+
+  Layout { stride, bytes_per_pixel: size, .. } = frames.layout
+  shown = frames.before[from_top * stride..]
+  wanted = frames.after[group.top * stride..]
+  at = skip_equal(shown, wanted, stride, group.height(), group.right * size, left * size)
+  prove every x in left..at / size, y in group.top..group.bottom {
+    not is_wrong_pixel(frames, scrolls, x, y)
+  } by {
+    unfold is_wrong_pixel(frames, scrolls, x, y)
+    prove every column in x * size..(x + 1) * size { not is_wrong(frames, scrolls, column, y) } by {
+      prove not differs(shown, wanted, stride, y - group.top, column)
+    }
+  }
+
+  if at == group.right * size { return none }
+  Span { start: at / size, end: min((at + step_size).ceil_div(size), group.right) }
+}
+
+// Marks a part of one tile.
+inline fn mark_part(
+  edit tile: Marks,
+  frames: Frames,
+  part: Rect,
+  from_top: Extent,
+  scrolls: ProofOnly<List<Scroll>>,
+) {
+  spec across = part.left / tile_size
+  spec down = part.top / tile_size
+  proved require shows(frames.layout, scrolls, part, from_top)
+  proved require (part.right - 1) / tile_size == across,
+    is_sound(tile, frames, scrolls, across, down)
+  claim never panics
+  claim is_sound(tile, frames, scrolls, across, down), has_grown(tile, old tile)
+  claim every x in part.left..part.right, y in part.top..part.bottom {
+    if is_wrong_pixel(frames, scrolls, x, y) { spans(tile.columns, x) and spans(tile.rows, y) }
+  }
+
+  layout = frames.layout
   size = layout.column(part.width())
+  spec start = layout.column(part.left)
   var first = size, end = 0
-  for row in 0..part.height() {
-    (a, b) = (shown[row * layout.stride..][..size], wanted[row * layout.stride..][..size])
-    found = first_difference(a, b, 0)
+  for y in part.top..part.bottom {
+    invariant tile.columns == old tile.columns, is_wider(tile.rows, old tile.rows)
+    invariant down * tile_size + end_of(tile.rows) <= layout.height
+    invariant if first == size {
+      end == 0 and tile.rows == old tile.rows
+    } else {
+      0 <= first < end <= size and tile.rows != 0 and has_damage(frames, scrolls, across, down)
+    }
+
+    invariant every done in part.top..y, column in start..start + size {
+      if is_wrong(frames, scrolls, column, done) {
+        spans(tile.rows, done) and start + first <= column < start + end
+      }
+    }
+
+    shown = layout.pixels(frames.before, part.left, part.right, from_top + y - part.top)
+    wanted = layout.pixels(frames.after, part.left, part.right, y)
+    prove every column in start..start + size {
+      is_wrong(frames, scrolls, column, y) == (shown[column - start] != wanted[column - start])
+    }
+
+    found = first_difference(shown, wanted, 0)
     if found == size { continue }
 
-    tile.rows |= bit_of(part.top + row)
+    proof wrong_byte_is_damage(frames, scrolls, start + found, y)
+    prove part.left <= (start + found) / layout.bytes_per_pixel < part.right
+    tile.rows = with_bit(tile.rows, y)
     first = min(first, found)
-    if end < size { end = max(end, end_of_differences(a, b, size)) }
+    if end < size { end = max(end, end_of_differences(shown, wanted, size)) }
   }
 
   if first < end {
-    tile.columns |= bit_of(part.left + first / layout.bytes_per_pixel)
-    tile.columns |= bit_of(part.left + (end - 1) / layout.bytes_per_pixel)
+    leftmost = part.left + first / layout.bytes_per_pixel
+    rightmost = part.left + (end - 1) / layout.bytes_per_pixel
+    prove part.left <= leftmost <= rightmost < part.right
+    tile.columns = with_bit(with_bit(tile.columns, leftmost), rightmost)
+    prove every x in part.left..part.right, y in part.top..part.bottom {
+      if is_wrong_pixel(frames, scrolls, x, y) {
+        leftmost <= x <= rightmost and spans(tile.rows, y)
+      }
+    } by {
+      unfold is_wrong_pixel(frames, scrolls, x, y)
+    }
   }
 }
 
-// The bit for a row or a column of the frame, in the marks of its tile.
-inline fn bit_of(at: Extent) -> u32 { u32(1) << (at % tile_size) }
+// Adds the bit for a row or a column of the frame to a mask of its tile.
+inline fn with_bit(mask: u32, at: Extent) -> u32 {
+  claim start_of(result) == min(start_of(mask), at % tile_size)
+  claim end_of(result) == max(end_of(mask), at % tile_size + 1)
+
+  mask | u32(1) << (at % tile_size)
+}
 
 // Whether the boxes are inside the frame and hold all that's wrong, and are none if nothing is.
 pub spec fn is_exact(boxes: [Rect], frames: Frames, scrolls: [Scroll]) -> Bool {

@@ -25,7 +25,7 @@ fn surveyed_row(frames: Frames, at: Size, wants_hashes: Bool) -> TileRow {
   count = area.right.ceil_div(tile_size)
   var tile_row = TileRow { marks: List.filled(count, Marks {}) }
   if not wants_hashes {
-    mark_block(edit tile_row.marks, frames, area, area.top)
+    mark_block(edit tile_row.marks, frames, area, area.top, proof_only([]))
     return tile_row
   }
 
@@ -37,7 +37,13 @@ fn surveyed_row(frames: Frames, at: Size, wants_hashes: Bool) -> TileRow {
   }
 
   if done < count {
-    mark_block(edit tile_row.marks, frames, Rect { ..area, left: done * tile_size }, area.top)
+    mark_block(
+      edit tile_row.marks,
+      frames,
+      Rect { ..area, left: done * tile_size },
+      area.top,
+      proof_only([]),
+    )
     hash_tiles(edit tile_row, frames, at, Span { start: done, end: count })
   }
 

@@ -1,0 +1,123 @@
+// What the marks of tiles mean, for the claims in damage.stet and survey.stet. None of this runs.
+// Marks are *sound* if a tile only has some when it has a wrong pixel, and *complete* if they hold
+// every wrong pixel.
+
+import ./damage { Marks, TileRow, tile_size }
+import ./geometry { Frames, Layout, Rect }
+import ./meaning { is_wrong, source_row }
+import ./steps { Scroll }
+
+// A mask stands for the rows or columns from its lowest bit to its highest.
+pub spec fn start_of(mask: u32) -> Int {
+  opaque
+
+  claim 0 <= result <= tile_size, (result == tile_size) == (mask == 0)
+
+  mask.trailing_zeros()
+}
+
+pub spec fn end_of(mask: u32) -> Int {
+  opaque
+
+  claim 0 <= result <= tile_size, (result > start_of(mask)) == (mask != 0)
+  claim (result == 0) == (mask == 0)
+
+  mask.bit_width()
+}
+
+// Whether the mask reaches a row or a column of the frame, which has to be in its tile.
+pub spec fn spans(mask: u32, at: Int) -> Bool { start_of(mask) <= at % tile_size < end_of(mask) }
+
+pub spec fn is_wider(mask: u32, earlier: u32) -> Bool {
+  start_of(mask) <= start_of(earlier) and end_of(earlier) <= end_of(mask)
+}
+
+pub spec fn has_grown(tile: Marks, earlier: Marks) -> Bool {
+  is_wider(tile.rows, earlier.rows) and is_wider(tile.columns, earlier.columns)
+}
+
+pub spec fn have_grown(marks: [Marks], earlier: [Marks]) -> Bool {
+  marks.size == earlier.size and every at in 0..marks.size { has_grown(marks[at], earlier[at]) }
+}
+
+pub spec fn is_wrong_pixel(frames: Frames, scrolls: [Scroll], x: Int, y: Int) -> Bool {
+  opaque
+
+  size = frames.layout.bytes_per_pixel
+  any column in x * size..(x + 1) * size { is_wrong(frames, scrolls, column, y) }
+}
+
+// Whether there's a wrong pixel in the tile that's `across` and `down` tiles from the corner.
+pub spec fn has_damage(frames: Frames, scrolls: [Scroll], across: Int, down: Int) -> Bool {
+  opaque
+
+  any x in 0..frames.layout.width, y in 0..frames.layout.height {
+    x / tile_size == across and y / tile_size == down and is_wrong_pixel(frames, scrolls, x, y)
+  }
+}
+
+// Whether the marks stand for a box inside the frame, or for nothing.
+pub spec fn is_in_frame(tile: Marks, layout: Layout, across: Int, down: Int) -> Bool {
+  (tile.rows == 0) == (tile.columns == 0)
+    and across * tile_size + end_of(tile.columns) <= layout.width
+    and down * tile_size + end_of(tile.rows) <= layout.height
+}
+
+pub spec fn is_sound(
+  tile: Marks,
+  frames: Frames,
+  scrolls: [Scroll],
+  across: Int,
+  down: Int,
+) -> Bool {
+  is_in_frame(tile, frames.layout, across, down)
+    and (tile.rows == 0 or has_damage(frames, scrolls, across, down))
+}
+
+pub spec fn are_sound(marks: [Marks], frames: Frames, scrolls: [Scroll], down: Int) -> Bool {
+  every across in 0..marks.size { is_sound(marks[across], frames, scrolls, across, down) }
+}
+
+// Whether the marks of its row of tiles hold a pixel.
+pub spec fn is_marked(marks: [Marks], x: Int, y: Int) -> Bool {
+  marks.get(x / tile_size) is some(tile) and spans(tile.columns, x) and spans(tile.rows, y)
+}
+
+// Whether the marks hold every wrong pixel of an area, which may be empty.
+pub spec fn are_complete(
+  marks: [Marks],
+  frames: Frames,
+  scrolls: [Scroll],
+  left: Int,
+  top: Int,
+  right: Int,
+  bottom: Int,
+) -> Bool {
+  every x in left..right, y in top..bottom {
+    if is_wrong_pixel(frames, scrolls, x, y) { is_marked(marks, x, y) }
+  }
+}
+
+// Whether the area is inside the frame and one row of tiles, and after the scrolls it shows the old
+// frame's rows from `from_top`.
+pub spec fn shows(layout: Layout, scrolls: [Scroll], area: Rect, from_top: Int) -> Bool {
+  size = layout.bytes_per_pixel
+  Scroll { to: area, from_top }.is_inside(layout)
+    and area.top / tile_size == (area.bottom - 1) / tile_size
+    and every y in area.top..area.bottom, column in area.left * size..area.right * size {
+      source_row(scrolls, layout, column, y) == y - area.top + from_top
+    }
+}
+
+pub proof fn wrong_byte_is_damage(frames: Frames, scrolls: [Scroll], column: Int, y: Int) {
+  require 0 <= column < frames.layout.row_size(), 0 <= y < frames.layout.height
+  require is_wrong(frames, scrolls, column, y)
+
+  spec x = column / frames.layout.bytes_per_pixel
+  claim 0 <= x < frames.layout.width, is_wrong_pixel(frames, scrolls, x, y)
+  claim has_damage(frames, scrolls, x / tile_size, y / tile_size)
+
+  unfold is_wrong_pixel(frames, scrolls, x, y)
+  prove 0 <= x < frames.layout.width, is_wrong_pixel(frames, scrolls, x, y)
+  unfold has_damage(frames, scrolls, x / tile_size, y / tile_size)
+}
