@@ -1,5 +1,6 @@
 // Finds the pixels that differ between two frames, or that would after some scrolls, tile by tile.
 
+import ./bits { with_bit }
 import ./compare {
   differs, end_of_differences, first_difference, group_size, skip_equal, step_size,
 }
@@ -202,7 +203,7 @@ inline fn mark_group(
 }
 
 // The pixels that the group's first step with a difference reaches into, from `left` on.
-inline fn next_wrong_step(
+pub inline fn next_wrong_step(
   frames: Frames,
   group: Rect,
   from_top: Extent,
@@ -301,14 +302,6 @@ inline fn mark_part(
       unfold is_wrong_pixel(frames, scrolls, x, y)
     }
   }
-}
-
-// Adds the bit for a row or a column of the frame to a mask of its tile.
-inline fn with_bit(mask: u32, at: Extent) -> u32 {
-  claim start_of(result) == min(start_of(mask), at % tile_size)
-  claim end_of(result) == max(end_of(mask), at % tile_size + 1)
-
-  mask | u32(1) << (at % tile_size)
 }
 
 // Whether the boxes are inside the frame and hold all that's wrong, and are none if nothing is.

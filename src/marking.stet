@@ -98,6 +98,20 @@ pub spec fn are_complete(
   }
 }
 
+// Whether a row of tiles has just the marks that it should.
+pub spec fn is_exact_row(marks: [Marks], frames: Frames, scrolls: [Scroll], down: Int) -> Bool {
+  layout = frames.layout
+  (top, bottom) = (down * tile_size, min((down + 1) * tile_size, layout.height))
+  (marks.is_empty() or marks.size == layout.width.ceil_div(tile_size))
+    and are_sound(marks, frames, scrolls, down)
+    and are_complete(marks, frames, scrolls, 0, top, layout.width, bottom)
+}
+
+pub spec fn are_exact_rows(tile_rows: [TileRow], frames: Frames, scrolls: [Scroll]) -> Bool {
+  tile_rows.size == frames.layout.height.ceil_div(tile_size)
+    and every down, tile_row in tile_rows { is_exact_row(tile_row.marks, frames, scrolls, down) }
+}
+
 // Whether the area is inside the frame and one row of tiles, and after the scrolls it shows the old
 // frame's rows from `from_top`.
 pub spec fn shows(layout: Layout, scrolls: [Scroll], area: Rect, from_top: Int) -> Bool {
@@ -119,5 +133,13 @@ pub proof fn wrong_byte_is_damage(frames: Frames, scrolls: [Scroll], column: Int
 
   unfold is_wrong_pixel(frames, scrolls, x, y)
   prove 0 <= x < frames.layout.width, is_wrong_pixel(frames, scrolls, x, y)
+  unfold has_damage(frames, scrolls, x / tile_size, y / tile_size)
+}
+
+pub proof fn wrong_pixel_is_damage(frames: Frames, scrolls: [Scroll], x: Int, y: Int) {
+  require 0 <= x < frames.layout.width, 0 <= y < frames.layout.height
+  require is_wrong_pixel(frames, scrolls, x, y)
+  claim has_damage(frames, scrolls, x / tile_size, y / tile_size)
+
   unfold has_damage(frames, scrolls, x / tile_size, y / tile_size)
 }

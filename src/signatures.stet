@@ -12,7 +12,15 @@ import ./geometry { Extent, Frames, Layout, Span }
 pub inline fn after_at(column: Size) -> Int { 2 * column * tile_size }
 pub inline fn before_at(column: Size) -> Int { (2 * column + 1) * tile_size }
 
+// Whether the row has hashes for all of its tiles, or else has neither hashes nor marks.
+pub spec fn has_hashes(tile_row: TileRow) -> Bool {
+  count = tile_row.marks.size
+  tile_row.hashes.size == if count == 0 { 0 } else { (2 * count + 1) * tile_size }
+}
+
 pub fn blank_hashes(column_count: Size) -> List<u32> {
+  claim result.size == before_at(column_count)
+
   List.filled(before_at(column_count), u32(0))
 }
 
@@ -28,6 +36,12 @@ pub fn hash_clean_rows(edit tile_rows: [TileRow], frames: Frames, columns: Span)
 
 // Hashes some tiles of the row of tiles at `at`, once they've been marked.
 pub simd fn hash_tiles(edit tile_row: TileRow, frames: Frames, at: Size, columns: Span) {
+  proved require at * tile_size < frames.layout.height
+  proved require columns.end <= frames.layout.width.ceil_div(tile_size)
+  proved require before_at(columns.end) <= tile_row.hashes.size
+  claim never panics
+  claim tile_row.marks == old tile_row.marks, tile_row.hashes.size == old tile_row.hashes.size
+
   layout = frames.layout
   area = tile_row_area(layout, at)
   for row in 0..area.height() {
