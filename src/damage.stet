@@ -4,12 +4,13 @@ import ./bits { with_bit }
 import ./compare {
   differs, end_of_differences, first_difference, group_size, skip_equal, step_size,
 }
-import ./geometry { Extent, Frames, Layout, Rect, Span, bounds, max_extent }
+import ./geometry { Extent, Frames, Layout, Rect, Span, max_extent }
 import ./marking {
-  are_complete, are_sound, end_of, has_damage, has_grown, have_grown, is_sound, is_wider,
-  is_wrong_pixel, shows, spans, start_of, wrong_byte_is_damage,
+  are_complete, are_exact_rows, are_sound, end_of, has_damage, has_grown, have_grown,
+  have_no_side_in, is_exact_row, is_sound, is_wider, is_wrong_pixel, shows, spans, unwritten_tiles,
+  write_within, wrong_byte_is_damage,
 }
-import ./meaning { covers, is_finished, is_wrong }
+import ./meaning { covers, is_finished, is_wrong, source_row }
 import ./steps { Scroll }
 
 // The side of a tile, in pixels.
@@ -33,23 +34,68 @@ pub fn TileRow.is_damaged(self, column: Int) -> Bool {
 // Changes the frames' differences into what's still wrong after the scrolls. Only the tiles that
 // those write to are compared again.
 pub fn compare_scrolled(edit tile_rows: [TileRow], frames: Frames, scrolls: [Scroll]) {
-  require tile_rows.size == frames.layout.height.ceil_div(tile_size)
-  require scrolls.all(scroll => scroll.is_inside(frames.layout))
-  tested claim if is_exact(boxes_of(old tile_rows), frames, []) {
-    is_exact(boxes_of(tile_rows), frames, scrolls)
-  }
+  proved require are_exact_rows(tile_rows, frames, []), frames.layout.width > 0
+  proved require every scroll in scrolls { scroll.is_inside(frames.layout) }
+  claim never panics
+  claim are_exact_rows(tile_rows, frames, scrolls)
 
   tile_rows.parallel_each((at, edit tile_row) => {
-    whole = tile_row_area(frames.layout, at)
-    targets = scrolls.map(scroll => scroll.to).filter(to => to.overlap(whole) > 0)
-    written = bounds(targets) else return
-    (first, end) = (written.left / tile_size, written.right.ceil_div(tile_size))
-    tile_row.marks.grow_to(whole.right.ceil_div(tile_size), Marks {})
-    tile_row.marks[first..end].fill(Marks {})
+    invariant every down, row in tile_rows {
+      if down < at {
+        is_exact_row(row.marks, frames, scrolls, down)
+      } else {
+        is_exact_row(row.marks, frames, [], down)
+      }
+    }
 
-    area = Rect { ..whole, left: first * tile_size, right: min(end * tile_size, whole.right) }
-    mark_scrolled(edit tile_row.marks, frames, scrolls, area)
+    compare_row(edit tile_row.marks, frames, scrolls, at)
   })
+}
+
+fn compare_row(edit marks: List<Marks>, frames: Frames, scrolls: [Scroll], down: Size) {
+  proved require frames.layout.width > 0, down * tile_size < frames.layout.height
+  proved require every scroll in scrolls { scroll.is_inside(frames.layout) }
+  proved require is_exact_row(marks, frames, [], down)
+  claim never panics
+  claim is_exact_row(marks, frames, scrolls, down)
+
+  whole = tile_row_area(frames.layout, down)
+  columns = written_columns(scrolls, whole) else {
+    proof unwritten_tiles(marks, frames, scrolls, down, 0, 0)
+    return
+  }
+
+  proof unwritten_tiles(marks, frames, scrolls, down, columns.start, columns.end)
+  spec earlier = marks
+  marks.grow_to(whole.right.ceil_div(tile_size), Marks {})
+  marks[columns.start..columns.end].fill(Marks {})
+
+  (left, right) = (columns.start * tile_size, min(columns.end * tile_size, whole.right))
+  prove are_sound(marks, frames, scrolls, down)
+  prove are_complete(marks, frames, scrolls, 0, whole.top, left, whole.bottom)
+  prove are_complete(marks, frames, scrolls, right, whole.top, whole.right, whole.bottom)
+  mark_scrolled(edit marks, frames, scrolls, Rect { ..whole, left, right })
+}
+
+// The columns of tiles in which some scroll writes to these whole rows, and any between those.
+fn written_columns(scrolls: [Scroll], rows: Rect) -> Span? {
+  proved require every scroll in scrolls { scroll.to.right <= rows.right }
+  claim if result is some(columns) { columns.end <= rows.right.ceil_div(tile_size) }
+  claim write_within(scrolls, rows.top, rows.bottom, result?.start else 0, result?.end else 0)
+
+  var left = max_extent, right = 0
+  for scroll in scrolls {
+    to = scroll.to
+    if to.top < rows.bottom and rows.top < to.bottom {
+      (left, right) = (min(left, to.left), max(right, to.right))
+    }
+  }
+
+  if left < right {
+    Span { start: left / tile_size, end: right.ceil_div(tile_size) }
+  } else {
+    none
+  }
 }
 
 // The smallest box around the wrong pixels of each tile that has any, in reading order.
@@ -92,48 +138,83 @@ pub fn tile_row_area(layout: Layout, at: Int) -> Rect {
 // Cuts the area into blocks that each moved as a whole. This saves making a scrolled copy of the
 // frame.
 fn mark_scrolled(edit marks: [Marks], frames: Frames, scrolls: [Scroll], area: Rect) {
+  spec down = area.top / tile_size
+  proved require every scroll in scrolls { scroll.is_inside(frames.layout) }
+  proved require frames.layout.contains(area), (area.bottom - 1) / tile_size == down
+  proved require area.right <= marks.size * tile_size, are_sound(marks, frames, scrolls, down)
+  claim never panics
+  claim are_sound(marks, frames, scrolls, down), have_grown(marks, old marks)
+  claim are_complete(marks, frames, scrolls, area.left, area.top, area.right, area.bottom)
+
   var left = area.left
   while left < area.right {
-    var right = area.right
-    for scroll in scrolls {
-      if scroll.to.left > left { right = min(right, scroll.to.left) }
-      if scroll.to.right > left { right = min(right, scroll.to.right) }
-    }
+    invariant area.left <= left <= area.right
+    invariant are_sound(marks, frames, scrolls, down), have_grown(marks, old marks)
+    invariant are_complete(marks, frames, scrolls, area.left, area.top, left, area.bottom)
 
+    right = next_side(scrolls, left, area.right)
     var top = area.top
     while top < area.bottom {
-      (from_top, height) = traced(scrolls, left, top, area.bottom - top)
-      mark_block(
-        edit marks,
-        frames,
-        Rect { left, top, right, bottom: top + height },
-        from_top,
-        proof_only(scrolls),
-      )
-      top += height
+      invariant area.top <= top <= area.bottom
+      invariant are_sound(marks, frames, scrolls, down), have_grown(marks, old marks)
+      invariant are_complete(marks, frames, scrolls, area.left, area.top, left, area.bottom)
+      invariant are_complete(marks, frames, scrolls, left, area.top, right, top)
+
+      block = traced(scrolls, frames.layout, Rect { left, top, right, bottom: area.bottom })
+      mark_block(edit marks, frames, block.to, block.from_top, proof_only(scrolls))
+      top = block.to.bottom
     }
 
     left = right
   }
 }
 
-// Follows a pixel back through the scrolls. Returns the row of the old frame that it shows, and how
-// many pixels from there down, up to `max_height`, came the same way.
-fn traced(scrolls: [Scroll], x: Extent, y: Extent, max_height: Extent) -> (Extent, Extent) {
-  var from_y = y, height = max_height
-  for scroll in reverse scrolls {
-    to = scroll.to
-    if not to.left <= x < to.right or to.bottom <= from_y { continue }
+// The first side of a scroll that's beyond `left`, or `limit` if there's none before that.
+fn next_side(scrolls: [Scroll], left: Extent, limit: Extent) -> Extent {
+  proved require left < limit
+  claim left < result <= limit, have_no_side_in(scrolls, left, result)
 
-    if from_y < to.top {
-      height = min(height, to.top - from_y)
+  var right = limit
+  for scroll in scrolls {
+    if scroll.to.left > left { right = min(right, scroll.to.left) }
+    if scroll.to.right > left { right = min(right, scroll.to.right) }
+  }
+
+  right
+}
+
+// Follows an area's top row back through the scrolls. Returns the part of the area that came the
+// same way, as one scroll from the old frame.
+fn traced(scrolls: [Scroll], layout: Layout, area: Rect) -> Scroll {
+  proved require every scroll in scrolls { scroll.is_inside(layout) }
+  proved require layout.contains(area), have_no_side_in(scrolls, area.left, area.right)
+  proved require area.top / tile_size == (area.bottom - 1) / tile_size
+  claim never panics
+  claim result.to == Rect { ..area, bottom: result.to.bottom }, result.to.bottom <= area.bottom
+  claim shows(layout, scrolls, result.to, result.from_top)
+
+  var from_top = area.top, height = area.height()
+  for at, scroll in reverse scrolls {
+    invariant 0 < height <= area.height(), 0 <= from_top, from_top + height <= layout.height
+    invariant every y in area.top..area.top + height, column in layout.column(
+      area.left
+    )..layout.column(area.right) {
+      source_row(scrolls, layout, column, y)
+        == source_row(scrolls[..at], layout, column, y - area.top + from_top)
+    }
+
+    to = scroll.to
+    if not to.left <= area.left < to.right or to.bottom <= from_top { continue }
+
+    if from_top < to.top {
+      height = min(height, to.top - from_top)
     } else {
-      height = min(height, to.bottom - from_y)
-      from_y += scroll.from_top - to.top
+      height = min(height, to.bottom - from_top)
+      from_top += scroll.from_top - to.top
     }
   }
 
-  (from_y, height)
+  Scroll { to: Rect { ..area, bottom: area.top + height }, from_top }
 }
 
 // Marks where an area, within one row of tiles, differs from the old frame's rows at `from_top`.

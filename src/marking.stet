@@ -4,7 +4,7 @@
 
 import ./damage { Marks, TileRow, tile_size }
 import ./geometry { Frames, Layout, Rect }
-import ./meaning { is_wrong, source_row }
+import ./meaning { holds, is_wrong, source_row }
 import ./steps { Scroll }
 
 // A mask stands for the rows or columns from its lowest bit to its highest.
@@ -123,6 +123,22 @@ pub spec fn shows(layout: Layout, scrolls: [Scroll], area: Rect, from_top: Int) 
     }
 }
 
+// Whether each scroll is either as wide as these pixels or clear of them.
+pub spec fn have_no_side_in(scrolls: [Scroll], left: Int, right: Int) -> Bool {
+  every scroll in scrolls {
+    not left < scroll.to.left < right and not left < scroll.to.right < right
+  }
+}
+
+// Whether, in these rows, the scrolls only write to the columns of tiles from `start` up to `end`.
+pub spec fn write_within(scrolls: [Scroll], top: Int, bottom: Int, start: Int, end: Int) -> Bool {
+  every scroll in scrolls {
+    if scroll.to.top < bottom and top < scroll.to.bottom {
+      start * tile_size <= scroll.to.left and scroll.to.right <= end * tile_size
+    }
+  }
+}
+
 pub proof fn wrong_byte_is_damage(frames: Frames, scrolls: [Scroll], column: Int, y: Int) {
   require 0 <= column < frames.layout.row_size(), 0 <= y < frames.layout.height
   require is_wrong(frames, scrolls, column, y)
@@ -142,4 +158,66 @@ pub proof fn wrong_pixel_is_damage(frames: Frames, scrolls: [Scroll], x: Int, y:
   claim has_damage(frames, scrolls, x / tile_size, y / tile_size)
 
   unfold has_damage(frames, scrolls, x / tile_size, y / tile_size)
+}
+
+// A tile that no scroll writes to is as wrong as it was before them.
+pub proof fn unwritten_tiles(
+  marks: [Marks],
+  frames: Frames,
+  scrolls: [Scroll],
+  down: Int,
+  start: Int,
+  end: Int,
+) {
+  spec top = down * tile_size
+  spec bottom = min(top + tile_size, frames.layout.height)
+
+  require is_exact_row(marks, frames, [], down), write_within(scrolls, top, bottom, start, end)
+
+  claim every across in 0..marks.size {
+    start <= across < end or is_sound(marks[across], frames, scrolls, across, down)
+  }
+
+  claim every x in 0..frames.layout.width, y in top..bottom {
+    if not start <= x / tile_size < end and is_wrong_pixel(frames, scrolls, x, y) {
+      is_marked(marks, x, y)
+    }
+  }
+
+  prove every x in 0..frames.layout.width, y in top..bottom {
+    if not start <= x / tile_size < end {
+      is_wrong_pixel(frames, scrolls, x, y) == is_wrong_pixel(frames, [], x, y)
+    }
+  } by {
+    unwritten_pixel(frames, scrolls, x, y)
+  }
+
+  prove every across in 0..marks.size {
+    if not start <= across < end and has_damage(frames, [], across, down) {
+      has_damage(frames, scrolls, across, down)
+    }
+  } by {
+    unfold has_damage(frames, [], across, down)
+    unfold has_damage(frames, scrolls, across, down)
+  }
+}
+
+proof fn unwritten_pixel(frames: Frames, scrolls: [Scroll], x: Int, y: Int) {
+  require every scroll in scrolls { not scroll.to.has(x, y) }
+  claim is_wrong_pixel(frames, scrolls, x, y) == is_wrong_pixel(frames, [], x, y)
+
+  size = frames.layout.bytes_per_pixel
+  prove every column in x * size..(x + 1) * size {
+    is_wrong(frames, scrolls, column, y) == is_wrong(frames, [], column, y)
+  } by {
+    unwritten_byte(scrolls, frames.layout, column, y)
+  }
+
+  unfold is_wrong_pixel(frames, scrolls, x, y)
+  unfold is_wrong_pixel(frames, [], x, y)
+}
+
+proof fn unwritten_byte(scrolls: [Scroll], layout: Layout, column: Int, y: Int) {
+  require every scroll in scrolls { not holds(scroll.to, layout, column, y) }
+  claim source_row(scrolls, layout, column, y) == y
 }

@@ -6,7 +6,7 @@ import ./bands { Band, grown_band }
 import ./costs { Costs }
 import ./damage { TileRow, tile_size }
 import ./edges { fitted_to_pane }
-import ./geometry { Extent, Frames, Layout, Rect, Span, max_extent }
+import ./geometry { Extent, Frames, Layout, Rect, Span }
 import ./matches { Match }
 import ./signatures { hash_clean_rows }
 import ./steps { Scroll }

@@ -4,7 +4,7 @@
 
 import ./compare { prefetch_step }
 import ./damage { TileRow, tile_row_area, tile_size }
-import ./geometry { Extent, Frames, Layout, Span }
+import ./geometry { Frames, Span }
 
 // A row of tiles keeps its hashes tile by tile: first the new frame's strips, and then the old
 // one's. Strips below the frame are 0. There's room at the end to read a tile's worth from any

@@ -14,7 +14,7 @@ import ./marking {
 }
 import ./meaning { is_wrong }
 import ./signatures {
-  has_hashes, after_at, before_at, blank_hashes, hash_tiles, pair_hashes, pair_lanes,
+  after_at, before_at, blank_hashes, has_hashes, hash_tiles, pair_hashes, pair_lanes,
 }
 
 pub fn survey(frames: Frames, wants_hashes: Bool) -> List<TileRow> {
