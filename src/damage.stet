@@ -1,20 +1,24 @@
 // Finds the pixels that differ between two frames, or that would after some scrolls, tile by tile.
 
 import ./bits { with_bit }
+import ./boxing { are_boxes_of, are_clean, can_be_boxed, have_boxes, is_box_in, is_box_of }
 import ./compare {
   differs, end_of_differences, first_difference, group_size, skip_equal, step_size,
 }
 import ./geometry { Extent, Frames, Layout, Rect, Span, max_extent }
 import ./marking {
   are_complete, are_exact_rows, are_sound, end_of, has_damage, has_grown, have_grown,
-  have_no_side_in, is_exact_row, is_sound, is_wider, is_wrong_pixel, shows, spans, unwritten_tiles,
-  write_within, wrong_byte_is_damage,
+  have_no_side_in, is_exact_row, is_in_frame, is_sound, is_wider, is_wrong_pixel, shows, spans,
+  unwritten_tiles, write_within, wrong_byte_is_damage,
 }
-import ./meaning { covers, is_finished, is_wrong, source_row }
+import ./meaning { is_wrong, source_row }
 import ./steps { Scroll }
 
 // The side of a tile, in pixels.
 pub const tile_size = 32
+
+// The most tiles that a frame can have in either direction.
+pub const max_tiles = max_extent.ceil_div(tile_size)
 
 // How many parts a job is cut into for several cores, where their results have to be joined.
 pub const part_count = 8
@@ -100,27 +104,56 @@ fn written_columns(scrolls: [Scroll], rows: Rect) -> Span? {
 
 // The smallest box around the wrong pixels of each tile that has any, in reading order.
 pub fn boxes_of(tile_rows: [TileRow]) -> List<Rect> {
+  proved require can_be_boxed(tile_rows)
+  claim never panics
+  claim are_boxes_of(result, tile_rows)
+
   var boxes = List<Rect>()
   boxes.reserve(tile_rows.sum(tile_row => tile_row.marks.count(tile => tile.rows != 0)))
-  for y, tile_row in tile_rows {
-    for x, tile in tile_row.marks {
-      if tile.rows == 0 { continue }
-      boxes.push(Rect {
-        left: x * tile_size + tile.columns.trailing_zeros(),
-        top: y * tile_size + tile.rows.trailing_zeros(),
-        right: x * tile_size + tile.columns.bit_width(),
-        bottom: y * tile_size + tile.rows.bit_width(),
-      })
+  for down, tile_row in tile_rows {
+    invariant every box in boxes { is_box_in(box, tile_rows) }
+    invariant every done in 0..down { have_boxes(tile_rows[done].marks, done, boxes) }
+
+    spec earlier = boxes
+    for across, tile in tile_row.marks {
+      invariant every box in boxes { is_box_in(box, tile_rows) }
+      invariant earlier.is_prefix_of(boxes), have_boxes(tile_row.marks[..across], down, boxes)
+
+      if tile.rows != 0 { boxes.push(tile.box(across, down)) }
     }
   }
 
   boxes
 }
 
+inline fn Marks.box(self, across: Size, down: Size) -> Rect {
+  proved require @rows != 0, is_in_frame(self, max_extent, max_extent, across, down)
+  claim never panics
+  claim is_box_of(result, self, across, down)
+
+  Rect {
+    left: across * tile_size + @columns.trailing_zeros(),
+    top: down * tile_size + @rows.trailing_zeros(),
+    right: across * tile_size + @columns.bit_width(),
+    bottom: down * tile_size + @rows.bit_width(),
+  }
+}
+
 // The columns of tiles from the first that has any damage to the last.
 pub fn damaged_columns(tile_rows: [TileRow]) -> Span? {
+  proved require can_be_boxed(tile_rows)
+  claim never panics
+  claim (result is none) == are_clean(tile_rows)
+  claim if result is some(columns) {
+    any tile_row in tile_rows { columns.end <= tile_row.marks.size }
+  }
+
   var start = max_extent, end = 0
-  for tile_row in tile_rows {
+  for down, tile_row in tile_rows {
+    invariant 0 <= start, 0 <= end <= max_extent
+    invariant if are_clean(tile_rows[..down]) { end == 0 } else { start < end }
+    invariant end == 0 or any row in tile_rows { end <= row.marks.size }
+
     start = min(start, tile_row.marks.find_where(tile => tile.rows != 0) else start)
     if tile_row.marks.find_last_where(tile => tile.rows != 0) is some(last) {
       end = max(end, last + 1)
@@ -383,14 +416,4 @@ inline fn mark_part(
       unfold is_wrong_pixel(frames, scrolls, x, y)
     }
   }
-}
-
-// Whether the boxes are inside the frame and hold all that's wrong, and are none if nothing is.
-pub spec fn is_exact(boxes: [Rect], frames: Frames, scrolls: [Scroll]) -> Bool {
-  layout = frames.layout
-  boxes.all(box => layout.contains(box))
-    and boxes.is_empty() == is_finished(frames, scrolls)
-    and every y in 0..layout.height, column in 0..layout.row_size() {
-      if is_wrong(frames, scrolls, column, y) { covers(boxes, layout, column, y) }
-    }
 }

@@ -57,10 +57,10 @@ pub spec fn has_damage(frames: Frames, scrolls: [Scroll], across: Int, down: Int
 }
 
 // Whether the marks stand for a box inside the frame, or for nothing.
-pub spec fn is_in_frame(tile: Marks, layout: Layout, across: Int, down: Int) -> Bool {
+pub spec fn is_in_frame(tile: Marks, width: Int, height: Int, across: Int, down: Int) -> Bool {
   (tile.rows == 0) == (tile.columns == 0)
-    and across * tile_size + end_of(tile.columns) <= layout.width
-    and down * tile_size + end_of(tile.rows) <= layout.height
+    and across * tile_size + end_of(tile.columns) <= width
+    and down * tile_size + end_of(tile.rows) <= height
 }
 
 pub spec fn is_sound(
@@ -70,7 +70,7 @@ pub spec fn is_sound(
   across: Int,
   down: Int,
 ) -> Bool {
-  is_in_frame(tile, frames.layout, across, down)
+  is_in_frame(tile, frames.layout.width, frames.layout.height, across, down)
     and (tile.rows == 0 or has_damage(frames, scrolls, across, down))
 }
 
@@ -110,6 +110,11 @@ pub spec fn is_exact_row(marks: [Marks], frames: Frames, scrolls: [Scroll], down
 pub spec fn are_exact_rows(tile_rows: [TileRow], frames: Frames, scrolls: [Scroll]) -> Bool {
   tile_rows.size == frames.layout.height.ceil_div(tile_size)
     and every down, tile_row in tile_rows { is_exact_row(tile_row.marks, frames, scrolls, down) }
+}
+
+pub spec fn have_same_marks(tile_rows: [TileRow], earlier: [TileRow]) -> Bool {
+  tile_rows.size == earlier.size
+    and every down in 0..earlier.size { tile_rows[down].marks == earlier[down].marks }
 }
 
 // Whether the area is inside the frame and one row of tiles, and after the scrolls it shows the old
