@@ -1,5 +1,6 @@
 // Finds a short list of copies and uploads that turns a window's old frame into its new one.
 
+import ./src/boxing { clean_means_finished, exact_rows_can_be_boxed }
 import ./src/costs { Costs }
 import ./src/damage { damaged_columns }
 import ./src/geometry { Extent, Frames, Layout, max_extent }
@@ -28,18 +29,18 @@ export fn plan(before: [u8], after: [u8], layout: Layout, costs: Costs, capacity
   tested claim never panics
 
   // The list turns each byte of the old frame's pixels into the new frame's.
-  tested claim if succeeds {
+  claim if succeeds {
     every y in 0..layout.height, column in 0..layout.width * layout.bytes_per_pixel {
       byte_after(result, before, after, layout, column, y) == byte_at(after, layout, column, y)
     }
   }
 
-  tested claim if succeeds {
+  claim if succeeds {
     every step in result { stays_inside(step, layout) }
   }
 
   claim if succeeds { result.size <= capacity }
-  tested claim if succeeds {
+  claim if succeeds {
     cost_of(result, costs)
       <= Int(costs.per_upload) + layout.width * layout.height * costs.per_uploaded_pixel
   }
@@ -51,15 +52,18 @@ export fn plan(before: [u8], after: [u8], layout: Layout, costs: Costs, capacity
     byte_at(before, layout, column, y) == byte_at(after, layout, column, y)
   }
 
-  tested claim if succeeds { result.is_empty() == is_identical }
-  tested claim succeeds == (fits and (capacity > 0 or is_identical))
+  claim if succeeds { result.is_empty() == is_identical }
+  claim succeeds == (fits and (capacity > 0 or is_identical))
 
   check_buffers(layout, before.size, after.size)
   if layout.width == 0 or layout.height == 0 { return [] }
 
   frames = Frames { before, after, layout }
   if capacity == 0 {
-    if damaged_columns(survey(frames, false)) is not none { fail :no_capacity }
+    tile_rows = survey(frames, false)
+    proof exact_rows_can_be_boxed(tile_rows, frames, [])
+    proof clean_means_finished(tile_rows, frames, [])
+    if damaged_columns(tile_rows) is not none { fail :no_capacity }
     return []
   }
 

@@ -3,6 +3,7 @@
 import parallel
 import ./damage { TileRow, part_count, tile_size }
 import ./geometry { Extent, Span, max_extent }
+import ./marking { have_same_marks }
 import ./matches { Match }
 import ./signatures { after_at, before_at }
 
@@ -209,6 +210,8 @@ simd fn count_wrong(tile_rows: [TileRow], band: Band, at: Size) -> Int {
 
 // Keeps later bands out of this one.
 pub fn Band.reserve(self, edit tile_rows: [TileRow]) {
+  claim have_same_marks(tile_rows, old tile_rows)
+
   span = @tile_rows()
   tile_rows[span.start..span.end].parallel_each((at, edit tile_row) => {
     rows = @rows_in(span.start + at)

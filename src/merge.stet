@@ -15,6 +15,8 @@ pub fn cover(damage: [Rect], costs: Costs, limit: Extent) -> List<Rect> {
   claim result.size <= limit, enclose(result, damage), stay_within(result, damage)
   claim if bounds(damage) is some(box) {
     cost_of_uploads(result, costs) <= cost_of_step(:upload(box), costs)
+  } else {
+    result.is_empty()
   }
 
   var best: List<Rect> = [bounds(damage) else return []]

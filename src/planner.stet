@@ -1,33 +1,40 @@
 // Makes one list with scrolls and one without, and chooses between them.
 
 import parallel
+import ./boxing { boxes_are_exact, clean_means_finished, exact_rows_can_be_boxed }
 import ./costs { Costs }
 import ./damage { TileRow, boxes_of, compare_scrolled, damaged_columns }
-import ./geometry { Extent, Frames, Rect }
+import ./geometry { Extent, Frames, Rect, bounds }
+import ./marking { are_exact_rows }
 import ./matches { find_matches }
-import ./meaning { byte_after, byte_at, cost_of, covers, holds, is_wrong, source_row }
+import ./meaning {
+  byte_after, byte_at, cost_of, cost_of_step, cost_of_uploads, covers, holds, is_finished, is_wrong,
+  source_row,
+}
 import ./merge { cover }
 import ./scrolls { find_scrolls }
+import ./signatures { free_hashes }
 import ./steps { Scroll, Step }
 import ./survey { survey }
 
 pub fn cheapest_list(frames: Frames, costs: Costs, limit: Extent) -> List<Step> {
   require limit > 0, frames.layout.width > 0, frames.layout.height > 0
-  claim result.size <= limit
-  tested claim is_right(result, frames)
-  tested claim cost_of(result, costs)
+  claim result.size <= limit, is_right(result, frames), result.is_empty() == is_finished(frames, [])
+  claim cost_of(result, costs)
     <= Int(costs.per_upload) + frames.layout.width * frames.layout.height * costs.per_uploaded_pixel
 
   // No scroll is looked for if one would cost more than a full repaint.
   whole = Rect { left: 0, top: 0, right: frames.layout.width, bottom: frames.layout.height }
   can_scroll = costs.of_step(:upload(whole)) > costs.per_scroll
   var tile_rows = survey(frames, can_scroll)
+  proof exact_rows_can_be_boxed(tile_rows, frames, [])
+  proof clean_means_finished(tile_rows, frames, [])
   columns = damaged_columns(tile_rows) else return []
 
   // Merging takes only one core, so the others start looking for scrolls meanwhile.
   (matches, uploads) = parallel.both_complete(
     () => if can_scroll { find_matches(tile_rows, columns, frames.layout.height) } else { [] },
-    () => cover(boxes_of(tile_rows), costs, limit),
+    () => uploads_for(tile_rows, frames, [], costs, limit),
   )
 
   plain = as_steps(frames, [], uploads)
@@ -35,7 +42,7 @@ pub fn cheapest_list(frames: Frames, costs: Costs, limit: Extent) -> List<Step> 
   // A scroll usually brings new rows into view, so half of the list is kept for uploads.
   scrolls =
     find_scrolls(frames, edit tile_rows, columns, matches, uploads, costs, limit.ceil_div(2))
-  for edit tile_row in tile_rows { tile_row.hashes = [] }
+  free_hashes(edit tile_rows)
 
   scrolled = with_scrolls(frames, edit tile_rows, scrolls, costs, limit) else return plain
   if costs.of_steps(scrolled) < costs.of_steps(plain) { scrolled } else { plain }
@@ -50,31 +57,67 @@ fn with_scrolls(
   costs: Costs,
   limit: Extent,
 ) -> List<Step>? {
-  require scrolls.size <= limit
-  claim if result is some(steps) { steps.size <= limit }
+  proved require scrolls.size <= limit, every scroll in scrolls { scroll.is_inside(frames.layout) }
+  proved require are_exact_rows(tile_rows, frames, []),
+    frames.layout.width > 0,
+    frames.layout.height > 0
+  claim if result is some(steps) { 0 < steps.size <= limit and is_right(steps, frames) }
 
   if scrolls.is_empty() { return none }
 
-  // allow(slow-guard): there are at most 16 scrolls
   compare_scrolled(edit tile_rows, frames, scrolls)
-  left_over = boxes_of(tile_rows)
+  proof exact_rows_can_be_boxed(tile_rows, frames, scrolls)
+  proof clean_means_finished(tile_rows, frames, scrolls)
+  if scrolls.size < limit {
+    uploads = uploads_for(tile_rows, frames, scrolls, costs, limit - scrolls.size)
+    return as_steps(frames, scrolls, uploads)
+  }
 
-  if left_over.is_empty() { return as_steps(frames, scrolls, []) }
-  if scrolls.size >= limit { return none }
-  as_steps(frames, scrolls, cover(left_over, costs, limit - scrolls.size))
+  if damaged_columns(tile_rows) is none { as_steps(frames, scrolls, []) } else { none }
+}
+
+// At most `limit` rectangles that hold all that's marked.
+fn uploads_for(
+  tile_rows: [TileRow],
+  frames: Frames,
+  scrolls: [Scroll],
+  costs: Costs,
+  limit: Extent,
+) -> List<Rect> {
+  proved require limit > 0, frames.layout.width > 0, frames.layout.height > 0
+  proved require are_exact_rows(tile_rows, frames, scrolls)
+  proved require every scroll in scrolls { scroll.is_inside(frames.layout) }
+  claim result.size <= limit, can_finish(frames, scrolls, result)
+  claim is_finished(frames, scrolls) or not result.is_empty()
+  claim cost_of_uploads(result, costs)
+    <= Int(costs.per_upload) + frames.layout.width * frames.layout.height * costs.per_uploaded_pixel
+
+  proof exact_rows_can_be_boxed(tile_rows, frames, scrolls)
+  boxes = boxes_of(tile_rows)
+  proof boxes_are_exact(boxes, tile_rows, frames, scrolls)
+  uploads = cover(boxes, costs, limit)
+
+  spec whole = Rect { left: 0, top: 0, right: frames.layout.width, bottom: frames.layout.height }
+  prove every area in uploads { whole.contains(area) }
+  prove if bounds(boxes) is some(box) {
+    whole.contains(box)
+      and box.pixel_count() <= whole.pixel_count()
+      and cost_of_step(:upload(box), costs) <= cost_of_step(:upload(whole), costs)
+  }
+
+  uploads
 }
 
 fn as_steps(frames: Frames, scrolls: [Scroll], uploads: [Rect]) -> List<Step> {
-  claim if can_finish(frames, scrolls, uploads) { is_right(result, frames) }
+  proved require can_finish(frames, scrolls, uploads)
+  claim is_right(result, frames)
   claim result
     == scrolls.map(scroll => Step.scroll(scroll)) + uploads.map(area => Step.upload(area))
 
   steps = scrolls.map(scroll => Step.scroll(scroll)) + uploads.map(area => Step.upload(area))
   prove every y in 0..frames.layout.height, column in 0..frames.layout.row_size() {
-    if can_finish(frames, scrolls, uploads) {
-      byte_after(steps, frames.before, frames.after, frames.layout, column, y)
-        == byte_at(frames.after, frames.layout, column, y)
-    }
+    byte_after(steps, frames.before, frames.after, frames.layout, column, y)
+      == byte_at(frames.after, frames.layout, column, y)
   } by {
     scrolls_then_uploads(steps, frames, scrolls, uploads, column, y)
   }

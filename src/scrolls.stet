@@ -7,8 +7,9 @@ import ./costs { Costs }
 import ./damage { TileRow, tile_size }
 import ./edges { fitted_to_pane }
 import ./geometry { Extent, Frames, Layout, Rect, Span }
+import ./marking { have_same_marks }
 import ./matches { Match }
-import ./signatures { hash_clean_rows }
+import ./signatures { has_columns, hash_clean_rows }
 import ./steps { Scroll }
 
 // Each scroll takes another search, so this bounds the time spent on a frame that was shuffled.
@@ -25,7 +26,14 @@ pub fn find_scrolls(
   costs: Costs,
   limit: Extent,
 ) -> List<Scroll> {
-  claim result.size <= limit
+  proved require tile_rows.size == frames.layout.height.ceil_div(tile_size)
+  proved require columns.end <= frames.layout.width.ceil_div(tile_size)
+  proved require matches.is_empty() or every tile_row in tile_rows {
+    tile_row.hashes.is_empty() or has_columns(tile_row, columns.end)
+  }
+
+  claim result.size <= limit, every scroll in result { scroll.is_inside(frames.layout) }
+  claim have_same_marks(tile_rows, old tile_rows)
 
   if matches.is_empty() or costs.of_uploads(uploads) <= costs.per_scroll { return [] }
 

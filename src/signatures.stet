@@ -5,6 +5,7 @@
 import ./compare { prefetch_step }
 import ./damage { TileRow, tile_row_area, tile_size }
 import ./geometry { Frames, Span }
+import ./marking { have_same_marks }
 
 // A row of tiles keeps its hashes tile by tile: first the new frame's strips, and then the old
 // one's. Strips below the frame are 0. There's room at the end to read a tile's worth from any
@@ -18,6 +19,11 @@ pub spec fn has_hashes(tile_row: TileRow) -> Bool {
   tile_row.hashes.size == if count == 0 { 0 } else { (2 * count + 1) * tile_size }
 }
 
+// Whether the row has hashes for this many columns of tiles.
+pub spec fn has_columns(tile_row: TileRow, count: Int) -> Bool {
+  tile_row.hashes.size >= (2 * count + 1) * tile_size
+}
+
 pub fn blank_hashes(column_count: Size) -> List<u32> {
   claim result.size == before_at(column_count)
 
@@ -27,11 +33,32 @@ pub fn blank_hashes(column_count: Size) -> List<u32> {
 // Hashes some columns of the rows of tiles that have no damage. A scroll may read those tiles, or
 // spoil them.
 pub fn hash_clean_rows(edit tile_rows: [TileRow], frames: Frames, columns: Span) {
+  proved require tile_rows.size == frames.layout.height.ceil_div(tile_size)
+  proved require columns.end <= frames.layout.width.ceil_div(tile_size)
+  proved require every tile_row in tile_rows {
+    tile_row.hashes.is_empty() or has_columns(tile_row, columns.end)
+  }
+
+  claim never panics
+  claim have_same_marks(tile_rows, old tile_rows)
+  claim every tile_row in tile_rows { has_columns(tile_row, columns.end) }
+
   tile_rows.parallel_each((at, edit tile_row) => {
+    invariant have_same_marks(tile_rows, old tile_rows)
+    invariant every down, row in tile_rows {
+      has_columns(row, columns.end) or (down >= at and row.hashes.is_empty())
+    }
+
     if not tile_row.hashes.is_empty() { return }
     tile_row.hashes = blank_hashes(columns.end)
     hash_tiles(edit tile_row, frames, at, columns)
   })
+}
+
+pub fn free_hashes(edit tile_rows: [TileRow]) {
+  claim have_same_marks(tile_rows, old tile_rows)
+
+  for edit tile_row in tile_rows { tile_row.hashes = [] }
 }
 
 // Hashes some tiles of the row of tiles at `at`, once they've been marked.
