@@ -2,13 +2,20 @@
 
 import masks
 import parallel
-import ./damage { TileRow, part_count, tile_size }
-import ./geometry { Extent, Span }
-import ./signatures { after_at, before_at }
+import ./damage { TileRow, max_tiles, part_count, tile_size }
+import ./geometry { Extent, Span, max_extent }
+import ./signatures { after_at, before_at, has_hashes }
 
 // The rows from `top` in one column now show what was `shift` rows below them. `fixed` counts those
 // that changed, and that a scroll would therefore put right.
 pub data Match { column: i32, top: i32, shift: i32, fixed: i32 }
+
+// Whether the match starts in these columns, and both it and its source start in the frame.
+pub spec fn is_within(found: Match, columns: Span, height: Int) -> Bool {
+  columns.start <= found.column < columns.end
+    and 0 <= found.top < height
+    and 0 <= Int(found.top) + found.shift < height
+}
 
 // A single strip often occurs many times, so a match starts from this many in a row.
 const key_rows = 4
@@ -27,6 +34,10 @@ const min_part_size = 8
 // that the answer doesn't depend on how the columns are divided, each part first works out what it
 // will leave in the table, and then starts from what the earlier parts left.
 pub fn find_matches(tile_rows: [TileRow], columns: Span, height: Extent) -> List<Match> {
+  proved require are_hashed(tile_rows, height), columns.end <= max_tiles
+  claim never panics
+  claim every found in result { is_within(found, columns, height) }
+
   if height < key_rows { return [] }
 
   part_size = max(columns.size().ceil_div(part_count), min_part_size)
@@ -35,26 +46,62 @@ pub fn find_matches(tile_rows: [TileRow], columns: Span, height: Extent) -> List
     Span { start, end: min(start + part_size, columns.end) }
   })
 
+  prove every part in parts { columns.start <= part.start and part.end <= columns.end }
+
   var tables = parallel.filled_by(parts.size, at => if at == 0 {
     blank_table(height, 0)
   } else {
     entries_left_by(tile_rows, parts[at - 1], height)
   })
 
-  for at in 1..tables.size { inherit(edit tables[at], tables[at - 1]) }
+  for at in 1..tables.size {
+    invariant every n, table in tables {
+      table.size == table_size(height) and has_rows(table, height, n >= at)
+    }
+
+    inherit(edit tables[at], tables[at - 1])
+  }
 
   var matches = List.filled(parts.size, List<Match>())
   parallel.each_index(parts.size, at => {
+    invariant every table in tables {
+      table.size == table_size(height) and has_rows(table, height, false)
+    }
+
+    invariant every list in matches {
+      every found in list { is_within(found, columns, height) }
+    }
+
     matches[at] = match_part(edit tables[at], tile_rows, parts[at], height)
   })
 
   matches.flatten()
 }
 
-fn blank_table(height: Extent, row: u32) -> List<u32> { List.filled(2 << height.bit_width(), row) }
+// Whether there's a row of tiles for each of the frame's, with hashes for any that has marks.
+spec fn are_hashed(tile_rows: [TileRow], height: Int) -> Bool {
+  tile_rows.size == height.ceil_div(tile_size)
+    and every tile_row in tile_rows { has_hashes(tile_row) }
+}
+
+// Whether each slot has a row of the frame, or else is unfilled where that's allowed.
+spec fn has_rows(table: [u32], height: Int, may_be_unfilled: Bool) -> Bool {
+  every row in table { row < height or (may_be_unfilled and row == no_row) }
+}
+
+fn table_size(height: Extent) -> Size {
+  claim result > 0
+
+  2 << height.bit_width()
+}
+
+fn blank_table(height: Extent, row: u32) -> List<u32> { List.filled(table_size(height), row) }
 
 simd fn inherit(edit first_rows: [u32], earlier: [u32]) {
   require earlier.size == first_rows.size
+  claim every at, row in first_rows {
+    row == if (old first_rows)[at] == no_row { earlier[at] } else { (old first_rows)[at] }
+  }
 
   for at in 0..first_rows.size {
     first_rows[at] = if first_rows[at] == no_row { earlier[at] } else { first_rows[at] }
@@ -62,6 +109,10 @@ simd fn inherit(edit first_rows: [u32], earlier: [u32]) {
 }
 
 fn entries_left_by(tile_rows: [TileRow], part: Span, height: Extent) -> List<u32> {
+  proved require are_hashed(tile_rows, height)
+  claim never panics
+  claim result.size == table_size(height), has_rows(result, height, true)
+
   var first_rows = blank_table(height, no_row), column = Column.new(height)
   for at in part.start..part.end {
     if column.load(tile_rows, at) { column.add_keys(edit first_rows) }
@@ -76,6 +127,13 @@ fn match_part(
   part: Span,
   height: Extent,
 ) -> List<Match> {
+  proved require are_hashed(tile_rows, height),
+    first_rows.size > 0,
+    has_rows(first_rows, height, false)
+  claim never panics
+  claim has_rows(first_rows, height, false),
+    every found in result { is_within(found, part, height) }
+
   var matches = List<Match>(), column = Column.new(height)
   for at in part.start..part.end {
     if column.load(tile_rows, at) {
@@ -89,7 +147,9 @@ fn match_part(
 
 // One column's hashes, with 0 for the strips of tiles that have no damage. Those that aren't 0 lie
 // from `top` up to `bottom`. The lists run on below the frame, so a block can start at any row.
-data Column { before: List<u32>, after: List<u32>, height: Extent, top: Size = 0, bottom: Size = 0 }
+type Column { before: List<u32>, after: List<u32>, height: Extent, top: Size = 0, bottom: Size = 0 }
+  claim @before.size == @height + block + key_rows, @after.size == @before.size
+  claim @top <= @bottom < @height + tile_size
 
 fn Column.new(height: Extent) -> Column {
   size = height + block + key_rows
@@ -98,6 +158,10 @@ fn Column.new(height: Extent) -> Column {
 
 // Changes to another column. Returns whether any of its hashes differ between the frames.
 simd fn Column.load(edit self, tile_rows: [TileRow], at: Size) -> Bool {
+  proved require are_hashed(tile_rows, @height), at <= max_extent
+  claim never panics
+  claim @height == old @height
+
   @before[@top..@bottom].fill(0)
   @after[@top..@bottom].fill(0)
   (@top, @bottom) = (0, 0)
@@ -121,6 +185,10 @@ simd fn Column.load(edit self, tile_rows: [TileRow], at: Size) -> Bool {
 }
 
 simd fn Column.add_keys(self, edit first_rows: [u32]) {
+  proved require first_rows.size > 0
+  claim never panics
+  claim every at, row in first_rows { row < @height or row == (old first_rows)[at] }
+
   slot_mask = first_rows.size - 1
   start = max(@top - 1, 0)
 
@@ -134,6 +202,9 @@ simd fn Column.add_keys(self, edit first_rows: [u32]) {
     // A flat area matches at any shift, so a key has to begin at an edge.
     var edges = masks.bitmask_x32(k => strips[k] != strips[k + 1]) & first_bits(end - top)
     while edges != 0 {
+      invariant edges < 1 << (end - top)
+      decreases edges
+
       k = edges.bit_width() - 1
       edges ^= u32(1) << k
       first_rows[Int(keys[k]) & slot_mask] = u32(top + k)
@@ -144,6 +215,13 @@ simd fn Column.add_keys(self, edit first_rows: [u32]) {
 }
 
 simd fn Column.add_matches(self, edit matches: List<Match>, first_rows: [u32], at: Size) {
+  proved require first_rows.size > 0, has_rows(first_rows, @height, false), at < max_extent
+  claim never panics
+  claim (old matches).is_prefix_of(matches)
+  claim every n in old matches.size..matches.size {
+    is_within(matches[n], Span { start: at, end: at + 1 }, @height)
+  }
+
   slot_mask = first_rows.size - 1
   end = min(@bottom, @height - key_rows + 1)
   var top = @top
@@ -155,6 +233,8 @@ simd fn Column.add_matches(self, edit matches: List<Match>, first_rows: [u32], a
 
     var next = top + block
     while starts != 0 {
+      invariant starts < 1 << min(end - top, block)
+
       k = starts.trailing_zeros()
       starts &= starts - 1
       from_y = Int(first_rows[Int(keys[k]) & slot_mask])
@@ -186,9 +266,15 @@ simd fn Column.add_matches(self, edit matches: List<Match>, first_rows: [u32], a
 // How many of the new strips from `y` equal the old ones from `from_y`, and how many of those
 // changed.
 inline fn Column.run(self, y: Size, from_y: Size) -> (Size, Size) {
+  proved require y < @height, from_y < @height
+  claim never panics
+  claim result.1 <= result.0 <= @height - max(y, from_y)
+
   limit = @height - max(y, from_y)
   var length = 0, fixed = 0
   loop {
+    invariant 0 <= fixed <= length <= limit
+
     (before, after) = (@before[y + length..][..block], @after[y + length..][..block])
     moved = @before[from_y + length..][..block]
     count = min(masks.bitmask_x32(k => after[k] != moved[k]).trailing_zeros(), limit - length)
@@ -212,6 +298,7 @@ inline fn keys_of(strips: [u32]) -> [u32; block] {
 
 inline fn first_bits(count: Int) -> u32 {
   require 0 <= count <= block
+  claim result == (1 << count) - 1
 
   u32((1 << count) - 1)
 }

@@ -12,6 +12,7 @@ const few = 64
 // They never cost more than the one box around it.
 pub fn cover(damage: [Rect], costs: Costs, limit: Extent) -> List<Rect> {
   require limit > 0
+  claim never panics
   claim result.size <= limit, enclose(result, damage), stay_within(result, damage)
   claim if bounds(damage) is some(box) {
     cost_of_uploads(result, costs) <= cost_of_step(:upload(box), costs)
@@ -36,6 +37,7 @@ pub fn cover(damage: [Rect], costs: Costs, limit: Extent) -> List<Rect> {
 // Makes the merges that pay, and then ever more wasteful ones until only `goal` rectangles are
 // left.
 fn thinned(damage: [Rect], affordable_waste: Int, goal: Size) -> List<Rect> {
+  proved require affordable_waste >= 0
   claim enclose(result, damage), stay_within(result, damage)
 
   var areas = swept(damage, affordable_waste, 1)
@@ -53,6 +55,7 @@ const reach = 64
 // Goes through the boxes once, and merges each with its closest recent neighbors, as long as that
 // wastes at most `max_waste` pixels at a time and leaves at least `goal` rectangles.
 simd fn swept(boxes: [Rect], max_waste: Int, goal: Size) -> List<Rect> {
+  proved require max_waste >= 0
   claim enclose(result, boxes), stay_within(result, boxes)
 
   var areas = List<Rect>(), sieve = Sieve.new()

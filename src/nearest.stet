@@ -21,6 +21,7 @@ data Block {
 
 // A copy of the first `count` rectangles of a list. It catches up with the list when it's used.
 pub type Sieve { blocks: List<Block> = [], count: Size = 0 }
+  claim @count <= @blocks.size * lanes
 
 pub fn Sieve.new() -> Sieve { Sieve {} }
 
@@ -37,6 +38,8 @@ pub inline fn Sieve.nearest(
   max_waste: Int,
 ) -> Size {
   require start < areas.size
+  proved require max_waste >= 0
+  claim never panics
   claim result < areas.size
 
   last = areas.size - 1
@@ -63,6 +66,8 @@ pub inline fn Sieve.nearest(
 }
 
 fn Sieve.catch_up(edit self, areas: [Rect]) {
+  claim @count == areas.size
+
   @blocks.grow_to(areas.size.ceil_div(lanes), Block {})
   for at in @count..areas.size {
     edit block = @blocks[at / lanes]
@@ -79,6 +84,9 @@ fn Sieve.catch_up(edit self, areas: [Rect]) {
 // The sums are meant to wrap: a waste is at least minus the box's area, so any that's within the
 // limit fits an i32 and comes out exact.
 inline fn Block.sift(self, box: Rect, limit: Int) -> u32 {
+  proved require box.pixel_count() <= i32.max_value(), limit.abs() <= i32.max_value()
+  claim never panics
+
   (left, top, right, bottom) = (i32(box.left), i32(box.top), i32(box.right), i32(box.bottom))
   (pixel_count, most) = (i32(box.pixel_count()), i32(limit))
   masks.bitmask_x16(k => {
@@ -91,5 +99,7 @@ inline fn Block.sift(self, box: Rect, limit: Int) -> u32 {
 
 // How many more pixels one upload of both would take. It's negative if they overlap enough.
 pub inline fn waste(a: Rect, b: Rect) -> Int {
+  claim result > -(1 << 63)
+
   a.joined(b).pixel_count() - a.pixel_count() - b.pixel_count()
 }
