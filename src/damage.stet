@@ -20,9 +20,6 @@ pub const tile_size = 32
 // The most tiles that a frame can have in either direction.
 pub const max_tiles = max_extent.ceil_div(tile_size)
 
-// How many parts a job is cut into for several cores, where their results have to be joined.
-pub const part_count = 8
-
 // A bit for each row and each column of a tile that has a wrong pixel. Only the outermost matter,
 // so those between them may be left out.
 pub data Marks { rows: u32 = 0, columns: u32 = 0 }

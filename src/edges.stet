@@ -1,8 +1,8 @@
 // Moves a scroll's sides from the edges of tiles to the edges of its pane.
 
 import parallel
-import ./damage { part_count, tile_size }
-import ./geometry { Frames, Rect, Span }
+import ./damage { tile_size }
+import ./geometry { Frames, Rect, Span, part_count }
 import ./steps { Scroll }
 
 const side_size = 2 * tile_size

@@ -16,6 +16,26 @@ pub fn Span.moved(self, distance: Int) -> Span {
   Span { start: @start + distance, end: @end + distance }
 }
 
+pub fn Span.contains(self, other: Span) -> Bool { @start <= other.start and other.end <= @end }
+
+// How many parts a job is cut into for several cores, where their results have to be joined.
+pub const part_count = 8
+
+// Cuts the span into equal parts, of at least `min_size`. The last may be shorter.
+pub fn Span.parts(self, min_size: Extent = 1) -> List<Span> {
+  claim never panics
+  claim result.size <= part_count
+  claim every part in result {
+    @contains(part) and part.size() <= max(@size().ceil_div(part_count), min_size)
+  }
+
+  part_size = max(@size().ceil_div(part_count), min_size)
+  List.filled_by(@size().ceil_div(part_size), at => {
+    start = @start + at * part_size
+    Span { start, end: min(start + part_size, @end) }
+  })
+}
+
 // The pixels from (left, top) up to, but not including, (right, bottom). It's never empty.
 pub data Rect { left: Extent, top: Extent, right: Extent, bottom: Extent }
   where left < right, top < bottom

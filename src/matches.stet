@@ -2,7 +2,7 @@
 
 import masks
 import parallel
-import ./damage { TileRow, max_tiles, part_count, tile_size }
+import ./damage { TileRow, max_tiles, tile_size }
 import ./geometry { Extent, Span, max_extent }
 import ./signatures { after_at, before_at, has_hashes }
 
@@ -40,14 +40,7 @@ pub fn find_matches(tile_rows: [TileRow], columns: Span, height: Extent) -> List
 
   if height < key_rows { return [] }
 
-  part_size = max(columns.size().ceil_div(part_count), min_part_size)
-  parts = List.filled_by(columns.size().ceil_div(part_size), at => {
-    start = columns.start + at * part_size
-    Span { start, end: min(start + part_size, columns.end) }
-  })
-
-  prove every part in parts { columns.start <= part.start and part.end <= columns.end }
-
+  parts = columns.parts(min_part_size)
   var tables = parallel.filled_by(parts.size, at => if at == 0 {
     blank_table(height, 0)
   } else {

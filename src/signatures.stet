@@ -3,7 +3,7 @@
 // only lead to a worse list, since pixels are compared again before anything is left out of one.
 
 import ./compare { prefetch_step }
-import ./damage { TileRow, tile_row_area, tile_size }
+import ./damage { TileRow, max_tiles, tile_row_area, tile_size }
 import ./geometry { Frames, Span }
 import ./marking { have_same_marks }
 
@@ -24,6 +24,11 @@ pub spec fn has_columns(tile_row: TileRow, count: Int) -> Bool {
   tile_row.hashes.size >= (2 * count + 1) * tile_size
 }
 
+pub spec fn have_columns(tile_rows: [TileRow], count: Int) -> Bool {
+  max(tile_rows.size, count) <= max_tiles
+    and every tile_row in tile_rows { has_columns(tile_row, count) }
+}
+
 pub fn blank_hashes(column_count: Size) -> List<u32> {
   claim result.size == before_at(column_count)
 
@@ -41,7 +46,7 @@ pub fn hash_clean_rows(edit tile_rows: [TileRow], frames: Frames, columns: Span)
 
   claim never panics
   claim have_same_marks(tile_rows, old tile_rows)
-  claim every tile_row in tile_rows { has_columns(tile_row, columns.end) }
+  claim have_columns(tile_rows, columns.end)
 
   tile_rows.parallel_each((at, edit tile_row) => {
     invariant have_same_marks(tile_rows, old tile_rows)
