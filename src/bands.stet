@@ -5,6 +5,7 @@ import ./damage { TileRow, max_tiles, tile_size }
 import ./geometry { Extent, Span, max_extent, part_count }
 import ./marking { have_same_marks }
 import ./matches { Match, is_within }
+import ./meaning { are_within }
 import ./signatures { after_at, before_at, have_columns }
 
 type Shift = Int where -max_extent <= it <= max_extent
@@ -22,11 +23,6 @@ pub spec fn fits(band: Band, height: Int) -> Bool {
 // Whether there are hashes for the band's strips, and for those that it's filled from.
 pub spec fn can_score(band: Band, tile_rows: [TileRow]) -> Bool {
   fits(band, tile_rows.size * tile_size) and have_columns(tile_rows, band.columns.end)
-}
-
-// Whether no gain is further than `most` from 0.
-pub spec fn are_within(gains: [Int], most: Int) -> Bool {
-  every gain in gains { -most <= gain <= most }
 }
 
 // No strip gains or loses more than this.

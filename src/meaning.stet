@@ -88,6 +88,11 @@ pub spec fn enclose(areas: [Rect], boxes: [Rect]) -> Bool {
   }
 }
 
+// Whether no gain is further than `most` from 0.
+pub spec fn are_within(gains: [Int], most: Int) -> Bool {
+  every gain in gains { -most <= gain <= most }
+}
+
 pub spec fn cost_of(steps: [Step], costs: Costs) -> Int {
   steps.sum(step => cost_of_step(step, costs))
 }
