@@ -26,7 +26,7 @@ export fn default_costs() -> Costs {
 // than one upload of the whole frame. Both frames have the given layout.
 export fn plan(before: [u8], after: [u8], layout: Layout, costs: Costs, capacity: u64) -> List<Step>
     fails Problem {
-  tested claim never panics
+  claim never panics
 
   // The list turns each byte of the old frame's pixels into the new frame's.
   claim if succeeds {

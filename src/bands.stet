@@ -346,6 +346,10 @@ pub fn Band.reserve(self, edit tile_rows: [TileRow]) {
 // Whether a match begins at a reserved strip, once this band has been reserved. Most such matches
 // lie in the band, which saves looking them up.
 pub fn Band.rules_out(self, found: Match, tile_rows: [TileRow]) -> Bool {
+  proved require 0 <= found.column, have_columns(tile_rows, Int(found.column) + 1)
+  proved require 0 <= found.top < tile_rows.size * tile_size
+  claim never panics
+
   (column, top) = (Int(found.column), Int(found.top))
   if @columns.start <= column < @columns.end and @rows.start <= top < @rows.end { return true }
   tile_rows[top / tile_size].hashes[after_at(column) + top % tile_size] == reserved

@@ -2,14 +2,14 @@
 // is uploaded afterward.
 
 import parallel
-import ./bands { Band, grown_band }
+import ./bands { Band, fits, grown_band }
 import ./costs { Costs }
 import ./damage { TileRow, tile_size }
 import ./edges { fitted_to_pane }
-import ./geometry { Extent, Frames, Layout, Rect, Span }
+import ./geometry { Extent, Frames, Layout, Rect, Span, max_extent }
 import ./marking { have_same_marks }
-import ./matches { Match }
-import ./signatures { has_columns, hash_clean_rows }
+import ./matches { Match, is_within }
+import ./signatures { has_columns, hash_clean_rows, have_columns }
 import ./steps { Scroll }
 
 // Each scroll takes another search, so this bounds the time spent on a frame that was shuffled.
@@ -32,6 +32,9 @@ pub fn find_scrolls(
     tile_row.hashes.is_empty() or has_columns(tile_row, columns.end)
   }
 
+  proved require uploads.size <= max_extent
+  proved require every found in matches { is_within(found, columns, frames.layout.height) }
+  claim never panics
   claim result.size <= limit, every scroll in result { scroll.is_inside(frames.layout) }
   claim have_same_marks(tile_rows, old tile_rows)
 
@@ -39,13 +42,18 @@ pub fn find_scrolls(
 
   hash_clean_rows(edit tile_rows, frames, columns)
   var scrolls = List<Scroll>()
-  for _ in 0..min(limit, max_scrolls) {
+  for round in 0..min(limit, max_scrolls) {
+    invariant scrolls.size <= round, every scroll in scrolls { scroll.is_inside(frames.layout) }
+    invariant have_same_marks(tile_rows, old tile_rows), have_columns(tile_rows, columns.end)
+    invariant every found in matches { is_within(found, columns, frames.layout.height) }
+
     band = best_band(tile_rows, columns, frames.layout.height, matches) else break
     scroll = fitted_to_pane(frames, scroll_of(band, frames.layout))
     (place, spoiled) = best_place(scrolls, scroll)
 
     // Bands come best first, so once one doesn't pay, the rest are unlikely to.
     covered = scroll.to.total_overlap(uploads)
+    prove 0 <= covered <= 1 << 93
     saved = covered - spoiled - i128(band.wrong_strips(tile_rows)) * tile_size
     if saved * costs.per_uploaded_pixel <= costs.of_step(:scroll(scroll)) { break }
 
@@ -58,6 +66,10 @@ pub fn find_scrolls(
 }
 
 fn scroll_of(band: Band, layout: Layout) -> Scroll {
+  proved require fits(band, layout.height), band.columns.end <= layout.width.ceil_div(tile_size)
+  claim never panics
+  claim result.is_inside(layout)
+
   to = Rect {
     left: band.columns.start * tile_size,
     top: band.rows.start,
@@ -71,7 +83,13 @@ fn scroll_of(band: Band, layout: Layout) -> Scroll {
 // One scroll can overwrite what a later one reads. Returns the place in the list where a new one
 // would spoil the fewest pixels in that way, and how many.
 fn best_place(scrolls: [Scroll], added: Scroll) -> (Size, i128) {
-  claim result.0 <= scrolls.size
+  proved require scrolls.size <= max_scrolls
+  proved require every scroll in scrolls + [added] {
+    scroll.from_top + scroll.to.height() <= max_extent
+  }
+
+  claim never panics
+  claim result.0 <= scrolls.size, -(1 << 70) <= result.1 <= 1 << 70
 
   var spoiled = added.to.total_overlap(scrolls.map(later => later.source()))
   var best = (Size(0), spoiled)
@@ -87,9 +105,14 @@ fn best_place(scrolls: [Scroll], added: Scroll) -> (Size, i128) {
 // are all tried, and the one that explains the most wins.
 const shifts_to_try = 6
 
-data Tally { fixed: Int, longest: Match }
+data Tally { fixed: i128, longest: Match }
 
 fn best_band(tile_rows: [TileRow], columns: Span, height: Extent, matches: [Match]) -> Band? {
+  proved require tile_rows.size == height.ceil_div(tile_size), have_columns(tile_rows, columns.end)
+  proved require every found in matches { is_within(found, columns, height) }
+  claim never panics
+  claim if result is some(band) { fits(band, height) and columns.contains(band.columns) }
+
   seeds = popular_seeds(matches, height)
   bands = parallel
     .map(seeds, seed => grown_band(tile_rows, columns, height, seed))
@@ -100,11 +123,21 @@ fn best_band(tile_rows: [TileRow], columns: Span, height: Extent, matches: [Matc
 
 // The longest match at each of the shifts that would fix the most. Ties go to the earliest.
 fn popular_seeds(matches: [Match], height: Extent) -> List<Match> {
+  proved require every found in matches { -height < found.shift < height }
+  claim never panics
+  claim every seed in result { matches.has(seed) }
+
   if matches.is_empty() { return [] }
 
   // Each shift's place among the tallies, counted from 1.
   var places = List.filled(2 * height, u32(0)), tallies = List<Tally>()
-  for found in matches {
+  for at, found in matches {
+    invariant tallies.size == places.count(place => place != 0),
+      every place in places { place <= tallies.size }
+    invariant every tally in tallies {
+      tally.fixed.abs() <= at << 31 and matches.has(tally.longest)
+    }
+
     edit place = places[Int(found.shift) + height]
     if place == 0 {
       tallies.push(Tally { fixed: 0, longest: found })
@@ -118,6 +151,8 @@ fn popular_seeds(matches: [Match], height: Extent) -> List<Match> {
 
   var popular = List<Tally>()
   for tally in tallies {
+    invariant every other in popular { matches.has(other.longest) }
+
     if popular.size == shifts_to_try and tally.fixed <= popular[shifts_to_try - 1].fixed {
       continue
     }
