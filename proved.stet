@@ -14,6 +14,8 @@ pub fn plan_and_apply(edit buffer: [u8], after: [u8], layout: Layout, costs: Cos
   spec frame_size = (layout.height - 1) * stride + row_size
   proved require layout.bytes_per_pixel > 0, 0 < row_size <= stride, capacity > 0
   proved require frame_size <= buffer.size, frame_size <= after.size
+  claim never panics
+  claim terminates
   claim succeeds
   claim every at in 0..buffer.size {
     buffer[at]

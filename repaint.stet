@@ -27,6 +27,7 @@ export fn default_costs() -> Costs {
 export fn plan(before: [u8], after: [u8], layout: Layout, costs: Costs, capacity: u64) -> List<Step>
     fails Problem {
   claim never panics
+  claim terminates
 
   // The list turns each byte of the old frame's pixels into the new frame's.
   claim if succeeds {
