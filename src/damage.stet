@@ -330,19 +330,21 @@ pub inline fn next_wrong_step(
   }
 
   Layout { stride, bytes_per_pixel: size, .. } = frames.layout
-  shown = frames.before[from_top * stride..]
-  wanted = frames.after[group.top * stride..]
-  at = skip_equal(shown, wanted, stride, group.height(), group.right * size, left * size)
+  start = group.left * size
+  shown = frames.before[from_top * stride + start..]
+  wanted = frames.after[group.top * stride + start..]
+  row_size = group.width() * size
+  at = start + skip_equal(shown, wanted, stride, group.height(), row_size, left * size - start)
   prove every x in left..at / size, y in group.top..group.bottom {
     not is_wrong_pixel(frames, scrolls, x, y)
   } by {
     unfold is_wrong_pixel(frames, scrolls, x, y)
     prove every column in x * size..(x + 1) * size { not is_wrong(frames, scrolls, column, y) } by {
-      prove not differs(shown, wanted, stride, y - group.top, column)
+      prove not differs(shown, wanted, stride, y - group.top, column - start)
     }
   }
 
-  if at == group.right * size { return none }
+  if at == start + row_size { return none }
   Span { start: at / size, end: min((at + step_size).ceil_div(size), group.right) }
 }
 
