@@ -4,7 +4,7 @@ import ./src/boxing { clean_means_finished, exact_rows_can_be_boxed }
 import ./src/costs { Costs }
 import ./src/damage { damaged_columns }
 import ./src/geometry { Extent, Frames, Layout, max_extent }
-import ./src/meaning { byte_after, byte_at, cost_of, has_room, stays_inside }
+import ./src/meaning { byte_after, byte_at, cost_of, has_room, has_scrolls_first, stays_inside }
 import ./src/planner { cheapest_list }
 import ./src/steps { Step, move_rows, upload_rows }
 import ./src/survey { survey }
@@ -45,6 +45,9 @@ export fn plan(before: [u8], after: [u8], layout: Layout, costs: Costs, capacity
     cost_of(result, costs)
       <= Int(costs.per_upload) + layout.width * layout.height * costs.per_uploaded_pixel
   }
+
+  // At most 16 scrolls come first, in at most half of the capacity, and the rest are uploads.
+  claim if succeeds { has_scrolls_first(result, min(16, (capacity + 1) / 2)) }
 
   // Identical frames give an empty list, and any that fit the layout give some list.
   spec fits = has_room(layout, before.size) and has_room(layout, after.size)

@@ -52,6 +52,15 @@ pub spec fn byte_after(
   }
 }
 
+// Whether the list has all of its scrolls first, and no more than `most` of them.
+pub spec fn has_scrolls_first(steps: [Step], most: Int) -> Bool {
+  every at, step in steps {
+    if step is :scroll(_) {
+      at < most and every earlier in steps[..at] { earlier is :scroll(_) }
+    }
+  }
+}
+
 pub spec fn covers(areas: [Rect], layout: Layout, column: Int, y: Int) -> Bool {
   any area in areas { holds(area, layout, column, y) }
 }

@@ -8,11 +8,11 @@ import ./geometry { Extent, Frames, Rect, bounds }
 import ./marking { are_exact_rows }
 import ./matches { find_matches }
 import ./meaning {
-  byte_after, byte_at, cost_of, cost_of_step, cost_of_uploads, covers, holds, is_finished, is_wrong,
-  source_row,
+  byte_after, byte_at, cost_of, cost_of_step, cost_of_uploads, covers, has_scrolls_first, holds,
+  is_finished, is_wrong, source_row,
 }
 import ./merge { cover }
-import ./scrolls { find_scrolls }
+import ./scrolls { find_scrolls, max_scrolls }
 import ./signatures { free_hashes }
 import ./steps { Scroll, Step }
 import ./survey { survey }
@@ -20,6 +20,7 @@ import ./survey { survey }
 pub fn cheapest_list(frames: Frames, costs: Costs, limit: Extent) -> List<Step> {
   require limit > 0, frames.layout.width > 0, frames.layout.height > 0
   claim result.size <= limit, is_right(result, frames), result.is_empty() == is_finished(frames, [])
+  claim has_scrolls_first(result, min(max_scrolls, limit.ceil_div(2)))
   claim cost_of(result, costs)
     <= Int(costs.per_upload) + frames.layout.width * frames.layout.height * costs.per_uploaded_pixel
 
@@ -62,6 +63,7 @@ fn with_scrolls(
     frames.layout.width > 0,
     frames.layout.height > 0
   claim if result is some(steps) { 0 < steps.size <= limit and is_right(steps, frames) }
+  claim if result is some(steps) { has_scrolls_first(steps, scrolls.size) }
 
   if scrolls.is_empty() { return none }
 
@@ -110,7 +112,7 @@ fn uploads_for(
 
 fn as_steps(frames: Frames, scrolls: [Scroll], uploads: [Rect]) -> List<Step> {
   proved require can_finish(frames, scrolls, uploads)
-  claim is_right(result, frames)
+  claim is_right(result, frames), has_scrolls_first(result, scrolls.size)
   claim result
     == scrolls.map(scroll => Step.scroll(scroll)) + uploads.map(area => Step.upload(area))
 

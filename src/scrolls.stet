@@ -13,7 +13,7 @@ import ./signatures { has_columns, hash_clean_rows, have_columns }
 import ./steps { Scroll }
 
 // Each scroll takes another search, so this bounds the time spent on a frame that was shuffled.
-const max_scrolls = 16
+pub const max_scrolls = 16
 
 // Returns up to `limit` scrolls, in the order to apply them. `columns` holds all of the damage, and
 // `uploads` is what would cover it without any scrolls. This spoils the hashes.
@@ -35,7 +35,8 @@ pub fn find_scrolls(
   proved require uploads.size <= max_extent
   proved require every found in matches { is_within(found, columns, frames.layout.height) }
   claim never panics
-  claim result.size <= limit, every scroll in result { scroll.is_inside(frames.layout) }
+  claim result.size <= min(limit, max_scrolls),
+    every scroll in result { scroll.is_inside(frames.layout) }
   claim have_same_marks(tile_rows, old tile_rows)
 
   if matches.is_empty() or costs.of_uploads(uploads) <= costs.per_scroll { return [] }
