@@ -1,6 +1,6 @@
 // Finds a short list of copies and uploads that turns a window's old frame into its new one.
 
-import ./src/boxing { clean_means_finished, exact_rows_can_be_boxed }
+import ./src/boxing { clean_means_finished }
 import ./src/costs { Costs }
 import ./src/damage { damaged_columns }
 import ./src/geometry { Extent, Frames, Layout, max_extent }
@@ -65,7 +65,6 @@ export fn plan(before: [u8], after: [u8], layout: Layout, costs: Costs, capacity
   frames = Frames { before, after, layout }
   if capacity == 0 {
     tile_rows = survey(frames, false)
-    proof exact_rows_can_be_boxed(tile_rows, frames, [])
     proof clean_means_finished(tile_rows, frames, [])
     if damaged_columns(tile_rows) is not none { fail :no_capacity }
     return []

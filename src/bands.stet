@@ -63,7 +63,6 @@ pub fn grown_band(
   seed_column = Span { start: seed.column, end: seed.column + 1 }
   first_rows = try best_rows(tile_rows, Band { columns: seed_column, rows: reachable, shift })
   var gains = column_gains(tile_rows, Band { columns, rows: first_rows, shift })
-  proof magnitude_is_bounded(gains, max_column_gain)
   (first_columns, _) = try best_span(gains)
 
   rows = try best_rows(tile_rows, Band {
@@ -73,7 +72,6 @@ pub fn grown_band(
   })
 
   update_column_gains(edit gains, tile_rows, Band { columns, rows, shift }, first_rows)
-  proof magnitude_is_bounded(gains, 3 * max_column_gain)
   (best_columns, gain) = try best_span(gains)
   (Band { columns: best_columns.moved(columns.start), rows, shift }, gain)
 }

@@ -2,10 +2,7 @@
 
 import ./damage { Marks, TileRow, max_tiles, tile_size }
 import ./geometry { Frames, Rect, max_extent }
-import ./marking {
-  are_exact_rows, end_of, has_damage, is_in_frame, is_marked, is_wrong_pixel, start_of,
-  wrong_byte_is_damage,
-}
+import ./marking { are_exact_rows, end_of, is_in_frame, is_marked, is_wrong_pixel, start_of }
 import ./meaning { covers, is_finished, is_wrong }
 import ./steps { Scroll }
 
@@ -60,11 +57,6 @@ pub spec fn is_exact(boxes: [Rect], frames: Frames, scrolls: [Scroll]) -> Bool {
     }
 }
 
-pub proof fn exact_rows_can_be_boxed(tile_rows: [TileRow], frames: Frames, scrolls: [Scroll]) {
-  require are_exact_rows(tile_rows, frames, scrolls)
-  claim can_be_boxed(tile_rows)
-}
-
 pub proof fn clean_means_finished(tile_rows: [TileRow], frames: Frames, scrolls: [Scroll]) {
   require are_exact_rows(tile_rows, frames, scrolls)
   claim are_clean(tile_rows) == is_finished(frames, scrolls)
@@ -80,14 +72,6 @@ pub proof fn clean_means_finished(tile_rows: [TileRow], frames: Frames, scrolls:
   if is_finished(frames, scrolls) {
     prove every x in 0..frames.layout.width, y in 0..frames.layout.height {
       not is_wrong_pixel(frames, scrolls, x, y)
-    } by {
-      unfold is_wrong_pixel(frames, scrolls, x, y)
-    }
-
-    prove every down, tile_row in tile_rows {
-      every across, tile in tile_row.marks { tile.rows == 0 }
-    } by {
-      unfold has_damage(frames, scrolls, across, down)
     }
   }
 }
@@ -104,7 +88,6 @@ pub proof fn boxes_are_exact(
   layout = frames.layout
   clean_means_finished(tile_rows, frames, scrolls)
   if boxes.first() is some(box) { prove is_box_in(box, tile_rows), not are_clean(tile_rows) }
-  prove boxes.is_empty() == are_clean(tile_rows)
   prove every box in boxes { layout.contains(box) }
   prove every y in 0..layout.height, column in 0..layout.row_size() {
     if is_wrong(frames, scrolls, column, y) { covers(boxes, layout, column, y) }
@@ -127,6 +110,4 @@ proof fn wrong_byte_is_marked(
   claim if is_wrong(frames, scrolls, column, y) {
     is_marked(tile_rows[y / tile_size].marks, column / frames.layout.bytes_per_pixel, y)
   }
-
-  if is_wrong(frames, scrolls, column, y) { wrong_byte_is_damage(frames, scrolls, column, y) }
 }

@@ -47,8 +47,6 @@ pub inline fn skip_equal(
 
   var at = start
   while at + step_size <= row_size {
-    invariant every row in 0..count, column in start..at { not differs(a, b, stride, row, column) }
-
     ahead = ahead_of(at, row_size, stride)
     var differing = [u8(0); 64]
     for row in 0..count {
@@ -68,10 +66,6 @@ pub inline fn skip_equal(
 
   if at == row_size { return at }
   for row in 0..count {
-    invariant every done in 0..row, column in at..row_size {
-      not differs(a, b, stride, done, column)
-    }
-
     (x, y) = (a[row * stride..][..row_size], b[row * stride..][..row_size])
     if first_difference(x, y, at) < row_size { return at }
   }

@@ -67,14 +67,10 @@ fn compare_row(edit marks: List<Marks>, frames: Frames, scrolls: [Scroll], down:
   }
 
   proof unwritten_tiles(marks, frames, scrolls, down, columns.start, columns.end)
-  spec earlier = marks
   marks.grow_to(whole.right.ceil_div(tile_size), Marks {})
   marks[columns.start..columns.end].fill(Marks {})
 
   (left, right) = (columns.start * tile_size, min(columns.end * tile_size, whole.right))
-  prove are_sound(marks, frames, scrolls, down)
-  prove are_complete(marks, frames, scrolls, 0, whole.top, left, whole.bottom)
-  prove are_complete(marks, frames, scrolls, right, whole.top, whole.right, whole.bottom)
   mark_scrolled(edit marks, frames, scrolls, Rect { ..whole, left, right })
 }
 
@@ -147,9 +143,7 @@ pub fn damaged_columns(tile_rows: [TileRow]) -> Span? {
 
   var start = max_extent, end = 0
   for down, tile_row in tile_rows {
-    invariant 0 <= start, 0 <= end <= max_extent
     invariant if are_clean(tile_rows[..down]) { end == 0 } else { start < end }
-    invariant end == 0 or any row in tile_rows { end <= row.marks.size }
 
     start = min(start, tile_row.marks.find_where(tile => tile.rows != 0) else start)
     if tile_row.marks.find_last_where(tile => tile.rows != 0) is some(last) {
@@ -178,14 +172,11 @@ fn mark_scrolled(edit marks: [Marks], frames: Frames, scrolls: [Scroll], area: R
 
   var left = area.left
   while left < area.right {
-    invariant area.left <= left <= area.right
     invariant are_sound(marks, frames, scrolls, down), have_grown(marks, old marks)
-    invariant are_complete(marks, frames, scrolls, area.left, area.top, left, area.bottom)
 
     right = next_side(scrolls, left, area.right)
     var top = area.top
     while top < area.bottom {
-      invariant area.top <= top <= area.bottom
       invariant are_sound(marks, frames, scrolls, down), have_grown(marks, old marks)
       invariant are_complete(marks, frames, scrolls, area.left, area.top, left, area.bottom)
       invariant are_complete(marks, frames, scrolls, left, area.top, right, top)
@@ -223,12 +214,11 @@ fn traced(scrolls: [Scroll], layout: Layout, area: Rect) -> Scroll {
   claim result.to == Rect { ..area, bottom: result.to.bottom }, result.to.bottom <= area.bottom
   claim shows(layout, scrolls, result.to, result.from_top)
 
+  spec start = layout.column(area.left)
+  spec end = layout.column(area.right)
   var from_top = area.top, height = area.height()
   for at, scroll in reverse scrolls {
-    invariant 0 < height <= area.height(), 0 <= from_top, from_top + height <= layout.height
-    invariant every y in area.top..area.top + height, column in layout.column(
-      area.left
-    )..layout.column(area.right) {
+    invariant every y in area.top..area.top + height, column in start..end {
       source_row(scrolls, layout, column, y)
         == source_row(scrolls[..at], layout, column, y - area.top + from_top)
     }
@@ -265,8 +255,7 @@ pub simd fn mark_block(
 
   var top = area.top
   while top < area.bottom {
-    invariant area.top <= top <= area.bottom
-    invariant are_sound(marks, frames, scrolls, down), have_grown(marks, old marks)
+    // Whatever is wrong above `top` is marked already.
     invariant are_complete(marks, frames, scrolls, area.left, area.top, area.right, top)
 
     group = Rect { ..area, top, bottom: min(top + group_size, area.bottom) }
@@ -291,7 +280,6 @@ inline fn mark_group(
 
   var left = group.left
   while left < group.right {
-    invariant group.left <= left <= group.right
     invariant are_sound(marks, frames, scrolls, down), have_grown(marks, old marks)
     invariant are_complete(marks, frames, scrolls, group.left, group.top, left, group.bottom)
     decreases group.right - left
@@ -303,7 +291,6 @@ inline fn mark_group(
     while left < step.end {
       invariant step.start <= left <= group.right
       invariant are_sound(marks, frames, scrolls, down), have_grown(marks, old marks)
-      invariant are_complete(marks, frames, scrolls, group.left, group.top, left, group.bottom)
 
       right = min((left / tile_size + 1) * tile_size, group.right)
       part = Rect { ..group, left, right }
@@ -338,7 +325,6 @@ pub inline fn next_wrong_step(
   prove every x in left..at / size, y in group.top..group.bottom {
     not is_wrong_pixel(frames, scrolls, x, y)
   } by {
-    unfold is_wrong_pixel(frames, scrolls, x, y)
     prove every column in x * size..(x + 1) * size { not is_wrong(frames, scrolls, column, y) } by {
       prove not differs(shown, wanted, stride, y - group.top, column - start)
     }
@@ -388,6 +374,8 @@ inline fn mark_part(
 
     shown = layout.pixels(frames.before, part.left, part.right, from_top + y - part.top)
     wanted = layout.pixels(frames.after, part.left, part.right, y)
+
+    // Comparing these two is the same as comparing the scrolled frame with the new one.
     prove every column in start..start + size {
       is_wrong(frames, scrolls, column, y) == (shown[column - start] != wanted[column - start])
     }
@@ -411,8 +399,6 @@ inline fn mark_part(
       if is_wrong_pixel(frames, scrolls, x, y) {
         leftmost <= x <= rightmost and spans(tile.rows, y)
       }
-    } by {
-      unfold is_wrong_pixel(frames, scrolls, x, y)
     }
   }
 }

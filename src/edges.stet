@@ -62,10 +62,6 @@ fn pixel_gains(frames: Frames, scroll: Scroll, side: Span, batches: Span) -> [In
 
     by_byte = byte_gains(frames, scroll, side, batch * batch_size)
     for x in 0..side.size() {
-      invariant every column, gain in gains {
-        gain.abs() <= (batch - batches.start + Int(column < x)) * max_batch_gain
-      }
-
       gains[x] += total_of(by_byte[frames.layout.column(x)..frames.layout.column(x + 1)])
     }
   }

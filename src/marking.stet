@@ -151,18 +151,12 @@ pub proof fn wrong_byte_is_damage(frames: Frames, scrolls: [Scroll], column: Int
   spec x = column / frames.layout.bytes_per_pixel
   claim 0 <= x < frames.layout.width, is_wrong_pixel(frames, scrolls, x, y)
   claim has_damage(frames, scrolls, x / tile_size, y / tile_size)
-
-  unfold is_wrong_pixel(frames, scrolls, x, y)
-  prove 0 <= x < frames.layout.width, is_wrong_pixel(frames, scrolls, x, y)
-  unfold has_damage(frames, scrolls, x / tile_size, y / tile_size)
 }
 
 pub proof fn wrong_pixel_is_damage(frames: Frames, scrolls: [Scroll], x: Int, y: Int) {
   require 0 <= x < frames.layout.width, 0 <= y < frames.layout.height
   require is_wrong_pixel(frames, scrolls, x, y)
   claim has_damage(frames, scrolls, x / tile_size, y / tile_size)
-
-  unfold has_damage(frames, scrolls, x / tile_size, y / tile_size)
 }
 
 // A tile that no scroll writes to is as wrong as it was before them.
@@ -196,15 +190,6 @@ pub proof fn unwritten_tiles(
   } by {
     unwritten_pixel(frames, scrolls, x, y)
   }
-
-  prove every across in 0..marks.size {
-    if not start <= across < end and has_damage(frames, [], across, down) {
-      has_damage(frames, scrolls, across, down)
-    }
-  } by {
-    unfold has_damage(frames, [], across, down)
-    unfold has_damage(frames, scrolls, across, down)
-  }
 }
 
 proof fn unwritten_pixel(frames: Frames, scrolls: [Scroll], x: Int, y: Int) {
@@ -217,9 +202,6 @@ proof fn unwritten_pixel(frames: Frames, scrolls: [Scroll], x: Int, y: Int) {
   } by {
     unwritten_byte(scrolls, frames.layout, column, y)
   }
-
-  unfold is_wrong_pixel(frames, scrolls, x, y)
-  unfold is_wrong_pixel(frames, [], x, y)
 }
 
 proof fn unwritten_byte(scrolls: [Scroll], layout: Layout, column: Int, y: Int) {

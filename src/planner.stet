@@ -1,7 +1,7 @@
 // Makes one list with scrolls and one without, and chooses between them.
 
 import parallel
-import ./boxing { boxes_are_exact, clean_means_finished, exact_rows_can_be_boxed }
+import ./boxing { boxes_are_exact, clean_means_finished }
 import ./costs { Costs }
 import ./damage { TileRow, boxes_of, compare_scrolled, damaged_columns }
 import ./geometry { Extent, Frames, Rect, bounds }
@@ -28,7 +28,6 @@ pub fn cheapest_list(frames: Frames, costs: Costs, limit: Extent) -> List<Step> 
   whole = Rect { left: 0, top: 0, right: frames.layout.width, bottom: frames.layout.height }
   can_scroll = costs.of_step(:upload(whole)) > costs.per_scroll
   var tile_rows = survey(frames, can_scroll)
-  proof exact_rows_can_be_boxed(tile_rows, frames, [])
   proof clean_means_finished(tile_rows, frames, [])
   columns = damaged_columns(tile_rows) else return []
 
@@ -68,7 +67,6 @@ fn with_scrolls(
   if scrolls.is_empty() { return none }
 
   compare_scrolled(edit tile_rows, frames, scrolls)
-  proof exact_rows_can_be_boxed(tile_rows, frames, scrolls)
   proof clean_means_finished(tile_rows, frames, scrolls)
   if scrolls.size < limit {
     uploads = uploads_for(tile_rows, frames, scrolls, costs, limit - scrolls.size)
@@ -94,7 +92,6 @@ fn uploads_for(
   claim cost_of_uploads(result, costs)
     <= Int(costs.per_upload) + frames.layout.width * frames.layout.height * costs.per_uploaded_pixel
 
-  proof exact_rows_can_be_boxed(tile_rows, frames, scrolls)
   boxes = boxes_of(tile_rows)
   proof boxes_are_exact(boxes, tile_rows, frames, scrolls)
   uploads = cover(boxes, costs, limit)

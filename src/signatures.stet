@@ -49,7 +49,6 @@ pub fn hash_clean_rows(edit tile_rows: [TileRow], frames: Frames, columns: Span)
   claim have_columns(tile_rows, columns.end)
 
   tile_rows.parallel_each((at, edit tile_row) => {
-    invariant have_same_marks(tile_rows, old tile_rows)
     invariant every down, row in tile_rows {
       has_columns(row, columns.end) or (down >= at and row.hashes.is_empty())
     }

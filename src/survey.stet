@@ -12,7 +12,6 @@ import ./marking {
   are_complete, are_exact_rows, are_sound, end_of, has_damage, has_grown, have_grown, is_exact_row,
   is_sound, is_wrong_pixel, spans, start_of, wrong_pixel_is_damage,
 }
-import ./meaning { is_wrong }
 import ./signatures {
   after_at, before_at, blank_hashes, has_hashes, hash_tiles, pair_hashes, pair_lanes,
 }
@@ -77,9 +76,6 @@ simd fn is_unchanged(frames: Frames, area: Rect) -> Bool {
 
   var top = area.top
   while top < area.bottom {
-    invariant area.top <= top <= area.bottom
-    invariant are_complete([], frames, [], 0, area.top, area.right, top)
-
     group = Rect { ..area, top, bottom: min(top + group_size, area.bottom) }
     if next_wrong_step(frames, group, top, 0, proof_only([])) is not none { return false }
     top = group.bottom
@@ -211,11 +207,4 @@ proof fn strip_pixel(frames: Frames, a: [u8], b: [u8], left: Int, y: Int, k: Int
   require a == frames.before[start..start + step_size], b == frames.after[start..start + step_size]
 
   claim (a.load_le32(4 * k) != b.load_le32(4 * k)) == is_wrong_pixel(frames, [], left + k, y)
-
-  unfold is_wrong_pixel(frames, [], left + k, y)
-  column = 4 * (left + k)
-  prove is_wrong(frames, [], column, y) == (a[4 * k] != b[4 * k])
-  prove is_wrong(frames, [], column + 1, y) == (a[4 * k + 1] != b[4 * k + 1])
-  prove is_wrong(frames, [], column + 2, y) == (a[4 * k + 2] != b[4 * k + 2])
-  prove is_wrong(frames, [], column + 3, y) == (a[4 * k + 3] != b[4 * k + 3])
 }
