@@ -227,11 +227,10 @@ fn column_gains(tile_rows: [TileRow], band: Band) -> List<Int> {
   claim never panics
   claim result.size == band.columns.size(), are_within(result, max_column_gain)
 
+  // This isn't a `parallel.fold`, since no invariant could say that its totals fit.
+  parts = parallel.map(band.tile_rows().parts(), span => gains_by_column(tile_rows, band, span))
   var gains = List.filled(band.columns.size(), 0)
-  for done, part in parallel.map(
-    band.tile_rows().parts(),
-    span => gains_by_column(tile_rows, band, span),
-  ) {
+  for done, part in parts {
     invariant gains.size == band.columns.size(),
       are_within(gains, done * (max_column_gain / part_count))
 

@@ -105,21 +105,14 @@ simd fn mark_and_hash(edit marks: [Marks], edit hashes: [u32], frames: Frames, a
     invariant are_complete(marks, frames, [], 0, area.top, right, area.top + group * group_size)
 
     first = group * group_size
+    top = area.top + first
     spec earlier = marks
     for column in 0..marks.size {
       invariant are_sound(marks, frames, [], down), have_grown(marks, earlier)
-      invariant are_complete(
-        marks,
-        frames,
-        [],
-        0,
-        area.top + first,
-        column * tile_size,
-        area.top + first + group_size,
-      )
+      invariant are_complete(marks, frames, [], 0, top, column * tile_size, top + group_size)
 
       ahead = ahead_of(column * step_size, marks.size * step_size, frames.layout.stride)
-      found = pair_hashes(mark_strips(edit marks[column], frames, column, area.top + first, ahead))
+      found = pair_hashes(mark_strips(edit marks[column], frames, column, top, ahead))
       edit strips = hashes[after_at(column) + first..][..tile_size + group_size]
       for row in 0..group_size { strips[tile_size + row] = found[row] }
       for row in 0..group_size { strips[row] = found[group_size + row] }
