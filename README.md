@@ -58,7 +58,8 @@ bool present(uint8_t *shown, const uint8_t *drawn, int width, int height) {
 The library keeps no state, so any thread may call it. `repaint_plan` shares a large frame among the
 idle cores, on threads that end before it returns, and gives the same list on any number of them.
 Call `repaint_limit_threads(1)` to keep it on your own thread, or `repaint_use_helpers` to keep the
-threads between frames, which saves about 0.1 ms a call. `repaint_apply` always stays on your thread.
+threads between frames, until `repaint_end_helpers`. That saves about 0.1 ms a call. `repaint_apply`
+always stays on your thread.
 
 While it looks for scrolls, `repaint_plan` needs about a twelfth of one frame's memory, at 4 bytes a
 pixel. That's 2.6 MB at 4K, and its threads take about 1.5 MB more.
@@ -84,33 +85,42 @@ at 4K costs 5% of a full repaint. Its slowest case, with the rows shuffled, take
 
 ## What's proved
 
-For all frames, lists, prices and capacities (the claims are in repaint.stet):
+For all frames, lists, prices and capacities, of the tuned code that C calls. The claims are in
+repaint.stet and proved.stet, and src/meaning.stet defines their terms.
 
-- Applying a list carries out its steps in order, byte for byte, even when a scroll overlaps itself.
-  Padding and any bytes after the frame are left alone.
-- Applying is refused exactly for a bad layout, a short buffer or a step outside the frame, and then
-  changes nothing. It always ends, never panics and allocates no memory.
-- A planned list is never longer than the capacity.
+- Applying the planned list leaves the new frame's pixels in the old buffer, byte for byte, even
+  when a scroll overlaps itself. Padding and any bytes after the frame are left alone.
+- The list is never longer than the capacity, never costs more than one upload of the whole frame,
+  and never reaches outside the frame.
+- The list is empty exactly when the two frames' pixels are identical.
+- Its scrolls come before its uploads. There are at most 16, in at most half of the capacity,
+  rounded up.
+- Planning is refused exactly for a bad layout, a short buffer, or a capacity of 0 when the frames
+  differ. So a capacity of 1 is always enough.
+- Applying any list carries out its steps in order. It's refused exactly for a bad layout, a short
+  buffer or a step outside the frame, and then changes nothing.
+- Both calls always end and never panic, if there's enough memory. Applying allocates none.
+
+The proofs are about the Stet source. They take a parallel loop to give what its passes would in
+order, and vector code to give what it would a lane at a time. They say nothing about how long a
+call takes, or how much memory planning needs.
 
 ## What's only tested
 
-These were proved before the planner was tuned. They're now `tested` claims in repaint.stet and
-proved.stet, and the tests in Stet and in C check them too:
-
-- Applying the planned list leaves the new frame's pixels in the old buffer, byte for byte.
-- The list never costs more than one upload of the whole frame, and never reaches outside the frame.
-- The list is empty exactly when the two frames' pixels are identical.
-- Planning is refused only for a bad layout, a short buffer, or a capacity of 0 when the frames
-  differ.
-- Planning never panics, if there's enough memory. That it always ends has no claim now, and rests on
-  the tests finishing.
-
-So are these:
-
-- That the planner gives exactly the lists of its plain version, which is in tests/plain.
 - That the list is a good one: that scrolls are found and fitted to their panes, that rectangles are
-  tight, and that merges pay. It's a search, and needn't find the cheapest list.
+  tight, and that merges pay. It's a search, and needn't find the cheapest list. A planner that
+  answered every change with a full repaint would meet all of the claims.
+- That the planner gives exactly the lists of its plain version, which is in tests/plain.
+- Which `repaint_Problem` a refusal names.
 - The built library as C calls it, on random windows from four threads and on frames up to 8K.
+- That the lists are the same with a limit of 1 to 4 threads, with no limit, and with up to 7
+  helpers, which several callers may share. The same test counts threads: a limit of 1 starts none,
+  only helpers outlast a call, and applying starts none.
+- That a build without AVX-512 passes all of those C tests, with the same lists. The other build
+  only runs its AVX-512 code if the testing machine has it. Neither tests the machine code for ARM,
+  or for an x86 processor without AVX2, unless it's run on one.
 
-The mistakes that stop a call are checked at run time, as it begins. C has to pass true buffer
-sizes, and not draw into a frame during a call.
+## What's checked at run time
+
+The mistakes that stop a call are checked as it begins. Nothing checks that C passes true buffer
+sizes, or that it doesn't draw into a frame during a call.
