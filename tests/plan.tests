@@ -113,6 +113,14 @@ test "an outline is uploaded without its inside" {
     < plain_cost([upload(0, 0, 400, 300)], default_costs()) / 3
 }
 
+test "two lines that meet at a corner are uploaded without the space between them" {
+  var scene = Scene(1000, 120)
+  scene.scribble(rect(0, 0, 2, 120))
+  scene.scribble(rect(0, 118, 1000, 120))
+  lines = [upload(0, 0, 2, 120), upload(0, 118, 1000, 120)]
+  expect plain_cost(checked_plan(scene), default_costs()) < 2 * plain_cost(lines, default_costs())
+}
+
 test "a dot in every tile fills the capacity, however large that is" {
   var scene = Scene(400, 300)
   for y in 0..300 by 32 {
