@@ -44,3 +44,13 @@ pub fn plain_cost(steps: [Step], costs: Costs) -> Int {
     (to.right - to.left) * (to.bottom - to.top) * per_pixel + per_step
   })
 }
+
+// Prices at which one more step costs as much as uploading so many pixels.
+pub fn step_costing(pixels: u32) -> Costs {
+  Costs {
+    per_upload: pixels * 10,
+    per_uploaded_pixel: 10,
+    per_scroll: pixels * 10,
+    per_scrolled_pixel: 1,
+  }
+}

@@ -3,7 +3,7 @@ import ../repaint { apply, default_costs, plan }
 import ../src/costs { Costs }
 import ../src/geometry { Frames, Layout, Rect, max_extent }
 import ../src/steps { Step }
-import ./model { plain_cost, plainly_applied, rect, scroll, upload }
+import ./model { plain_cost, plainly_applied, rect, scroll, step_costing, upload }
 import ./plain/planner { plain_plan }
 import ./scene { Scene }
 
@@ -64,16 +64,6 @@ test "a bad layout or a short frame isn't planned" {
   ) fails :bad_layout
   expect plan("ab.c", "ab.cd", layout, default_costs(), 1) fails :buffer_too_small
   expect plan("ab.cd", "ab.c", layout, default_costs(), 1) fails :buffer_too_small
-}
-
-// Prices at which one more step costs as much as uploading so many pixels.
-fn step_costing(pixels: u32) -> Costs {
-  Costs {
-    per_upload: pixels * 10,
-    per_uploaded_pixel: 10,
-    per_scroll: pixels * 10,
-    per_scrolled_pixel: 1,
-  }
 }
 
 test "two changes are merged only if the pixels between them cost less than an upload" {
