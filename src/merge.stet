@@ -1,7 +1,7 @@
 // Merges many small boxes into a few rectangles, weighing wasted pixels against another upload.
 
 import ./costs { Costs }
-import ./geometry { Extent, Rect, bounds }
+import ./geometry { Extent, Rect, bounds, max_extent }
 import ./meaning { cost_of_step, cost_of_uploads, enclose, lie_within }
 import ./nearest { Sieve, waste }
 
@@ -11,6 +11,43 @@ const few = 64
 // Returns at most `limit` rectangles that hold all of `damage`, which should be in reading order.
 // They never cost more than the one box around it.
 pub fn cover(damage: [Rect], costs: Costs, limit: Extent) -> List<Rect> {
+  require limit > 0
+  claim never panics
+  claim result.size <= limit, enclose(result, damage), stay_within(result, damage)
+  claim if bounds(damage) is some(box) {
+    cost_of_uploads(result, costs) <= cost_of_step(:upload(box), costs)
+  } else {
+    result.is_empty()
+  }
+
+  areas = merged(damage, costs, limit)
+  if not is_wasteful(areas, damage, costs) { return areas }
+
+  // A rectangle can creep along a line, wasting a little at each box, though the whole line would
+  // have taken just one upload. So try again, with the boxes that fit well together joined first.
+  others = merged(swept(damage, costs.affordable_waste() / 16, 1), costs, limit)
+  if costs.of_uploads(others) < costs.of_uploads(areas) { others } else { areas }
+}
+
+// Whether over a third of what the areas cost is spent on pixels that aren't part of the damage.
+fn is_wasteful(areas: [Rect], damage: [Rect], costs: Costs) -> Bool {
+  require areas.size <= max_extent
+  claim never panics
+
+  wasted = max(pixel_total(areas) - pixel_total(damage), 0)
+  wasted * costs.per_uploaded_pixel > costs.of_uploads(areas) / 3
+}
+
+fn pixel_total(areas: [Rect]) -> i128 {
+  claim 0 <= result <= areas.size << 62
+
+  var total: i128 = 0
+  for area in areas { total += area.pixel_count() }
+  total
+}
+
+// One try at `cover`, which takes the boxes as they come.
+fn merged(damage: [Rect], costs: Costs, limit: Extent) -> List<Rect> {
   require limit > 0
   claim never panics
   claim result.size <= limit, enclose(result, damage), stay_within(result, damage)

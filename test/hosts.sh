@@ -33,12 +33,12 @@ END
 "$out/bench" 1920 1080 1
 "$out/bench" 7680 4320 1
 
-# These are hashes of the lists that the plain version gave, when it was the library.
+# These are hashes of the lists that the plain version gives, when it's built as the library.
 "$out/checks" > "$out/checks.txt"
-grep -x 'lists 66423502' "$out/checks.txt"
+grep -x 'lists a647b912' "$out/checks.txt"
 "$out/checks" 60 2000 > "$out/large.txt"
-grep -x 'lists db971d0a' "$out/large.txt"
+grep -x 'lists 7b6d860c' "$out/large.txt"
 "$out/load" 100 > "$out/load.txt"
-grep -x 'lists 312992c0' "$out/load.txt"
+grep -x 'lists 9665475f' "$out/load.txt"
 "$out/threads" > "$out/threads.txt"
-grep -x 'lists bd5f193b' "$out/threads.txt"
+grep -x 'lists b6ae518d' "$out/threads.txt"

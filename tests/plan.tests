@@ -98,9 +98,9 @@ test "an outline is uploaded without its inside" {
   }
 
   steps = checked_plan(scene)
-  expect steps.size == 4
+  expect steps.size == 5
   expect plain_cost(steps, default_costs())
-    < plain_cost([upload(0, 0, 400, 300)], default_costs()) / 3
+    < plain_cost([upload(0, 0, 400, 300)], default_costs()) * 26 / 100
 }
 
 test "two lines that meet at a corner are uploaded without the space between them" {
@@ -109,6 +109,15 @@ test "two lines that meet at a corner are uploaded without the space between the
   scene.scribble(rect(0, 118, 1000, 120))
   lines = [upload(0, 0, 2, 120), upload(0, 118, 1000, 120)]
   expect plain_cost(checked_plan(scene), default_costs()) < 2 * plain_cost(lines, default_costs())
+}
+
+test "a line along the edge of two rows of tiles stays thin where others cross it" {
+  var scene = Scene(560, 200)
+  lines = [rect(4, 2, 6, 200), rect(274, 2, 276, 200), rect(4, 127, 560, 129)]
+  for line in lines { scene.scribble(line) }
+  costs = step_costing(2108)
+  expect plain_cost(checked_plan(scene, costs: costs), costs)
+    < 3 * plain_cost(lines.map(line => Step.upload(line)), costs)
 }
 
 test "a dot in every tile fills the capacity, however large that is" {

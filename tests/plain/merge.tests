@@ -9,6 +9,16 @@ const few = 64
 // Returns at most `limit` rectangles that hold all of `damage`, which should be in reading order.
 // They never cost more than the one box around it.
 pub fn cover(damage: [Rect], costs: Costs, limit: Extent) -> List<Rect> {
+  areas = merged(damage, costs, limit)
+  wasted = areas.sum(area => i128(area.pixel_count())) - damage.sum(box => i128(box.pixel_count()))
+  if 3 * wasted * costs.per_uploaded_pixel <= costs.of_uploads(areas) { return areas }
+
+  // Much of the cost is waste, so try again with the boxes that fit well together joined first.
+  others = merged(swept(damage, costs.affordable_waste() / 16, 1), costs, limit)
+  if costs.of_uploads(others) < costs.of_uploads(areas) { others } else { areas }
+}
+
+fn merged(damage: [Rect], costs: Costs, limit: Extent) -> List<Rect> {
   var best: List<Rect> = [bounds(damage) else return []]
   var areas = thinned(damage, costs.affordable_waste(), max(limit, few))
 
