@@ -178,6 +178,24 @@ test "a striped table scrolls by its text, and not by its stripes" {
   expect checked_plan(scene) == [scroll(rect(0, 0, 256, 181), 19), upload(0, 181, 256, 200)]
 }
 
+// A window of bands in one color each, whose contents move up by `shift` rows.
+fn banded_scene(height: Int, band_height: Int, shift: Int) -> Scene {
+  var scene = Scene(128, height)
+  for y in 0..height {
+    scene.before[y * scene.layout.stride..][..128].fill(u8(1 + y / band_height))
+    scene.after[y * scene.layout.stride..][..128].fill(u8(1 + (y + shift).floor_div(band_height)))
+  }
+
+  scene
+}
+
+test "bands of one color are copied, whichever way they scroll" {
+  expect checked_plan(banded_scene(200, 20, -12), costs: step_costing(10))
+    == [scroll(rect(0, 20, 128, 192), 8), upload(0, 0, 128, 12)]
+  expect checked_plan(banded_scene(200, 20, 12), costs: step_costing(10))
+    == [scroll(rect(0, 8, 128, 180), 20), upload(0, 188, 128, 200)]
+}
+
 test "two panes scroll separately, in opposite directions" {
   var scene = busy_scene(192, 200)
   scene.scroll(rect(0, 0, 64, 200), 10)
