@@ -5,8 +5,9 @@
 import random
 import ../repaint { plan }
 import ../src/costs { Costs }
+import ../src/geometry { Rect }
 import ../src/steps { Step }
-import ./model { plain_cost, rect, step_costing }
+import ./model { plain_cost, rect, scroll, step_costing }
 import ./scene { Scene }
 
 fn planned_cost(scene: Scene, costs: Costs) -> Int {
@@ -37,4 +38,61 @@ test "lines that meet or cross cost at most three times their own uploads" (seed
   // The tile where two lines meet may be a step of its own, and cut both in two.
   costs = step_costing(u32(between(edit rng, 1000, 8000)))
   expect planned_cost(scene, costs) <= 3 * plain_cost(lines, costs)
+}
+
+type Look = noise | text | flat_bands
+
+const max_shift = 30
+
+// The rows of a document. Its lines of text, or its bands of one color, are about `pitch` apart.
+fn page(edit rng: random.Rng, look: Look, width: Int, height: Int, pitch: Int) -> List<List<u8>> {
+  var rows = List<List<u8>>(), color: u8 = 0
+  while rows.size < height {
+    color +%= 1
+    length = between(edit rng, width / 2, width)
+    for y in 0..if look is :flat_bands { between(edit rng, pitch, 2 * pitch) } else { pitch } {
+      rows.push(List.filled_by(width, x => match look {
+        :noise => u8(rng.below(256))
+        :text => u8(x < length and 3 * y < 2 * pitch and rng.below(3) == 0)
+        :flat_bands => color
+      }))
+    }
+  }
+
+  rows
+}
+
+// Draws a document in a pane of both frames, a few rows apart. Returns the obvious list.
+fn Scene.slide(edit self, edit rng: random.Rng, pane: Rect, look: Look, pitch: Int) -> List<Step> {
+  rows = page(edit rng, look, pane.width(), pane.height() + 2 * max_shift, pitch)
+  distance = between(edit rng, 1, max_shift)
+  shift = if rng.below(2) == 0 { distance } else { -distance }
+  for y in 0..pane.height() {
+    start = (pane.top + y) * @layout.stride + pane.left
+    @before[start..][..pane.width()].copy_from(rows[max_shift + y])
+    @after[start..][..pane.width()].copy_from(rows[max_shift + y + shift])
+  }
+
+  (to, revealed) = if shift > 0 {
+    (Rect { ..pane, bottom: pane.bottom - shift }, Rect { ..pane, top: pane.bottom - shift })
+  } else {
+    (Rect { ..pane, top: pane.top - shift }, Rect { ..pane, bottom: pane.top - shift })
+  }
+
+  [scroll(to, to.top + shift), :upload(revealed)]
+}
+
+fn expect_about_as_cheap(scene: Scene, obvious: [Step], costs: Costs) {
+  expect planned_cost(scene, costs) <= plain_cost(obvious, costs) * 3 / 2
+}
+
+test "a pane that scrolls either way is about as cheap as a copy, whatever it shows" (
+  look: Look,
+  seed: u64,
+) {
+  var rng = random.new(seed), scene = Scene(240, 400)
+  (left, top) = (rng.below(40), rng.below(40))
+  pane = rect(left, top, 240 - rng.below(40), 400 - rng.below(40))
+  obvious = scene.slide(edit rng, pane, look, between(edit rng, 6, 24))
+  expect_about_as_cheap(scene, obvious, step_costing(0))
 }
