@@ -217,11 +217,17 @@ simd fn Column.add_matches(self, edit matches: List<Match>, first_rows: [u32], a
 
   slot_mask = first_rows.size - 1
   end = min(@bottom, @height - key_rows + 1)
-  var top = @top
+  var top = max(@top - 1, 0)
   while top < end {
-    (before, after) = (@before[top..][..block], @after[top..][..block + key_rows])
+    (before, after) = (@before[top..][..block + 1], @after[top..][..block + key_rows])
     keys = keys_of(after)
-    var starts = masks.bitmask_x32(k => (after[k] != before[k]) & (after[k] != after[k + 1]))
+
+    // A match starts at an edge that's new. If it lies between two flat areas, only the row on one
+    // side of it has changed, and which one depends on the way that it moved.
+    var starts = masks.bitmask_x32(k => {
+      (after[k] != after[k + 1]) & ((after[k] != before[k]) | (after[k + 1] != before[k + 1]))
+    })
+
     starts &= first_bits(min(end - top, block))
 
     var next = top + block

@@ -35,10 +35,10 @@ END
 
 # These are hashes of the lists that the plain version gives, when it's built as the library.
 "$out/checks" > "$out/checks.txt"
-grep -x 'lists a647b912' "$out/checks.txt"
+grep -x 'lists 4c863801' "$out/checks.txt"
 "$out/checks" 60 2000 > "$out/large.txt"
-grep -x 'lists 7b6d860c' "$out/large.txt"
+grep -x 'lists 69808cac' "$out/large.txt"
 "$out/load" 100 > "$out/load.txt"
-grep -x 'lists 9665475f' "$out/load.txt"
+grep -x 'lists 1dacf0bc' "$out/load.txt"
 "$out/threads" > "$out/threads.txt"
 grep -x 'lists b6ae518d' "$out/threads.txt"

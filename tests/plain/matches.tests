@@ -115,7 +115,7 @@ fn match_column(edit matches: List<Match>, edit first_rows: [u32], at: Size, col
 
   var y = 0
   while y + key_rows <= after.size {
-    if after[y] == before[y] or after[y] == after[y + 1] {
+    if after[y..y + 2] == before[y..y + 2] or after[y] == after[y + 1] {
       y += 1
       continue
     }
