@@ -196,6 +196,11 @@ test "bands of one color are copied, whichever way they scroll" {
     == [scroll(rect(0, 8, 128, 180), 20), upload(0, 188, 128, 200)]
 }
 
+test "a copy is used if it saves enough uploads, though it saves few pixels" {
+  expect checked_plan(banded_scene(400, 40, -2), costs: step_costing(1000))
+    == [scroll(rect(0, 40, 128, 362), 38), upload(0, 0, 128, 2)]
+}
+
 test "two panes scroll separately, in opposite directions" {
   var scene = busy_scene(192, 200)
   scene.scroll(rect(0, 0, 64, 200), 10)
