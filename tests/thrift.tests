@@ -65,7 +65,7 @@ fn page(edit rng: random.Rng, look: Look, width: Int, height: Int, pitch: Int) -
 // Draws a document in a pane of both frames, a few rows apart. Returns the obvious list.
 fn Scene.slide(edit self, edit rng: random.Rng, pane: Rect, look: Look, pitch: Int) -> List<Step> {
   rows = page(edit rng, look, pane.width(), pane.height() + 2 * max_shift, pitch)
-  distance = between(edit rng, 1, max_shift)
+  distance = 1 + rng.below([3, max_shift][rng.below(2)])
   shift = if rng.below(2) == 0 { distance } else { -distance }
   for y in 0..pane.height() {
     start = (pane.top + y) * @layout.stride + pane.left
@@ -86,13 +86,13 @@ fn expect_about_as_cheap(scene: Scene, obvious: [Step], costs: Costs) {
   expect planned_cost(scene, costs) <= plain_cost(obvious, costs) * 3 / 2
 }
 
-test "a pane that scrolls either way is about as cheap as a copy, whatever it shows" (
+test "any pane's scroll is about as cheap as a copy, at any price for a step" (
   look: Look,
   seed: u64,
 ) {
-  var rng = random.new(seed), scene = Scene(240, 400)
+  var rng = random.new(seed), scene = Scene(240, 640)
   (left, top) = (rng.below(40), rng.below(40))
-  pane = rect(left, top, 240 - rng.below(40), 400 - rng.below(40))
-  obvious = scene.slide(edit rng, pane, look, between(edit rng, 6, 24))
-  expect_about_as_cheap(scene, obvious, step_costing(0))
+  pane = rect(left, top, 240 - rng.below(40), 640 - rng.below(40))
+  obvious = scene.slide(edit rng, pane, look, between(edit rng, 6, 40))
+  expect_about_as_cheap(scene, obvious, step_costing(u32(rng.below(4) * 1000)))
 }
