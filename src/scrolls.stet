@@ -53,10 +53,8 @@ pub fn find_scrolls(
     (place, spoiled) = best_place(scrolls, scroll)
 
     // Bands come best first, so once one doesn't pay, the rest are unlikely to.
-    covered = scroll.to.total_overlap(uploads)
-    prove 0 <= covered <= 1 << 93
-    saved = covered - spoiled - i128(band.wrong_strips(tile_rows)) * tile_size
-    if saved * costs.per_uploaded_pixel <= costs.of_step(:scroll(scroll)) { break }
+    left_wrong = spoiled + i128(band.wrong_strips(tile_rows)) * tile_size
+    if not pays(scroll, left_wrong, uploads, costs) { break }
 
     scrolls.insert(place, scroll)
     band.reserve(edit tile_rows)
@@ -64,6 +62,19 @@ pub fn find_scrolls(
   }
 
   scrolls
+}
+
+// Whether a scroll should save more than it costs. It spares the uploads their pixels inside it,
+// less those that it leaves wrong, and does away with any upload that's wholly inside it.
+fn pays(scroll: Scroll, left_wrong: i128, uploads: [Rect], costs: Costs) -> Bool {
+  proved require uploads.size <= max_extent, left_wrong.abs() <= 1 << 71
+  claim never panics
+
+  covered = scroll.to.total_overlap(uploads)
+  prove 0 <= covered <= 1 << 93
+  dropped = i128(uploads.count(area => scroll.to.contains(area)))
+  (covered - left_wrong) * costs.per_uploaded_pixel + dropped * costs.per_upload
+    > costs.of_step(:scroll(scroll))
 }
 
 fn scroll_of(band: Band, layout: Layout) -> Scroll {

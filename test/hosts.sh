@@ -35,9 +35,9 @@ END
 
 # These are hashes of the lists that the plain version gives, when it's built as the library.
 "$out/checks" > "$out/checks.txt"
-grep -x 'lists 4c863801' "$out/checks.txt"
+grep -x 'lists 227e374d' "$out/checks.txt"
 "$out/checks" 60 2000 > "$out/large.txt"
-grep -x 'lists 69808cac' "$out/large.txt"
+grep -x 'lists 1d22b50f' "$out/large.txt"
 "$out/load" 100 > "$out/load.txt"
 grep -x 'lists 1dacf0bc' "$out/load.txt"
 "$out/threads" > "$out/threads.txt"

@@ -36,7 +36,9 @@ pub fn find_scrolls(
     // Bands come best first, so once one doesn't pay, the rest are unlikely to.
     covered = scroll.to.total_overlap(uploads)
     saved = covered - spoiled - i128(band.wrong_strips(columns, height)) * tile_size
-    if saved * costs.per_uploaded_pixel <= costs.of_step(:scroll(scroll)) { break }
+    dropped = i128(uploads.count(area => scroll.to.contains(area)))
+    saving = saved * costs.per_uploaded_pixel + dropped * costs.per_upload
+    if saving <= costs.of_step(:scroll(scroll)) { break }
 
     scrolls.insert(place, scroll)
     band.reserve(edit columns, frames.layout)
