@@ -210,6 +210,26 @@ test "two panes scroll separately, in opposite directions" {
   expect steps.has(scroll(rect(0, 0, 64, 190), 10)) and steps.has(scroll(rect(96, 20, 192, 200), 0))
 }
 
+test "a pane's scroll doesn't take in its neighbor, whose blank lines happen to fit" {
+  var scene = Scene(256, 200)
+  for top in 0..200 by 12 { scene.scribble(rect(0, top, 256, top + 8), u64(top)) }
+  scene.settle()
+  scene.scroll(rect(0, 0, 128, 200), 3)
+  scene.scroll(rect(128, 0, 256, 200), 15, 98)
+  steps = checked_plan(scene, costs: step_costing(500))
+  expect steps.has(scroll(rect(0, 0, 128, 197), 3))
+    and steps.has(scroll(rect(128, 0, 256, 185), 15))
+}
+
+test "the scrolls of two panes that meet inside a tile don't overlap" {
+  var scene = busy_scene(256, 200)
+  scene.scroll(rect(0, 0, 110, 200), 10)
+  scene.scroll(rect(110, 0, 256, 200), -20, 98)
+  steps = checked_plan(scene, costs: step_costing(500))
+  expect steps.has(scroll(rect(0, 0, 110, 190), 10))
+    and steps.has(scroll(rect(110, 20, 256, 200), 0))
+}
+
 test "two panes with the same shift leave what's between them alone" {
   var scene = busy_scene(288, 200)
   scene.scroll(rect(0, 0, 64, 200), 10)
