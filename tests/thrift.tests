@@ -96,3 +96,18 @@ test "any pane's scroll is about as cheap as a copy, at any price for a step" (
   obvious = scene.slide(edit rng, pane, look, between(edit rng, 6, 40))
   expect_about_as_cheap(scene, obvious, step_costing(u32(rng.below(4) * 1000)))
 }
+
+test "panes that scroll by different distances are about as cheap as a copy of each" (seed: u64) {
+  var rng = random.new(seed), scene = Scene(480, 360), obvious = List<Step>()
+  panes = if rng.below(2) == 0 {
+    edge = between(edit rng, 160, 320)
+    [rect(0, 0, edge, 360), rect(edge + rng.below(2) * 14, 0, 480, 360)]
+  } else {
+    edge = between(edit rng, 140, 220)
+    [rect(0, 0, 480, edge), rect(0, edge + rng.below(2) * 14, 480, 360)]
+  }
+
+  (look, pitch) = ([Look.noise, :text][rng.below(2)], between(edit rng, 6, 24))
+  for pane in panes { obvious += scene.slide(edit rng, pane, look, pitch) }
+  expect_about_as_cheap(scene, obvious, step_costing(u32(rng.below(1000))))
+}
