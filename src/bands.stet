@@ -26,7 +26,7 @@ pub spec fn can_score(band: Band, tile_rows: [TileRow]) -> Bool {
 }
 
 // No strip gains or loses more than this.
-const max_strip_gain = 8
+const max_strip_gain = 1
 
 // Nor does any column, over all of its rows.
 const max_column_gain = max_strip_gain * tile_size * max_tiles
@@ -34,14 +34,10 @@ const max_column_gain = max_strip_gain * tile_size * max_tiles
 // The hash that marks a strip of the new frame as belonging to a band.
 const reserved: u32 = 1
 
-// What it's worth to scroll one strip. One that's wrong either way counts a little against the
-// band, so that chance matches aren't joined across a picture that changed altogether.
+// What it's worth to scroll one strip. A band has to put right more than it leaves wrong, or the
+// blank lines that fit by chance would draw it across a pane that scrolled by another distance.
 inline fn strip_gain(before: u32, moved: u32, after: u32) -> Score {
-  if moved == after {
-    if before == after { 0 } else { 8 }
-  } else {
-    if (before == after) | (after == reserved) { -8 } else { -1 }
-  }
+  if moved != after { -1 } else if before != after { 1 } else { 0 }
 }
 
 // Takes turns choosing the best rows for the columns and the best of `columns` for the rows. No

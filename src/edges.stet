@@ -49,7 +49,7 @@ pub fn fitted_to_pane(frames: Frames, scroll: Scroll) -> Scroll {
 }
 
 // For each column of pixels in `side`, the bytes that scrolling it would put right, less those that
-// it would spoil. It covers some batches of the scroll's rows.
+// it would leave wrong. It covers some batches of the scroll's rows.
 fn pixel_gains(frames: Frames, scroll: Scroll, side: Span, batches: Span) -> [Int; side_size] {
   proved require scroll.is_inside(frames.layout), side.end <= frames.layout.width
   proved require side.size() <= side_size, batches.size() <= max_part_size
@@ -95,7 +95,7 @@ simd fn byte_gains(frames: Frames, scroll: Scroll, side: Span, first: Size) -> L
     moved = layout.pixels(frames.before, side.start, side.end, from_y)[..by_byte.size]
     after = layout.pixels(frames.after, side.start, side.end, y)[..by_byte.size]
     for at in 0..by_byte.size {
-      by_byte[at] += i8(moved[at] == after[at]) - i8(before[at] == after[at])
+      by_byte[at] += if moved[at] != after[at] { -1 } else { i8(before[at] != after[at]) }
     }
   }
 

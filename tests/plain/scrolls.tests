@@ -100,14 +100,10 @@ pub data Band { columns: Span, rows: Span, shift: Shift, gain: i128 }
 // The hash that marks a strip of the new frame as belonging to a band.
 const reserved: u32 = 1
 
-// What it's worth to scroll one strip. One that's wrong either way counts a little against the
-// band, so that chance matches aren't joined across a picture that changed altogether.
+// What it's worth to scroll one strip. A band has to put right more than it leaves wrong, or the
+// blank lines that fit by chance would draw it across a pane that scrolled by another distance.
 fn strip_gain(before: u32, moved: u32, after: u32) -> Int {
-  if moved == after {
-    if before == after { 0 } else { 8 }
-  } else {
-    if before == after or after == reserved { -8 } else { -1 }
-  }
+  if moved != after { -1 } else { Int(before != after) }
 }
 
 // Takes turns choosing the best rows for the columns and the best columns for the rows. No turn can
@@ -204,7 +200,7 @@ pub fn fitted_to_pane(frames: Frames, scroll: Scroll) -> Scroll {
 }
 
 // For each column of pixels from `left` up to `right`: the bytes that scrolling it would put right,
-// less those that it would spoil.
+// less those that it would leave wrong.
 fn pixel_gains(frames: Frames, scroll: Scroll, left: Extent, right: Extent) -> List<Int> {
   layout = frames.layout
   var gains = List.filled((right - left) * layout.bytes_per_pixel, 0)
@@ -213,7 +209,7 @@ fn pixel_gains(frames: Frames, scroll: Scroll, left: Extent, right: Extent) -> L
     moved = layout.pixels(frames.before, left, right, scroll.from_top + row)
     after = layout.pixels(frames.after, left, right, scroll.to.top + row)
     for at in 0..gains.size {
-      gains[at] += Int(moved[at] == after[at]) - Int(before[at] == after[at])
+      gains[at] += if moved[at] != after[at] { -1 } else { Int(before[at] != after[at]) }
     }
   }
 
