@@ -259,6 +259,17 @@ test "when two bands trade places, the larger is copied and the other uploaded" 
   expect checked_plan(scene) == [scroll(rect(0, 0, 128, 140), 60), upload(0, 140, 128, 200)]
 }
 
+test "a pane is still copied when two larger bands trade places beside it" {
+  var scene = busy_scene(352, 200)
+  for y in 0..200 {
+    source = scene.before[(y + 100) % 200 * scene.layout.stride..][..256]
+    scene.after[y * scene.layout.stride..][..256].copy_from(source)
+  }
+
+  scene.scroll(rect(288, 0, 352, 200), 10)
+  expect checked_plan(scene, costs: step_costing(500)).has(scroll(rect(288, 0, 352, 190), 10))
+}
+
 test "a pane's sides needn't lie on a tile's edge" {
   (left, right) = (each(0, 1, 31, 45), each(97, 127, 139, 140))
   var scene = busy_scene(140, 120, each(1, 3))
