@@ -111,3 +111,31 @@ test "panes that scroll by different distances are about as cheap as a copy of e
   for pane in panes { obvious += scene.slide(edit rng, pane, look, pitch) }
   expect_about_as_cheap(scene, obvious, step_costing(u32(rng.below(1000))))
 }
+
+// Changes in which many rows move, but which a copy does little or nothing for.
+type Decoy = bands_trade_places | ruled_page_scrolls
+
+test "a pane's scroll costs about the same, whatever moves beside it" (decoy: Decoy, seed: u64) {
+  var rng = random.new(seed), scene = Scene(640, 240)
+  match decoy {
+    :bands_trade_places => {
+      scene.scribble(rect(0, 0, 512, 240))
+      scene.settle()
+      cut = between(edit rng, 60, 180)
+      for y in 0..240 {
+        source = scene.before[(y + cut) % 240 * scene.layout.stride..][..512]
+        scene.after[y * scene.layout.stride..][..512].copy_from(source)
+      }
+    }
+    :ruled_page_scrolls => {
+      for y in 10..240 by 32 { scene.scribble(rect(0, y, 512, y + 1), u64(y)) }
+      scene.settle()
+      scene.scroll(rect(0, 0, 512, 240), between(edit rng, 1, 3))
+    }
+  }
+
+  costs = Costs { ..step_costing(u32(rng.below(10))), per_scrolled_pixel: 3 }
+  alone = planned_cost(scene, costs)
+  obvious = scene.slide(edit rng, rect(576, 0, 640, 80), :noise, 1)
+  expect planned_cost(scene, costs) <= alone + plain_cost(obvious, costs) * 3 / 2
+}
