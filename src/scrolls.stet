@@ -12,7 +12,8 @@ import ./matches { Match, is_within }
 import ./signatures { has_columns, hash_clean_rows, have_columns }
 import ./steps { Scroll }
 
-// Each scroll takes another search, so this bounds the time spent on a frame that was shuffled.
+// The most bands that are tried. Each takes another search, so this bounds the time spent on a
+// frame that was shuffled.
 pub const max_scrolls = 16
 
 // Returns up to `limit` scrolls, in the order to apply them. `columns` holds all of the damage, and
@@ -43,20 +44,26 @@ pub fn find_scrolls(
 
   hash_clean_rows(edit tile_rows, frames, columns)
   var scrolls = List<Scroll>()
-  for round in 0..min(limit, max_scrolls) {
-    invariant scrolls.size <= round, every scroll in scrolls { scroll.is_inside(frames.layout) }
+  for round in 0..max_scrolls {
+    invariant scrolls.size <= min(round, limit),
+      every scroll in scrolls { scroll.is_inside(frames.layout) }
     invariant have_same_marks(tile_rows, old tile_rows), have_columns(tile_rows, columns.end)
     invariant every found in matches { is_within(found, columns, frames.layout.height) }
 
-    band = best_band(tile_rows, columns, frames.layout.height, matches) else break
+    if scrolls.size == limit { break }
+    (band, gain) = best_band(tile_rows, columns, frames.layout.height, matches) else break
     scroll = fitted_to_pane(frames, scroll_of(band, frames.layout))
     (place, spoiled) = best_place(scrolls, scroll)
 
-    // Bands come best first, so once one doesn't pay, the rest are unlikely to.
+    // A large band may not pay where a smaller one would, so the search goes on. But they come in
+    // order of their gain, and once that's worth less than a step, the rest are unlikely to pay.
     left_wrong = spoiled + i128(band.wrong_strips(tile_rows)) * tile_size
-    if not pays(scroll, left_wrong, uploads, costs) { break }
+    if pays(scroll, left_wrong, uploads, costs) {
+      scrolls.insert(place, scroll)
+    } else if i128(gain) * tile_size * costs.per_uploaded_pixel <= costs.per_scroll {
+      break
+    }
 
-    scrolls.insert(place, scroll)
     band.reserve(edit tile_rows)
     matches.retain(found => not band.rules_out(found, tile_rows))
   }
@@ -119,18 +126,22 @@ const shifts_to_try = 6
 
 data Tally { fixed: i128, longest: Match }
 
-fn best_band(tile_rows: [TileRow], columns: Span, height: Extent, matches: [Match]) -> Band? {
+fn best_band(
+  tile_rows: [TileRow],
+  columns: Span,
+  height: Extent,
+  matches: [Match],
+) -> (Band, Int)? {
   proved require tile_rows.size == height.ceil_div(tile_size), have_columns(tile_rows, columns.end)
   proved require every found in matches { is_within(found, columns, height) }
   claim never panics
-  claim if result is some(band) { fits(band, height) and columns.contains(band.columns) }
+  claim if result is some((band, _)) { fits(band, height) and columns.contains(band.columns) }
 
   seeds = popular_seeds(matches, height)
   bands = parallel
     .map(seeds, seed => grown_band(tile_rows, columns, height, seed))
     .filter_map(band => band)
-  (band, _) = try bands.max_by(((_, gain)) => gain)
-  band
+  bands.max_by(((_, gain)) => gain)
 }
 
 // The longest match at each of the shifts that would fix the most. Ties go to the earliest.

@@ -35,10 +35,10 @@ END
 
 # These are hashes of the lists that the plain version gives, when it's built as the library.
 "$out/checks" > "$out/checks.txt"
-grep -x 'lists 2a4641a3' "$out/checks.txt"
+grep -x 'lists 66803a4a' "$out/checks.txt"
 "$out/checks" 60 2000 > "$out/large.txt"
-grep -x 'lists 2d594d9c' "$out/large.txt"
+grep -x 'lists 401a98ed' "$out/large.txt"
 "$out/load" 100 > "$out/load.txt"
-grep -x 'lists 5258dd1f' "$out/load.txt"
+grep -x 'lists 852d07e5' "$out/load.txt"
 "$out/threads" > "$out/threads.txt"
-grep -x 'lists a148bdf2' "$out/threads.txt"
+grep -x 'lists d3d91538' "$out/threads.txt"

@@ -7,7 +7,7 @@ import ../repaint { plan }
 import ../src/costs { Costs }
 import ../src/geometry { Rect }
 import ../src/steps { Step }
-import ./model { plain_cost, rect, scroll, step_costing }
+import ./model { plain_cost, rect, scroll, step_costing, upload }
 import ./scene { Scene }
 
 fn planned_cost(scene: Scene, costs: Costs) -> Int {
@@ -117,6 +117,7 @@ type Decoy = bands_trade_places | ruled_page_scrolls
 
 test "a pane's scroll costs about the same, whatever moves beside it" (decoy: Decoy, seed: u64) {
   var rng = random.new(seed), scene = Scene(640, 240)
+  distance = between(edit rng, 1, 3)
   match decoy {
     :bands_trade_places => {
       scene.scribble(rect(0, 0, 512, 240))
@@ -130,12 +131,21 @@ test "a pane's scroll costs about the same, whatever moves beside it" (decoy: De
     :ruled_page_scrolls => {
       for y in 10..240 by 32 { scene.scribble(rect(0, y, 512, y + 1), u64(y)) }
       scene.settle()
-      scene.scroll(rect(0, 0, 512, 240), between(edit rng, 1, 3))
+      scene.scroll(rect(0, 0, 512, 240), distance)
     }
   }
 
   costs = Costs { ..step_costing(u32(rng.below(10))), per_scrolled_pixel: 3 }
   alone = planned_cost(scene, costs)
   obvious = scene.slide(edit rng, rect(576, 0, 640, 80), :noise, 1)
-  expect planned_cost(scene, costs) <= alone + plain_cost(obvious, costs) * 3 / 2
+  if decoy is :ruled_page_scrolls and obvious[0] is :scroll(moved) and moved.from_top == distance {
+    // They moved together, so they're one band, which is copied whole or not at all.
+    as_one = [
+      scroll(rect(0, 0, 640, 240 - distance), distance),
+      upload(0, 240 - distance, 640, 240),
+    ]
+    expect_about_as_cheap(scene, as_one, costs)
+  } else {
+    expect planned_cost(scene, costs) <= alone + plain_cost(obvious, costs) * 3 / 2
+  }
 }

@@ -28,19 +28,22 @@ pub fn find_scrolls(
 
   hash_clean_tiles(edit columns, frames)
   var scrolls = List<Scroll>()
-  for _ in 0..min(limit, max_scrolls) {
+  for _ in 0..max_scrolls {
+    if scrolls.size == limit { break }
     band = best_band(columns, height, matches) else break
     scroll = fitted_to_pane(frames, scroll_of(band, columns, frames.layout))
     (place, spoiled) = best_place(scrolls, scroll)
 
-    // Bands come best first, so once one doesn't pay, the rest are unlikely to.
     covered = scroll.to.total_overlap(uploads)
     saved = covered - spoiled - i128(band.wrong_strips(columns, height)) * tile_size
     dropped = i128(uploads.count(area => scroll.to.contains(area)))
     saving = saved * costs.per_uploaded_pixel + dropped * costs.per_upload
-    if saving <= costs.of_step(:scroll(scroll)) { break }
+    if saving > costs.of_step(:scroll(scroll)) {
+      scrolls.insert(place, scroll)
+    } else if band.gain * tile_size * costs.per_uploaded_pixel <= costs.per_scroll {
+      break  // Later bands gain even less, so they're unlikely to pay.
+    }
 
-    scrolls.insert(place, scroll)
     band.reserve(edit columns, frames.layout)
     matches = unreserved(matches, columns, height)
   }
