@@ -99,6 +99,7 @@ repaint.stet and proved.stet, and src/meaning.stet defines their terms.
   differ. So a capacity of 1 is always enough.
 - Applying any list carries out its steps in order. It's refused exactly for a bad layout, a short
   buffer or a step outside the frame, and then changes nothing.
+- A refusal's `repaint_Problem` names the first of those reasons that applies.
 - Both calls always end and never panic, if there's enough memory. Applying allocates none.
 
 The proofs are about the Stet source. They take a parallel loop to give what its passes would in
@@ -111,7 +112,6 @@ call takes, or how much memory planning needs.
   tight, and that merges pay. It's a search, and needn't find the cheapest list. A planner that
   answered every change with a full repaint would meet all of the claims.
 - That the planner gives exactly the lists of its plain version, which is in tests/plain.
-- Which `repaint_Problem` a refusal names.
 - The built library as C calls it, on random windows from four threads and on frames up to 8K.
 - That the lists are the same with a limit of 1 to 4 threads, with no limit, and with up to 7
   helpers, which several callers may share. The same test counts threads: a limit of 1 starts none,

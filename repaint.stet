@@ -4,7 +4,9 @@ import ./src/boxing { clean_means_finished }
 import ./src/costs { Costs }
 import ./src/damage { damaged_columns }
 import ./src/geometry { Extent, Frames, Layout, max_extent }
-import ./src/meaning { byte_after, byte_at, cost_of, has_room, has_scrolls_first, stays_inside }
+import ./src/meaning {
+  byte_after, byte_at, cost_of, has_room, has_scrolls_first, makes_sense, stays_inside,
+}
 import ./src/planner { cheapest_list }
 import ./src/steps { Step, move_rows, upload_rows }
 import ./src/survey { survey }
@@ -59,6 +61,11 @@ export fn plan(before: [u8], after: [u8], layout: Layout, costs: Costs, capacity
   claim if succeeds { result.is_empty() == is_identical }
   claim succeeds == (fits and (capacity > 0 or is_identical))
 
+  // A refusal names the first thing that's wrong: the layout, a buffer or the capacity.
+  claim (fails :bad_layout) == not makes_sense(layout)
+  claim (fails :buffer_too_small) == (makes_sense(layout) and not fits)
+  claim never fails :step_outside_frame
+
   check_buffers(layout, before.size, after.size)
   if layout.width == 0 or layout.height == 0 { return [] }
 
@@ -80,10 +87,14 @@ export fn apply(edit buffer: [u8], after: [u8], layout: Layout, steps: [Step]) f
   claim never panics
   claim never allocates
   claim terminates
-  claim succeeds
-    == (has_room(layout, buffer.size)
-      and has_room(layout, after.size)
-      and every step in steps { stays_inside(step, layout) })
+
+  // A refusal names the first thing that's wrong: the layout, a buffer or a step.
+  spec fits = has_room(layout, buffer.size) and has_room(layout, after.size)
+  claim succeeds == (fits and every step in steps { stays_inside(step, layout) })
+  claim (fails :bad_layout) == not makes_sense(layout)
+  claim (fails :buffer_too_small) == (makes_sense(layout) and not fits)
+  claim never fails :no_capacity
+
   claim if fails { buffer == old buffer }
   claim if succeeds {
     every y: Size {

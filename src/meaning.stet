@@ -5,12 +5,16 @@ import ./costs { Costs }
 import ./geometry { Frames, Layout, Rect }
 import ./steps { Scroll, Step }
 
+// Whether a pixel has bytes, and a row's pixels end before the next row starts.
+pub spec fn makes_sense(layout: Layout) -> Bool {
+  layout.bytes_per_pixel > 0 and layout.width * layout.bytes_per_pixel <= layout.stride
+}
+
 // Whether the layout makes sense, and a buffer of this size reaches its last pixel.
 pub spec fn has_room(layout: Layout, buffer_size: Int) -> Bool {
   row_size = layout.width * layout.bytes_per_pixel
   is_empty = layout.width == 0 or layout.height == 0
-  layout.bytes_per_pixel > 0
-    and row_size <= layout.stride
+  makes_sense(layout)
     and (is_empty or (layout.height - 1) * layout.stride + row_size <= buffer_size)
 }
 
