@@ -10,7 +10,22 @@
 - **Should sideways scrolling be recognized?** SPEC.md speaks of "bands of rows", so we assume not.
   It's uploaded like any other change.
 - **May `repaint_apply` start threads?** We assume not, since it promises not to allocate. It's now
-  about two fifths of the time for a desktop's frames, and is limited by one core's speed at copying.
+  about a third of the time for a desktop's frames, and is limited by one core's speed at copying.
+- **Should a caller's mistake be refused, and not abort the process?** A negative number, an empty
+  rectangle or overlapping buffers abort it, unless the call is in `repaint_TRY`. We assume that only
+  a bug makes one. But a caller that clips a list can make an empty rectangle, and a bottom-up bitmap
+  has a negative stride. Refusing them would take plain integers in the header, and a check of our own.
+- **How close to the cheapest does a list have to be?** SPEC.md only limits it to a full repaint, so
+  we assume that these are acceptable. Each would take more searching to mend.
+  - With less than about two steps of capacity for each scrolled pane, scrolls can crowd out the
+    uploads. Two panes may then get a full repaint at a capacity of 3, where 56% would do, and one more
+    step of capacity can make a list a little dearer.
+  - A pane that only repeats itself, such as stripes with no text, may be missed if the same pattern
+    is above it. Panes of flat color that scroll side by side may be taken for one. Either can cost up to
+    about 6 times the obvious list.
+  - A pane that scrolls under a video or a popup that covers half of it may be copied only in part, at
+    up to twice the cost of copying it all.
+  - A nearly empty area that moves along with a busy one is copied with it, or neither is.
 
 ## Rules that must always hold
 1. After I apply the list, my old buffer shows the new frame byte for byte, even if a scroll
@@ -20,9 +35,11 @@
 4. Identical frames give an empty list.
 5. No step reaches outside the window, and nothing is written outside its pixels.
 6. A list or a buffer that doesn't fit the window is refused, and my buffer is left as it was.
+   A mistake such as a negative position stops the call instead, before it writes anything.
 
 ## Other rules
 - A list has its scrolls first and its uploads last. Uploads may overlap each other.
+- The changes within one 32 by 32 tile are uploaded together, with whatever lies between them.
 - A list has at most 16 scrolls, and they take at most half of the capacity, rounded up.
 - A list uses scrolls only if that makes it cheaper than the one found with uploads alone.
 - A scroll is noticed only if at least 4 rows moved together, across the full width of some tile. So

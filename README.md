@@ -52,8 +52,10 @@ bool present(uint8_t *shown, const uint8_t *drawn, int width, int height) {
 - **Refusals.** A call returns a `repaint_Problem` for a bad layout, a short buffer, a step outside
   the frame, or a capacity of 0 when the frames differ.
 - **Mistakes that stop a call.** A size or position that's negative or above `INT32_MAX`, an empty
-  rectangle, or `repaint_apply` with two buffers that overlap aborts the process, as running out of
-  memory does. Make the call inside `repaint_TRY` to get a status instead.
+  rectangle, a step of no known kind, or `repaint_apply` with two buffers that overlap aborts the
+  process, as running out of memory does. So a stride can't be negative, and two views that lie side
+  by side in one picture count as overlapping. Make the call inside `repaint_TRY` to get a status
+  instead.
 
 The library keeps no state, so any thread may call it. `repaint_plan` shares a large frame among the
 idle cores, on threads that end before it returns, and gives the same list on any number of them.
@@ -62,31 +64,33 @@ threads between frames, until `repaint_end_helpers`. That saves about 0.1 ms a c
 always stays on your thread.
 
 While it looks for scrolls, `repaint_plan` needs about a twelfth of one frame's memory, at 4 bytes a
-pixel. That's 2.6 MB at 4K, and its threads take about 1.5 MB more.
+pixel. That's 2.8 MB at 4K, and its threads take about 1.5 MB more. It can reach an eighth if the rows
+are shuffled, and a larger share in a small or narrow frame, where each row takes up to about 50 bytes.
 
 ## Speed
 
 hosts/c/load.c plans and applies 1,200 successive frames of a desktop window, half at each size.
-That takes 2.2 s on four cores of a shared Xeon server, 2.4 s without AVX-512, and 4.4 s on one core.
-These are its mean times on four cores, where `memcmp` of two equal 4K frames takes 3 ms. Most of the
-time goes on waiting for memory, so it varies by up to a factor of two with the server's load.
+That takes 3.8 s on four cores of a busy, shared Xeon server, 3.9 s without AVX-512, and 8.1 s on one
+core. These are its mean times on four cores, where `memcmp` of two equal 4K frames takes 6 ms. Most of
+the time goes on waiting for memory, so it can be nearly twice as fast when the server is quiet.
 
 | What happened | Plan, 1920x1080 | Apply | Plan, 3840x2160 | Apply |
 |-|-:|-:|-:|-:|
-| Nothing | 0.3 ms | 0 | 0.9 ms | 0 |
-| A caret, typing or the status line | 0.3 ms | 0 | 1.0 ms | 0 |
-| One pane scrolled | 0.8 ms | 0.5 ms | 2.7 ms | 1.6 ms |
-| Two panes scrolled | 1.0 ms | 0.7 ms | 3.4 ms | 2.4 ms |
-| A pane jumped to another page | 1.0 ms | 0.7 ms | 3.1 ms | 2.1 ms |
-| A video played | 0.4 ms | 0.2 ms | 1.4 ms | 0.8 ms |
+| Nothing | 0.3 ms | 0 | 1.6 ms | 0 |
+| A caret, typing or the status line | 0.4 ms | 0 | 1.8 ms | 0 |
+| One pane scrolled | 1.2 ms | 0.6 ms | 4.8 ms | 2.8 ms |
+| Two panes scrolled | 1.5 ms | 0.9 ms | 6.2 ms | 3.9 ms |
+| A pane jumped to another page | 1.4 ms | 0.8 ms | 4.8 ms | 3.7 ms |
+| A video played | 0.6 ms | 0.3 ms | 2.2 ms | 1.4 ms |
 
 hosts/c/bench.c times single frames, and says what each list costs. Scrolling one of two documents
-at 4K costs 5% of a full repaint. Its slowest case, with the rows shuffled, takes about 4 ms to plan.
+at 4K costs 5% of a full repaint. Its slowest case, with the rows shuffled, takes about 6 ms to plan.
 
 ## What's proved
 
-For all frames, lists, prices and capacities, of the tuned code that C calls. The claims are in
-repaint.stet and proved.stet, and src/meaning.stet defines their terms.
+For all frames, lists, prices and capacities, of the tuned code that C calls, unless the call makes
+one of the mistakes that stop it. The claims are in repaint.stet and proved.stet, and
+src/meaning.stet defines their terms.
 
 - Applying the planned list leaves the new frame's pixels in the old buffer, byte for byte, even
   when a scroll overlaps itself. Padding and any bytes after the frame are left alone.
@@ -111,6 +115,9 @@ call takes, or how much memory planning needs.
 - That the list is a good one: that scrolls are found and fitted to their panes, that rectangles are
   tight, and that merges pay. It's a search, and needn't find the cheapest list. A planner that
   answered every change with a full repaint would meet all of the claims.
+  tests/thrift.tests compares its cost with the list that the application would write itself: at most
+  1.5 times that for one scrolled pane, or two of text or noise, and 3 times for lines that meet.
+  NOTES.md lists the cases where it's known to do worse.
 - That the planner gives exactly the lists of its plain version, which is in tests/plain.
 - The built library as C calls it, on random windows from four threads and on frames up to 8K.
 - That the lists are the same with a limit of 1 to 4 threads, with no limit, and with up to 7
