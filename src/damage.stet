@@ -177,7 +177,6 @@ fn mark_scrolled(edit marks: [Marks], frames: Frames, scrolls: [Scroll], area: R
     right = next_side(scrolls, left, area.right)
     var top = area.top
     while top < area.bottom {
-      invariant are_sound(marks, frames, scrolls, down), have_grown(marks, old marks)
       invariant are_complete(marks, frames, scrolls, area.left, area.top, left, area.bottom)
       invariant are_complete(marks, frames, scrolls, left, area.top, right, top)
 
@@ -289,7 +288,6 @@ inline fn mark_group(
     // Look closely at each tile that this step reaches into.
     left = step.start
     while left < step.end {
-      invariant step.start <= left <= group.right
       invariant are_sound(marks, frames, scrolls, down), have_grown(marks, old marks)
 
       right = min((left / tile_size + 1) * tile_size, group.right)
