@@ -1,31 +1,10 @@
 # Notes
 
 ## Open questions
-- **Does "byte for byte" include the padding after each row?** We assume not. Padding isn't part of
-  the picture, so it's never compared and never written.
-- **What should happen when the frames differ and the capacity is 0?** No list can then be both
-  right and short enough, so the call fails.
-- **What does a step cost?** SPEC.md gives no prices, and they differ by platform. So the caller
-  passes them: one for each step and one for each pixel, for uploads and for copies.
-- **Should sideways scrolling be recognized?** SPEC.md speaks of "bands of rows", so we assume not.
-  It's uploaded like any other change.
-- **May `repaint_apply` start threads?** We assume not, since it promises not to allocate. It's now
-  about a third of the time for a desktop's frames, and is limited by one core's speed at copying.
 - **Should a caller's mistake be refused, and not abort the process?** A negative number, an empty
   rectangle or overlapping buffers abort it, unless the call is in `repaint_TRY`. We assume that only
   a bug makes one. But a caller that clips a list can make an empty rectangle, and a bottom-up bitmap
   has a negative stride. Refusing them would take plain integers in the header, and a check of our own.
-- **How close to the cheapest does a list have to be?** SPEC.md only limits it to a full repaint, so
-  we assume that these are acceptable. Each would take more searching to mend.
-  - With less than about two steps of capacity for each scrolled pane, scrolls can crowd out the
-    uploads. Two panes may then get a full repaint at a capacity of 3, where 56% would do, and one more
-    step of capacity can make a list a little dearer.
-  - A pane that only repeats itself, such as stripes with no text, may be missed if the same pattern
-    is above it. Panes of flat color that scroll side by side may be taken for one. Either can cost up to
-    about 6 times the obvious list.
-  - A pane that scrolls under a video or a popup that covers half of it may be copied only in part, at
-    up to twice the cost of copying it all.
-  - A nearly empty area that moves along with a busy one is copied with it, or neither is.
 
 ## Rules that must always hold
 1. After I apply the list, my old buffer shows the new frame byte for byte, even if a scroll
@@ -38,6 +17,11 @@
    A mistake such as a negative position stops the call instead, before it writes anything.
 
 ## Other rules
+- The padding after each row is never compared or written.
+- A capacity of 0 is refused when the frames differ.
+- The caller gives the prices: one for each step and one for each pixel, for uploads and for copies.
+- Applying stays on the caller's thread.
+- Sideways scrolling is uploaded like any other change, for now.
 - A list has its scrolls first and its uploads last. Uploads may overlap each other.
 - The changes within one 32 by 32 tile are uploaded together, with whatever lies between them.
 - A list has at most 16 scrolls, and they take at most half of the capacity, rounded up.
@@ -46,3 +30,13 @@
   a pane that's narrower than 63 pixels may be uploaded instead.
 - If two bands trade places, only one is copied, since it overwrites the other.
 - A frame with no width or no height gives an empty list, and needs no buffer.
+- A list needn't be the cheapest. These dear cases are accepted as known limits.
+  - With less than about two steps of capacity for each scrolled pane, scrolls can crowd out the
+    uploads. Two panes may then get a full repaint at a capacity of 3, where 56% would do, and one more
+    step of capacity can make a list a little dearer.
+  - A pane that only repeats itself, such as stripes with no text, may be missed if the same pattern
+    is above it. Panes of flat color that scroll side by side may be taken for one. Either can cost up to
+    about 6 times the obvious list.
+  - A pane that scrolls under a video or a popup that covers half of it may be copied only in part, at
+    up to twice the cost of copying it all.
+  - A nearly empty area that moves along with a busy one is copied with it, or neither is.

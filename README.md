@@ -47,6 +47,8 @@ bool present(uint8_t *shown, const uint8_t *drawn, int width, int height) {
   may. A rectangle's `right` and `bottom` lie just outside it.
 - **Costs.** You set a price for each upload, each uploaded pixel, each scroll and each scrolled
   pixel, in any one unit. The defaults are a guess, so measure your platform's.
+- **Capacity.** Allow at least two steps for each pane that may scroll, and a few more. 16 suits
+  most windows. With too few, the list is still right, but may cost much more.
 - **Frames.** Both have the same layout, in any pixel format with whole bytes. The stride is in
   bytes. After a resize, repaint everything.
 - **Refusals.** A call returns a `repaint_Problem` for a bad layout, a short buffer, a step outside
