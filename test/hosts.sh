@@ -14,7 +14,7 @@ compile() {
     "$out/c/librepaint.a" -pthread -o "$out/$program" "$@"
 }
 
-for program in demo checks bench load; do compile "$program"; done
+for program in demo checks refusals bench load; do compile "$program"; done
 compile threads -Wl,--wrap=pthread_create,--wrap=pthread_join
 
 "$out/demo" > "$out/demo.txt"
@@ -29,6 +29,8 @@ The document scrolls by 48 rows
   upload 2x64 at (400, 152)
   upload 650x48 at (150, 552)
 END
+
+"$out/refusals"
 
 "$out/bench" 1920 1080 1
 "$out/bench" 7680 4320 1
