@@ -7,6 +7,11 @@ out=${1:-dist/native}
 [ $# -eq 0 ] || shift
 stet build --lib c repaint.stet -o "$out/c" "$@"
 
+# A `where` or a `require` on an export's argument is tested before the call begins, and aborts the
+# process. The claims say nothing about such a call, so the exports may have neither.
+if grep -E '; +// (\w+ )?where ' "$out/c/repaint.h"; then exit 1; fi
+if grep -o '"requires":\[[^]].*' "$out/c/repaint.json"; then exit 1; fi
+
 compile() {
   program=$1
   shift

@@ -7,14 +7,6 @@
 enum { THREADS = 4 };
 static int windows_per_thread = 1500, max_side = 260;
 
-static int64_t below(uint32_t *seed, int64_t limit) { return scramble(++*seed) % limit; }
-
-// Zero half of the time. C leaves the order of operands open, so the two numbers are drawn in turn.
-static int64_t maybe_below(uint32_t *seed, int64_t limit) {
-  int64_t is_drawn = below(seed, 2);
-  return is_drawn * below(seed, limit);
-}
-
 static repaint_Rect any_area(uint32_t *seed, repaint_Layout layout) {
   // Areas reach the window's edges often, as panes do.
   int64_t left = maybe_below(seed, layout.width), top = maybe_below(seed, layout.height);

@@ -99,7 +99,124 @@ static void try_minimized_window(void) {
   EXPECT(applying(no_buffer, no_frame, layout, STEPS(upload(0, 0, 0, 3))) == repaint_Problem_bad_layout);
 }
 
+// What follows says in plain C how any call has to end. Its sums have 128 bits, so none overflows.
+
+static bool is_size(int64_t number) { return 0 <= number && number <= INT32_MAX; }
+
+static int frame_problem(repaint_Layout layout, size_t buffer_size) {
+  __int128 row_size = (__int128)layout.width * layout.bytes_per_pixel;
+  if (!is_size(layout.width) || !is_size(layout.height) || !is_size(layout.bytes_per_pixel) ||
+      !is_size(layout.stride) || layout.bytes_per_pixel == 0 || row_size > layout.stride) {
+    return repaint_Problem_bad_layout;
+  }
+
+  bool has_pixels = layout.width > 0 && layout.height > 0;
+  bool is_short = has_pixels && (__int128)(layout.height - 1) * layout.stride + row_size > buffer_size;
+  return is_short ? repaint_Problem_buffer_too_small : OK;
+}
+
+// An upload reads the rows that it writes.
+static repaint_Scroll rows_of(repaint_Step step) {
+  return step.kind == repaint_Step_scroll ? step.scroll : (repaint_Scroll){step.upload, step.upload.top};
+}
+
+static bool fits(repaint_Step step, repaint_Layout layout) {
+  repaint_Rect to = rows_of(step).to;
+  int64_t from_top = rows_of(step).from_top;
+  return 0 <= to.left && to.left <= to.right && to.right <= layout.width &&
+         0 <= to.top && to.top <= to.bottom && to.bottom <= layout.height &&
+         0 <= from_top && from_top <= layout.height - ((__int128)to.bottom - to.top);
+}
+
+static bool is_empty(repaint_Step step) {
+  repaint_Rect to = rows_of(step).to;
+  return to.left == to.right || to.top == to.bottom;
+}
+
+enum { ROOM = 128 };  // Each drawn buffer lies in so many bytes, which are all compared.
+
+static void carry_out(uint8_t *buffer, const uint8_t *after, repaint_Layout layout, repaint_Step step) {
+  if (is_empty(step)) return;
+
+  uint8_t source[ROOM];
+  memcpy(source, step.kind == repaint_Step_scroll ? buffer : after, ROOM);
+  repaint_Rect to = rows_of(step).to;
+  for (int64_t y = to.top; y < to.bottom; y++) {
+    for (int64_t at = to.left * layout.bytes_per_pixel; at < to.right * layout.bytes_per_pixel; at++) {
+      buffer[y * layout.stride + at] = source[(y - to.top + rows_of(step).from_top) * layout.stride + at];
+    }
+  }
+}
+
+// Usually from `low` to `high`. Otherwise it's near one of those, or near where 32 or 64 bits wrap.
+static int64_t any_number(uint32_t *seed, int64_t low, int64_t high) {
+  if (below(seed, 12)) return low + below(seed, high - low + 1);
+
+  int64_t edges[] = {low, high, 0, INT32_MAX, INT32_MIN, (int64_t)1 << 32, (int64_t)1 << 62, INT64_MAX, INT64_MIN};
+  uint64_t edge = edges[below(seed, sizeof edges / sizeof *edges)];
+  return (int64_t)(edge + below(seed, 5) - 2);
+}
+
+static repaint_Step any_step(uint32_t *seed, int64_t width, int64_t height) {
+  int64_t x = below(seed, width + 1), y = below(seed, height + 1);
+  int64_t left = any_number(seed, 0, x), top = any_number(seed, 0, y);
+  int64_t right = any_number(seed, x, width), bottom = any_number(seed, y, height);
+  return below(seed, 2) ? upload(left, top, right, bottom) : copy(left, top, right, bottom, any_number(seed, 0, y));
+}
+
+// Plans and applies in a small window, with some of the numbers gone wrong. Returns how applying ended.
+static int try_any_numbers(uint32_t *seed) {
+  int64_t width = below(seed, 6), height = below(seed, 6), pixel_size = 1 + below(seed, 4);
+  repaint_Layout layout;
+  layout.width = any_number(seed, width, width);
+  layout.height = any_number(seed, height, height);
+  layout.bytes_per_pixel = any_number(seed, pixel_size, pixel_size);
+  layout.stride = any_number(seed, width * pixel_size, width * pixel_size + 3);
+
+  uint8_t buffer[ROOM], drawn[ROOM], wanted[ROOM];
+  for (int i = 0; i < ROOM; i++) buffer[i] = wanted[i] = i, drawn[i] = ~i;
+  size_t old_size = ROOM - maybe_below(seed, ROOM + 1), new_size = ROOM - maybe_below(seed, ROOM + 1);
+  repaint_Bytes before = {buffer, old_size}, after = {drawn, new_size};
+  int ending = frame_problem(layout, old_size < new_size ? old_size : new_size);
+
+  repaint_StepList plan;
+  uint64_t capacity = below(seed, 3);
+  bool lacks_capacity = ending == OK && capacity == 0 && layout.width > 0 && layout.height > 0;
+  EXPECT(planning(before, after, layout, capacity, &plan) == (lacks_capacity ? repaint_Problem_no_capacity : ending));
+  for (size_t i = 0; i < plan.size; i++) EXPECT(fits(plan.data[i], layout) && !is_empty(plan.data[i]));
+  repaint_drop_StepList(&plan);
+
+  repaint_Step steps[3];
+  size_t count = below(seed, 4);
+  for (size_t i = 0; i < count; i++) {
+    steps[i] = any_step(seed, width, height);
+    if (ending == OK && !fits(steps[i], layout)) ending = repaint_Problem_step_outside_frame;
+  }
+
+  for (size_t i = 0; ending == OK && i < count; i++) carry_out(wanted, drawn, layout, steps[i]);
+  EXPECT(applying((repaint_MutableBytes){buffer, old_size}, after, layout, (repaint_StepSlice){steps, count}) == ending);
+  EXPECT(memcmp(buffer, wanted, ROOM) == 0);
+  return ending;
+}
+
+static void try_many_calls(void) {
+  enum { CALLS = 1000000 };
+  uint32_t seed = 0;
+  int successes = 0, refusals[4] = {0};
+  for (int n = 0; n < CALLS; n++) {
+    int ending = try_any_numbers(&seed);
+    if (ending == OK) successes++;
+    else refusals[ending]++;
+  }
+
+  // Each way to end has to be common, or the others would hide it.
+  EXPECT(successes > CALLS / 20 && refusals[repaint_Problem_bad_layout] > CALLS / 20);
+  EXPECT(refusals[repaint_Problem_buffer_too_small] > CALLS / 20);
+  EXPECT(refusals[repaint_Problem_step_outside_frame] > CALLS / 20);
+}
+
 int main(void) {
+  try_many_calls();
   try_steps_outside();
   try_empty_steps();
   try_layouts();

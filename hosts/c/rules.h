@@ -20,6 +20,14 @@ static inline uint32_t scramble(uint32_t n) {
   return n ^ n >> 16;
 }
 
+static inline int64_t below(uint32_t *seed, int64_t limit) { return scramble(++*seed) % limit; }
+
+// Zero half of the time. C leaves the order of operands open, so the two numbers are drawn in turn.
+static inline int64_t maybe_below(uint32_t *seed, int64_t limit) {
+  int64_t is_drawn = below(seed, 2);
+  return is_drawn * below(seed, limit);
+}
+
 static inline double now_ms(void) {
   struct timespec time;
   clock_gettime(CLOCK_MONOTONIC, &time);
