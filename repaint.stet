@@ -8,11 +8,13 @@ import ./src/meaning {
   byte_after, byte_at, cost_of, has_room, has_scrolls_first, makes_sense, stays_inside,
 }
 import ./src/planner { cheapest_list }
+import ./src/raw
 import ./src/steps { Step, move_rows, upload_rows }
 import ./src/survey { survey }
 
 // Why a call was refused.
-// - bad_layout: a pixel has no bytes, or a row is longer than the stride.
+// - bad_layout: one of its numbers is negative or above INT32_MAX, a pixel has no bytes, or a row
+//   is longer than the stride.
 // - buffer_too_small: a buffer ends before the layout's last pixel.
 // - no_capacity: the frames differ, but the list may have no steps.
 // - step_outside_frame: a step would read or write outside the frame.
@@ -26,8 +28,13 @@ export fn default_costs() -> Costs {
 
 // Returns at most `capacity` steps that turn the frame `before` into `after`, and that cost no more
 // than one upload of the whole frame. Both frames have the given layout.
-export fn plan(before: [u8], after: [u8], layout: Layout, costs: Costs, capacity: u64) -> List<Step>
-    fails Problem {
+export fn plan(
+  before: [u8],
+  after: [u8],
+  layout: raw.Layout,
+  costs: Costs,
+  capacity: u64,
+) -> List<Step> fails Problem {
   claim never panics
   claim terminates
 
@@ -66,10 +73,10 @@ export fn plan(before: [u8], after: [u8], layout: Layout, costs: Costs, capacity
   claim (fails :buffer_too_small) == (makes_sense(layout) and not fits)
   claim never fails :step_outside_frame
 
-  check_buffers(layout, before.size, after.size)
-  if layout.width == 0 or layout.height == 0 { return [] }
+  checked = checked_layout(layout, before.size, after.size)
+  if checked.width == 0 or checked.height == 0 { return [] }
 
-  frames = Frames { before, after, layout }
+  frames = Frames { before, after, layout: checked }
   if capacity == 0 {
     tile_rows = survey(frames, false)
     proof clean_means_finished(tile_rows, frames, [])
@@ -83,7 +90,7 @@ export fn plan(before: [u8], after: [u8], layout: Layout, costs: Costs, capacity
 
 // Carries out the steps on `buffer`, in order and in place. Uploads are read from `after`, the new
 // frame. If the call is refused, the buffer is left as it was.
-export fn apply(edit buffer: [u8], after: [u8], layout: Layout, steps: [Step]) fails Problem {
+export fn apply(edit buffer: [u8], after: [u8], layout: raw.Layout, steps: [Step]) fails Problem {
   claim never panics
   claim never allocates
   claim terminates
@@ -114,8 +121,8 @@ export fn apply(edit buffer: [u8], after: [u8], layout: Layout, steps: [Step]) f
     }
   }
 
-  check_buffers(layout, buffer.size, after.size)
-  if not steps.all(step => step.is_inside(layout)) { fail :step_outside_frame }
+  checked = checked_layout(layout, buffer.size, after.size)
+  if not steps.all(step => step.is_inside(checked)) { fail :step_outside_frame }
 
   for at, step in steps {
     invariant every y: Size {
@@ -126,13 +133,16 @@ export fn apply(edit buffer: [u8], after: [u8], layout: Layout, steps: [Step]) f
     }
 
     match step {
-      :scroll(scroll) => move_rows(edit buffer, layout, scroll)
-      :upload(area) => upload_rows(edit buffer, after, layout, area)
+      :scroll(scroll) => move_rows(edit buffer, checked, scroll)
+      :upload(area) => upload_rows(edit buffer, after, checked, area)
     }
   }
 }
 
-fn check_buffers(layout: Layout, before_size: Size, after_size: Size) fails Problem {
+// Returns the same layout, unless it's bad or a buffer is too small for it.
+fn checked_layout(given: raw.Layout, before_size: Size, after_size: Size) -> Layout fails Problem {
+  layout = Layout.of(given) else fail :bad_layout
   if not layout.is_valid() { fail :bad_layout }
   if not layout.fits_in(before_size) or not layout.fits_in(after_size) { fail :buffer_too_small }
+  layout
 }

@@ -314,7 +314,7 @@ pub inline fn next_wrong_step(
     not is_wrong_pixel(frames, scrolls, x, y)
   }
 
-  Layout { stride, bytes_per_pixel: size, .. } = frames.layout
+  (stride, size) = (frames.layout.stride, frames.layout.bytes_per_pixel)
   start = group.left * size
   shown = frames.before[from_top * stride + start..]
   wanted = frames.after[group.top * stride + start..]

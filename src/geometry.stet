@@ -1,6 +1,7 @@
 // Rectangles, and where a frame's pixels lie in its buffer.
 
 import ./meaning { lie_within }
+import ./raw
 
 pub const max_extent = 0x7fff_ffff
 
@@ -91,9 +92,12 @@ pub fn bounds(areas: [Rect]) -> Rect? {
   all
 }
 
-// The shape of a frame. Row y starts at byte y * stride, and whatever lies between one row's last
-// pixel and the next row is padding. Pixels are only compared and copied, so any format will do.
-pub data Layout { width: Extent, height: Extent, bytes_per_pixel: Extent, stride: Extent }
+// A caller's layout, once each of its numbers is known to be an Extent.
+pub type Layout = raw.Layout
+  where 0 <= it.width <= max_extent,
+    0 <= it.height <= max_extent,
+    0 <= it.bytes_per_pixel <= max_extent,
+    0 <= it.stride <= max_extent
 
 // The bytes in a row, without its padding.
 pub fn Layout.row_size(self) -> Int { @width * @bytes_per_pixel }

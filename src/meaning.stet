@@ -2,12 +2,22 @@
 // the start of a row.
 
 import ./costs { Costs }
-import ./geometry { Frames, Layout, Rect }
+import ./geometry { Frames, Rect }
+import ./raw { Layout }
 import ./steps { Scroll, Step }
 
-// Whether a pixel has bytes, and a row's pixels end before the next row starts.
+// Whether a number is from 0 to C's INT32_MAX.
+spec fn is_size(number: Int) -> Bool { 0 <= number <= 2_147_483_647 }
+
+// Whether its numbers are sizes, a pixel has bytes, and a row's pixels end before the next row
+// starts.
 pub spec fn makes_sense(layout: Layout) -> Bool {
-  layout.bytes_per_pixel > 0 and layout.width * layout.bytes_per_pixel <= layout.stride
+  is_size(layout.width)
+    and is_size(layout.height)
+    and is_size(layout.bytes_per_pixel)
+    and is_size(layout.stride)
+    and layout.bytes_per_pixel > 0
+    and layout.width * layout.bytes_per_pixel <= layout.stride
 }
 
 // Whether the layout makes sense, and a buffer of this size reaches its last pixel.

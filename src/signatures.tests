@@ -1,5 +1,5 @@
 import random
-import ./geometry { Layout }
+import ./raw { Layout }
 import ./survey { survey }
 
 test "every byte of a strip counts, whatever its length" {

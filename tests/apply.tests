@@ -1,5 +1,5 @@
-import ../repaint { apply }
-import ../src/geometry { Layout }
+import ../repaint { apply, default_costs, plan }
+import ../src/raw { Layout }
 import ../src/steps { Step }
 import ./model { plainly_applied, rect, scroll, upload }
 
@@ -51,6 +51,22 @@ test "a bad layout or a short buffer is refused" {
   expect apply(edit buffer, after, Layout { ..narrow, bytes_per_pixel: 0 }, []) fails :bad_layout
   expect apply(edit buffer[..10], after, narrow, []) fails :buffer_too_small
   expect apply(edit buffer, after[..10], narrow, []) fails :buffer_too_small
+}
+
+test "a size that's negative or too large is a bad layout, even if the frame is empty" {
+  bad = each(-1, -3, 0x8000_0000, Int.min_value(), Int.max_value())
+  good = each(narrow, Layout { ..narrow, width: 0 }, Layout { ..narrow, height: 0 })
+  layout = each(
+    Layout { ..good, width: bad },
+    Layout { ..good, height: bad },
+    Layout { ..good, bytes_per_pixel: bad },
+    Layout { ..good, stride: bad },
+  )
+
+  var buffer = copy "ab.cd.ef.gh".bytes
+  expect plan(buffer, "AB!CD!EF!GH", layout, default_costs(), 16) fails :bad_layout
+  expect apply(edit buffer, "AB!CD!EF!GH", layout, [upload(0, 0, 1, 1)]) fails :bad_layout
+  expect buffer == "ab.cd.ef.gh".bytes
 }
 
 type Small = Int where 0 <= it < 6

@@ -1,7 +1,8 @@
 import random
 import ../repaint { apply, default_costs, plan }
 import ../src/costs { Costs }
-import ../src/geometry { Frames, Layout, Rect, max_extent }
+import ../src/geometry { Frames, Rect, max_extent }
+import ../src/raw { Layout }
 import ../src/steps { Step }
 import ./model { plain_cost, plainly_applied, rect, scroll, step_costing, upload }
 import ./plain/planner { plain_plan }

@@ -1,7 +1,8 @@
 // Draws pairs of frames for the tests.
 
 import random
-import ../src/geometry { Layout, Rect }
+import ../src/geometry { Rect }
+import ../src/raw { Layout }
 
 pub data Scene { layout: Layout, before: List<u8>, after: List<u8> }
 
