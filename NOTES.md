@@ -1,10 +1,7 @@
 # Notes
 
 ## Open questions
-- **Should a caller's mistake be refused, and not abort the process?** A negative number, an empty
-  rectangle or overlapping buffers abort it, unless the call is in `repaint_TRY`. We assume that only
-  a bug makes one. But a caller that clips a list can make an empty rectangle, and a bottom-up bitmap
-  has a negative stride. Refusing them would take plain integers in the header, and a check of our own.
+None.
 
 ## Rules that must always hold
 1. After I apply the list, my old buffer shows the new frame byte for byte, even if a scroll
@@ -13,8 +10,9 @@
 3. The list never costs more than a full repaint.
 4. Identical frames give an empty list.
 5. No step reaches outside the window, and nothing is written outside its pixels.
-6. A list or a buffer that doesn't fit the window is refused, and my buffer is left as it was.
-   A mistake such as a negative position stops the call instead, before it writes anything.
+6. A layout, a buffer or a list that doesn't fit the window is refused, whatever numbers it has, and
+   my buffer is left as it was.
+7. Every step of a planned list has at least one pixel, and lies inside the window.
 
 ## Other rules
 - The padding after each row is never compared or written.

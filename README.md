@@ -51,13 +51,20 @@ bool present(uint8_t *shown, const uint8_t *drawn, int width, int height) {
   most windows. With too few, the list is still right, but may cost much more.
 - **Frames.** Both have the same layout, in any pixel format with whole bytes. The stride is in
   bytes. After a resize, repaint everything.
-- **Refusals.** A call returns a `repaint_Problem` for a bad layout, a short buffer, a step outside
-  the frame, or a capacity of 0 when the frames differ.
-- **Mistakes that stop a call.** A size or position that's negative or above `INT32_MAX`, an empty
-  rectangle, a step of no known kind, or `repaint_apply` with two buffers that overlap aborts the
-  process, as running out of memory does. So a stride can't be negative, and two views that lie side
-  by side in one picture count as overlapping. Make the call inside `repaint_TRY` to get a status
-  instead.
+- **Refusals.** No number in a layout or a step stops a call, whatever its value. A refused call
+  changes nothing, and returns a `repaint_Problem` that names the first of these that applies:
+  1. `bad_layout`: a width, height, pixel size or stride is negative or above `INT32_MAX`, a pixel
+     has no bytes, or a row is longer than the stride. That holds even if the frame is empty.
+  2. `buffer_too_small`: a buffer ends before the frame's last pixel.
+  3. `no_capacity`, in planning: the capacity is 0 and the frames differ. Or `step_outside_frame`,
+     in applying: some step doesn't fit, so the whole list is refused.
+- **Steps that fit.** A step fits if `0 <= left <= right <= width` and `0 <= top <= bottom <= height`.
+  A scroll also needs `0 <= from_top <= height - (bottom - top)`. One that fits and has no pixels, as
+  clipping may leave, does nothing. Planning never gives one.
+- **What can stop a call.** Overlapping buffers in `repaint_apply`, a step of no known kind, and
+  running out of memory abort the process. Buffers overlap if the old one shares any byte with
+  another argument, so two views that lie side by side in one picture do. Make the call inside
+  `repaint_TRY` to get a status instead.
 
 The library keeps no state, so any thread may call it. `repaint_plan` shares a large frame among the
 idle cores, on threads that end before it returns, and gives the same list on any number of them.
@@ -90,21 +97,21 @@ at 4K costs 5% of a full repaint. Its slowest case, with the rows shuffled, take
 
 ## What's proved
 
-For all frames, lists, prices and capacities, of the tuned code that C calls, unless the call makes
-one of the mistakes that stop it. The claims are in repaint.stet and proved.stet, and
-src/meaning.stet defines their terms.
+For all frames, prices and capacities, and any 64-bit numbers in a layout or a step, of the tuned
+code that C calls, unless one of those three things stops the call. The claims are in repaint.stet
+and proved.stet, and src/meaning.stet defines their terms.
 
 - Applying the planned list leaves the new frame's pixels in the old buffer, byte for byte, even
   when a scroll overlaps itself. Padding and any bytes after the frame are left alone.
-- The list is never longer than the capacity, never costs more than one upload of the whole frame,
-  and never reaches outside the frame.
+- The list is never longer than the capacity, and never costs more than one upload of the whole
+  frame. Each of its steps has at least one pixel, and lies inside the frame.
 - The list is empty exactly when the two frames' pixels are identical.
 - Its scrolls come before its uploads. There are at most 16, in at most half of the capacity,
   rounded up.
 - Planning is refused exactly for a bad layout, a short buffer, or a capacity of 0 when the frames
   differ. So a capacity of 1 is always enough.
-- Applying any list carries out its steps in order. It's refused exactly for a bad layout, a short
-  buffer or a step outside the frame, and then changes nothing.
+- Applying any list carries out its steps in order, and an empty one does nothing. It's refused
+  exactly for a bad layout, a short buffer or a step that doesn't fit, and then changes nothing.
 - A refusal's `repaint_Problem` names the first of those reasons that applies.
 - Both calls always end and never panic, if there's enough memory. Applying allocates none.
 
@@ -122,6 +129,8 @@ call takes, or how much memory planning needs.
   NOTES.md lists the cases where it's known to do worse.
 - That the planner gives exactly the lists of its plain version, which is in tests/plain.
 - The built library as C calls it, on random windows from four threads and on frames up to 8K.
+- That the built library refuses bad numbers as the source does, outside `repaint_TRY`, in a million
+  drawn calls. test/hosts.sh also checks that the header puts no range on any argument.
 - That the lists are the same with a limit of 1 to 4 threads, with no limit, and with up to 7
   helpers, which several callers may share. The same test counts threads: a limit of 1 starts none,
   only helpers outlast a call, and applying starts none.
@@ -131,5 +140,5 @@ call takes, or how much memory planning needs.
 
 ## What's checked at run time
 
-The mistakes that stop a call are checked as it begins. Nothing checks that C passes true buffer
-sizes, or that it doesn't draw into a frame during a call.
+`repaint_apply` checks for overlapping buffers and for a step of no known kind as it begins. Nothing
+checks that C passes true buffer sizes, or that it doesn't draw into a frame during a call.

@@ -3,13 +3,13 @@
 import ./src/boxing { clean_means_finished }
 import ./src/costs { Costs }
 import ./src/damage { damaged_columns }
-import ./src/geometry { Extent, Frames, Layout, max_extent }
+import ./src/geometry { Extent, Frames, Layout, Rect, max_extent }
 import ./src/meaning {
-  byte_after, byte_at, cost_of, has_room, has_scrolls_first, makes_sense, stays_inside,
+  byte_after, byte_at, cost_of, has_pixels, has_room, has_scrolls_first, makes_sense, stays_inside,
 }
 import ./src/planner { cheapest_list }
-import ./src/raw
-import ./src/steps { Step, move_rows, upload_rows }
+import ./src/raw { Step }
+import ./src/steps { Scroll, move_rows, upload_rows }
 import ./src/survey { survey }
 
 // Why a call was refused.
@@ -17,7 +17,7 @@ import ./src/survey { survey }
 //   is longer than the stride.
 // - buffer_too_small: a buffer ends before the layout's last pixel.
 // - no_capacity: the frames differ, but the list may have no steps.
-// - step_outside_frame: a step would read or write outside the frame.
+// - step_outside_frame: a step's edges are out of order, or outside the frame.
 pub type Problem = bad_layout | buffer_too_small | no_capacity | step_outside_frame
 
 // Prices to start from, until you've measured your own. One more step costs as much as uploading
@@ -46,7 +46,7 @@ export fn plan(
   }
 
   claim if succeeds {
-    every step in result { stays_inside(step, layout) }
+    every step in result { has_pixels(step) and stays_inside(step, layout) }
   }
 
   claim if succeeds { result.size <= capacity }
@@ -89,7 +89,8 @@ export fn plan(
 }
 
 // Carries out the steps on `buffer`, in order and in place. Uploads are read from `after`, the new
-// frame. If the call is refused, the buffer is left as it was.
+// frame. A step that fits and has no pixels does nothing. If the call is refused, the buffer is
+// left as it was.
 export fn apply(edit buffer: [u8], after: [u8], layout: raw.Layout, steps: [Step]) fails Problem {
   claim never panics
   claim never allocates
@@ -133,8 +134,14 @@ export fn apply(edit buffer: [u8], after: [u8], layout: raw.Layout, steps: [Step
     }
 
     match step {
-      :scroll(scroll) => move_rows(edit buffer, checked, scroll)
-      :upload(area) => upload_rows(edit buffer, after, checked, area)
+      :scroll(scroll) => {
+        to = Rect.from_raw(scroll.to) else continue
+        move_rows(edit buffer, checked, Scroll { to, from_top: scroll.from_top })
+      }
+      :upload(given) => {
+        area = Rect.from_raw(given) else continue
+        upload_rows(edit buffer, after, checked, area)
+      }
     }
   }
 }

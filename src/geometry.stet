@@ -41,6 +41,23 @@ pub fn Span.parts(self, min_size: Extent = 1) -> List<Span> {
 pub data Rect { left: Extent, top: Extent, right: Extent, bottom: Extent }
   where left < right, top < bottom
 
+// Whether the rectangle would fit the largest frame.
+pub fn is_in_range(area: raw.Rect) -> Bool {
+  0 <= area.left <= area.right <= max_extent and 0 <= area.top <= area.bottom <= max_extent
+}
+
+// Returns the same rectangle, or none if it's empty.
+pub fn Rect.from_raw(area: raw.Rect) -> Rect? {
+  require is_in_range(area)
+
+  if area.left == area.right or area.top == area.bottom { return none }
+  Rect { left: area.left, top: area.top, right: area.right, bottom: area.bottom }
+}
+
+pub fn Rect.to_raw(self) -> raw.Rect {
+  raw.Rect { left: @left, top: @top, right: @right, bottom: @bottom }
+}
+
 pub fn Rect.width(self) -> Extent { @right - @left }
 pub fn Rect.height(self) -> Extent { @bottom - @top }
 pub fn Rect.pixel_count(self) -> Int { @width() * @height() }

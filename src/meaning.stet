@@ -3,8 +3,8 @@
 
 import ./costs { Costs }
 import ./geometry { Frames, Rect }
-import ./raw { Layout }
-import ./steps { Scroll, Step }
+import ./raw { Layout, Step }
+import ./steps { Scroll, upload_step }
 
 // Whether a number is from 0 to C's INT32_MAX.
 spec fn is_size(number: Int) -> Bool { 0 <= number <= 2_147_483_647 }
@@ -31,10 +31,24 @@ pub spec fn has_room(layout: Layout, buffer_size: Int) -> Bool {
 // Whether all that the step reads and writes is inside the frame.
 pub spec fn stays_inside(step: Step, layout: Layout) -> Bool {
   match step {
-    :upload(area) => area.right <= layout.width and area.bottom <= layout.height
-    :scroll(Scroll { to, from_top }) =>
-      to.right <= layout.width and max(to.top, from_top) + to.bottom - to.top <= layout.height
+    :upload(area) => is_in_frame(area, layout)
+    :scroll(raw.Scroll { to, from_top }) =>
+      is_in_frame(to, layout) and 0 <= from_top and from_top + to.bottom - to.top <= layout.height
   }
+}
+
+spec fn is_in_frame(area: raw.Rect, layout: Layout) -> Bool {
+  0 <= area.left <= area.right <= layout.width and 0 <= area.top <= area.bottom <= layout.height
+}
+
+// Whether the step writes at least one pixel.
+pub spec fn has_pixels(step: Step) -> Bool {
+  area = match step {
+    :upload(uploaded) => uploaded
+    :scroll(scroll) => scroll.to
+  }
+
+  area.left < area.right and area.top < area.bottom
 }
 
 pub spec fn byte_at(frame: [u8], layout: Layout, column: Int, y: Int) -> u8 {
@@ -43,6 +57,10 @@ pub spec fn byte_at(frame: [u8], layout: Layout, column: Int, y: Int) -> u8 {
 
 // Whether the byte belongs to one of the area's pixels.
 pub spec fn holds(area: Rect, layout: Layout, column: Int, y: Int) -> Bool {
+  raw_holds(area.to_raw(), layout, column, y)
+}
+
+spec fn raw_holds(area: raw.Rect, layout: Layout, column: Int, y: Int) -> Bool {
   area.top <= y < area.bottom
     and area.left * layout.bytes_per_pixel <= column < area.right * layout.bytes_per_pixel
 }
@@ -59,8 +77,8 @@ pub spec fn byte_after(
   last = steps.last() else return byte_at(before, layout, column, y)
   earlier = steps[..steps.size - 1]
   match last {
-    :upload(area) if holds(area, layout, column, y) => byte_at(after, layout, column, y)
-    :scroll(scroll) if holds(scroll.to, layout, column, y) =>
+    :upload(area) if raw_holds(area, layout, column, y) => byte_at(after, layout, column, y)
+    :scroll(scroll) if raw_holds(scroll.to, layout, column, y) =>
       byte_after(earlier, before, after, layout, column, y - scroll.to.top + scroll.from_top)
     else => byte_after(earlier, before, after, layout, column, y)
   }
@@ -121,14 +139,14 @@ pub spec fn cost_of(steps: [Step], costs: Costs) -> Int {
 }
 
 pub spec fn cost_of_uploads(areas: [Rect], costs: Costs) -> Int {
-  cost_of(areas.map(area => Step.upload(area)), costs)
+  cost_of(areas.map(area => upload_step(area)), costs)
 }
 
 pub spec fn cost_of_step(step: Step, costs: Costs) -> Int {
   match step {
     :upload(area) => Int(costs.per_upload)
       + (area.right - area.left) * (area.bottom - area.top) * costs.per_uploaded_pixel
-    :scroll(Scroll { to, .. }) =>
+    :scroll(raw.Scroll { to, .. }) =>
       Int(costs.per_scroll) + (to.right - to.left) * (to.bottom - to.top) * costs.per_scrolled_pixel
   }
 }

@@ -4,6 +4,7 @@ import ./costs { Costs }
 import ./geometry { Extent, Rect, bounds, max_extent }
 import ./meaning { cost_of_step, cost_of_uploads, enclose, lie_within }
 import ./nearest { Sieve, waste }
+import ./steps { upload_step }
 
 // With no more rectangles than this, there's time to compare every pair before each merge.
 const few = 64
@@ -15,7 +16,7 @@ pub fn cover(damage: [Rect], costs: Costs, limit: Extent) -> List<Rect> {
   claim never panics
   claim result.size <= limit, enclose(result, damage), stay_within(result, damage)
   claim if bounds(damage) is some(box) {
-    cost_of_uploads(result, costs) <= cost_of_step(:upload(box), costs)
+    cost_of_uploads(result, costs) <= cost_of_step(upload_step(box), costs)
   } else {
     result.is_empty()
   }
@@ -52,7 +53,7 @@ fn merged(damage: [Rect], costs: Costs, limit: Extent) -> List<Rect> {
   claim never panics
   claim result.size <= limit, enclose(result, damage), stay_within(result, damage)
   claim if bounds(damage) is some(box) {
-    cost_of_uploads(result, costs) <= cost_of_step(:upload(box), costs)
+    cost_of_uploads(result, costs) <= cost_of_step(upload_step(box), costs)
   } else {
     result.is_empty()
   }

@@ -8,13 +8,14 @@ import ./geometry { Extent, Frames, Rect, bounds }
 import ./marking { are_exact_rows }
 import ./matches { find_matches }
 import ./meaning {
-  byte_after, byte_at, cost_of, cost_of_step, cost_of_uploads, covers, has_scrolls_first, holds,
-  is_finished, is_wrong, source_row,
+  byte_after, byte_at, cost_of, cost_of_step, cost_of_uploads, covers, has_pixels,
+  has_scrolls_first, holds, is_finished, is_wrong, source_row, stays_inside,
 }
 import ./merge { cover }
+import ./raw { Step }
 import ./scrolls { find_scrolls, max_scrolls }
 import ./signatures { free_hashes }
-import ./steps { Scroll, Step }
+import ./steps { Scroll, scroll_step, upload_step }
 import ./survey { survey }
 
 pub fn cheapest_list(frames: Frames, costs: Costs, limit: Extent) -> List<Step> {
@@ -26,7 +27,7 @@ pub fn cheapest_list(frames: Frames, costs: Costs, limit: Extent) -> List<Step> 
 
   // No scroll is looked for if one would cost more than a full repaint.
   whole = Rect { left: 0, top: 0, right: frames.layout.width, bottom: frames.layout.height }
-  can_scroll = costs.of_step(:upload(whole)) > costs.per_scroll
+  can_scroll = costs.of_step(upload_step(whole)) > costs.per_scroll
   var tile_rows = survey(frames, can_scroll)
   proof clean_means_finished(tile_rows, frames, [])
   columns = damaged_columns(tile_rows) else return []
@@ -101,7 +102,7 @@ fn uploads_for(
   prove if bounds(boxes) is some(box) {
     whole.contains(box)
       and box.pixel_count() <= whole.pixel_count()
-      and cost_of_step(:upload(box), costs) <= cost_of_step(:upload(whole), costs)
+      and cost_of_step(upload_step(box), costs) <= cost_of_step(upload_step(whole), costs)
   }
 
   uploads
@@ -111,9 +112,9 @@ fn as_steps(frames: Frames, scrolls: [Scroll], uploads: [Rect]) -> List<Step> {
   proved require can_finish(frames, scrolls, uploads)
   claim is_right(result, frames), has_scrolls_first(result, scrolls.size)
   claim result
-    == scrolls.map(scroll => Step.scroll(scroll)) + uploads.map(area => Step.upload(area))
+    == scrolls.map(scroll => scroll_step(scroll)) + uploads.map(area => upload_step(area))
 
-  steps = scrolls.map(scroll => Step.scroll(scroll)) + uploads.map(area => Step.upload(area))
+  steps = scrolls.map(scroll => scroll_step(scroll)) + uploads.map(area => upload_step(area))
   prove every y in 0..frames.layout.height, column in 0..frames.layout.row_size() {
     byte_after(steps, frames.before, frames.after, frames.layout, column, y)
       == byte_at(frames.after, frames.layout, column, y)
@@ -134,10 +135,10 @@ pub spec fn can_finish(frames: Frames, scrolls: [Scroll], uploads: [Rect]) -> Bo
   }
 }
 
-// Whether the steps stay inside the frame, and turn the old one into the new.
+// Whether the steps all have pixels, stay inside the frame, and turn the old one into the new.
 pub spec fn is_right(steps: [Step], frames: Frames) -> Bool {
   layout = frames.layout
-  steps.all(step => step.is_inside(layout))
+  steps.all(step => has_pixels(step) and stays_inside(step, layout))
     and every y in 0..layout.height, column in 0..layout.row_size() {
       byte_after(steps, frames.before, frames.after, layout, column, y)
         == byte_at(frames.after, layout, column, y)
@@ -155,8 +156,8 @@ proof fn scrolls_then_uploads(
   y: Int,
 ) {
   require steps.size == scrolls.size + uploads.size
-  require every i in 0..scrolls.size { steps[i] == Step.scroll(scrolls[i]) }
-  require every i in 0..uploads.size { steps[scrolls.size + i] == Step.upload(uploads[i]) }
+  require every i in 0..scrolls.size { steps[i] == scroll_step(scrolls[i]) }
+  require every i in 0..uploads.size { steps[scrolls.size + i] == upload_step(uploads[i]) }
   decreases steps.size
 
   spec layout = frames.layout

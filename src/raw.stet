@@ -5,3 +5,36 @@
 // pixel and the next row is padding. Pixels are only compared and copied, so any format will do.
 // It's refused unless each number is from 0 to INT32_MAX.
 pub data Layout { width: Int, height: Int, bytes_per_pixel: Int, stride: Int }
+
+// The pixels from (left, top) up to, but not including, (right, bottom). It fits a frame if
+// 0 <= left <= right <= width and 0 <= top <= bottom <= height, so it may be empty.
+pub data Rect { left: Int, top: Int, right: Int, bottom: Int }
+
+fn Rect.is_inside(self, layout: Layout) -> Bool {
+  0 <= @left <= @right <= layout.width and 0 <= @top <= @bottom <= layout.height
+}
+
+// A copy within the buffer. It fills `to` from the same columns of the rows that start at
+// `from_top`, as they were before this step. The two areas may overlap, and both have to fit.
+pub data Scroll { to: Rect, from_top: Int }
+
+// A scroll moves pixels that are already in the buffer. An upload takes its rectangle from the new
+// frame.
+pub type Step = scroll(Scroll) | upload(Rect)
+
+// The pixels that it writes.
+pub fn Step.area(self) -> Rect {
+  match self {
+    :scroll(scroll) => scroll.to
+    :upload(area) => area
+  }
+}
+
+pub fn Step.is_inside(self, layout: Layout) -> Bool {
+  match self {
+    // `to` is tested first, so that neither subtraction can overflow.
+    :scroll(Scroll { to, from_top }) =>
+      to.is_inside(layout) and 0 <= from_top <= layout.height - (to.bottom - to.top)
+    :upload(area) => area.is_inside(layout)
+  }
+}

@@ -10,7 +10,7 @@ import ./geometry { Extent, Frames, Layout, Rect, Span, max_extent }
 import ./marking { have_same_marks }
 import ./matches { Match, is_within }
 import ./signatures { has_columns, hash_clean_rows, have_columns }
-import ./steps { Scroll }
+import ./steps { Scroll, scroll_step }
 
 // The most bands that are tried. Each takes another search, so this bounds the time spent on a
 // frame that was shuffled.
@@ -81,7 +81,7 @@ fn pays(scroll: Scroll, left_wrong: i128, uploads: [Rect], costs: Costs) -> Bool
   prove 0 <= covered <= 1 << 93
   dropped = i128(uploads.count(area => scroll.to.contains(area)))
   (covered - left_wrong) * costs.per_uploaded_pixel + dropped * costs.per_upload
-    > costs.of_step(:scroll(scroll))
+    > costs.of_step(scroll_step(scroll))
 }
 
 fn scroll_of(band: Band, layout: Layout) -> Scroll {

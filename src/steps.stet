@@ -3,9 +3,9 @@
 import ./compare { ahead_of, group_size, prefetch_step, step_size }
 import ./geometry { Extent, Layout, Rect }
 import ./meaning { byte_at, holds }
+import ./raw
 
-// A copy within the buffer. It fills `to` from the same columns of the rows that start at
-// `from_top`, as they were before this step. The two areas may overlap.
+// A raw.Scroll that has some pixels, and whose numbers are in range.
 pub data Scroll { to: Rect, from_top: Extent }
 
 pub fn Scroll.source(self) -> Rect {
@@ -16,16 +16,11 @@ pub fn Scroll.is_inside(self, layout: Layout) -> Bool {
   layout.contains(@to) and @from_top + @to.height() <= layout.height
 }
 
-// A scroll moves pixels that are already in the buffer. An upload takes its rectangle from the new
-// frame.
-pub type Step = scroll(Scroll) | upload(Rect)
-
-pub fn Step.is_inside(self, layout: Layout) -> Bool {
-  match self {
-    :scroll(scroll) => scroll.is_inside(layout)
-    :upload(area) => layout.contains(area)
-  }
+pub fn scroll_step(scroll: Scroll) -> raw.Step {
+  :scroll(raw.Scroll { to: scroll.to.to_raw(), from_top: scroll.from_top })
 }
+
+pub fn upload_step(area: Rect) -> raw.Step { :upload(area.to_raw()) }
 
 // A scroll that goes further than this many bytes of its own would find that the rows it overwrites
 // had left the cache since it read them.

@@ -1,7 +1,7 @@
 import ../repaint { apply, default_costs, plan }
-import ../src/raw { Layout }
-import ../src/steps { Step }
-import ./model { plainly_applied, rect, scroll, upload }
+import ../src/raw { Layout, Step }
+import ../src/steps { upload_step }
+import ./model { copy_to, plainly_applied, rect, scroll, upload }
 
 // Two pixels in a row, and then a byte of padding.
 const narrow = Layout { width: 2, height: 4, bytes_per_pixel: 1, stride: 3 }
@@ -27,6 +27,18 @@ test "a step sees what the earlier ones did" {
   expect applied([upload(0, 0, 2, 1), scroll(rect(0, 3, 2, 4), 0)]) == "AB.cd.ef.AB"
 }
 
+test "a step that fits and has no pixels does nothing, and the rest are carried out" {
+  empty = each(
+    upload(0, 0, 0, 0),
+    upload(2, 0, 2, 4),
+    upload(0, 4, 2, 4),
+    copy_to(1, 0, 1, 2, 2),
+    copy_to(0, 0, 2, 0, 4),
+  )
+
+  expect applied([upload(0, 0, 1, 1), empty, upload(1, 3, 2, 4)]) == "Ab.cd.ef.gH"
+}
+
 test "a list with a step outside the frame changes nothing" {
   bad = each(
     upload(0, 0, 3, 1),
@@ -34,6 +46,16 @@ test "a list with a step outside the frame changes nothing" {
     scroll(rect(0, 0, 2, 2), 3),
     scroll(rect(0, 3, 2, 5), 0),
     scroll(rect(0, 0, 1, 0x7fff_ffff), 0x7fff_ffff),
+    upload(-1, 0, 1, 1),
+    upload(0, -1, 1, 1),
+    upload(2, 0, 1, 1),
+    upload(0, 2, 1, 1),
+    upload(3, 0, 3, 4),
+    upload(Int.min_value(), Int.min_value(), Int.max_value(), Int.max_value()),
+    scroll(rect(0, 0, 2, 2), each(-1, Int.min_value(), Int.max_value())),
+    copy_to(0, Int.min_value(), 2, 4, 0),
+    copy_to(1, 0, 1, 2, 3),
+    copy_to(0, 4, 2, 4, 5),
   )
 
   var buffer = copy "ab.cd.ef.gh".bytes
@@ -81,7 +103,7 @@ test "any list does what the plain version does" (sketches: List<Sketch>, paddin
     ((x1, x2), (y1, y2)) = (sketch.xs, sketch.ys)
     area = rect(min(x1, x2), min(y1, y2), max(x1, x2) + 1, max(y1, y2) + 1)
     from_top = sketch.from_top % (7 - area.height())
-    if sketch.is_scroll { scroll(area, from_top) } else { Step.upload(area) }
+    if sketch.is_scroll { scroll(area, from_top) } else { upload_step(area) }
   })
 
   var buffer = copy before

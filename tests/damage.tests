@@ -1,6 +1,6 @@
 import ../src/damage { boxes_of, compare_scrolled }
 import ../src/geometry { Frames, Rect, bounds }
-import ../src/steps { Scroll, Step }
+import ../src/steps { Scroll, scroll_step }
 import ../src/survey { survey }
 import ./model { plainly_applied, rect }
 import ./scene { Scene }
@@ -19,11 +19,11 @@ test "the damage is just what's wrong after any scrolls" (made: Sketches, tried:
   var scene = Scene(40, 40, 2)
   scene.scribble(rect(0, 0, 40, 40))
   (layout, before) = (scene.layout, scene.wanted())
-  after = plainly_applied(before, before, layout, made.map(sketch => Step.scroll(sketch.scroll())))
+  after = plainly_applied(before, before, layout, made.map(sketch => scroll_step(sketch.scroll())))
 
   // Sharing some scrolls with the new frame leaves both right and wrong pixels to tell apart.
   scrolls = (made + tried).map(sketch => sketch.scroll())
-  shown = plainly_applied(before, before, layout, scrolls.map(scroll => Step.scroll(scroll)))
+  shown = plainly_applied(before, before, layout, scrolls.map(scroll => scroll_step(scroll)))
 
   var expected = List<Rect>()
   for tile in [rect(0, 0, 32, 32), rect(32, 0, 40, 32), rect(0, 32, 32, 40), rect(32, 32, 40, 40)] {

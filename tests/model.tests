@@ -1,18 +1,24 @@
 // A slow, plain account of what a list means. It calls none of the library's code.
 
 import ../src/costs { Costs }
-import ../src/geometry { Layout, Rect }
-import ../src/steps { Scroll, Step }
+import ../src/geometry { Rect }
+import ../src/raw { Layout, Scroll, Step }
 
 pub fn rect(left: Int, top: Int, right: Int, bottom: Int) -> Rect {
   Rect { left, top, right, bottom }
 }
 
 pub fn upload(left: Int, top: Int, right: Int, bottom: Int) -> Step {
-  :upload(rect(left, top, right, bottom))
+  :upload(raw.Rect { left, top, right, bottom })
 }
 
-pub fn scroll(to: Rect, from_top: Int) -> Step { :scroll(Scroll { to, from_top }) }
+pub fn copy_to(left: Int, top: Int, right: Int, bottom: Int, from_top: Int) -> Step {
+  :scroll(Scroll { to: raw.Rect { left, top, right, bottom }, from_top })
+}
+
+pub fn scroll(to: Rect, from_top: Int) -> Step {
+  copy_to(to.left, to.top, to.right, to.bottom, from_top)
+}
 
 // Each step reads from a snapshot, so it doesn't matter here whether a scroll overlaps itself.
 pub fn plainly_applied(before: [u8], after: [u8], layout: Layout, steps: [Step]) -> List<u8> {

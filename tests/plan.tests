@@ -2,8 +2,8 @@ import random
 import ../repaint { apply, default_costs, plan }
 import ../src/costs { Costs }
 import ../src/geometry { Frames, Rect, max_extent }
-import ../src/raw { Layout }
-import ../src/steps { Step }
+import ../src/raw { Layout, Step }
+import ../src/steps { upload_step }
 import ./model { plain_cost, plainly_applied, rect, scroll, step_costing, upload }
 import ./plain/planner { plain_plan }
 import ./scene { Scene }
@@ -118,7 +118,7 @@ test "a line along the edge of two rows of tiles stays thin where others cross i
   for line in lines { scene.scribble(line) }
   costs = step_costing(2108)
   expect plain_cost(checked_plan(scene, costs: costs), costs)
-    < 3 * plain_cost(lines.map(line => Step.upload(line)), costs)
+    < 3 * plain_cost(lines.map(line => upload_step(line)), costs)
 }
 
 test "a dot in every tile fills the capacity, however large that is" {

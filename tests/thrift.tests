@@ -6,7 +6,8 @@ import random
 import ../repaint { plan }
 import ../src/costs { Costs }
 import ../src/geometry { Rect }
-import ../src/steps { Step }
+import ../src/raw { Step }
+import ../src/steps { upload_step }
 import ./model { plain_cost, rect, scroll, step_costing, upload }
 import ./scene { Scene }
 
@@ -32,7 +33,7 @@ test "lines that meet or cross cost at most three times their own uploads" (seed
       + ys.map(y => rect(left, y, right, y + thickness)) {
     if rng.below(2) == 0 { continue }
     scene.scribble(area)
-    lines.push(:upload(area))
+    lines.push(upload_step(area))
   }
 
   // The tile where two lines meet may be a step of its own, and cut both in two.
@@ -79,7 +80,7 @@ fn Scene.slide(edit self, edit rng: random.Rng, pane: Rect, look: Look, pitch: I
     (Rect { ..pane, top: pane.top - shift }, Rect { ..pane, bottom: pane.top - shift })
   }
 
-  [scroll(to, to.top + shift), :upload(revealed)]
+  [scroll(to, to.top + shift), upload_step(revealed)]
 }
 
 fn expect_about_as_cheap(scene: Scene, obvious: [Step], costs: Costs) {

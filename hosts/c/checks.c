@@ -118,10 +118,9 @@ static void try_bad_calls(void) {
   repaint_NothingOrProblem applied = repaint_apply(buffer, after, &layout, steps);
   EXPECT(applied.kind == repaint_NothingOrProblem_failed && applied.failed == repaint_Problem_step_outside_frame);
 
-  // These break the header's own rules, by overlapping buffers and a negative number, so the call
-  // stops before it begins.
+  // Overlapping buffers and a step of no known kind stop the call before it begins.
   EXPECT(apply_stops(buffer, before, layout, step));
-  step.upload = (repaint_Rect){-1, 0, 1, 1};
+  step.kind = 2;
   EXPECT(apply_stops(buffer, after, layout, step));
   EXPECT(memcmp(old_pixels, "\0\0\0\0", 4) == 0);
 }

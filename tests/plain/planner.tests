@@ -3,7 +3,8 @@
 
 import ../../src/costs { Costs }
 import ../../src/geometry { Extent, Frames }
-import ../../src/steps { Step }
+import ../../src/raw { Step }
+import ../../src/steps { scroll_step, upload_step }
 import ./damage { find_damage }
 import ./merge { cover }
 import ./scrolls { find_scrolls }
@@ -13,15 +14,15 @@ pub fn plain_plan(frames: Frames, costs: Costs, limit: Extent) -> List<Step> {
   if damage.is_empty() { return [] }
 
   uploads = cover(damage, costs, limit)
-  plain = uploads.map(area => Step.upload(area))
+  plain = uploads.map(area => upload_step(area))
   scrolls = find_scrolls(frames, damage, uploads, costs, limit.ceil_div(2))
   if scrolls.is_empty() { return plain }
 
-  var scrolled = scrolls.map(scroll => Step.scroll(scroll))
+  var scrolled = scrolls.map(scroll => scroll_step(scroll))
   left_over = find_damage(frames, scrolls)
   if not left_over.is_empty() {
     if scrolls.size >= limit { return plain }
-    scrolled += cover(left_over, costs, limit - scrolls.size).map(area => Step.upload(area))
+    scrolled += cover(left_over, costs, limit - scrolls.size).map(area => upload_step(area))
   }
 
   if costs.of_steps(scrolled) < costs.of_steps(plain) { scrolled } else { plain }

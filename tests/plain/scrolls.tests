@@ -2,7 +2,7 @@
 
 import ../../src/costs { Costs }
 import ../../src/geometry { Extent, Frames, Layout, Rect, bounds }
-import ../../src/steps { Scroll }
+import ../../src/steps { Scroll, scroll_step }
 import ./damage { tile_size }
 import ./matches { Column, Match, Shift, damaged_columns, find_matches, hash_clean_tiles }
 
@@ -38,7 +38,7 @@ pub fn find_scrolls(
     saved = covered - spoiled - i128(band.wrong_strips(columns, height)) * tile_size
     dropped = i128(uploads.count(area => scroll.to.contains(area)))
     saving = saved * costs.per_uploaded_pixel + dropped * costs.per_upload
-    if saving > costs.of_step(:scroll(scroll)) {
+    if saving > costs.of_step(scroll_step(scroll)) {
       scrolls.insert(place, scroll)
     } else if band.gain * tile_size * costs.per_uploaded_pixel <= costs.per_scroll {
       break  // Later bands gain even less, so they're unlikely to pay.
