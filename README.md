@@ -51,6 +51,11 @@ bool present(uint8_t *shown, const uint8_t *drawn, int width, int height) {
   most windows. With too few, the list is still right, but may cost much more.
 - **Frames.** Both have the same layout, in any pixel format with whole bytes. The stride is in
   bytes. After a resize, repaint everything.
+- **Bottom-up bitmaps.** A negative stride is refused. So pass the lowest address, where the picture's
+  bottom row starts, and the stride without its sign. The steps' rows then count up from the bottom,
+  and `repaint_apply` takes them as they are. Counted from the top of the picture, a step covers the
+  rows from `height - bottom` up to `height - top`, and a scroll's source starts at row
+  `height - from_top - (bottom - top)`.
 - **Refusals.** No number in a layout or a step stops a call, whatever its value. A refused call
   changes nothing, and returns a `repaint_Problem` that names the first of these that applies:
   1. `bad_layout`: a width, height, pixel size or stride is negative or above `INT32_MAX`, a pixel

@@ -99,6 +99,31 @@ static void try_minimized_window(void) {
   EXPECT(applying(no_buffer, no_frame, layout, STEPS(upload(0, 0, 0, 3))) == repaint_Problem_bad_layout);
 }
 
+// Passes a bottom-up bitmap as README.md says to, and carries out the list on the picture from its top.
+static void try_bottom_up_bitmap(void) {
+  enum { WIDTH = 256, HEIGHT = 200, TITLE = 20, SHIFT = 7 };
+  static uint8_t shown[HEIGHT][WIDTH], drawn[HEIGHT][WIDTH], before[HEIGHT][WIDTH], after[HEIGHT][WIDTH];
+  for (int y = 0; y < HEIGHT; y++) {
+    for (int x = 0; x < WIDTH; x++) {
+      before[HEIGHT - 1 - y][x] = shown[y][x] = scramble(y * WIDTH + x);
+      after[HEIGHT - 1 - y][x] = drawn[y][x] = scramble((y < TITLE ? y : y + SHIFT) * WIDTH + x);
+    }
+  }
+
+  repaint_StepList steps;
+  EXPECT(planning((repaint_Bytes){(uint8_t *)before, sizeof before}, (repaint_Bytes){(uint8_t *)after, sizeof after},
+                  (repaint_Layout){WIDTH, HEIGHT, 1, WIDTH}, 16, &steps) == OK);
+  EXPECT(steps.size == 2 && steps.data[0].kind == repaint_Step_scroll && steps.data[1].kind == repaint_Step_upload);
+
+  repaint_Rect to = steps.data[0].scroll.to, area = steps.data[1].upload;
+  EXPECT(to.right - to.left == WIDTH && area.right - area.left == WIDTH);
+  int64_t from_top = HEIGHT - steps.data[0].scroll.from_top - (to.bottom - to.top);
+  memmove(shown + HEIGHT - to.bottom, shown + from_top, (to.bottom - to.top) * WIDTH);
+  memcpy(shown + HEIGHT - area.bottom, drawn + HEIGHT - area.bottom, (area.bottom - area.top) * WIDTH);
+  EXPECT(memcmp(shown, drawn, sizeof shown) == 0);
+  repaint_drop_StepList(&steps);
+}
+
 // What follows says in plain C how any call has to end. Its sums have 128 bits, so none overflows.
 
 static bool is_size(int64_t number) { return 0 <= number && number <= INT32_MAX; }
@@ -222,4 +247,5 @@ int main(void) {
   try_layouts();
   try_several_mistakes();
   try_minimized_window();
+  try_bottom_up_bitmap();
 }
