@@ -103,8 +103,8 @@ at 4K costs 5% of a full repaint. Its slowest case, with the rows shuffled, take
 ## What's proved
 
 For all frames, prices and capacities, and any 64-bit numbers in a layout or a step, of the tuned
-code that C calls, unless one of those three things stops the call. The claims are in repaint.stet
-and proved.stet, and src/meaning.stet defines their terms.
+code that C calls. That leaves out only the calls under "What can stop a call". The claims are in
+repaint.stet and proved.stet, and src/meaning.stet defines their terms.
 
 - Applying the planned list leaves the new frame's pixels in the old buffer, byte for byte, even
   when a scroll overlaps itself. Padding and any bytes after the frame are left alone.
