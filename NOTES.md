@@ -5,7 +5,7 @@ None.
 
 ## Rules that must always hold
 1. After I apply the list, my old buffer shows the new frame byte for byte, even if a scroll
-   overlaps itself.
+   or a move overlaps itself.
 2. The list is never longer than the capacity that I gave, and a capacity of 1 is always enough.
 3. The list never costs more than a full repaint.
 4. Identical frames give an empty list.
@@ -13,16 +13,24 @@ None.
 6. A layout, a buffer or a list that doesn't fit the window is refused, whatever numbers it has, and
    my buffer is left as it was.
 7. Every step of a planned list has at least one pixel, and lies inside the window.
+8. I never get a move unless I asked for moves, and asking never makes the list dearer.
+9. A move gives the right pixels however it overlaps itself, and changes nothing outside its
+   rectangle.
 
 ## Other rules
 - The padding after each row is never compared or written.
 - A capacity of 0 is refused when the frames differ.
 - The caller gives the prices: one for each step and one for each pixel, for uploads and for copies.
 - Applying stays on the caller's thread.
-- Sideways scrolling is uploaded like any other change, for now.
-- A list has its scrolls first and its uploads last. Uploads may overlap each other.
+- Sideways scrolling is uploaded like any other change, unless I ask for moves.
+- A move is priced as a scroll is. A planned copy that's straight up or down is always a scroll.
+- A list has a move only if that makes it strictly cheaper. Otherwise it's exactly the list that I'd
+  get without asking.
+- A list has its scrolls and moves first, in any mix, and its uploads last. Uploads may overlap each
+  other.
 - The changes within one 32 by 32 tile are uploaded together, with whatever lies between them.
-- A list has at most 16 scrolls, and they take at most half of the capacity, rounded up.
+- A list has at most 16 scrolls and moves together, and they take at most half of the capacity,
+  rounded up.
 - A list uses scrolls only if that makes it cheaper than the one found with uploads alone.
 - A scroll is noticed only if at least 4 rows moved together, across the full width of some tile. So
   a pane that's narrower than 63 pixels may be uploaded instead.
