@@ -9,7 +9,7 @@ import ./src/meaning {
 }
 import ./src/planner { cheapest_list }
 import ./src/raw { Step }
-import ./src/steps { Scroll, move_rows, upload_rows }
+import ./src/steps { Move, move_rows, upload_rows }
 import ./src/survey { survey }
 
 // Why a call was refused.
@@ -136,7 +136,12 @@ export fn apply(edit buffer: [u8], after: [u8], layout: raw.Layout, steps: [Step
     match step {
       :scroll(scroll) => {
         to = Rect.from_raw(scroll.to) else continue
-        move_rows(edit buffer, checked, Scroll { to, from_top: scroll.from_top })
+        move_rows(edit buffer, checked, Move { to, from_left: to.left, from_top: scroll.from_top })
+      }
+      :move(move) => {
+        to = Rect.from_raw(move.to) else continue
+        moved = Move { to, from_left: move.from_left, from_top: move.from_top }
+        move_rows(edit buffer, checked, moved)
       }
       :upload(given) => {
         area = Rect.from_raw(given) else continue

@@ -6,7 +6,7 @@ import ./raw { Step }
 import ./steps { upload_step }
 
 // The caller's prices, all in one unit of its choice, such as picoseconds. A step costs the fixed
-// price of its kind, plus the price of each pixel that it writes.
+// price of its kind, plus the price of each pixel that it writes. A move is priced as a scroll is.
 pub data Costs {
   per_upload: u32,
   per_uploaded_pixel: u32,
@@ -24,7 +24,7 @@ pub fn Costs.of_step(self, step: Step) -> i128 {
   area = step.area()
   pixel_count = (area.right - area.left) * (area.bottom - area.top)
   match step {
-    :scroll(_) => i128(@per_scroll) + i128(@per_scrolled_pixel) * pixel_count
+    :scroll(_) | :move(_) => i128(@per_scroll) + i128(@per_scrolled_pixel) * pixel_count
     :upload(_) => i128(@per_upload) + i128(@per_uploaded_pixel) * pixel_count
   }
 }

@@ -34,6 +34,11 @@ pub spec fn stays_inside(step: Step, layout: Layout) -> Bool {
     :upload(area) => is_in_frame(area, layout)
     :scroll(raw.Scroll { to, from_top }) =>
       is_in_frame(to, layout) and 0 <= from_top and from_top + to.bottom - to.top <= layout.height
+    :move(raw.Move { to, from_left, from_top }) => is_in_frame(to, layout)
+      and 0 <= from_left
+      and from_left + to.right - to.left <= layout.width
+      and 0 <= from_top
+      and from_top + to.bottom - to.top <= layout.height
   }
 }
 
@@ -46,6 +51,7 @@ pub spec fn has_pixels(step: Step) -> Bool {
   area = match step {
     :upload(uploaded) => uploaded
     :scroll(scroll) => scroll.to
+    :move(move) => move.to
   }
 
   area.left < area.right and area.top < area.bottom
@@ -65,7 +71,7 @@ spec fn raw_holds(area: raw.Rect, layout: Layout, column: Int, y: Int) -> Bool {
     and area.left * layout.bytes_per_pixel <= column < area.right * layout.bytes_per_pixel
 }
 
-// What a byte of the old buffer becomes. A scroll reads the buffer as the earlier steps left it.
+// What a byte of the old buffer becomes. A copy reads the buffer as the earlier steps left it.
 pub spec fn byte_after(
   steps: [Step],
   before: [u8],
@@ -80,6 +86,10 @@ pub spec fn byte_after(
     :upload(area) if raw_holds(area, layout, column, y) => byte_at(after, layout, column, y)
     :scroll(scroll) if raw_holds(scroll.to, layout, column, y) =>
       byte_after(earlier, before, after, layout, column, y - scroll.to.top + scroll.from_top)
+    :move(move) if raw_holds(move.to, layout, column, y) => {
+      from_column = column + (move.from_left - move.to.left) * layout.bytes_per_pixel
+      byte_after(earlier, before, after, layout, from_column, y - move.to.top + move.from_top)
+    }
     else => byte_after(earlier, before, after, layout, column, y)
   }
 }
@@ -146,7 +156,7 @@ pub spec fn cost_of_step(step: Step, costs: Costs) -> Int {
   match step {
     :upload(area) => Int(costs.per_upload)
       + (area.right - area.left) * (area.bottom - area.top) * costs.per_uploaded_pixel
-    :scroll(raw.Scroll { to, .. }) =>
+    :scroll(raw.Scroll { to, .. }) | :move(raw.Move { to, .. }) =>
       Int(costs.per_scroll) + (to.right - to.left) * (to.bottom - to.top) * costs.per_scrolled_pixel
   }
 }

@@ -18,23 +18,31 @@ fn Rect.is_inside(self, layout: Layout) -> Bool {
 // `from_top`, as they were before this step. The two areas may overlap, and both have to fit.
 pub data Scroll { to: Rect, from_top: Int }
 
-// A scroll moves pixels that are already in the buffer. An upload takes its rectangle from the new
-// frame.
-pub type Step = scroll(Scroll) | upload(Rect)
+// A copy in any direction. It fills `to` from the area of the same size whose top left corner is
+// (from_left, from_top), as that was before this step. The two may overlap, and both have to fit.
+pub data Move { to: Rect, from_left: Int, from_top: Int }
+
+// A scroll or a move copies pixels that are already in the buffer. An upload takes its rectangle
+// from the new frame. C numbers the kinds in this order.
+pub type Step = scroll(Scroll) | upload(Rect) | move(Move)
 
 // The pixels that it writes.
 pub fn Step.area(self) -> Rect {
   match self {
     :scroll(scroll) => scroll.to
     :upload(area) => area
+    :move(move) => move.to
   }
 }
 
 pub fn Step.is_inside(self, layout: Layout) -> Bool {
   match self {
-    // `to` is tested first, so that neither subtraction can overflow.
+    // `to` is tested first, so that no subtraction can overflow.
     :scroll(Scroll { to, from_top }) =>
       to.is_inside(layout) and 0 <= from_top <= layout.height - (to.bottom - to.top)
     :upload(area) => area.is_inside(layout)
+    :move(Move { to, from_left, from_top }) => to.is_inside(layout)
+      and 0 <= from_left <= layout.width - (to.right - to.left)
+      and 0 <= from_top <= layout.height - (to.bottom - to.top)
   }
 }

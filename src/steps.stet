@@ -20,44 +20,59 @@ pub fn scroll_step(scroll: Scroll) -> raw.Step {
   :scroll(raw.Scroll { to: scroll.to.to_raw(), from_top: scroll.from_top })
 }
 
+// A raw.Move that has some pixels, and whose numbers are in range.
+pub data Move { to: Rect, from_left: Extent, from_top: Extent }
+
+pub fn Move.is_inside(self, layout: Layout) -> Bool {
+  layout.contains(@to)
+    and @from_left + @to.width() <= layout.width
+    and @from_top + @to.height() <= layout.height
+}
+
+// Where the move reads the byte that it writes at `column`.
+pub spec fn Move.from_column(self, layout: Layout, column: Int) -> Int {
+  column + (@from_left - @to.left) * layout.bytes_per_pixel
+}
+
+pub spec fn Move.from_row(self, y: Int) -> Int { y - @to.top + @from_top }
+
 pub fn upload_step(area: Rect) -> raw.Step { :upload(area.to_raw()) }
 
-// A scroll that goes further than this many bytes of its own would find that the rows it overwrites
-// had left the cache since it read them.
+// A move that goes further up or down than this many bytes of its own would find that the rows it
+// overwrites had left the cache since it read them.
 const far = 256 << 10
 
 // Rows with fewer bytes than this are only worth reading in order.
 const narrow = 1024
 
-pub fn move_rows(edit buffer: [u8], layout: Layout, scroll: Scroll) {
-  require layout.is_valid(), layout.fits_in(buffer.size), scroll.is_inside(layout)
+pub fn move_rows(edit buffer: [u8], layout: Layout, move: Move) {
+  require layout.is_valid(), layout.fits_in(buffer.size), move.is_inside(layout)
   claim every y: Size {
     every column in 0..layout.stride {
-      from_y = if holds(scroll.to, layout, column, y) {
-        y - scroll.to.top + scroll.from_top
-      } else {
-        y
-      }
-
-      byte_at(buffer, layout, column, y) == byte_at(old buffer, layout, column, from_y)
+      byte_at(buffer, layout, column, y)
+        == if holds(move.to, layout, column, y) {
+          byte_at(old buffer, layout, move.from_column(layout, column), move.from_row(y))
+        } else {
+          byte_at(old buffer, layout, column, y)
+        }
     }
   }
 
-  to = scroll.to
-  distance = (scroll.from_top - to.top).abs()
+  to = move.to
+  distance = (move.from_top - to.top).abs()
 
   // Starting from the edge that the rows move toward, each is read before it's overwritten. A far
-  // scroll follows each row with the one that takes its place, which keeps that so.
+  // move follows each row with the one that takes its place, which keeps that so.
   row_size = layout.column(to.width())
   period = if row_size >= narrow and distance > far / row_size { distance } else { 1 }
   for first in 0..min(period, to.height()) {
     var done = first
     while done < to.height() {
       invariant done >= 0, done % period == first
-      invariant is_partly_moved(buffer, old buffer, layout, scroll, period, first, done)
+      invariant is_partly_moved(buffer, old buffer, layout, move, period, first, done)
 
-      row = if to.top < scroll.from_top { done } else { to.height() - 1 - done }
-      move_row(edit buffer, layout, to, scroll.from_top + row, to.top + row)
+      row = if to.top <= move.from_top { done } else { to.height() - 1 - done }
+      move_row(edit buffer, layout, move, to.top + row)
       done += period
     }
   }
@@ -69,41 +84,43 @@ spec fn is_partly_moved(
   buffer: [u8],
   original: [u8],
   layout: Layout,
-  scroll: Scroll,
+  move: Move,
   period: Int,
   first: Int,
   done: Int,
 ) -> Bool {
-  to = scroll.to
+  to = move.to
   every y: Size {
     every column in 0..layout.stride {
-      row = if to.top < scroll.from_top { y - to.top } else { to.bottom - 1 - y }
+      row = if to.top <= move.from_top { y - to.top } else { to.bottom - 1 - y }
       is_done = row % period < first or (row % period == first and row < done)
-      from_y = if holds(to, layout, column, y) and is_done {
-        y - to.top + scroll.from_top
-      } else {
-        y
-      }
-
-      byte_at(buffer, layout, column, y) == byte_at(original, layout, column, from_y)
+      byte_at(buffer, layout, column, y)
+        == if holds(to, layout, column, y) and is_done {
+          byte_at(original, layout, move.from_column(layout, column), move.from_row(y))
+        } else {
+          byte_at(original, layout, column, y)
+        }
     }
   }
 }
 
-fn move_row(edit buffer: [u8], layout: Layout, area: Rect, from_y: Extent, to_y: Extent) {
-  require layout.is_valid(), layout.fits_in(buffer.size), layout.contains(area)
-  require from_y < layout.height, area.top <= to_y < area.bottom
+fn move_row(edit buffer: [u8], layout: Layout, move: Move, to_y: Extent) {
+  require layout.is_valid(), layout.fits_in(buffer.size), move.is_inside(layout)
+  require move.to.top <= to_y < move.to.bottom
   claim every y: Size {
     every column in 0..layout.stride {
-      is_moved = y == to_y and holds(area, layout, column, y)
       byte_at(buffer, layout, column, y)
-        == byte_at(old buffer, layout, column, if is_moved { from_y } else { y })
+        == if y == to_y and holds(move.to, layout, column, y) {
+          byte_at(old buffer, layout, move.from_column(layout, column), move.from_row(y))
+        } else {
+          byte_at(old buffer, layout, column, y)
+        }
     }
   }
 
-  left = area.left * layout.bytes_per_pixel
-  right = area.right * layout.bytes_per_pixel
-  buffer.copy_items(from_y * layout.stride + left, to_y * layout.stride + left, right - left)
+  from = (to_y - move.to.top + move.from_top) * layout.stride + layout.column(move.from_left)
+  to = to_y * layout.stride + layout.column(move.to.left)
+  buffer.copy_items(from, to, layout.column(move.to.width()))
 }
 
 // An upload of more bytes than this is unlikely to be in the cache, so it's copied in groups of

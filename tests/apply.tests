@@ -1,7 +1,7 @@
 import ../repaint { apply, default_costs, plan }
 import ../src/raw { Layout, Step }
 import ../src/steps { upload_step }
-import ./model { copy_to, plainly_applied, rect, scroll, upload }
+import ./model { copy_to, move, move_to, plainly_applied, rect, scroll, upload }
 
 // Two pixels in a row, and then a byte of padding.
 const narrow = Layout { width: 2, height: 4, bytes_per_pixel: 1, stride: 3 }
@@ -21,6 +21,51 @@ test "a scroll may overlap itself, in either direction" {
   expect applied([scroll(rect(0, 0, 2, 3), 1)]) == "cd.ef.gh.gh"
   expect applied([scroll(rect(0, 1, 2, 4), 0)]) == "ab.ab.cd.ef"
   expect applied([scroll(rect(1, 1, 2, 4), 0)]) == "ab.cb.ed.gf"
+}
+
+const small = Layout { width: 4, height: 3, bytes_per_pixel: 1, stride: 4 }
+
+// Bytes that count up from 1.
+fn numbers(count: Size) -> List<u8> { List.filled_by(count, at => u8(at + 1)) }
+
+fn moved(step: Step) -> List<u8> {
+  var buffer = numbers(12)
+  apply(edit buffer, List.filled(12, u8(0)), small, [step])
+  buffer
+}
+
+test "a move may overlap itself, in any direction" {
+  expect moved(move_to(1, 0, 4, 3, (0, 0))) == [1, 1, 2, 3, 5, 5, 6, 7, 9, 9, 10, 11]
+  expect moved(move_to(0, 0, 3, 3, (1, 0))) == [2, 3, 4, 4, 6, 7, 8, 8, 10, 11, 12, 12]
+  expect moved(move_to(0, 0, 4, 2, (0, 1))) == [5, 6, 7, 8, 9, 10, 11, 12, 9, 10, 11, 12]
+  expect moved(move_to(1, 1, 4, 3, (0, 0))) == [1, 2, 3, 4, 5, 1, 2, 3, 9, 5, 6, 7]
+  expect moved(move_to(1, 0, 4, 2, (0, 1))) == [1, 5, 6, 7, 5, 9, 10, 11, 9, 10, 11, 12]
+}
+
+test "a move shifts whole pixels, and no padding" {
+  layout = Layout { width: 2, height: 2, bytes_per_pixel: 3, stride: 8 }
+  var buffer = numbers(16)
+  apply(edit buffer, List.filled(16, u8(0)), layout, [move_to(1, 0, 2, 1, (0, 1))])
+  expect buffer == [1, 2, 3, 9, 10, 11, 7, 8, 9, 10, 11, 12, 13, 14, 15, 16]
+}
+
+test "a list with a move that doesn't fit changes nothing" {
+  (least, most) = (Int.min_value(), Int.max_value())
+  bad = each(
+    move_to(0, 0, 3, 3, each((2, 0), (-1, 0), (1, 1), (0, -1), (most, 0), (0, most), (least, 0))),
+    move_to(4, 0, 4, 3, (5, 0)),
+    move_to(2, 0, 5, 3, (0, 0)),
+    move_to(least, least, most, most, (0, 0)),
+  )
+
+  var buffer = numbers(12)
+  steps = [upload(0, 0, 2, 1), bad]
+  expect apply(edit buffer, List.filled(12, u8(0)), small, steps) fails :step_outside_frame
+  expect buffer == numbers(12)
+}
+
+test "an empty move that fits does nothing" {
+  expect moved(each(move_to(4, 0, 4, 3, (4, 0)), move_to(0, 1, 3, 1, (1, 3)))) == numbers(12)
 }
 
 test "a step sees what the earlier ones did" {
@@ -92,7 +137,8 @@ test "a size that's negative or too large is a bad layout, even if the frame is 
 }
 
 type Small = Int where 0 <= it < 6
-data Sketch { is_scroll: Bool, xs: (Small, Small), ys: (Small, Small), from_top: Small }
+type Kind = scroll | move | upload
+data Sketch { kind: Kind, xs: (Small, Small), ys: (Small, Small), from: (Small, Small) }
 
 test "any list does what the plain version does" (sketches: List<Sketch>, padding: Small) {
   bytes_per_pixel = each(1, 3, 4)
@@ -102,8 +148,12 @@ test "any list does what the plain version does" (sketches: List<Sketch>, paddin
   steps = sketches.map(sketch => {
     ((x1, x2), (y1, y2)) = (sketch.xs, sketch.ys)
     area = rect(min(x1, x2), min(y1, y2), max(x1, x2) + 1, max(y1, y2) + 1)
-    from_top = sketch.from_top % (7 - area.height())
-    if sketch.is_scroll { scroll(area, from_top) } else { upload_step(area) }
+    from_top = sketch.from.1 % (7 - area.height())
+    match sketch.kind {
+      :scroll => scroll(area, from_top)
+      :move => move(area, sketch.from.0 % (7 - area.width()), from_top)
+      :upload => upload_step(area)
+    }
   })
 
   var buffer = copy before
@@ -120,6 +170,9 @@ test "large steps, which go through their rows in other orders, do what the plai
     upload(3, 2, 1100, 69),
     scroll(rect(0, 62, 1100, 131), 0),
     scroll(rect(0, 0, 1100, 3), 128),
+    move(rect(7, 0, 1100, 70), 0, 61),
+    move(rect(0, 62, 1000, 131), 100, 0),
+    move(rect(1, 0, 1100, 131), 0, 0),
   ]
 
   var buffer = copy before

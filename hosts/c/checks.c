@@ -120,7 +120,7 @@ static void try_bad_calls(void) {
 
   // Overlapping buffers and a step of no known kind stop the call before it begins.
   EXPECT(apply_stops(buffer, before, layout, step));
-  step.kind = 2;
+  step.kind = 3;
   EXPECT(apply_stops(buffer, after, layout, step));
   EXPECT(memcmp(old_pixels, "\0\0\0\0", 4) == 0);
 }

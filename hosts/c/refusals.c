@@ -13,6 +13,10 @@ static repaint_Step copy(int64_t left, int64_t top, int64_t right, int64_t botto
   return (repaint_Step){.kind = repaint_Step_scroll, .scroll = {{left, top, right, bottom}, from_top}};
 }
 
+static repaint_Step move(int64_t left, int64_t top, int64_t right, int64_t bottom, int64_t from_left, int64_t from_top) {
+  return (repaint_Step){.kind = repaint_Step_move, .move = {{left, top, right, bottom}, from_left, from_top}};
+}
+
 #define STEPS(...) \
   (repaint_StepSlice){(repaint_Step[]){__VA_ARGS__}, sizeof (repaint_Step[]){__VA_ARGS__} / sizeof(repaint_Step)}
 
@@ -55,6 +59,8 @@ static void try_steps_outside(void) {
   EXPECT(is_outside(STEPS(upload(INT64_MIN, 0, INT64_MAX, 1))));
   EXPECT(is_outside(STEPS(upload(0, 0, 4294967298, 1))));
   EXPECT(is_outside(STEPS(copy(0, 0, 4, 2, INT64_MAX))));
+  EXPECT(is_outside(STEPS(upload(0, 0, 2, 1), move(0, 0, 3, 3, 2, 0))));
+  EXPECT(is_outside(STEPS(upload(0, 0, 2, 1), move(0, 0, 3, 3, INT64_MAX, 0))));
 }
 
 static void try_empty_steps(void) {
@@ -63,6 +69,8 @@ static void try_empty_steps(void) {
   EXPECT(is_outside(STEPS(upload(5, 0, 5, 3))));
   EXPECT(is_outside(STEPS(copy(1, 0, 1, 2, 2))));
   EXPECT(gives(small, 12, STEPS(copy(1, 0, 1, 2, 1)), OK, old_pixels));
+  EXPECT(gives(small, 12, STEPS(move(4, 0, 4, 3, 4, 0)), OK, old_pixels));
+  EXPECT(is_outside(STEPS(move(4, 0, 4, 3, 5, 0))));
 }
 
 static void try_layouts(void) {
@@ -140,21 +148,24 @@ static int frame_problem(repaint_Layout layout, size_t buffer_size) {
   return is_short ? repaint_Problem_buffer_too_small : OK;
 }
 
-// An upload reads the rows that it writes.
-static repaint_Scroll rows_of(repaint_Step step) {
-  return step.kind == repaint_Step_scroll ? step.scroll : (repaint_Scroll){step.upload, step.upload.top};
+// An upload reads the pixels that it writes, and a scroll reads the same columns.
+static repaint_Move as_move(repaint_Step step) {
+  if (step.kind == repaint_Step_upload) return (repaint_Move){step.upload, step.upload.left, step.upload.top};
+  if (step.kind == repaint_Step_scroll) return (repaint_Move){step.scroll.to, step.scroll.to.left, step.scroll.from_top};
+  return step.move;
 }
 
 static bool fits(repaint_Step step, repaint_Layout layout) {
-  repaint_Rect to = rows_of(step).to;
-  int64_t from_top = rows_of(step).from_top;
+  repaint_Rect to = as_move(step).to;
+  int64_t from_left = as_move(step).from_left, from_top = as_move(step).from_top;
   return 0 <= to.left && to.left <= to.right && to.right <= layout.width &&
          0 <= to.top && to.top <= to.bottom && to.bottom <= layout.height &&
+         0 <= from_left && from_left <= layout.width - ((__int128)to.right - to.left) &&
          0 <= from_top && from_top <= layout.height - ((__int128)to.bottom - to.top);
 }
 
 static bool is_empty(repaint_Step step) {
-  repaint_Rect to = rows_of(step).to;
+  repaint_Rect to = as_move(step).to;
   return to.left == to.right || to.top == to.bottom;
 }
 
@@ -164,11 +175,12 @@ static void carry_out(uint8_t *buffer, const uint8_t *after, repaint_Layout layo
   if (is_empty(step)) return;
 
   uint8_t source[ROOM];
-  memcpy(source, step.kind == repaint_Step_scroll ? buffer : after, ROOM);
-  repaint_Rect to = rows_of(step).to;
+  memcpy(source, step.kind == repaint_Step_upload ? after : buffer, ROOM);
+  repaint_Rect to = as_move(step).to;
+  int64_t across = (as_move(step).from_left - to.left) * layout.bytes_per_pixel;
   for (int64_t y = to.top; y < to.bottom; y++) {
     for (int64_t at = to.left * layout.bytes_per_pixel; at < to.right * layout.bytes_per_pixel; at++) {
-      buffer[y * layout.stride + at] = source[(y - to.top + rows_of(step).from_top) * layout.stride + at];
+      buffer[y * layout.stride + at] = source[(y - to.top + as_move(step).from_top) * layout.stride + at + across];
     }
   }
 }
@@ -186,7 +198,9 @@ static repaint_Step any_step(uint32_t *seed, int64_t width, int64_t height) {
   int64_t x = below(seed, width + 1), y = below(seed, height + 1);
   int64_t left = any_number(seed, 0, x), top = any_number(seed, 0, y);
   int64_t right = any_number(seed, x, width), bottom = any_number(seed, y, height);
-  return below(seed, 2) ? upload(left, top, right, bottom) : copy(left, top, right, bottom, any_number(seed, 0, y));
+  int64_t kind = below(seed, 3), from_left = any_number(seed, 0, x), from_top = any_number(seed, 0, y);
+  if (kind == 0) return upload(left, top, right, bottom);
+  return kind == 1 ? copy(left, top, right, bottom, from_top) : move(left, top, right, bottom, from_left, from_top);
 }
 
 // Plans and applies in a small window, with some of the numbers gone wrong. Returns how applying ended.
