@@ -136,7 +136,7 @@ export fn apply(edit buffer: [u8], after: [u8], layout: raw.Layout, steps: [Step
     match step {
       :scroll(scroll) => {
         to = Rect.from_raw(scroll.to) else continue
-        move_rows(edit buffer, checked, Move { to, from_left: to.left, from_top: scroll.from_top })
+        move_rows(edit buffer, checked, Move.vertical(to, scroll.from_top))
       }
       :move(move) => {
         to = Rect.from_raw(move.to) else continue

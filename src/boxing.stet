@@ -4,7 +4,7 @@ import ./damage { Marks, TileRow, max_tiles, tile_size }
 import ./geometry { Frames, Rect, max_extent }
 import ./marking { are_exact_rows, end_of, is_in_frame, is_marked, is_wrong_pixel, start_of }
 import ./meaning { covers, is_finished, is_wrong }
-import ./steps { Scroll }
+import ./steps { Move }
 
 // Whether the marks would suit some frame.
 pub spec fn can_be_boxed(tile_rows: [TileRow]) -> Bool {
@@ -48,51 +48,46 @@ pub spec fn are_boxes_of(boxes: [Rect], tile_rows: [TileRow]) -> Bool {
 }
 
 // Whether the boxes are inside the frame and hold all that's wrong, and are none if nothing is.
-pub spec fn is_exact(boxes: [Rect], frames: Frames, scrolls: [Scroll]) -> Bool {
+pub spec fn is_exact(boxes: [Rect], frames: Frames, moves: [Move]) -> Bool {
   layout = frames.layout
   boxes.all(box => layout.contains(box))
-    and boxes.is_empty() == is_finished(frames, scrolls)
+    and boxes.is_empty() == is_finished(frames, moves)
     and every y in 0..layout.height, column in 0..layout.row_size() {
-      if is_wrong(frames, scrolls, column, y) { covers(boxes, layout, column, y) }
+      if is_wrong(frames, moves, column, y) { covers(boxes, layout, column, y) }
     }
 }
 
-pub proof fn clean_means_finished(tile_rows: [TileRow], frames: Frames, scrolls: [Scroll]) {
-  require are_exact_rows(tile_rows, frames, scrolls)
-  claim are_clean(tile_rows) == is_finished(frames, scrolls)
+pub proof fn clean_means_finished(tile_rows: [TileRow], frames: Frames, moves: [Move]) {
+  require are_exact_rows(tile_rows, frames, moves)
+  claim are_clean(tile_rows) == is_finished(frames, moves)
 
   if are_clean(tile_rows) {
     prove every y in 0..frames.layout.height, column in 0..frames.layout.row_size() {
-      not is_wrong(frames, scrolls, column, y)
+      not is_wrong(frames, moves, column, y)
     } by {
-      wrong_byte_is_marked(tile_rows, frames, scrolls, column, y)
+      wrong_byte_is_marked(tile_rows, frames, moves, column, y)
     }
   }
 
-  if is_finished(frames, scrolls) {
+  if is_finished(frames, moves) {
     prove every x in 0..frames.layout.width, y in 0..frames.layout.height {
-      not is_wrong_pixel(frames, scrolls, x, y)
+      not is_wrong_pixel(frames, moves, x, y)
     }
   }
 }
 
-pub proof fn boxes_are_exact(
-  boxes: [Rect],
-  tile_rows: [TileRow],
-  frames: Frames,
-  scrolls: [Scroll],
-) {
-  require are_exact_rows(tile_rows, frames, scrolls), are_boxes_of(boxes, tile_rows)
-  claim is_exact(boxes, frames, scrolls)
+pub proof fn boxes_are_exact(boxes: [Rect], tile_rows: [TileRow], frames: Frames, moves: [Move]) {
+  require are_exact_rows(tile_rows, frames, moves), are_boxes_of(boxes, tile_rows)
+  claim is_exact(boxes, frames, moves)
 
   layout = frames.layout
-  clean_means_finished(tile_rows, frames, scrolls)
+  clean_means_finished(tile_rows, frames, moves)
   if boxes.first() is some(box) { prove is_box_in(box, tile_rows), not are_clean(tile_rows) }
   prove every box in boxes { layout.contains(box) }
   prove every y in 0..layout.height, column in 0..layout.row_size() {
-    if is_wrong(frames, scrolls, column, y) { covers(boxes, layout, column, y) }
+    if is_wrong(frames, moves, column, y) { covers(boxes, layout, column, y) }
   } by {
-    wrong_byte_is_marked(tile_rows, frames, scrolls, column, y)
+    wrong_byte_is_marked(tile_rows, frames, moves, column, y)
     x = column / layout.bytes_per_pixel
     prove any box in boxes { box.has(x, y) }
   }
@@ -101,13 +96,13 @@ pub proof fn boxes_are_exact(
 proof fn wrong_byte_is_marked(
   tile_rows: [TileRow],
   frames: Frames,
-  scrolls: [Scroll],
+  moves: [Move],
   column: Int,
   y: Int,
 ) {
-  require are_exact_rows(tile_rows, frames, scrolls)
+  require are_exact_rows(tile_rows, frames, moves)
   require 0 <= column < frames.layout.row_size(), 0 <= y < frames.layout.height
-  claim if is_wrong(frames, scrolls, column, y) {
+  claim if is_wrong(frames, moves, column, y) {
     is_marked(tile_rows[y / tile_size].marks, column / frames.layout.bytes_per_pixel, y)
   }
 }

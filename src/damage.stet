@@ -1,4 +1,4 @@
-// Finds the pixels that differ between two frames, or that would after some scrolls, tile by tile.
+// Finds the pixels that differ between two frames, or that would after some moves, tile by tile.
 
 import ./bits { with_bit }
 import ./boxing { are_boxes_of, are_clean, can_be_boxed, have_boxes, is_box_in, is_box_of }
@@ -7,12 +7,12 @@ import ./compare {
 }
 import ./geometry { Extent, Frames, Layout, Rect, Span, max_extent }
 import ./marking {
-  are_complete, are_exact_rows, are_sound, end_of, has_damage, has_grown, have_grown,
-  have_no_side_in, is_exact_row, is_in_frame, is_sound, is_wider, is_wrong_pixel, shows, spans,
-  unwritten_tiles, write_within, wrong_byte_is_damage,
+  are_complete, are_exact_rows, are_sound, end_of, has_damage, has_grown, have_grown, is_exact_row,
+  is_in_frame, is_sound, is_wider, is_wrong_pixel, shows, spans, unwritten_tiles, write_within,
+  wrong_byte_is_damage,
 }
-import ./meaning { is_wrong, source_row }
-import ./steps { Scroll }
+import ./meaning { is_wrong, moved_byte }
+import ./steps { Move }
 
 // The side of a tile, in pixels.
 pub const tile_size = 32
@@ -32,57 +32,57 @@ pub fn TileRow.is_damaged(self, column: Int) -> Bool {
   @marks.get(column) is some(tile) and tile.rows != 0
 }
 
-// Changes the frames' differences into what's still wrong after the scrolls. Only the tiles that
+// Changes the frames' differences into what's still wrong after the moves. Only the tiles that
 // those write to are compared again.
-pub fn compare_scrolled(edit tile_rows: [TileRow], frames: Frames, scrolls: [Scroll]) {
+pub fn compare_moved(edit tile_rows: [TileRow], frames: Frames, moves: [Move]) {
   proved require are_exact_rows(tile_rows, frames, []), frames.layout.width > 0
-  proved require every scroll in scrolls { scroll.is_inside(frames.layout) }
+  proved require every move in moves { move.is_inside(frames.layout) }
   claim never panics
-  claim are_exact_rows(tile_rows, frames, scrolls)
+  claim are_exact_rows(tile_rows, frames, moves)
 
   tile_rows.parallel_each((at, edit tile_row) => {
     invariant every down, row in tile_rows {
       if down < at {
-        is_exact_row(row.marks, frames, scrolls, down)
+        is_exact_row(row.marks, frames, moves, down)
       } else {
         is_exact_row(row.marks, frames, [], down)
       }
     }
 
-    compare_row(edit tile_row.marks, frames, scrolls, at)
+    compare_row(edit tile_row.marks, frames, moves, at)
   })
 }
 
-fn compare_row(edit marks: List<Marks>, frames: Frames, scrolls: [Scroll], down: Size) {
+fn compare_row(edit marks: List<Marks>, frames: Frames, moves: [Move], down: Size) {
   proved require frames.layout.width > 0, down * tile_size < frames.layout.height
-  proved require every scroll in scrolls { scroll.is_inside(frames.layout) }
+  proved require every move in moves { move.is_inside(frames.layout) }
   proved require is_exact_row(marks, frames, [], down)
   claim never panics
-  claim is_exact_row(marks, frames, scrolls, down)
+  claim is_exact_row(marks, frames, moves, down)
 
   whole = tile_row_area(frames.layout, down)
-  columns = written_columns(scrolls, whole) else {
-    proof unwritten_tiles(marks, frames, scrolls, down, 0, 0)
+  columns = written_columns(moves, whole) else {
+    proof unwritten_tiles(marks, frames, moves, down, 0, 0)
     return
   }
 
-  proof unwritten_tiles(marks, frames, scrolls, down, columns.start, columns.end)
+  proof unwritten_tiles(marks, frames, moves, down, columns.start, columns.end)
   marks.grow_to(whole.right.ceil_div(tile_size), Marks {})
   marks[columns.start..columns.end].fill(Marks {})
 
   (left, right) = (columns.start * tile_size, min(columns.end * tile_size, whole.right))
-  mark_scrolled(edit marks, frames, scrolls, Rect { ..whole, left, right })
+  mark_moved(edit marks, frames, moves, Rect { ..whole, left, right })
 }
 
-// The columns of tiles in which some scroll writes to these whole rows, and any between those.
-fn written_columns(scrolls: [Scroll], rows: Rect) -> Span? {
-  proved require every scroll in scrolls { scroll.to.right <= rows.right }
+// The columns of tiles in which some move writes to these whole rows, and any between those.
+fn written_columns(moves: [Move], rows: Rect) -> Span? {
+  proved require every move in moves { move.to.right <= rows.right }
   claim if result is some(columns) { columns.end <= rows.right.ceil_div(tile_size) }
-  claim write_within(scrolls, rows.top, rows.bottom, result?.start else 0, result?.end else 0)
+  claim write_within(moves, rows.top, rows.bottom, result?.start else 0, result?.end else 0)
 
   var left = max_extent, right = 0
-  for scroll in scrolls {
-    to = scroll.to
+  for move in moves {
+    to = move.to
     if to.top < rows.bottom and rows.top < to.bottom {
       (left, right) = (min(left, to.left), max(right, to.right))
     }
@@ -159,106 +159,103 @@ pub fn tile_row_area(layout: Layout, at: Int) -> Rect {
   Rect { left: 0, top, right: layout.width, bottom: min(top + tile_size, layout.height) }
 }
 
-// Cuts the area into blocks that each moved as a whole. This saves making a scrolled copy of the
+// Cuts the area into blocks that each moved as a whole. This saves making a moved copy of the
 // frame.
-fn mark_scrolled(edit marks: [Marks], frames: Frames, scrolls: [Scroll], area: Rect) {
+fn mark_moved(edit marks: [Marks], frames: Frames, moves: [Move], area: Rect) {
   spec down = area.top / tile_size
-  proved require every scroll in scrolls { scroll.is_inside(frames.layout) }
+  proved require every move in moves { move.is_inside(frames.layout) }
   proved require frames.layout.contains(area), (area.bottom - 1) / tile_size == down
-  proved require area.right <= marks.size * tile_size, are_sound(marks, frames, scrolls, down)
+  proved require area.right <= marks.size * tile_size, are_sound(marks, frames, moves, down)
   claim never panics
-  claim are_sound(marks, frames, scrolls, down), have_grown(marks, old marks)
-  claim are_complete(marks, frames, scrolls, area.left, area.top, area.right, area.bottom)
+  claim are_sound(marks, frames, moves, down), have_grown(marks, old marks)
+  claim are_complete(marks, frames, moves, area.left, area.top, area.right, area.bottom)
 
   var left = area.left
   while left < area.right {
-    invariant are_sound(marks, frames, scrolls, down), have_grown(marks, old marks)
+    invariant are_sound(marks, frames, moves, down), have_grown(marks, old marks)
 
-    right = next_side(scrolls, left, area.right)
-    var top = area.top
+    // A block may be narrower than those above it. What they had beyond it is then marked twice,
+    // which does no harm.
+    var top = area.top, right = area.right
     while top < area.bottom {
-      invariant are_complete(marks, frames, scrolls, area.left, area.top, left, area.bottom)
-      invariant are_complete(marks, frames, scrolls, left, area.top, right, top)
+      invariant left < right <= area.right
+      invariant are_complete(marks, frames, moves, area.left, area.top, left, area.bottom)
+      invariant are_complete(marks, frames, moves, left, area.top, right, top)
 
-      block = traced(scrolls, frames.layout, Rect { left, top, right, bottom: area.bottom })
-      mark_block(edit marks, frames, block.to, block.from_top, proof_only(scrolls))
-      top = block.to.bottom
+      block = traced(frames, moves, Rect { left, top, right, bottom: area.bottom })
+      mark_block(edit marks, frames, block, proof_only(moves))
+      (top, right) = (block.to.bottom, block.to.right)
     }
 
     left = right
   }
 }
 
-// The first side of a scroll that's beyond `left`, or `limit` if there's none before that.
-fn next_side(scrolls: [Scroll], left: Extent, limit: Extent) -> Extent {
-  proved require left < limit
-  claim left < result <= limit, have_no_side_in(scrolls, left, result)
-
-  var right = limit
-  for scroll in scrolls {
-    if scroll.to.left > left { right = min(right, scroll.to.left) }
-    if scroll.to.right > left { right = min(right, scroll.to.right) }
-  }
-
-  right
-}
-
-// Follows an area's top row back through the scrolls. Returns the part of the area that came the
-// same way, as one scroll from the old frame.
-fn traced(scrolls: [Scroll], layout: Layout, area: Rect) -> Scroll {
-  proved require every scroll in scrolls { scroll.is_inside(layout) }
-  proved require layout.contains(area), have_no_side_in(scrolls, area.left, area.right)
-  proved require area.top / tile_size == (area.bottom - 1) / tile_size
+// Follows an area's top left corner back through the moves. Returns a part of the area that came
+// the same way, as one move from the old frame.
+fn traced(frames: Frames, moves: [Move], area: Rect) -> Move {
+  proved require every move in moves { move.is_inside(frames.layout) }
+  proved require frames.layout.contains(area), area.top / tile_size == (area.bottom - 1) / tile_size
   claim never panics
-  claim result.to == Rect { ..area, bottom: result.to.bottom }, result.to.bottom <= area.bottom
-  claim shows(layout, scrolls, result.to, result.from_top)
+  claim result.to.left == area.left, result.to.top == area.top, area.contains(result.to)
+  claim shows(frames, moves, result)
 
-  spec start = layout.column(area.left)
-  spec end = layout.column(area.right)
-  var from_top = area.top, height = area.height()
-  for at, scroll in reverse scrolls {
-    invariant every y in area.top..area.top + height, column in start..end {
-      source_row(scrolls, layout, column, y)
-        == source_row(scrolls[..at], layout, column, y - area.top + from_top)
+  spec layout = frames.layout
+  var left = area.left, top = area.top, width = area.width(), height = area.height()
+  for at, move in reverse moves {
+    invariant 0 < width <= area.width(), 0 < height <= area.height()
+    invariant 0 <= left <= layout.width - width, 0 <= top <= layout.height - height
+    invariant every y in area.top..area.top + height, column in layout.column(
+      area.left
+    )..layout.column(area.left + width) {
+      from_column = column + (left - area.left) * layout.bytes_per_pixel
+      moved_byte(frames, moves, column, y)
+        == moved_byte(frames, moves[..at], from_column, y - area.top + top)
     }
 
-    to = scroll.to
-    if not to.left <= area.left < to.right or to.bottom <= from_top { continue }
+    to = move.to
+    if to.right <= left or left + width <= to.left { continue }
+    if to.bottom <= top or top + height <= to.top { continue }
 
-    if from_top < to.top {
-      height = min(height, to.top - from_top)
+    if top < to.top {
+      height = to.top - top
+    } else if left < to.left {
+      width = to.left - left
     } else {
-      height = min(height, to.bottom - from_top)
-      from_top += scroll.from_top - to.top
+      (width, height) = (min(width, to.right - left), min(height, to.bottom - top))
+      (left, top) = (left - to.left + move.from_left, top - to.top + move.from_top)
     }
   }
 
-  Scroll { to: Rect { ..area, bottom: area.top + height }, from_top }
+  to = Rect { ..area, right: area.left + width, bottom: area.top + height }
+  Move { to, from_left: left, from_top: top }
 }
 
-// Marks where an area, within one row of tiles, differs from the old frame's rows at `from_top`.
-// Those are what it shows after the scrolls.
+// Marks where a block, within one row of tiles, differs from its source in the old frame. That's
+// what it shows after the moves.
 pub simd fn mark_block(
   edit marks: [Marks],
   frames: Frames,
-  area: Rect,
-  from_top: Extent,
-  scrolls: ProofOnly<List<Scroll>>,
+  block: Move,
+  moves: ProofOnly<List<Move>>,
 ) {
-  spec down = area.top / tile_size
-  proved require shows(frames.layout, scrolls, area, from_top), area.right <= marks.size * tile_size
-  proved require are_sound(marks, frames, scrolls, down)
+  spec down = block.to.top / tile_size
+  proved require shows(frames, moves, block), block.to.right <= marks.size * tile_size
+  proved require are_sound(marks, frames, moves, down)
   claim never panics
-  claim are_sound(marks, frames, scrolls, down), have_grown(marks, old marks)
-  claim are_complete(marks, frames, scrolls, area.left, area.top, area.right, area.bottom)
+  claim are_sound(marks, frames, moves, down), have_grown(marks, old marks)
+  claim are_complete(
+    marks, frames, moves, block.to.left, block.to.top, block.to.right, block.to.bottom,
+  )
 
+  area = block.to
   var top = area.top
   while top < area.bottom {
     // Whatever is wrong above `top` is marked already.
-    invariant are_complete(marks, frames, scrolls, area.left, area.top, area.right, top)
+    invariant are_complete(marks, frames, moves, area.left, area.top, area.right, top)
 
     group = Rect { ..area, top, bottom: min(top + group_size, area.bottom) }
-    mark_group(edit marks, frames, group, from_top + top - area.top, scrolls)
+    mark_group(edit marks, frames, block.onto(group), moves)
     top = group.bottom
   }
 }
@@ -266,33 +263,35 @@ pub simd fn mark_block(
 inline fn mark_group(
   edit marks: [Marks],
   frames: Frames,
-  group: Rect,
-  from_top: Extent,
-  scrolls: ProofOnly<List<Scroll>>,
+  block: Move,
+  moves: ProofOnly<List<Move>>,
 ) {
-  spec down = group.top / tile_size
-  proved require shows(frames.layout, scrolls, group, from_top), group.height() <= group_size
-  proved require group.right <= marks.size * tile_size, are_sound(marks, frames, scrolls, down)
+  spec down = block.to.top / tile_size
+  proved require shows(frames, moves, block), block.to.height() <= group_size
+  proved require block.to.right <= marks.size * tile_size, are_sound(marks, frames, moves, down)
   claim never panics
-  claim are_sound(marks, frames, scrolls, down), have_grown(marks, old marks)
-  claim are_complete(marks, frames, scrolls, group.left, group.top, group.right, group.bottom)
+  claim are_sound(marks, frames, moves, down), have_grown(marks, old marks)
+  claim are_complete(
+    marks, frames, moves, block.to.left, block.to.top, block.to.right, block.to.bottom,
+  )
 
+  group = block.to
   var left = group.left
   while left < group.right {
-    invariant are_sound(marks, frames, scrolls, down), have_grown(marks, old marks)
-    invariant are_complete(marks, frames, scrolls, group.left, group.top, left, group.bottom)
+    invariant are_sound(marks, frames, moves, down), have_grown(marks, old marks)
+    invariant are_complete(marks, frames, moves, group.left, group.top, left, group.bottom)
     decreases group.right - left
 
-    step = next_wrong_step(frames, group, from_top, left, scrolls) else break
+    step = next_wrong_step(frames, block, left, moves) else break
 
     // Look closely at each tile that this step reaches into.
     left = step.start
     while left < step.end {
-      invariant are_sound(marks, frames, scrolls, down), have_grown(marks, old marks)
+      invariant are_sound(marks, frames, moves, down), have_grown(marks, old marks)
 
       right = min((left / tile_size + 1) * tile_size, group.right)
       part = Rect { ..group, left, right }
-      mark_part(edit marks[left / tile_size], frames, part, from_top, scrolls)
+      mark_part(edit marks[left / tile_size], frames, block.onto(part), moves)
       left = right
     }
   }
@@ -301,29 +300,29 @@ inline fn mark_group(
 // The pixels that the group's first step with a difference reaches into, from `left` on.
 pub inline fn next_wrong_step(
   frames: Frames,
-  group: Rect,
-  from_top: Extent,
+  block: Move,
   left: Extent,
-  scrolls: ProofOnly<List<Scroll>>,
+  moves: ProofOnly<List<Move>>,
 ) -> Span? {
-  proved require shows(frames.layout, scrolls, group, from_top), group.height() <= group_size
-  proved require group.left <= left < group.right
+  proved require shows(frames, moves, block), block.to.height() <= group_size
+  proved require block.to.left <= left < block.to.right
   claim never panics
-  claim if result is some(step) { left <= step.start and step.end <= group.right }
-  claim every x in left..(result?.start else group.right), y in group.top..group.bottom {
-    not is_wrong_pixel(frames, scrolls, x, y)
+  claim if result is some(step) { left <= step.start and step.end <= block.to.right }
+  claim every x in left..(result?.start else block.to.right), y in block.to.top..block.to.bottom {
+    not is_wrong_pixel(frames, moves, x, y)
   }
 
+  group = block.to
   (stride, size) = (frames.layout.stride, frames.layout.bytes_per_pixel)
   start = group.left * size
-  shown = frames.before[from_top * stride + start..]
+  shown = frames.before[block.from_top * stride + block.from_left * size..]
   wanted = frames.after[group.top * stride + start..]
   row_size = group.width() * size
   at = start + skip_equal(shown, wanted, stride, group.height(), row_size, left * size - start)
   prove every x in left..at / size, y in group.top..group.bottom {
-    not is_wrong_pixel(frames, scrolls, x, y)
+    not is_wrong_pixel(frames, moves, x, y)
   } by {
-    prove every column in x * size..(x + 1) * size { not is_wrong(frames, scrolls, column, y) } by {
+    prove every column in x * size..(x + 1) * size { not is_wrong(frames, moves, column, y) } by {
       prove not differs(shown, wanted, stride, y - group.top, column - start)
     }
   }
@@ -333,24 +332,19 @@ pub inline fn next_wrong_step(
 }
 
 // Marks a part of one tile.
-inline fn mark_part(
-  edit tile: Marks,
-  frames: Frames,
-  part: Rect,
-  from_top: Extent,
-  scrolls: ProofOnly<List<Scroll>>,
-) {
-  spec across = part.left / tile_size
-  spec down = part.top / tile_size
-  proved require shows(frames.layout, scrolls, part, from_top)
-  proved require (part.right - 1) / tile_size == across,
-    is_sound(tile, frames, scrolls, across, down)
+inline fn mark_part(edit tile: Marks, frames: Frames, block: Move, moves: ProofOnly<List<Move>>) {
+  spec across = block.to.left / tile_size
+  spec down = block.to.top / tile_size
+  proved require shows(frames, moves, block)
+  proved require (block.to.right - 1) / tile_size == across,
+    is_sound(tile, frames, moves, across, down)
   claim never panics
-  claim is_sound(tile, frames, scrolls, across, down), has_grown(tile, old tile)
-  claim every x in part.left..part.right, y in part.top..part.bottom {
-    if is_wrong_pixel(frames, scrolls, x, y) { spans(tile.columns, x) and spans(tile.rows, y) }
+  claim is_sound(tile, frames, moves, across, down), has_grown(tile, old tile)
+  claim every x in block.to.left..block.to.right, y in block.to.top..block.to.bottom {
+    if is_wrong_pixel(frames, moves, x, y) { spans(tile.columns, x) and spans(tile.rows, y) }
   }
 
+  (part, source) = (block.to, block.source())
   layout = frames.layout
   size = layout.column(part.width())
   spec start = layout.column(part.left)
@@ -361,27 +355,27 @@ inline fn mark_part(
     invariant if first == size {
       end == 0 and tile.rows == old tile.rows
     } else {
-      0 <= first < end <= size and tile.rows != 0 and has_damage(frames, scrolls, across, down)
+      0 <= first < end <= size and tile.rows != 0 and has_damage(frames, moves, across, down)
     }
 
     invariant every done in part.top..y, column in start..start + size {
-      if is_wrong(frames, scrolls, column, done) {
+      if is_wrong(frames, moves, column, done) {
         spans(tile.rows, done) and start + first <= column < start + end
       }
     }
 
-    shown = layout.pixels(frames.before, part.left, part.right, from_top + y - part.top)
+    shown = layout.pixels(frames.before, source.left, source.right, source.top + y - part.top)
     wanted = layout.pixels(frames.after, part.left, part.right, y)
 
-    // Comparing these two is the same as comparing the scrolled frame with the new one.
+    // Comparing these two is the same as comparing the moved frame with the new one.
     prove every column in start..start + size {
-      is_wrong(frames, scrolls, column, y) == (shown[column - start] != wanted[column - start])
+      is_wrong(frames, moves, column, y) == (shown[column - start] != wanted[column - start])
     }
 
     found = first_difference(shown, wanted, 0)
     if found == size { continue }
 
-    proof wrong_byte_is_damage(frames, scrolls, start + found, y)
+    proof wrong_byte_is_damage(frames, moves, start + found, y)
     prove part.left <= (start + found) / layout.bytes_per_pixel < part.right
     tile.rows = with_bit(tile.rows, y)
     first = min(first, found)
@@ -394,9 +388,7 @@ inline fn mark_part(
     prove part.left <= leftmost <= rightmost < part.right
     tile.columns = with_bit(with_bit(tile.columns, leftmost), rightmost)
     prove every x in part.left..part.right, y in part.top..part.bottom {
-      if is_wrong_pixel(frames, scrolls, x, y) {
-        leftmost <= x <= rightmost and spans(tile.rows, y)
-      }
+      if is_wrong_pixel(frames, moves, x, y) { leftmost <= x <= rightmost and spans(tile.rows, y) }
     }
   }
 }

@@ -4,7 +4,7 @@ import parallel
 import ./damage { tile_size }
 import ./geometry { Frames, Rect, Span, max_extent, part_count }
 import ./meaning { are_within }
-import ./steps { Scroll }
+import ./steps { Move }
 
 const side_size = 2 * tile_size
 
@@ -18,10 +18,10 @@ const max_batch_gain = batch_size << 31
 const max_part_size = max_extent.ceil_div(batch_size * part_count)
 
 // Each side may move by up to a tile, in or out.
-pub fn fitted_to_pane(frames: Frames, scroll: Scroll) -> Scroll {
-  require scroll.is_inside(frames.layout)
+pub fn fitted_to_pane(frames: Frames, scroll: Move) -> Move {
+  require scroll.is_inside(frames.layout), scroll.is_vertical()
   claim never panics
-  claim result.is_inside(frames.layout)
+  claim result.is_inside(frames.layout), result.is_vertical()
 
   to = scroll.to
   (left_inner, right_inner) =
@@ -45,12 +45,12 @@ pub fn fitted_to_pane(frames: Frames, scroll: Scroll) -> Scroll {
 
   left = left_inner - best_reach(left_gains[..left_side.size()].reversed())
   right = right_inner + best_reach(right_gains[..right_side.size()])
-  if left < right { Scroll { ..scroll, to: Rect { ..to, left, right } } } else { scroll }
+  if left < right { scroll.onto(Rect { ..to, left, right }) } else { scroll }
 }
 
 // For each column of pixels in `side`, the bytes that scrolling it would put right, less those that
 // it would leave wrong. It covers some batches of the scroll's rows.
-fn pixel_gains(frames: Frames, scroll: Scroll, side: Span, batches: Span) -> [Int; side_size] {
+fn pixel_gains(frames: Frames, scroll: Move, side: Span, batches: Span) -> [Int; side_size] {
   proved require scroll.is_inside(frames.layout), side.end <= frames.layout.width
   proved require side.size() <= side_size, batches.size() <= max_part_size
   claim never panics
@@ -70,7 +70,7 @@ fn pixel_gains(frames: Frames, scroll: Scroll, side: Span, batches: Span) -> [In
 }
 
 // The same for each column of bytes, in the batch of rows from `first`.
-simd fn byte_gains(frames: Frames, scroll: Scroll, side: Span, first: Size) -> List<i8> {
+simd fn byte_gains(frames: Frames, scroll: Move, side: Span, first: Size) -> List<i8> {
   proved require scroll.is_inside(frames.layout), side.end <= frames.layout.width
   claim never panics
   claim result.size == frames.layout.column(side.size())

@@ -3,9 +3,9 @@
 // every wrong pixel.
 
 import ./damage { Marks, TileRow, tile_size }
-import ./geometry { Frames, Layout, Rect }
-import ./meaning { holds, is_wrong, source_row }
-import ./steps { Scroll }
+import ./geometry { Frames }
+import ./meaning { byte_at, holds, is_wrong, moved_byte }
+import ./steps { Move }
 
 // A mask stands for the rows or columns from its lowest bit to its highest.
 pub spec fn start_of(mask: u32) -> Int {
@@ -40,19 +40,19 @@ pub spec fn have_grown(marks: [Marks], earlier: [Marks]) -> Bool {
   marks.size == earlier.size and every at in 0..marks.size { has_grown(marks[at], earlier[at]) }
 }
 
-pub spec fn is_wrong_pixel(frames: Frames, scrolls: [Scroll], x: Int, y: Int) -> Bool {
+pub spec fn is_wrong_pixel(frames: Frames, moves: [Move], x: Int, y: Int) -> Bool {
   opaque
 
   size = frames.layout.bytes_per_pixel
-  any column in x * size..(x + 1) * size { is_wrong(frames, scrolls, column, y) }
+  any column in x * size..(x + 1) * size { is_wrong(frames, moves, column, y) }
 }
 
 // Whether there's a wrong pixel in the tile that's `across` and `down` tiles from the corner.
-pub spec fn has_damage(frames: Frames, scrolls: [Scroll], across: Int, down: Int) -> Bool {
+pub spec fn has_damage(frames: Frames, moves: [Move], across: Int, down: Int) -> Bool {
   opaque
 
   any x in 0..frames.layout.width, y in 0..frames.layout.height {
-    x / tile_size == across and y / tile_size == down and is_wrong_pixel(frames, scrolls, x, y)
+    x / tile_size == across and y / tile_size == down and is_wrong_pixel(frames, moves, x, y)
   }
 }
 
@@ -63,19 +63,13 @@ pub spec fn is_in_frame(tile: Marks, width: Int, height: Int, across: Int, down:
     and down * tile_size + end_of(tile.rows) <= height
 }
 
-pub spec fn is_sound(
-  tile: Marks,
-  frames: Frames,
-  scrolls: [Scroll],
-  across: Int,
-  down: Int,
-) -> Bool {
+pub spec fn is_sound(tile: Marks, frames: Frames, moves: [Move], across: Int, down: Int) -> Bool {
   is_in_frame(tile, frames.layout.width, frames.layout.height, across, down)
-    and (tile.rows == 0 or has_damage(frames, scrolls, across, down))
+    and (tile.rows == 0 or has_damage(frames, moves, across, down))
 }
 
-pub spec fn are_sound(marks: [Marks], frames: Frames, scrolls: [Scroll], down: Int) -> Bool {
-  every across in 0..marks.size { is_sound(marks[across], frames, scrolls, across, down) }
+pub spec fn are_sound(marks: [Marks], frames: Frames, moves: [Move], down: Int) -> Bool {
+  every across in 0..marks.size { is_sound(marks[across], frames, moves, across, down) }
 }
 
 // Whether the marks of its row of tiles hold a pixel.
@@ -87,29 +81,29 @@ pub spec fn is_marked(marks: [Marks], x: Int, y: Int) -> Bool {
 pub spec fn are_complete(
   marks: [Marks],
   frames: Frames,
-  scrolls: [Scroll],
+  moves: [Move],
   left: Int,
   top: Int,
   right: Int,
   bottom: Int,
 ) -> Bool {
   every x in left..right, y in top..bottom {
-    if is_wrong_pixel(frames, scrolls, x, y) { is_marked(marks, x, y) }
+    if is_wrong_pixel(frames, moves, x, y) { is_marked(marks, x, y) }
   }
 }
 
 // Whether a row of tiles has just the marks that it should.
-pub spec fn is_exact_row(marks: [Marks], frames: Frames, scrolls: [Scroll], down: Int) -> Bool {
+pub spec fn is_exact_row(marks: [Marks], frames: Frames, moves: [Move], down: Int) -> Bool {
   layout = frames.layout
   (top, bottom) = (down * tile_size, min((down + 1) * tile_size, layout.height))
   (marks.is_empty() or marks.size == layout.width.ceil_div(tile_size))
-    and are_sound(marks, frames, scrolls, down)
-    and are_complete(marks, frames, scrolls, 0, top, layout.width, bottom)
+    and are_sound(marks, frames, moves, down)
+    and are_complete(marks, frames, moves, 0, top, layout.width, bottom)
 }
 
-pub spec fn are_exact_rows(tile_rows: [TileRow], frames: Frames, scrolls: [Scroll]) -> Bool {
+pub spec fn are_exact_rows(tile_rows: [TileRow], frames: Frames, moves: [Move]) -> Bool {
   tile_rows.size == frames.layout.height.ceil_div(tile_size)
-    and every down, tile_row in tile_rows { is_exact_row(tile_row.marks, frames, scrolls, down) }
+    and every down, tile_row in tile_rows { is_exact_row(tile_row.marks, frames, moves, down) }
 }
 
 pub spec fn have_same_marks(tile_rows: [TileRow], earlier: [TileRow]) -> Bool {
@@ -117,53 +111,48 @@ pub spec fn have_same_marks(tile_rows: [TileRow], earlier: [TileRow]) -> Bool {
     and every down in 0..earlier.size { tile_rows[down].marks == earlier[down].marks }
 }
 
-// Whether the area is inside the frame and one row of tiles, and after the scrolls it shows the old
-// frame's rows from `from_top`.
-pub spec fn shows(layout: Layout, scrolls: [Scroll], area: Rect, from_top: Int) -> Bool {
+// Whether the block is inside the frame and one row of tiles, and the moves together do for its
+// pixels what it would alone.
+pub spec fn shows(frames: Frames, moves: [Move], block: Move) -> Bool {
+  (layout, area) = (frames.layout, block.to)
   size = layout.bytes_per_pixel
-  Scroll { to: area, from_top }.is_inside(layout)
+  block.is_inside(layout)
     and area.top / tile_size == (area.bottom - 1) / tile_size
     and every y in area.top..area.bottom, column in area.left * size..area.right * size {
-      source_row(scrolls, layout, column, y) == y - area.top + from_top
+      moved_byte(frames, moves, column, y)
+        == byte_at(frames.before, layout, block.from_column(layout, column), block.from_row(y))
     }
 }
 
-// Whether each scroll is either as wide as these pixels or clear of them.
-pub spec fn have_no_side_in(scrolls: [Scroll], left: Int, right: Int) -> Bool {
-  every scroll in scrolls {
-    not left < scroll.to.left < right and not left < scroll.to.right < right
-  }
-}
-
-// Whether, in these rows, the scrolls only write to the columns of tiles from `start` up to `end`.
-pub spec fn write_within(scrolls: [Scroll], top: Int, bottom: Int, start: Int, end: Int) -> Bool {
-  every scroll in scrolls {
-    if scroll.to.top < bottom and top < scroll.to.bottom {
-      start * tile_size <= scroll.to.left and scroll.to.right <= end * tile_size
+// Whether, in these rows, the moves only write to the columns of tiles from `start` up to `end`.
+pub spec fn write_within(moves: [Move], top: Int, bottom: Int, start: Int, end: Int) -> Bool {
+  every move in moves {
+    if move.to.top < bottom and top < move.to.bottom {
+      start * tile_size <= move.to.left and move.to.right <= end * tile_size
     }
   }
 }
 
-pub proof fn wrong_byte_is_damage(frames: Frames, scrolls: [Scroll], column: Int, y: Int) {
+pub proof fn wrong_byte_is_damage(frames: Frames, moves: [Move], column: Int, y: Int) {
   require 0 <= column < frames.layout.row_size(), 0 <= y < frames.layout.height
-  require is_wrong(frames, scrolls, column, y)
+  require is_wrong(frames, moves, column, y)
 
   spec x = column / frames.layout.bytes_per_pixel
-  claim 0 <= x < frames.layout.width, is_wrong_pixel(frames, scrolls, x, y)
-  claim has_damage(frames, scrolls, x / tile_size, y / tile_size)
+  claim 0 <= x < frames.layout.width, is_wrong_pixel(frames, moves, x, y)
+  claim has_damage(frames, moves, x / tile_size, y / tile_size)
 }
 
-pub proof fn wrong_pixel_is_damage(frames: Frames, scrolls: [Scroll], x: Int, y: Int) {
+pub proof fn wrong_pixel_is_damage(frames: Frames, moves: [Move], x: Int, y: Int) {
   require 0 <= x < frames.layout.width, 0 <= y < frames.layout.height
-  require is_wrong_pixel(frames, scrolls, x, y)
-  claim has_damage(frames, scrolls, x / tile_size, y / tile_size)
+  require is_wrong_pixel(frames, moves, x, y)
+  claim has_damage(frames, moves, x / tile_size, y / tile_size)
 }
 
-// A tile that no scroll writes to is as wrong as it was before them.
+// A tile that no move writes to is as wrong as it was before them.
 pub proof fn unwritten_tiles(
   marks: [Marks],
   frames: Frames,
-  scrolls: [Scroll],
+  moves: [Move],
   down: Int,
   start: Int,
   end: Int,
@@ -171,40 +160,40 @@ pub proof fn unwritten_tiles(
   spec top = down * tile_size
   spec bottom = min(top + tile_size, frames.layout.height)
 
-  require is_exact_row(marks, frames, [], down), write_within(scrolls, top, bottom, start, end)
+  require is_exact_row(marks, frames, [], down), write_within(moves, top, bottom, start, end)
 
   claim every across in 0..marks.size {
-    start <= across < end or is_sound(marks[across], frames, scrolls, across, down)
+    start <= across < end or is_sound(marks[across], frames, moves, across, down)
   }
 
   claim every x in 0..frames.layout.width, y in top..bottom {
-    if not start <= x / tile_size < end and is_wrong_pixel(frames, scrolls, x, y) {
+    if not start <= x / tile_size < end and is_wrong_pixel(frames, moves, x, y) {
       is_marked(marks, x, y)
     }
   }
 
   prove every x in 0..frames.layout.width, y in top..bottom {
     if not start <= x / tile_size < end {
-      is_wrong_pixel(frames, scrolls, x, y) == is_wrong_pixel(frames, [], x, y)
+      is_wrong_pixel(frames, moves, x, y) == is_wrong_pixel(frames, [], x, y)
     }
   } by {
-    unwritten_pixel(frames, scrolls, x, y)
+    unwritten_pixel(frames, moves, x, y)
   }
 }
 
-proof fn unwritten_pixel(frames: Frames, scrolls: [Scroll], x: Int, y: Int) {
-  require every scroll in scrolls { not scroll.to.has(x, y) }
-  claim is_wrong_pixel(frames, scrolls, x, y) == is_wrong_pixel(frames, [], x, y)
+proof fn unwritten_pixel(frames: Frames, moves: [Move], x: Int, y: Int) {
+  require every move in moves { not move.to.has(x, y) }
+  claim is_wrong_pixel(frames, moves, x, y) == is_wrong_pixel(frames, [], x, y)
 
   size = frames.layout.bytes_per_pixel
   prove every column in x * size..(x + 1) * size {
-    is_wrong(frames, scrolls, column, y) == is_wrong(frames, [], column, y)
+    is_wrong(frames, moves, column, y) == is_wrong(frames, [], column, y)
   } by {
-    unwritten_byte(scrolls, frames.layout, column, y)
+    unwritten_byte(frames, moves, column, y)
   }
 }
 
-proof fn unwritten_byte(scrolls: [Scroll], layout: Layout, column: Int, y: Int) {
-  require every scroll in scrolls { not holds(scroll.to, layout, column, y) }
-  claim source_row(scrolls, layout, column, y) == y
+proof fn unwritten_byte(frames: Frames, moves: [Move], column: Int, y: Int) {
+  require every move in moves { not holds(move.to, frames.layout, column, y) }
+  claim moved_byte(frames, moves, column, y) == byte_at(frames.before, frames.layout, column, y)
 }

@@ -4,7 +4,7 @@
 import ./costs { Costs }
 import ./geometry { Frames, Rect }
 import ./raw { Layout, Step }
-import ./steps { Scroll, upload_step }
+import ./steps { Move, upload_step }
 
 // Whether a number is from 0 to C's INT32_MAX.
 spec fn is_size(number: Int) -> Bool { 0 <= number <= 2_147_483_647 }
@@ -107,24 +107,27 @@ pub spec fn covers(areas: [Rect], layout: Layout, column: Int, y: Int) -> Bool {
   any area in areas { holds(area, layout, column, y) }
 }
 
-// The row of the old frame that a byte shows after some scrolls.
-pub spec fn source_row(scrolls: [Scroll], layout: Layout, column: Int, y: Int) -> Int {
-  last = scrolls.last() else return y
-  from_y = if holds(last.to, layout, column, y) { y - last.to.top + last.from_top } else { y }
-  source_row(scrolls[..scrolls.size - 1], layout, column, from_y)
-}
-
-// Whether a byte still differs from the new frame's after some scrolls.
-pub spec fn is_wrong(frames: Frames, scrolls: [Scroll], column: Int, y: Int) -> Bool {
+// What a byte of the old frame becomes after some moves.
+pub spec fn moved_byte(frames: Frames, moves: [Move], column: Int, y: Int) -> u8 {
   layout = frames.layout
-  byte_at(frames.before, layout, column, source_row(scrolls, layout, column, y))
-    != byte_at(frames.after, layout, column, y)
+  last = moves.last() else return byte_at(frames.before, layout, column, y)
+  earlier = moves[..moves.size - 1]
+  if holds(last.to, layout, column, y) {
+    moved_byte(frames, earlier, last.from_column(layout, column), last.from_row(y))
+  } else {
+    moved_byte(frames, earlier, column, y)
+  }
 }
 
-// Whether the old frame's pixels all equal the new one's after some scrolls.
-pub spec fn is_finished(frames: Frames, scrolls: [Scroll]) -> Bool {
+// Whether a byte still differs from the new frame's after some moves.
+pub spec fn is_wrong(frames: Frames, moves: [Move], column: Int, y: Int) -> Bool {
+  moved_byte(frames, moves, column, y) != byte_at(frames.after, frames.layout, column, y)
+}
+
+// Whether the old frame's pixels all equal the new one's after some moves.
+pub spec fn is_finished(frames: Frames, moves: [Move]) -> Bool {
   every y in 0..frames.layout.height, column in 0..frames.layout.row_size() {
-    not is_wrong(frames, scrolls, column, y)
+    not is_wrong(frames, moves, column, y)
   }
 }
 

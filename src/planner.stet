@@ -3,19 +3,19 @@
 import parallel
 import ./boxing { boxes_are_exact, clean_means_finished }
 import ./costs { Costs }
-import ./damage { TileRow, boxes_of, compare_scrolled, damaged_columns }
+import ./damage { TileRow, boxes_of, compare_moved, damaged_columns }
 import ./geometry { Extent, Frames, Rect, bounds }
 import ./marking { are_exact_rows }
 import ./matches { find_matches }
 import ./meaning {
   byte_after, byte_at, cost_of, cost_of_step, cost_of_uploads, covers, has_pixels,
-  has_scrolls_first, holds, is_finished, is_wrong, source_row, stays_inside,
+  has_scrolls_first, holds, is_finished, is_wrong, moved_byte, stays_inside,
 }
 import ./merge { cover }
 import ./raw { Step }
 import ./scrolls { find_scrolls, max_scrolls }
 import ./signatures { free_hashes }
-import ./steps { Scroll, scroll_step, upload_step }
+import ./steps { Move, copy_step, upload_step }
 import ./survey { survey }
 
 pub fn cheapest_list(frames: Frames, costs: Costs, limit: Extent) -> List<Step> {
@@ -54,11 +54,15 @@ pub fn cheapest_list(frames: Frames, costs: Costs, limit: Extent) -> List<Step> 
 fn with_scrolls(
   frames: Frames,
   edit tile_rows: [TileRow],
-  scrolls: [Scroll],
+  scrolls: [Move],
   costs: Costs,
   limit: Extent,
 ) -> List<Step>? {
-  proved require scrolls.size <= limit, every scroll in scrolls { scroll.is_inside(frames.layout) }
+  proved require scrolls.size <= limit
+  proved require every scroll in scrolls {
+    scroll.is_inside(frames.layout) and scroll.is_vertical()
+  }
+
   proved require are_exact_rows(tile_rows, frames, []),
     frames.layout.width > 0,
     frames.layout.height > 0
@@ -67,7 +71,7 @@ fn with_scrolls(
 
   if scrolls.is_empty() { return none }
 
-  compare_scrolled(edit tile_rows, frames, scrolls)
+  compare_moved(edit tile_rows, frames, scrolls)
   proof clean_means_finished(tile_rows, frames, scrolls)
   if scrolls.size < limit {
     uploads = uploads_for(tile_rows, frames, scrolls, costs, limit - scrolls.size)
@@ -81,20 +85,20 @@ fn with_scrolls(
 fn uploads_for(
   tile_rows: [TileRow],
   frames: Frames,
-  scrolls: [Scroll],
+  moves: [Move],
   costs: Costs,
   limit: Extent,
 ) -> List<Rect> {
   proved require limit > 0, frames.layout.width > 0, frames.layout.height > 0
-  proved require are_exact_rows(tile_rows, frames, scrolls)
-  proved require every scroll in scrolls { scroll.is_inside(frames.layout) }
-  claim result.size <= limit, can_finish(frames, scrolls, result)
-  claim is_finished(frames, scrolls) or not result.is_empty()
+  proved require are_exact_rows(tile_rows, frames, moves)
+  proved require every move in moves { move.is_inside(frames.layout) }
+  claim result.size <= limit, can_finish(frames, moves, result)
+  claim is_finished(frames, moves) or not result.is_empty()
   claim cost_of_uploads(result, costs)
     <= Int(costs.per_upload) + frames.layout.width * frames.layout.height * costs.per_uploaded_pixel
 
   boxes = boxes_of(tile_rows)
-  proof boxes_are_exact(boxes, tile_rows, frames, scrolls)
+  proof boxes_are_exact(boxes, tile_rows, frames, moves)
   uploads = cover(boxes, costs, limit)
 
   spec whole = Rect { left: 0, top: 0, right: frames.layout.width, bottom: frames.layout.height }
@@ -108,30 +112,30 @@ fn uploads_for(
   uploads
 }
 
-fn as_steps(frames: Frames, scrolls: [Scroll], uploads: [Rect]) -> List<Step> {
-  proved require can_finish(frames, scrolls, uploads)
-  claim is_right(result, frames), has_scrolls_first(result, scrolls.size)
-  claim result
-    == scrolls.map(scroll => scroll_step(scroll)) + uploads.map(area => upload_step(area))
+fn as_steps(frames: Frames, moves: [Move], uploads: [Rect]) -> List<Step> {
+  proved require can_finish(frames, moves, uploads)
+  claim is_right(result, frames)
+  claim if moves.all(move => move.is_vertical()) { has_scrolls_first(result, moves.size) }
+  claim result == moves.map(move => copy_step(move)) + uploads.map(area => upload_step(area))
 
-  steps = scrolls.map(scroll => scroll_step(scroll)) + uploads.map(area => upload_step(area))
+  steps = moves.map(move => copy_step(move)) + uploads.map(area => upload_step(area))
   prove every y in 0..frames.layout.height, column in 0..frames.layout.row_size() {
     byte_after(steps, frames.before, frames.after, frames.layout, column, y)
       == byte_at(frames.after, frames.layout, column, y)
   } by {
-    scrolls_then_uploads(steps, frames, scrolls, uploads, column, y)
+    moves_then_uploads(steps, frames, moves, uploads, column, y)
   }
 
   steps
 }
 
-// Whether these all stay inside the frame, and the uploads hold all that the scrolls leave wrong.
-pub spec fn can_finish(frames: Frames, scrolls: [Scroll], uploads: [Rect]) -> Bool {
+// Whether these all stay inside the frame, and the uploads hold all that the moves leave wrong.
+pub spec fn can_finish(frames: Frames, moves: [Move], uploads: [Rect]) -> Bool {
   layout = frames.layout
   is_inside =
-    scrolls.all(scroll => scroll.is_inside(layout)) and uploads.all(area => layout.contains(area))
+    moves.all(move => move.is_inside(layout)) and uploads.all(area => layout.contains(area))
   is_inside and every y in 0..layout.height, column in 0..layout.row_size() {
-    if is_wrong(frames, scrolls, column, y) { covers(uploads, layout, column, y) }
+    if is_wrong(frames, moves, column, y) { covers(uploads, layout, column, y) }
   }
 }
 
@@ -145,19 +149,19 @@ pub spec fn is_right(steps: [Step], frames: Frames) -> Bool {
     }
 }
 
-// With the scrolls first, a byte ends up as the new frame's if an upload holds it, and otherwise as
-// the scrolls left it.
-proof fn scrolls_then_uploads(
+// With the moves first, a byte ends up as the new frame's if an upload holds it, and otherwise as
+// the moves left it.
+proof fn moves_then_uploads(
   steps: [Step],
   frames: Frames,
-  scrolls: [Scroll],
+  moves: [Move],
   uploads: [Rect],
   column: Int,
   y: Int,
 ) {
-  require steps.size == scrolls.size + uploads.size
-  require every i in 0..scrolls.size { steps[i] == scroll_step(scrolls[i]) }
-  require every i in 0..uploads.size { steps[scrolls.size + i] == upload_step(uploads[i]) }
+  require steps.size == moves.size + uploads.size
+  require every i in 0..moves.size { steps[i] == copy_step(moves[i]) }
+  require every i in 0..uploads.size { steps[moves.size + i] == upload_step(uploads[i]) }
   decreases steps.size
 
   spec layout = frames.layout
@@ -165,26 +169,31 @@ proof fn scrolls_then_uploads(
     == if covers(uploads, layout, column, y) {
       byte_at(frames.after, layout, column, y)
     } else {
-      byte_at(frames.before, layout, column, source_row(scrolls, layout, column, y))
+      moved_byte(frames, moves, column, y)
     }
 
   if uploads.size > 0 {
-    scrolls_then_uploads(
+    moves_then_uploads(
       steps[..steps.size - 1],
       frames,
-      scrolls,
+      moves,
       uploads[..uploads.size - 1],
       column,
       y,
     )
-  } else if scrolls.last() is some(last) {
-    from_y = if holds(last.to, layout, column, y) { y - last.to.top + last.from_top } else { y }
-    scrolls_then_uploads(
+  } else if moves.last() is some(last) {
+    (from_column, from_y) = if holds(last.to, layout, column, y) {
+      (last.from_column(layout, column), last.from_row(y))
+    } else {
+      (column, y)
+    }
+
+    moves_then_uploads(
       steps[..steps.size - 1],
       frames,
-      scrolls[..scrolls.size - 1],
+      moves[..moves.size - 1],
       uploads,
-      column,
+      from_column,
       from_y,
     )
   }

@@ -10,7 +10,7 @@ import ./geometry { Extent, Frames, Layout, Rect, Span, max_extent }
 import ./marking { have_same_marks }
 import ./matches { Match, is_within }
 import ./signatures { has_columns, hash_clean_rows, have_columns }
-import ./steps { Scroll, scroll_step }
+import ./steps { Move, copy_step }
 
 // The most bands that are tried. Each takes another search, so this bounds the time spent on a
 // frame that was shuffled.
@@ -26,7 +26,7 @@ pub fn find_scrolls(
   uploads: [Rect],
   costs: Costs,
   limit: Extent,
-) -> List<Scroll> {
+) -> List<Move> {
   proved require tile_rows.size == frames.layout.height.ceil_div(tile_size)
   proved require columns.end <= frames.layout.width.ceil_div(tile_size)
   proved require matches.is_empty() or every tile_row in tile_rows {
@@ -37,16 +37,16 @@ pub fn find_scrolls(
   proved require every found in matches { is_within(found, columns, frames.layout.height) }
   claim never panics
   claim result.size <= min(limit, max_scrolls),
-    every scroll in result { scroll.is_inside(frames.layout) }
+    every scroll in result { scroll.is_inside(frames.layout) and scroll.is_vertical() }
   claim have_same_marks(tile_rows, old tile_rows)
 
   if matches.is_empty() or costs.of_uploads(uploads) <= costs.per_scroll { return [] }
 
   hash_clean_rows(edit tile_rows, frames, columns)
-  var scrolls = List<Scroll>()
+  var scrolls = List<Move>()
   for round in 0..max_scrolls {
     invariant scrolls.size <= min(round, limit),
-      every scroll in scrolls { scroll.is_inside(frames.layout) }
+      every scroll in scrolls { scroll.is_inside(frames.layout) and scroll.is_vertical() }
     invariant have_same_marks(tile_rows, old tile_rows), have_columns(tile_rows, columns.end)
     invariant every found in matches { is_within(found, columns, frames.layout.height) }
 
@@ -73,7 +73,7 @@ pub fn find_scrolls(
 
 // Whether a scroll should save more than it costs. It spares the uploads their pixels inside it,
 // less those that it leaves wrong, and does away with any upload that's wholly inside it.
-fn pays(scroll: Scroll, left_wrong: i128, uploads: [Rect], costs: Costs) -> Bool {
+fn pays(scroll: Move, left_wrong: i128, uploads: [Rect], costs: Costs) -> Bool {
   proved require uploads.size <= max_extent, left_wrong.abs() <= 1 << 71
   claim never panics
 
@@ -81,13 +81,13 @@ fn pays(scroll: Scroll, left_wrong: i128, uploads: [Rect], costs: Costs) -> Bool
   prove 0 <= covered <= 1 << 93
   dropped = i128(uploads.count(area => scroll.to.contains(area)))
   (covered - left_wrong) * costs.per_uploaded_pixel + dropped * costs.per_upload
-    > costs.of_step(scroll_step(scroll))
+    > costs.of_step(copy_step(scroll))
 }
 
-fn scroll_of(band: Band, layout: Layout) -> Scroll {
+fn scroll_of(band: Band, layout: Layout) -> Move {
   proved require fits(band, layout.height), band.columns.end <= layout.width.ceil_div(tile_size)
   claim never panics
-  claim result.is_inside(layout)
+  claim result.is_inside(layout), result.is_vertical()
 
   to = Rect {
     left: band.columns.start * tile_size,
@@ -96,15 +96,15 @@ fn scroll_of(band: Band, layout: Layout) -> Scroll {
     bottom: band.rows.end,
   }
 
-  Scroll { to, from_top: to.top + band.shift }
+  Move.vertical(to, to.top + band.shift)
 }
 
 // One scroll can overwrite what a later one reads. Returns the place in the list where a new one
 // would spoil the fewest pixels in that way, and how many.
-fn best_place(scrolls: [Scroll], added: Scroll) -> (Size, i128) {
+fn best_place(scrolls: [Move], added: Move) -> (Size, i128) {
   proved require scrolls.size <= max_scrolls
   proved require every scroll in scrolls + [added] {
-    scroll.from_top + scroll.to.height() <= max_extent
+    max(scroll.from_left + scroll.to.width(), scroll.from_top + scroll.to.height()) <= max_extent
   }
 
   claim never panics

@@ -5,23 +5,29 @@ import ./geometry { Extent, Layout, Rect }
 import ./meaning { byte_at, holds }
 import ./raw
 
-// A raw.Scroll that has some pixels, and whose numbers are in range.
-pub data Scroll { to: Rect, from_top: Extent }
-
-pub fn Scroll.source(self) -> Rect {
-  Rect { ..@to, top: @from_top, bottom: @from_top + @to.height() }
-}
-
-pub fn Scroll.is_inside(self, layout: Layout) -> Bool {
-  layout.contains(@to) and @from_top + @to.height() <= layout.height
-}
-
-pub fn scroll_step(scroll: Scroll) -> raw.Step {
-  :scroll(raw.Scroll { to: scroll.to.to_raw(), from_top: scroll.from_top })
-}
-
-// A raw.Move that has some pixels, and whose numbers are in range.
+// A copy that has some pixels, and whose numbers are in range. Inside the library, a scroll is just
+// a move that goes straight up or down.
 pub data Move { to: Rect, from_left: Extent, from_top: Extent }
+
+pub fn Move.vertical(to: Rect, from_top: Extent) -> Move {
+  Move { to, from_left: to.left, from_top }
+}
+
+pub fn Move.is_vertical(self) -> Bool { @from_left == @to.left }
+
+pub fn Move.source(self) -> Rect {
+  Rect {
+    left: @from_left,
+    top: @from_top,
+    right: @from_left + @to.width(),
+    bottom: @from_top + @to.height(),
+  }
+}
+
+// The move that fills another area from the same distance away.
+pub fn Move.onto(self, to: Rect) -> Move {
+  Move { to, from_left: @from_left - @to.left + to.left, from_top: @from_top - @to.top + to.top }
+}
 
 pub fn Move.is_inside(self, layout: Layout) -> Bool {
   layout.contains(@to)
@@ -35,6 +41,15 @@ pub spec fn Move.from_column(self, layout: Layout, column: Int) -> Int {
 }
 
 pub spec fn Move.from_row(self, y: Int) -> Int { y - @to.top + @from_top }
+
+pub fn copy_step(move: Move) -> raw.Step {
+  (to, from_left, from_top) = (move.to.to_raw(), move.from_left, move.from_top)
+  if move.is_vertical() {
+    :scroll(raw.Scroll { to, from_top })
+  } else {
+    :move(raw.Move { to, from_left, from_top })
+  }
+}
 
 pub fn upload_step(area: Rect) -> raw.Step { :upload(area.to_raw()) }
 

@@ -15,6 +15,7 @@ import ./marking {
 import ./signatures {
   after_at, before_at, blank_hashes, has_hashes, hash_tiles, pair_hashes, pair_lanes,
 }
+import ./steps { Move }
 
 pub fn survey(frames: Frames, wants_hashes: Bool) -> List<TileRow> {
   require frames.layout.width > 0
@@ -40,7 +41,7 @@ fn surveyed_row(frames: Frames, at: Size, wants_hashes: Bool) -> TileRow {
   count = area.right.ceil_div(tile_size)
   var tile_row = TileRow { marks: List.filled(count, Marks {}) }
   if not wants_hashes {
-    mark_block(edit tile_row.marks, frames, area, area.top, proof_only([]))
+    mark_block(edit tile_row.marks, frames, in_place(area), proof_only([]))
     return tile_row
   }
 
@@ -52,18 +53,15 @@ fn surveyed_row(frames: Frames, at: Size, wants_hashes: Bool) -> TileRow {
   }
 
   if done < count {
-    mark_block(
-      edit tile_row.marks,
-      frames,
-      Rect { ..area, left: done * tile_size },
-      area.top,
-      proof_only([]),
-    )
+    rest = Rect { ..area, left: done * tile_size }
+    mark_block(edit tile_row.marks, frames, in_place(rest), proof_only([]))
     hash_tiles(edit tile_row, frames, at, Span { start: done, end: count })
   }
 
   tile_row
 }
+
+inline fn in_place(area: Rect) -> Move { Move.vertical(area, area.top) }
 
 // Whether some whole rows are the same in both frames.
 simd fn is_unchanged(frames: Frames, area: Rect) -> Bool {
@@ -77,7 +75,7 @@ simd fn is_unchanged(frames: Frames, area: Rect) -> Bool {
   var top = area.top
   while top < area.bottom {
     group = Rect { ..area, top, bottom: min(top + group_size, area.bottom) }
-    if next_wrong_step(frames, group, top, 0, proof_only([])) is not none { return false }
+    if next_wrong_step(frames, in_place(group), 0, proof_only([])) is not none { return false }
     top = group.bottom
   }
 

@@ -1,29 +1,30 @@
-import ../src/damage { boxes_of, compare_scrolled }
+import ../src/damage { boxes_of, compare_moved }
 import ../src/geometry { Frames, Rect, bounds }
-import ../src/steps { Scroll, scroll_step }
+import ../src/steps { Move, copy_step }
 import ../src/survey { survey }
 import ./model { plainly_applied, rect }
 import ./scene { Scene }
 
 type Place = Int where 0 <= it < 40
-data Sketch { xs: (Place, Place), ys: (Place, Place), from_top: Place }
+data Sketch { xs: (Place, Place), ys: (Place, Place), from_left: Place?, from_top: Place }
 type Sketches = List<Sketch> where it.size <= 5
 
-fn Sketch.scroll(self) -> Scroll {
+fn Sketch.move(self) -> Move {
   ((x1, x2), (y1, y2)) = (@xs, @ys)
   to = rect(min(x1, x2), min(y1, y2), max(x1, x2) + 1, max(y1, y2) + 1)
-  Scroll { to, from_top: @from_top % (41 - to.height()) }
+  from_left = (@from_left else to.left) % (41 - to.width())
+  Move { to, from_left, from_top: @from_top % (41 - to.height()) }
 }
 
-test "the damage is just what's wrong after any scrolls" (made: Sketches, tried: Sketches) {
+test "the damage is just what's wrong after any moves" (made: Sketches, tried: Sketches) {
   var scene = Scene(40, 40, 2)
   scene.scribble(rect(0, 0, 40, 40))
   (layout, before) = (scene.layout, scene.wanted())
-  after = plainly_applied(before, before, layout, made.map(sketch => scroll_step(sketch.scroll())))
+  after = plainly_applied(before, before, layout, made.map(sketch => copy_step(sketch.move())))
 
-  // Sharing some scrolls with the new frame leaves both right and wrong pixels to tell apart.
-  scrolls = (made + tried).map(sketch => sketch.scroll())
-  shown = plainly_applied(before, before, layout, scrolls.map(scroll => scroll_step(scroll)))
+  // Sharing some moves with the new frame leaves both right and wrong pixels to tell apart.
+  moves = (made + tried).map(sketch => sketch.move())
+  shown = plainly_applied(before, before, layout, moves.map(move => copy_step(move)))
 
   var expected = List<Rect>()
   for tile in [rect(0, 0, 32, 32), rect(32, 0, 40, 32), rect(0, 32, 32, 40), rect(32, 32, 40, 40)] {
@@ -40,6 +41,6 @@ test "the damage is just what's wrong after any scrolls" (made: Sketches, tried:
 
   frames = Frames { before, after, layout }
   var tile_rows = survey(frames, each(false, true))
-  compare_scrolled(edit tile_rows, frames, scrolls)
+  compare_moved(edit tile_rows, frames, moves)
   expect boxes_of(tile_rows) == expected
 }

@@ -1,15 +1,15 @@
 // The plain version of src/damage.stet.
 
 import ../../src/geometry { Frames, Rect }
-import ../../src/steps { Scroll, scroll_step }
+import ../../src/steps { Move, copy_step }
 import ../model { plainly_applied, rect }
 
 pub const tile_size = 32
 
-// The smallest box around each tile's pixels that the scrolls leave wrong, in reading order.
-pub fn find_damage(frames: Frames, scrolls: [Scroll]) -> List<Rect> {
+// The smallest box around each tile's pixels that the moves leave wrong, in reading order.
+pub fn find_damage(frames: Frames, moves: [Move]) -> List<Rect> {
   Frames { before, after, layout } = frames
-  shown = plainly_applied(before, after, layout, scrolls.map(scroll => scroll_step(scroll)))
+  shown = plainly_applied(before, after, layout, moves.map(move => copy_step(move)))
 
   var damage = List<Rect>()
   for top in 0..layout.height by tile_size {

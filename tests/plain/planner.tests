@@ -4,7 +4,7 @@
 import ../../src/costs { Costs }
 import ../../src/geometry { Extent, Frames }
 import ../../src/raw { Step }
-import ../../src/steps { scroll_step, upload_step }
+import ../../src/steps { copy_step, upload_step }
 import ./damage { find_damage }
 import ./merge { cover }
 import ./scrolls { find_scrolls }
@@ -18,7 +18,7 @@ pub fn plain_plan(frames: Frames, costs: Costs, limit: Extent) -> List<Step> {
   scrolls = find_scrolls(frames, damage, uploads, costs, limit.ceil_div(2))
   if scrolls.is_empty() { return plain }
 
-  var scrolled = scrolls.map(scroll => scroll_step(scroll))
+  var scrolled = scrolls.map(scroll => copy_step(scroll))
   left_over = find_damage(frames, scrolls)
   if not left_over.is_empty() {
     if scrolls.size >= limit { return plain }

@@ -2,7 +2,7 @@
 
 import ../../src/costs { Costs }
 import ../../src/geometry { Extent, Frames, Layout, Rect, bounds }
-import ../../src/steps { Scroll, scroll_step }
+import ../../src/steps { Move, copy_step }
 import ./damage { tile_size }
 import ./matches { Column, Match, Shift, damaged_columns, find_matches, hash_clean_tiles }
 
@@ -17,7 +17,7 @@ pub fn find_scrolls(
   uploads: [Rect],
   costs: Costs,
   limit: Extent,
-) -> List<Scroll> {
+) -> List<Move> {
   if costs.of_uploads(uploads) <= costs.per_scroll { return [] }
 
   height = frames.layout.height
@@ -27,7 +27,7 @@ pub fn find_scrolls(
   if matches.is_empty() { return [] }
 
   hash_clean_tiles(edit columns, frames)
-  var scrolls = List<Scroll>()
+  var scrolls = List<Move>()
   for _ in 0..max_scrolls {
     if scrolls.size == limit { break }
     band = best_band(columns, height, matches) else break
@@ -38,7 +38,7 @@ pub fn find_scrolls(
     saved = covered - spoiled - i128(band.wrong_strips(columns, height)) * tile_size
     dropped = i128(uploads.count(area => scroll.to.contains(area)))
     saving = saved * costs.per_uploaded_pixel + dropped * costs.per_upload
-    if saving > costs.of_step(scroll_step(scroll)) {
+    if saving > costs.of_step(copy_step(scroll)) {
       scrolls.insert(place, scroll)
     } else if band.gain * tile_size * costs.per_uploaded_pixel <= costs.per_scroll {
       break  // Later bands gain even less, so they're unlikely to pay.
@@ -51,7 +51,7 @@ pub fn find_scrolls(
   scrolls
 }
 
-fn scroll_of(band: Band, columns: [Column], layout: Layout) -> Scroll {
+fn scroll_of(band: Band, columns: [Column], layout: Layout) -> Move {
   to = Rect {
     left: columns[band.columns.start].left,
     top: band.rows.start,
@@ -59,12 +59,12 @@ fn scroll_of(band: Band, columns: [Column], layout: Layout) -> Scroll {
     bottom: band.rows.end,
   }
 
-  Scroll { to, from_top: to.top + band.shift }
+  Move.vertical(to, to.top + band.shift)
 }
 
 // One scroll can overwrite what a later one reads. Returns the place in the list where a new one
 // would spoil the fewest pixels in that way, and how many.
-fn best_place(scrolls: [Scroll], added: Scroll) -> (Size, i128) {
+fn best_place(scrolls: [Move], added: Move) -> (Size, i128) {
   var spoiled = added.to.total_overlap(scrolls.map(later => later.source()))
   var best = (Size(0), spoiled)
   for at, passed in scrolls {
@@ -189,7 +189,7 @@ pub fn unreserved(matches: [Match], columns: [Column], height: Extent) -> List<M
 }
 
 // Each side may move by up to a tile, in or out.
-pub fn fitted_to_pane(frames: Frames, scroll: Scroll) -> Scroll {
+pub fn fitted_to_pane(frames: Frames, scroll: Move) -> Move {
   to = scroll.to
   left_inner = min(to.left + tile_size, to.right)
   left_gains = pixel_gains(frames, scroll, max(to.left - tile_size, 0), left_inner)
@@ -199,12 +199,12 @@ pub fn fitted_to_pane(frames: Frames, scroll: Scroll) -> Scroll {
   right_outer = min(to.right + tile_size, frames.layout.width)
   right = right_inner + best_reach(pixel_gains(frames, scroll, right_inner, right_outer))
 
-  if left < right { Scroll { ..scroll, to: Rect { ..to, left, right } } } else { scroll }
+  if left < right { Move.vertical(Rect { ..to, left, right }, scroll.from_top) } else { scroll }
 }
 
 // For each column of pixels from `left` up to `right`: the bytes that scrolling it would put right,
 // less those that it would leave wrong.
-fn pixel_gains(frames: Frames, scroll: Scroll, left: Extent, right: Extent) -> List<Int> {
+fn pixel_gains(frames: Frames, scroll: Move, left: Extent, right: Extent) -> List<Int> {
   layout = frames.layout
   var gains = List.filled((right - left) * layout.bytes_per_pixel, 0)
   for row in 0..scroll.to.height() {
