@@ -1,12 +1,12 @@
 import random
 import ../repaint { apply, default_costs, plan }
 import ../src/costs { Costs }
-import ../src/geometry { Frames, Rect, max_extent }
+import ../src/geometry { Rect, max_extent }
 import ../src/raw { Layout, Step }
 import ../src/steps { upload_step }
 import ./model { plain_cost, plainly_applied, rect, scroll, step_costing, upload }
 import ./plain/planner { plain_plan }
-import ./scene { Scene }
+import ./scene { Scene, busy_scene }
 
 // Plans a scene, and checks the rules that every list has to keep, and that it's the plain
 // version's.
@@ -25,8 +25,7 @@ fn checked_plan(scene: Scene, capacity: u64 = 16, costs: Costs = default_costs()
   apply(edit buffer, scene.after, scene.layout, steps)
   expect buffer == wanted
 
-  frames = Frames { before: scene.before, after: scene.after, layout: scene.layout }
-  expect steps == plain_plan(frames, costs, Int(min(capacity, max_extent)))
+  expect steps == plain_plan(scene.frames(), costs, Int(min(capacity, max_extent)))
   steps
 }
 
@@ -129,14 +128,6 @@ test "a dot in every tile fills the capacity, however large that is" {
 
   capacity = each(1, 10, 64, 65, 129, 130)
   expect checked_plan(scene, u64(capacity), step_costing(0)).size == capacity
-}
-
-// A window that's full of detail, and hasn't changed yet.
-fn busy_scene(width: Int, height: Int, bytes_per_pixel: Int = 1) -> Scene {
-  var scene = Scene(width, height, bytes_per_pixel)
-  scene.scribble(rect(0, 0, width, height))
-  scene.settle()
-  scene
 }
 
 test "a window that scrolled gives one copy, and an upload of the new rows" {

@@ -1,8 +1,9 @@
 // Draws pairs of frames for the tests.
 
 import random
-import ../src/geometry { Rect }
+import ../src/geometry { Frames, Rect }
 import ../src/raw { Layout }
+import ./model { rect }
 
 pub data Scene { layout: Layout, before: List<u8>, after: List<u8> }
 
@@ -44,14 +45,32 @@ pub fn Scene.settle(edit self) { @before = @wanted() }
 // Moves a pane's contents up in the new frame, or down if `shift` is negative, and draws the rows
 // that come into view.
 pub fn Scene.scroll(edit self, pane: Rect, shift: Int, seed: u64 = 99) {
+  @pan(pane, 0, shift, seed)
+}
+
+// The same, but they also move left by `across`, or right if that's negative.
+pub fn Scene.pan(edit self, pane: Rect, across: Int, down: Int, seed: u64 = 99) {
   shown = copy @after
   @scribble(pane, seed)
-  for y in max(pane.top, pane.top - shift)..min(pane.bottom, pane.bottom - shift) {
-    for column in pane.left * @layout.bytes_per_pixel..pane.right * @layout.bytes_per_pixel {
-      @after[y * @layout.stride + column] = shown[(y + shift) * @layout.stride + column]
+  (left, right) = (max(pane.left, pane.left - across), min(pane.right, pane.right - across))
+  size = @layout.bytes_per_pixel
+  for y in max(pane.top, pane.top - down)..min(pane.bottom, pane.bottom - down) {
+    for column in left * size..right * size {
+      @after[y * @layout.stride + column] =
+        shown[(y + down) * @layout.stride + column + across * size]
     }
   }
 }
+
+// A window that's full of detail, and hasn't changed yet.
+pub fn busy_scene(width: Int, height: Int, bytes_per_pixel: Int = 1) -> Scene {
+  var scene = Scene(width, height, bytes_per_pixel)
+  scene.scribble(rect(0, 0, width, height))
+  scene.settle()
+  scene
+}
+
+pub fn Scene.frames(self) -> Frames { Frames { before: @before, after: @after, layout: @layout } }
 
 // Draws ragged lines from a few letters, over stripes. Unlike noise, that matches at many shifts.
 pub fn Scene.write(edit self, area: Rect, seed: u64) {

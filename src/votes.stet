@@ -1,0 +1,192 @@
+// Finds which ways the damage may have come from. Patches of the new frame are looked for in the
+// old one, and each that's found is a vote for its shift.
+//
+// The old frame is read along one line in each row of tiles. So a *probe* of the new frame takes a
+// tile's height of patches, one below another, and wherever they came from, one was on such a line.
+
+import parallel
+import ./damage { TileRow, max_tiles, tile_size }
+import ./geometry { Extent, Frames, Layout, Rect }
+import ./keys { patch_height, patch_width, set_keys }
+
+// The patch at (left, top) in the new frame was `across` and `down` from there in the old one.
+pub data Vote { left: i32, top: i32, across: i32, down: i32, weight: u8 }
+
+// Whether the patch and its source are in the frame, and not straight above each other.
+pub spec fn is_sideways(vote: Vote, layout: Layout) -> Bool {
+  vote.across != 0
+    and is_patch(vote.left, vote.top, layout)
+    and is_patch(Int(vote.left) + vote.across, Int(vote.top) + vote.down, layout)
+}
+
+spec fn is_patch(left: Int, top: Int, layout: Layout) -> Bool {
+  0 <= left <= layout.width - patch_width and 0 <= top <= layout.height - patch_height
+}
+
+// With more damaged tiles than this, only some are probed. A pane that's missed for that reason is
+// a small part of the damage.
+const max_probes = 512
+
+// If what's shown repeats itself, only about this many votes are kept for each probe.
+const votes_per_probe = 16
+
+// `boxes` are those of the damaged tiles.
+pub fn find_votes(frames: Frames, tile_rows: [TileRow], boxes: [Rect]) -> List<Vote> {
+  claim never panics
+  claim every vote in result { is_sideways(vote, frames.layout) }
+
+  layout = frames.layout
+  if layout.width < patch_width or layout.height < patch_height + tile_size { return [] }
+
+  probes = chosen_probes(boxes, layout)
+  if probes.is_empty() { return [] }
+
+  table = KeyTable.new(parallel.map(probes, probe => probe.keys(frames)).flatten())
+  lines = parallel.filled_by(tile_rows.size, at => hits_in(frames, tile_rows[at], at, table))
+
+  var counts = List.filled(table.keys.size, u16(0))
+  for hits in lines {
+    for hit in hits {
+      counts[Int(hit.key)] = counts[Int(hit.key)].saturating_add(1)
+    }
+  }
+
+  // If there are too many hits, each key gets the same share of the votes: one with twice the hits
+  // is half as likely to be kept.
+  keys_hit = counts.count(count => count > 0)
+  for key, edit count in counts {
+    if scrambled(key, Int(count) * keys_hit) >= probes.size * votes_per_probe { count = 0 }
+  }
+
+  var votes = List<Vote>()
+  for at, hits in lines {
+    for hit in hits {
+      count = counts[Int(hit.key)]
+      probe = probes[Int(hit.key) / tile_size]
+      if count == 0 or hit.left == probe.left { continue }
+
+      top = probe.top + Int(hit.key) % tile_size
+      votes.push(Vote {
+        left: i32(probe.left),
+        top: i32(top),
+        across: i32(Int(hit.left) - probe.left),
+        down: i32(line_top(at, layout) - top),
+        weight: u8(1 + 16 / count),  // A patch that occurs once says the most.
+      })
+    }
+  }
+
+  votes
+}
+
+// The top left corner of its first patch.
+data Probe { left: Extent, top: Extent }
+
+// Takes a box from each of `max_probes` equal runs of them. The runs are taken out of order, since
+// the first probe with a key is the one that keeps it.
+fn chosen_probes(boxes: [Rect], layout: Layout) -> List<Probe> {
+  var probes = List<Probe>()
+  for turn in 0..max_probes {
+    run = turn * 317 % max_probes
+    (start, end) = (run * boxes.size / max_probes, (run + 1) * boxes.size / max_probes)
+    if start == end { continue }
+
+    box = boxes[start + scrambled(run, end - start)]
+    probes.push(Probe {
+      left: centered(box.left + box.width() / 2, patch_width, layout.width),
+      top: centered(box.top + box.height() / 2, patch_height + tile_size, layout.height),
+    })
+  }
+
+  probes
+}
+
+// Where something of this size starts, if it's as near to `middle` as it can be before `limit`.
+fn centered(middle: Size, size: Extent, limit: Extent) -> Extent {
+  require size <= limit
+
+  (middle - size / 2).clamp(0, limit - size)
+}
+
+// A number below `limit`, or else 0, that has no pattern to fall in step with what's shown.
+fn scrambled(seed: Size, limit: Size) -> Size {
+  if limit == 0 { 0 } else { Int((u64(seed) *% 0x9e37_79b9_7f4a_7c15) >> 32) % limit }
+}
+
+fn Probe.keys(self, frames: Frames) -> List<u32> {
+  var keys = List.filled(tile_size, u32(0)), blend = List<u8>()
+  for row in 0..tile_size {
+    set_keys(edit keys[row..row + 1], edit blend, frames.after, frames.layout, @left, @top + row)
+  }
+
+  keys
+}
+
+// The probes' keys, and for each slot, where the first key that belongs in it is. The others are
+// lost.
+type KeyTable { keys: List<u32>, places: List<u16> }
+
+fn KeyTable.new(take keys: List<u32>) -> KeyTable {
+  var places = List.filled(4 << (keys.size - 1).bit_width(), u16(0))
+  for at, key in reverse keys { places[Int(key) & (places.size - 1)] = u16(at) }
+  KeyTable { keys, places }
+}
+
+// The patch at `left` on a line of the old frame has the probes' key with this number.
+data Hit { left: i32, key: u16 }
+
+fn line_top(at: Size, layout: Layout) -> Extent {
+  centered(at * tile_size + tile_size / 2, patch_height, layout.height)
+}
+
+// Looks along the line of one row of tiles, from its first damaged tile to its last.
+fn hits_in(frames: Frames, tile_row: TileRow, at: Size, table: KeyTable) -> List<Hit> {
+  layout = frames.layout
+  first = tile_row.marks.find_where(tile => tile.rows != 0) else return []
+  last = tile_row.marks.find_last_where(tile => tile.rows != 0) else return []
+  left = centered(first * tile_size, patch_width, layout.width)
+  count = centered((last + 1) * tile_size, patch_width, layout.width) + 1 - left
+
+  var keys = List.filled(count, u32(0)), blend = List<u8>(), hits = List<Hit>()
+  set_keys(edit keys, edit blend, frames.before, layout, left, line_top(at, layout))
+
+  slot_mask = table.places.size - 1
+  for x, key in keys {
+    place = table.places[Int(key) & slot_mask]
+
+    // A patch that's the same as its neighbor would match at any shift.
+    if table.keys[Int(place)] == key and (x == 0 or keys[x - 1] != key) {
+      hits.push(Hit { left: i32(left + x), key: place })
+    }
+  }
+
+  hits
+}
+
+data Tally { total: Int, best: Vote }
+
+// The weightiest vote for each of the `count` shifts that have the most weight. Ties go to the
+// earliest.
+pub fn leaders(votes: [Vote], count: Size) -> List<Vote> {
+  claim never panics
+  claim every vote in result { votes.has(vote) }
+
+  var tallies = Map<(i32, i32), Tally>()
+  for vote in votes {
+    edit tally = tallies.get_or_insert((vote.across, vote.down), Tally { total: 0, best: vote })
+    tally.total += vote.weight
+    if vote.weight > tally.best.weight { tally.best = vote }
+  }
+
+  var popular = List<Tally>()
+  for _, tally in tallies {
+    if popular.size == count and popular.last() is some(last) and tally.total <= last.total {
+      continue
+    }
+
+    popular.insert(popular.count(other => other.total >= tally.total), tally)
+    popular.truncate(count)
+  }
+
+  popular.map(tally => tally.best)
+}
