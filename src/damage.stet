@@ -32,6 +32,15 @@ pub fn TileRow.is_damaged(self, column: Int) -> Bool {
   @marks.get(column) is some(tile) and tile.rows != 0
 }
 
+// The box around a tile's wrong pixels, if it has any.
+pub inline fn TileRow.box(self, across: Size, down: Size) -> Rect? {
+  proved require if @marks.get(across) is some(tile) {
+    is_in_frame(tile, max_extent, max_extent, across, down)
+  }
+
+  if @is_damaged(across) { @marks[across].box(across, down) } else { none }
+}
+
 // Changes the frames' differences into what's still wrong after the moves. Only the tiles that
 // those write to are compared again.
 pub fn compare_moved(edit tile_rows: [TileRow], frames: Frames, moves: [Move]) {

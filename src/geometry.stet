@@ -77,6 +77,13 @@ pub fn Rect.overlap(self, other: Rect) -> Int {
   if width > 0 and height > 0 { width * height } else { 0 }
 }
 
+// The part that's in both, if there is one.
+pub fn Rect.clipped(self, other: Rect) -> Rect? {
+  (left, top) = (max(@left, other.left), max(@top, other.top))
+  (right, bottom) = (min(@right, other.right), min(@bottom, other.bottom))
+  if left < right and top < bottom { Rect { left, top, right, bottom } } else { none }
+}
+
 // The total of its overlaps with each of the others.
 pub fn Rect.total_overlap(self, others: [Rect]) -> i128 {
   claim 0 <= result <= others.size << 62

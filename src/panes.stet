@@ -1,0 +1,181 @@
+// Grows a vote into the move of a whole pane: first by whole tiles, from a sample of their rows,
+// and then to the pixel.
+
+import parallel
+import ./bands { best_span }
+import ./compare { first_difference }
+import ./damage { TileRow, tile_size }
+import ./edges { column_gains, row_gains }
+import ./geometry { Extent, Frames, Rect, Span }
+import ./keys { patch_width }
+import ./steps { Move }
+import ./votes { Vote, is_sideways }
+
+// The largest move by the vote's shift that writes only inside `area`.
+pub fn widest_move(frames: Frames, vote: Vote, area: Rect) -> Move? {
+  proved require is_sideways(vote, frames.layout)
+  claim never panics
+  claim if result is some(move) { move.is_inside(frames.layout) }
+
+  (across, down) = (Int(vote.across), Int(vote.down))
+  to = try area.clipped(Rect {
+    left: max(-across, 0),
+    top: max(-down, 0),
+    right: frames.layout.width - max(across, 0),
+    bottom: frames.layout.height - max(down, 0),
+  })
+
+  Move { to, from_left: to.left + across, from_top: to.top + down }
+}
+
+// What a move is judged on. `taken` is what earlier moves were given.
+pub data Ground { frames: Frames, tile_rows: [TileRow], taken: [Rect] }
+
+// The tiles around a vote that are best moved with it, within `widest`. Takes turns choosing the
+// rows and the columns, as for a scroll's band. Returns their move and its gain.
+pub fn rough_move(ground: Ground, vote: Vote, widest: Move) -> (Move, Int)? {
+  proved require widest.is_inside(ground.frames.layout), is_sideways(vote, ground.frames.layout)
+  claim never panics
+  claim if result is some((move, _)) { widest.has_part(move) }
+
+  all = widest.to
+  middle = Int(vote.left) + patch_width / 2
+  var part =
+    try all.clipped(Rect { ..all, left: middle - tile_size / 2, right: middle + tile_size / 2 })
+  var gain = 0
+  for turn in 0..3 {
+    (part, gain) = try if turn % 2 == 0 {
+      best_rows(ground, widest.onto(Rect { ..part, top: all.top, bottom: all.bottom }))
+    } else {
+      best_columns(ground, widest.onto(Rect { ..part, left: all.left, right: all.right }))
+    }
+  }
+
+  (widest.onto(part), gain)
+}
+
+fn tiles_over(start: Extent, end: Extent) -> Span {
+  Span { start: start / tile_size, end: end.ceil_div(tile_size) }
+}
+
+fn best_rows(ground: Ground, move: Move) -> (Rect, Int)? {
+  to = move.to
+  rows = tiles_over(to.top, to.bottom)
+  gains = parallel.filled_by(rows.size(), at => tile_gains(ground, move, rows.start + at).sum())
+  (best, gain) = try best_span(gains)
+  top = max((rows.start + best.start) * tile_size, to.top)
+  (Rect { ..to, top, bottom: min((rows.start + best.end) * tile_size, to.bottom) }, gain)
+}
+
+fn best_columns(ground: Ground, move: Move) -> (Rect, Int)? {
+  to = move.to
+  (rows, columns) = (tiles_over(to.top, to.bottom), tiles_over(to.left, to.right))
+  var gains = List.filled(columns.size(), 0)
+  for row in parallel.filled_by(rows.size(), at => tile_gains(ground, move, rows.start + at)) {
+    for at, gain in row { gains[at] += gain }
+  }
+
+  (best, gain) = try best_span(gains)
+  left = max((columns.start + best.start) * tile_size, to.left)
+  (Rect { ..to, left, right: min((columns.start + best.end) * tile_size, to.right) }, gain)
+}
+
+// A tile that the move leaves wrong outweighs this many that it puts right. A grid's lines match at
+// many shifts, and it's the few tiles with numbers that tell them apart.
+const wrong_tile_loss = 4
+
+// What it's worth to move each tile that the move reaches, in one row of tiles.
+simd fn tile_gains(ground: Ground, move: Move, down: Size) -> List<Int> {
+  to = move.to
+  (top, bottom) = (max(down * tile_size, to.top), min((down + 1) * tile_size, to.bottom))
+  columns = tiles_over(to.left, to.right)
+  var gains = List.filled(columns.size(), 0)
+  for at, edit gain in gains {
+    across = columns.start + at
+    (left, right) = (max(across * tile_size, to.left), min((across + 1) * tile_size, to.right))
+    tile = Rect { left, top, right, bottom }
+    changed = ground.tile_rows[down].box(across, down)?.clipped(tile)
+    is_right = not ground.taken.any(area => 2 * area.overlap(tile) > tile.pixel_count())
+      and seems_right(ground.frames, move.onto(tile), changed else tile)
+    gain = if is_right { Int(changed is not none) } else { -wrong_tile_loss }
+  }
+
+  gains
+}
+
+// Whether the move puts right two of its rows: the first of `sample`, and the middle one.
+inline fn seems_right(frames: Frames, move: Move, sample: Rect) -> Bool {
+  (layout, to, source) = (frames.layout, move.to, move.source())
+  for y in [sample.top, sample.top + sample.height() / 2] {
+    shown = layout.pixels(frames.before, source.left, source.right, y - to.top + source.top)
+    wanted = layout.pixels(frames.after, to.left, to.right, y)
+    if first_difference(shown, wanted, 0) < shown.size { return false }
+  }
+
+  true
+}
+
+type Side = top | bottom | left | right
+
+// Moves each side of a rough move to where the pixels stop matching, within `widest`. The rows come
+// last too, since what's in a corner only shows once the columns reach it.
+pub fn fitted_move(frames: Frames, rough: Move, widest: Move) -> Move {
+  proved require widest.is_inside(frames.layout), widest.has_part(rough)
+  claim never panics
+  claim widest.has_part(result)
+
+  var to = rough.to
+  for side in [Side.top, :bottom, :left, :right, :top, :bottom] {
+    to = fitted_side(frames, widest, to, side)
+  }
+
+  widest.onto(to)
+}
+
+// Starts a tile inside the side and goes outward, a tile's lines at a time, for as long as those
+// don't lose more than they gain. That takes it across blank space to any text beyond.
+fn fitted_side(frames: Frames, widest: Move, to: Rect, side: Side) -> Rect {
+  // Places along the way are counted in lines from the opposite side.
+  (size, limit) = (side.line_count(to, to), side.line_count(to, widest.to))
+  var done = max(size - tile_size, 1), best = done, best_total: i128 = 0, total: i128 = 0
+  while done < limit {
+    (end, earlier) = (min(done + tile_size, limit), total)
+    strip = widest.onto(side.lines(to, done, end))
+    var gains = if side is :top | :bottom {
+      row_gains(frames, strip)
+    } else {
+      column_gains(frames, strip)
+    }
+
+    if side is :top | :left { gains.reverse() }
+    for at, gain in gains {
+      total += gain
+      if total > best_total { (best, best_total) = (done + at + 1, total) }
+    }
+
+    if total < earlier and done >= size { break }
+    done = end
+  }
+
+  side.lines(to, 0, best)
+}
+
+// How many lines there are from the opposite side of `area` to this side of `outer`.
+fn Side.line_count(self, area: Rect, outer: Rect) -> Int {
+  match self {
+    :top => area.bottom - outer.top
+    :bottom => outer.bottom - area.top
+    :left => area.right - outer.left
+    :right => outer.right - area.left
+  }
+}
+
+// Some of those lines.
+fn Side.lines(self, area: Rect, start: Extent, end: Extent) -> Rect {
+  match self {
+    :top => Rect { ..area, top: area.bottom - end, bottom: area.bottom - start }
+    :bottom => Rect { ..area, top: area.top + start, bottom: area.top + end }
+    :left => Rect { ..area, left: area.right - end, right: area.right - start }
+    :right => Rect { ..area, left: area.left + start, right: area.left + end }
+  }
+}
