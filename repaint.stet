@@ -5,9 +5,10 @@ import ./src/costs { Costs }
 import ./src/damage { damaged_columns }
 import ./src/geometry { Extent, Frames, Layout, Rect, max_extent }
 import ./src/meaning {
-  byte_after, byte_at, cost_of, has_pixels, has_room, has_scrolls_first, makes_sense, stays_inside,
+  byte_after, byte_at, cost_of, has_copies_first, has_move, has_pixels, has_room, has_scrolls_first,
+  makes_sense, moves_go_sideways, stays_inside,
 }
-import ./src/planner { cheapest_list }
+import ./src/planner { with_moves, without_moves }
 import ./src/raw { Step }
 import ./src/steps { Move, move_rows, upload_rows }
 import ./src/survey { survey }
@@ -27,7 +28,7 @@ export fn default_costs() -> Costs {
 }
 
 // Returns at most `capacity` steps that turn the frame `before` into `after`, and that cost no more
-// than one upload of the whole frame. Both frames have the given layout.
+// than one upload of the whole frame. Both frames have the given layout. The list has no moves.
 export fn plan(
   before: [u8],
   after: [u8],
@@ -57,6 +58,7 @@ export fn plan(
 
   // At most 16 scrolls come first, in at most half of the capacity, and the rest are uploads.
   claim if succeeds { has_scrolls_first(result, min(16, (capacity + 1) / 2)) }
+  claim if succeeds { not has_move(result) }
 
   // Identical frames give an empty list, and any that fit the layout give some list.
   spec fits = has_room(layout, before.size) and has_room(layout, after.size)
@@ -73,6 +75,69 @@ export fn plan(
   claim (fails :buffer_too_small) == (makes_sense(layout) and not fits)
   claim never fails :step_outside_frame
 
+  planned(before, after, layout, costs, capacity, false)
+}
+
+// The same, but the list may have moves. It has one only if that makes it cheaper, and otherwise
+// it's the list that `plan` gives.
+export fn plan_with_moves(
+  before: [u8],
+  after: [u8],
+  layout: raw.Layout,
+  costs: Costs,
+  capacity: u64,
+) -> List<Step> fails Problem {
+  claim never panics
+  claim terminates
+
+  // The list turns each byte of the old frame's pixels into the new frame's.
+  claim if succeeds {
+    every y in 0..layout.height, column in 0..layout.width * layout.bytes_per_pixel {
+      byte_after(result, before, after, layout, column, y) == byte_at(after, layout, column, y)
+    }
+  }
+
+  claim if succeeds {
+    every step in result { has_pixels(step) and stays_inside(step, layout) }
+  }
+
+  claim if succeeds { result.size <= capacity }
+  claim if succeeds {
+    cost_of(result, costs)
+      <= Int(costs.per_upload) + layout.width * layout.height * costs.per_uploaded_pixel
+  }
+
+  // At most 16 scrolls and moves come first, in at most half of the capacity, and the rest are
+  // uploads.
+  claim if succeeds { has_copies_first(result, min(16, (capacity + 1) / 2)) }
+  claim if succeeds { moves_go_sideways(result) }
+
+  // Identical frames give an empty list, and any that fit the layout give some list.
+  spec fits = has_room(layout, before.size) and has_room(layout, after.size)
+  spec is_identical = every y in 0..layout.height, column in 0
+      ..layout.width * layout.bytes_per_pixel {
+    byte_at(before, layout, column, y) == byte_at(after, layout, column, y)
+  }
+
+  claim if succeeds { result.is_empty() == is_identical }
+  claim succeeds == (fits and (capacity > 0 or is_identical))
+
+  // A refusal names the first thing that's wrong: the layout, a buffer or the capacity.
+  claim (fails :bad_layout) == not makes_sense(layout)
+  claim (fails :buffer_too_small) == (makes_sense(layout) and not fits)
+  claim never fails :step_outside_frame
+
+  planned(before, after, layout, costs, capacity, true)
+}
+
+fn planned(
+  before: [u8],
+  after: [u8],
+  layout: raw.Layout,
+  costs: Costs,
+  capacity: u64,
+  wants_moves: Bool,
+) -> List<Step> fails Problem {
   checked = checked_layout(layout, before.size, after.size)
   if checked.width == 0 or checked.height == 0 { return [] }
 
@@ -85,7 +150,9 @@ export fn plan(
   }
 
   // A shorter list is always allowed, and with this many steps at most, their costs can't overflow.
-  cheapest_list(frames, costs, Extent(min(capacity, max_extent)))
+  limit = Extent(min(capacity, max_extent))
+  draft = without_moves(frames, costs, limit)
+  if wants_moves { with_moves(draft, frames, costs, limit) } else { draft.steps }
 }
 
 // Carries out the steps on `buffer`, in order and in place. Uploads are read from `after`, the new

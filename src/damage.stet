@@ -41,11 +41,11 @@ pub inline fn TileRow.box(self, across: Size, down: Size) -> Rect? {
   if @is_damaged(across) { @marks[across].box(across, down) } else { none }
 }
 
-// Changes the frames' differences into what's still wrong after the moves. Only the tiles that
-// those write to are compared again.
-pub fn compare_moved(edit tile_rows: [TileRow], frames: Frames, moves: [Move]) {
-  proved require are_exact_rows(tile_rows, frames, []), frames.layout.width > 0
-  proved require every move in moves { move.is_inside(frames.layout) }
+// Changes what's wrong after the `earlier` moves into what's wrong after these instead. Only the
+// tiles that some of them write to are compared again.
+pub fn compare_moved(edit tile_rows: [TileRow], frames: Frames, earlier: [Move], moves: [Move]) {
+  proved require are_exact_rows(tile_rows, frames, earlier), frames.layout.width > 0
+  proved require every move in earlier + moves { move.is_inside(frames.layout) }
   claim never panics
   claim are_exact_rows(tile_rows, frames, moves)
 
@@ -54,28 +54,34 @@ pub fn compare_moved(edit tile_rows: [TileRow], frames: Frames, moves: [Move]) {
       if down < at {
         is_exact_row(row.marks, frames, moves, down)
       } else {
-        is_exact_row(row.marks, frames, [], down)
+        is_exact_row(row.marks, frames, earlier, down)
       }
     }
 
-    compare_row(edit tile_row.marks, frames, moves, at)
+    compare_row(edit tile_row.marks, frames, earlier, moves, at)
   })
 }
 
-fn compare_row(edit marks: List<Marks>, frames: Frames, moves: [Move], down: Size) {
+fn compare_row(
+  edit marks: List<Marks>,
+  frames: Frames,
+  earlier: [Move],
+  moves: [Move],
+  down: Size,
+) {
   proved require frames.layout.width > 0, down * tile_size < frames.layout.height
-  proved require every move in moves { move.is_inside(frames.layout) }
-  proved require is_exact_row(marks, frames, [], down)
+  proved require every move in earlier + moves { move.is_inside(frames.layout) }
+  proved require is_exact_row(marks, frames, earlier, down)
   claim never panics
   claim is_exact_row(marks, frames, moves, down)
 
   whole = tile_row_area(frames.layout, down)
-  columns = written_columns(moves, whole) else {
-    proof unwritten_tiles(marks, frames, moves, down, 0, 0)
+  columns = written_columns(earlier + moves, whole) else {
+    proof unwritten_tiles(marks, frames, earlier, moves, down, 0, 0)
     return
   }
 
-  proof unwritten_tiles(marks, frames, moves, down, columns.start, columns.end)
+  proof unwritten_tiles(marks, frames, earlier, moves, down, columns.start, columns.end)
   marks.grow_to(whole.right.ceil_div(tile_size), Marks {})
   marks[columns.start..columns.end].fill(Marks {})
 

@@ -84,6 +84,18 @@ pub fn Rect.clipped(self, other: Rect) -> Rect? {
   if left < right and top < bottom { Rect { left, top, right, bottom } } else { none }
 }
 
+// What there is of it above, below, left of and right of another. Those share their corners.
+pub fn Rect.sides_beyond(self, other: Rect) -> List<Rect> {
+  claim result.size <= 4, lie_within(result, self)
+
+  var sides = List<Rect>()
+  if @top < other.top { sides.push(Rect { ..self, bottom: min(@bottom, other.top) }) }
+  if other.bottom < @bottom { sides.push(Rect { ..self, top: max(@top, other.bottom) }) }
+  if @left < other.left { sides.push(Rect { ..self, right: min(@right, other.left) }) }
+  if other.right < @right { sides.push(Rect { ..self, left: max(@left, other.right) }) }
+  sides
+}
+
 // The total of its overlaps with each of the others.
 pub fn Rect.total_overlap(self, others: [Rect]) -> i128 {
   claim 0 <= result <= others.size << 62

@@ -148,10 +148,11 @@ pub proof fn wrong_pixel_is_damage(frames: Frames, moves: [Move], x: Int, y: Int
   claim has_damage(frames, moves, x / tile_size, y / tile_size)
 }
 
-// A tile that no move writes to is as wrong as it was before them.
+// A tile that no move writes to is as wrong as it was before them, whichever they were.
 pub proof fn unwritten_tiles(
   marks: [Marks],
   frames: Frames,
+  earlier: [Move],
   moves: [Move],
   down: Int,
   start: Int,
@@ -160,7 +161,8 @@ pub proof fn unwritten_tiles(
   spec top = down * tile_size
   spec bottom = min(top + tile_size, frames.layout.height)
 
-  require is_exact_row(marks, frames, [], down), write_within(moves, top, bottom, start, end)
+  require is_exact_row(marks, frames, earlier, down)
+  require write_within(earlier + moves, top, bottom, start, end)
 
   claim every across in 0..marks.size {
     start <= across < end or is_sound(marks[across], frames, moves, across, down)
@@ -174,9 +176,10 @@ pub proof fn unwritten_tiles(
 
   prove every x in 0..frames.layout.width, y in top..bottom {
     if not start <= x / tile_size < end {
-      is_wrong_pixel(frames, moves, x, y) == is_wrong_pixel(frames, [], x, y)
+      is_wrong_pixel(frames, moves, x, y) == is_wrong_pixel(frames, earlier, x, y)
     }
   } by {
+    unwritten_pixel(frames, earlier, x, y)
     unwritten_pixel(frames, moves, x, y)
   }
 }

@@ -103,6 +103,26 @@ pub spec fn has_scrolls_first(steps: [Step], most: Int) -> Bool {
   }
 }
 
+// The same for its scrolls and moves together.
+pub spec fn has_copies_first(steps: [Step], most: Int) -> Bool {
+  every at, step in steps {
+    if step is not :upload(_) {
+      at < most and every earlier in steps[..at] { earlier is not :upload(_) }
+    }
+  }
+}
+
+pub spec fn has_move(steps: [Step]) -> Bool {
+  any step in steps { step is :move(_) }
+}
+
+// Whether no move goes straight up or down.
+pub spec fn moves_go_sideways(steps: [Step]) -> Bool {
+  every step in steps {
+    if step is :move(move) { move.from_left != move.to.left }
+  }
+}
+
 pub spec fn covers(areas: [Rect], layout: Layout, column: Int, y: Int) -> Bool {
   any area in areas { holds(area, layout, column, y) }
 }

@@ -39,7 +39,7 @@ fn is_wasteful(areas: [Rect], damage: [Rect], costs: Costs) -> Bool {
   wasted * costs.per_uploaded_pixel > costs.of_uploads(areas) / 3
 }
 
-fn pixel_total(areas: [Rect]) -> i128 {
+pub fn pixel_total(areas: [Rect]) -> i128 {
   claim 0 <= result <= areas.size << 62
 
   var total: i128 = 0

@@ -1,4 +1,5 @@
-// Makes one list with scrolls and one without, and chooses between them.
+// Makes one list with scrolls and one without, and chooses between them. If moves are wanted, a
+// third list then has to beat that one.
 
 import parallel
 import ./boxing { boxes_are_exact, clean_means_finished }
@@ -8,21 +9,35 @@ import ./geometry { Extent, Frames, Rect, bounds }
 import ./marking { are_exact_rows }
 import ./matches { find_matches }
 import ./meaning {
-  byte_after, byte_at, cost_of, cost_of_step, cost_of_uploads, covers, has_pixels,
-  has_scrolls_first, holds, is_finished, is_wrong, moved_byte, stays_inside,
+  byte_after, byte_at, cost_of, cost_of_step, cost_of_uploads, covers, has_copies_first, has_move,
+  has_pixels, moves_go_sideways, has_scrolls_first, holds, is_finished, is_wrong, moved_byte,
+  stays_inside,
 }
 import ./merge { cover }
+import ./moves { find_moves }
 import ./raw { Step }
-import ./scrolls { find_scrolls, max_scrolls }
+import ./scrolls { find_scrolls, max_copies }
 import ./signatures { free_hashes }
 import ./steps { Move, copy_step, upload_step }
 import ./survey { survey }
 
-pub fn cheapest_list(frames: Frames, costs: Costs, limit: Extent) -> List<Step> {
+// The best list without moves. `tile_rows` has what the scrolls leave wrong, whether or not the
+// list uses them.
+pub data Draft { steps: List<Step>, scrolls: List<Move>, tile_rows: List<TileRow> }
+
+spec fn Draft.suits(self, frames: Frames) -> Bool {
+  are_exact_rows(@tile_rows, frames, @scrolls)
+    and @scrolls.size <= max_copies
+    and every scroll in @scrolls { scroll.is_inside(frames.layout) }
+}
+
+pub fn without_moves(frames: Frames, costs: Costs, limit: Extent) -> Draft {
   require limit > 0, frames.layout.width > 0, frames.layout.height > 0
-  claim result.size <= limit, is_right(result, frames), result.is_empty() == is_finished(frames, [])
-  claim has_scrolls_first(result, min(max_scrolls, limit.ceil_div(2)))
-  claim cost_of(result, costs)
+  claim result.steps.size <= limit, is_right(result.steps, frames), result.suits(frames)
+  claim result.steps.is_empty() == is_finished(frames, [])
+  claim has_scrolls_first(result.steps, min(max_copies, limit.ceil_div(2))),
+    not has_move(result.steps)
+  claim cost_of(result.steps, costs)
     <= Int(costs.per_upload) + frames.layout.width * frames.layout.height * costs.per_uploaded_pixel
 
   // No scroll is looked for if one would cost more than a full repaint.
@@ -30,7 +45,7 @@ pub fn cheapest_list(frames: Frames, costs: Costs, limit: Extent) -> List<Step> 
   can_scroll = costs.of_step(upload_step(whole)) > costs.per_scroll
   var tile_rows = survey(frames, can_scroll)
   proof clean_means_finished(tile_rows, frames, [])
-  columns = damaged_columns(tile_rows) else return []
+  columns = damaged_columns(tile_rows) else return Draft { steps: [], scrolls: [], tile_rows }
 
   // Merging takes only one core, so the others start looking for scrolls meanwhile.
   (matches, uploads) = parallel.both_complete(
@@ -45,40 +60,66 @@ pub fn cheapest_list(frames: Frames, costs: Costs, limit: Extent) -> List<Step> 
     find_scrolls(frames, edit tile_rows, columns, matches, uploads, costs, limit.ceil_div(2))
   free_hashes(edit tile_rows)
 
-  scrolled = with_scrolls(frames, edit tile_rows, scrolls, costs, limit) else return plain
-  if costs.of_steps(scrolled) < costs.of_steps(plain) { scrolled } else { plain }
+  if scrolls.is_empty() { return Draft { steps: plain, scrolls, tile_rows } }
+
+  compare_moved(edit tile_rows, frames, [], scrolls)
+  steps = cheaper(plain, completed(frames, tile_rows, scrolls, costs, limit), costs)
+  Draft { steps, scrolls, tile_rows }
 }
 
-// Returns the scrolls, followed by uploads of whatever they leave wrong. Returns none if there are
-// no scrolls, or no room for the uploads.
-fn with_scrolls(
+// Returns a cheaper list that has a move, or else the draft's.
+pub fn with_moves(take draft: Draft, frames: Frames, costs: Costs, limit: Extent) -> List<Step> {
+  proved require limit > 0, frames.layout.width > 0, frames.layout.height > 0
+  proved require draft.suits(frames), draft.steps.size <= limit, is_right(draft.steps, frames)
+  claim result == old draft.steps
+    or (has_move(result) and cost_of(result, costs) < cost_of(old draft.steps, costs))
+  claim result == old draft.steps
+    or (moves_go_sideways(result) and has_copies_first(result, min(max_copies, limit.ceil_div(2))))
+  claim result.size <= limit, is_right(result, frames)
+
+  copies = find_moves(frames, draft.tile_rows, draft.scrolls, draft.steps, costs, limit.ceil_div(2))
+  if copies.all(move => move.is_vertical()) { return draft.steps }
+
+  compare_moved(edit draft.tile_rows, frames, draft.scrolls, copies)
+  cheaper(draft.steps, completed(frames, draft.tile_rows, copies, costs, limit), costs)
+}
+
+// A tie goes to the first.
+fn cheaper(take first: List<Step>, take second: List<Step>?, costs: Costs) -> List<Step> {
+  other = second else return first
+  if costs.of_steps(other) < costs.of_steps(first) { other } else { first }
+}
+
+// Returns the copies, followed by uploads of whatever they leave wrong. Returns none if there's no
+// room for the uploads.
+fn completed(
   frames: Frames,
-  edit tile_rows: [TileRow],
-  scrolls: [Move],
+  tile_rows: [TileRow],
+  copies: [Move],
   costs: Costs,
   limit: Extent,
 ) -> List<Step>? {
-  proved require scrolls.size <= limit
-  proved require every scroll in scrolls {
-    scroll.is_inside(frames.layout) and scroll.is_vertical()
-  }
-
-  proved require are_exact_rows(tile_rows, frames, []),
+  proved require 0 < copies.size <= limit, every move in copies { move.is_inside(frames.layout) }
+  proved require are_exact_rows(tile_rows, frames, copies),
     frames.layout.width > 0,
     frames.layout.height > 0
-  claim if result is some(steps) { 0 < steps.size <= limit and is_right(steps, frames) }
-  claim if result is some(steps) { has_scrolls_first(steps, scrolls.size) }
+  claim if result is some(steps) { steps.size <= limit and is_right(steps, frames) }
+  claim if result is some(steps) { starts_with_copies(steps, copies) }
 
-  if scrolls.is_empty() { return none }
-
-  compare_moved(edit tile_rows, frames, scrolls)
-  proof clean_means_finished(tile_rows, frames, scrolls)
-  if scrolls.size < limit {
-    uploads = uploads_for(tile_rows, frames, scrolls, costs, limit - scrolls.size)
-    return as_steps(frames, scrolls, uploads)
+  proof clean_means_finished(tile_rows, frames, copies)
+  if copies.size < limit {
+    uploads = uploads_for(tile_rows, frames, copies, costs, limit - copies.size)
+    return as_steps(frames, copies, uploads)
   }
 
-  if damaged_columns(tile_rows) is none { as_steps(frames, scrolls, []) } else { none }
+  if damaged_columns(tile_rows) is none { as_steps(frames, copies, []) } else { none }
+}
+
+// Whether the list is just these copies, and then uploads.
+spec fn starts_with_copies(steps: [Step], copies: [Move]) -> Bool {
+  copies.size <= steps.size and every at, step in steps {
+    if at < copies.size { step == copy_step(copies[at]) } else { step is :upload(_) }
+  }
 }
 
 // At most `limit` rectangles that hold all that's marked.
@@ -114,8 +155,7 @@ fn uploads_for(
 
 fn as_steps(frames: Frames, moves: [Move], uploads: [Rect]) -> List<Step> {
   proved require can_finish(frames, moves, uploads)
-  claim is_right(result, frames)
-  claim if moves.all(move => move.is_vertical()) { has_scrolls_first(result, moves.size) }
+  claim is_right(result, frames), starts_with_copies(result, moves)
   claim result == moves.map(move => copy_step(move)) + uploads.map(area => upload_step(area))
 
   steps = moves.map(move => copy_step(move)) + uploads.map(area => upload_step(area))

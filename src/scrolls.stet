@@ -14,7 +14,7 @@ import ./steps { Move, copy_step }
 
 // The most bands that are tried. Each takes another search, so this bounds the time spent on a
 // frame that was shuffled.
-pub const max_scrolls = 16
+pub const max_copies = 16
 
 // Returns up to `limit` scrolls, in the order to apply them. `columns` holds all of the damage, and
 // `uploads` is what would cover it without any scrolls. This spoils the hashes.
@@ -36,7 +36,7 @@ pub fn find_scrolls(
   proved require uploads.size <= max_extent
   proved require every found in matches { is_within(found, columns, frames.layout.height) }
   claim never panics
-  claim result.size <= min(limit, max_scrolls),
+  claim result.size <= min(limit, max_copies),
     every scroll in result { scroll.is_inside(frames.layout) and scroll.is_vertical() }
   claim have_same_marks(tile_rows, old tile_rows)
 
@@ -44,7 +44,7 @@ pub fn find_scrolls(
 
   hash_clean_rows(edit tile_rows, frames, columns)
   var scrolls = List<Move>()
-  for round in 0..max_scrolls {
+  for round in 0..max_copies {
     invariant scrolls.size <= min(round, limit),
       every scroll in scrolls { scroll.is_inside(frames.layout) and scroll.is_vertical() }
     invariant have_same_marks(tile_rows, old tile_rows), have_columns(tile_rows, columns.end)
@@ -99,20 +99,20 @@ fn scroll_of(band: Band, layout: Layout) -> Move {
   Move.vertical(to, to.top + band.shift)
 }
 
-// One scroll can overwrite what a later one reads. Returns the place in the list where a new one
+// One copy can overwrite what a later one reads. Returns the place in the list where a new one
 // would spoil the fewest pixels in that way, and how many.
-fn best_place(scrolls: [Move], added: Move) -> (Size, i128) {
-  proved require scrolls.size <= max_scrolls
-  proved require every scroll in scrolls + [added] {
-    max(scroll.from_left + scroll.to.width(), scroll.from_top + scroll.to.height()) <= max_extent
+pub fn best_place(copies: [Move], added: Move) -> (Size, i128) {
+  proved require copies.size <= 2 * max_copies
+  proved require every move in copies + [added] {
+    max(move.from_left + move.to.width(), move.from_top + move.to.height()) <= max_extent
   }
 
   claim never panics
-  claim result.0 <= scrolls.size, -(1 << 70) <= result.1 <= 1 << 70
+  claim result.0 <= copies.size, -(1 << 70) <= result.1 <= 1 << 70
 
-  var spoiled = added.to.total_overlap(scrolls.map(later => later.source()))
+  var spoiled = added.to.total_overlap(copies.map(later => later.source()))
   var best = (Size(0), spoiled)
-  for at, passed in scrolls {
+  for at, passed in copies {
     spoiled += passed.to.overlap(added.source()) - added.to.overlap(passed.source())
     if spoiled < best.1 { best = (at + 1, spoiled) }
   }
@@ -122,7 +122,7 @@ fn best_place(scrolls: [Move], added: Move) -> (Size, i128) {
 
 // Repeated content, such as a table's stripes, matches at several shifts. So the most popular few
 // are all tried, and the one that explains the most wins.
-const shifts_to_try = 6
+pub const shifts_to_try = 6
 
 data Tally { fixed: i128, longest: Match }
 

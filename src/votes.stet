@@ -12,6 +12,11 @@ import ./keys { patch_height, patch_width, set_keys }
 // The patch at (left, top) in the new frame was `across` and `down` from there in the old one.
 pub data Vote { left: i32, top: i32, across: i32, down: i32, weight: u8 }
 
+pub fn Vote.patch(self) -> Rect {
+  (left, top) = (Int(@left), Int(@top))
+  Rect { left, top, right: left + patch_width, bottom: top + patch_height }
+}
+
 // Whether the patch and its source are in the frame, and not straight above each other.
 pub spec fn is_sideways(vote: Vote, layout: Layout) -> Bool {
   vote.across != 0

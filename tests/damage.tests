@@ -41,6 +41,10 @@ test "the damage is just what's wrong after any moves" (made: Sketches, tried: S
 
   frames = Frames { before, after, layout }
   var tile_rows = survey(frames, each(false, true))
-  compare_moved(edit tile_rows, frames, moves)
+
+  // Other moves may have been compared first.
+  earlier = tried.map(sketch => sketch.move()).first_items(each(0, 5))
+  compare_moved(edit tile_rows, frames, [], earlier)
+  compare_moved(edit tile_rows, frames, earlier, moves)
   expect boxes_of(tile_rows) == expected
 }

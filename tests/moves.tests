@@ -1,0 +1,117 @@
+import random
+import ../repaint { apply, default_costs, plan, plan_with_moves }
+import ../src/costs { Costs }
+import ../src/geometry { Rect }
+import ../src/raw { Step }
+import ./model { move, plain_cost, plainly_applied, rect, scroll, step_costing, upload }
+import ./scene { Scene, busy_scene }
+
+fn unasked(scene: Scene, capacity: u64 = 16, costs: Costs = default_costs()) -> List<Step> {
+  plan(scene.before, scene.after, scene.layout, costs, capacity)
+}
+
+// Plans a scene with moves, and checks the rules that every such list has to keep.
+fn asked(scene: Scene, capacity: u64 = 16, costs: Costs = default_costs()) -> List<Step> {
+  steps = plan_with_moves(scene.before, scene.after, scene.layout, costs, capacity)
+  copy_count = steps.count(step => step is not :upload(_))
+  expect steps.size <= capacity and copy_count <= 16 and 2 * copy_count - 1 <= capacity
+  expect steps[copy_count..].all(step => step is :upload(_))
+  expect not steps.any(step => step is :move(moved) and moved.from_left == moved.to.left)
+
+  other = unasked(scene, capacity, costs)
+  expect not other.any(step => step is :move(_))
+  if steps.any(step => step is :move(_)) {
+    expect plain_cost(steps, costs) < plain_cost(other, costs)
+  } else {
+    expect steps == other
+  }
+
+  var buffer = copy scene.before
+  apply(edit buffer, scene.after, scene.layout, steps)
+  expect buffer == scene.wanted()
+  expect plainly_applied(scene.before, scene.after, scene.layout, steps) == buffer
+  steps
+}
+
+fn cost(steps: [Step]) -> Int { plain_cost(steps, default_costs()) }
+
+test "a frame that shifted left is a move and an upload, if that's asked for and pays" {
+  var scene = busy_scene(640, 480, 4)
+  scene.pan(rect(0, 0, 640, 480), 24, 0)
+  wanted = [move(rect(0, 0, 616, 480), 24, 0), upload(616, 0, 640, 480)]
+  expect cost(wanted) == 492_800
+  expect asked(scene) == wanted and asked(scene, 2) == wanted
+
+  whole = [upload(0, 0, 640, 480)]
+  expect unasked(scene) == whole and asked(scene, 1) == whole
+  expect asked(scene, costs: Costs { ..default_costs(), per_scrolled_pixel: 10 }) == whole
+}
+
+test "a frame that shifted up is a scroll, whether or not moves are asked for" {
+  var scene = busy_scene(640, 480, 4)
+  scene.scroll(rect(0, 0, 640, 480), 24)
+  expect asked(scene) == [scroll(rect(0, 0, 640, 456), 24), upload(0, 456, 640, 480)]
+}
+
+test "a pane that's panned diagonally is moved, unless there's no room for both uploads" {
+  set_time_limit(120s)
+  var scene = busy_scene(1920, 1080, each(1, 3, 4))
+  scene.pan(rect(300, 100, 1500, 900), each(5, -5), each(20, -20))
+  expect cost(asked(scene)) <= 2_000_970
+  expect asked(scene, 2) == [upload(300, 100, 1500, 900)]
+}
+
+test "a dialog that's dragged is moved" {
+  var scene = busy_scene(1920, 1080, 4)
+  scene.scribble(rect(500, 300, 1100, 700), 2)
+  var dragged = busy_scene(1920, 1080, 4)
+  dragged.scribble(rect(512, 305, 1112, 705), 2)
+  scene.before = scene.after
+  scene.after = dragged.after
+  expect cost(asked(scene)) <= 660_420
+}
+
+test "one list has a scroll and a move, for panes that went different ways" {
+  var scene = busy_scene(1920, 1080, 4)
+  scene.scroll(rect(0, 0, 400, 1080), 38)
+  scene.pan(rect(400, 0, 1920, 1080), -1, 0, 98)
+  steps = asked(scene)
+  expect steps.has(scroll(rect(0, 0, 400, 1042), 38))
+  expect steps.has(move(rect(401, 0, 1920, 1080), 400, 0))
+  expect cost(steps) <= 3_575_940
+}
+
+test "asking for moves changes no refusal" {
+  var scene = busy_scene(4, 4)
+  expect asked(scene, 0) == []
+  scene.scribble(rect(0, 0, 1, 1), 2)
+  (before, after, layout, costs) = (scene.before, scene.after, scene.layout, default_costs())
+  expect plan_with_moves(before, after, layout, costs, 0) fails :no_capacity
+  expect plan_with_moves(before, after[1..], layout, costs, 0) fails :buffer_too_small
+  expect plan_with_moves([], [], raw.Layout { ..layout, width: -1 }, costs, 0) fails :bad_layout
+}
+
+fn any_pane(edit rng: random.Rng, scene: Scene) -> Rect {
+  (width, height) = (scene.layout.width, scene.layout.height)
+  (left, top) = (rng.below(2) * rng.below(width / 2), rng.below(2) * rng.below(height / 2))
+  rect(left, top, width - rng.below(width / 2), height - rng.below(height / 2))
+}
+
+test "any pans and scrolls, at any prices and capacity, keep the rules" (seed: u64, costs: Costs) {
+  set_time_limit(120s)
+  var rng = random.new(seed)
+  var scene = busy_scene(60 + rng.below(240), 75 + rng.below(150), [1, 1, 2, 3, 4, 5][rng.below(6)])
+  if rng.below(2) == 0 { scene.write(any_pane(edit rng, scene), seed) }
+  scene.settle()
+  for n in 0..1 + rng.below(3) {
+    across = if rng.below(4) == 0 { 0 } else { rng.below(61) - 30 }
+    scene.pan(any_pane(edit rng, scene), across, rng.below(41) - 20, u64(2 + n))
+  }
+
+  capacity = [1, 2, 3, 4, 5, 16, u64.max_value()][rng.below(7)]
+  _ = asked(
+    scene,
+    capacity,
+    if rng.below(4) == 0 { costs } else { step_costing(u32(rng.below(300))) },
+  )
+}
