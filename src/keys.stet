@@ -41,7 +41,7 @@ pub simd fn set_keys(
   for x in 0..patch_width - 1 { state = state *% 2 +% pixel_value(blend, layout, x) }
   for x in 0..keys.size {
     state = state *% 2 +% pixel_value(blend, layout, x + patch_width - 1)
-    keys[x] = u32((state *% 0x9e37_79b9_7f4a_7c15) >> 32)
+    keys[x] = u32(((state ^ (state >> 32)) *% 0x9e37_79b9_7f4a_7c15) >> 32)
   }
 }
 

@@ -30,6 +30,33 @@ pub fn cover(damage: [Rect], costs: Costs, limit: Extent) -> List<Rect> {
   if costs.of_uploads(others) < costs.of_uploads(areas) { others } else { areas }
 }
 
+// The same, but it also tries joining the boxes that lie within each of these strips first. Merging
+// alone can be led astray by sparse text, or by a caret near a strip.
+pub fn cover_beside(damage: [Rect], strips: [Rect], costs: Costs, limit: Extent) -> List<Rect> {
+  require limit > 0
+  claim never panics
+  claim result.size <= limit, enclose(result, damage), stay_within(result, damage)
+  claim if bounds(damage) is some(box) {
+    cost_of_uploads(result, costs) <= cost_of_step(upload_step(box), costs)
+  } else {
+    result.is_empty()
+  }
+
+  areas = cover(damage, costs, limit)
+  if strips.is_empty() { return areas }
+
+  var boxes = copy damage
+  for strip in strips {
+    invariant enclose(boxes, damage), stay_within(boxes, damage)
+
+    joined = bounds(boxes.filter(box => strip.contains(box))) else continue
+    boxes = [joined] + boxes.filter(box => not strip.contains(box))
+  }
+
+  others = cover(boxes, costs, limit)
+  if costs.of_uploads(others) < costs.of_uploads(areas) { others } else { areas }
+}
+
 // Whether over a third of what the areas cost is spent on pixels that aren't part of the damage.
 fn is_wasteful(areas: [Rect], damage: [Rect], costs: Costs) -> Bool {
   require areas.size <= max_extent

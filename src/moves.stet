@@ -11,7 +11,7 @@ import ./panes { Ground, fitted_move, rough_move, widest_move }
 import ./raw { Step }
 import ./scrolls { best_place, max_copies, shifts_to_try }
 import ./steps { Move, copy_step, upload_step }
-import ./votes { Vote, find_votes, is_sideways, leaders }
+import ./votes { Tally, Vote, find_votes, is_sideways, leaders }
 
 // No move is looked for if the list writes fewer pixels than this, as it does for a caret.
 const min_pixel_count = 64 * 64
@@ -65,31 +65,50 @@ fn chosen_moves(
   var moves = List<Move>(), taken = List<Rect>()
   for _ in 0..max_copies {
     ground = Ground { frames, tile_rows, taken }
-    tried = parallel.map(leaders(votes, shifts_to_try), vote => grown(ground, vote, area))
-    (rough, widest, gain) = tried.filter_map(it => it).max_by(it => it.2) else break
-    move = fitted_move(frames, rough, widest)
-    (place, spoiled) = best_place(moves, move)
+    tried = parallel.map(leaders(votes, shifts_to_try), tally => candidate(ground, tally, area))
+    best = tried.filter_map(it => it).max_by(it => i128(it.gain) * it.weight) else break
+    move = fitted_move(frames, best.rough, best.widest)
+    var others = moves.filter(earlier => not replaces(move, earlier))
+    (place, spoiled) = best_place(others, move)
+    wasted = spoiled + move.to.total_overlap(others.map(earlier => earlier.to))
 
     // As with scrolls, the search goes on after one that doesn't pay, unless it gained very little.
-    if saving(move, steps, costs) - spoiled * costs.per_uploaded_pixel
+    if saving(move, steps, costs) - wasted * costs.per_uploaded_pixel
         > costs.of_step(copy_step(move)) {
-      moves.insert(place, move)
-    } else if i128(gain) * tile_size * tile_size * costs.per_uploaded_pixel
+      others.insert(place, move)
+      moves = others
+
+      // The rest of its source has come into view, and whatever matches there does so by chance.
+      taken += [move.to, move.source()]
+    } else if i128(best.gain) * tile_size * tile_size * costs.per_uploaded_pixel
         <= i128(costs.per_scroll) + costs.per_upload {
       break
     }
 
-    taken.push(move.to)
-    votes.retain(vote => move.to.overlap(vote.patch()) == 0)
+    votes.retain(vote => {
+      patch = vote.patch()
+      patch.overlap(best.rough.to) == 0 and patch.total_overlap(taken) == 0
+    })
   }
 
   moves
 }
 
-fn grown(ground: Ground, vote: Vote, area: Rect) -> (Move, Move, Int)? {
-  widest = try widest_move(ground.frames, vote, area)
-  (rough, gain) = try rough_move(ground, vote, widest)
-  (rough, widest, gain)
+// Whether the move is a better fit for the same pane.
+fn replaces(move: Move, earlier: Move) -> Bool {
+  move.shift() == earlier.shift()
+    and move.to.overlap(earlier.to) > 0
+    and move.to.pixel_count() > earlier.to.pixel_count()
+}
+
+// A move by whole tiles, what they gain, the weight of its votes, and how far it could reach.
+data Candidate { rough: Move, gain: Int, weight: Int, widest: Move }
+
+// The tiles are kept to where the votes are. Beyond those, blank rows could make any seem right.
+fn candidate(ground: Ground, tally: Tally, area: Rect) -> Candidate? {
+  widest = try widest_move(ground.frames, tally.seed, area)
+  (rough, gain) = try rough_move(ground, tally.seed, widest.onto(try widest.to.clipped(tally.area)))
+  Candidate { rough, gain, weight: tally.weight, widest }
 }
 
 // What a move should save of the steps that it overlaps. It spares them those pixels, but leaves a
@@ -132,4 +151,11 @@ fn clear_of(scroll: Move, moves: [Move], costs: Costs) -> Move? {
 fn largest_part_outside(area: Rect, hole: Rect) -> Rect? {
   if area.overlap(hole) == 0 { return area }
   area.sides_beyond(hole).max_by(part => part.pixel_count())
+}
+
+// What comes into view beside each move that goes sideways, if it's a pane's.
+pub fn uncovered_strips(copies: [Move]) -> List<Rect> {
+  copies
+    .filter(move => not move.is_vertical())
+    .flat_map(move => move.to.joined(move.source()).sides_beyond(move.to))
 }

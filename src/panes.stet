@@ -5,9 +5,9 @@ import parallel
 import ./bands { best_span }
 import ./compare { first_difference }
 import ./damage { TileRow, tile_size }
-import ./edges { column_gains, row_gains }
 import ./geometry { Extent, Frames, Rect, Span }
 import ./keys { patch_width }
+import ./lines { column_gains, row_gains, rows_of }
 import ./steps { Move }
 import ./votes { Vote, is_sideways }
 
@@ -80,9 +80,9 @@ fn best_columns(ground: Ground, move: Move) -> (Rect, Int)? {
   (Rect { ..to, left, right: min((columns.start + best.end) * tile_size, to.right) }, gain)
 }
 
-// A tile that the move leaves wrong outweighs this many that it puts right. A grid's lines match at
-// many shifts, and it's the few tiles with numbers that tell them apart.
-const wrong_tile_loss = 4
+// A tile that a move leaves wrong outweighs this many that it puts right. A grid's lines
+// match at many shifts, and it's the few numbers between them that tell those apart.
+const wrong_loss = 4
 
 // What it's worth to move each tile that the move reaches, in one row of tiles.
 simd fn tile_gains(ground: Ground, move: Move, down: Size) -> List<Int> {
@@ -94,25 +94,26 @@ simd fn tile_gains(ground: Ground, move: Move, down: Size) -> List<Int> {
     across = columns.start + at
     (left, right) = (max(across * tile_size, to.left), min((across + 1) * tile_size, to.right))
     tile = Rect { left, top, right, bottom }
-    changed = ground.tile_rows[down].box(across, down)?.clipped(tile)
-    is_right = not ground.taken.any(area => 2 * area.overlap(tile) > tile.pixel_count())
-      and seems_right(ground.frames, move.onto(tile), changed else tile)
-    gain = if is_right { Int(changed is not none) } else { -wrong_tile_loss }
+    is_taken = ground.taken.any(area => 2 * area.overlap(tile) > tile.pixel_count())
+    wrong = ground.tile_rows[down].box(across, down)?.clipped(tile)
+    gain = if is_taken { -wrong_loss } else { tile_gain(ground.frames, move.onto(tile), wrong) }
   }
 
   gains
 }
 
-// Whether the move puts right two of its rows: the first of `sample`, and the middle one.
-inline fn seems_right(frames: Frames, move: Move, sample: Rect) -> Bool {
-  (layout, to, source) = (frames.layout, move.to, move.source())
+// Judges a move within one tile by two of its rows. `wrong` is the box that the scrolls leave wrong
+// there, whose first row is sure to show something.
+inline fn tile_gain(frames: Frames, move: Move, wrong: Rect?) -> Int {
+  sample = wrong else move.to
+  var is_needed = wrong is not none
   for y in [sample.top, sample.top + sample.height() / 2] {
-    shown = layout.pixels(frames.before, source.left, source.right, y - to.top + source.top)
-    wanted = layout.pixels(frames.after, to.left, to.right, y)
-    if first_difference(shown, wanted, 0) < shown.size { return false }
+    (before, moved, after) = rows_of(frames, move, y - move.to.top)
+    if first_difference(moved, after, 0) < after.size { return -wrong_loss }
+    is_needed = is_needed or first_difference(before, after, 0) < after.size
   }
 
-  true
+  Int(is_needed)
 }
 
 type Side = top | bottom | left | right
@@ -132,14 +133,14 @@ pub fn fitted_move(frames: Frames, rough: Move, widest: Move) -> Move {
   widest.onto(to)
 }
 
-// Starts a tile inside the side and goes outward, a tile's lines at a time, for as long as those
-// don't lose more than they gain. That takes it across blank space to any text beyond.
+// Starts a tile inside the side and goes outward, a tile's lines at a time, until it has lost more
+// than a caret would explain. That takes it across blank space to any text beyond.
 fn fitted_side(frames: Frames, widest: Move, to: Rect, side: Side) -> Rect {
   // Places along the way are counted in lines from the opposite side.
   (size, limit) = (side.line_count(to, to), side.line_count(to, widest.to))
   var done = max(size - tile_size, 1), best = done, best_total: i128 = 0, total: i128 = 0
   while done < limit {
-    (end, earlier) = (min(done + tile_size, limit), total)
+    end = min(done + tile_size, limit)
     strip = widest.onto(side.lines(to, done, end))
     var gains = if side is :top | :bottom {
       row_gains(frames, strip)
@@ -153,7 +154,7 @@ fn fitted_side(frames: Frames, widest: Move, to: Rect, side: Side) -> Rect {
       if total > best_total { (best, best_total) = (done + at + 1, total) }
     }
 
-    if total < earlier and done >= size { break }
+    if total < best_total - tile_size and done >= size { break }
     done = end
   }
 

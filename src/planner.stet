@@ -13,8 +13,8 @@ import ./meaning {
   has_pixels, moves_go_sideways, has_scrolls_first, holds, is_finished, is_wrong, moved_byte,
   stays_inside,
 }
-import ./merge { cover }
-import ./moves { find_moves }
+import ./merge { cover_beside }
+import ./moves { find_moves, uncovered_strips }
 import ./raw { Step }
 import ./scrolls { find_scrolls, max_copies }
 import ./signatures { free_hashes }
@@ -140,7 +140,7 @@ fn uploads_for(
 
   boxes = boxes_of(tile_rows)
   proof boxes_are_exact(boxes, tile_rows, frames, moves)
-  uploads = cover(boxes, costs, limit)
+  uploads = cover_beside(boxes, uncovered_strips(moves), costs, limit)
 
   spec whole = Rect { left: 0, top: 0, right: frames.layout.width, bottom: frames.layout.height }
   prove every area in uploads { whole.contains(area) }

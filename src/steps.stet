@@ -29,11 +29,12 @@ pub fn Move.onto(self, to: Rect) -> Move {
   Move { to, from_left: @from_left - @to.left + to.left, from_top: @from_top - @to.top + to.top }
 }
 
+// How far across and down its source is.
+pub fn Move.shift(self) -> (Int, Int) { (@from_left - @to.left, @from_top - @to.top) }
+
 // Whether the other move does a part of what this one does.
 pub spec fn Move.has_part(self, other: Move) -> Bool {
-  @to.contains(other.to)
-    and other.from_left - other.to.left == @from_left - @to.left
-    and other.from_top - other.to.top == @from_top - @to.top
+  @to.contains(other.to) and other.shift() == @shift()
 }
 
 pub fn Move.is_inside(self, layout: Layout) -> Bool {

@@ -6,11 +6,13 @@
 
 import parallel
 import ./damage { TileRow, max_tiles, tile_size }
-import ./geometry { Extent, Frames, Layout, Rect }
+import ./geometry { Extent, Frames, Layout, Rect, bounds }
 import ./keys { patch_height, patch_width, set_keys }
 
 // The patch at (left, top) in the new frame was `across` and `down` from there in the old one.
 pub data Vote { left: i32, top: i32, across: i32, down: i32, weight: u8 }
+
+fn Vote.shift(self) -> (i32, i32) { (@across, @down) }
 
 pub fn Vote.patch(self) -> Rect {
   (left, top) = (Int(@left), Int(@top))
@@ -34,6 +36,8 @@ const max_probes = 512
 
 // If what's shown repeats itself, only about this many votes are kept for each probe.
 const votes_per_probe = 16
+
+const max_run = 4
 
 // `boxes` are those of the damaged tiles.
 pub fn find_votes(frames: Frames, tile_rows: [TileRow], boxes: [Rect]) -> List<Vote> {
@@ -70,14 +74,20 @@ pub fn find_votes(frames: Frames, tile_rows: [TileRow], boxes: [Rect]) -> List<V
       probe = probes[Int(hit.key) / tile_size]
       if count == 0 or hit.left == probe.left { continue }
 
-      top = probe.top + Int(hit.key) % tile_size
-      votes.push(Vote {
-        left: i32(probe.left),
-        top: i32(top),
-        across: i32(Int(hit.left) - probe.left),
-        down: i32(line_top(at, layout) - top),
-        weight: u8(1 + 16 / count),  // A patch that occurs once says the most.
-      })
+      // In large letters, the next few patches down may have the same key.
+      first = Int(hit.key)
+      for key in first..min(first + max_run, (first + 1).round_up(tile_size)) {
+        if table.keys[key] != table.keys[first] { break }
+
+        top = probe.top + key % tile_size
+        votes.push(Vote {
+          left: i32(probe.left),
+          top: i32(top),
+          across: i32(Int(hit.left) - probe.left),
+          down: i32(line_top(at, layout) - top),
+          weight: u8(1 + 16 / count),  // A patch that occurs once says the most.
+        })
+      }
     }
   }
 
@@ -168,30 +178,35 @@ fn hits_in(frames: Frames, tile_row: TileRow, at: Size, table: KeyTable) -> List
   hits
 }
 
-data Tally { total: Int, best: Vote }
+// What the votes for one shift add up to. `area` holds all of their patches, and `seed` is the vote
+// that's nearest to the middle of them, since one near a pane's edge may be mostly outside it.
+pub data Tally { weight: Int, area: Rect, seed: Vote }
 
-// The weightiest vote for each of the `count` shifts that have the most weight. Ties go to the
-// earliest.
-pub fn leaders(votes: [Vote], count: Size) -> List<Vote> {
+// The `count` shifts that have the most weight. Ties go to the earliest.
+pub fn leaders(votes: [Vote], count: Size) -> List<Tally> {
   claim never panics
-  claim every vote in result { votes.has(vote) }
+  claim every tally in result { votes.has(tally.seed) }
 
-  var tallies = Map<(i32, i32), Tally>()
-  for vote in votes {
-    edit tally = tallies.get_or_insert((vote.across, vote.down), Tally { total: 0, best: vote })
-    tally.total += vote.weight
-    if vote.weight > tally.best.weight { tally.best = vote }
-  }
+  var weights = Map<(i32, i32), Int>()
+  for vote in votes { weights.get_or_insert(vote.shift(), 0) += vote.weight }
 
-  var popular = List<Tally>()
-  for _, tally in tallies {
-    if popular.size == count and popular.last() is some(last) and tally.total <= last.total {
-      continue
-    }
-
-    popular.insert(popular.count(other => other.total >= tally.total), tally)
+  var popular = List<((i32, i32), Int)>()
+  for shift, weight in weights {
+    if popular.size == count and popular.last() is some(last) and weight <= last.1 { continue }
+    popular.insert(popular.count(other => other.1 >= weight), (shift, weight))
     popular.truncate(count)
   }
 
-  popular.map(tally => tally.best)
+  popular.filter_map(
+    ((shift, weight)) => tally_of(votes.filter(vote => vote.shift() == shift), weight)
+  )
+}
+
+// The votes are in order from the top.
+fn tally_of(votes: [Vote], weight: Int) -> Tally? {
+  area = try bounds(votes.map(vote => vote.patch()))
+  lefts = votes.map(vote => vote.left).sorted()
+  (left, top) = (lefts[votes.size / 2], votes[votes.size / 2].top)
+  seed = try votes.min_by(vote => (Int(vote.left) - left).abs() + (Int(vote.top) - top).abs())
+  Tally { weight, area, seed }
 }

@@ -8,15 +8,13 @@ fn votes_in(scene: Scene) -> List<Vote> {
   find_votes(scene.frames(), tile_rows, boxes_of(tile_rows))
 }
 
-fn shifts_of(votes: [Vote]) -> List<(i32, i32)> { votes.map(vote => (vote.across, vote.down)) }
-
 test "noise that shifted has votes for that shift alone" {
   (across, down) = each((1, 0), (-128, 0), (5, -20), (-74, 74), (1, 127))
   var scene = busy_scene(300, 280, each(1, 3, 4))
   scene.pan(rect(20, 10, 276, 266), across, down)
   votes = votes_in(scene)
   expect votes.size >= 5
-  expect shifts_of(leaders(votes, 9)) == [(i32(across), i32(down))]
+  expect votes.all(vote => vote.across == across and vote.down == down)
 }
 
 test "a scroll, new noise and a frame that's smaller than a probe have no votes" {
@@ -27,8 +25,12 @@ test "a scroll, new noise and a frame that's smaller than a probe have no votes"
   expect [scrolled, replaced, low].all(scene => votes_in(scene).is_empty())
 }
 
-test "the leaders are the best votes for the shifts with the most weight" {
+test "the leaders are the shifts with the most weight, each with its most central vote" {
   vote = Vote { left: 0, top: 0, across: 1, down: 0, weight: 3 }
-  (heavy, far) = (Vote { ..vote, top: 1, weight: 4 }, Vote { ..vote, across: 9, weight: 6 })
-  expect leaders([Vote { ..vote, down: 2 }, far, vote, heavy], 2) == [heavy, far]
+  (middle, far) = (Vote { ..vote, left: 40, top: 9 }, Vote { ..vote, across: 9, weight: 6 })
+  votes = [Vote { ..vote, down: 2 }, far, vote, middle, Vote { ..vote, left: 99, top: 50 }]
+  expect leaders(votes, 2) == [
+    Tally { weight: 9, area: rect(0, 0, 99 + patch_width, 50 + patch_height), seed: middle },
+    Tally { weight: 6, area: far.patch(), seed: far },
+  ]
 }

@@ -19,7 +19,7 @@ compile() {
     "$out/c/librepaint.a" -pthread -o "$out/$program" "$@"
 }
 
-for program in demo checks refusals bench load; do compile "$program"; done
+for program in demo checks refusals pans bench load; do compile "$program"; done
 compile threads -Wl,--wrap=pthread_create,--wrap=pthread_join
 
 "$out/demo" > "$out/demo.txt"
@@ -36,6 +36,9 @@ The document scrolls by 48 rows
 END
 
 "$out/refusals"
+
+"$out/pans" 200 640 480
+"$out/pans" 8 1920 1080
 
 "$out/bench" 1920 1080 1
 "$out/bench" 7680 4320 1

@@ -148,13 +148,6 @@ static int frame_problem(repaint_Layout layout, size_t buffer_size) {
   return is_short ? repaint_Problem_buffer_too_small : OK;
 }
 
-// An upload reads the pixels that it writes, and a scroll reads the same columns.
-static repaint_Move as_move(repaint_Step step) {
-  if (step.kind == repaint_Step_upload) return (repaint_Move){step.upload, step.upload.left, step.upload.top};
-  if (step.kind == repaint_Step_scroll) return (repaint_Move){step.scroll.to, step.scroll.to.left, step.scroll.from_top};
-  return step.move;
-}
-
 static bool fits(repaint_Step step, repaint_Layout layout) {
   repaint_Rect to = as_move(step).to;
   int64_t from_left = as_move(step).from_left, from_top = as_move(step).from_top;

@@ -47,6 +47,13 @@ static inline repaint_StepList planned(const Frames *frames, repaint_Costs costs
   return plan.ok;
 }
 
+static inline repaint_StepList planned_with_moves(const Frames *frames, repaint_Costs costs, uint64_t capacity) {
+  repaint_Bytes before = {frames->before, frames->size}, after = {frames->after, frames->size};
+  repaint_StepListOrProblem plan = repaint_plan_with_moves(before, after, &frames->layout, &costs, capacity);
+  EXPECT(plan.kind == repaint_StepListOrProblem_ok);
+  return plan.ok;
+}
+
 static inline void apply_to(uint8_t *buffer, const Frames *frames, repaint_StepList steps) {
   repaint_NothingOrProblem applied =
       repaint_apply((repaint_MutableBytes){buffer, frames->size}, (repaint_Bytes){frames->after, frames->size},
@@ -54,15 +61,34 @@ static inline void apply_to(uint8_t *buffer, const Frames *frames, repaint_StepL
   EXPECT(applied.kind == repaint_NothingOrProblem_ok);
 }
 
+// An upload reads the pixels that it writes, and a scroll reads the same columns.
+static inline repaint_Move as_move(repaint_Step step) {
+  if (step.kind == repaint_Step_upload) return (repaint_Move){step.upload, step.upload.left, step.upload.top};
+  if (step.kind == repaint_Step_scroll) return (repaint_Move){step.scroll.to, step.scroll.to.left, step.scroll.from_top};
+  return step.move;
+}
+
 // Adds a list to a running hash, by which two builds' answers can be compared.
 static inline uint32_t digested(uint32_t digest, repaint_StepList steps) {
   for (size_t i = 0; i < steps.size; i++) {
-    bool is_scroll = steps.data[i].kind == repaint_Step_scroll;
-    repaint_Rect to = is_scroll ? steps.data[i].scroll.to : steps.data[i].upload;
-    int64_t numbers[] = {to.left, to.top, to.right, to.bottom, is_scroll ? steps.data[i].scroll.from_top : -1};
+    repaint_Move move = as_move(steps.data[i]);
+    bool is_upload = steps.data[i].kind == repaint_Step_upload;
+    int64_t numbers[] = {move.to.left, move.to.top, move.to.right, move.to.bottom, is_upload ? -1 : move.from_top};
     for (int n = 0; n < 5; n++) digest = scramble(digest + numbers[n]);
+    if (steps.data[i].kind == repaint_Step_move) digest = scramble(digest + move.from_left);
   }
   return scramble(digest + 1);
+}
+
+static inline int64_t cost_of(repaint_StepList steps, repaint_Costs costs) {
+  int64_t cost = 0;
+  for (size_t i = 0; i < steps.size; i++) {
+    repaint_Rect to = as_move(steps.data[i]).to;
+    int64_t pixels = (to.right - to.left) * (to.bottom - to.top);
+    cost += steps.data[i].kind == repaint_Step_upload ? costs.per_upload + pixels * costs.per_uploaded_pixel
+                                                      : costs.per_scroll + pixels * costs.per_scrolled_pixel;
+  }
+  return cost;
 }
 
 // Returns the list's cost as a share of a full repaint's.
@@ -71,14 +97,8 @@ static inline double check_rules(const Frames *frames, repaint_Costs costs, uint
   repaint_Layout layout = frames->layout;
   EXPECT(steps.size <= capacity);
 
-  int64_t cost = 0, full_cost = costs.per_upload + layout.width * layout.height * costs.per_uploaded_pixel;
-  for (size_t i = 0; i < steps.size; i++) {
-    bool is_scroll = steps.data[i].kind == repaint_Step_scroll;
-    repaint_Rect to = is_scroll ? steps.data[i].scroll.to : steps.data[i].upload;
-    int64_t pixels = (to.right - to.left) * (to.bottom - to.top);
-    cost += is_scroll ? costs.per_scroll + pixels * costs.per_scrolled_pixel
-                      : costs.per_upload + pixels * costs.per_uploaded_pixel;
-  }
+  int64_t cost = cost_of(steps, costs);
+  int64_t full_cost = costs.per_upload + layout.width * layout.height * costs.per_uploaded_pixel;
   EXPECT(cost <= full_cost);
 
   // The new frame's pixels, with the old buffer's padding.

@@ -1,0 +1,108 @@
+// Judges a move by whole rows or columns of pixels, to find where its pane ends.
+
+import parallel
+import ./geometry { Extent, Frames }
+import ./steps { Move }
+
+// How many of a line's bytes a move leaves wrong, and whether it puts any right.
+data Line { wrong: Int = 0, is_fixed: Bool = false }
+
+// A line that's left wrong has to be uploaded, however much of it is put right. But a few wrong
+// pixels are more likely to be a caret that crosses it than the end of the pane.
+fn Line.gain(self, length: Extent, pixel_size: Extent) -> Int {
+  if @wrong > (4 + length / 64) * pixel_size { -2 } else { Int(@is_fixed) }
+}
+
+// What it's worth to move each of the move's rows.
+pub fn row_gains(frames: Frames, move: Move) -> List<Int> {
+  proved require move.is_inside(frames.layout)
+  claim never panics
+  claim result.size == move.to.height()
+
+  parallel.filled_by(move.to.height(), row => {
+    row_line(frames, move, row).gain(move.to.width(), frames.layout.bytes_per_pixel)
+  })
+}
+
+simd fn row_line(frames: Frames, move: Move, row: Size) -> Line {
+  proved require move.is_inside(frames.layout), row < move.to.height()
+  claim never panics
+
+  (before, moved, after) = rows_of(frames, move, row)
+  var wrong: u32 = 0, fixed: u8 = 0
+  for at in 0..after.size { wrong += u32(moved[at] != after[at]) }
+  for at in 0..after.size { fixed |= fixed_bits(before[at], moved[at], after[at]) }
+  Line { wrong, is_fixed: fixed != 0 }
+}
+
+// Columns are counted in batches of rows, which are short enough that a count fits a byte.
+const batch_size = 128
+
+// The same for each of its columns.
+pub fn column_gains(frames: Frames, move: Move) -> List<Int> {
+  proved require move.is_inside(frames.layout)
+  claim never panics
+  claim result.size == move.to.width()
+
+  batch_count = move.to.height().ceil_div(batch_size)
+  var lines = List.filled(move.to.width(), Line {})
+  for batch in parallel.filled_by(batch_count, at => column_lines(frames, move, at * batch_size)) {
+    for x, edit line in lines {
+      line.wrong += batch[x].wrong
+      line.is_fixed = line.is_fixed or batch[x].is_fixed
+    }
+  }
+
+  lines.map(line => line.gain(move.to.height(), frames.layout.bytes_per_pixel))
+}
+
+// The move's columns, in the batch of rows from `first`.
+simd fn column_lines(frames: Frames, move: Move, first: Size) -> List<Line> {
+  proved require move.is_inside(frames.layout)
+  claim never panics
+  claim result.size == move.to.width()
+
+  layout = frames.layout
+  size = layout.column(move.to.width())
+  var wrong = List.filled(size, u8(0)), fixed = List.filled(size, u8(0))
+  for row in first..min(first + batch_size, move.to.height()) {
+    // Each row is in another page, where the processor wouldn't think to look ahead.
+    ahead = (move.to.top + row + 4) * layout.stride + layout.column(move.to.left)
+    from_ahead = (move.from_top + row + 4) * layout.stride + layout.column(move.from_left)
+    for at in 0..size + 63 by 64 {
+      frames.before.prefetch(ahead + at)
+      frames.before.prefetch(from_ahead + at)
+      frames.after.prefetch(ahead + at)
+    }
+
+    (before, moved, after) = rows_of(frames, move, row)
+    for at in 0..size { wrong[at] += u8(moved[at] != after[at]) }
+    for at in 0..size { fixed[at] |= fixed_bits(before[at], moved[at], after[at]) }
+  }
+
+  List.filled_by(move.to.width(), x => {
+    (start, end) = (layout.column(x), layout.column(x + 1))
+    Line {
+      wrong: wrong[start..end].sum(count => Int(count)),
+      is_fixed: fixed[start..end].any(bits => bits != 0),
+    }
+  })
+}
+
+// This is 0 unless the move puts the byte right.
+inline fn fixed_bits(before: u8, moved: u8, after: u8) -> u8 {
+  if moved == after { before ^ after } else { 0 }
+}
+
+// One of a move's rows as it was, as the move would leave it, and as it should be.
+pub inline fn rows_of(frames: Frames, move: Move, row: Size) -> ([u8], [u8], [u8]) {
+  proved require move.is_inside(frames.layout), row < move.to.height()
+
+  (layout, to, source) = (frames.layout, move.to, move.source())
+  size = layout.column(to.width())
+  (
+    layout.pixels(frames.before, to.left, to.right, to.top + row)[..size],
+    layout.pixels(frames.before, source.left, source.right, source.top + row)[..size],
+    layout.pixels(frames.after, to.left, to.right, to.top + row)[..size],
+  )
+}
