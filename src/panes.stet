@@ -118,27 +118,29 @@ inline fn tile_gain(frames: Frames, move: Move, wrong: Rect?) -> Int {
 
 type Side = top | bottom | left | right
 
-// Moves each side of a rough move to where the pixels stop matching, within `widest`. The rows come
-// last too, since what's in a corner only shows once the columns reach it.
+// Moves each side of a rough move to where the pixels stop matching, within `widest`.
 pub fn fitted_move(frames: Frames, rough: Move, widest: Move) -> Move {
   proved require widest.is_inside(frames.layout), widest.has_part(rough)
   claim never panics
   claim widest.has_part(result)
 
-  var to = rough.to
-  for side in [Side.top, :bottom, :left, :right, :top, :bottom] {
-    to = fitted_side(frames, widest, to, side)
-  }
+  // Each side is first fitted alone. One may go too far, over blank space that has come into view,
+  // and what's wrong there mustn't hold the others back.
+  sides = parallel.map(Side.all, side => fitted_side(frames, widest, rough.to, side, tile_size))
+  (top, bottom, left, right) = (sides[0].top, sides[1].bottom, sides[2].left, sides[3].right)
+  var to = if left < right and top < bottom { Rect { left, top, right, bottom } } else { rough.to }
 
+  // What's in a corner only shows once another side has reached it.
+  for side in Side.all { to = fitted_side(frames, widest, to, side, 0) }
   widest.onto(to)
 }
 
-// Starts a tile inside the side and goes outward, a tile's lines at a time, until it has lost more
-// than a caret would explain. That takes it across blank space to any text beyond.
-fn fitted_side(frames: Frames, widest: Move, to: Rect, side: Side) -> Rect {
+// Starts `inset` lines inside the side and goes outward, a tile's lines at a time, until it has
+// lost more than a caret would explain. That takes it across blank space to any text beyond.
+fn fitted_side(frames: Frames, widest: Move, to: Rect, side: Side, inset: Extent) -> Rect {
   // Places along the way are counted in lines from the opposite side.
   (size, limit) = (side.line_count(to, to), side.line_count(to, widest.to))
-  var done = max(size - tile_size, 1), best = done, best_total: i128 = 0, total: i128 = 0
+  var done = max(size - inset, 1), best = done, best_total: i128 = 0, total: i128 = 0
   while done < limit {
     end = min(done + tile_size, limit)
     strip = widest.onto(side.lines(to, done, end))
