@@ -1,6 +1,6 @@
 // Reduces a patch of pixels to a key, by which it can be recognized anywhere in the other frame.
 
-import ./geometry { Extent, Layout }
+import ./geometry { Extent, Layout, max_extent }
 
 // A patch is large enough to hold several letters, so that it seldom occurs twice. It's small
 // enough to fit many times into half of a 256 by 256 pane.
@@ -29,36 +29,78 @@ pub simd fn set_keys(
   count = keys.size - 1 + patch_width
   size = layout.column(count)
   blend.grow_to(size + word_size, 0)
-  blend[..size].fill(0)
-  for row in 0..sampled_rows {
-    pixels = layout.pixels(frame, left, left + count, top + row * row_spacing)[..size]
-    edit sums = blend[..size]
-    for at in 0..size { sums[at] = sums[at] *% 3 +% pixels[at] }
-  }
+  blend_rows(edit blend[..size], frame[top * layout.stride + layout.column(left)..], layout.stride)
 
-  // Each pixel doubles the state, so after 64 more there's nothing left of it.
-  var state: u64 = 0
-  for x in 0..patch_width - 1 { state = state *% 2 +% pixel_value(blend, layout, x) }
-  for x in 0..keys.size {
-    state = state *% 2 +% pixel_value(blend, layout, x + patch_width - 1)
-    keys[x] = u32(((state ^ (state >> 32)) *% 0x9e37_79b9_7f4a_7c15) >> 32)
+  // The usual size gets its own copy of the loops, which is about twice as fast.
+  if layout.bytes_per_pixel == word_size {
+    hash_runs(edit keys, blend, word_size)
+  } else {
+    hash_runs(edit keys, blend, layout.bytes_per_pixel)
   }
 }
 
-const word_size = 4
-
-// Adds up the words of pixel x. The row has a word to spare at its end.
-inline fn pixel_value(row: [u8], layout: Layout, x: Extent) -> u64 {
-  proved require layout.bytes_per_pixel > 0
-  proved require (x + 1) * layout.bytes_per_pixel + word_size <= row.size
+// Mixes the sampled rows into one, byte by byte.
+inline fn blend_rows(edit blend: [u8], rows: [u8], stride: Extent) {
+  proved require (patch_height - 1) * stride + blend.size <= rows.size
   claim never panics
 
-  start = layout.column(x)
-  spare_bits = 8 * max(word_size - layout.bytes_per_pixel, 0)
+  size = blend.size
+  var at: Size = 0
+  while at + block <= size {
+    var sums = [u8(0); block]
+    for row in 0..sampled_rows {
+      bytes = rows[row * row_spacing * stride + at..][..block]
+      for k in 0..block { sums[k] = sums[k] +% sums[k] +% sums[k] +% bytes[k] }
+    }
+
+    blend[at..][..block].copy_from(sums)
+    at += block
+  }
+
+  for rest in at..size {
+    var sum: u8 = 0
+    for row in 0..sampled_rows { sum = sum *% 3 +% rows[row * row_spacing * stride + rest] }
+    blend[rest] = sum
+  }
+}
+
+const block = 64
+const word_size = 4
+
+// Hashes each run of `patch_width` pixels in a row, which has a word to spare at its end. Each
+// pixel doubles the state, so after 64 more there's nothing left of it.
+inline fn hash_runs(edit keys: [u32], row: [u8], pixel_size: Extent) {
+  proved require pixel_size > 0, keys.size > 0, keys.size - 1 + patch_width <= max_extent
+  proved require (keys.size - 1 + patch_width) * pixel_size + word_size <= row.size
+  claim never panics
+
+  var state: u64 = 0
+  for x in 0..patch_width {
+    state +%= pixel_value(row, pixel_size, x) <<% (patch_width - 1 - x)
+  }
+
+  keys[0] = key_of(state)
+  for x in 1..keys.size {
+    state = state *% 2 +% pixel_value(row, pixel_size, x + patch_width - 1)
+    keys[x] = key_of(state)
+  }
+}
+
+inline fn key_of(state: u64) -> u32 {
+  u32(((state ^ (state >> 32)) *% 0x9e37_79b9_7f4a_7c15) >> 32)
+}
+
+// Mixes the words of pixel x.
+inline fn pixel_value(row: [u8], pixel_size: Extent, x: Extent) -> u64 {
+  proved require pixel_size > 0, (x + 1) * pixel_size + word_size <= row.size
+  claim never panics
+
+  start = x * pixel_size
+  spare_bits = 8 * max(word_size - pixel_size, 0)
   var value = row.load_le32(start) & (u32.max_value() >> spare_bits)
   var done = word_size
-  while done < layout.bytes_per_pixel {
-    value = value *% 31 +% row.load_le32(start + min(done, layout.bytes_per_pixel - word_size))
+  while done < pixel_size {
+    value = value *% 31 +% row.load_le32(start + min(done, pixel_size - word_size))
     done += word_size
   }
 

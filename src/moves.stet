@@ -16,6 +16,10 @@ import ./votes { Tally, Vote, find_votes, is_sideways, leaders }
 // No move is looked for if the list writes fewer pixels than this, as it does for a caret.
 const min_pixel_count = 64 * 64
 
+// Nor is one tried unless it puts right one in this many of the tiles that are still wrong. Any two
+// pages have small parts in common, which would take long to follow up and save little.
+const min_share = 64
+
 // Returns up to `limit` moves and scrolls, in the order to apply them, or none at all if it finds
 // no move. `steps` is the best list without moves, and `tile_rows` has what `scrolls` leave wrong.
 pub fn find_moves(
@@ -37,7 +41,7 @@ pub fn find_moves(
   changed = bounds(boxes) else return []
   votes = find_votes(frames, tile_rows, boxes)
   area = changed.joined(bounds(scrolls.map(scroll => scroll.to)) else changed)
-  moves = chosen_moves(frames, tile_rows, area, votes, steps, costs)
+  moves = chosen_moves(frames, tile_rows, area, boxes.size, votes, steps, costs)
   if moves.is_empty() { return [] }
 
   var copies = copy moves
@@ -58,15 +62,18 @@ fn chosen_moves(
   frames: Frames,
   tile_rows: [TileRow],
   area: Rect,
+  tile_count: Size,
   take votes: List<Vote>,
   steps: [Step],
   costs: Costs,
 ) -> List<Move> {
-  var moves = List<Move>(), taken = List<Rect>()
+  var moves = List<Move>(), taken = List<Rect>(), tiles_left: Int = tile_count
   for _ in 0..max_copies {
     ground = Ground { frames, tile_rows, taken }
     tried = parallel.map(leaders(votes, shifts_to_try), tally => candidate(ground, tally, area))
     best = tried.filter_map(it => it).max_by(it => i128(it.gain) * it.weight) else break
+    if best.gain * min_share < tiles_left { break }
+
     move = fitted_move(frames, best.rough, best.widest)
     var others = moves.filter(earlier => not replaces(move, earlier))
     (place, spoiled) = best_place(others, move)
@@ -77,6 +84,7 @@ fn chosen_moves(
         > costs.of_step(copy_step(move)) {
       others.insert(place, move)
       moves = others
+      tiles_left -= best.gain
 
       // The rest of its source has come into view, and whatever matches there does so by chance.
       taken += [move.to, move.source()]

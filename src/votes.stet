@@ -129,9 +129,16 @@ fn scrambled(seed: Size, limit: Size) -> Size {
 }
 
 fn Probe.keys(self, frames: Frames) -> List<u32> {
+  // Each row is in another page, where the processor wouldn't think to look ahead.
+  layout = frames.layout
+  for y in @top..@top + tile_size + patch_height - 1 {
+    start = y * layout.stride + layout.column(@left)
+    for at in 0..layout.column(patch_width) + 63 by 64 { frames.after.prefetch(start + at) }
+  }
+
   var keys = List.filled(tile_size, u32(0)), blend = List<u8>()
   for row in 0..tile_size {
-    set_keys(edit keys[row..row + 1], edit blend, frames.after, frames.layout, @left, @top + row)
+    set_keys(edit keys[row..row + 1], edit blend, frames.after, layout, @left, @top + row)
   }
 
   keys

@@ -19,7 +19,7 @@ compile() {
     "$out/c/librepaint.a" -pthread -o "$out/$program" "$@"
 }
 
-for program in demo checks refusals pans bench load; do compile "$program"; done
+for program in demo checks refusals pans bench moves load; do compile "$program"; done
 compile threads -Wl,--wrap=pthread_create,--wrap=pthread_join
 
 "$out/demo" > "$out/demo.txt"
@@ -42,6 +42,7 @@ END
 
 "$out/bench" 1920 1080 1
 "$out/bench" 7680 4320 1
+"$out/moves" 3840 2160 3300 2000 1
 
 # These are hashes of the lists that the plain version gives, when it's built as the library.
 "$out/checks" > "$out/checks.txt"

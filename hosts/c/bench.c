@@ -39,16 +39,6 @@ static void draw(uint8_t *frame, View view) {
   }
 }
 
-// Runs a statement `rounds` times, and sets `best` to its shortest time.
-#define TIME(best, statement) \
-  double best = 1e9; \
-  for (int round = 0; round < rounds; round++) { \
-    double start = now_ms(); \
-    statement; \
-    double took = now_ms() - start; \
-    if (took < best) best = took; \
-  }
-
 int main(int argument_count, char **arguments) {
   if (argument_count == 4) width = atoi(arguments[1]), height = atoi(arguments[2]), rounds = atoi(arguments[3]);
 

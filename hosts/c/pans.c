@@ -1,18 +1,9 @@
 // Pans panes and drags dialogs of text, numbers and photographs, and compares each list with the one
 // that the application would write itself. Arguments give the number of scenes of each look, and the
 // window's width and height. The last line is a hash of all the lists.
-#include "rules.h"
+#include "documents.h"
 
 enum { CAPACITY = 16, MIN_SIDE = 256, SCROLL_BAR = 14 };
-
-typedef enum { NOISE, PROSE, CODE, SHEET, PHOTO, LOOK_COUNT, BLANK = LOOK_COUNT } Look;
-
-typedef struct {
-  Look look;
-  uint32_t seed, paper;
-  int letter, line, cell, digits, filled;  // Widths, a height, and the most digits in so many cells of 8.
-  bool is_smooth;
-} Document;
 
 static Document any_document(uint32_t *seed, Look look) {
   int scale = 1 + below(seed, 2);
@@ -27,61 +18,6 @@ static Document any_document(uint32_t *seed, Look look) {
   return document;
 }
 
-// A glyph has 5 by 7 dots, and each is either on or off unless the document is smooth.
-static uint32_t glyph(const Document *document, uint32_t letter, int x, int y, uint32_t paper) {
-  int across = x * 6 / document->letter, down = y * 11 / document->line - 2;
-  if (across >= 5 || down < 0 || down >= 7 || scramble(letter * 64 + down * 8 + across) % 5 > 1) return paper;
-  return document->is_smooth ? scramble(letter * 4096 + y * 64 + x) % 128 * 0x010101 : 0x202020;
-}
-
-// A height from 0 to 255, which changes evenly between points that are `pitch` apart.
-static uint32_t hills(uint32_t seed, int x, int y, int pitch) {
-  uint32_t total = 0, corner = seed + y / pitch * 65537 + x / pitch;
-  for (int n = 0; n < 4; n++) {
-    int across = n % 2 ? x % pitch : pitch - x % pitch, down = n / 2 ? y % pitch : pitch - y % pitch;
-    total += scramble(corner + n / 2 * 65537 + n % 2) % 256 * across * down;
-  }
-  return total / (pitch * pitch);
-}
-
-static uint32_t color_at(const Document *document, int x, int y) {
-  uint32_t line = scramble(document->seed + y / document->line);
-  int column = x / document->letter, down = y % document->line;
-  switch (document->look) {
-    case NOISE: return scramble(scramble(document->seed + y) + x);
-    case PROSE:
-    case CODE: {
-      // Code has ragged, indented lines of a few words, and some blank ones.
-      bool is_code = document->look == CODE;
-      if (is_code && (column < (int)(line % 4 * 2) || column > (int)(line / 4 % 120) - 15)) return document->paper;
-      uint32_t letter = is_code ? scramble(scramble(line + column / 6) % 20 * 8 + column % 6) : scramble(line + column);
-      return letter % 32 < 26 ? glyph(document, letter % 32, x % document->letter, down, document->paper) : document->paper;
-    }
-    case SHEET: {
-      uint32_t cell = scramble(line + x / document->cell), paper = document->paper - y / document->line % 2 * 0x080808;
-      int from_right = document->cell - 1 - x % document->cell, place = from_right / document->letter;
-      if (down == 0 || x % document->cell == 0) return 0xd0d0d0;
-      if ((int)(cell % 8) >= document->filled || place > (int)(cell / 8 % document->digits)) return paper;
-      return glyph(document, scramble(cell + place) % 10, from_right % document->letter, down, paper);
-    }
-    case PHOTO: {
-      uint32_t grain = document->is_smooth ? 0 : scramble(scramble(y) + x) & 0x030303;
-      return (hills(document->seed, x, y, 128) * 0x010001 + hills(~document->seed, x, y, 32) * 0x0100) ^ grain;
-    }
-    default: return document->paper;
-  }
-}
-
-// Draws the document over an area, with its point (x, y) in the top left corner.
-static void draw(uint8_t *frame, repaint_Layout layout, repaint_Rect area, const Document *document, int x, int y) {
-  for (int64_t row = area.top; row < area.bottom; row++) {
-    for (int64_t column = area.left; column < area.right; column++) {
-      uint32_t color = 0xff000000 | color_at(document, x + column - area.left, y + row - area.top);
-      memcpy(frame + row * layout.stride + column * layout.bytes_per_pixel, &color, layout.bytes_per_pixel);
-    }
-  }
-}
-
 static int64_t upload_cost(int64_t width, int64_t height) { return width && height ? 40960 + 10 * width * height : 0; }
 
 // Short distances are the common ones. A quarter are 0, and another quarter go as far as they may.
@@ -91,10 +27,6 @@ static int any_distance(uint32_t *seed, int most) {
 }
 
 static int any_side(uint32_t *seed, int most) { return MIN_SIDE + maybe_below(seed, most - MIN_SIDE + 1); }
-
-static void fill(uint8_t *frame, repaint_Layout layout, repaint_Rect area, uint32_t color) {
-  draw(frame, layout, area, &(Document){BLANK, .paper = color, .letter = 1, .line = 1}, 0, 0);
-}
 
 // Changes a caret in the pane, a scroll bar's thumb beside it, or neither. Returns the cost of its upload.
 static int64_t add_detail(uint32_t *seed, Frames *frames, repaint_Rect pane, int line, bool has_scroll_bar) {
@@ -174,7 +106,6 @@ static double try_scene(uint32_t number, int width, int height, Look look) {
 }
 
 int main(int argument_count, char **arguments) {
-  static const char *const names[LOOK_COUNT] = {"noise", "prose", "code", "numbers", "a photograph"};
   EXPECT(argument_count == 4);
   int count = atoi(arguments[1]), width = atoi(arguments[2]), height = atoi(arguments[3]), too_dear = 0;
   printf("%-14s %6s %6s\n", "", "mean", "worst");

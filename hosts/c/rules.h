@@ -34,6 +34,16 @@ static inline double now_ms(void) {
   return time.tv_sec * 1e3 + time.tv_nsec / 1e6;
 }
 
+// Runs a statement `rounds` times, and sets `best` to its shortest time.
+#define TIME(best, statement) \
+  double best = 1e9; \
+  for (int round = 0; round < rounds; round++) { \
+    double start = now_ms(); \
+    statement; \
+    double took = now_ms() - start; \
+    if (took < best) best = took; \
+  }
+
 static inline uint8_t *copy_of(const uint8_t *bytes, size_t size) {
   uint8_t *copy = malloc(size);
   EXPECT(copy);
