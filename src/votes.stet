@@ -30,7 +30,7 @@ spec fn is_patch(left: Int, top: Int, layout: Layout) -> Bool {
   0 <= left <= layout.width - patch_width and 0 <= top <= layout.height - patch_height
 }
 
-// With more damaged tiles than this, only some are probed. A pane that's missed for that reason is
+// With much damage, only some tiles are probed. A pane that's missed for that reason is
 // a small part of the damage.
 const max_probes = 512
 
@@ -97,18 +97,21 @@ pub fn find_votes(frames: Frames, tile_rows: [TileRow], boxes: [Rect]) -> List<V
 // The top left corner of its first patch.
 data Probe { left: Extent, top: Extent }
 
-// Takes a box from each of `max_probes` equal runs of them. The runs are taken out of order, since
-// the first probe with a key is the one that keeps it.
+// Each box has two places for a probe, half a tile apart. This takes one from each of `max_probes`
+// equal runs of places, out of order, since the first probe with a key is the one that keeps it.
 fn chosen_probes(boxes: [Rect], layout: Layout) -> List<Probe> {
+  place_count = 2 * boxes.size
   var probes = List<Probe>()
   for turn in 0..max_probes {
     run = turn * 317 % max_probes
-    (start, end) = (run * boxes.size / max_probes, (run + 1) * boxes.size / max_probes)
+    (start, end) = (run * place_count / max_probes, (run + 1) * place_count / max_probes)
     if start == end { continue }
 
-    box = boxes[start + scrambled(run, end - start)]
+    place = start + scrambled(run, end - start)
+    box = boxes[place / 2]
+    middle = box.left + box.width() / 2 + place % 2 * tile_size / 2 - tile_size / 4
     probes.push(Probe {
-      left: centered(box.left + box.width() / 2, patch_width, layout.width),
+      left: centered(middle, patch_width, layout.width),
       top: centered(box.top + box.height() / 2, patch_height + tile_size, layout.height),
     })
   }
@@ -117,8 +120,8 @@ fn chosen_probes(boxes: [Rect], layout: Layout) -> List<Probe> {
 }
 
 // Where something of this size starts, if it's as near to `middle` as it can be before `limit`.
-fn centered(middle: Size, size: Extent, limit: Extent) -> Extent {
-  require size <= limit
+fn centered(middle: Int, size: Extent, limit: Extent) -> Extent {
+  require size <= limit, middle >= -tile_size
 
   (middle - size / 2).clamp(0, limit - size)
 }

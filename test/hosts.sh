@@ -37,8 +37,13 @@ END
 
 "$out/refusals"
 
-"$out/pans" 200 640 480
-"$out/pans" 8 1920 1080
+"$out/pans" 640 480 0 999
+"$out/pans" 1920 1080 0 39
+
+# Each of these scenes once cost too much.
+for scene in 1215 8340; do "$out/pans" 640 480 $scene $scene; done
+"$out/pans" 400 330 10323 10323
+"$out/pans" 1000 700 1783 1783
 
 "$out/bench" 1920 1080 1
 "$out/bench" 7680 4320 1

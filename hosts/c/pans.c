@@ -1,6 +1,6 @@
 // Pans panes and drags dialogs of text, numbers and photographs, and compares each list with the one
-// that the application would write itself. Arguments give the number of scenes of each look, and the
-// window's width and height. The last line is a hash of all the lists.
+// that the application would write itself. Arguments give the window's width and height, and the
+// numbers of the first and last scenes. The last line is a hash of all the lists.
 #include "documents.h"
 
 enum { CAPACITY = 16, MIN_SIDE = 256, SCROLL_BAR = 14 };
@@ -97,7 +97,7 @@ static double try_scene(uint32_t number, int width, int height, Look look) {
   check_rules(&frames, costs, CAPACITY, steps);
   digest = digested(digest, steps);
   double ratio = (double)cost_of(steps, costs) / own_cost;
-  if (ratio > 1.5) fprintf(stderr, "scene %u costs %.2f times its own list\n", number, ratio);
+  if (ratio > 1.5) fprintf(stderr, "scene %u, of %s, costs %.2f times its own list\n", number, names[look], ratio);
 
   repaint_drop_StepList(&steps);
   free(frames.before);
@@ -106,20 +106,16 @@ static double try_scene(uint32_t number, int width, int height, Look look) {
 }
 
 int main(int argument_count, char **arguments) {
-  EXPECT(argument_count == 4);
-  int count = atoi(arguments[1]), width = atoi(arguments[2]), height = atoi(arguments[3]), too_dear = 0;
-  printf("%-14s %6s %6s\n", "", "mean", "worst");
-  for (Look look = 0; look < LOOK_COUNT; look++) {
-    double total = 0, worst = 0;
-    for (int n = 0; n < count; n++) {
-      double ratio = try_scene(n * LOOK_COUNT + look, width, height, look);
-      total += ratio;
-      too_dear += ratio > 1.5;
-      if (ratio > worst) worst = ratio;
-    }
-    printf("%-14s %6.2f %6.2f\n", names[look], total / count, worst);
+  EXPECT(argument_count == 5);
+  int width = atoi(arguments[1]), height = atoi(arguments[2]), first = atoi(arguments[3]), last = atoi(arguments[4]);
+  double total = 0, worst = 0;
+  for (int number = first; number <= last; number++) {
+    double ratio = try_scene(number, width, height, number % LOOK_COUNT);
+    total += ratio;
+    if (ratio > worst) worst = ratio;
   }
 
-  EXPECT(too_dear == 0);
+  printf("Lists cost %.2f times the application's own, and at worst %.2f.\n", total / (last - first + 1), worst);
+  EXPECT(worst <= 1.5);
   printf("lists %08x\n", digest);
 }
