@@ -62,7 +62,7 @@ fn best_rows(ground: Ground, move: Move) -> (Rect, Int)? {
   to = move.to
   rows = tiles_over(to.top, to.bottom)
   gains = parallel.filled_by(rows.size(), at => tile_gains(ground, move, rows.start + at).sum())
-  (best, gain) = try best_span(gains)
+  (best, gain) = try best_run(gains, tiles_over(to.left, to.right).size())
   top = max((rows.start + best.start) * tile_size, to.top)
   (Rect { ..to, top, bottom: min((rows.start + best.end) * tile_size, to.bottom) }, gain)
 }
@@ -75,9 +75,15 @@ fn best_columns(ground: Ground, move: Move) -> (Rect, Int)? {
     for at, gain in row { gains[at] += gain }
   }
 
-  (best, gain) = try best_span(gains)
+  (best, gain) = try best_run(gains, rows.size())
   left = max((columns.start + best.start) * tile_size, to.left)
   (Rect { ..to, left, right: min((columns.start + best.end) * tile_size, to.right) }, gain)
+}
+
+// The best of some lines of `length` tiles. One that's largely wrong parts two panes, even if they
+// went the same way, since it would spoil every line of pixels that crossed it.
+fn best_run(gains: [Int], length: Size) -> (Span, Int)? {
+  best_span(gains.map(gain => if gain < -max(length, 2 * wrong_loss) { -(1 << 32) } else { gain }))
 }
 
 // A tile that a move leaves wrong outweighs this many that it puts right. A grid's lines
@@ -135,13 +141,17 @@ pub fn fitted_move(frames: Frames, rough: Move, widest: Move) -> Move {
   widest.onto(to)
 }
 
-// Starts `inset` lines inside the side and goes outward, a tile's lines at a time, until it has
-// lost more than a caret would explain. That takes it across blank space to any text beyond.
+// A caret, and its old image, leave no more lines than this wrong. More mean that the pane has
+// ended.
+const max_wrong_lines = 8
+
+// Starts `inset` lines inside the side and goes outward, a tile's lines at a time. That takes it
+// across blank space to any text beyond.
 fn fitted_side(frames: Frames, widest: Move, to: Rect, side: Side, inset: Extent) -> Rect {
   // Places along the way are counted in lines from the opposite side.
   (size, limit) = (side.line_count(to, to), side.line_count(to, widest.to))
-  var done = max(size - inset, 1), best = done, best_total: i128 = 0, total: i128 = 0
-  while done < limit {
+  var done = max(size - inset, 1), best = done, best_total = 0, total = 0, wrong_lines = 0
+  while done < limit and wrong_lines <= max_wrong_lines {
     end = min(done + tile_size, limit)
     strip = widest.onto(side.lines(to, done, end))
     var gains = if side is :top | :bottom {
@@ -152,11 +162,13 @@ fn fitted_side(frames: Frames, widest: Move, to: Rect, side: Side, inset: Extent
 
     if side is :top | :left { gains.reverse() }
     for at, gain in gains {
+      wrong_lines += Int(gain < 0)
+      if wrong_lines > max_wrong_lines { break }
+
       total += gain
       if total > best_total { (best, best_total) = (done + at + 1, total) }
     }
 
-    if total < best_total - tile_size and done >= size { break }
     done = end
   }
 

@@ -81,6 +81,28 @@ test "one list has a scroll and a move, for panes that went different ways" {
   expect cost(steps) <= 3_575_940
 }
 
+test "two panes that go the same way leave the gutter between them alone" {
+  var scene = busy_scene(1400, 300)
+  scene.pan(rect(0, 0, 680, 300), 9, 0)
+  scene.pan(rect(720, 0, 1400, 300), 9, 0, 98)
+  steps = asked(scene)
+  expect steps.size == 4
+  expect steps.has(move(rect(0, 0, 671, 300), 9, 0))
+  expect steps.has(move(rect(720, 0, 1391, 300), 729, 0))
+}
+
+test "many panes take no more than 16 copies, nor half of the capacity" {
+  var scene = busy_scene(1000, 640)
+  for n in 0..20 {
+    (left, top) = (n % 5 * 200, n / 5 * 160)
+    scene.pan(rect(left, top, left + 200, top + 160), n % 2 * (n - 10), n - 21, u64(2 + n))
+  }
+
+  capacity = each(u64(21), 99)
+  steps = asked(scene, capacity, step_costing(10))
+  expect steps.count(step => step is not :upload(_)) == min(16, (capacity + 1) / 2)
+}
+
 test "asking for moves changes no refusal" {
   var scene = busy_scene(4, 4)
   expect asked(scene, 0) == []

@@ -1,11 +1,12 @@
 // Tests the built library from C: random windows on several threads at once, and bad calls.
-// Arguments give the number of windows for each thread, and their largest side. It prints a hash of
-// the lists.
+// Arguments give the number of windows for each thread, and their largest side. With a third, `moves`,
+// areas go sideways too and moves are asked for. It prints a hash of the lists.
 #include <pthread.h>
 #include "rules.h"
 
 enum { THREADS = 4 };
 static int windows_per_thread = 1500, max_side = 260;
+static bool wants_moves;
 
 static repaint_Rect any_area(uint32_t *seed, repaint_Layout layout) {
   // Areas reach the window's edges often, as panes do.
@@ -31,10 +32,13 @@ static void paint(uint32_t *seed, uint8_t *frame, repaint_Layout layout, repaint
 static void scroll(uint32_t *seed, Frames *frames) {
   repaint_Layout layout = frames->layout;
   repaint_Rect area = any_area(seed, layout);
-  int64_t shift = below(seed, 81) - 40, left = area.left * layout.bytes_per_pixel;
-  for (int64_t y = area.top; y < area.bottom; y++) {
+  int64_t shift = below(seed, 81) - 40, across = wants_moves && below(seed, 4) ? below(seed, 81) - 40 : 0;
+  if (area.left + across < 0) area.left = -across;
+  if (area.right + across > layout.width) area.right = layout.width - across;
+  for (int64_t y = area.top; y < area.bottom && area.left < area.right; y++) {
     if (y + shift < 0 || y + shift >= layout.height) continue;
-    memcpy(frames->after + y * layout.stride + left, frames->before + (y + shift) * layout.stride + left,
+    memcpy(frames->after + y * layout.stride + area.left * layout.bytes_per_pixel,
+           frames->before + (y + shift) * layout.stride + (area.left + across) * layout.bytes_per_pixel,
            (area.right - area.left) * layout.bytes_per_pixel);
   }
 }
@@ -62,11 +66,27 @@ static Frames any_frames(uint32_t *seed) {
   return frames;
 }
 
+static bool has_move(repaint_StepList steps) {
+  for (size_t i = 0; i < steps.size; i++) {
+    if (steps.data[i].kind == repaint_Step_move) return true;
+  }
+  return false;
+}
+
+// Asking for moves has to give a cheaper list that has one, or else the list that's given without asking.
+static repaint_StepList asked_again(const Frames *frames, repaint_Costs costs, uint64_t capacity, repaint_StepList unasked) {
+  repaint_StepList steps = planned_with_moves(frames, costs, capacity);
+  check_rules(frames, costs, capacity, steps);
+  EXPECT(has_move(steps) ? cost_of(steps, costs) < cost_of(unasked, costs) : digested(0, steps) == digested(0, unasked));
+  repaint_drop_StepList(&unasked);
+  return steps;
+}
+
 static void *try_random_windows(void *first_seed) {
   static const uint32_t step_prices[] = {0, 50, 2000, 40960, UINT32_MAX}, pixel_prices[] = {10, 10, 1, 0, UINT32_MAX};
   static const uint64_t capacities[] = {1, 2, 3, 5, 16, 100, UINT64_MAX};
   uint32_t seed = (uintptr_t)first_seed, digest = 0;
-  int scrolled = 0;
+  int copied = 0;
   for (int n = 0; n < windows_per_thread; n++) {
     Frames frames = any_frames(&seed);
     repaint_Costs costs;
@@ -78,14 +98,16 @@ static void *try_random_windows(void *first_seed) {
 
     repaint_StepList steps = planned(&frames, costs, capacity);
     check_rules(&frames, costs, capacity, steps);
+    EXPECT(!has_move(steps));
+    if (wants_moves) steps = asked_again(&frames, costs, capacity, steps);
     digest = digested(digest, steps);
-    scrolled += steps.size > 0 && steps.data[0].kind == repaint_Step_scroll;
+    copied += wants_moves ? has_move(steps) : steps.size > 0 && steps.data[0].kind == repaint_Step_scroll;
     repaint_drop_StepList(&steps);
     free(frames.before);
     free(frames.after);
   }
 
-  EXPECT(scrolled > windows_per_thread / 20);  // Uploads alone would keep every rule.
+  EXPECT(copied > windows_per_thread / 20);  // Uploads alone would keep every rule.
   return (void *)(uintptr_t)digest;
 }
 
@@ -128,6 +150,7 @@ static void try_bad_calls(void) {
 int main(int argument_count, char **arguments) {
   if (argument_count > 1) windows_per_thread = atoi(arguments[1]);
   if (argument_count > 2) max_side = atoi(arguments[2]);
+  wants_moves = argument_count > 3 && strcmp(arguments[3], "moves") == 0;
   try_bad_calls();
 
   pthread_t threads[THREADS];

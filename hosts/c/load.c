@@ -1,5 +1,6 @@
 // Plans and applies successive frames of a desktop window, at 4K and then at 1080p, and times the two
-// calls. An argument gives the number of frames at each size. The last line is a hash of all the lists.
+// calls. An argument gives the number of frames at each size, and a second one, `moves`, asks for moves.
+// The last line is a hash of all the lists.
 #include "desktop.h"
 
 enum { CAPACITY = 16 };
@@ -9,6 +10,7 @@ static const char *const names[CHANGE_COUNT] = {
 };
 
 static uint32_t digest;
+static Planner *planner = planned;
 
 // Returns the time that the library took.
 static double run(int width, int height, int frame_count) {
@@ -24,7 +26,7 @@ static double run(int width, int height, int frame_count) {
     if (change != UNCHANGED) draw_desktop(&desktop);
 
     double start = now_ms();
-    repaint_StepList steps = planned(&frames, repaint_default_costs(), CAPACITY);
+    repaint_StepList steps = planner(&frames, repaint_default_costs(), CAPACITY);
     double middle = now_ms();
     apply_to(frames.before, &frames, steps);
     totals[change].apply_ms += now_ms() - middle;
@@ -52,6 +54,7 @@ static double run(int width, int height, int frame_count) {
 
 int main(int argument_count, char **arguments) {
   int frame_count = argument_count > 1 ? atoi(arguments[1]) : 600;
+  if (argument_count > 2 && strcmp(arguments[2], "moves") == 0) planner = planned_with_moves;
   double large_ms = run(3840, 2160, frame_count), small_ms = run(1920, 1080, frame_count);
   printf("%.0f ms in all: %.0f at 4K and %.0f at 1080p\n", large_ms + small_ms, large_ms, small_ms);
   printf("lists %08x\n", digest);

@@ -45,8 +45,23 @@ static int64_t add_detail(uint32_t *seed, Frames *frames, repaint_Rect pane, int
   return upload_cost(SCROLL_BAR, slide + 60);
 }
 
+// Shifts another document in the space left of the pane, if there's room. It often goes as far up or down as
+// the pane does, as a sheet's row headings do. Returns the cost of its own steps.
+static int64_t add_sidebar(uint32_t *seed, Frames *frames, repaint_Rect pane, int pane_down) {
+  int64_t width = pane.left, height = pane.bottom - pane.top;
+  if (width < MIN_SIDE) return 0;
+
+  Document document = any_document(seed, below(seed, LOOK_COUNT));
+  int across = maybe_below(seed, 60), down = below(seed, 2) && pane_down ? pane_down : 1 + below(seed, 60);
+  repaint_Rect sidebar = {0, pane.top, width, pane.bottom};
+  draw(frames->before, frames->layout, sidebar, &document, 0, 5000);
+  draw(frames->after, frames->layout, sidebar, &document, across, 5000 + down);
+  return 40960 + (width - across) * (height - abs(down)) + upload_cost(width, abs(down)) +
+         upload_cost(across, height - abs(down));
+}
+
 // Draws one frame after the other, and returns the cost of the application's own list.
-static int64_t draw_pan(uint32_t *seed, Frames *frames, const Document *document, bool is_dialog) {
+static int64_t draw_pan(uint32_t *seed, Frames *frames, const Document *document, bool is_dialog, bool has_sidebar) {
   repaint_Layout layout = frames->layout;
   int width = any_side(seed, layout.width - SCROLL_BAR), height = any_side(seed, layout.height);
   int left = below(seed, layout.width - SCROLL_BAR - width + 1), top = below(seed, layout.height - height + 1);
@@ -73,8 +88,10 @@ static int64_t draw_pan(uint32_t *seed, Frames *frames, const Document *document
 
   int64_t kept_width = width - abs(across), kept_height = height - abs(down);
   if (kept_width <= 0 || kept_height <= 0) kept_width = kept_height = 0;
-  return 40960 + (is_dialog ? width * height : kept_width * kept_height) + upload_cost(width, height - kept_height) +
-         upload_cost(width - kept_width, kept_height) + add_detail(seed, frames, pane, document->line, !is_dialog);
+  int64_t cost = 40960 + (is_dialog ? width * height : kept_width * kept_height);
+  cost += upload_cost(width, height - kept_height) + upload_cost(width - kept_width, kept_height);
+  cost += add_detail(seed, frames, pane, document->line, !is_dialog);
+  return has_sidebar && !is_dialog ? cost + add_sidebar(seed, frames, pane, down) : cost;
 }
 
 static uint32_t digest;
@@ -90,7 +107,7 @@ static double try_scene(uint32_t number, int width, int height, Look look) {
   Document behind = any_document(seed, below(seed, LOOK_COUNT + 1)), document = any_document(seed, look);
   draw(frames.before, layout, (repaint_Rect){0, 0, width, height}, &behind, 0, 0);
   frames.after = copy_of(frames.before, size);
-  int64_t own_cost = draw_pan(seed, &frames, &document, below(seed, 2));
+  int64_t own_cost = draw_pan(seed, &frames, &document, below(seed, 2), number / LOOK_COUNT % 2);
 
   repaint_Costs costs = repaint_default_costs();
   repaint_StepList steps = planned_with_moves(&frames, costs, CAPACITY);

@@ -25,11 +25,14 @@ static int applying(repaint_MutableBytes buffer, repaint_Bytes after, repaint_La
   return applied.kind == repaint_NothingOrProblem_ok ? OK : applied.failed;
 }
 
-// Sets `steps` to the list, which is empty if the call was refused.
+// Sets `steps` to the list, which is empty if the call was refused. Asking for moves has to end the same way.
 static int planning(repaint_Bytes before, repaint_Bytes after, repaint_Layout layout, uint64_t capacity,
                     repaint_StepList *steps) {
   repaint_Costs costs = repaint_default_costs();
   repaint_StepListOrProblem plan = repaint_plan(before, after, &layout, &costs, capacity);
+  repaint_StepListOrProblem asked = repaint_plan_with_moves(before, after, &layout, &costs, capacity);
+  EXPECT(asked.kind == plan.kind && (asked.kind == repaint_StepListOrProblem_ok || asked.failed == plan.failed));
+  if (asked.kind == repaint_StepListOrProblem_ok) repaint_drop_StepList(&asked.ok);
   *steps = plan.kind == repaint_StepListOrProblem_ok ? plan.ok : (repaint_StepList){0};
   return plan.kind == repaint_StepListOrProblem_ok ? OK : plan.failed;
 }
@@ -128,6 +131,34 @@ static void try_bottom_up_bitmap(void) {
   int64_t from_top = HEIGHT - steps.data[0].scroll.from_top - (to.bottom - to.top);
   memmove(shown + HEIGHT - to.bottom, shown + from_top, (to.bottom - to.top) * WIDTH);
   memcpy(shown + HEIGHT - area.bottom, drawn + HEIGHT - area.bottom, (area.bottom - area.top) * WIDTH);
+  EXPECT(memcmp(shown, drawn, sizeof shown) == 0);
+  repaint_drop_StepList(&steps);
+}
+
+// The same for a move, whose columns need no turning.
+static void try_bottom_up_move(void) {
+  enum { WIDTH = 400, HEIGHT = 300, TITLE = 20, ACROSS = 5, DOWN = 7 };
+  static uint8_t shown[HEIGHT][WIDTH], drawn[HEIGHT][WIDTH], before[HEIGHT][WIDTH], after[HEIGHT][WIDTH];
+  for (int y = 0; y < HEIGHT; y++) {
+    for (int x = 0; x < WIDTH; x++) {
+      before[HEIGHT - 1 - y][x] = shown[y][x] = scramble(y * 1000 + x);
+      after[HEIGHT - 1 - y][x] = drawn[y][x] = scramble(y * 1000 + x + (y < TITLE ? 0 : DOWN * 1000 + ACROSS));
+    }
+  }
+
+  Frames frames = {{WIDTH, HEIGHT, 1, WIDTH}, sizeof before, (uint8_t *)before, (uint8_t *)after};
+  repaint_StepList steps = planned_with_moves(&frames, repaint_default_costs(), 16);
+  EXPECT(steps.size > 0 && steps.data[0].kind == repaint_Step_move);
+  for (size_t i = 0; i < steps.size; i++) {
+    static uint8_t source[HEIGHT][WIDTH];
+    memcpy(source, steps.data[i].kind == repaint_Step_upload ? drawn : shown, sizeof source);
+    repaint_Move step = as_move(steps.data[i]);
+    int64_t rows = step.to.bottom - step.to.top, top = HEIGHT - step.to.bottom, from_top = HEIGHT - step.from_top - rows;
+    for (int64_t row = 0; row < rows; row++) {
+      memcpy(&shown[top + row][step.to.left], &source[from_top + row][step.from_left], step.to.right - step.to.left);
+    }
+  }
+
   EXPECT(memcmp(shown, drawn, sizeof shown) == 0);
   repaint_drop_StepList(&steps);
 }
@@ -255,4 +286,5 @@ int main(void) {
   try_several_mistakes();
   try_minimized_window();
   try_bottom_up_bitmap();
+  try_bottom_up_move();
 }

@@ -50,6 +50,8 @@ static inline uint8_t *copy_of(const uint8_t *bytes, size_t size) {
   return memcpy(copy, bytes, size);
 }
 
+typedef repaint_StepList Planner(const Frames *frames, repaint_Costs costs, uint64_t capacity);
+
 static inline repaint_StepList planned(const Frames *frames, repaint_Costs costs, uint64_t capacity) {
   repaint_Bytes before = {frames->before, frames->size}, after = {frames->after, frames->size};
   repaint_StepListOrProblem plan = repaint_plan(before, after, &frames->layout, &costs, capacity);

@@ -1,4 +1,5 @@
 // Plans the same frames on each number of threads, and with helpers, and requires the same lists.
+// The argument `moves` asks for moves.
 // It counts the library's threads too, so link it with -Wl,--wrap=pthread_create,--wrap=pthread_join.
 #define _GNU_SOURCE
 #include <pthread.h>
@@ -9,6 +10,7 @@
 enum { WIDTH = 1920, HEIGHT = 1080, CAPACITY = 16, FRAME_COUNT = 75, CALLERS = 3 };
 
 static atomic_int started, joined;
+static Planner *planner = planned;
 
 int __real_pthread_create(pthread_t *, const pthread_attr_t *, void *(*)(void *), void *);
 int __real_pthread_join(pthread_t, void **);
@@ -42,7 +44,7 @@ static uint32_t plan_frames(int most_per_call, bool counts_threads) {
     if (change_desktop(&desktop, frame) != UNCHANGED) draw_desktop(&desktop);
 
     int earlier = started;
-    repaint_StepList steps = planned(&frames, repaint_default_costs(), CAPACITY);
+    repaint_StepList steps = planner(&frames, repaint_default_costs(), CAPACITY);
     int later = started;
     apply_to(frames.before, &frames, steps);
     if (counts_threads) EXPECT(later - earlier <= most_per_call && started == later && joined == later);
@@ -87,7 +89,8 @@ static void try_helpers(int most, int caller_count, uint32_t wanted) {
   printf("helpers: %d, callers: %d\n", started, caller_count);
 }
 
-int main(void) {
+int main(int argument_count, char **arguments) {
+  if (argument_count > 1 && strcmp(arguments[1], "moves") == 0) planner = planned_with_moves;
   repaint_limit_threads(1);
   uint32_t wanted = plan_frames(0, true);
 
