@@ -1,14 +1,22 @@
-// The rule that takes both calls to state. It names only the buffers' own bytes, so it doesn't
-// depend on what src/meaning.stet says that a list means.
+// The rules that take several calls to state. Those about pixels name only the buffers' own bytes,
+// so they don't depend on what src/meaning.stet says that a list means.
 
-import ./repaint { apply, plan }
+import ./repaint { apply, plan, plan_with_moves }
 import ./src/costs { Costs }
 import ./src/geometry { Layout }
-import ./src/meaning { byte_at }
+import ./src/meaning { byte_at, cost_of, has_move }
+import ./src/raw { Move, Step }
 
 // Given buffers that fit and room for one step, planning and then applying is never refused. It
 // leaves the new frame's pixels in the buffer, and every other byte as it was.
-pub fn plan_and_apply(edit buffer: [u8], after: [u8], layout: Layout, costs: Costs, capacity: u64) {
+pub fn plan_and_apply(
+  edit buffer: [u8],
+  after: [u8],
+  layout: Layout,
+  costs: Costs,
+  capacity: u64,
+  wants_moves: Bool,
+) {
   spec row_size = layout.width * layout.bytes_per_pixel
   spec stride = layout.stride
   spec frame_size = (layout.height - 1) * stride + row_size
@@ -22,7 +30,12 @@ pub fn plan_and_apply(edit buffer: [u8], after: [u8], layout: Layout, costs: Cos
       == if at < frame_size and at % stride < row_size { after[at] } else { old buffer[at] }
   }
 
-  steps = plan(buffer, after, layout, costs, capacity)
+  steps = if wants_moves {
+    plan_with_moves(buffer, after, layout, costs, capacity)
+  } else {
+    plan(buffer, after, layout, costs, capacity)
+  }
+
   apply(edit buffer, after, layout, steps)
 
   prove every at in 0..buffer.size {
@@ -30,5 +43,51 @@ pub fn plan_and_apply(edit buffer: [u8], after: [u8], layout: Layout, costs: Cos
       == if at < frame_size and at % stride < row_size { after[at] } else { old buffer[at] }
   } by {
     prove buffer[at] == byte_at(buffer, layout, at % stride, at / stride)
+  }
+}
+
+// Asking for moves gives either a cheaper list that has one, or the list that's given without
+// asking.
+pub fn plan_both_ways(
+  before: [u8],
+  after: [u8],
+  layout: raw.Layout,
+  costs: Costs,
+  capacity: u64,
+) -> (List<Step>, List<Step>) {
+  claim if succeeds {
+    (unasked, asked) = result
+    not has_move(unasked)
+      and if has_move(asked) {
+        cost_of(asked, costs) < cost_of(unasked, costs)
+      } else {
+        asked == unasked
+      }
+  }
+
+  (
+    plan(before, after, layout, costs, capacity),
+    plan_with_moves(before, after, layout, costs, capacity),
+  )
+}
+
+// A move fills its rectangle with what its source held before, and changes no other byte.
+pub fn apply_move(edit buffer: [u8], after: [u8], layout: Layout, move: Move) {
+  spec to = move.to
+  spec size = layout.bytes_per_pixel
+  spec stride = layout.stride
+  spec distance = (move.from_top - to.top) * stride + (move.from_left - to.left) * size
+  proved require stride > 0
+  claim if succeeds {
+    every at in 0..buffer.size {
+      is_moved =
+        to.top <= at / stride < to.bottom and to.left * size <= at % stride < to.right * size
+      buffer.get(at) == (old buffer).get(if is_moved { at + distance } else { at })
+    }
+  }
+
+  apply(edit buffer, after, layout, [:move(move)])
+  prove every at in 0..buffer.size {
+    buffer[at] == byte_at(buffer, layout, at % stride, at / stride)
   }
 }

@@ -66,7 +66,7 @@ fn is_wasteful(areas: [Rect], damage: [Rect], costs: Costs) -> Bool {
   wasted * costs.per_uploaded_pixel > costs.of_uploads(areas) / 3
 }
 
-pub fn pixel_total(areas: [Rect]) -> i128 {
+fn pixel_total(areas: [Rect]) -> i128 {
   claim 0 <= result <= areas.size << 62
 
   var total: i128 = 0

@@ -5,13 +5,12 @@ import parallel
 import ./boxing { can_be_boxed }
 import ./costs { Costs }
 import ./damage { TileRow, boxes_of, tile_size }
-import ./geometry { Extent, Frames, Rect, bounds, is_in_range, max_extent }
-import ./merge { pixel_total }
+import ./geometry { Extent, Frames, Layout, Rect, bounds, is_in_range, max_extent }
 import ./panes { Ground, fitted_move, rough_move, widest_move }
 import ./raw { Step }
 import ./scrolls { best_place, max_copies, shifts_to_try }
 import ./steps { Move, copy_step, upload_step }
-import ./votes { Tally, Vote, find_votes, is_sideways, leaders }
+import ./votes { Tally, Vote, find_votes, leaders }
 
 // No move is looked for if the list writes fewer pixels than this, as it does for a caret.
 const min_pixel_count = 64 * 64
@@ -19,6 +18,10 @@ const min_pixel_count = 64 * 64
 // Nor is one tried unless it puts right one in this many of the tiles that are still wrong. Any two
 // pages have small parts in common, which would take long to follow up and save little.
 const min_share = 64
+
+pub spec fn are_inside(moves: [Move], layout: Layout) -> Bool {
+  every move in moves { move.is_inside(layout) }
+}
 
 // Returns up to `limit` moves and scrolls, in the order to apply them, or none at all if it finds
 // no move. `steps` is the best list without moves, and `tile_rows` has what `scrolls` leave wrong.
@@ -30,12 +33,13 @@ pub fn find_moves(
   costs: Costs,
   limit: Extent,
 ) -> List<Move> {
+  proved require can_be_boxed(tile_rows), tile_rows.size == frames.layout.height.ceil_div(tile_size)
+  proved require scrolls.size <= max_copies, are_inside(scrolls, frames.layout)
+  proved require steps.size <= max_extent, every step in steps { is_in_range(step.area()) }
   claim never panics
-  claim result.size <= min(limit, max_copies),
-    every move in result { move.is_inside(frames.layout) }
+  claim result.size <= min(limit, max_copies), are_inside(result, frames.layout)
 
-  written = steps.filter_map(step => Rect.from_raw(step.area()))
-  if pixel_total(written) < min_pixel_count { return [] }
+  if written_pixels(steps) < min_pixel_count { return [] }
 
   boxes = boxes_of(tile_rows)
   changed = bounds(boxes) else return []
@@ -45,16 +49,34 @@ pub fn find_moves(
   if moves.is_empty() { return [] }
 
   var copies = copy moves
-  for scroll in scrolls {
+  for at, scroll in scrolls {
+    invariant copies.size <= max_copies + at, are_inside(copies, frames.layout)
+
     kept = clear_of(scroll, moves, costs) else continue
     copies.insert(best_place(copies, kept).0, kept)
   }
 
   while copies.size > min(limit, max_copies) {
+    invariant are_inside(copies, frames.layout)
+
     _ = copies.remove(copies.find_min_by(move => move.to.pixel_count()) else break)
   }
 
   copies
+}
+
+fn written_pixels(steps: [Step]) -> i128 {
+  proved require every step in steps { is_in_range(step.area()) }
+  claim never panics
+
+  var total: i128 = 0
+  for at, step in steps {
+    invariant 0 <= total <= i128(at) << 62
+
+    if Rect.from_raw(step.area()) is some(area) { total += area.pixel_count() }
+  }
+
+  total
 }
 
 // The moves within `area` that should pay, in the order to apply them.
@@ -67,12 +89,22 @@ fn chosen_moves(
   steps: [Step],
   costs: Costs,
 ) -> List<Move> {
-  var moves = List<Move>(), taken = List<Rect>(), tiles_left: Int = tile_count
-  for _ in 0..max_copies {
+  proved require can_be_boxed(tile_rows), tile_rows.size == frames.layout.height.ceil_div(tile_size)
+  proved require every vote in votes { vote.is_inside(frames.layout) }
+  proved require steps.size <= max_extent, every step in steps { is_in_range(step.area()) }
+  claim never panics
+  claim result.size <= max_copies, are_inside(result, frames.layout)
+
+  var moves = List<Move>(), taken = List<Rect>(), tiles_left: i128 = tile_count
+  for round in 0..max_copies {
+    invariant moves.size <= round, are_inside(moves, frames.layout)
+    invariant every vote in votes { vote.is_inside(frames.layout) }
+    invariant tiles_left.abs() <= (round + 1) << 64
+
     ground = Ground { frames, tile_rows, taken }
     tried = parallel.map(leaders(votes, shifts_to_try), tally => candidate(ground, tally, area))
     best = tried.filter_map(it => it).max_by(it => i128(it.gain) * it.weight) else break
-    if best.gain * min_share < tiles_left { break }
+    if i128(best.gain) * min_share < tiles_left { break }
 
     move = fitted_move(frames, best.rough, best.widest)
     var others = moves.filter(earlier => not replaces(move, earlier))
@@ -80,8 +112,7 @@ fn chosen_moves(
     wasted = spoiled + move.to.total_overlap(others.map(earlier => earlier.to))
 
     // As with scrolls, the search goes on after one that doesn't pay, unless it gained very little.
-    if saving(move, steps, costs) - wasted * costs.per_uploaded_pixel
-        > costs.of_step(copy_step(move)) {
+    if pays(move, wasted, steps, costs) {
       others.insert(place, move)
       moves = others
       tiles_left -= best.gain
@@ -114,17 +145,30 @@ data Candidate { rough: Move, gain: Int, weight: Int, widest: Move }
 
 // The tiles are kept to where the votes are. Beyond those, blank rows could make any seem right.
 fn candidate(ground: Ground, tally: Tally, area: Rect) -> Candidate? {
+  proved require ground.is_valid(), tally.seed.is_inside(ground.frames.layout)
+  claim never panics
+  claim if result is some(found) {
+    found.widest.is_inside(ground.frames.layout) and found.widest.has_part(found.rough)
+  }
+
   widest = try widest_move(ground.frames, tally.seed, area)
   (rough, gain) = try rough_move(ground, tally.seed, widest.onto(try widest.to.clipped(tally.area)))
   Candidate { rough, gain, weight: tally.weight, widest }
 }
 
-// What a move should save of the steps that it overlaps. It spares them those pixels, but leaves a
-// piece on each side where one sticks out, and each piece is a step.
-fn saving(move: Move, steps: [Step], costs: Costs) -> i128 {
+// Whether a move should save more than it costs, though `wasted` pixels don't count. It spares the
+// steps that it overlaps those pixels, but leaves a piece on each side where one sticks out, and
+// each piece is a step.
+fn pays(move: Move, wasted: i128, steps: [Step], costs: Costs) -> Bool {
+  proved require steps.size <= max_extent, every step in steps { is_in_range(step.area()) }
+  proved require wasted.abs() <= 1 << 71
+  claim never panics
+
   to = move.to
   var total: i128 = 0
-  for step in steps {
+  for at, step in steps {
+    invariant total.abs() <= i128(at) << 95
+
     area = Rect.from_raw(step.area()) else continue
     if area.overlap(to) == 0 { continue }
 
@@ -137,14 +181,20 @@ fn saving(move: Move, steps: [Step], costs: Costs) -> i128 {
     total += i128(area.overlap(to)) * per_pixel + i128(1 - area.sides_beyond(to).size) * per_step
   }
 
-  total
+  total - costs.of_step(copy_step(move)) > wasted * costs.per_uploaded_pixel
 }
 
 // The part of a scroll that's still worth making beside the moves. A grid's lines can pass for a
 // scroll when their pane has really panned, and the pane holds both a move and its source.
 fn clear_of(scroll: Move, moves: [Move], costs: Costs) -> Move? {
+  proved require every move in moves + [scroll] { move.has_source() }
+  claim never panics
+  claim if result is some(kept) { scroll.has_part(kept) }
+
   var to = scroll.to
   for move in moves {
+    invariant scroll.to.contains(to)
+
     to = try largest_part_outside(to, move.to)
     if 2 * to.overlap(move.source()) >= to.pixel_count() {
       to = try largest_part_outside(to, move.source())
@@ -157,12 +207,17 @@ fn clear_of(scroll: Move, moves: [Move], costs: Costs) -> Move? {
 }
 
 fn largest_part_outside(area: Rect, hole: Rect) -> Rect? {
+  claim if result is some(part) { area.contains(part) }
+
   if area.overlap(hole) == 0 { return area }
   area.sides_beyond(hole).max_by(part => part.pixel_count())
 }
 
 // What comes into view beside each move that goes sideways, if it's a pane's.
 pub fn uncovered_strips(copies: [Move]) -> List<Rect> {
+  proved require every move in copies { move.has_source() }
+  claim never panics
+
   copies
     .filter(move => not move.is_vertical())
     .flat_map(move => move.to.joined(move.source()).sides_beyond(move.to))

@@ -5,7 +5,7 @@ import parallel
 import ./boxing { boxes_are_exact, clean_means_finished }
 import ./costs { Costs }
 import ./damage { TileRow, boxes_of, compare_moved, damaged_columns }
-import ./geometry { Extent, Frames, Rect, bounds }
+import ./geometry { Extent, Frames, Rect, bounds, is_in_range, max_extent }
 import ./marking { are_exact_rows }
 import ./matches { find_matches }
 import ./meaning {
@@ -84,8 +84,16 @@ pub fn with_moves(take draft: Draft, frames: Frames, costs: Costs, limit: Extent
   cheaper(draft.steps, completed(frames, draft.tile_rows, copies, costs, limit), costs)
 }
 
+spec fn can_be_priced(steps: [Step]) -> Bool {
+  steps.size <= max_extent and every step in steps { is_in_range(step.area()) }
+}
+
 // A tie goes to the first.
 fn cheaper(take first: List<Step>, take second: List<Step>?, costs: Costs) -> List<Step> {
+  proved require can_be_priced(first), if second is some(steps) { can_be_priced(steps) }
+  claim result == old first
+    or (result == old second and cost_of(result, costs) < cost_of(old first, costs))
+
   other = second else return first
   if costs.of_steps(other) < costs.of_steps(first) { other } else { first }
 }

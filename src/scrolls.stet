@@ -103,10 +103,7 @@ fn scroll_of(band: Band, layout: Layout) -> Move {
 // would spoil the fewest pixels in that way, and how many.
 pub fn best_place(copies: [Move], added: Move) -> (Size, i128) {
   proved require copies.size <= 2 * max_copies
-  proved require every move in copies + [added] {
-    max(move.from_left + move.to.width(), move.from_top + move.to.height()) <= max_extent
-  }
-
+  proved require every move in copies + [added] { move.has_source() }
   claim never panics
   claim result.0 <= copies.size, -(1 << 70) <= result.1 <= 1 << 70
 

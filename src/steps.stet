@@ -1,7 +1,7 @@
 // The steps that a list is made of, and what each does to a buffer.
 
 import ./compare { ahead_of, group_size, prefetch_step, step_size }
-import ./geometry { Extent, Layout, Rect }
+import ./geometry { Extent, Layout, Rect, max_extent }
 import ./meaning { byte_at, holds }
 import ./raw
 
@@ -14,6 +14,11 @@ pub fn Move.vertical(to: Rect, from_top: Extent) -> Move {
 }
 
 pub fn Move.is_vertical(self) -> Bool { @from_left == @to.left }
+
+// Whether its source would fit the largest frame.
+pub spec fn Move.has_source(self) -> Bool {
+  @from_left + @to.width() <= max_extent and @from_top + @to.height() <= max_extent
+}
 
 pub fn Move.source(self) -> Rect {
   Rect {

@@ -5,12 +5,14 @@
 // tile's height of patches, one below another, and wherever they came from, one was on such a line.
 
 import parallel
+import ./boxing { can_be_boxed }
 import ./damage { TileRow, max_tiles, tile_size }
-import ./geometry { Extent, Frames, Layout, Rect, bounds }
+import ./geometry { Extent, Frames, Layout, Rect, bounds, max_extent }
 import ./keys { patch_height, patch_width, set_keys }
 
 // The patch at (left, top) in the new frame was `across` and `down` from there in the old one.
 pub data Vote { left: i32, top: i32, across: i32, down: i32, weight: u8 }
+  where 0 <= left <= max_extent - patch_width, 0 <= top <= max_extent - patch_height
 
 fn Vote.shift(self) -> (i32, i32) { (@across, @down) }
 
@@ -19,72 +21,66 @@ pub fn Vote.patch(self) -> Rect {
   Rect { left, top, right: left + patch_width, bottom: top + patch_height }
 }
 
-// Whether the patch and its source are in the frame, and not straight above each other.
-pub spec fn is_sideways(vote: Vote, layout: Layout) -> Bool {
-  vote.across != 0
-    and is_patch(vote.left, vote.top, layout)
-    and is_patch(Int(vote.left) + vote.across, Int(vote.top) + vote.down, layout)
+// Whether the patch and its source are in the frame.
+pub spec fn Vote.is_inside(self, layout: Layout) -> Bool {
+  is_patch(@left, @top, layout) and is_patch(Int(@left) + @across, Int(@top) + @down, layout)
 }
 
 spec fn is_patch(left: Int, top: Int, layout: Layout) -> Bool {
   0 <= left <= layout.width - patch_width and 0 <= top <= layout.height - patch_height
 }
 
-// With much damage, only some tiles are probed. A pane that's missed for that reason is
-// a small part of the damage.
+// The top left corner of its first patch.
+data Probe { left: Extent, top: Extent }
+
+const probe_height = patch_height + tile_size
+
+spec fn Probe.is_inside(self, layout: Layout) -> Bool {
+  @left + patch_width <= layout.width and @top + probe_height <= layout.height
+}
+
+// With much damage, only some tiles are probed. A pane that's missed for that reason is a small
+// part of the damage.
 const max_probes = 512
 
-// If what's shown repeats itself, only about this many votes are kept for each probe.
-const votes_per_probe = 16
-
-const max_run = 4
-
-// `boxes` are those of the damaged tiles.
+// `boxes` are those of the damaged tiles. What went straight up or down gets no votes.
 pub fn find_votes(frames: Frames, tile_rows: [TileRow], boxes: [Rect]) -> List<Vote> {
+  proved require can_be_boxed(tile_rows)
   claim never panics
-  claim every vote in result { is_sideways(vote, frames.layout) }
+  claim every vote in result { vote.is_inside(frames.layout) }
 
   layout = frames.layout
-  if layout.width < patch_width or layout.height < patch_height + tile_size { return [] }
+  if layout.width < patch_width or layout.height < probe_height { return [] }
 
   probes = chosen_probes(boxes, layout)
   if probes.is_empty() { return [] }
 
-  table = KeyTable.new(parallel.map(probes, probe => probe.keys(frames)).flatten())
+  var keys = List.filled(probes.size * tile_size, u32(0))
+  parallel.each_index(probes.size, at => probes[at].read(edit keys.chunk(at, tile_size), frames))
+  table = KeyTable.new(keys)
   lines = parallel.filled_by(tile_rows.size, at => hits_in(frames, tile_rows[at], at, table))
-
-  var counts = List.filled(table.keys.size, u16(0))
-  for hits in lines {
-    for hit in hits {
-      counts[Int(hit.key)] = counts[Int(hit.key)].saturating_add(1)
-    }
-  }
-
-  // If there are too many hits, each key gets the same share of the votes: one with twice the hits
-  // is half as likely to be kept.
-  keys_hit = counts.count(count => count > 0)
-  for key, edit count in counts {
-    if scrambled(key, Int(count) * keys_hit) >= probes.size * votes_per_probe { count = 0 }
-  }
+  counts = kept_counts(lines, table.keys.size)
 
   var votes = List<Vote>()
   for at, hits in lines {
+    invariant every vote in votes { vote.is_inside(layout) }
+
+    from_top = line_top(at, layout)
     for hit in hits {
-      count = counts[Int(hit.key)]
-      probe = probes[Int(hit.key) / tile_size]
+      invariant every vote in votes { vote.is_inside(layout) }
+
+      (key, count) = (Int(hit.key), counts[Int(hit.key)])
+      probe = probes[key / tile_size]
       if count == 0 or hit.left == probe.left { continue }
 
-      // In large letters, the next few patches down may have the same key.
-      first = Int(hit.key)
-      for key in first..min(first + max_run, (first + 1).round_up(tile_size)) {
-        if table.keys[key] != table.keys[first] { break }
+      for row in key % tile_size..key % tile_size + table.run_from(key) {
+        invariant every vote in votes { vote.is_inside(layout) }
 
-        top = probe.top + key % tile_size
         votes.push(Vote {
           left: i32(probe.left),
-          top: i32(top),
+          top: i32(probe.top + row),
           across: i32(Int(hit.left) - probe.left),
-          down: i32(line_top(at, layout) - top),
+          down: i32(from_top - probe.top - row),
           weight: u8(1 + 16 / count),  // A patch that occurs once says the most.
         })
       }
@@ -94,12 +90,43 @@ pub fn find_votes(frames: Frames, tile_rows: [TileRow], boxes: [Rect]) -> List<V
   votes
 }
 
-// The top left corner of its first patch.
-data Probe { left: Extent, top: Extent }
+// If what's shown repeats itself, only about this many hits are kept for each probe.
+const hits_per_probe = 16
+
+// How many hits each key has, or 0 if they're left out. If there are too many, each key gets the
+// same share: one with twice the hits is half as likely to be kept.
+fn kept_counts(lines: [List<Hit>], key_count: Size) -> List<u16> {
+  proved require key_count <= max_keys,
+    every hits in lines {
+      every hit in hits { hit.key < key_count }
+    }
+
+  claim never panics
+  claim result.size == key_count
+
+  var counts = List.filled(key_count, u16(0))
+  for hits in lines {
+    for hit in hits {
+      edit count = counts[Int(hit.key)]
+      count = count.saturating_add(1)  // By then, one more would change nothing.
+    }
+  }
+
+  (keys_hit, room) = (counts.count(count => count > 0), key_count / tile_size * hits_per_probe)
+  for key, edit count in counts {
+    if scrambled(key, Int(count) * keys_hit) >= room { count = 0 }
+  }
+
+  counts
+}
 
 // Each box has two places for a probe, half a tile apart. This takes one from each of `max_probes`
 // equal runs of places, out of order, since the first probe with a key is the one that keeps it.
 fn chosen_probes(boxes: [Rect], layout: Layout) -> List<Probe> {
+  proved require patch_width <= layout.width, probe_height <= layout.height
+  claim never panics
+  claim result.size <= max_probes, every probe in result { probe.is_inside(layout) }
+
   place_count = 2 * boxes.size
   var probes = List<Probe>()
   for turn in 0..max_probes {
@@ -112,7 +139,7 @@ fn chosen_probes(boxes: [Rect], layout: Layout) -> List<Probe> {
     middle = box.left + box.width() / 2 + place % 2 * tile_size / 2 - tile_size / 4
     probes.push(Probe {
       left: centered(middle, patch_width, layout.width),
-      top: centered(box.top + box.height() / 2, patch_height + tile_size, layout.height),
+      top: centered(box.top + box.height() / 2, probe_height, layout.height),
     })
   }
 
@@ -122,39 +149,60 @@ fn chosen_probes(boxes: [Rect], layout: Layout) -> List<Probe> {
 // Where something of this size starts, if it's as near to `middle` as it can be before `limit`.
 fn centered(middle: Int, size: Extent, limit: Extent) -> Extent {
   require size <= limit, middle >= -tile_size
+  claim result + size <= limit
 
   (middle - size / 2).clamp(0, limit - size)
 }
 
 // A number below `limit`, or else 0, that has no pattern to fall in step with what's shown.
 fn scrambled(seed: Size, limit: Size) -> Size {
+  claim result < max(limit, 1)
+
   if limit == 0 { 0 } else { Int((u64(seed) *% 0x9e37_79b9_7f4a_7c15) >> 32) % limit }
 }
 
-fn Probe.keys(self, frames: Frames) -> List<u32> {
+fn Probe.read(self, edit keys: [u32], frames: Frames) {
+  proved require @is_inside(frames.layout), keys.size == tile_size
+  claim never panics
+
   // Each row is in another page, where the processor wouldn't think to look ahead.
   layout = frames.layout
-  for y in @top..@top + tile_size + patch_height - 1 {
+  for y in @top..@top + probe_height - 1 {
     start = y * layout.stride + layout.column(@left)
     for at in 0..layout.column(patch_width) + 63 by 64 { frames.after.prefetch(start + at) }
   }
 
-  var keys = List.filled(tile_size, u32(0)), blend = List<u8>()
+  var blend = List<u8>()
   for row in 0..tile_size {
     set_keys(edit keys[row..row + 1], edit blend, frames.after, layout, @left, @top + row)
   }
-
-  keys
 }
+
+const max_keys = max_probes * tile_size
 
 // The probes' keys, and for each slot, where the first key that belongs in it is. The others are
 // lost.
 type KeyTable { keys: List<u32>, places: List<u16> }
+  claim @places.size > 0, every place in @places { place < @keys.size }
 
 fn KeyTable.new(take keys: List<u32>) -> KeyTable {
+  proved require 0 < keys.size <= max_keys
+  claim never panics
+  claim result.keys == old keys
+
   var places = List.filled(4 << (keys.size - 1).bit_width(), u16(0))
   for at, key in reverse keys { places[Int(key) & (places.size - 1)] = u16(at) }
   KeyTable { keys, places }
+}
+
+// In large letters, a few patches below one another may have the same key. Returns how many do,
+// from this one on in its probe.
+fn KeyTable.run_from(self, first: Size) -> Size {
+  require first < @keys.size
+  claim first % tile_size + result <= tile_size
+
+  run = @keys[first..].first_items(min(4, tile_size - first % tile_size))
+  run.find_where(key => key != @keys[first]) else run.size
 }
 
 // The patch at `left` on a line of the old frame has the probes' key with this number.
@@ -166,6 +214,13 @@ fn line_top(at: Size, layout: Layout) -> Extent {
 
 // Looks along the line of one row of tiles, from its first damaged tile to its last.
 fn hits_in(frames: Frames, tile_row: TileRow, at: Size, table: KeyTable) -> List<Hit> {
+  proved require patch_width <= frames.layout.width, patch_height <= frames.layout.height
+  proved require at < max_tiles, tile_row.marks.size <= max_tiles
+  claim never panics
+  claim every hit in result {
+    0 <= hit.left <= frames.layout.width - patch_width and hit.key < table.keys.size
+  }
+
   layout = frames.layout
   first = tile_row.marks.find_where(tile => tile.rows != 0) else return []
   last = tile_row.marks.find_last_where(tile => tile.rows != 0) else return []
@@ -198,7 +253,11 @@ pub fn leaders(votes: [Vote], count: Size) -> List<Tally> {
   claim every tally in result { votes.has(tally.seed) }
 
   var weights = Map<(i32, i32), Int>()
-  for vote in votes { weights.get_or_insert(vote.shift(), 0) += vote.weight }
+  for at, vote in votes {
+    invariant every _, weight in weights { 0 <= weight <= at * 255 }
+
+    weights.get_or_insert(vote.shift(), 0) += vote.weight
+  }
 
   var popular = List<((i32, i32), Int)>()
   for shift, weight in weights {
@@ -214,6 +273,9 @@ pub fn leaders(votes: [Vote], count: Size) -> List<Tally> {
 
 // The votes are in order from the top.
 fn tally_of(votes: [Vote], weight: Int) -> Tally? {
+  claim never panics
+  claim if result is some(tally) { votes.has(tally.seed) }
+
   area = try bounds(votes.map(vote => vote.patch()))
   lefts = votes.map(vote => vote.left).sorted()
   (left, top) = (lefts[votes.size / 2], votes[votes.size / 2].top)
