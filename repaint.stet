@@ -193,6 +193,7 @@ export fn apply(edit buffer: [u8], after: [u8], layout: raw.Layout, steps: [Step
   if not steps.all(step => step.is_inside(checked)) { fail :step_outside_frame }
 
   for at, step in steps {
+    // The buffer is as the steps so far should have left it.
     invariant every y: Size {
       every column in 0..layout.stride {
         byte_at(buffer, layout, column, y)

@@ -261,9 +261,9 @@ simd fn gains_by_column(tile_rows: [TileRow], band: Band, part: Span) -> List<In
 }
 
 // No sum of some of the gains is further than this from 0.
-pub spec fn magnitude(gains: [Int]) -> Int { gains.sum(gain => gain.abs()) }
+spec fn magnitude(gains: [Int]) -> Int { gains.sum(gain => gain.abs()) }
 
-pub proof fn magnitude_is_bounded(gains: [Int], most: Int) {
+proof fn magnitude_is_bounded(gains: [Int], most: Int) {
   require are_within(gains, most)
   claim magnitude(gains) <= most * gains.size
 }

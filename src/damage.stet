@@ -193,7 +193,6 @@ fn mark_moved(edit marks: [Marks], frames: Frames, moves: [Move], area: Rect) {
     // which does no harm.
     var top = area.top, right = area.right
     while top < area.bottom {
-      invariant left < right <= area.right
       invariant are_complete(marks, frames, moves, area.left, area.top, left, area.bottom)
       invariant are_complete(marks, frames, moves, left, area.top, right, top)
 

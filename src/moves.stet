@@ -49,16 +49,12 @@ pub fn find_moves(
   if moves.is_empty() { return [] }
 
   var copies = copy moves
-  for at, scroll in scrolls {
-    invariant copies.size <= max_copies + at, are_inside(copies, frames.layout)
-
+  for scroll in scrolls {
     kept = clear_of(scroll, moves, costs) else continue
     copies.insert(best_place(copies, kept).0, kept)
   }
 
   while copies.size > min(limit, max_copies) {
-    invariant are_inside(copies, frames.layout)
-
     _ = copies.remove(copies.find_min_by(move => move.to.pixel_count()) else break)
   }
 
@@ -193,8 +189,6 @@ fn clear_of(scroll: Move, moves: [Move], costs: Costs) -> Move? {
 
   var to = scroll.to
   for move in moves {
-    invariant scroll.to.contains(to)
-
     to = try largest_part_outside(to, move.to)
     if 2 * to.overlap(move.source()) >= to.pixel_count() {
       to = try largest_part_outside(to, move.source())

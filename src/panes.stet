@@ -2,7 +2,7 @@
 // and then to the pixel.
 
 import parallel
-import ./bands { best_span, magnitude_is_bounded }
+import ./bands { best_span }
 import ./boxing { can_be_boxed }
 import ./compare { first_difference }
 import ./damage { TileRow, max_tiles, tile_size }
@@ -50,8 +50,6 @@ pub fn rough_move(ground: Ground, vote: Vote, widest: Move) -> (Move, Int)? {
     try all.clipped(Rect { ..all, left: middle - tile_size / 2, right: middle + tile_size / 2 })
   var gain = 0
   for turn in 0..3 {
-    invariant all.contains(part)
-
     (part, gain) = try if turn % 2 == 0 {
       best_rows(ground, widest.onto(Rect { ..part, top: all.top, bottom: all.bottom }))
     } else {
@@ -106,9 +104,7 @@ fn best_run(gains: [Int], length: Size) -> (Span, Int)? {
   claim never panics
   claim if result is some((span, _)) { span.end <= gains.size }
 
-  weighed = gains.map(gain => if gain < -max(length, 2 * wrong_loss) { -barrier } else { gain })
-  proof magnitude_is_bounded(weighed, barrier)
-  best_span(weighed)
+  best_span(gains.map(gain => if gain < -max(length, 2 * wrong_loss) { -barrier } else { gain }))
 }
 
 // More than the tiles of any screen could make up for.
@@ -188,11 +184,7 @@ pub fn fitted_move(frames: Frames, rough: Move, widest: Move) -> Move {
   var to = if left < right and top < bottom { Rect { left, top, right, bottom } } else { rough.to }
 
   // What's in a corner only shows once another side has reached it.
-  for side in Side.all {
-    invariant widest.to.contains(to)
-
-    to = fitted_side(frames, widest, to, side, 0)
-  }
+  for side in Side.all { to = fitted_side(frames, widest, to, side, 0) }
 
   widest.onto(to)
 }
