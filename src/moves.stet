@@ -98,7 +98,7 @@ fn chosen_moves(
     invariant tiles_left.abs() <= (round + 1) << 64
 
     ground = Ground { frames, tile_rows, taken }
-    tried = parallel.map(leaders(votes, shifts_to_try), tally => candidate(ground, tally, area))
+    tried = parallel.map(contenders(votes), tally => candidate(ground, tally, area))
     best = tried.filter_map(it => it).max_by(it => i128(it.gain) * it.weight) else break
     if i128(best.gain) * min_share < tiles_left { break }
 
@@ -127,6 +127,16 @@ fn chosen_moves(
   }
 
   moves
+}
+
+// The most popular shifts. One that's far behind can't win this round, so it's left for a later
+// one.
+fn contenders(votes: [Vote]) -> List<Tally> {
+  claim every tally in result { votes.has(tally.seed) }
+
+  tallies = leaders(votes, shifts_to_try)
+  most = tallies.first()?.weight else 0
+  tallies.filter(tally => tally.weight >= most / 8)
 }
 
 // Whether the move is a better fit for the same pane.

@@ -114,18 +114,20 @@ fn kept_counts(lines: [List<Hit>], key_count: Size) -> List<u16> {
   counts
 }
 
-// Each box has two places for a probe, half a tile apart. This takes one from each of `max_probes`
-// equal runs of places, out of order, since the first probe with a key is the one that keeps it.
+// Each box has two places for a probe, half a tile apart. This takes one from each of some equal
+// runs of places, out of order, since the first probe with a key is the one that keeps it.
 fn chosen_probes(boxes: [Rect], layout: Layout) -> List<Probe> {
   proved require patch_width <= layout.width, probe_height <= layout.height
   claim never panics
   claim result.size <= max_probes, every probe in result { probe.is_inside(layout) }
 
+  // A small frame has no more probes than tiles, so that they take a small share of its memory.
+  run_count = min(layout.width * layout.height / (tile_size * tile_size), max_probes)
   place_count = 2 * boxes.size
   var probes = List<Probe>()
-  for turn in 0..max_probes {
-    run = turn * 317 % max_probes
-    (start, end) = (run * place_count / max_probes, (run + 1) * place_count / max_probes)
+  for turn in 0..run_count {
+    run = turn * 829 % run_count  // It's a prime, so each run has one turn.
+    (start, end) = (run * place_count / run_count, (run + 1) * place_count / run_count)
     if start == end { continue }
 
     place = start + scrambled(run, end - start)
@@ -184,7 +186,7 @@ fn KeyTable.new(take keys: List<u32>) -> KeyTable {
   claim never panics
   claim result.keys == old keys
 
-  var places = List.filled(4 << (keys.size - 1).bit_width(), u16(0))
+  var places = List.filled(2 << keys.size.bit_width(), u16(0))
   for at, key in reverse keys { places[Int(key) & (places.size - 1)] = u16(at) }
   KeyTable { keys, places }
 }

@@ -65,7 +65,7 @@ grep -x 'lists d3d91538' "$out/threads.txt"
 
 # The search for moves has no plain version, so these only show that each build gives the same lists.
 "$out/checks" 400 1000 moves > "$out/checks.txt"
-grep -x 'lists f9e6957b' "$out/checks.txt"
+grep -x 'lists 1d24fd0d' "$out/checks.txt"
 "$out/load" 100 moves > "$out/load.txt"
 grep -x 'lists 11f0ddc9' "$out/load.txt"
 "$out/threads" moves > "$out/threads.txt"
