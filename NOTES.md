@@ -1,7 +1,15 @@
 # Notes
 
 ## Open questions
-None.
+- Should a pane that goes straight up or down get a better list when I ask for moves? It can't today,
+  since a list without a move has to be the one that I'd get without asking. So the 1.5 times that's
+  promised for any direction rests there on the search for scrolls. That seldom does worse, but a
+  grid in a dialog that was dragged straight up, over another grid, has cost 1.8 times.
+- Does the limit of a quarter of a frame's memory apply at 1 byte a pixel? The search for scrolls
+  already takes a third there, with or without moves. It's taken to be about 4K at 2 bytes or more.
+- Is 3.6 times a vertical scroll's time close enough to "about three"? A large striped grid takes
+  that when it pans diagonally. Two thirds of it is today's planning, which has to run first and give
+  the same list as before.
 
 ## Rules that must always hold
 1. After I apply the list, my old buffer shows the new frame byte for byte, even if a scroll
@@ -36,6 +44,7 @@ None.
   a pane that's narrower than 63 pixels may be uploaded instead.
 - If two bands trade places, only one is copied, since it overwrites the other.
 - A frame with no width or no height gives an empty list, and needs no buffer.
+- No move is looked for if the list without moves writes fewer than 4,096 pixels.
 - A list needn't be the cheapest. These dear cases are accepted as known limits.
   - With less than about two steps of capacity for each scrolled pane, scrolls can crowd out the
     uploads. Two panes may then get a full repaint at a capacity of 3, where 56% would do, and one more

@@ -3,7 +3,8 @@
 A library for a C program that draws its own window. Give it the previous frame and the current
 one, and it returns a short list of copies and rectangles that turns one into the other. It compares
 32 by 32 tiles, recognizes bands of rows that only scrolled, and merges the remaining changes by
-weighing wasted pixels against the cost of another upload. A second call applies the list in place.
+weighing wasted pixels against the cost of another upload. If you ask, it also finds what moved
+sideways. A second call applies the list in place.
 
 ## Build it and try it
 
@@ -11,12 +12,16 @@ weighing wasted pixels against the cost of another upload. A second call applies
     cc -O2 -iquote out hosts/c/demo.c out/repaint_rt.c out/librepaint.a -pthread -o out/demo
     out/demo
 
-The demo ends with a document that scrolls under a caret, beside a sidebar:
+The demo asks for moves. It ends with a document that scrolls under a caret, beside a sidebar:
 
     The document scrolls by 48 rows
       copy 650x522 at (150, 30) from row 78
       upload 2x64 at (400, 152)
       upload 650x48 at (150, 552)
+    It scrolls right by 24 columns
+      move 626x570 at (150, 30) from (174, 30)
+      upload 26x16 at (376, 200)
+      upload 24x570 at (776, 30)
 
 ## Call it
 
@@ -44,18 +49,22 @@ bool present(uint8_t *shown, const uint8_t *drawn, int width, int height) {
 
 - **Steps.** An `upload` is a rectangle to take from the new frame. A `scroll` is a copy within the
   old one: fill `to` from the rows that start at `from_top`. It may overlap itself, as `memmove`
-  may. A rectangle's `right` and `bottom` lie just outside it.
+  may. A `move` is a copy in any direction: fill `to` from the area whose top left corner is
+  (`from_left`, `from_top`), as it was before that step. You only get one if you ask, as shown below.
+  A rectangle's `right` and `bottom` lie just outside it.
 - **Costs.** You set a price for each upload, each uploaded pixel, each scroll and each scrolled
-  pixel, in any one unit. The defaults are a guess, so measure your platform's.
-- **Capacity.** Allow at least two steps for each pane that may scroll, and a few more. 16 suits
-  most windows. With too few, the list is still right, but may cost much more.
+  pixel, in any one unit. A move is priced as a scroll is. The defaults are a guess, so measure your
+  platform's.
+- **Capacity.** Allow at least two steps for each pane that may scroll, three for one that may pan
+  diagonally, and a few more. 16 suits most windows. With too few, the list is still right, but may
+  cost much more.
 - **Frames.** Both have the same layout, in any pixel format with whole bytes. The stride is in
   bytes. After a resize, repaint everything.
 - **Bottom-up bitmaps.** A negative stride is refused. So pass the lowest address, where the picture's
   bottom row starts, and the stride without its sign. The steps' rows then count up from the bottom,
   and `repaint_apply` takes them as they are. Counted from the top of the picture, a step covers the
-  rows from `height - bottom` up to `height - top`, and a scroll's source starts at row
-  `height - from_top - (bottom - top)`.
+  rows from `height - bottom` up to `height - top`, and the source of a scroll or a move starts at row
+  `height - from_top - (bottom - top)`. Columns, and so a move's `from_left`, are as given.
 - **Refusals.** No number in a layout or a step stops a call, whatever its value. A refused call
   changes nothing, and returns a `repaint_Problem` that names the first of these that applies:
   1. `bad_layout`: a width, height, pixel size or stride is negative or above `INT32_MAX`, a pixel
@@ -64,8 +73,9 @@ bool present(uint8_t *shown, const uint8_t *drawn, int width, int height) {
   3. `no_capacity`, in planning: the capacity is 0 and the frames differ. Or `step_outside_frame`,
      in applying: some step doesn't fit, so the whole list is refused.
 - **Steps that fit.** A step fits if `0 <= left <= right <= width` and `0 <= top <= bottom <= height`.
-  A scroll also needs `0 <= from_top <= height - (bottom - top)`. One that fits and has no pixels, as
-  clipping may leave, does nothing. Planning never gives one.
+  A scroll also needs `0 <= from_top <= height - (bottom - top)`, and a move needs that and
+  `0 <= from_left <= width - (right - left)`. One that fits and has no pixels, as clipping may leave,
+  does nothing. Planning never gives one.
 - **What can stop a call.** Overlapping buffers in `repaint_apply`, a step of no known kind, and
   running out of memory abort the process. Buffers overlap if the old one shares any byte with
   another argument, so two views that lie side by side in one picture do. Make the call inside
@@ -80,6 +90,42 @@ always stays on your thread.
 While it looks for scrolls, `repaint_plan` needs about a twelfth of one frame's memory, at 4 bytes a
 pixel. That's 2.8 MB at 4K, and its threads take about 1.5 MB more. It can reach an eighth if the rows
 are shuffled, and a larger share in a small or narrow frame, where each row takes up to about 50 bytes.
+
+## Ask for moves
+
+Call `repaint_plan_with_moves` in place of `repaint_plan`, in any frame where your platform can copy
+sideways. It has the same arguments, refusals and use of threads.
+
+```c
+repaint_StepListOrProblem plan = repaint_plan_with_moves(before, after, &layout, &costs, 16);
+if (plan.kind != repaint_StepListOrProblem_ok) return false;
+
+for (size_t i = 0; i < plan.ok.size; i++) {
+  repaint_Step step = plan.ok.data[i];
+  switch (step.kind) {
+    case repaint_Step_scroll: scroll_area(step.scroll.to, step.scroll.from_top); break;
+    case repaint_Step_move: move_area(step.move.to, step.move.from_left, step.move.from_top); break;
+    case repaint_Step_upload: upload_area(step.upload); break;
+  }
+}
+```
+
+The list has a move only if that makes it cheaper, and otherwise it's the one that `repaint_plan`
+gives. Its scrolls and moves come first, in any mix, and have to be carried out in order. A copy
+that's straight up or down is always a scroll. Code that doesn't ask needs no change, but has to be
+compiled again with this header, since a `repaint_Step` is now larger.
+
+It's meant to find a pane or a dialog of at least 256 by 256 pixels, with text, numbers or a
+photograph, when at least half of that stays in view. It looks for patches of 64 by 50 pixels that
+moved unchanged, and grows those that agree into a pane. So it may miss, or copy only in part:
+
+- A smaller area. It never finds one that keeps less than a patch in view, or any in a window
+  that's under 64 pixels wide or 82 high.
+- A pattern that only repeats itself, or a grid that's mostly empty, where the lines fit as well at
+  other shifts. So may a pane whose only detail is within about 32 pixels of its edges.
+- What moves under a popup or a video, and a dialog that's dragged over a pane as that scrolls.
+- An area that's less than a few percent of all that changed in the frame.
+- Contents that were drawn differently after they moved, as by a fraction of a pixel or a zoom.
 
 ## Speed
 
@@ -100,25 +146,53 @@ the time goes on waiting for memory, so it can be nearly twice as fast when the 
 hosts/c/bench.c times single frames, and says what each list costs. Scrolling one of two documents
 at 4K costs 5% of a full repaint. Its slowest case, with the rows shuffled, takes about 6 ms to plan.
 
+With moves asked for, the same load takes about a fifth longer. These are its mean times from one
+session, both ways. Applying a move takes as long as applying a scroll of the same size.
+
+| What happened | Plan, 1920x1080 | With moves | Plan, 3840x2160 | With moves |
+|-|-:|-:|-:|-:|
+| Nothing | 0.3 ms | 0.3 ms | 1.3 ms | 1.3 ms |
+| A caret, typing or the status line | 0.4 ms | 0.4 ms | 1.5 ms | 1.5 ms |
+| One pane scrolled | 1.1 ms | 1.7 ms | 4.2 ms | 5.1 ms |
+| A pane moved sideways | 0.8 ms | 2.3 ms | 3.2 ms | 6.4 ms |
+| A dialog was dragged | 0.6 ms | 1.4 ms | 2.6 ms | 3.8 ms |
+| A pane jumped to another page | 1.2 ms | 2.2 ms | 4.3 ms | 5.6 ms |
+| A video played | 0.5 ms | 1.5 ms | 2.0 ms | 3.4 ms |
+
+hosts/c/moves.c times single frames of a 3300 by 2000 pane at 4K. Without moves, its vertical scroll
+takes about 2.5 ms to plan. With them, a pan or a jump takes 2.3 to 4.3 ms for text or a photograph,
+and a diagonal pan costs 10.5% of a full repaint in place of 80%. The slowest is a striped grid of
+numbers, at 5.1 ms sideways, 8.4 ms diagonally and 7.7 ms for a jump. About 6 ms of those last two go
+on the list without moves, which has to be made first, since the stripes look like scrolls.
+
+Asking for moves doesn't raise the peak of memory at 4K or 1080p, since the search for them starts
+when that for scrolls has freed its own. It's 2.8 MB at 4K, a twelfth of a frame of 4-byte pixels.
+That's the same for any size of pixel, so at 1 byte it's a third. At 640 by 480, moves take up to 0.3 MB,
+which is just under a quarter.
+
 ## What's proved
 
 For all frames, prices and capacities, and any 64-bit numbers in a layout or a step, of the tuned
-code that C calls. That leaves out only the calls under "What can stop a call". The claims are in
-repaint.stet and proved.stet, and src/meaning.stet defines their terms.
+code that C calls, with or without moves. That leaves out only the calls under "What can stop a call".
+The claims are in repaint.stet and proved.stet, and src/meaning.stet defines their terms.
 
 - Applying the planned list leaves the new frame's pixels in the old buffer, byte for byte, even
-  when a scroll overlaps itself. Padding and any bytes after the frame are left alone.
+  when a copy overlaps itself. Padding and any bytes after the frame are left alone.
 - The list is never longer than the capacity, and never costs more than one upload of the whole
   frame. Each of its steps has at least one pixel, and lies inside the frame.
 - The list is empty exactly when the two frames' pixels are identical.
-- Its scrolls come before its uploads. There are at most 16, in at most half of the capacity,
-  rounded up.
+- Its scrolls and moves come before its uploads. There are at most 16 of them together, in at most
+  half of the capacity, rounded up.
+- `repaint_plan` never gives a move. `repaint_plan_with_moves` gives either a list that has one and
+  is strictly cheaper, or exactly the same list. None of its moves goes straight up or down.
+- Applying a move fills its rectangle with what its source held before, however the two overlap, and
+  changes no other byte.
 - Planning is refused exactly for a bad layout, a short buffer, or a capacity of 0 when the frames
   differ. So a capacity of 1 is always enough.
 - Applying any list carries out its steps in order, and an empty one does nothing. It's refused
   exactly for a bad layout, a short buffer or a step that doesn't fit, and then changes nothing.
 - A refusal's `repaint_Problem` names the first of those reasons that applies.
-- Both calls always end and never panic, if there's enough memory. Applying allocates none.
+- The calls always end and never panic, if there's enough memory. Applying allocates none.
 
 The proofs are about the Stet source. They take a parallel loop to give what its passes would in
 order, and vector code to give what it would a lane at a time. They say nothing about how long a
@@ -132,7 +206,15 @@ call takes, or how much memory planning needs.
   tests/thrift.tests compares its cost with the list that the application would write itself: at most
   1.5 times that for one scrolled pane, or two of text or noise, and 3 times for lines that meet.
   NOTES.md lists the cases where it's known to do worse.
-- That the planner gives exactly the lists of its plain version, which is in tests/plain.
+- That moves are found. A planner that never gave one would meet all of the claims too.
+  hosts/c/pans.c pans and drags text, numbers and photographs, some with a caret, a scroll bar or a
+  second pane, and requires at most 1.5 times the cost of the application's own list. The mean is
+  just under 1. slow/moves.sh runs 7,550 such scenes, up to 4K. Of 50,000 in a run by hand, one was
+  over, at 1.50: a grid that's mostly empty.
+- That planning with moves takes at most a quarter of a frame's memory, at 4 bytes a pixel. Times are
+  only measured.
+- That `repaint_plan` gives exactly the lists of its plain version, which is in tests/plain. The search
+  for moves has none.
 - The built library as C calls it, on random windows from four threads and on frames up to 8K.
 - That the built library refuses bad numbers as the source does, outside `repaint_TRY`, in a million
   drawn calls. test/hosts.sh also checks that the header puts no range on any argument.

@@ -21,7 +21,8 @@ pub simd fn set_keys(
   left: Extent,
   top: Extent,
 ) {
-  proved require layout.is_valid(), layout.fits_in(frame.size), keys.size > 0
+  require layout.is_valid(), layout.fits_in(frame.size)
+  proved require keys.size > 0
   proved require left + keys.size - 1 + patch_width <= layout.width
   proved require top + patch_height <= layout.height
   claim never panics

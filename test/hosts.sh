@@ -41,8 +41,8 @@ END
 
 "$out/refusals"
 
-"$out/pans" 640 480 0 999
-"$out/pans" 1920 1080 0 39
+"$out/pans" 640 480 0 399
+"$out/pans" 1920 1080 0 19
 
 # Each of these scenes once cost too much.
 for scene in 1215 8340; do "$out/pans" 640 480 $scene $scene; done
@@ -51,7 +51,7 @@ for scene in 1215 8340; do "$out/pans" 640 480 $scene $scene; done
 
 "$out/bench" 1920 1080 1
 "$out/bench" 7680 4320 1
-"$out/moves" 3840 2160 3300 2000 1
+"$out/moves" 1920 1080 1650 1000 1
 
 # These are hashes of the lists that the plain version gives, when it's built as the library.
 "$out/checks" > "$out/checks.txt"

@@ -3,6 +3,7 @@ import ../repaint { apply, default_costs, plan, plan_with_moves }
 import ../src/costs { Costs }
 import ../src/geometry { Rect }
 import ../src/raw { Step }
+import ../src/steps { upload_step }
 import ./model { move, plain_cost, plainly_applied, rect, scroll, step_costing, upload }
 import ./scene { Scene, busy_scene }
 
@@ -79,6 +80,26 @@ test "one list has a scroll and a move, for panes that went different ways" {
   expect steps.has(scroll(rect(0, 0, 400, 1042), 38))
   expect steps.has(move(rect(401, 0, 1920, 1080), 400, 0))
   expect cost(steps) <= 3_575_940
+}
+
+test "dragging a splitter moves the pane beyond it, and not that pane's scroll bar" {
+  var scene = busy_scene(900, 400)
+  scene.pan(rect(400, 0, 886, 400), -30, 0)
+  expect asked(scene) == [move(rect(430, 0, 886, 400), 400, 0), upload(400, 0, 430, 400)]
+}
+
+test "a caret or a scroll bar adds only about its own upload to a pan" (seed: u64) {
+  set_time_limit(120s)
+  var rng = random.new(seed), scene = busy_scene(330, 300)
+  (left, top) = (rng.below(40), rng.below(40))
+  across = (1 + rng.below(40)) * [1, -1][rng.below(2)]
+  scene.pan(rect(left, top, left + 256, top + 256), across, rng.below(81) - 40)
+  alone = cost(asked(scene))
+
+  (x, y) = (left + rng.below(255), top + rng.below(190))
+  detail = [rect(x, y, x + 2, y + 20), rect(left + 256, y, left + 270, y + 66)][rng.below(2)]
+  scene.scribble(detail, 5)
+  expect cost(asked(scene)) <= alone + cost([upload_step(detail)]) * 3 / 2
 }
 
 test "two panes that go the same way leave the gutter between them alone" {
