@@ -1,15 +1,10 @@
 # Notes
 
 ## Open questions
-- Should a pane that goes straight up or down get a better list when I ask for moves? It can't today,
-  since a list without a move has to be the one that I'd get without asking. So the 1.5 times that's
-  promised for any direction rests there on the search for scrolls. That seldom does worse, but a
-  grid in a dialog that was dragged straight up, over another grid, has cost 1.8 times.
-- Does the limit of a quarter of a frame's memory apply at 1 byte a pixel? The search for scrolls
-  already takes a third there, with or without moves. It's taken to be about 4K at 2 bytes or more.
-- Is 3.6 times a vertical scroll's time close enough to "about three"? A large striped grid takes
-  that when it pans diagonally. Two thirds of it is today's planning, which has to run first and give
-  the same list as before.
+- What should an upload do at the right or bottom edge of a frame that isn't a whole number of
+  blocks, such as 1080 rows in blocks of 16? A whole block there would reach outside the window, which
+  rules 5 and 7 forbid, and leaving it out would break rule 1. So the upload stops at the frame's edge,
+  and is priced at that size. The encoder has to pad those blocks, unless the frame is padded first.
 
 ## Rules that must always hold
 1. After I apply the list, my old buffer shows the new frame byte for byte, even if a scroll
@@ -24,6 +19,9 @@
 8. I never get a move unless I asked for moves, and asking never makes the list dearer.
 9. A move gives the right pixels however it overlaps itself, and changes nothing outside its
    rectangle.
+10. With a block size, my uploads are made of whole blocks, counted from the frame's first pixel in
+    memory. Only the frame's own right or bottom edge may cut a block short.
+11. With a block size of 1, or none, I get exactly the lists that I got before there were blocks.
 
 ## Other rules
 - The padding after each row is never compared or written.
@@ -33,7 +31,11 @@
 - Sideways scrolling is uploaded like any other change, unless I ask for moves.
 - A move is priced as a scroll is. A planned copy that's straight up or down is always a scroll.
 - A list has a move only if that makes it strictly cheaper. Otherwise it's exactly the list that I'd
-  get without asking.
+  get without asking, at the same block size.
+- A block size is from 1 to 2147483647. Any other is refused as a bad layout, even if the frames are
+  identical or empty.
+- An upload is priced at the size that the list gives it, in whole blocks, and that price decides
+  whether a merge, a scroll or a move pays. Scrolls and moves needn't keep to the blocks.
 - A list has its scrolls and moves first, in any mix, and its uploads last. Uploads may overlap each
   other.
 - The changes within one 32 by 32 tile are uploaded together, with whatever lies between them.
@@ -45,7 +47,11 @@
 - If two bands trade places, only one is copied, since it overwrites the other.
 - A frame with no width or no height gives an empty list, and needs no buffer.
 - No move is looked for if the list without moves writes fewer than 4,096 pixels.
+- Planning with moves takes at most a quarter of a frame's memory, if its pixels have 4 bytes.
+- With moves, a large striped grid may take 3.6 times as long to plan as its vertical scroll does.
 - A list needn't be the cheapest. These dear cases are accepted as known limits.
+  - A shift straight up or down gets the same list when I ask for moves, though that can cost more
+    than 1.5 times my own.
   - With less than about two steps of capacity for each scrolled pane, scrolls can crowd out the
     uploads. Two panes may then get a full repaint at a capacity of 3, where 56% would do, and one more
     step of capacity can make a list a little dearer.
