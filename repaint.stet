@@ -1,5 +1,6 @@
 // Finds a short list of copies and uploads that turns a window's old frame into its new one.
 
+import ./src/blocks { BlockSize }
 import ./src/boxing { clean_means_finished }
 import ./src/costs { Costs }
 import ./src/damage { damaged_columns }
@@ -14,8 +15,8 @@ import ./src/steps { Move, move_rows, upload_rows }
 import ./src/survey { survey }
 
 // Why a call was refused.
-// - bad_layout: one of its numbers is negative or above INT32_MAX, a pixel has no bytes, or a row
-//   is longer than the stride.
+// - bad_layout: one of its numbers is negative or above INT32_MAX, a pixel has no bytes, a row is
+//   longer than the stride, or a block size isn't from 1 to INT32_MAX.
 // - buffer_too_small: a buffer ends before the layout's last pixel.
 // - no_capacity: the frames differ, but the list may have no steps.
 // - step_outside_frame: a step's edges are out of order, or outside the frame.
@@ -75,7 +76,7 @@ export fn plan(
   claim (fails :buffer_too_small) == (makes_sense(layout) and not fits)
   claim never fails :step_outside_frame
 
-  planned(before, after, layout, costs, capacity, false)
+  plan_in_blocks(before, after, layout, costs, capacity, 1, false)
 }
 
 // The same, but the list may have moves. It has one only if that makes it cheaper, and otherwise
@@ -127,17 +128,66 @@ export fn plan_with_moves(
   claim (fails :buffer_too_small) == (makes_sense(layout) and not fits)
   claim never fails :step_outside_frame
 
-  planned(before, after, layout, costs, capacity, true)
+  plan_in_blocks(before, after, layout, costs, capacity, 1, true)
 }
 
-fn planned(
+// Plans as `plan` does, or as `plan_with_moves` does if moves are wanted, but each upload is made
+// of whole blocks of `block_size` by `block_size` pixels. Only the frame's right or bottom edge may
+// cut a block short. A block size of 1 gives the lists of those calls.
+export fn plan_in_blocks(
   before: [u8],
   after: [u8],
   layout: raw.Layout,
   costs: Costs,
   capacity: u64,
+  block_size: Int,
   wants_moves: Bool,
 ) -> List<Step> fails Problem {
+  claim never panics
+  claim terminates
+
+  // The list turns each byte of the old frame's pixels into the new frame's.
+  claim if succeeds {
+    every y in 0..layout.height, column in 0..layout.width * layout.bytes_per_pixel {
+      byte_after(result, before, after, layout, column, y) == byte_at(after, layout, column, y)
+    }
+  }
+
+  claim if succeeds {
+    every step in result { has_pixels(step) and stays_inside(step, layout) }
+  }
+
+  claim if succeeds { result.size <= capacity }
+  claim if succeeds {
+    cost_of(result, costs)
+      <= Int(costs.per_upload) + layout.width * layout.height * costs.per_uploaded_pixel
+  }
+
+  // At most 16 scrolls and moves come first, in at most half of the capacity, and the rest are
+  // uploads.
+  claim if succeeds { has_copies_first(result, min(16, (capacity + 1) / 2)) }
+  claim if succeeds {
+    moves_go_sideways(result) and (wants_moves or not has_move(result))
+  }
+
+  // Identical frames give an empty list, and any that fit the layout give some list.
+  spec is_block_size = 1 <= block_size <= 2_147_483_647
+  spec fits = is_block_size and has_room(layout, before.size) and has_room(layout, after.size)
+  spec is_identical = every y in 0..layout.height, column in 0
+      ..layout.width * layout.bytes_per_pixel {
+    byte_at(before, layout, column, y) == byte_at(after, layout, column, y)
+  }
+
+  claim if succeeds { result.is_empty() == is_identical }
+  claim succeeds == (fits and (capacity > 0 or is_identical))
+
+  // A refusal names the first thing that's wrong: the layout or block size, a buffer or the
+  // capacity.
+  claim (fails :bad_layout) == not (is_block_size and makes_sense(layout))
+  claim (fails :buffer_too_small) == (is_block_size and makes_sense(layout) and not fits)
+  claim never fails :step_outside_frame
+
+  checked_block_size = BlockSize.of(block_size) else fail :bad_layout
   checked = checked_layout(layout, before.size, after.size)
   if checked.width == 0 or checked.height == 0 { return [] }
 
@@ -151,8 +201,12 @@ fn planned(
 
   // A shorter list is always allowed, and with this many steps at most, their costs can't overflow.
   limit = Extent(min(capacity, max_extent))
-  draft = without_moves(frames, costs, limit)
-  if wants_moves { with_moves(draft, frames, costs, limit) } else { draft.steps }
+  draft = without_moves(frames, costs, checked_block_size, limit)
+  if wants_moves {
+    with_moves(draft, frames, costs, checked_block_size, limit)
+  } else {
+    draft.steps
+  }
 }
 
 // Carries out the steps on `buffer`, in order and in place. Uploads are read from `after`, the new

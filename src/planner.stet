@@ -2,6 +2,7 @@
 // third list then has to beat that one.
 
 import parallel
+import ./blocks { BlockSize, widen_all }
 import ./boxing { boxes_are_exact, clean_means_finished }
 import ./costs { Costs }
 import ./damage { TileRow, boxes_of, compare_moved, damaged_columns }
@@ -31,7 +32,7 @@ spec fn Draft.suits(self, frames: Frames) -> Bool {
     and every scroll in @scrolls { scroll.is_inside(frames.layout) }
 }
 
-pub fn without_moves(frames: Frames, costs: Costs, limit: Extent) -> Draft {
+pub fn without_moves(frames: Frames, costs: Costs, block_size: BlockSize, limit: Extent) -> Draft {
   require limit > 0, frames.layout.width > 0, frames.layout.height > 0
   claim result.steps.size <= limit, is_right(result.steps, frames), result.suits(frames)
   claim result.steps.is_empty() == is_finished(frames, [])
@@ -50,7 +51,7 @@ pub fn without_moves(frames: Frames, costs: Costs, limit: Extent) -> Draft {
   // Merging takes only one core, so the others start looking for scrolls meanwhile.
   (matches, uploads) = parallel.both_complete(
     () => if can_scroll { find_matches(tile_rows, columns, frames.layout.height) } else { [] },
-    () => uploads_for(tile_rows, frames, [], costs, limit),
+    () => uploads_for(tile_rows, frames, [], costs, block_size, limit),
   )
 
   plain = as_steps(frames, [], uploads)
@@ -63,12 +64,18 @@ pub fn without_moves(frames: Frames, costs: Costs, limit: Extent) -> Draft {
   if scrolls.is_empty() { return Draft { steps: plain, scrolls, tile_rows } }
 
   compare_moved(edit tile_rows, frames, [], scrolls)
-  steps = cheaper(plain, completed(frames, tile_rows, scrolls, costs, limit), costs)
+  steps = cheaper(plain, completed(frames, tile_rows, scrolls, costs, block_size, limit), costs)
   Draft { steps, scrolls, tile_rows }
 }
 
 // Returns a cheaper list that has a move, or else the draft's.
-pub fn with_moves(take draft: Draft, frames: Frames, costs: Costs, limit: Extent) -> List<Step> {
+pub fn with_moves(
+  take draft: Draft,
+  frames: Frames,
+  costs: Costs,
+  block_size: BlockSize,
+  limit: Extent,
+) -> List<Step> {
   proved require limit > 0, frames.layout.width > 0, frames.layout.height > 0
   proved require draft.suits(frames), draft.steps.size <= limit, is_right(draft.steps, frames)
   claim result == old draft.steps
@@ -81,7 +88,7 @@ pub fn with_moves(take draft: Draft, frames: Frames, costs: Costs, limit: Extent
   if copies.all(move => move.is_vertical()) { return draft.steps }
 
   compare_moved(edit draft.tile_rows, frames, draft.scrolls, copies)
-  cheaper(draft.steps, completed(frames, draft.tile_rows, copies, costs, limit), costs)
+  cheaper(draft.steps, completed(frames, draft.tile_rows, copies, costs, block_size, limit), costs)
 }
 
 spec fn can_be_priced(steps: [Step]) -> Bool {
@@ -105,6 +112,7 @@ fn completed(
   tile_rows: [TileRow],
   copies: [Move],
   costs: Costs,
+  block_size: BlockSize,
   limit: Extent,
 ) -> List<Step>? {
   proved require 0 < copies.size <= limit, every move in copies { move.is_inside(frames.layout) }
@@ -116,7 +124,7 @@ fn completed(
 
   proof clean_means_finished(tile_rows, frames, copies)
   if copies.size < limit {
-    uploads = uploads_for(tile_rows, frames, copies, costs, limit - copies.size)
+    uploads = uploads_for(tile_rows, frames, copies, costs, block_size, limit - copies.size)
     return as_steps(frames, copies, uploads)
   }
 
@@ -130,12 +138,13 @@ spec fn starts_with_copies(steps: [Step], copies: [Move]) -> Bool {
   }
 }
 
-// At most `limit` rectangles that hold all that's marked.
+// At most `limit` rectangles of whole blocks, which hold all that's marked.
 fn uploads_for(
   tile_rows: [TileRow],
   frames: Frames,
   moves: [Move],
   costs: Costs,
+  block_size: BlockSize,
   limit: Extent,
 ) -> List<Rect> {
   proved require limit > 0, frames.layout.width > 0, frames.layout.height > 0
@@ -146,9 +155,13 @@ fn uploads_for(
   claim cost_of_uploads(result, costs)
     <= Int(costs.per_upload) + frames.layout.width * frames.layout.height * costs.per_uploaded_pixel
 
-  boxes = boxes_of(tile_rows)
+  var boxes = boxes_of(tile_rows), strips = uncovered_strips(moves)
   proof boxes_are_exact(boxes, tile_rows, frames, moves)
-  uploads = cover_beside(boxes, uncovered_strips(moves), costs, limit)
+
+  // Widening comes first, so that each merge is judged at the size that would be uploaded.
+  widen_all(edit boxes, block_size, frames.layout)
+  widen_all(edit strips, block_size, frames.layout)
+  uploads = cover_beside(boxes, strips, costs, limit)
 
   spec whole = Rect { left: 0, top: 0, right: frames.layout.width, bottom: frames.layout.height }
   prove every area in uploads { whole.contains(area) }

@@ -1,11 +1,10 @@
 import random
 import ../repaint { apply, default_costs, plan, plan_with_moves }
 import ../src/costs { Costs }
-import ../src/geometry { Rect }
 import ../src/raw { Step }
 import ../src/steps { upload_step }
 import ./model { move, plain_cost, plainly_applied, rect, scroll, step_costing, upload }
-import ./scene { Scene, busy_scene }
+import ./scene { Scene, any_pane, busy_scene }
 
 fn unasked(scene: Scene, capacity: u64 = 16, costs: Costs = default_costs()) -> List<Step> {
   plan(scene.before, scene.after, scene.layout, costs, capacity)
@@ -132,12 +131,6 @@ test "asking for moves changes no refusal" {
   expect plan_with_moves(before, after, layout, costs, 0) fails :no_capacity
   expect plan_with_moves(before, after[1..], layout, costs, 0) fails :buffer_too_small
   expect plan_with_moves([], [], raw.Layout { ..layout, width: -1 }, costs, 0) fails :bad_layout
-}
-
-fn any_pane(edit rng: random.Rng, scene: Scene) -> Rect {
-  (width, height) = (scene.layout.width, scene.layout.height)
-  (left, top) = (rng.below(2) * rng.below(width / 2), rng.below(2) * rng.below(height / 2))
-  rect(left, top, width - rng.below(width / 2), height - rng.below(height / 2))
 }
 
 test "any pans and scrolls, at any prices and capacity, keep the rules" (seed: u64, costs: Costs) {

@@ -88,3 +88,9 @@ pub fn Scene.write(edit self, area: Rect, seed: u64) {
     }
   }
 }
+
+pub fn any_pane(edit rng: random.Rng, scene: Scene) -> Rect {
+  (width, height) = (scene.layout.width, scene.layout.height)
+  (left, top) = (rng.below(2) * rng.below(width / 2), rng.below(2) * rng.below(height / 2))
+  rect(left, top, width - rng.below(width / 2), height - rng.below(height / 2))
+}

@@ -5,21 +5,22 @@ import ../../src/costs { Costs }
 import ../../src/geometry { Extent, Frames }
 import ../../src/raw { Step }
 import ../../src/steps { copy_step, upload_step }
+import ./blocks { in_blocks }
 import ./damage { find_damage }
 import ./merge { cover }
 import ./scrolls { find_scrolls }
 
-pub fn plain_plan(frames: Frames, costs: Costs, limit: Extent) -> List<Step> {
+pub fn plain_plan(frames: Frames, costs: Costs, limit: Extent, block_size: Int = 1) -> List<Step> {
   damage = find_damage(frames, [])
   if damage.is_empty() { return [] }
 
-  uploads = cover(damage, costs, limit)
+  uploads = cover(in_blocks(damage, block_size, frames.layout), costs, limit)
   plain = uploads.map(area => upload_step(area))
   scrolls = find_scrolls(frames, damage, uploads, costs, limit.ceil_div(2))
   if scrolls.is_empty() { return plain }
 
   var scrolled = scrolls.map(scroll => copy_step(scroll))
-  left_over = find_damage(frames, scrolls)
+  left_over = in_blocks(find_damage(frames, scrolls), block_size, frames.layout)
   if not left_over.is_empty() {
     if scrolls.size >= limit { return plain }
     scrolled += cover(left_over, costs, limit - scrolls.size).map(area => upload_step(area))

@@ -1,0 +1,157 @@
+import random
+import ../repaint { apply, default_costs, plan, plan_in_blocks, plan_with_moves }
+import ../src/costs { Costs }
+import ../src/geometry { Rect }
+import ../src/raw { Layout, Step }
+import ./model { move, plain_cost, rect, scroll, step_costing, upload }
+import ./plain/planner { plain_plan }
+import ./scene { Scene, any_pane, busy_scene }
+
+// Plans a scene in blocks, and checks the rules that every such list has to keep.
+fn planned(
+  scene: Scene,
+  block_size: Int,
+  wants_moves: Bool,
+  capacity: u64 = 16,
+  costs: Costs = default_costs(),
+) -> List<Step> {
+  layout = scene.layout
+  steps =
+    plan_in_blocks(scene.before, scene.after, layout, costs, capacity, block_size, wants_moves)
+  expect steps.size <= capacity
+  expect plain_cost(steps, costs) <= plain_cost([upload(0, 0, layout.width, layout.height)], costs)
+  for step in steps {
+    :upload(area) = step else continue
+    expect area.left % block_size == 0 and area.top % block_size == 0
+    expect area.right % block_size == 0 or area.right == layout.width
+    expect area.bottom % block_size == 0 or area.bottom == layout.height
+  }
+
+  var buffer = copy scene.before
+  apply(edit buffer, scene.after, layout, steps)
+  expect buffer == scene.wanted()
+  steps
+}
+
+// The list of a scene that asking for moves makes no difference to.
+fn either_way(scene: Scene, block_size: Int, costs: Costs = default_costs()) -> List<Step> {
+  steps = planned(scene, block_size, false, costs: costs)
+  expect planned(scene, block_size, true, costs: costs) == steps
+  steps
+}
+
+fn cost(steps: [Step]) -> Int { plain_cost(steps, default_costs()) }
+
+fn changed_in(areas: [Rect], width: Int = 640, height: Int = 480) -> Scene {
+  var scene = busy_scene(width, height, 4)
+  for area in areas { scene.scribble(area, 2) }
+  scene
+}
+
+test "a changed pixel gives an upload of its block" {
+  scene = changed_in([rect(100, 50, 101, 51)])
+  expect either_way(scene, 16) == [upload(96, 48, 112, 64)]
+  expect cost([upload(96, 48, 112, 64)]) == 43_520
+  expect either_way(scene, 10) == [upload(100, 50, 110, 60)]
+  expect either_way(scene, 1) == [upload(100, 50, 101, 51)]
+}
+
+test "a change is widened only to the blocks that it reaches into" {
+  expect either_way(changed_in([rect(32, 16, 64, 48)]), 16) == [upload(32, 16, 64, 48)]
+  expect either_way(changed_in([rect(31, 16, 65, 48)]), 16) == [upload(16, 16, 80, 48)]
+}
+
+test "two changes in one block are one upload" {
+  scene = changed_in([rect(5, 5, 6, 6), rect(150, 150, 151, 151)])
+  expect either_way(scene, 1) == [upload(5, 5, 6, 6), upload(150, 150, 151, 151)]
+  expect either_way(scene, 160) == [upload(0, 0, 160, 160)]
+}
+
+test "two changes are merged only if the blocks between them cost less than an upload" {
+  scene = changed_in([rect(5, 5, 6, 6), rect(70, 5, 71, 6)], 96, 32)
+  expect either_way(scene, 16, step_costing(767)) == [upload(0, 0, 16, 16), upload(64, 0, 80, 16)]
+  expect either_way(scene, 16, step_costing(769)) == [upload(0, 0, 80, 16)]
+}
+
+test "a scroll needn't keep to the blocks, though its upload does" {
+  var scene = busy_scene(640, 480, 4)
+  scene.scroll(rect(0, 0, 640, 480), 24)
+  wanted = [scroll(rect(0, 0, 640, 456), 24), upload(0, 448, 640, 480)]
+  expect either_way(scene, 16) == wanted and cost(wanted) == 578_560
+}
+
+test "nor need a move" {
+  var scene = busy_scene(640, 480, 4)
+  scene.pan(rect(0, 0, 640, 480), 24, 0)
+  wanted = [move(rect(0, 0, 616, 480), 24, 0), upload(608, 0, 640, 480)]
+  expect planned(scene, 16, true) == wanted and cost(wanted) == 531_200
+  expect planned(scene, 16, false) == [upload(0, 0, 640, 480)]
+}
+
+test "a pane that's one block is uploaded, and not copied" {
+  pane = rect(160, 160, 320, 320)
+  var scrolled = busy_scene(640, 480, 4)
+  var panned = copy scrolled
+  scrolled.scroll(pane, 8)
+  panned.pan(pane, 8, 0)
+
+  copied = [scroll(rect(160, 160, 320, 312), 168), upload(160, 312, 320, 320)]
+  expect either_way(scrolled, 1) == copied and cost(copied) == 119_040
+  expect planned(panned, 1, true)
+    == [move(rect(160, 160, 312, 320), 168, 160), upload(312, 160, 320, 320)]
+
+  uploaded = [upload(160, 160, 320, 320)]
+  expect either_way(scrolled, 160) == uploaded and cost(uploaded) == 296_960
+  expect either_way(panned, 160) == uploaded
+}
+
+test "identical frames give an empty list in blocks" { expect either_way(changed_in([]), 16) == [] }
+
+test "a block size out of range is refused before anything else, even with nothing to plan" {
+  (wants_moves, costs) = (each(false, true), default_costs())
+  bad = each(0, -16, 2_147_483_648, (1 << 32) + 16, Int.min_value(), Int.max_value())
+  layout = Layout { width: each(0, 2), height: 1, bytes_per_pixel: 1, stride: 2 }
+  after: Str = each("ab", "cd", "")
+  expect plan_in_blocks("ab", after, layout, costs, each(0, 16), bad, wants_moves) fails :bad_layout
+}
+
+test "the frame's edge cuts a block short, and nothing else does" {
+  expect either_way(changed_in([rect(95, 63, 96, 64)], 100, 70), 16) == [upload(80, 48, 96, 64)]
+  expect either_way(changed_in([rect(96, 63, 97, 64)], 100, 70), 16) == [upload(96, 48, 100, 64)]
+  expect either_way(changed_in([rect(95, 64, 96, 65)], 100, 70), 16) == [upload(80, 64, 96, 70)]
+}
+
+test "a block that's larger than the frame gives a full repaint" {
+  scene = changed_in([rect(50, 50, 51, 51)], 100, 70)
+  expect either_way(scene, each(100, 101, 2_147_483_647)) == [upload(0, 0, 100, 70)]
+}
+
+test "any pans and scrolls keep the rules in blocks of any size" (seed: u64, any_costs: Costs) {
+  set_time_limit(120s)
+  var rng = random.new(seed)
+  var scene = busy_scene(60 + rng.below(240), 75 + rng.below(150), [1, 1, 1, 3, 4][rng.below(5)])
+  if rng.below(2) == 0 { scene.write(any_pane(edit rng, scene), seed) }
+  scene.settle()
+  for n in 0..1 + rng.below(3) {
+    across = rng.below(2) * (rng.below(61) - 30)
+    scene.pan(any_pane(edit rng, scene), across, rng.below(41) - 20, u64(2 + n))
+  }
+
+  block_size = 1 + rng.below([1, 16, 16, 64, 300][rng.below(5)])
+  capacity = [u64(1), 2, 3, 5, 16, 99][rng.below(6)]
+  costs = if rng.below(4) == 0 { any_costs } else { step_costing(u32(rng.below(300))) }
+  unasked = planned(scene, block_size, false, capacity, costs)
+  expect unasked == plain_plan(scene.frames(), costs, Int(capacity), block_size)
+
+  asked = planned(scene, block_size, true, capacity, costs)
+  if asked.any(step => step is :move(_)) {
+    expect plain_cost(asked, costs) < plain_cost(unasked, costs)
+  } else {
+    expect asked == unasked
+  }
+
+  if block_size == 1 {
+    expect unasked == plan(scene.before, scene.after, scene.layout, costs, capacity)
+    expect asked == plan_with_moves(scene.before, scene.after, scene.layout, costs, capacity)
+  }
+}
