@@ -2,6 +2,7 @@
 // has to be right.
 
 import parallel
+import ./blocks { BlockSize, widened }
 import ./boxing { can_be_boxed }
 import ./costs { Costs }
 import ./damage { TileRow, boxes_of, tile_size }
@@ -31,6 +32,7 @@ pub fn find_moves(
   scrolls: [Move],
   steps: [Step],
   costs: Costs,
+  block_size: BlockSize,
   limit: Extent,
 ) -> List<Move> {
   proved require can_be_boxed(tile_rows), tile_rows.size == frames.layout.height.ceil_div(tile_size)
@@ -45,12 +47,12 @@ pub fn find_moves(
   changed = bounds(boxes) else return []
   votes = find_votes(frames, tile_rows, boxes)
   area = changed.joined(bounds(scrolls.map(scroll => scroll.to)) else changed)
-  moves = chosen_moves(frames, tile_rows, area, boxes.size, votes, steps, costs)
+  moves = chosen_moves(frames, tile_rows, area, boxes.size, votes, steps, costs, block_size)
   if moves.is_empty() { return [] }
 
   var copies = copy moves
   for scroll in scrolls {
-    kept = clear_of(scroll, moves, costs) else continue
+    kept = clear_of(scroll, moves, costs, block_size, frames.layout) else continue
     copies.insert(best_place(copies, kept).0, kept)
   }
 
@@ -84,6 +86,7 @@ fn chosen_moves(
   take votes: List<Vote>,
   steps: [Step],
   costs: Costs,
+  block_size: BlockSize,
 ) -> List<Move> {
   proved require can_be_boxed(tile_rows), tile_rows.size == frames.layout.height.ceil_div(tile_size)
   proved require every vote in votes { vote.is_inside(frames.layout) }
@@ -108,7 +111,7 @@ fn chosen_moves(
     wasted = spoiled + move.to.total_overlap(others.map(earlier => earlier.to))
 
     // As with scrolls, the search goes on after one that doesn't pay, unless it gained very little.
-    if pays(move, wasted, steps, costs) {
+    if pays(move, widened(move.to, block_size, frames.layout), wasted, steps, costs) {
       others.insert(place, move)
       moves = others
       tiles_left -= best.gain
@@ -164,26 +167,24 @@ fn candidate(ground: Ground, tally: Tally, area: Rect) -> Candidate? {
 
 // Whether a move should save more than it costs, though `wasted` pixels don't count. It spares the
 // steps that it overlaps those pixels, but leaves a piece on each side where one sticks out, and
-// each piece is a step.
-fn pays(move: Move, wasted: i128, steps: [Step], costs: Costs) -> Bool {
+// each piece is a step. An upload is spared all of the blocks that the move reaches.
+fn pays(move: Move, blocks: Rect, wasted: i128, steps: [Step], costs: Costs) -> Bool {
   proved require steps.size <= max_extent, every step in steps { is_in_range(step.area()) }
   proved require wasted.abs() <= 1 << 71
   claim never panics
 
-  to = move.to
   var total: i128 = 0
   for at, step in steps {
     invariant total.abs() <= i128(at) << 95
 
     area = Rect.from_raw(step.area()) else continue
-    if area.overlap(to) == 0 { continue }
-
-    (per_step, per_pixel) = if step is :upload(_) {
-      (costs.per_upload, costs.per_uploaded_pixel)
+    (to, per_step, per_pixel) = if step is :upload(_) {
+      (blocks, costs.per_upload, costs.per_uploaded_pixel)
     } else {
-      (costs.per_scroll, costs.per_scrolled_pixel)
+      (move.to, costs.per_scroll, costs.per_scrolled_pixel)
     }
 
+    if area.overlap(to) == 0 { continue }
     total += i128(area.overlap(to)) * per_pixel + i128(1 - area.sides_beyond(to).size) * per_step
   }
 
@@ -192,8 +193,14 @@ fn pays(move: Move, wasted: i128, steps: [Step], costs: Costs) -> Bool {
 
 // The part of a scroll that's still worth making beside the moves. A grid's lines can pass for a
 // scroll when their pane has really panned, and the pane holds both a move and its source.
-fn clear_of(scroll: Move, moves: [Move], costs: Costs) -> Move? {
-  proved require every move in moves + [scroll] { move.has_source() }
+fn clear_of(
+  scroll: Move,
+  moves: [Move],
+  costs: Costs,
+  block_size: BlockSize,
+  layout: Layout,
+) -> Move? {
+  proved require every move in moves + [scroll] { move.has_source() }, layout.contains(scroll.to)
   claim never panics
   claim if result is some(kept) { scroll.has_part(kept) }
 
@@ -206,7 +213,8 @@ fn clear_of(scroll: Move, moves: [Move], costs: Costs) -> Move? {
   }
 
   kept = scroll.onto(to)
-  is_worth_it = costs.of_step(upload_step(to)) - costs.per_upload > costs.of_step(copy_step(kept))
+  instead = upload_step(widened(to, block_size, layout))
+  is_worth_it = costs.of_step(instead) - costs.per_upload > costs.of_step(copy_step(kept))
   if to == scroll.to or is_worth_it { kept } else { none }
 }
 

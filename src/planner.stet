@@ -57,8 +57,16 @@ pub fn without_moves(frames: Frames, costs: Costs, block_size: BlockSize, limit:
   plain = as_steps(frames, [], uploads)
 
   // A scroll usually brings new rows into view, so half of the list is kept for uploads.
-  scrolls =
-    find_scrolls(frames, edit tile_rows, columns, matches, uploads, costs, limit.ceil_div(2))
+  scrolls = find_scrolls(
+    frames,
+    edit tile_rows,
+    columns,
+    matches,
+    uploads,
+    costs,
+    block_size,
+    limit.ceil_div(2),
+  )
   free_hashes(edit tile_rows)
 
   if scrolls.is_empty() { return Draft { steps: plain, scrolls, tile_rows } }
@@ -84,7 +92,15 @@ pub fn with_moves(
     or (moves_go_sideways(result) and has_copies_first(result, min(max_copies, limit.ceil_div(2))))
   claim result.size <= limit, is_right(result, frames)
 
-  copies = find_moves(frames, draft.tile_rows, draft.scrolls, draft.steps, costs, limit.ceil_div(2))
+  copies = find_moves(
+    frames,
+    draft.tile_rows,
+    draft.scrolls,
+    draft.steps,
+    costs,
+    block_size,
+    limit.ceil_div(2),
+  )
   if copies.all(move => move.is_vertical()) { return draft.steps }
 
   compare_moved(edit draft.tile_rows, frames, draft.scrolls, copies)

@@ -3,6 +3,7 @@
 
 import parallel
 import ./bands { Band, fits, grown_band }
+import ./blocks { BlockSize, widened }
 import ./costs { Costs }
 import ./damage { TileRow, tile_size }
 import ./edges { fitted_to_pane }
@@ -25,6 +26,7 @@ pub fn find_scrolls(
   take matches: List<Match>,
   uploads: [Rect],
   costs: Costs,
+  block_size: BlockSize,
   limit: Extent,
 ) -> List<Move> {
   proved require tile_rows.size == frames.layout.height.ceil_div(tile_size)
@@ -58,7 +60,7 @@ pub fn find_scrolls(
     // A large band may not pay where a smaller one would, so the search goes on. But they come in
     // order of their gain, and once that's worth less than a step, the rest are unlikely to pay.
     left_wrong = spoiled + i128(band.wrong_strips(tile_rows)) * tile_size
-    if pays(scroll, left_wrong, uploads, costs) {
+    if pays(scroll, widened(scroll.to, block_size, frames.layout), left_wrong, uploads, costs) {
       scrolls.insert(place, scroll)
     } else if i128(gain) * tile_size * costs.per_uploaded_pixel <= costs.per_scroll {
       break
@@ -71,15 +73,16 @@ pub fn find_scrolls(
   scrolls
 }
 
-// Whether a scroll should save more than it costs. It spares the uploads their pixels inside it,
-// less those that it leaves wrong, and does away with any upload that's wholly inside it.
-fn pays(scroll: Move, left_wrong: i128, uploads: [Rect], costs: Costs) -> Bool {
+// Whether a scroll should save more than it costs. It spares the uploads their pixels inside the
+// blocks that it reaches, less those that it leaves wrong, and does away with any upload that's
+// wholly inside those blocks.
+fn pays(scroll: Move, blocks: Rect, left_wrong: i128, uploads: [Rect], costs: Costs) -> Bool {
   proved require uploads.size <= max_extent, left_wrong.abs() <= 1 << 71
   claim never panics
 
-  covered = scroll.to.total_overlap(uploads)
+  covered = blocks.total_overlap(uploads)
   prove 0 <= covered <= 1 << 93
-  dropped = i128(uploads.count(area => scroll.to.contains(area)))
+  dropped = i128(uploads.count(area => blocks.contains(area)))
   (covered - left_wrong) * costs.per_uploaded_pixel + dropped * costs.per_upload
     > costs.of_step(copy_step(scroll))
 }

@@ -105,6 +105,20 @@ test "a pane that's one block is uploaded, and not copied" {
   expect either_way(panned, 160) == uploaded
 }
 
+test "a small pane is scrolled if that spares large blocks" {
+  var scene = busy_scene(640, 480, 4)
+  scene.scroll(rect(128, 140, 192, 180), 8)
+  expect either_way(scene, 1) == [upload(128, 140, 192, 180)]
+  expect either_way(scene, 160) == [scroll(rect(128, 140, 192, 172), 148), upload(0, 160, 320, 320)]
+}
+
+test "a pane is moved if that pays, though its blocks stick out on every side" {
+  var scene = busy_scene(640, 480, 4)
+  scene.pan(rect(33, 33, 159, 159), 8, 0)
+  expect planned(scene, 16, true)
+    == [move(rect(33, 33, 151, 159), 41, 33), upload(144, 32, 160, 160)]
+}
+
 test "identical frames give an empty list in blocks" { expect either_way(changed_in([]), 16) == [] }
 
 test "a block size out of range is refused before anything else, even with nothing to plan" {

@@ -16,7 +16,7 @@ pub fn plain_plan(frames: Frames, costs: Costs, limit: Extent, block_size: Int =
 
   uploads = cover(in_blocks(damage, block_size, frames.layout), costs, limit)
   plain = uploads.map(area => upload_step(area))
-  scrolls = find_scrolls(frames, damage, uploads, costs, limit.ceil_div(2))
+  scrolls = find_scrolls(frames, damage, uploads, costs, block_size, limit.ceil_div(2))
   if scrolls.is_empty() { return plain }
 
   var scrolled = scrolls.map(scroll => copy_step(scroll))

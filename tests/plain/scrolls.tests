@@ -3,6 +3,7 @@
 import ../../src/costs { Costs }
 import ../../src/geometry { Extent, Frames, Layout, Rect, bounds }
 import ../../src/steps { Move, copy_step }
+import ./blocks { whole_blocks }
 import ./damage { tile_size }
 import ./matches { Column, Match, Shift, damaged_columns, find_matches, hash_clean_tiles }
 
@@ -16,6 +17,7 @@ pub fn find_scrolls(
   damage: [Rect],
   uploads: [Rect],
   costs: Costs,
+  block_size: Int,
   limit: Extent,
 ) -> List<Move> {
   if costs.of_uploads(uploads) <= costs.per_scroll { return [] }
@@ -34,9 +36,10 @@ pub fn find_scrolls(
     scroll = fitted_to_pane(frames, scroll_of(band, columns, frames.layout))
     (place, spoiled) = best_place(scrolls, scroll)
 
-    covered = scroll.to.total_overlap(uploads)
+    blocks = whole_blocks(scroll.to, block_size, frames.layout)
+    covered = blocks.total_overlap(uploads)
     saved = covered - spoiled - i128(band.wrong_strips(columns, height)) * tile_size
-    dropped = i128(uploads.count(area => scroll.to.contains(area)))
+    dropped = i128(uploads.count(area => blocks.contains(area)))
     saving = saved * costs.per_uploaded_pixel + dropped * costs.per_upload
     if saving > costs.of_step(copy_step(scroll)) {
       scrolls.insert(place, scroll)
