@@ -9,7 +9,7 @@ import ./damage { TileRow, boxes_of, tile_size }
 import ./geometry { Extent, Frames, Layout, Rect, bounds, is_in_range, max_extent }
 import ./panes { Ground, fitted_move, rough_move, widest_move }
 import ./raw { Step }
-import ./scrolls { best_place, max_copies, shifts_to_try }
+import ./scrolls { best_place, credited_area, max_copies, shifts_to_try }
 import ./steps { Move, copy_step, upload_step }
 import ./votes { Tally, Vote, find_votes, leaders }
 
@@ -111,7 +111,7 @@ fn chosen_moves(
     wasted = spoiled + move.to.total_overlap(others.map(earlier => earlier.to))
 
     // As with scrolls, the search goes on after one that doesn't pay, unless it gained very little.
-    if pays(move, widened(move.to, block_size, frames.layout), wasted, steps, costs) {
+    if pays(move, credited_area(move, wasted, block_size, frames.layout), wasted, steps, costs) {
       others.insert(place, move)
       moves = others
       tiles_left -= best.gain
@@ -167,8 +167,8 @@ fn candidate(ground: Ground, tally: Tally, area: Rect) -> Candidate? {
 
 // Whether a move should save more than it costs, though `wasted` pixels don't count. It spares the
 // steps that it overlaps those pixels, but leaves a piece on each side where one sticks out, and
-// each piece is a step. An upload is spared all of the blocks that the move reaches.
-fn pays(move: Move, blocks: Rect, wasted: i128, steps: [Step], costs: Costs) -> Bool {
+// each piece is a step. For an upload, the move counts as filling `credited`.
+fn pays(move: Move, credited: Rect, wasted: i128, steps: [Step], costs: Costs) -> Bool {
   proved require steps.size <= max_extent, every step in steps { is_in_range(step.area()) }
   proved require wasted.abs() <= 1 << 71
   claim never panics
@@ -179,7 +179,7 @@ fn pays(move: Move, blocks: Rect, wasted: i128, steps: [Step], costs: Costs) -> 
 
     area = Rect.from_raw(step.area()) else continue
     (to, per_step, per_pixel) = if step is :upload(_) {
-      (blocks, costs.per_upload, costs.per_uploaded_pixel)
+      (credited, costs.per_upload, costs.per_uploaded_pixel)
     } else {
       (move.to, costs.per_scroll, costs.per_scrolled_pixel)
     }

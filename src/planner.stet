@@ -16,6 +16,7 @@ import ./meaning {
 }
 import ./merge { cover_beside }
 import ./moves { find_moves, uncovered_strips }
+import ./pruning { paying_copies }
 import ./raw { Step }
 import ./scrolls { find_scrolls, max_copies }
 import ./signatures { free_hashes }
@@ -23,8 +24,13 @@ import ./steps { Move, copy_step, upload_step }
 import ./survey { survey }
 
 // The best list without moves. `tile_rows` has what the scrolls leave wrong, whether or not the
-// list uses them.
-pub data Draft { steps: List<Step>, scrolls: List<Move>, tile_rows: List<TileRow> }
+// list uses them, and `uploads` is what would do without any.
+pub data Draft {
+  steps: List<Step>,
+  uploads: List<Rect>,
+  scrolls: List<Move>,
+  tile_rows: List<TileRow>,
+}
 
 spec fn Draft.suits(self, frames: Frames) -> Bool {
   are_exact_rows(@tile_rows, frames, @scrolls)
@@ -46,7 +52,8 @@ pub fn without_moves(frames: Frames, costs: Costs, block_size: BlockSize, limit:
   can_scroll = costs.of_step(upload_step(whole)) > costs.per_scroll
   var tile_rows = survey(frames, can_scroll)
   proof clean_means_finished(tile_rows, frames, [])
-  columns = damaged_columns(tile_rows) else return Draft { steps: [], scrolls: [], tile_rows }
+  columns = damaged_columns(tile_rows)
+    else return Draft { steps: [], uploads: [], scrolls: [], tile_rows }
 
   // Merging takes only one core, so the others start looking for scrolls meanwhile.
   (matches, uploads) = parallel.both_complete(
@@ -57,7 +64,7 @@ pub fn without_moves(frames: Frames, costs: Costs, block_size: BlockSize, limit:
   plain = as_steps(frames, [], uploads)
 
   // A scroll usually brings new rows into view, so half of the list is kept for uploads.
-  scrolls = find_scrolls(
+  found = find_scrolls(
     frames,
     edit tile_rows,
     columns,
@@ -69,11 +76,16 @@ pub fn without_moves(frames: Frames, costs: Costs, block_size: BlockSize, limit:
   )
   free_hashes(edit tile_rows)
 
-  if scrolls.is_empty() { return Draft { steps: plain, scrolls, tile_rows } }
+  if found.is_empty() {
+    return Draft { steps: plain, uploads, scrolls: [], tile_rows }
+  }
 
-  compare_moved(edit tile_rows, frames, [], scrolls)
+  compare_moved(edit tile_rows, frames, [], found)
+  scrolls = pruned(edit tile_rows, frames, found, uploads, costs, block_size, limit)
+  if scrolls.is_empty() { return Draft { steps: plain, uploads, scrolls, tile_rows } }
+
   steps = cheaper(plain, completed(frames, tile_rows, scrolls, costs, block_size, limit), costs)
-  Draft { steps, scrolls, tile_rows }
+  Draft { steps, uploads, scrolls, tile_rows }
 }
 
 // Returns a cheaper list that has a move, or else the draft's.
@@ -92,7 +104,7 @@ pub fn with_moves(
     or (moves_go_sideways(result) and has_copies_first(result, min(max_copies, limit.ceil_div(2))))
   claim result.size <= limit, is_right(result, frames)
 
-  copies = find_moves(
+  found = find_moves(
     frames,
     draft.tile_rows,
     draft.scrolls,
@@ -101,10 +113,41 @@ pub fn with_moves(
     block_size,
     limit.ceil_div(2),
   )
+  if found.all(move => move.is_vertical()) { return draft.steps }
+
+  compare_moved(edit draft.tile_rows, frames, draft.scrolls, found)
+  copies = pruned(edit draft.tile_rows, frames, found, draft.uploads, costs, block_size, limit)
   if copies.all(move => move.is_vertical()) { return draft.steps }
 
-  compare_moved(edit draft.tile_rows, frames, draft.scrolls, copies)
   cheaper(draft.steps, completed(frames, draft.tile_rows, copies, costs, block_size, limit), costs)
+}
+
+// Returns the copies that pay in whole blocks, and changes `tile_rows` to what those leave wrong.
+// `plain` is the uploads that would do without any.
+fn pruned(
+  edit tile_rows: [TileRow],
+  frames: Frames,
+  copies: [Move],
+  plain: [Rect],
+  costs: Costs,
+  block_size: BlockSize,
+  limit: Extent,
+) -> List<Move> {
+  proved require copies.size <= limit.ceil_div(2),
+    every move in copies { move.is_inside(frames.layout) }
+  proved require are_exact_rows(tile_rows, frames, copies),
+    frames.layout.width > 0,
+    frames.layout.height > 0
+  claim are_exact_rows(tile_rows, frames, result)
+  claim result.size <= copies.size, every move in result { copies.has(move) }
+
+  // Without blocks, the search has judged them already. A lone copy is judged with its whole list.
+  if block_size == 1 or copies.size < 2 { return copy copies }
+
+  uploads = uploads_for(tile_rows, frames, copies, costs, block_size, limit - copies.size)
+  kept = paying_copies(copies, uploads, plain, costs, block_size, frames.layout, limit)
+  if kept != copies { compare_moved(edit tile_rows, frames, copies, kept) }
+  kept
 }
 
 spec fn can_be_priced(steps: [Step]) -> Bool {

@@ -60,7 +60,8 @@ pub fn find_scrolls(
     // A large band may not pay where a smaller one would, so the search goes on. But they come in
     // order of their gain, and once that's worth less than a step, the rest are unlikely to pay.
     left_wrong = spoiled + i128(band.wrong_strips(tile_rows)) * tile_size
-    if pays(scroll, widened(scroll.to, block_size, frames.layout), left_wrong, uploads, costs) {
+    credited = credited_area(scroll, spoiled, block_size, frames.layout)
+    if pays(scroll, credited, left_wrong, uploads, costs) {
       scrolls.insert(place, scroll)
     } else if i128(gain) * tile_size * costs.per_uploaded_pixel <= costs.per_scroll {
       break
@@ -73,16 +74,23 @@ pub fn find_scrolls(
   scrolls
 }
 
-// Whether a scroll should save more than it costs. It spares the uploads their pixels inside the
-// blocks that it reaches, less those that it leaves wrong, and does away with any upload that's
-// wholly inside those blocks.
-fn pays(scroll: Move, blocks: Rect, left_wrong: i128, uploads: [Rect], costs: Costs) -> Bool {
+// Where a copy may spare the uploads: in all of the blocks that it reaches. But one that clashes
+// with the other copies in some pixels costs whole blocks too, so it's credited with only its own.
+pub fn credited_area(move: Move, clashing: i128, block_size: BlockSize, layout: Layout) -> Rect {
+  proved require layout.contains(move.to)
+
+  if clashing > 0 { move.to } else { widened(move.to, block_size, layout) }
+}
+
+// Whether a scroll should save more than it costs. It spares the uploads their pixels inside
+// `credited`, less those that it leaves wrong, and does away with any upload that's wholly inside.
+fn pays(scroll: Move, credited: Rect, left_wrong: i128, uploads: [Rect], costs: Costs) -> Bool {
   proved require uploads.size <= max_extent, left_wrong.abs() <= 1 << 71
   claim never panics
 
-  covered = blocks.total_overlap(uploads)
+  covered = credited.total_overlap(uploads)
   prove 0 <= covered <= 1 << 93
-  dropped = i128(uploads.count(area => blocks.contains(area)))
+  dropped = i128(uploads.count(area => credited.contains(area)))
   (covered - left_wrong) * costs.per_uploaded_pixel + dropped * costs.per_upload
     > costs.of_step(copy_step(scroll))
 }

@@ -105,6 +105,56 @@ test "a pane that's one block is uploaded, and not copied" {
   expect either_way(panned, 160) == uploaded
 }
 
+test "a pane that's one block isn't copied along with a larger one that is" {
+  var scene = busy_scene(640, 480, 4)
+  (large, small) = (each(0, 8), each(0, 8))  // Each goes up, or else as far to the left.
+  scene.pan(rect(320, 0, 640, 480), large, 8 - large)
+  scene.pan(rect(0, 160, 160, 320), small, 8 - small, 98)
+  expect planned(scene, 1, true).count(step => step is not :upload(_)) == 2
+
+  steps = planned(scene, 160, true)
+  expect steps.size == 3 and steps.has(upload(0, 160, 160, 320))
+  if large == 0 {
+    expect steps[0] == scroll(rect(320, 0, 640, 472), 8) and steps == planned(scene, 160, false)
+  } else {
+    expect steps[0] == move(rect(320, 0, 632, 480), 328, 0)
+  }
+}
+
+test "a pane isn't copied if a caret in it has its other block uploaded anyway" {
+  var scene = busy_scene(640, 480, 4)
+  scene.scroll(rect(320, 0, 640, 480), 8)
+  scene.scroll(rect(0, 0, 160, 320), 20, 98)
+  expect either_way(scene, 160).has(scroll(rect(0, 0, 160, 300), 20))
+
+  scene.scribble(rect(70, 50, 72, 66), 5)
+  expect either_way(scene, 160)
+    == [scroll(rect(320, 0, 640, 472), 8), upload(0, 0, 160, 320), upload(320, 320, 640, 480)]
+}
+
+test "two scrolls are kept if it takes both to spare a block" {
+  var scene = busy_scene(640, 480, 4)
+  scene.scroll(rect(0, 0, 80, 480), 8)
+  scene.scroll(rect(80, 0, 160, 480), 20, 98)
+  steps = either_way(scene, 160)
+  expect steps.size == 3 and steps[2] == upload(0, 320, 160, 480)
+}
+
+test "a few rows that match by chance aren't copied at the expense of a pane's scroll" {
+  var scene = busy_scene(640, 480)
+  scene.scroll(rect(0, 0, 640, 480), 48)
+
+  // The last row of blocks is as it was, but for 12 rows. Copying those would spare it, and spoil
+  // what the scroll reads for two others.
+  stride = scene.layout.stride
+  for y in 448..480 {
+    from = if 458 <= y < 470 { y - 400 } else { y }
+    scene.after[y * stride..][..640].copy_from(scene.before[from * stride..][..640])
+  }
+
+  expect either_way(scene, 32) == [scroll(rect(0, 0, 640, 432), 48), upload(0, 416, 640, 480)]
+}
+
 test "a small pane is scrolled if that spares large blocks" {
   var scene = busy_scene(640, 480, 4)
   scene.scroll(rect(128, 140, 192, 180), 8)

@@ -1,7 +1,12 @@
-// The plain version of src/blocks.stet.
+// The plain version of src/blocks.stet and src/pruning.stet.
 
-import ../../src/geometry { Rect }
+import ../../src/costs { Costs }
+import ../../src/geometry { Frames, Rect }
 import ../../src/raw { Layout }
+import ../../src/steps { Move, copy_step, upload_step }
+import ../model { plain_cost }
+import ./damage { find_damage }
+import ./merge { cover }
 
 // Moves each side outward, until it's on a multiple of the block size or the frame's edge.
 pub fn whole_blocks(area: Rect, block_size: Int, layout: Layout) -> Rect {
@@ -15,4 +20,36 @@ pub fn whole_blocks(area: Rect, block_size: Int, layout: Layout) -> Rect {
 
 pub fn in_blocks(areas: [Rect], block_size: Int, layout: Layout) -> List<Rect> {
   areas.map(area => whole_blocks(area, block_size, layout))
+}
+
+// From the last scroll to the first, drops each one if the list is no dearer with uploads in its
+// place. `plain` is the uploads that would do without any scrolls.
+pub fn paying_scrolls(
+  frames: Frames,
+  scrolls: [Move],
+  plain: [Rect],
+  costs: Costs,
+  block_size: Int,
+  limit: Int,
+) -> List<Move> {
+  left_over = in_blocks(find_damage(frames, scrolls), block_size, frames.layout)
+  var kept = copy scrolls, uploads = cover(left_over, costs, limit - scrolls.size)
+  for scroll in scrolls.reversed() {
+    others = kept.filter(other => other != scroll)
+    blocks = whole_blocks(scroll.to, block_size, frames.layout)
+    more =
+      cover(uploads + plain.filter_map(area => area.clipped(blocks)), costs, limit - others.size)
+    if list_cost(others, more, costs) <= list_cost(kept, uploads, costs) {
+      (kept, uploads) = (others, more)
+    }
+  }
+
+  kept
+}
+
+fn list_cost(scrolls: [Move], uploads: [Rect], costs: Costs) -> Int {
+  plain_cost(
+    scrolls.map(scroll => copy_step(scroll)) + uploads.map(area => upload_step(area)),
+    costs,
+  )
 }

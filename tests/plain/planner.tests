@@ -5,7 +5,7 @@ import ../../src/costs { Costs }
 import ../../src/geometry { Extent, Frames }
 import ../../src/raw { Step }
 import ../../src/steps { copy_step, upload_step }
-import ./blocks { in_blocks }
+import ./blocks { in_blocks, paying_scrolls }
 import ./damage { find_damage }
 import ./merge { cover }
 import ./scrolls { find_scrolls }
@@ -16,7 +16,11 @@ pub fn plain_plan(frames: Frames, costs: Costs, limit: Extent, block_size: Int =
 
   uploads = cover(in_blocks(damage, block_size, frames.layout), costs, limit)
   plain = uploads.map(area => upload_step(area))
-  scrolls = find_scrolls(frames, damage, uploads, costs, block_size, limit.ceil_div(2))
+  var scrolls = find_scrolls(frames, damage, uploads, costs, block_size, limit.ceil_div(2))
+  if block_size > 1 and scrolls.size > 1 {
+    scrolls = paying_scrolls(frames, scrolls, uploads, costs, block_size, limit)
+  }
+
   if scrolls.is_empty() { return plain }
 
   var scrolled = scrolls.map(scroll => copy_step(scroll))

@@ -36,10 +36,10 @@ pub fn find_scrolls(
     scroll = fitted_to_pane(frames, scroll_of(band, columns, frames.layout))
     (place, spoiled) = best_place(scrolls, scroll)
 
-    blocks = whole_blocks(scroll.to, block_size, frames.layout)
-    covered = blocks.total_overlap(uploads)
+    credited = whole_blocks(scroll.to, if spoiled > 0 { 1 } else { block_size }, frames.layout)
+    covered = credited.total_overlap(uploads)
     saved = covered - spoiled - i128(band.wrong_strips(columns, height)) * tile_size
-    dropped = i128(uploads.count(area => blocks.contains(area)))
+    dropped = i128(uploads.count(area => credited.contains(area)))
     saving = saved * costs.per_uploaded_pixel + dropped * costs.per_upload
     if saving > costs.of_step(copy_step(scroll)) {
       scrolls.insert(place, scroll)
