@@ -14,5 +14,9 @@ done
 "$out/pans" 1000 700 0 1999
 "$out/pans" 1920 1080 0 499
 "$out/pans" 3840 2160 0 49
+for block_size in 10 16 64; do
+  "$out/pans" 640 480 0 2999 $block_size
+  "$out/pans" 1920 1080 0 199 $block_size
+done
 "$out/moves" 3840 2160 3300 2000 25
 "$out/moves" 7680 4320 7680 4320 1

@@ -43,6 +43,7 @@ END
 
 "$out/pans" 640 480 0 399
 "$out/pans" 1920 1080 0 19
+for block_size in 10 16 64; do "$out/pans" 640 480 0 99 $block_size; done
 
 # Each of these scenes once cost too much.
 for scene in 1215 8340; do "$out/pans" 640 480 $scene $scene; done
@@ -70,3 +71,11 @@ grep -x 'lists 1d24fd0d' "$out/checks.txt"
 grep -x 'lists 11f0ddc9' "$out/load.txt"
 "$out/threads" moves > "$out/threads.txt"
 grep -x 'lists c05fe66d' "$out/threads.txt"
+
+# The same for blocks, whose plain version is compared in tests/blocks.tests.
+"$out/checks" 1500 260 no-moves blocks > "$out/checks.txt"
+grep -x 'lists 014947a1' "$out/checks.txt"
+"$out/checks" 400 1000 moves blocks > "$out/checks.txt"
+grep -x 'lists 84324b10' "$out/checks.txt"
+"$out/load" 100 moves 16 > "$out/load.txt"
+grep -x 'lists e237bbbe' "$out/load.txt"

@@ -1,12 +1,13 @@
 // Tests the built library from C: random windows on several threads at once, and bad calls.
 // Arguments give the number of windows for each thread, and their largest side. With a third, `moves`,
-// areas go sideways too and moves are asked for. It prints a hash of the lists.
+// areas go sideways too and moves are asked for. With a fourth, `blocks`, each window is planned in blocks
+// of some size. It prints a hash of the lists.
 #include <pthread.h>
 #include "rules.h"
 
 enum { THREADS = 4 };
 static int windows_per_thread = 1500, max_side = 260;
-static bool wants_moves;
+static bool wants_moves, has_blocks;
 
 static repaint_Rect any_area(uint32_t *seed, repaint_Layout layout) {
   // Areas reach the window's edges often, as panes do.
@@ -74,8 +75,10 @@ static bool has_move(repaint_StepList steps) {
 }
 
 // Asking for moves has to give a cheaper list that has one, or else the list that's given without asking.
-static repaint_StepList asked_again(const Frames *frames, repaint_Costs costs, uint64_t capacity, repaint_StepList unasked) {
-  repaint_StepList steps = planned_with_moves(frames, costs, capacity);
+static repaint_StepList asked_again(const Frames *frames, repaint_Costs costs, uint64_t capacity, int64_t block_size,
+                                    repaint_StepList unasked) {
+  repaint_StepList steps = has_blocks ? planned_in_blocks(frames, costs, capacity, block_size, true)
+                                      : planned_with_moves(frames, costs, capacity);
   check_rules(frames, costs, capacity, steps);
   EXPECT(has_move(steps) ? cost_of(steps, costs) < cost_of(unasked, costs) : digested(0, steps) == digested(0, unasked));
   repaint_drop_StepList(&unasked);
@@ -85,6 +88,7 @@ static repaint_StepList asked_again(const Frames *frames, repaint_Costs costs, u
 static void *try_random_windows(void *first_seed) {
   static const uint32_t step_prices[] = {0, 50, 2000, 40960, UINT32_MAX}, pixel_prices[] = {10, 10, 1, 0, UINT32_MAX};
   static const uint64_t capacities[] = {1, 2, 3, 5, 16, 100, UINT64_MAX};
+  static const int64_t block_sizes[] = {2, 7, 10, 16, 16, 32, 48, 160, INT32_MAX};
   uint32_t seed = (uintptr_t)first_seed, digest = 0;
   int copied = 0;
   for (int n = 0; n < windows_per_thread; n++) {
@@ -95,11 +99,13 @@ static void *try_random_windows(void *first_seed) {
     costs.per_scroll = step_prices[below(&seed, 5)];
     costs.per_scrolled_pixel = pixel_prices[2 + below(&seed, 3)];
     uint64_t capacity = capacities[below(&seed, 7)];
+    int64_t block_size = has_blocks ? block_sizes[below(&seed, 9)] : 1;
 
-    repaint_StepList steps = planned(&frames, costs, capacity);
+    repaint_StepList steps = has_blocks ? planned_in_blocks(&frames, costs, capacity, block_size, false)
+                                        : planned(&frames, costs, capacity);
     check_rules(&frames, costs, capacity, steps);
     EXPECT(!has_move(steps));
-    if (wants_moves) steps = asked_again(&frames, costs, capacity, steps);
+    if (wants_moves) steps = asked_again(&frames, costs, capacity, block_size, steps);
     digest = digested(digest, steps);
     copied += wants_moves ? has_move(steps) : steps.size > 0 && steps.data[0].kind == repaint_Step_scroll;
     repaint_drop_StepList(&steps);
@@ -151,6 +157,7 @@ int main(int argument_count, char **arguments) {
   if (argument_count > 1) windows_per_thread = atoi(arguments[1]);
   if (argument_count > 2) max_side = atoi(arguments[2]);
   wants_moves = argument_count > 3 && strcmp(arguments[3], "moves") == 0;
+  has_blocks = argument_count > 4 && strcmp(arguments[4], "blocks") == 0;
   try_bad_calls();
 
   pthread_t threads[THREADS];

@@ -1,6 +1,6 @@
 // Plans and applies successive frames of a desktop window, at 4K and then at 1080p, and times the two
 // calls. An argument gives the number of frames at each size, and a second one, `moves`, asks for moves.
-// The last line is a hash of all the lists.
+// A third gives a block size, and then the second may be `no-moves`. The last line is a hash of all the lists.
 #include "desktop.h"
 
 enum { CAPACITY = 16 };
@@ -11,6 +11,12 @@ static const char *const names[CHANGE_COUNT] = {
 
 static uint32_t digest;
 static Planner *planner = planned;
+static int64_t block_size;
+static bool wants_moves;
+
+static repaint_StepList planned_in_given_blocks(const Frames *frames, repaint_Costs costs, uint64_t capacity) {
+  return planned_in_blocks(frames, costs, capacity, block_size, wants_moves);
+}
 
 // Returns the time that the library took.
 static double run(int width, int height, int frame_count) {
@@ -54,7 +60,9 @@ static double run(int width, int height, int frame_count) {
 
 int main(int argument_count, char **arguments) {
   int frame_count = argument_count > 1 ? atoi(arguments[1]) : 600;
-  if (argument_count > 2 && strcmp(arguments[2], "moves") == 0) planner = planned_with_moves;
+  wants_moves = argument_count > 2 && strcmp(arguments[2], "moves") == 0;
+  if (wants_moves) planner = planned_with_moves;
+  if (argument_count > 3) block_size = atoi(arguments[3]), planner = planned_in_given_blocks;
   double large_ms = run(3840, 2160, frame_count), small_ms = run(1920, 1080, frame_count);
   printf("%.0f ms in all: %.0f at 4K and %.0f at 1080p\n", large_ms + small_ms, large_ms, small_ms);
   printf("lists %08x\n", digest);

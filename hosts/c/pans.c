@@ -1,6 +1,7 @@
 // Pans panes and drags dialogs of text, numbers and photographs, and compares each list with the one
 // that the application would write itself. Arguments give the window's width and height, and the
-// numbers of the first and last scenes. The last line is a hash of all the lists.
+// numbers of the first and last scenes. A fifth gives a block size, to which the application widens its own
+// uploads. The last line is a hash of all the lists.
 #include "documents.h"
 
 enum { CAPACITY = 16, MIN_SIDE = 256, SCROLL_BAR = 14 };
@@ -18,7 +19,30 @@ static Document any_document(uint32_t *seed, Look look) {
   return document;
 }
 
-static int64_t upload_cost(int64_t width, int64_t height) { return width && height ? 40960 + 10 * width * height : 0; }
+static int window_width, window_height, block_size = 1;
+
+// How many rows or columns there are in the blocks that hold these.
+static int64_t widened(int64_t start, int64_t end, int64_t limit) {
+  end = (end + block_size - 1) / block_size * block_size;
+  return (end < limit ? end : limit) - start / block_size * block_size;
+}
+
+static int64_t upload_cost(repaint_Rect area) {
+  if (area.left == area.right || area.top == area.bottom) return 0;
+  return 40960 + 10 * widened(area.left, area.right, window_width) * widened(area.top, area.bottom, window_height);
+}
+
+// The cost of uploading what's uncovered when an area's contents go so far left and up.
+static int64_t uncovered_cost(repaint_Rect area, int across, int down) {
+  if (abs(across) >= area.right - area.left || abs(down) >= area.bottom - area.top) return upload_cost(area);
+
+  repaint_Rect rows = area, columns = area;
+  if (down > 0) rows.top = columns.bottom = area.bottom - down;
+  else rows.bottom = columns.top = area.top - down;
+  if (across > 0) columns.left = area.right - across;
+  else columns.right = area.left - across;
+  return upload_cost(rows) + upload_cost(columns);
+}
 
 // Short distances are the common ones. A quarter are 0, and another quarter go as far as they may.
 static int any_distance(uint32_t *seed, int most) {
@@ -34,7 +58,7 @@ static int64_t add_detail(uint32_t *seed, Frames *frames, repaint_Rect pane, int
   if (kind == 1) {
     int64_t x = pane.left + below(seed, pane.right - pane.left - 2), y = pane.top + below(seed, height - line);
     fill(below(seed, 2) ? frames->before : frames->after, frames->layout, (repaint_Rect){x, y, x + 2, y + line}, 0);
-    return upload_cost(2, line);
+    return upload_cost((repaint_Rect){x, y, x + 2, y + line});
   }
 
   if (kind != 2 || !has_scroll_bar) return 0;
@@ -42,7 +66,7 @@ static int64_t add_detail(uint32_t *seed, Frames *frames, repaint_Rect pane, int
   repaint_Rect thumb = {pane.right, y, pane.right + SCROLL_BAR, y + 60};
   fill(frames->before, frames->layout, thumb, 0x808080);
   fill(frames->after, frames->layout, (repaint_Rect){thumb.left, y + slide, thumb.right, y + slide + 60}, 0x808080);
-  return upload_cost(SCROLL_BAR, slide + 60);
+  return upload_cost((repaint_Rect){thumb.left, y, thumb.right, y + slide + 60});
 }
 
 // Shifts another document in the space left of the pane, if there's room. It often goes as far up or down as
@@ -56,8 +80,7 @@ static int64_t add_sidebar(uint32_t *seed, Frames *frames, repaint_Rect pane, in
   repaint_Rect sidebar = {0, pane.top, width, pane.bottom};
   draw(frames->before, frames->layout, sidebar, &document, 0, 5000);
   draw(frames->after, frames->layout, sidebar, &document, across, 5000 + down);
-  return 40960 + (width - across) * (height - abs(down)) + upload_cost(width, abs(down)) +
-         upload_cost(across, height - abs(down));
+  return 40960 + (width - across) * (height - abs(down)) + uncovered_cost(sidebar, across, down);
 }
 
 // Draws one frame after the other, and returns the cost of the application's own list.
@@ -87,9 +110,8 @@ static int64_t draw_pan(uint32_t *seed, Frames *frames, const Document *document
   draw(frames->after, layout, pane, document, is_dialog ? x : x + across, is_dialog ? y : y + down);
 
   int64_t kept_width = width - abs(across), kept_height = height - abs(down);
-  if (kept_width <= 0 || kept_height <= 0) kept_width = kept_height = 0;
   int64_t cost = 40960 + (is_dialog ? width * height : kept_width * kept_height);
-  cost += upload_cost(width, height - kept_height) + upload_cost(width - kept_width, kept_height);
+  cost += uncovered_cost((repaint_Rect){left, top, left + width, top + height}, across, down);
   cost += add_detail(seed, frames, pane, document->line, !is_dialog);
   return has_sidebar && !is_dialog ? cost + add_sidebar(seed, frames, pane, down) : cost;
 }
@@ -97,7 +119,8 @@ static int64_t draw_pan(uint32_t *seed, Frames *frames, const Document *document
 static uint32_t digest;
 
 // Returns the planned list's cost, as a multiple of the application's own.
-static double try_scene(uint32_t number, int width, int height, Look look) {
+static double try_scene(uint32_t number, Look look) {
+  int width = window_width, height = window_height;
   uint32_t state = number << 12, *seed = &state;
   int pixel_size = below(seed, 2) ? 4 : 1 + below(seed, 4);
   repaint_Layout layout = {width, height, pixel_size, width * pixel_size + maybe_below(seed, 9)};
@@ -110,7 +133,8 @@ static double try_scene(uint32_t number, int width, int height, Look look) {
   int64_t own_cost = draw_pan(seed, &frames, &document, below(seed, 2), number / LOOK_COUNT % 2);
 
   repaint_Costs costs = repaint_default_costs();
-  repaint_StepList steps = planned_with_moves(&frames, costs, CAPACITY);
+  repaint_StepList steps = block_size == 1 ? planned_with_moves(&frames, costs, CAPACITY)
+                                           : planned_in_blocks(&frames, costs, CAPACITY, block_size, true);
   check_rules(&frames, costs, CAPACITY, steps);
   digest = digested(digest, steps);
   double ratio = (double)cost_of(steps, costs) / own_cost;
@@ -123,11 +147,13 @@ static double try_scene(uint32_t number, int width, int height, Look look) {
 }
 
 int main(int argument_count, char **arguments) {
-  EXPECT(argument_count == 5);
-  int width = atoi(arguments[1]), height = atoi(arguments[2]), first = atoi(arguments[3]), last = atoi(arguments[4]);
+  EXPECT(argument_count == 5 || argument_count == 6);
+  window_width = atoi(arguments[1]), window_height = atoi(arguments[2]);
+  int first = atoi(arguments[3]), last = atoi(arguments[4]);
+  if (argument_count == 6) block_size = atoi(arguments[5]);
   double total = 0, worst = 0;
   for (int number = first; number <= last; number++) {
-    double ratio = try_scene(number, width, height, number % LOOK_COUNT);
+    double ratio = try_scene(number, number % LOOK_COUNT);
     total += ratio;
     if (ratio > worst) worst = ratio;
   }

@@ -227,6 +227,18 @@ static repaint_Step any_step(uint32_t *seed, int64_t width, int64_t height) {
   return kind == 1 ? copy(left, top, right, bottom, from_top) : move(left, top, right, bottom, from_left, from_top);
 }
 
+// How planning in blocks ends.
+static int planning_in_blocks(repaint_Bytes before, repaint_Bytes after, repaint_Layout layout, uint64_t capacity,
+                              int64_t block_size, bool wants_moves) {
+  repaint_Costs costs = repaint_default_costs();
+  repaint_StepListOrProblem plan = repaint_plan_in_blocks(before, after, &layout, &costs, capacity, block_size, wants_moves);
+  if (plan.kind != repaint_StepListOrProblem_ok) return plan.failed;
+
+  for (size_t i = 0; i < plan.ok.size; i++) EXPECT(fits(plan.ok.data[i], layout) && !is_empty(plan.ok.data[i]));
+  repaint_drop_StepList(&plan.ok);
+  return OK;
+}
+
 // Plans and applies in a small window, with some of the numbers gone wrong. Returns how applying ended.
 static int try_any_numbers(uint32_t *seed) {
   int64_t width = below(seed, 6), height = below(seed, 6), pixel_size = 1 + below(seed, 4);
@@ -245,9 +257,14 @@ static int try_any_numbers(uint32_t *seed) {
   repaint_StepList plan;
   uint64_t capacity = below(seed, 3);
   bool lacks_capacity = ending == OK && capacity == 0 && layout.width > 0 && layout.height > 0;
-  EXPECT(planning(before, after, layout, capacity, &plan) == (lacks_capacity ? repaint_Problem_no_capacity : ending));
+  int plan_ending = lacks_capacity ? repaint_Problem_no_capacity : ending;
+  EXPECT(planning(before, after, layout, capacity, &plan) == plan_ending);
   for (size_t i = 0; i < plan.size; i++) EXPECT(fits(plan.data[i], layout) && !is_empty(plan.data[i]));
   repaint_drop_StepList(&plan);
+
+  int64_t block_size = any_number(seed, 1, 7);
+  if (block_size < 1 || block_size > INT32_MAX) plan_ending = repaint_Problem_bad_layout;
+  EXPECT(planning_in_blocks(before, after, layout, capacity, block_size, below(seed, 2)) == plan_ending);
 
   repaint_Step steps[3];
   size_t count = below(seed, 4);

@@ -66,6 +66,22 @@ static inline repaint_StepList planned_with_moves(const Frames *frames, repaint_
   return plan.ok;
 }
 
+// It also checks that the uploads are whole blocks, but for those at the frame's edge.
+static inline repaint_StepList planned_in_blocks(const Frames *frames, repaint_Costs costs, uint64_t capacity,
+                                                 int64_t block_size, bool wants_moves) {
+  repaint_Bytes before = {frames->before, frames->size}, after = {frames->after, frames->size};
+  repaint_StepListOrProblem plan =
+      repaint_plan_in_blocks(before, after, &frames->layout, &costs, capacity, block_size, wants_moves);
+  EXPECT(plan.kind == repaint_StepListOrProblem_ok);
+  for (size_t i = 0; i < plan.ok.size; i++) {
+    if (plan.ok.data[i].kind != repaint_Step_upload) continue;
+    repaint_Rect area = plan.ok.data[i].upload;
+    EXPECT(area.left % block_size == 0 && (area.right % block_size == 0 || area.right == frames->layout.width));
+    EXPECT(area.top % block_size == 0 && (area.bottom % block_size == 0 || area.bottom == frames->layout.height));
+  }
+  return plan.ok;
+}
+
 static inline void apply_to(uint8_t *buffer, const Frames *frames, repaint_StepList steps) {
   repaint_NothingOrProblem applied =
       repaint_apply((repaint_MutableBytes){buffer, frames->size}, (repaint_Bytes){frames->after, frames->size},
