@@ -1,7 +1,8 @@
 // The rules that take several calls to state. Those about pixels name only the buffers' own bytes,
 // so they don't depend on what src/meaning.stet says that a list means.
 
-import ./repaint { apply, plan, plan_with_moves }
+import ./repaint { apply, plan, plan_in_blocks, plan_with_moves }
+import ./src/blocks { BlockSize }
 import ./src/costs { Costs }
 import ./src/geometry { Layout }
 import ./src/meaning { byte_at, cost_of, has_move }
@@ -15,6 +16,7 @@ pub fn plan_and_apply(
   layout: Layout,
   costs: Costs,
   capacity: u64,
+  block_size: BlockSize?,
   wants_moves: Bool,
 ) {
   spec row_size = layout.width * layout.bytes_per_pixel
@@ -30,7 +32,9 @@ pub fn plan_and_apply(
       == if at < frame_size and at % stride < row_size { after[at] } else { old buffer[at] }
   }
 
-  steps = if wants_moves {
+  steps = if block_size is some(size) {
+    plan_in_blocks(buffer, after, layout, costs, capacity, size, wants_moves)
+  } else if wants_moves {
     plan_with_moves(buffer, after, layout, costs, capacity)
   } else {
     plan(buffer, after, layout, costs, capacity)
@@ -69,6 +73,73 @@ pub fn plan_both_ways(
     plan(before, after, layout, costs, capacity),
     plan_with_moves(before, after, layout, costs, capacity),
   )
+}
+
+// The same holds at any one block size.
+pub fn plan_both_ways_in_blocks(
+  before: [u8],
+  after: [u8],
+  layout: raw.Layout,
+  costs: Costs,
+  capacity: u64,
+  block_size: Int,
+) -> (List<Step>, List<Step>) {
+  claim if succeeds {
+    (unasked, asked) = result
+    not has_move(unasked)
+      and if has_move(asked) {
+        cost_of(asked, costs) < cost_of(unasked, costs)
+      } else {
+        asked == unasked
+      }
+  }
+
+  (
+    plan_in_blocks(before, after, layout, costs, capacity, block_size, false),
+    plan_in_blocks(before, after, layout, costs, capacity, block_size, true),
+  )
+}
+
+// A block size of 1 gives the list that's given with none.
+pub fn plan_in_single_pixels(
+  before: [u8],
+  after: [u8],
+  layout: raw.Layout,
+  costs: Costs,
+  capacity: u64,
+  wants_moves: Bool,
+) -> (List<Step>, List<Step>) {
+  claim if succeeds { result.0 == result.1 }
+
+  without_blocks = if wants_moves {
+    plan_with_moves(before, after, layout, costs, capacity)
+  } else {
+    plan(before, after, layout, costs, capacity)
+  }
+
+  (without_blocks, plan_in_blocks(before, after, layout, costs, capacity, 1, wants_moves))
+}
+
+// If the frame is a whole number of blocks, an encoder is never given a part of one.
+pub fn plan_for_encoder(
+  before: [u8],
+  after: [u8],
+  layout: raw.Layout,
+  costs: Costs,
+  capacity: u64,
+  block_size: BlockSize,
+  wants_moves: Bool,
+) -> List<Step> {
+  proved require layout.width % block_size == 0, layout.height % block_size == 0
+  claim if succeeds {
+    every step in result {
+      if step is :upload(area) {
+        every side in [area.left, area.top, area.right, area.bottom] { side % block_size == 0 }
+      }
+    }
+  }
+
+  plan_in_blocks(before, after, layout, costs, capacity, block_size, wants_moves)
 }
 
 // A move fills its rectangle with what its source held before, and changes no other byte.

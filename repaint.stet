@@ -7,7 +7,7 @@ import ./src/damage { damaged_columns }
 import ./src/geometry { Extent, Frames, Layout, Rect, max_extent }
 import ./src/meaning {
   byte_after, byte_at, cost_of, has_copies_first, has_move, has_pixels, has_room, has_scrolls_first,
-  makes_sense, moves_go_sideways, stays_inside,
+  has_whole_uploads, makes_sense, moves_go_sideways, stays_inside,
 }
 import ./src/planner { with_moves, without_moves }
 import ./src/raw { Step }
@@ -169,6 +169,8 @@ export fn plan_in_blocks(
   claim if succeeds {
     moves_go_sideways(result) and (wants_moves or not has_move(result))
   }
+
+  claim if succeeds { has_whole_uploads(result, block_size, layout) }
 
   // Identical frames give an empty list, and any that fit the layout give some list.
   spec is_block_size = 1 <= block_size <= 2_147_483_647

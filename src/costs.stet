@@ -32,7 +32,7 @@ pub fn Costs.of_step(self, step: Step) -> i128 {
 pub fn Costs.of_steps(self, steps: [Step]) -> i128 {
   require steps.size <= max_extent
   proved require every step in steps { is_in_range(step.area()) }
-  claim result == cost_of(steps, self)
+  claim result == cost_of(steps, self), result >= 0
 
   var total: i128 = 0
   for at, step in steps {

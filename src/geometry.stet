@@ -1,6 +1,6 @@
 // Rectangles, and where a frame's pixels lie in its buffer.
 
-import ./meaning { lie_within }
+import ./meaning { lie_within, stay_whole }
 import ./raw
 
 pub const max_extent = 0x7fff_ffff
@@ -122,6 +122,8 @@ pub fn bounds(areas: [Rect]) -> Rect? {
   claim every outer: Rect {
     if result is some(box) and lie_within(areas, outer) { outer.contains(box) }
   }
+
+  claim if result is some(box) { stay_whole([box], areas) }
 
   var all = try areas.first()
   for area in areas { all = all.joined(area) }

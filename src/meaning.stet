@@ -123,6 +123,32 @@ pub spec fn moves_go_sideways(steps: [Step]) -> Bool {
   }
 }
 
+// Whether each side is on a multiple of the block size, or is the frame's right or bottom edge.
+pub spec fn is_whole(area: raw.Rect, block_size: Int, layout: Layout) -> Bool {
+  block_size > 0
+    and area.left % block_size == 0
+    and area.top % block_size == 0
+    and (area.right % block_size == 0 or area.right == layout.width)
+    and (area.bottom % block_size == 0 or area.bottom == layout.height)
+}
+
+pub spec fn are_whole(areas: [Rect], block_size: Int, layout: Layout) -> Bool {
+  every area in areas { is_whole(area.to_raw(), block_size, layout) }
+}
+
+// Whether the areas are whole blocks, in any size and frame for which the boxes are.
+pub spec fn stay_whole(areas: [Rect], boxes: [Rect]) -> Bool {
+  every block_size: Int, layout: Layout {
+    if are_whole(boxes, block_size, layout) { are_whole(areas, block_size, layout) }
+  }
+}
+
+pub spec fn has_whole_uploads(steps: [Step], block_size: Int, layout: Layout) -> Bool {
+  every step in steps {
+    if step is :upload(area) { is_whole(area, block_size, layout) }
+  }
+}
+
 pub spec fn covers(areas: [Rect], layout: Layout, column: Int, y: Int) -> Bool {
   any area in areas { holds(area, layout, column, y) }
 }

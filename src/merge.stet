@@ -2,7 +2,7 @@
 
 import ./costs { Costs }
 import ./geometry { Extent, Rect, bounds, max_extent }
-import ./meaning { cost_of_step, cost_of_uploads, enclose, lie_within }
+import ./meaning { cost_of_step, cost_of_uploads, enclose, lie_within, stay_whole }
 import ./nearest { Sieve, waste }
 import ./steps { upload_step }
 
@@ -14,7 +14,10 @@ const few = 64
 pub fn cover(damage: [Rect], costs: Costs, limit: Extent) -> List<Rect> {
   require limit > 0
   claim never panics
-  claim result.size <= limit, enclose(result, damage), stay_within(result, damage)
+  claim result.size <= limit,
+    enclose(result, damage),
+    stay_within(result, damage),
+    stay_whole(result, damage)
   claim if bounds(damage) is some(box) {
     cost_of_uploads(result, costs) <= cost_of_step(upload_step(box), costs)
   } else {
@@ -35,7 +38,10 @@ pub fn cover(damage: [Rect], costs: Costs, limit: Extent) -> List<Rect> {
 pub fn cover_beside(damage: [Rect], strips: [Rect], costs: Costs, limit: Extent) -> List<Rect> {
   require limit > 0
   claim never panics
-  claim result.size <= limit, enclose(result, damage), stay_within(result, damage)
+  claim result.size <= limit,
+    enclose(result, damage),
+    stay_within(result, damage),
+    stay_whole(result, damage)
   claim if bounds(damage) is some(box) {
     cost_of_uploads(result, costs) <= cost_of_step(upload_step(box), costs)
   } else {
@@ -47,7 +53,7 @@ pub fn cover_beside(damage: [Rect], strips: [Rect], costs: Costs, limit: Extent)
 
   var boxes = copy damage
   for strip in strips {
-    invariant enclose(boxes, damage), stay_within(boxes, damage)
+    invariant enclose(boxes, damage), stay_within(boxes, damage), stay_whole(boxes, damage)
 
     joined = bounds(boxes.filter(box => strip.contains(box))) else continue
     boxes = [joined] + boxes.filter(box => not strip.contains(box))
@@ -78,7 +84,10 @@ fn pixel_total(areas: [Rect]) -> i128 {
 fn merged(damage: [Rect], costs: Costs, limit: Extent) -> List<Rect> {
   require limit > 0
   claim never panics
-  claim result.size <= limit, enclose(result, damage), stay_within(result, damage)
+  claim result.size <= limit,
+    enclose(result, damage),
+    stay_within(result, damage),
+    stay_whole(result, damage)
   claim if bounds(damage) is some(box) {
     cost_of_uploads(result, costs) <= cost_of_step(upload_step(box), costs)
   } else {
@@ -90,8 +99,11 @@ fn merged(damage: [Rect], costs: Costs, limit: Extent) -> List<Rect> {
 
   // A merge that loses can lead to one that gains more, so go all the way and keep the best.
   loop {
-    invariant best.size <= limit, enclose(best, damage), stay_within(best, damage)
-    invariant enclose(areas, damage), stay_within(areas, damage)
+    invariant best.size <= limit,
+      enclose(best, damage),
+      stay_within(best, damage),
+      stay_whole(best, damage)
+    invariant enclose(areas, damage), stay_within(areas, damage), stay_whole(areas, damage)
 
     if areas.size <= limit and costs.of_uploads(areas) < costs.of_uploads(best) { best = areas }
     if not 2 < areas.size <= few { return best }
@@ -103,7 +115,7 @@ fn merged(damage: [Rect], costs: Costs, limit: Extent) -> List<Rect> {
 // left.
 fn thinned(damage: [Rect], affordable_waste: Int, goal: Size) -> List<Rect> {
   proved require affordable_waste >= 0
-  claim enclose(result, damage), stay_within(result, damage)
+  claim enclose(result, damage), stay_within(result, damage), stay_whole(result, damage)
 
   var areas = swept(damage, affordable_waste, 1)
   for power in 8..63 {
@@ -121,13 +133,15 @@ const reach = 64
 // wastes at most `max_waste` pixels at a time and leaves at least `goal` rectangles.
 simd fn swept(boxes: [Rect], max_waste: Int, goal: Size) -> List<Rect> {
   proved require max_waste >= 0
-  claim enclose(result, boxes), stay_within(result, boxes)
+  claim enclose(result, boxes), stay_within(result, boxes), stay_whole(result, boxes)
 
   var areas = List<Rect>(), sieve = Sieve.new()
   for at, box in boxes {
     var grown = box
     while areas.size + boxes.size - at > goal {
-      invariant enclose(areas + [grown], boxes[..at + 1]), stay_within(areas + [grown], boxes)
+      invariant enclose(areas + [grown], boxes[..at + 1]),
+        stay_within(areas + [grown], boxes),
+        stay_whole(areas + [grown], boxes)
 
       if areas.is_empty() { break }
       closest = sieve.nearest(areas, max(areas.size - reach, 0), grown, max_waste)
@@ -144,7 +158,10 @@ simd fn swept(boxes: [Rect], max_waste: Int, goal: Size) -> List<Rect> {
 
 fn merge_closest_pair(edit areas: List<Rect>) {
   require areas.size >= 2
-  claim areas.size == old areas.size - 1, enclose(areas, old areas), stay_within(areas, old areas)
+  claim areas.size == old areas.size - 1,
+    enclose(areas, old areas),
+    stay_within(areas, old areas),
+    stay_whole(areas, old areas)
 
   var first = 0, second = 1, least = waste(areas[0], areas[1])
   for j in 2..areas.size {

@@ -10,9 +10,9 @@ import ./geometry { Extent, Frames, Rect, bounds, is_in_range, max_extent }
 import ./marking { are_exact_rows }
 import ./matches { find_matches }
 import ./meaning {
-  byte_after, byte_at, cost_of, cost_of_step, cost_of_uploads, covers, has_copies_first, has_move,
-  has_pixels, moves_go_sideways, has_scrolls_first, holds, is_finished, is_wrong, moved_byte,
-  stays_inside,
+  are_whole, has_whole_uploads, byte_after, byte_at, cost_of, cost_of_step, cost_of_uploads, covers,
+  has_copies_first, has_move, has_pixels, moves_go_sideways, has_scrolls_first, holds, is_finished,
+  is_wrong, moved_byte, stays_inside,
 }
 import ./merge { cover_beside }
 import ./moves { find_moves, uncovered_strips }
@@ -41,6 +41,7 @@ spec fn Draft.suits(self, frames: Frames) -> Bool {
 pub fn without_moves(frames: Frames, costs: Costs, block_size: BlockSize, limit: Extent) -> Draft {
   require limit > 0, frames.layout.width > 0, frames.layout.height > 0
   claim result.steps.size <= limit, is_right(result.steps, frames), result.suits(frames)
+  claim has_whole_uploads(result.steps, block_size, frames.layout)
   claim result.steps.is_empty() == is_finished(frames, [])
   claim has_scrolls_first(result.steps, min(max_copies, limit.ceil_div(2))),
     not has_move(result.steps)
@@ -103,6 +104,8 @@ pub fn with_moves(
   claim result == old draft.steps
     or (moves_go_sideways(result) and has_copies_first(result, min(max_copies, limit.ceil_div(2))))
   claim result.size <= limit, is_right(result, frames)
+  claim if (old draft.steps).is_empty() { result.is_empty() }
+  claim result == old draft.steps or has_whole_uploads(result, block_size, frames.layout)
 
   found = find_moves(
     frames,
@@ -180,6 +183,7 @@ fn completed(
     frames.layout.height > 0
   claim if result is some(steps) { steps.size <= limit and is_right(steps, frames) }
   claim if result is some(steps) { starts_with_copies(steps, copies) }
+  claim if result is some(steps) { has_whole_uploads(steps, block_size, frames.layout) }
 
   proof clean_means_finished(tile_rows, frames, copies)
   if copies.size < limit {
@@ -210,6 +214,7 @@ fn uploads_for(
   proved require are_exact_rows(tile_rows, frames, moves)
   proved require every move in moves { move.is_inside(frames.layout) }
   claim result.size <= limit, can_finish(frames, moves, result)
+  claim are_whole(result, block_size, frames.layout)
   claim is_finished(frames, moves) or not result.is_empty()
   claim cost_of_uploads(result, costs)
     <= Int(costs.per_upload) + frames.layout.width * frames.layout.height * costs.per_uploaded_pixel

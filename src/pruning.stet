@@ -30,7 +30,7 @@ pub fn paying_copies(
     var needed = copy uploads
     needed += plain.filter_map(area => area.clipped(blocks))
     instead = cover(needed, costs, limit - (kept.size - 1))
-    if costs.of_uploads(instead) <= costs.of_uploads(uploads) + costs.of_step(copy_step(move)) {
+    if costs.of_uploads(instead) - costs.of_uploads(uploads) <= costs.of_step(copy_step(move)) {
       _ = kept.remove(at)
       uploads = instead
     }
