@@ -74,6 +74,26 @@ static bool has_move(repaint_StepList steps) {
   return false;
 }
 
+// Whether any pixel changed from this column and this row on.
+static bool differs_from(const Frames *frames, int64_t left, int64_t top) {
+  repaint_Layout layout = frames->layout;
+  for (int64_t y = top; y < layout.height; y++) {
+    size_t at = y * layout.stride + left * layout.bytes_per_pixel;
+    if (memcmp(frames->before + at, frames->after + at, (layout.width - left) * layout.bytes_per_pixel)) return true;
+  }
+  return false;
+}
+
+// An upload may be cut short by the frame's edge only if something changed beyond the last whole block.
+static void check_edges(const Frames *frames, int64_t block_size, repaint_StepList steps) {
+  for (size_t i = 0; i < steps.size; i++) {
+    if (steps.data[i].kind != repaint_Step_upload) continue;
+    int64_t right = steps.data[i].upload.right, bottom = steps.data[i].upload.bottom;
+    EXPECT(right % block_size == 0 || differs_from(frames, right - right % block_size, 0));
+    EXPECT(bottom % block_size == 0 || differs_from(frames, 0, bottom - bottom % block_size));
+  }
+}
+
 // Asking for moves has to give a cheaper list that has one, or else the list that's given without asking.
 static repaint_StepList asked_again(const Frames *frames, repaint_Costs costs, uint64_t capacity, int64_t block_size,
                                     repaint_StepList unasked) {
@@ -106,6 +126,7 @@ static void *try_random_windows(void *first_seed) {
     check_rules(&frames, costs, capacity, steps);
     EXPECT(!has_move(steps));
     if (wants_moves) steps = asked_again(&frames, costs, capacity, block_size, steps);
+    check_edges(&frames, block_size, steps);
     digest = digested(digest, steps);
     copied += wants_moves ? has_move(steps) : steps.size > 0 && steps.data[0].kind == repaint_Step_scroll;
     repaint_drop_StepList(&steps);
