@@ -50,8 +50,8 @@
 - Planning with moves takes at most a quarter of a frame's memory, if its pixels have 4 bytes.
 - With moves, a large striped grid may take 3.6 times as long to plan as its vertical scroll does.
 - A list needn't be the cheapest. These dear cases are accepted as known limits.
-  - A shift straight up or down gets the same list when I ask for moves, though that can cost more
-    than 1.5 times my own.
+  - In blocks, what a copy saves is estimated, so a list may keep one that costs a little more than
+    it saves.
   - With less than about two steps of capacity for each scrolled pane, scrolls can crowd out the
     uploads. Two panes may then get a full repaint at a capacity of 3, where 56% would do, and one more
     step of capacity can make a list a little dearer.

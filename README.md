@@ -4,7 +4,7 @@ A library for a C program that draws its own window. Give it the previous frame 
 one, and it returns a short list of copies and rectangles that turns one into the other. It compares
 32 by 32 tiles, recognizes bands of rows that only scrolled, and merges the remaining changes by
 weighing wasted pixels against the cost of another upload. If you ask, it also finds what moved
-sideways. A second call applies the list in place.
+sideways, or keeps its uploads to whole blocks. A second call applies the list in place.
 
 ## Build it and try it
 
@@ -68,7 +68,8 @@ bool present(uint8_t *shown, const uint8_t *drawn, int width, int height) {
 - **Refusals.** No number in a layout or a step stops a call, whatever its value. A refused call
   changes nothing, and returns a `repaint_Problem` that names the first of these that applies:
   1. `bad_layout`: a width, height, pixel size or stride is negative or above `INT32_MAX`, a pixel
-     has no bytes, or a row is longer than the stride. That holds even if the frame is empty.
+     has no bytes, a row is longer than the stride, or a block size isn't from 1 to `INT32_MAX`.
+     That holds even if the frame is empty.
   2. `buffer_too_small`: a buffer ends before the frame's last pixel.
   3. `no_capacity`, in planning: the capacity is 0 and the frames differ. Or `step_outside_frame`,
      in applying: some step doesn't fit, so the whole list is refused.
@@ -127,6 +128,36 @@ moved unchanged, and grows those that agree into a pane. So it may miss, or copy
 - An area that's less than a few percent of all that changed in the frame.
 - Contents that were drawn differently after they moved, as by a fraction of a pixel or a zoom.
 
+A shift straight up or down gets the list that `repaint_plan` gives, even if you ask for moves. That
+can cost more than 1.5 times the list that you'd write yourself. A grid in a dialog that was dragged
+straight up, over another grid, has cost 1.8 times.
+
+## Give a block size
+
+If your platform takes pixels only in square blocks, call `repaint_plan_in_blocks`. It has the
+arguments of `repaint_plan`, and then the side of a block in pixels and whether you want moves.
+
+```c
+// At most 16 steps, in blocks of 16 by 16, with no moves.
+repaint_StepListOrProblem plan = repaint_plan_in_blocks(before, after, &layout, &costs, 16, 16, false);
+if (plan.kind != repaint_StepListOrProblem_ok) return false;
+```
+
+If the pixel at (100, 50) changed, that gives one upload of (96, 48, 112, 64). Apply the list as you
+would any other.
+
+- **Sizes.** Any from 1 to `INT32_MAX` will do, and any other is refused with `bad_layout`. With 1 you
+  get the list of `repaint_plan`, or of `repaint_plan_with_moves`.
+- **Uploads.** Each side is a multiple of the block size, counted from the frame's first pixel in
+  memory. In a bottom-up bitmap, that's from the picture's bottom row.
+- **The frame's edge.** No step leaves the frame. So if its width or height isn't a multiple of the
+  block size, an upload that reaches the last blocks stops at the edge: at 1080 rows, the last blocks
+  of 16 have only 8. If your encoder can't pad those, pad the frames to a multiple, such as 1088 rows.
+- **Copies.** Scrolls and moves still start and end anywhere, and go any distance.
+- **Prices.** An upload is priced at its size in the list, and merges and copies are chosen by that.
+  So a pane that fills just one block is uploaded, and not scrolled. Uploads can still overlap, as
+  where two long ones cross, and a block that's in both is then paid for twice.
+
 ## Speed
 
 hosts/c/load.c plans and applies 1,200 successive frames of a desktop window, half at each size.
@@ -165,6 +196,10 @@ and a diagonal pan costs 10.5% of a full repaint in place of 80%. The slowest is
 numbers, at 5.1 ms sideways, 8.4 ms diagonally and 7.7 ms for a jump. About 6 ms of those last two go
 on the list without moves, which has to be made first, since the stripes look like scrolls.
 
+With blocks of 16 or 160, the desktop load takes as long as it does without, to within a tenth. The
+most that blocks add is about a quarter, when two panes scroll and a block is as large as the frame.
+`load 600 moves 16` times it.
+
 Asking for moves doesn't raise the peak of memory at 4K or 1080p, since the search for them starts
 when that for scrolls has freed its own. It's 2.8 MB at 4K, a twelfth of a frame of 4-byte pixels.
 That's the same for any size of pixel, so at 1 byte it's a third. At 640 by 480, moves take up to 0.3 MB,
@@ -173,8 +208,9 @@ which is just under a quarter.
 ## What's proved
 
 For all frames, prices and capacities, and any 64-bit numbers in a layout or a step, of the tuned
-code that C calls, with or without moves. That leaves out only the calls under "What can stop a call".
-The claims are in repaint.stet and proved.stet, and src/meaning.stet defines their terms.
+code that C calls, with or without moves, and at any block size. That leaves out only the calls under
+"What can stop a call". The claims are in repaint.stet and proved.stet, and src/meaning.stet defines
+their terms.
 
 - Applying the planned list leaves the new frame's pixels in the old buffer, byte for byte, even
   when a copy overlaps itself. Padding and any bytes after the frame are left alone.
@@ -184,11 +220,15 @@ The claims are in repaint.stet and proved.stet, and src/meaning.stet defines the
 - Its scrolls and moves come before its uploads. There are at most 16 of them together, in at most
   half of the capacity, rounded up.
 - `repaint_plan` never gives a move. `repaint_plan_with_moves` gives either a list that has one and
-  is strictly cheaper, or exactly the same list. None of its moves goes straight up or down.
+  is strictly cheaper, or exactly the same list. None of its moves goes straight up or down. The same
+  goes for `repaint_plan_in_blocks`, without moves and with them, at any one block size.
+- Each side of an upload is a multiple of the block size, or else is the frame's right or bottom
+  edge. So in a frame that's a whole number of blocks, all four are multiples.
+- A block size of 1 gives the same list as none.
 - Applying a move fills its rectangle with what its source held before, however the two overlap, and
   changes no other byte.
-- Planning is refused exactly for a bad layout, a short buffer, or a capacity of 0 when the frames
-  differ. So a capacity of 1 is always enough.
+- Planning is refused exactly for a bad layout or block size, a short buffer, or a capacity of 0 when
+  the frames differ. So a capacity of 1 is always enough.
 - Applying any list carries out its steps in order, and an empty one does nothing. It's refused
   exactly for a bad layout, a short buffer or a step that doesn't fit, and then changes nothing.
 - A refusal's `repaint_Problem` names the first of those reasons that applies.
@@ -211,10 +251,17 @@ call takes, or how much memory planning needs.
   second pane, and requires at most 1.5 times the cost of the application's own list. The mean is
   just under 1. slow/moves.sh runs 7,550 such scenes, up to 4K. Of 50,000 in a run by hand, one was
   over, at 1.50: a grid that's mostly empty.
+- That lists in blocks are good ones, and that each of their copies pays, which the planner only
+  estimates. pans.c requires the same 1.5 times in blocks of 10, 16 and 64, against the application's
+  list with its uploads widened. In blocks of 160, by hand, 2 scenes of 3,200 cost 1.7 times: mostly
+  empty grids, whose moves aren't found. On the desktop load in blocks of 16, by hand, about 1 copy
+  in 20 didn't pay, and the worst made its list 7% dearer.
+- That the frame's edge cuts an upload short only if something changed beyond the last whole block.
+- That the lists without a block size are those from before there were blocks, by their hashes.
 - That planning with moves takes at most a quarter of a frame's memory, at 4 bytes a pixel. Times are
   only measured.
-- That `repaint_plan` gives exactly the lists of its plain version, which is in tests/plain. The search
-  for moves has none.
+- That `repaint_plan` gives exactly the lists of its plain version, which is in tests/plain, and so
+  does `repaint_plan_in_blocks` without moves. The search for moves has none.
 - The built library as C calls it, on random windows from four threads and on frames up to 8K.
 - That the built library refuses bad numbers as the source does, outside `repaint_TRY`, in a million
   drawn calls. test/hosts.sh also checks that the header puts no range on any argument.
