@@ -196,9 +196,9 @@ and a diagonal pan costs 10.5% of a full repaint in place of 80%. The slowest is
 numbers, at 5.1 ms sideways, 8.4 ms diagonally and 7.7 ms for a jump. About 6 ms of those last two go
 on the list without moves, which has to be made first, since the stripes look like scrolls.
 
-With blocks of 16 or 160, the desktop load takes as long as it does without, to within a tenth. The
-most that blocks add is about a quarter, when two panes scroll and a block is as large as the frame.
-`load 600 moves 16` times it.
+With blocks of 16 or 160, the desktop load takes as long as it does without, to within a tenth.
+Blocks of 160 or more have added up to two fifths to the planning of one kind of frame, since more
+copies are tried. `load 600 moves 16` times it.
 
 Asking for moves doesn't raise the peak of memory at 4K or 1080p, since the search for them starts
 when that for scrolls has freed its own. It's 2.8 MB at 4K, a twelfth of a frame of 4-byte pixels.
