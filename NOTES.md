@@ -35,7 +35,8 @@
 - A block size is from 1 to 2147483647. Any other is refused as a bad layout, even if the frames are
   identical or empty.
 - An upload is priced at the size that the list gives it, in whole blocks, and that price decides
-  whether a merge, a scroll or a move pays. Scrolls and moves needn't keep to the blocks.
+  whether a merge, a scroll or a move pays. Scrolls and moves needn't keep to the blocks. What
+  one saves is estimated, so a list may keep one that costs a little more than that.
 - A list has its scrolls and moves first, in any mix, and its uploads last. Uploads may overlap each
   other.
 - The changes within one 32 by 32 tile are uploaded together, with whatever lies between them.
@@ -50,8 +51,6 @@
 - Planning with moves takes at most a quarter of a frame's memory, if its pixels have 4 bytes.
 - With moves, a large striped grid may take 3.6 times as long to plan as its vertical scroll does.
 - A list needn't be the cheapest. These dear cases are accepted as known limits.
-  - In blocks, what a copy saves is estimated, so a list may keep one that costs a little more than
-    it saves.
   - With less than about two steps of capacity for each scrolled pane, scrolls can crowd out the
     uploads. Two panes may then get a full repaint at a capacity of 3, where 56% would do, and one more
     step of capacity can make a list a little dearer.
