@@ -207,24 +207,24 @@ which is just under a quarter.
 
 ## What's proved
 
-For all frames, prices and capacities, and any 64-bit numbers in a layout or a step, of the tuned
-code that C calls, with or without moves, and at any block size. That leaves out only the calls under
-"What can stop a call". The claims are in repaint.stet and proved.stet, and src/meaning.stet defines
-their terms.
+These rules hold for every frame, price, capacity and block size, with or without moves, and for any
+64-bit numbers in a layout or a step. They're proved of the code that C calls. The claims are in
+repaint.stet and proved.stet, and src/meaning.stet defines their terms.
 
 - Applying the planned list leaves the new frame's pixels in the old buffer, byte for byte, even
   when a copy overlaps itself. Padding and any bytes after the frame are left alone.
 - The list is never longer than the capacity, and never costs more than one upload of the whole
   frame. Each of its steps has at least one pixel, and lies inside the frame.
 - The list is empty exactly when the two frames' pixels are identical.
-- Its scrolls and moves come before its uploads. There are at most 16 of them together, in at most
-  half of the capacity, rounded up.
-- `repaint_plan` never gives a move. `repaint_plan_with_moves` gives either a list that has one and
-  is strictly cheaper, or exactly the same list. None of its moves goes straight up or down. The same
-  goes for `repaint_plan_in_blocks`, without moves and with them, at any one block size.
+- Scrolls and moves come before the uploads. Together they number at most 16, and take at most half
+  of the capacity, rounded up.
+- You never get a move unless you ask for moves. If you ask, you get either a strictly cheaper list
+  that has one, or exactly the list that you'd get without asking, at the same block size.
+- A planned move never goes straight up or down.
 - Each side of an upload is a multiple of the block size, or else is the frame's right or bottom
   edge. So in a frame that's a whole number of blocks, all four are multiples.
-- A block size of 1 gives the same list as none.
+- A block size of 1 gives the same list as none. That this is also the list from before there were
+  blocks is only tested.
 - Applying a move fills its rectangle with what its source held before, however the two overlap, and
   changes no other byte.
 - Planning is refused exactly for a bad layout or block size, a short buffer, or a capacity of 0 when
@@ -232,11 +232,18 @@ their terms.
 - Applying any list carries out its steps in order, and an empty one does nothing. It's refused
   exactly for a bad layout, a short buffer or a step that doesn't fit, and then changes nothing.
 - A refusal's `repaint_Problem` names the first of those reasons that applies.
-- The calls always end and never panic, if there's enough memory. Applying allocates none.
+- The calls always end and never panic. Applying allocates no memory.
 
-The proofs are about the Stet source. They take a parallel loop to give what its passes would in
-order, and vector code to give what it would a lane at a time. They say nothing about how long a
-call takes, or how much memory planning needs.
+The proofs have these limits.
+
+- They leave out the calls under "What can stop a call". They assume that you pass true buffer
+  sizes, and don't draw into a frame during a call.
+- They assume enough memory and stack. Leave `repaint_stet_stack` bytes of stack, about 90 KB, since
+  a thread with too little crashes.
+- They're about the Stet source. They trust the compiler, and that threads and vector instructions
+  give the same answers as plain loops would.
+- They don't say that a list is any cheaper than a full repaint, how long a call takes, or how much
+  memory planning needs.
 
 ## What's only tested
 
