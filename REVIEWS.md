@@ -73,3 +73,77 @@ README.md or NOTES.md allows each of these, but they could hurt.
   though they share no pixel.
 - **A thread with a 16 KB stack crashes** when it plans and applies. 32 KB was enough here. The header
   asks for 90 KB, but README.md didn't mention the stack.
+
+## 2027-01-07, a second look, of commit 8ebebb5
+
+I found no wrong pixel, crash or slow call. Planning with moves can take twice the memory that's
+allowed, and two more kinds of frame get lists that cost too much. The code hasn't changed since the
+review above, so its two bugs are still open.
+
+### What I tried
+All of it was from C, against the release build unless it says otherwise.
+
+- The peak of memory, from 256 by 256 to 4K, on text, numbers, photographs and patterns.
+- About 22,000 scenes at 1080p with a known list, in 17 kinds of content, such as real source code,
+  logs, file lists, chats, maps, charts and hex dumps. They had scrolls, pans and drags with pixels of
+  3 to 16 bytes, and also inserted lines, splitters, scroll bars drawn over a pane, a selection, a video
+  beside a pane, and two views of one document. Just 10 cost over 1.5 times the application's own list:
+  6 with two panes that went opposite ways, as in bug 3, and 4 others at up to 1.7 times.
+- Scattered changes, curves and crossing lines, at capacities from 2 to `UINT64_MAX`.
+- Times at 4K for those 17 kinds. No pan or jump took over 2.8 times the vertical scroll.
+- Failed allocations inside `repaint_TRY`, threads that can't be started, signals during a call, `fork`
+  with and without helpers, rows over 4 GB into a buffer, a shared object, and the header in C99 and C++.
+- A plain build without AVX-512, which gave the same lists on 1,000 of the scenes.
+- The accepted limits for a popup, stripes and flat panes. None cost more than NOTES.md says.
+
+### Bugs
+A rectangle is (left, top, right, bottom). Pixels have 4 bytes, the prices are the defaults and the
+capacity is 16.
+
+**1. Planning with moves takes over half of a frame's memory when graph paper pans.** An empty sheet or
+a drawing canvas looks like that.
+
+- Input: a 640 by 480 frame of `0xffffffff`, with `0xff808080` wherever `x % 20 == 0` or `y % 20 == 0`.
+  The new frame has `(x + 3) % 20 == 0` in place of the first. Call `repaint_plan_with_moves`, and
+  count its memory by `repaint_use_allocator`.
+- Right answer: at most 307,200 bytes. NOTES.md gives a quarter of a frame with no exception, and
+  README.md gives "up to 0.3 MB" at this size. The move may be missed, but the limit still applies.
+- It took: 675,424 bytes, or 55% of the frame, and about the same on one thread. Without moves it takes
+  98,744. Inside `repaint_TRY`, with a heap that's limited to the quarter, the call stops with
+  `repaint_OUT_OF_MEMORY`.
+- At 1280 by 720, the same input takes 1,356,048 bytes against 921,600. Another grid took 105% of a
+  400 by 300 frame, and a drawn sheet of numbers 28% at 640 by 480. I saw none over at 1080p or 4K.
+
+**2. A table's grid lines cost up to 8.5 times their own uploads**, as when they're turned on or change
+color. It needs no blocks, so a fix would change today's lists, against rule 11 in NOTES.md.
+
+- Input: a 1920 by 1080 frame of random bytes. For each `i` from 0 to 7, every pixel of
+  (130i, 0, 130i + 1, 1080) and of (0, 80i, 1920, 80i + 1) changes. Call `repaint_plan`.
+- Right answer: an upload for each line costs 895,360. README.md gives at most 3 times that for lines
+  that meet, and no accepted limit covers this. The rule that a tile's changes go together explains only
+  a part: with each upright line widened to its tiles, the 16 uploads cost 3,573,760.
+- It gave: an upload of (0, 0, 928, 576), and 15 more that send most of the lines inside it again, at
+  7,587,440. With a capacity of 32 it's 3,593,600.
+
+**3. When two panes of code move sideways toward each other, one is sometimes uploaded whole.** It was
+2 of 500 drawn pairs of code panes, and none of 1,500 with prose, numbers or photographs.
+
+- Input: a 1920 by 1080 frame, drawn by `draw` in hosts/c/documents.h, with two documents of
+  `{CODE, .paper = 0xffffff, .letter = 7, .line = 16}`. One has a seed of 140 and fills
+  (0, 0, 1300, 1080), from its point (8, 0) and then from (0, 0). The other has a seed of 7917 and fills
+  (1300, 0, 1920, 1080), from (0, 0) and then from (8, 0). Call `repaint_plan_with_moves`.
+- Right answer: two moves and two uploads cost 2,392,960. README.md gives at most 1.5 times that, also
+  with a second pane, and this is none of the things that it says may be missed. If only one pane
+  moves, the lists cost 918,245 and 821,284.
+- It gave: a move of the left pane and 15 uploads, at 6,782,478. That's 2.8 times.
+
+### For the owner to decide
+- **Crossing lines often cost 3.5 to 4 times their own uploads, because a tile's changes go together.**
+  Eight upright lines at `x = 100 + 200i` and eight level ones at `y = 100 + 120i`, across a 1080p frame,
+  cost 3,573,760 against 895,360. Each upright line is sent 32 pixels wide, and a capacity of 1,000 still
+  gives 3.8 times. Either that rule or README.md's 3 times has to give way.
+- **A call that runs out of memory inside `repaint_TRY(NULL, …)` leaks what it had allocated.** With a
+  `repaint_Heap`, nothing leaked. repaint_rt.h says so, but README.md recommends `repaint_TRY` without
+  mentioning a heap.
+- **The accepted limit at a capacity of 3 is common.** Two panes of noise that fill a 1080p frame, and
+  scroll by different distances, got a full repaint in 218 of 500 drawn frames.
