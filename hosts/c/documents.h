@@ -1,8 +1,7 @@
-// Draws text, numbers and photographs that can be panned, for pans.c and moves.c.
+// Draws text, numbers and photographs that can be panned.
 #include "rules.h"
 
 typedef enum { NOISE, PROSE, CODE, SHEET, PHOTO, LOOK_COUNT, BLANK = LOOK_COUNT } Look;
-static const char *const names[LOOK_COUNT] = {"noise", "prose", "code", "numbers", "a photograph"};
 
 typedef struct {
   Look look;

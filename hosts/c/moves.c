@@ -5,6 +5,7 @@
 #include "documents.h"
 
 enum { CAPACITY = 16 };
+static const char *const names[LOOK_COUNT] = {"noise", "prose", "code", "numbers", "a photograph"};
 static int width = 3840, height = 2160, pane_width = 3300, pane_height = 2000, rounds = 25;
 
 static atomic_size_t bytes_in_use, most_bytes;

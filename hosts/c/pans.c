@@ -1,48 +1,8 @@
 // Pans panes and drags dialogs of text, numbers and photographs, and compares each list with the one
-// that the application would write itself. Arguments give the window's width and height, and the
-// numbers of the first and last scenes. A fifth gives a block size, to which the application widens its own
-// uploads. The last line is a hash of all the lists.
-#include "documents.h"
+// that the application would write itself. scenes.h describes the arguments.
+#include "scenes.h"
 
-enum { CAPACITY = 16, MIN_SIDE = 256, SCROLL_BAR = 14 };
-
-static Document any_document(uint32_t *seed, Look look) {
-  int scale = 1 + below(seed, 2);
-  Document document = {.look = look, .seed = scramble(++*seed)};
-  document.paper = below(seed, 2) ? 0xffffff : 0xf0e8e0;
-  document.letter = (6 + below(seed, 4)) * scale;
-  document.line = (14 + below(seed, 9)) * scale;
-  document.digits = 1 + below(seed, 7);
-  document.cell = below(seed, 3) ? document.letter * (document.digits + 1) + below(seed, 40) : 128;
-  document.filled = 8 - maybe_below(seed, 6);
-  document.is_smooth = below(seed, 2);
-  return document;
-}
-
-static int window_width, window_height, block_size = 1;
-
-// How many rows or columns there are in the blocks that hold these.
-static int64_t widened(int64_t start, int64_t end, int64_t limit) {
-  end = (end + block_size - 1) / block_size * block_size;
-  return (end < limit ? end : limit) - start / block_size * block_size;
-}
-
-static int64_t upload_cost(repaint_Rect area) {
-  if (area.left == area.right || area.top == area.bottom) return 0;
-  return 40960 + 10 * widened(area.left, area.right, window_width) * widened(area.top, area.bottom, window_height);
-}
-
-// The cost of uploading what's uncovered when an area's contents go so far left and up.
-static int64_t uncovered_cost(repaint_Rect area, int across, int down) {
-  if (abs(across) >= area.right - area.left || abs(down) >= area.bottom - area.top) return upload_cost(area);
-
-  repaint_Rect rows = area, columns = area;
-  if (down > 0) rows.top = columns.bottom = area.bottom - down;
-  else rows.bottom = columns.top = area.top - down;
-  if (across > 0) columns.left = area.right - across;
-  else columns.right = area.left - across;
-  return upload_cost(rows) + upload_cost(columns);
-}
+enum { MIN_SIDE = 256, SCROLL_BAR = 14 };
 
 // Short distances are the common ones. A quarter are 0, and another quarter go as far as they may.
 static int any_distance(uint32_t *seed, int most) {
@@ -80,7 +40,7 @@ static int64_t add_sidebar(uint32_t *seed, Frames *frames, repaint_Rect pane, in
   repaint_Rect sidebar = {0, pane.top, width, pane.bottom};
   draw(frames->before, frames->layout, sidebar, &document, 0, 5000);
   draw(frames->after, frames->layout, sidebar, &document, across, 5000 + down);
-  return 40960 + (width - across) * (height - abs(down)) + uncovered_cost(sidebar, across, down);
+  return prices.per_scroll + (width - across) * (height - abs(down)) + uncovered_cost(sidebar, across, down);
 }
 
 // Draws one frame after the other, and returns the cost of the application's own list.
@@ -110,16 +70,14 @@ static int64_t draw_pan(uint32_t *seed, Frames *frames, const Document *document
   draw(frames->after, layout, pane, document, is_dialog ? x : x + across, is_dialog ? y : y + down);
 
   int64_t kept_width = width - abs(across), kept_height = height - abs(down);
-  int64_t cost = 40960 + (is_dialog ? width * height : kept_width * kept_height);
+  int64_t cost = prices.per_scroll + (is_dialog ? width * height : kept_width * kept_height);
   cost += uncovered_cost((repaint_Rect){left, top, left + width, top + height}, across, down);
   cost += add_detail(seed, frames, pane, document->line, !is_dialog);
   return has_sidebar && !is_dialog ? cost + add_sidebar(seed, frames, pane, down) : cost;
 }
 
-static uint32_t digest;
-
-// Returns the planned list's cost, as a multiple of the application's own.
-static double try_scene(uint32_t number, Look look) {
+static double try_scene(uint32_t number) {
+  Look look = number % LOOK_COUNT;
   int width = window_width, height = window_height;
   uint32_t state = number << 12, *seed = &state;
   int pixel_size = below(seed, 2) ? 4 : 1 + below(seed, 4);
@@ -131,34 +89,5 @@ static double try_scene(uint32_t number, Look look) {
   draw(frames.before, layout, (repaint_Rect){0, 0, width, height}, &behind, 0, 0);
   frames.after = copy_of(frames.before, size);
   int64_t own_cost = draw_pan(seed, &frames, &document, below(seed, 2), number / LOOK_COUNT % 2);
-
-  repaint_Costs costs = repaint_default_costs();
-  repaint_StepList steps = block_size == 1 ? planned_with_moves(&frames, costs, CAPACITY)
-                                           : planned_in_blocks(&frames, costs, CAPACITY, block_size, true);
-  check_rules(&frames, costs, CAPACITY, steps);
-  digest = digested(digest, steps);
-  double ratio = (double)cost_of(steps, costs) / own_cost;
-  if (ratio > 1.5) fprintf(stderr, "scene %u, of %s, costs %.2f times its own list\n", number, names[look], ratio);
-
-  repaint_drop_StepList(&steps);
-  free(frames.before);
-  free(frames.after);
-  return ratio;
-}
-
-int main(int argument_count, char **arguments) {
-  EXPECT(argument_count == 5 || argument_count == 6);
-  window_width = atoi(arguments[1]), window_height = atoi(arguments[2]);
-  int first = atoi(arguments[3]), last = atoi(arguments[4]);
-  if (argument_count == 6) block_size = atoi(arguments[5]);
-  double total = 0, worst = 0;
-  for (int number = first; number <= last; number++) {
-    double ratio = try_scene(number, number % LOOK_COUNT);
-    total += ratio;
-    if (ratio > worst) worst = ratio;
-  }
-
-  printf("Lists cost %.2f times the application's own, and at worst %.2f.\n", total / (last - first + 1), worst);
-  EXPECT(worst <= 1.5);
-  printf("lists %08x\n", digest);
+  return judged(number, frames, CAPACITY, true, own_cost);
 }
