@@ -169,6 +169,14 @@ test "a pane is moved if that pays, though its blocks stick out on every side" {
     == [move(rect(33, 33, 151, 159), 41, 33), upload(144, 32, 160, 160)]
 }
 
+test "two panes that scroll together in blocks don't spoil what's between them" {
+  set_time_limit(120s)
+  var scene = busy_scene(1920, 1080, 4)
+  scene.scroll(rect(0, 0, 800, 1080), 3)
+  scene.scroll(rect(1120, 0, 1920, 1080), 3, 98)
+  expect cost(planned(scene, 16, true)) <= 3_022_560
+}
+
 test "identical frames give an empty list in blocks" { expect either_way(changed_in([]), 16) == [] }
 
 test "a block size out of range is refused before anything else, even with nothing to plan" {

@@ -3,13 +3,13 @@
 // application could write for itself because it knows what it drew.
 
 import random
-import ../repaint { plan }
+import ../repaint { default_costs, plan }
 import ../src/costs { Costs }
 import ../src/geometry { Rect }
 import ../src/raw { Step }
 import ../src/steps { upload_step }
 import ./model { plain_cost, rect, scroll, step_costing, upload }
-import ./scene { Scene }
+import ./scene { Scene, busy_scene }
 
 fn planned_cost(scene: Scene, costs: Costs) -> Int {
   plain_cost(plan(scene.before, scene.after, scene.layout, costs, 16), costs)
@@ -149,4 +149,18 @@ test "a pane's scroll costs about the same, whatever moves beside it" (decoy: De
   } else {
     expect planned_cost(scene, costs) <= alone + plain_cost(obvious, costs) * 3 / 2
   }
+}
+
+test "two panes that scroll together don't spoil what stays still between them" {
+  set_time_limit(120s)
+  (first, second, most) = each(
+    (rect(0, 0, 800, 1080), rect(1120, 0, 1920, 1080), 2_902_560),
+    (rect(0, 0, 700, 1080), rect(1220, 0, 1920, 1080), 2_570_460),
+    (rect(0, 0, 1920, 400), rect(0, 680, 1920, 1080), 2_705_280),
+  )
+
+  var scene = busy_scene(1920, 1080, 4)
+  scene.scroll(first, 3)
+  scene.scroll(second, 3, 98)
+  expect planned_cost(scene, default_costs()) <= most
 }
