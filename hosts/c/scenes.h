@@ -49,6 +49,22 @@ static inline int64_t uncovered_cost(repaint_Rect area, int across, int down) {
   return upload_cost(rows) + upload_cost(columns);
 }
 
+static inline Frames blank_frames(int pixel_size) {
+  size_t size = (size_t)window_width * window_height * pixel_size;
+  Frames frames = {{window_width, window_height, pixel_size, window_width * pixel_size}, size, calloc(size, 1), calloc(size, 1)};
+  EXPECT(frames.before && frames.after);
+  return frames;
+}
+
+// Draws a pane in both frames, whose contents go so far left and up. Returns the cost of its own steps.
+static inline int64_t draw_shifted(Frames *frames, repaint_Rect pane, const Document *document, int across, int down) {
+  int x = across < 0 ? -across : 0, y = down < 0 ? -down : 0;
+  draw(frames->before, frames->layout, pane, document, x, y);
+  draw(frames->after, frames->layout, pane, document, x + across, y + down);
+  int64_t kept = (pane.right - pane.left - abs(across)) * (pane.bottom - pane.top - abs(down));
+  return prices.per_scroll + kept * prices.per_scrolled_pixel + uncovered_cost(pane, across, down);
+}
+
 static uint32_t digest;
 
 // Returns the planned list's cost as a multiple of the application's own, and frees the frames.
