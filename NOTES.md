@@ -21,7 +21,9 @@
    rectangle.
 10. With a block size, my uploads are made of whole blocks, counted from the frame's first pixel in
     memory. Only the frame's own right or bottom edge may cut a block short.
-11. With a block size of 1, or none, I get exactly the lists that I got before there were blocks.
+11. With a block size of 1, or none, I get the same list. It needn't match an earlier version's.
+12. Two panes of text or noise that scroll cost at most 1.5 times my own list at a capacity of 16,
+    whatever stays still between them.
 
 ## Other rules
 - The padding after each row is never compared or written.

@@ -1,8 +1,9 @@
 // Grows a match into the band of strips that's best scrolled with it.
 
+import masks
 import parallel
 import ./damage { TileRow, max_tiles, tile_size }
-import ./geometry { Extent, Span, max_extent, part_count }
+import ./geometry { Extent, Rect, Span, max_extent, part_count }
 import ./marking { have_same_marks }
 import ./matches { Match, is_within }
 import ./meaning { are_within }
@@ -12,6 +13,22 @@ type Shift = Int where -max_extent <= it <= max_extent
 
 // Some rows of some columns, to be filled from `shift` rows below.
 pub data Band { columns: Span, rows: Span, shift: Shift }
+
+// Whether the other band does a part of what this one does.
+pub spec fn Band.has_part(self, other: Band) -> Bool {
+  @columns.contains(other.columns) and @rows.contains(other.rows) and other.shift == @shift
+}
+
+// Its columns and rows as a rectangle, in which each strip counts as one pixel.
+pub fn Band.strips(self) -> Rect {
+  Rect { left: @columns.start, top: @rows.start, right: @columns.end, bottom: @rows.end }
+}
+
+// The band that fills other strips from the same distance away.
+pub fn Band.onto(self, strips: Rect) -> Band {
+  columns = Span { start: strips.left, end: strips.right }
+  Band { columns, rows: Span { start: strips.top, end: strips.bottom }, shift: @shift }
+}
 
 // Whether the band and its source lie in the frame's first `height` rows.
 pub spec fn fits(band: Band, height: Int) -> Bool {
@@ -40,36 +57,36 @@ inline fn strip_gain(before: u32, moved: u32, after: u32) -> Score {
   if moved != after { -1 } else if before != after { 1 } else { 0 }
 }
 
-// Takes turns choosing the best rows for the columns and the best of `columns` for the rows. No
-// turn can lower the gain, and two of each are enough for a pane. Returns the band and its total
-// gain.
-pub fn grown_band(
-  tile_rows: [TileRow],
-  columns: Span,
-  height: Extent,
-  seed: Match,
-) -> (Band, Int)? {
-  proved require tile_rows.size == height.ceil_div(tile_size), have_columns(tile_rows, columns.end)
-  proved require is_within(seed, columns, height)
+// All of these columns' strips that have a source at this shift.
+pub fn widest_band(columns: Span, height: Extent, shift: Shift) -> Band {
+  proved require -height < shift < height
+
+  Band { columns, rows: Span { start: max(-shift, 0), end: min(height - shift, height) }, shift }
+}
+
+// A band that starts across two panes may need this many turns to settle.
+const max_turns = 4
+
+// Takes turns choosing the best rows of `widest` for the columns, and its best columns for the
+// rows. Returns the band and its total gain.
+pub fn grown_band(tile_rows: [TileRow], widest: Band, first_columns: Span) -> (Band, Int)? {
+  proved require can_score(widest, tile_rows), widest.columns.contains(first_columns)
   claim never panics
-  claim if result is some((band, _)) { fits(band, height) and columns.contains(band.columns) }
+  claim if result is some((band, _)) { widest.has_part(band) }
 
-  shift = Int(seed.shift)
-  reachable = Span { start: max(-shift, 0), end: min(height - shift, height) }
-  seed_column = Span { start: seed.column, end: seed.column + 1 }
-  first_rows = try best_rows(tile_rows, Band { columns: seed_column, rows: reachable, shift })
-  var gains = column_gains(tile_rows, Band { columns, rows: first_rows, shift })
-  (first_columns, _) = try best_span(gains)
+  var band = Band { ..widest, columns: first_columns }, gain = 0
+  for turn in 0..max_turns {
+    invariant widest.has_part(band)
 
-  rows = try best_rows(tile_rows, Band {
-    columns: first_columns.moved(columns.start),
-    rows: reachable,
-    shift,
-  })
+    rows = try best_rows(tile_rows, Band { ..widest, columns: band.columns })
+    if turn > 0 and rows == band.rows { break }
 
-  update_column_gains(edit gains, tile_rows, Band { columns, rows, shift }, first_rows)
-  (best_columns, gain) = try best_span(gains)
-  (Band { columns: best_columns.moved(columns.start), rows, shift }, gain)
+    earlier = band.columns
+    (band, gain) = try best_columns(tile_rows, Band { ..widest, rows })
+    if band.columns == earlier { break }
+  }
+
+  (band, gain)
 }
 
 // What a band covers of one row of tiles. Its strips come from `upper`, starting `offset` rows into
@@ -83,7 +100,7 @@ spec fn Slab.has_columns(self, count: Int) -> Bool {
     and min(@own.size, min(@upper.size, @lower.size)) >= (2 * count + 1) * tile_size
 }
 
-fn Band.tile_rows(self) -> Span {
+pub fn Band.tile_rows(self) -> Span {
   Span { start: @rows.start / tile_size, end: @rows.end.ceil_div(tile_size) }
 }
 
@@ -112,7 +129,7 @@ inline fn Band.slab(self, tile_rows: [TileRow], at: Size) -> Slab {
 }
 
 // Scores each strip of one tile, or gives it 0 if it's outside the band.
-inline fn Slab.scores(self, column: Size, score: fn(u32, u32, u32) -> Score) -> [i32; tile_size] {
+inline fn Slab.scores(self, column: Size) -> [i32; tile_size] {
   proved require @has_columns(column + 1)
   claim every k, found in result {
     -max_strip_gain <= found <= max_strip_gain and (found == 0 or @rows.start <= k < @rows.end)
@@ -127,19 +144,22 @@ inline fn Slab.scores(self, column: Size, score: fn(u32, u32, u32) -> Score) -> 
   var scores = [i32(0); tile_size]
   for k in 0..tile_size {
     (from_upper, from_lower) = (upper[k], lower[k])
-    found = score(before[k], if i32(k) < split { from_upper } else { from_lower }, after[k])
+    found = strip_gain(before[k], if i32(k) < split { from_upper } else { from_lower }, after[k])
     scores[k] = if (start <= i32(k)) & (i32(k) < end) { found } else { 0 }
+  }
+
+  // A tile's changes are uploaded together, so a strip between two wrong ones is as good as wrong.
+  wrong = masks.bitmask_x32(k => scores[k] < 0)
+  (first, last) = (i32(wrong.trailing_zeros()), i32(wrong.bit_width()))
+  for k in 0..tile_size {
+    scores[k] = if (first <= i32(k)) & (i32(k) < last) { -1 } else { scores[k] }
   }
 
   scores
 }
 
 // Adds up each row's scores. A row has at most 2^26 strips, so the totals fit.
-inline fn Slab.row_totals(
-  self,
-  columns: Span,
-  score: fn(u32, u32, u32) -> Score,
-) -> [i32; tile_size] {
+inline fn Slab.row_totals(self, columns: Span) -> [i32; tile_size] {
   proved require @has_columns(columns.end)
   claim every k, total in result {
     total.abs() <= max_strip_gain * max_tiles and (total == 0 or @rows.start <= k < @rows.end)
@@ -151,7 +171,7 @@ inline fn Slab.row_totals(
       total.abs() <= max_strip_gain * column and (total == 0 or @rows.start <= k < @rows.end)
     }
 
-    scores = @scores(column, score)
+    scores = @scores(column)
     for k in 0..tile_size { totals[k] += scores[k] }
   }
 
@@ -189,33 +209,17 @@ simd fn set_gains_by_row(edit gains: [Int], tile_rows: [TileRow], band: Band, at
   claim never panics
   claim are_row_gains(gains, band, at * tile_size)
 
-  totals = band.slab(tile_rows, at).row_totals(band.columns, strip_gain)
+  totals = band.slab(tile_rows, at).row_totals(band.columns)
   for k in 0..tile_size { gains[k] = totals[k] }
 }
 
-// Changes the gains that the band's columns had over `earlier` rows into those over its own. Its
-// ends have seldom moved far, so it's usually quicker to count only the rows that they passed.
-fn update_column_gains(edit gains: List<Int>, tile_rows: [TileRow], band: Band, earlier: Span) {
-  proved require can_score(band, tile_rows), can_score(Band { ..band, rows: earlier }, tile_rows)
-  proved require gains.size == band.columns.size(), are_within(gains, max_column_gain)
+fn best_columns(tile_rows: [TileRow], band: Band) -> (Band, Int)? {
+  proved require can_score(band, tile_rows)
   claim never panics
-  claim gains.size == old gains.size, are_within(gains, 3 * max_column_gain)
+  claim if result is some((best, _)) { band.has_part(best) }
 
-  rows = band.rows
-  if (rows.start - earlier.start).abs() + (rows.end - earlier.end).abs() >= rows.size() {
-    gains = column_gains(tile_rows, band)
-    return
-  }
-
-  for done, (from, to) in [(rows.start, earlier.start), (earlier.end, rows.end)] {
-    invariant gains.size == old gains.size, are_within(gains, (done + 1) * max_column_gain)
-
-    if from == to { continue }
-    passed = Band { ..band, rows: Span { start: min(from, to), end: max(from, to) } }
-    for at, gain in column_gains(tile_rows, passed) {
-      gains[at] += if from < to { gain } else { -gain }
-    }
-  }
+  (columns, gain) = try best_span(column_gains(tile_rows, band))
+  (Band { ..band, columns: columns.moved(band.columns.start) }, gain)
 }
 
 fn column_gains(tile_rows: [TileRow], band: Band) -> List<Int> {
@@ -250,7 +254,7 @@ simd fn gains_by_column(tile_rows: [TileRow], band: Band, part: Span) -> List<In
 
     slab = band.slab(tile_rows, at)
     for column, edit gain in gains {
-      scores = slab.scores(band.columns.start + column, strip_gain)
+      scores = slab.scores(band.columns.start + column)
       var total: i32 = 0
       for k in 0..tile_size { total += scores[k] }
       gain += total
@@ -299,23 +303,31 @@ pub fn best_span(gains: [Int]) -> (Span, Int)? {
   none
 }
 
-// How many of the band's strips would still need uploading after it's scrolled.
-pub fn Band.wrong_strips(self, tile_rows: [TileRow]) -> Int {
+// A bit for each of a tile's strips that a band puts right, and for each that it leaves wrong.
+pub data Outcome { fixed: u32 = 0, wrong: u32 = 0 }
+
+// The outcomes of the band's tiles, by rows.
+pub fn Band.outcomes(self, tile_rows: [TileRow]) -> List<List<Outcome>> {
   proved require can_score(self, tile_rows)
   claim never panics
 
   span = @tile_rows()
-  parallel.filled_by(span.size(), at => count_wrong(tile_rows, self, span.start + at)).sum()
+  parallel.filled_by(span.size(), at => outcomes_in(tile_rows, self, span.start + at))
 }
 
-simd fn count_wrong(tile_rows: [TileRow], band: Band, at: Size) -> Int {
+simd fn outcomes_in(tile_rows: [TileRow], band: Band, at: Size) -> List<Outcome> {
   proved require can_score(band, tile_rows), band.tile_rows().start <= at < band.tile_rows().end
   claim never panics
-  claim result.abs() <= tile_size * max_strip_gain * max_tiles
 
-  totals =
-    band.slab(tile_rows, at).row_totals(band.columns, (_, moved, after) => i32(moved != after))
-  totals.sum(count => Int(count))
+  slab = band.slab(tile_rows, at)
+  var outcomes = List.filled(band.columns.size(), Outcome {})
+  for column, edit outcome in outcomes {
+    scores = slab.scores(band.columns.start + column)
+    outcome.fixed = masks.bitmask_x32(k => scores[k] > 0)
+    outcome.wrong = masks.bitmask_x32(k => scores[k] < 0)
+  }
+
+  outcomes
 }
 
 // Keeps later bands out of this one.
@@ -336,14 +348,11 @@ pub fn Band.reserve(self, edit tile_rows: [TileRow]) {
   })
 }
 
-// Whether a match begins at a reserved strip, once this band has been reserved. Most such matches
-// lie in the band, which saves looking them up.
-pub fn Band.rules_out(self, found: Match, tile_rows: [TileRow]) -> Bool {
-  proved require 0 <= found.column, have_columns(tile_rows, Int(found.column) + 1)
-  proved require 0 <= found.top < tile_rows.size * tile_size
-  claim never panics
-
-  (column, top) = (Int(found.column), Int(found.top))
-  if @columns.start <= column < @columns.end and @rows.start <= top < @rows.end { return true }
-  tile_rows[top / tile_size].hashes[after_at(column) + top % tile_size] == reserved
+// Whether the band has taken the middle of a match. Its first row says too little, since that may
+// be a blank one just above. A match at the band's own shift may also be in a tile at its pane's
+// edge.
+pub fn Band.rules_out(self, found: Match) -> Bool {
+  (middle, margin) = (Int(found.top) + Int(found.fixed).ceil_div(2), Int(found.shift == @shift))
+  @columns.start - margin <= found.column < @columns.end + margin
+    and @rows.start <= middle < @rows.end
 }

@@ -1,4 +1,4 @@
-import ../tests/plain/scrolls as plain
+import ../tests/plain/bands as plain
 
 test best_span {
   [0, 3, -1, 4, 0, -9, 5] => (Span { start: 1, end: 4 }, 6)

@@ -1,8 +1,9 @@
-// Moves a scroll's sides from the edges of tiles to the edges of its pane.
+// Moves a scroll's edges from where whole strips put them to the edges of its pane.
 
 import parallel
 import ./damage { tile_size }
 import ./geometry { Frames, Rect, Span, max_extent, part_count }
+import ./lines { rows_of }
 import ./meaning { are_within }
 import ./steps { Move }
 
@@ -29,27 +30,93 @@ pub fn fitted_to_pane(frames: Frames, scroll: Move) -> Move {
   left_side = Span { start: max(to.left - tile_size, 0), end: left_inner }
   right_side = Span { start: right_inner, end: min(to.right + tile_size, frames.layout.width) }
 
-  batches = Span { start: 0, end: to.height().ceil_div(batch_size) }
-  parts = parallel.map(batches.parts(), part => {
-    (pixel_gains(frames, scroll, left_side, part), pixel_gains(frames, scroll, right_side, part))
-  })
-
-  var left_gains = [0; side_size], right_gains = [0; side_size]
-  for done, (left_part, right_part) in parts {
-    invariant are_within(left_gains, done * max_part_size * max_batch_gain)
-    invariant are_within(right_gains, done * max_part_size * max_batch_gain)
-
-    for x in 0..side_size { left_gains[x] += left_part[x] }
-    for x in 0..side_size { right_gains[x] += right_part[x] }
-  }
-
-  left = left_inner - best_reach(left_gains[..left_side.size()].reversed())
-  right = right_inner + best_reach(right_gains[..right_side.size()])
+  left = left_inner - best_reach(side_gains(frames, scroll, left_side).reversed()).0
+  right = right_inner + best_reach(side_gains(frames, scroll, right_side)).0
   if left < right { scroll.onto(Rect { ..to, left, right }) } else { scroll }
 }
 
+// Two panes that scroll together may both reach into the tiles between them, and each scroll would
+// then spoil the other. Returns the two with only the columns that each does better on.
+pub fn pulled_apart(frames: Frames, one: Move, other: Move) -> (Move, Move) {
+  if one.shift() != other.shift() or one.to.overlap(other.to) == 0 { return (one, other) }
+  if one.to.left < other.to.left { return shared_out(frames, one, other) }
+
+  (left, right) = shared_out(frames, other, one)
+  (right, left)
+}
+
+fn shared_out(frames: Frames, left: Move, right: Move) -> (Move, Move) {
+  start = max(left.to.right - side_size, left.to.left + 1)
+  end = min(right.to.left + side_size, right.to.right - 1)
+  if right.to.left < start or end < left.to.right { return (left, right) }
+
+  // Both lists go outward. Each scroll may reach as far as a border, which is tried everywhere.
+  left_gains = side_gains(frames, left, Span { start, end: left.to.right })
+  right_gains = side_gains(frames, right, Span { start: right.to.left, end }).reversed()
+  var best = (start, end), most: i128 = 0
+  for border in right.to.left..left.to.right + 1 {
+    (left_reach, left_total) = best_reach(left_gains[..border - start])
+    (right_reach, right_total) = best_reach(right_gains[..end - border])
+    if left_total + right_total > most {
+      (best, most) = ((start + left_reach, end - right_reach), left_total + right_total)
+    }
+  }
+
+  (left.onto(Rect { ..left.to, right: best.0 }), right.onto(Rect { ..right.to, left: best.1 }))
+}
+
+// Adds the rows above and below a fitted scroll that it puts wholly right, unless they're `taken`.
+// Whole strips can miss those in a narrow pane, since its outer ones hold something else too.
+pub fn lengthened(frames: Frames, scroll: Move, taken: [Rect]) -> Move {
+  (to, source) = (scroll.to, scroll.source())
+  above = rows_to_add(frames, scroll, taken, min(to.top, source.top), done => to.top - 1 - done)
+  room_below = frames.layout.height - max(to.bottom, source.bottom)
+  below = rows_to_add(frames, scroll, taken, room_below, done => to.bottom + done)
+  scroll.onto(Rect { ..to, top: to.top - above, bottom: to.bottom + below })
+}
+
+// A scroll is lengthened over no more blank rows than this at a time.
+const max_blank_rows = 64
+
+inline fn rows_to_add(
+  frames: Frames,
+  scroll: Move,
+  taken: [Rect],
+  most: Int,
+  row_at: fn(Int) -> Int,
+) -> Size {
+  var count = 0
+  for done in 0..most {
+    row = Rect { ..scroll.to, top: row_at(done), bottom: row_at(done) + 1 }
+    (before, moved, after) = rows_of(frames, scroll.onto(row), 0)
+    if moved != after or done - count > max_blank_rows or row.total_overlap(taken) > 0 { break }
+    if before != after { count = done + 1 }
+  }
+
+  count
+}
+
 // For each column of pixels in `side`, the bytes that scrolling it would put right, less those that
-// it would leave wrong. It covers some batches of the scroll's rows.
+// it would leave wrong.
+fn side_gains(frames: Frames, scroll: Move, side: Span) -> List<Int> {
+  proved require scroll.is_inside(frames.layout), side.end <= frames.layout.width
+  proved require side.size() <= side_size
+  claim never panics
+  claim result.size == side.size()
+
+  batches = Span { start: 0, end: scroll.to.height().ceil_div(batch_size) }
+  parts = parallel.map(batches.parts(), part => pixel_gains(frames, scroll, side, part))
+  var gains = [0; side_size]
+  for done, part in parts {
+    invariant are_within(gains, done * max_part_size * max_batch_gain)
+
+    for x in 0..side_size { gains[x] += part[x] }
+  }
+
+  copy gains[..side.size()]
+}
+
+// The same, over some batches of the scroll's rows.
 fn pixel_gains(frames: Frames, scroll: Move, side: Span, batches: Span) -> [Int; side_size] {
   proved require scroll.is_inside(frames.layout), side.end <= frames.layout.width
   proved require side.size() <= side_size, batches.size() <= max_part_size
@@ -116,9 +183,9 @@ inline fn total_of(pixel: [i8]) -> Int {
   total
 }
 
-// The fewest gains from the start that give the largest total.
-fn best_reach(gains: [Int]) -> Size {
-  claim result <= gains.size
+// The fewest gains from the start that give the largest total, and that total.
+fn best_reach(gains: [Int]) -> (Size, i128) {
+  claim result.0 <= gains.size
 
   var best: Size = 0, best_total: i128 = 0, total: i128 = 0
   for at, gain in gains {
@@ -126,5 +193,5 @@ fn best_reach(gains: [Int]) -> Size {
     if total > best_total { (best, best_total) = (at + 1, total) }
   }
 
-  best
+  (best, best_total)
 }

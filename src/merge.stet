@@ -113,7 +113,7 @@ fn merged(damage: [Rect], costs: Costs, limit: Extent) -> List<Rect> {
 
 // Makes the merges that pay, and then ever more wasteful ones until only `goal` rectangles are
 // left.
-fn thinned(damage: [Rect], affordable_waste: Int, goal: Size) -> List<Rect> {
+pub fn thinned(damage: [Rect], affordable_waste: Int, goal: Size) -> List<Rect> {
   proved require affordable_waste >= 0
   claim enclose(result, damage), stay_within(result, damage), stay_whole(result, damage)
 

@@ -64,17 +64,7 @@ pub fn without_moves(frames: Frames, costs: Costs, block_size: BlockSize, limit:
 
   plain = as_steps(frames, [], uploads)
 
-  // A scroll usually brings new rows into view, so half of the list is kept for uploads.
-  found = find_scrolls(
-    frames,
-    edit tile_rows,
-    columns,
-    matches,
-    uploads,
-    costs,
-    block_size,
-    limit.ceil_div(2),
-  )
+  found = find_scrolls(frames, edit tile_rows, columns, matches, uploads, costs, block_size, limit)
   free_hashes(edit tile_rows)
 
   if found.is_empty() {

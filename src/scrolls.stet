@@ -2,14 +2,16 @@
 // is uploaded afterward.
 
 import parallel
-import ./bands { Band, fits, grown_band }
+import ./bands { Band, fits, grown_band, widest_band }
 import ./blocks { BlockSize, widened }
 import ./costs { Costs }
 import ./damage { TileRow, tile_size }
-import ./edges { fitted_to_pane }
+import ./edges { fitted_to_pane, lengthened, pulled_apart }
+import ./gaps { panes_of }
 import ./geometry { Extent, Frames, Layout, Rect, Span, max_extent }
 import ./marking { have_same_marks }
 import ./matches { Match, is_within }
+import ./outcomes { Outcomes }
 import ./signatures { has_columns, hash_clean_rows, have_columns }
 import ./steps { Move, copy_step }
 
@@ -17,8 +19,9 @@ import ./steps { Move, copy_step }
 // frame that was shuffled.
 pub const max_copies = 16
 
-// Returns up to `limit` scrolls, in the order to apply them. `columns` holds all of the damage, and
-// `uploads` is what would cover it without any scrolls. This spoils the hashes.
+// Returns the scrolls for a list of at most `limit` steps, in the order to apply them. `columns`
+// holds all of the damage, and `uploads` is what would cover it without any scrolls. This spoils
+// the hashes.
 pub fn find_scrolls(
   frames: Frames,
   edit tile_rows: [TileRow],
@@ -38,40 +41,86 @@ pub fn find_scrolls(
   proved require uploads.size <= max_extent
   proved require every found in matches { is_within(found, columns, frames.layout.height) }
   claim never panics
-  claim result.size <= min(limit, max_copies),
+  claim result.size <= min(limit.ceil_div(2), max_copies),
     every scroll in result { scroll.is_inside(frames.layout) and scroll.is_vertical() }
   claim have_same_marks(tile_rows, old tile_rows)
 
   if matches.is_empty() or costs.of_uploads(uploads) <= costs.per_scroll { return [] }
 
   hash_clean_rows(edit tile_rows, frames, columns)
+
+  // A scroll usually brings new rows into view, so half of the list is kept for uploads.
+  most = min(limit.ceil_div(2), max_copies)
   var scrolls = List<Move>()
-  for round in 0..max_copies {
-    invariant scrolls.size <= min(round, limit),
+  for _ in 0..max_copies {
+    invariant scrolls.size <= most,
       every scroll in scrolls { scroll.is_inside(frames.layout) and scroll.is_vertical() }
     invariant have_same_marks(tile_rows, old tile_rows), have_columns(tile_rows, columns.end)
     invariant every found in matches { is_within(found, columns, frames.layout.height) }
 
-    if scrolls.size == limit { break }
+    if scrolls.size == most { break }
     (band, gain) = best_band(tile_rows, columns, frames.layout.height, matches) else break
-    scroll = fitted_to_pane(frames, scroll_of(band, frames.layout))
-    (place, spoiled) = best_place(scrolls, scroll)
+    widest = widest_band(columns, frames.layout.height, band.shift)
+    count = scrolls.size
+    panes = panes_of(band, gain, widest, tile_rows, costs, min(limit / 2, most) - count)
+    for at, pane in panes {
+      waiting = panes[at + 1..].map(later => scroll_of(later, frames.layout).to)
+      rows = try_pane(edit scrolls, pane, waiting, frames, tile_rows, uploads, costs, block_size)
+      tried = Band { ..pane, rows }
+      tried.reserve(edit tile_rows)
+      matches.retain(found => not tried.rules_out(found))
+    }
 
     // A large band may not pay where a smaller one would, so the search goes on. But they come in
     // order of their gain, and once that's worth less than a step, the rest are unlikely to pay.
-    left_wrong = spoiled + i128(band.wrong_strips(tile_rows)) * tile_size
-    credited = credited_area(scroll, spoiled, block_size, frames.layout)
-    if pays(scroll, credited, left_wrong, uploads, costs) {
-      scrolls.insert(place, scroll)
-    } else if i128(gain) * tile_size * costs.per_uploaded_pixel <= costs.per_scroll {
-      break
+    // Only another pane at one of the same shifts might, since each shift is grown from one match.
+    if scrolls.size == count {
+      shifts = scrolls.map(scroll => scroll.shift().1) + [band.shift]
+      hope = max(fixed_at(shifts, matches), gain)
+      if hope * tile_size * costs.per_uploaded_pixel <= costs.per_scroll { break }
     }
-
-    band.reserve(edit tile_rows)
-    matches.retain(found => not band.rules_out(found, tile_rows))
   }
 
   scrolls
+}
+
+// How many strips the matches at these shifts would put right.
+fn fixed_at(shifts: [Int], matches: [Match]) -> i128 {
+  var total: i128 = 0
+  for found in matches {
+    if shifts.has(found.shift) { total += found.fixed }
+  }
+
+  total
+}
+
+// Fits a band to its pane, and adds its scroll if that pays. `waiting` has the areas of the panes
+// that will be tried next. Returns the rows that it was fitted to.
+fn try_pane(
+  edit scrolls: List<Move>,
+  pane: Band,
+  waiting: [Rect],
+  frames: Frames,
+  tile_rows: [TileRow],
+  uploads: [Rect],
+  costs: Costs,
+  block_size: BlockSize,
+) -> Span {
+  var scroll = fitted_to_pane(frames, scroll_of(pane, frames.layout)), others = copy scrolls
+  for edit other in others { (other, scroll) = pulled_apart(frames, other, scroll) }
+
+  taken = others.map(other => other.to)
+  scroll = lengthened(frames, scroll, taken + waiting)
+  (place, spoiled) = best_place(others, scroll)
+  wrong_strips = pane.strips().total_overlap(Outcomes(pane, tile_rows).wrong_boxes())
+  left_wrong = spoiled + scroll.to.total_overlap(taken) + wrong_strips * tile_size
+  credited = credited_area(scroll, spoiled, block_size, frames.layout)
+  if pays(scroll, credited, left_wrong, uploads, costs) {
+    others.insert(place, scroll)
+    scrolls = others
+  }
+
+  Span { start: scroll.to.top, end: scroll.to.bottom }
 }
 
 // Where a copy may spare the uploads: in all of the blocks that it reaches. But one that clashes
@@ -146,10 +195,16 @@ fn best_band(
   claim if result is some((band, _)) { fits(band, height) and columns.contains(band.columns) }
 
   seeds = popular_seeds(matches, height)
-  bands = parallel
-    .map(seeds, seed => grown_band(tile_rows, columns, height, seed))
+  bands = parallel.map(seeds, seed => {
+    column = Span { start: seed.column, end: seed.column + 1 }
+    grown_band(tile_rows, widest_band(columns, height, seed.shift), column)
+  })
+
+  // One that's filled from far away may be reading another view of the same text. Two views can't
+  // be copied from each other, so it has to do much better than a pane's own scroll.
+  bands
     .filter_map(band => band)
-  bands.max_by(((_, gain)) => gain)
+    .max_by(((band, gain)) => if band.shift.abs() <= band.rows.size() { gain } else { gain / 2 })
 }
 
 // The longest match at each of the shifts that would fix the most. Ties go to the earliest.

@@ -306,6 +306,33 @@ fn any_area(edit rng: random.Rng, layout: Layout) -> Rect {
   rect(left, top, right, layout.height - rng.below(2) * rng.below(layout.height - top))
 }
 
+test "two panes that scroll together over anything give the plain version's list" (seed: u64) {
+  set_time_limit(120s)
+  var rng = random.new(seed)
+  var scene = if rng.below(2) == 0 { busy_scene(320, 200) } else { Scene(320, 200) }
+  if rng.below(2) == 0 { scene.write(rect(0, 0, 320, 200), seed) }
+
+  (x, y, gap) = (100 + rng.below(60), 60 + rng.below(40), rng.below(50))
+  panes = if rng.below(2) == 0 {
+    [rect(rng.below(30), rng.below(2) * y, x, 200), rect(x + gap, 0, 320, 200)]
+  } else {
+    [rect(rng.below(2) * x, 0, 320, y), rect(0, y + gap, 320 - rng.below(30), 200)]
+  }
+
+  for pane in panes {
+    if rng.below(3) == 0 {
+      scene.write(pane, seed +% 1)
+    } else {
+      scene.scribble(pane, u64(pane.top + 2))
+    }
+  }
+
+  scene.settle()
+  shift = rng.below(41) - 20
+  for pane in panes { scene.scroll(pane, shift) }
+  _ = checked_plan(scene, u64(1 + rng.below(40)), step_costing(u32([0, 10, 200][rng.below(3)])))
+}
+
 test "windows of text, in any size and format, give the plain version's list" (seed: u64) {
   set_time_limit(120s)
   var rng = random.new(seed)

@@ -32,7 +32,7 @@ fn merged(damage: [Rect], costs: Costs, limit: Extent) -> List<Rect> {
 
 // Makes the merges that pay, and then ever more wasteful ones until only `goal` rectangles are
 // left.
-fn thinned(damage: [Rect], affordable_waste: Int, goal: Size) -> List<Rect> {
+pub fn thinned(damage: [Rect], affordable_waste: Int, goal: Size) -> List<Rect> {
   var areas = swept(damage, affordable_waste, 1)
   for power in 8..63 {
     if areas.size <= goal { break }

@@ -16,7 +16,7 @@ pub fn plain_plan(frames: Frames, costs: Costs, limit: Extent, block_size: Int =
 
   uploads = cover(in_blocks(damage, block_size, frames.layout), costs, limit)
   plain = uploads.map(area => upload_step(area))
-  var scrolls = find_scrolls(frames, damage, uploads, costs, block_size, limit.ceil_div(2))
+  var scrolls = find_scrolls(frames, damage, uploads, costs, block_size, limit)
   if block_size > 1 and scrolls.size > 1 {
     scrolls = paying_scrolls(frames, scrolls, uploads, costs, block_size, limit)
   }

@@ -1,17 +1,20 @@
-// The plain version of src/scrolls.stet, src/bands.stet and src/edges.stet.
+// The plain version of src/scrolls.stet and src/edges.stet.
 
 import ../../src/costs { Costs }
 import ../../src/geometry { Extent, Frames, Layout, Rect, bounds }
 import ../../src/steps { Move, copy_step }
+import ../model { rect }
+import ./bands { Band, grown_band }
 import ./blocks { whole_blocks }
 import ./damage { tile_size }
-import ./matches { Column, Match, Shift, damaged_columns, find_matches, hash_clean_tiles }
+import ./gaps { panes_of, wrong_boxes }
+import ./matches { Column, Match, damaged_columns, find_matches, hash_clean_tiles }
 
 // Each scroll takes another search, so this bounds the time spent on a frame that was shuffled.
 const max_scrolls = 16
 
-// Returns up to `limit` scrolls, in the order to apply them. `uploads` is what would cover the
-// damage without any.
+// Returns the scrolls for a list of at most `limit` steps, in the order to apply them. `uploads` is
+// what would cover the damage without any.
 pub fn find_scrolls(
   frames: Frames,
   damage: [Rect],
@@ -31,38 +34,58 @@ pub fn find_scrolls(
   hash_clean_tiles(edit columns, frames)
   var scrolls = List<Move>()
   for _ in 0..max_scrolls {
-    if scrolls.size == limit { break }
+    count = scrolls.size
+    if count == min(limit.ceil_div(2), max_scrolls) { break }
     band = best_band(columns, height, matches) else break
-    scroll = fitted_to_pane(frames, scroll_of(band, columns, frames.layout))
-    (place, spoiled) = best_place(scrolls, scroll)
+    panes = panes_of(band, columns, costs, min(limit / 2, max_scrolls) - count)
+    for at, pane in panes {
+      var scroll = fitted_to_pane(frames, scroll_of(pane, columns)), others = copy scrolls
+      for edit other in others {
+        if other.to.left < scroll.to.left {
+          pull_apart(frames, edit other, edit scroll)
+        } else {
+          pull_apart(frames, edit scroll, edit other)
+        }
+      }
 
-    credited = whole_blocks(scroll.to, if spoiled > 0 { 1 } else { block_size }, frames.layout)
-    covered = credited.total_overlap(uploads)
-    saved = covered - spoiled - i128(band.wrong_strips(columns, height)) * tile_size
-    dropped = i128(uploads.count(area => credited.contains(area)))
-    saving = saved * costs.per_uploaded_pixel + dropped * costs.per_upload
-    if saving > costs.of_step(copy_step(scroll)) {
-      scrolls.insert(place, scroll)
-    } else if band.gain * tile_size * costs.per_uploaded_pixel <= costs.per_scroll {
-      break  // Later bands gain even less, so they're unlikely to pay.
+      taken = others.map(other => other.to)
+      waiting = panes[at + 1..].map(later => scroll_of(later, columns).to)
+      scroll = lengthened(frames, scroll, taken + waiting)
+      (place, spoiled) = best_place(others, scroll)
+
+      credited = whole_blocks(scroll.to, if spoiled > 0 { 1 } else { block_size }, frames.layout)
+      wrong = wrong_boxes(pane, columns).sum(box => box.height()) * tile_size
+      saved = credited.total_overlap(uploads) - spoiled - scroll.to.total_overlap(taken) - wrong
+      dropped = i128(uploads.count(area => credited.contains(area)))
+      saving = saved * costs.per_uploaded_pixel + dropped * costs.per_upload
+      if saving > costs.of_step(copy_step(scroll)) {
+        others.insert(place, scroll)
+        scrolls = others
+      }
+
+      strips = Rect { ..pane.strips, top: scroll.to.top, bottom: scroll.to.bottom }
+      tried = Band { ..pane, strips }
+      tried.reserve(edit columns)
+      matches.retain(found => not tried.rules_out(found))
     }
 
-    band.reserve(edit columns, frames.layout)
-    matches = unreserved(matches, columns, height)
+    // Later bands gain even less, so they're unlikely to pay, unless they share a shift.
+    alike = matches.filter(found => {
+      found.shift == band.shift or scrolls.any(scroll => scroll.shift().1 == found.shift)
+    })
+
+    hope = max(band.gain, alike.sum(found => i128(found.fixed)))
+    if scrolls.size == count and hope * tile_size * costs.per_uploaded_pixel <= costs.per_scroll {
+      break
+    }
   }
 
   scrolls
 }
 
-fn scroll_of(band: Band, columns: [Column], layout: Layout) -> Move {
-  to = Rect {
-    left: columns[band.columns.start].left,
-    top: band.rows.start,
-    right: columns[band.columns.end - 1].right,
-    bottom: band.rows.end,
-  }
-
-  Move.vertical(to, to.top + band.shift)
+fn scroll_of(band: Band, columns: [Column]) -> Move {
+  (left, right) = (columns[band.strips.left].left, columns[band.strips.right - 1].right)
+  Move.vertical(Rect { ..band.strips, left, right }, band.strips.top + band.shift)
 }
 
 // One scroll can overwrite what a later one reads. Returns the place in the list where a new one
@@ -93,102 +116,60 @@ fn best_band(columns: [Column], height: Extent, matches: [Match]) -> Band? {
   }
 
   popular = tallies.values().sorted_by(tally => -tally.fixed)
-  bands = popular.first_items(shifts_to_try)
-    .filter_map(tally => grown_band(columns, height, tally.longest))
-  bands.max_by(band => band.gain)
+  bands = popular.first_items(shifts_to_try).filter_map(tally => {
+    Match { column, shift, .. } = tally.longest
+    limits = rect(0, max(-shift, 0), columns.size, min(height - shift, height))
+    grown_band(columns, Rect { ..limits, left: column, right: column + 1 }, limits, shift)
+  })
+
+  // A band that's further from its source than it is high counts for half.
+  bands.max_by(band => band.gain / (1 + i128(band.shift.abs() > band.strips.height())))
 }
 
-pub data Span { start: Extent, end: Extent } where start < end
+// If two scrolls have the same shift, and overlap by up to two tiles, each side moves in by up to
+// that much, to where they gain the most together.
+fn pull_apart(frames: Frames, edit left: Move, edit right: Move) {
+  if left.shift() != right.shift() or left.to.overlap(right.to) == 0 { return }
 
-// Some rows of some columns, to be filled from `shift` rows below. `gain` is its strips' total.
-pub data Band { columns: Span, rows: Span, shift: Shift, gain: i128 }
+  start = max(left.to.right - 2 * tile_size, left.to.left + 1)
+  end = min(right.to.left + 2 * tile_size, right.to.right - 1)
+  if right.to.left < start or end < left.to.right { return }
 
-// The hash that marks a strip of the new frame as belonging to a band.
-const reserved: u32 = 1
+  rightward = pixel_gains(frames, left, start, left.to.right)
+  leftward = pixel_gains(frames, right, right.to.left, end).reversed()
+  reaches = List.filled_by(left.to.right + 1 - right.to.left, x => {
+    border = right.to.left + x
+    (best_reach(rightward[..border - start]), best_reach(leftward[..end - border]))
+  })
 
-// What it's worth to scroll one strip. A band has to put right more than it leaves wrong, or the
-// blank lines that fit by chance would draw it across a pane that scrolled by another distance.
-fn strip_gain(before: u32, moved: u32, after: u32) -> Int {
-  if moved != after { -1 } else { Int(before != after) }
+  best = reaches.max_by(it => rightward[..it.0].sum() + leftward[..it.1].sum())
+    else panic("they overlap")
+  left = left.onto(Rect { ..left.to, right: start + best.0 })
+  right = right.onto(Rect { ..right.to, left: end - best.1 })
 }
 
-// Takes turns choosing the best rows for the columns and the best columns for the rows. No turn can
-// lower the gain, and two of each are enough for a pane.
-pub fn grown_band(columns: [Column], height: Extent, seed: Match) -> Band? {
-  shift = seed.shift
-  reachable = Span { start: max(-shift, 0), end: min(height - shift, height) }
-  var band = Band {
-    columns: Span { start: seed.column, end: seed.column + 1 },
-    rows: reachable,
-    shift,
-    gain: 0,
+// Goes up and then down, over rows that the scroll would leave right, to the last that changed. It
+// stops at a row that's taken, or after more than 64 that didn't change.
+fn lengthened(frames: Frames, scroll: Move, taken: [Rect]) -> Move {
+  (layout, left, right) = (frames.layout, scroll.to.left, scroll.to.right)
+  var to = scroll.to
+  for (first, step) in [(to.top - 1, -1), (to.bottom, 1)] {
+    for done in 0..layout.height {
+      y = first + done * step
+      from_y = y + scroll.shift().1
+      if min(y, from_y) < 0 or max(y, from_y) >= layout.height { break }
+
+      (row, wanted) = (rect(left, y, right, y + 1), layout.pixels(frames.after, left, right, y))
+      if layout.pixels(frames.before, left, right, from_y) != wanted { break }
+      if max(to.top - row.bottom, row.top - to.bottom) > 64 or row.total_overlap(taken) > 0 {
+        break
+      }
+
+      if layout.pixels(frames.before, left, right, y) != wanted { to = to.joined(row) }
+    }
   }
 
-  for _ in 0..2 {
-    (rows, _) =
-      try best_span(row_gains(columns[band.columns.start..band.columns.end], reachable, shift))
-    band.rows = Span { start: reachable.start + rows.start, end: reachable.start + rows.end }
-    (band.columns, band.gain) =
-      try best_span(columns.map(column => column_gain(column, band.rows, shift)))
-  }
-
-  band
-}
-
-fn row_gains(columns: [Column], rows: Span, shift: Shift) -> List<Int> {
-  var gains = List.filled(rows.end - rows.start, 0)
-  for at, column in columns {
-    before = column.before[rows.start..rows.end]
-    moved = column.before[rows.start + shift..rows.end + shift]
-    after = column.after[rows.start..rows.end]
-    for y in 0..gains.size { gains[y] += strip_gain(before[y], moved[y], after[y]) }
-  }
-
-  gains
-}
-
-fn column_gain(column: Column, rows: Span, shift: Shift) -> Int {
-  before = column.before[rows.start..rows.end]
-  moved = column.before[rows.start + shift..rows.end + shift]
-  after = column.after[rows.start..rows.end]
-  var gain = 0
-  for y in 0..after.size { gain += strip_gain(before[y], moved[y], after[y]) }
-  gain
-}
-
-// Returns the span with the largest total, without any ends that add nothing, and that total.
-// Returns none if no gain is positive.
-pub fn best_span(gains: [Int]) -> (Span, i128)? {
-  var best: Span? = none, best_total: i128 = 0, start = 0, total: i128 = 0
-  for at, gain in gains {
-    if total <= 0 { (start, total) = (at, 0) }
-    total += gain
-    if total > best_total { (best, best_total) = (Span { start, end: at + 1 }, total) }
-  }
-
-  (try best, best_total)
-}
-
-// How many of the band's strips would still need uploading after it's scrolled.
-pub fn Band.wrong_strips(self, columns: [Column], height: Extent) -> Int {
-  var count = 0
-  for column in columns[@columns.start..@columns.end] {
-    moved = column.before[@rows.start + @shift..@rows.end + @shift]
-    for y, strip in column.after[@rows.start..@rows.end] { count += Int(strip != moved[y]) }
-  }
-
-  count
-}
-
-// Keeps later bands out of this one.
-pub fn Band.reserve(self, edit columns: [Column], layout: Layout) {
-  for at in @columns.start..@columns.end {
-    columns[at].after[@rows.start..@rows.end].fill(reserved)
-  }
-}
-
-pub fn unreserved(matches: [Match], columns: [Column], height: Extent) -> List<Match> {
-  matches.filter(found => columns[found.column].after[found.top] != reserved)
+  scroll.onto(to)
 }
 
 // Each side may move by up to a tile, in or out.

@@ -1,0 +1,125 @@
+// Cuts a band apart where it has taken in two panes, and whatever lies between or beside them.
+// Here a rectangle is one of strips, so its left and right count tiles and not pixels.
+
+import ./bands { Band, can_score, grown_band }
+import ./costs { Costs }
+import ./damage { TileRow, tile_size }
+import ./geometry { Rect }
+import ./merge { thinned }
+import ./outcomes { Outcomes }
+
+// A band, its gain, and the strips that it may grow over.
+data Piece { band: Band, gain: Int, limits: Rect }
+
+// Returns the parts of a band that are worth a scroll each, grown again within `widest`, with the
+// best first. It's only cut while there are fewer than `room` of them.
+pub fn panes_of(
+  band: Band,
+  gain: Int,
+  widest: Band,
+  tile_rows: [TileRow],
+  costs: Costs,
+  room: Int,
+) -> List<Band> {
+  proved require can_score(widest, tile_rows), widest.has_part(band)
+  claim never panics
+  claim result.size <= max(room, 1), every pane in result { widest.has_part(pane) }
+
+  var pieces: List<Piece> = [Piece { band, gain, limits: widest.strips() }], done = 0
+  while done < pieces.size < room {
+    // Ragged text has many cuts that would save a little more than their step, and it needs none.
+    piece = pieces[done]
+    least = copy_cost(piece.band.strips().pixel_count(), costs) / 8 + costs.per_scroll
+
+    // Copying blank space is cheap, so half of the room is kept for cuts that save uploads.
+    prices = if pieces.size < room / 2 { costs } else { Costs { ..costs, per_scrolled_pixel: 0 } }
+    if parted(piece, tile_rows, prices, least) is some((first, second)) {
+      pieces[done] = first
+      pieces.push(second)
+    } else {
+      done += 1
+    }
+  }
+
+  pieces.sort_with((a, b) => a.gain > b.gain)
+  pieces.map(piece => piece.band)
+}
+
+fn copy_cost(strip_count: Int, costs: Costs) -> i128 {
+  i128(strip_count) * tile_size * costs.per_scrolled_pixel
+}
+
+// Cuts a piece in two, if that should save more than `least`.
+fn parted(piece: Piece, tile_rows: [TileRow], costs: Costs, least: i128) -> (Piece, Piece)? {
+  cut = try best_cut(Outcomes(piece.band, tile_rows), costs)
+  if cut.saving <= least / 2 { return none }
+
+  // A pane may reach further than the band did, which had to suit its neighbor too.
+  (first_limits, second_limits) = cut.halves(piece.limits)
+  first = try regrown(piece.band.onto(cut.first), first_limits, tile_rows)
+  second = try regrown(piece.band.onto(cut.second), second_limits, tile_rows)
+  gained = (i128(first.gain) + second.gain - piece.gain) * tile_size * costs.per_uploaded_pixel
+  if cut.saving + gained > least { (first, second) } else { none }
+}
+
+fn regrown(band: Band, limits: Rect, tile_rows: [TileRow]) -> Piece? {
+  (grown, gain) = try grown_band(tile_rows, band.onto(limits), band.columns)
+  Piece { band: grown, gain, limits }
+}
+
+// Two parts of a band, which hold what it puts right. The first is left of the second, or above it.
+data Cut { first: Rect, second: Rect, saving: i128 }
+
+// Divides an area that holds both parts, midway between them.
+fn Cut.halves(self, area: Rect) -> (Rect, Rect) {
+  if @first.right <= @second.left {
+    middle = (@first.right + @second.left) / 2
+    (Rect { ..area, right: middle }, Rect { ..area, left: middle })
+  } else {
+    middle = (@first.bottom + @second.top) / 2
+    (Rect { ..area, bottom: middle }, Rect { ..area, top: middle })
+  }
+}
+
+// What a band leaves wrong is estimated by about this many uploads at most.
+const max_uploads = 16
+
+fn best_cut(outcomes: Outcomes, costs: Costs) -> Cut? {
+  uploads = thinned(outcomes.wrong_boxes(), costs.affordable_waste() / tile_size, max_uploads)
+  upright = cut_between(outcomes.fixed_columns(), uploads, costs)
+  level = cut_between(outcomes.fixed_rows(), uploads, costs)
+  if (level?.saving else 0) > (upright?.saving else 0) { level } else { upright }
+}
+
+// The best place to cut between some lines, which are in order, if any saves something.
+fn cut_between(lines: [Rect], uploads: [Rect], costs: Costs) -> Cut? {
+  var rests = copy lines
+  for at in reverse 1..rests.size { rests[at - 1] = rests[at - 1].joined(rests[at]) }
+
+  whole = try rests.first()
+  var first = lines[0], best: Cut? = none
+  for at in 1..lines.size {
+    saving = saving_of(whole, first, rests[at], uploads, costs)
+    if saving > (best?.saving else 0) { best = Cut { first, second: rests[at], saving } }
+    first = first.joined(lines[at])
+  }
+
+  best
+}
+
+// What's saved by scrolling just two parts of an area. The rest is neither copied nor spoiled.
+fn saving_of(whole: Rect, first: Rect, second: Rect, uploads: [Rect], costs: Costs) -> i128 {
+  left_out = whole.pixel_count() - first.pixel_count() - second.pixel_count()
+  if left_out == 0 { return 0 }
+
+  var strips: i128 = 0, steps: i128 = 0
+  for area in uploads {
+    spared = area.overlap(whole) - area.overlap(first) - area.overlap(second)
+    strips += spared
+    steps += i128(spared > 0)
+  }
+
+  copy_cost(left_out, costs)
+    + strips * tile_size * costs.per_uploaded_pixel
+    + steps * costs.per_upload
+}
