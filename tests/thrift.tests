@@ -164,3 +164,14 @@ test "two panes that scroll together don't spoil what stays still between them" 
   scene.scroll(second, 3, 98)
   expect planned_cost(scene, default_costs()) <= most
 }
+
+test "a table's grid lines cost about an upload each, with the upright ones as wide as a tile" {
+  set_time_limit(120s)
+  var scene = busy_scene(1920, 1080, 4)
+  for i in 0..8 {
+    scene.scribble(rect(130 * i, 0, 130 * i + 1, 1080), u64(2 + i))
+    scene.scribble(rect(0, 80 * i, 1920, 80 * i + 1), u64(10 + i))
+  }
+
+  expect planned_cost(scene, default_costs()) <= 5_360_640
+}
