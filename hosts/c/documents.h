@@ -65,6 +65,6 @@ static void draw(uint8_t *frame, repaint_Layout layout, repaint_Rect area, const
   }
 }
 
-static void fill(uint8_t *frame, repaint_Layout layout, repaint_Rect area, uint32_t color) {
+static inline void fill(uint8_t *frame, repaint_Layout layout, repaint_Rect area, uint32_t color) {
   draw(frame, layout, area, &(Document){BLANK, .paper = color, .letter = 1, .line = 1}, 0, 0);
 }
