@@ -4,10 +4,15 @@ import ./costs { Costs }
 import ./geometry { Extent, Rect, bounds, max_extent }
 import ./meaning { cost_of_step, cost_of_uploads, enclose, lie_within, stay_whole }
 import ./nearest { Sieve, waste }
+import ./runs { straight_runs }
 import ./steps { upload_step }
 
 // With no more rectangles than this, there's time to compare every pair before each merge.
 const few = 64
+
+// With no more boxes than this, that's done from the start, since a sweep takes merges as they
+// come.
+const very_few = 32
 
 // Returns at most `limit` rectangles that hold all of `damage`, which should be in reading order.
 // They never cost more than the one box around it.
@@ -29,13 +34,14 @@ pub fn cover(damage: [Rect], costs: Costs, limit: Extent) -> List<Rect> {
 
   // A rectangle can creep along a line, wasting a little at each box, though the whole line would
   // have taken just one upload. So try again, with the boxes that fit well together joined first.
-  others = merged(swept(damage, costs.affordable_waste() / 16, 1), costs, limit)
-  if costs.of_uploads(others) < costs.of_uploads(areas) { others } else { areas }
+  fitted = swept(damage, costs.affordable_waste() / 16, 1)
+  cheaper_of(areas, merged(fitted, costs, limit), costs)
 }
 
-// The same, but it also tries joining the boxes that lie within each of these strips first. Merging
-// alone can be led astray by sparse text, or by a caret near a strip.
-pub fn cover_beside(damage: [Rect], strips: [Rect], costs: Costs, limit: Extent) -> List<Rect> {
+// The same for the boxes of tiles, but it also tries joining them first: along straight lines, and
+// within each of these strips. Merging alone can be led astray by sparse text, or by a caret near a
+// strip.
+pub fn cover_tiles(damage: [Rect], strips: [Rect], costs: Costs, limit: Extent) -> List<Rect> {
   require limit > 0
   claim never panics
   claim result.size <= limit,
@@ -48,7 +54,13 @@ pub fn cover_beside(damage: [Rect], strips: [Rect], costs: Costs, limit: Extent)
     result.is_empty()
   }
 
-  areas = cover(damage, costs, limit)
+  var areas = cover(damage, costs, limit)
+  if could_be_cheaper(areas, damage, costs) {
+    // Far more runs than steps mean text and not lines, and would take long to merge.
+    runs = straight_runs(damage, costs.affordable_waste())
+    if runs.size <= 2 * limit + 16 { areas = cheaper_of(areas, merged(runs, costs, limit), costs) }
+  }
+
   if strips.is_empty() { return areas }
 
   var boxes = copy damage
@@ -59,8 +71,26 @@ pub fn cover_beside(damage: [Rect], strips: [Rect], costs: Costs, limit: Extent)
     boxes = [joined] + boxes.filter(box => not strip.contains(box))
   }
 
-  others = cover(boxes, costs, limit)
-  if costs.of_uploads(others) < costs.of_uploads(areas) { others } else { areas }
+  cheaper_of(areas, cover(boxes, costs, limit), costs)
+}
+
+// A tie goes to the first.
+pub fn cheaper_of(take first: List<Rect>, take second: List<Rect>, costs: Costs) -> List<Rect> {
+  require first.size <= max_extent, second.size <= max_extent
+  claim result == old first
+    or (result == old second and cost_of_uploads(result, costs) < cost_of_uploads(old first, costs))
+
+  if costs.of_uploads(second) < costs.of_uploads(first) { second } else { first }
+}
+
+// Whether the areas cost over a quarter more than one upload of just the damage's pixels would.
+pub fn could_be_cheaper(areas: [Rect], damage: [Rect], costs: Costs) -> Bool {
+  require areas.size <= max_extent
+  claim never panics
+
+  pixel_count = min(pixel_total(damage), pixel_total(areas))
+  least = pixel_count * costs.per_uploaded_pixel + costs.per_upload
+  costs.of_uploads(areas) - least > least / 4
 }
 
 // Whether over a third of what the areas cost is spent on pixels that aren't part of the damage.
@@ -95,7 +125,11 @@ fn merged(damage: [Rect], costs: Costs, limit: Extent) -> List<Rect> {
   }
 
   var best: List<Rect> = [bounds(damage) else return []]
-  var areas = thinned(damage, costs.affordable_waste(), max(limit, few))
+  var areas = if damage.size <= very_few {
+    copy damage
+  } else {
+    thinned(damage, costs.affordable_waste(), max(limit, few))
+  }
 
   // A merge that loses can lead to one that gains more, so go all the way and keep the best.
   loop {

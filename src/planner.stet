@@ -14,7 +14,7 @@ import ./meaning {
   has_copies_first, has_move, has_pixels, moves_go_sideways, has_scrolls_first, holds, is_finished,
   is_wrong, moved_byte, stays_inside,
 }
-import ./merge { cover_beside }
+import ./merge { cover_tiles }
 import ./moves { find_moves, uncovered_strips }
 import ./pruning { paying_copies }
 import ./raw { Step }
@@ -215,7 +215,7 @@ fn uploads_for(
   // Widening comes first, so that each merge is judged at the size that would be uploaded.
   widen_all(edit boxes, block_size, frames.layout)
   widen_all(edit strips, block_size, frames.layout)
-  uploads = cover_beside(boxes, strips, costs, limit)
+  uploads = cover_tiles(boxes, strips, costs, limit)
 
   spec whole = Rect { left: 0, top: 0, right: frames.layout.width, bottom: frames.layout.height }
   prove every area in uploads { whole.contains(area) }

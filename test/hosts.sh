@@ -63,26 +63,26 @@ for scene in 1215 8340; do "$out/pans" 640 480 $scene $scene; done
 
 # These are hashes of the lists that the plain version gives, when it's built as the library.
 "$out/checks" > "$out/checks.txt"
-grep -x 'lists 32b99710' "$out/checks.txt"
+grep -x 'lists a17cadbd' "$out/checks.txt"
 "$out/checks" 60 2000 > "$out/large.txt"
-grep -x 'lists 53128c86' "$out/large.txt"
+grep -x 'lists dadf3167' "$out/large.txt"
 "$out/load" 100 > "$out/load.txt"
-grep -x 'lists df2732a9' "$out/load.txt"
+grep -x 'lists eb9cdf73' "$out/load.txt"
 "$out/threads" > "$out/threads.txt"
-grep -x 'lists 03d098f9' "$out/threads.txt"
+grep -x 'lists 59684dc2' "$out/threads.txt"
 
 # The search for moves has no plain version, so these only show that each build gives the same lists.
 "$out/checks" 400 1000 moves > "$out/checks.txt"
-grep -x 'lists 8643b51d' "$out/checks.txt"
+grep -x 'lists 453db329' "$out/checks.txt"
 "$out/load" 100 moves > "$out/load.txt"
-grep -x 'lists 9ffa7a99' "$out/load.txt"
+grep -x 'lists f0638dec' "$out/load.txt"
 "$out/threads" moves > "$out/threads.txt"
-grep -x 'lists fc0f5e58' "$out/threads.txt"
+grep -x 'lists ab45578f' "$out/threads.txt"
 
 # The same for blocks, whose plain version is compared in tests/blocks.tests.
 "$out/checks" 1500 260 no-moves blocks > "$out/checks.txt"
-grep -x 'lists 43c5b0fa' "$out/checks.txt"
+grep -x 'lists 48964921' "$out/checks.txt"
 "$out/checks" 400 1000 moves blocks > "$out/checks.txt"
-grep -x 'lists 6554e781' "$out/checks.txt"
+grep -x 'lists c7a60ffd' "$out/checks.txt"
 "$out/load" 100 moves 16 > "$out/load.txt"
-grep -x 'lists edcab4bf' "$out/load.txt"
+grep -x 'lists 3ce44ab4' "$out/load.txt"

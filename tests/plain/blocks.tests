@@ -6,7 +6,7 @@ import ../../src/raw { Layout }
 import ../../src/steps { Move, copy_step, upload_step }
 import ../model { plain_cost }
 import ./damage { find_damage }
-import ./merge { cover }
+import ./merge { cover, cover_tiles }
 
 // Moves each side outward, until it's on a multiple of the block size or the frame's edge.
 pub fn whole_blocks(area: Rect, block_size: Int, layout: Layout) -> Rect {
@@ -33,7 +33,7 @@ pub fn paying_scrolls(
   limit: Int,
 ) -> List<Move> {
   left_over = in_blocks(find_damage(frames, scrolls), block_size, frames.layout)
-  var kept = copy scrolls, uploads = cover(left_over, costs, limit - scrolls.size)
+  var kept = copy scrolls, uploads = cover_tiles(left_over, costs, limit - scrolls.size)
   for scroll in scrolls.reversed() {
     others = kept.filter(other => other != scroll)
     blocks = whole_blocks(scroll.to, block_size, frames.layout)

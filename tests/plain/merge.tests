@@ -1,10 +1,15 @@
-// The plain version of src/merge.stet.
+// The plain version of src/merge.stet and src/runs.stet.
 
 import ../../src/costs { Costs }
 import ../../src/geometry { Extent, Rect, bounds }
+import ./damage { tile_size }
 
 // With no more rectangles than this, there's time to compare every pair before each merge.
 const few = 64
+
+// With no more boxes than this, that's done from the start, since a sweep takes merges as they
+// come.
+const very_few = 32
 
 // Returns at most `limit` rectangles that hold all of `damage`, which should be in reading order.
 // They never cost more than the one box around it.
@@ -18,9 +23,51 @@ pub fn cover(damage: [Rect], costs: Costs, limit: Extent) -> List<Rect> {
   if costs.of_uploads(others) < costs.of_uploads(areas) { others } else { areas }
 }
 
+// The same for the boxes of tiles, which may be pieces of straight lines.
+pub fn cover_tiles(damage: [Rect], costs: Costs, limit: Extent) -> List<Rect> {
+  areas = cover(damage, costs, limit)
+  runs = straight_runs(damage, costs.affordable_waste())
+  if not could_be_cheaper(areas, damage, costs) or runs.size > 2 * limit + 16 { return areas }
+
+  others = merged(runs, costs, limit)
+  if costs.of_uploads(others) < costs.of_uploads(areas) { others } else { areas }
+}
+
+pub fn could_be_cheaper(areas: [Rect], damage: [Rect], costs: Costs) -> Bool {
+  pixel_count = damage.sum(box => i128(box.pixel_count()))
+  4 * costs.of_uploads(areas) > 5 * (pixel_count * costs.per_uploaded_pixel + costs.per_upload)
+}
+
+// Joins the boxes that nearly touch in each column of tiles, and then those that have the same
+// rows.
+fn straight_runs(boxes: [Rect], max_waste: Int) -> List<Rect> {
+  var upright = List<Rect>()
+  for box in boxes.sorted_by(it => it.left / tile_size) {
+    carries_on = upright.last() is some(run)
+      and run.left / tile_size == box.left / tile_size
+      and 4 * (box.top - run.bottom) <= max(run.height(), box.height())
+    upright.push(if carries_on { box.joined(upright.remove(upright.size - 1)) } else { box })
+  }
+
+  var level = List<Rect>()
+  for box in upright.sorted_by(it => (it.top, it.bottom)) {
+    carries_on = level.last() is some(run)
+      and run.top == box.top
+      and run.bottom == box.bottom
+      and waste(run, box) <= max_waste
+    level.push(if carries_on { box.joined(level.remove(level.size - 1)) } else { box })
+  }
+
+  level
+}
+
 fn merged(damage: [Rect], costs: Costs, limit: Extent) -> List<Rect> {
   var best: List<Rect> = [bounds(damage) else return []]
-  var areas = thinned(damage, costs.affordable_waste(), max(limit, few))
+  var areas = if damage.size <= very_few {
+    copy damage
+  } else {
+    thinned(damage, costs.affordable_waste(), max(limit, few))
+  }
 
   // A merge that loses can lead to one that gains more, so go all the way and keep the best.
   loop {
