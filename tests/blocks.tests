@@ -177,6 +177,26 @@ test "two panes that scroll together in blocks don't spoil what's between them" 
   expect cost(planned(scene, 16, true)) <= 3_022_560
 }
 
+test "two thin lines that meet aren't merged in blocks that don't divide a tile" {
+  set_time_limit(120s)
+  (level, upright, block_size, most) = each(
+    (rect(39, 159, 1839, 161), rect(39, 79, 41, 179), 24, 822_720),
+    (rect(38, 31, 1838, 33), rect(38, 1, 40, 41), 10, 401_880),
+    (rect(274, 198, 1838, 199), rect(274, 153, 275, 377), 44, 1_342_560),
+  )
+
+  expect cost(planned(changed_in([level, upright], 1920, 1080), block_size, false)) <= most
+}
+
+test "two panes are both moved in blocks, though each upload is dear" {
+  set_time_limit(120s)
+  var scene = busy_scene(1920, 1080, 4)
+  scene.pan(rect(380, 200, 700, 690), -35, 25)
+  scene.pan(rect(1100, 170, 1820, 950), 8, -38, 98)
+  costs = Costs { ..default_costs(), per_upload: 400_000 }
+  expect plain_cost(planned(scene, 10, true, costs: costs), costs) <= 4_484_623
+}
+
 test "identical frames give an empty list in blocks" { expect either_way(changed_in([]), 16) == [] }
 
 test "a block size out of range is refused before anything else, even with nothing to plan" {
