@@ -1,0 +1,82 @@
+// Plans thin lines that meet, scattered changes, or two panes that pan, in blocks of any size and at any price
+// for an upload. The application's own list is the one without blocks, which it widens itself, or else a move
+// and two uploads for each pane if that's cheaper. scenes.h describes the arguments.
+#include "scenes.h"
+
+enum { MIN_SIDE = 256 };
+
+static void invert(Frames *frames, repaint_Rect area) {
+  for (int64_t y = area.top; y < area.bottom; y++) {
+    for (int64_t x = area.left; x < area.right; x++) frames->after[y * window_width + x] = ~frames->before[y * window_width + x];
+  }
+}
+
+static repaint_Rect any_area(uint32_t *seed, repaint_Rect within, int min_side) {
+  int64_t spare_width = within.right - within.left - min_side, spare_height = within.bottom - within.top - min_side;
+  int64_t width = below(seed, spare_width + 1), height = below(seed, spare_height + 1);
+  int64_t left = within.left + below(seed, spare_width - width + 1), top = within.top + below(seed, spare_height - height + 1);
+  return (repaint_Rect){left, top, left + min_side + width, top + min_side + height};
+}
+
+// They make an L, a T or a cross. The upright one is often short.
+static void draw_lines(uint32_t *seed, Frames *frames, repaint_Rect whole) {
+  repaint_Rect box = any_area(seed, whole, 8);
+  box.bottom = box.top + 8 + ((box.bottom - box.top - 8) >> below(seed, 4));
+  int64_t thickness = 1 + below(seed, 4);
+  int64_t x = box.left + maybe_below(seed, box.right - box.left - thickness);
+  int64_t y = box.bottom - thickness - maybe_below(seed, box.bottom - box.top - thickness);
+  invert(frames, (repaint_Rect){box.left, y, box.right, y + thickness});
+  invert(frames, (repaint_Rect){x, box.top, x + thickness, box.bottom});
+}
+
+static void scatter(uint32_t *seed, Frames *frames) {
+  for (int64_t n = below(seed, 60); n >= 0; n--) {
+    int64_t left = below(seed, window_width - 100), top = below(seed, window_height - 30);
+    invert(frames, any_area(seed, (repaint_Rect){left, top, left + 100, top + 30}, 1));
+  }
+}
+
+// Returns the cost of the panes' own steps.
+static int64_t pan_panes(uint32_t *seed, Frames *frames) {
+  int64_t edge = MIN_SIDE + below(seed, window_width - 2 * MIN_SIDE + 1), cost = 0;
+  repaint_Rect halves[] = {{0, 0, edge, window_height}, {edge, 0, window_width, window_height}};
+  for (int n = 0; n < 2; n++) {
+    Document document = any_document(seed, NOISE);
+    repaint_Rect pane = any_area(seed, halves[n], MIN_SIDE);
+    int across = 1 + below(seed, 40), down = below(seed, 81) - 40;
+    cost += draw_shifted(frames, pane, &document, below(seed, 2) ? across : -across, down);
+  }
+  return cost;
+}
+
+static int64_t widened_cost(const Frames *frames, bool wants_moves) {
+  repaint_StepList steps = (wants_moves ? planned_with_moves : planned)(frames, prices, CAPACITY);
+  int64_t cost = 0;
+  for (size_t i = 0; i < steps.size; i++) {
+    repaint_StepList alone = {.data = &steps.data[i], .size = 1};
+    cost += steps.data[i].kind == repaint_Step_upload ? upload_cost(steps.data[i].upload) : cost_of(alone, prices);
+  }
+  repaint_drop_StepList(&steps);
+  return cost;
+}
+
+static double try_scene(uint32_t number) {
+  uint32_t state = number << 12, *seed = &state;
+  block_size = 2 + below(seed, below(seed, 4) ? 47 : 159);
+  if (below(seed, 2)) prices.per_upload = below(seed, 2) ? below(seed, 40960) : below(seed, 500000);
+
+  Frames frames = blank_frames(1);
+  Document behind = any_document(seed, NOISE);
+  repaint_Rect whole = {0, 0, window_width, window_height};
+  draw(frames.before, frames.layout, whole, &behind, 0, 0);
+  memcpy(frames.after, frames.before, frames.size);
+
+  int64_t own_cost = INT64_MAX;
+  bool has_panes = number % 4 == 0;
+  if (has_panes) own_cost = pan_panes(seed, &frames);
+  else if (number % 4 == 1) scatter(seed, &frames);
+  else draw_lines(seed, &frames, whole);
+
+  int64_t by_hand = widened_cost(&frames, has_panes);
+  return judged(number, frames, CAPACITY, has_panes, by_hand < own_cost ? by_hand : own_cost);
+}
