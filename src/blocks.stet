@@ -1,7 +1,9 @@
 // Widens uploads to whole blocks, for a platform that takes nothing smaller.
 
-import ./geometry { Layout, Rect, max_extent }
-import ./meaning { are_whole, is_whole }
+import ./costs { Costs }
+import ./geometry { Extent, Layout, Rect, max_extent }
+import ./meaning { are_whole, cost_of_uploads, enclose, is_whole }
+import ./merge { cheaper_of, cover, cover_tiles }
 
 // The side of a block, in pixels. Blocks are counted from the frame's first pixel.
 pub type BlockSize = Int where 1 <= it <= max_extent
@@ -21,12 +23,36 @@ pub inline fn widened(area: Rect, block_size: BlockSize, layout: Layout) -> Rect
   }
 }
 
-pub fn widen_all(edit areas: [Rect], block_size: BlockSize, layout: Layout) {
+fn all_widened(areas: [Rect], block_size: BlockSize, layout: Layout) -> List<Rect> {
   proved require every area in areas { layout.contains(area) }
-  claim areas.size == old areas.size, are_whole(areas, block_size, layout)
-  claim every at, area in areas { area.contains((old areas)[at]) and layout.contains(area) }
+  claim result.size == areas.size, are_whole(result, block_size, layout)
+  claim enclose(result, areas), every area in result { layout.contains(area) }
 
-  // This only saves the time of dividing by 1.
-  if block_size == 1 { return }
-  for edit area in areas { area = widened(area, block_size, layout) }
+  areas.map(area => widened(area, block_size, layout))
+}
+
+// Covers the boxes of tiles as `cover_tiles` does, but with whole blocks.
+pub fn cover_in_blocks(
+  boxes: [Rect],
+  strips: [Rect],
+  costs: Costs,
+  block_size: BlockSize,
+  layout: Layout,
+  limit: Extent,
+) -> List<Rect> {
+  proved require limit > 0, layout.width > 0, layout.height > 0
+  proved require every area in boxes + strips { layout.contains(area) }
+  claim result.size <= limit, enclose(result, boxes), are_whole(result, block_size, layout)
+  claim every area in result { layout.contains(area) }
+  claim cost_of_uploads(result, costs)
+    <= Int(costs.per_upload) + layout.width * layout.height * costs.per_uploaded_pixel
+
+  tight = cover_tiles(boxes, strips, costs, limit)
+  if block_size == 1 { return tight }
+
+  // If the boxes are widened first, each merge is judged at the size that would be uploaded. But
+  // they can then overlap, which hides what a merge wastes. So it's tried in both orders.
+  wide_strips = all_widened(strips, block_size, layout)
+  widened_first = cover_tiles(all_widened(boxes, block_size, layout), wide_strips, costs, limit)
+  cheaper_of(widened_first, cover(all_widened(tight, block_size, layout), costs, limit), costs)
 }

@@ -2,7 +2,7 @@
 // third list then has to beat that one.
 
 import parallel
-import ./blocks { BlockSize, widen_all }
+import ./blocks { BlockSize, cover_in_blocks }
 import ./boxing { boxes_are_exact, clean_means_finished }
 import ./costs { Costs }
 import ./damage { TileRow, boxes_of, compare_moved, damaged_columns }
@@ -209,23 +209,9 @@ fn uploads_for(
   claim cost_of_uploads(result, costs)
     <= Int(costs.per_upload) + frames.layout.width * frames.layout.height * costs.per_uploaded_pixel
 
-  var boxes = boxes_of(tile_rows), strips = uncovered_strips(moves)
+  boxes = boxes_of(tile_rows)
   proof boxes_are_exact(boxes, tile_rows, frames, moves)
-
-  // Widening comes first, so that each merge is judged at the size that would be uploaded.
-  widen_all(edit boxes, block_size, frames.layout)
-  widen_all(edit strips, block_size, frames.layout)
-  uploads = cover_tiles(boxes, strips, costs, limit)
-
-  spec whole = Rect { left: 0, top: 0, right: frames.layout.width, bottom: frames.layout.height }
-  prove every area in uploads { whole.contains(area) }
-  prove if bounds(boxes) is some(box) {
-    whole.contains(box)
-      and box.pixel_count() <= whole.pixel_count()
-      and cost_of_step(upload_step(box), costs) <= cost_of_step(upload_step(whole), costs)
-  }
-
-  uploads
+  cover_in_blocks(boxes, uncovered_strips(moves), costs, block_size, frames.layout, limit)
 }
 
 fn as_steps(frames: Frames, moves: [Move], uploads: [Rect]) -> List<Step> {

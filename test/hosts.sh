@@ -82,8 +82,8 @@ grep -x 'lists ab45578f' "$out/threads.txt"
 
 # The same for blocks, whose plain version is compared in tests/blocks.tests.
 "$out/checks" 1500 260 no-moves blocks > "$out/checks.txt"
-grep -x 'lists 48964921' "$out/checks.txt"
+grep -x 'lists 3781c626' "$out/checks.txt"
 "$out/checks" 400 1000 moves blocks > "$out/checks.txt"
-grep -x 'lists c7a60ffd' "$out/checks.txt"
+grep -x 'lists 51f6584b' "$out/checks.txt"
 "$out/load" 100 moves 16 > "$out/load.txt"
-grep -x 'lists 3ce44ab4' "$out/load.txt"
+grep -x 'lists 663f863f' "$out/load.txt"

@@ -18,8 +18,21 @@ pub fn whole_blocks(area: Rect, block_size: Int, layout: Layout) -> Rect {
   Rect { left, top, right, bottom }
 }
 
-pub fn in_blocks(areas: [Rect], block_size: Int, layout: Layout) -> List<Rect> {
+fn in_blocks(areas: [Rect], block_size: Int, layout: Layout) -> List<Rect> {
   areas.map(area => whole_blocks(area, block_size, layout))
+}
+
+// Widens the damage and then merges it, unless it's cheaper to merge, widen and merge again.
+pub fn cover_in_blocks(
+  damage: [Rect],
+  costs: Costs,
+  block_size: Int,
+  layout: Layout,
+  limit: Int,
+) -> List<Rect> {
+  areas = cover_tiles(in_blocks(damage, block_size, layout), costs, limit)
+  others = cover(in_blocks(cover_tiles(damage, costs, limit), block_size, layout), costs, limit)
+  if block_size > 1 and costs.of_uploads(others) < costs.of_uploads(areas) { others } else { areas }
 }
 
 // From the last scroll to the first, drops each one if the list is no dearer with uploads in its
@@ -32,8 +45,9 @@ pub fn paying_scrolls(
   block_size: Int,
   limit: Int,
 ) -> List<Move> {
-  left_over = in_blocks(find_damage(frames, scrolls), block_size, frames.layout)
-  var kept = copy scrolls, uploads = cover_tiles(left_over, costs, limit - scrolls.size)
+  left_over = find_damage(frames, scrolls)
+  var kept = copy scrolls
+  var uploads = cover_in_blocks(left_over, costs, block_size, frames.layout, limit - scrolls.size)
   for scroll in scrolls.reversed() {
     others = kept.filter(other => other != scroll)
     blocks = whole_blocks(scroll.to, block_size, frames.layout)
