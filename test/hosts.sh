@@ -57,7 +57,8 @@ for scene in 1215 8340; do "$out/pans" 640 480 $scene $scene; done
 "$out/grids" 640 480 0 999
 "$out/grids" 1920 1080 0 399
 "$out/merges" 1920 1080 0 399
-"$out/pairs" 1920 1080 0 2
+"$out/pairs" 1920 1080 0 149
+"$out/pairs" 640 480 0 499
 
 "$out/bench" 1920 1080 1
 "$out/bench" 7680 4320 1

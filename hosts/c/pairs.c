@@ -1,6 +1,8 @@
-// Moves two panes of text sideways, toward each other. The application's own list has a move and an
+// Moves two panes of text sideways, usually toward each other. The application's own list has a move and an
 // upload for each. scenes.h describes the arguments.
 #include "scenes.h"
+
+enum { MIN_SIDE = 256 };
 
 // Two panes of code that fill the window. The first few pairs of seeds once cost too much at 1920 by 1080.
 static int64_t draw_code(uint32_t number, Frames *frames) {
@@ -8,15 +10,34 @@ static int64_t draw_code(uint32_t number, Frames *frames) {
   int64_t edge = window_width * 1300 / 1920, cost = 0;
   repaint_Rect panes[] = {{0, 0, edge, window_height}, {edge, 0, window_width, window_height}};
   for (int n = 0; n < 2; n++) {
-    uint32_t seed = seeds[number][n];
+    uint32_t seed = number < 3 ? seeds[number][n] : scramble(2 * number + n);
     Document code = {CODE, seed, .paper = 0xffffff, .letter = 7, .line = 16};
     cost += draw_shifted(frames, panes[n], &code, n ? 8 : -8, 0);
   }
   return cost;
 }
 
+// Any two panes side by side, which may have something still between them.
+static int64_t draw_any_pair(uint32_t *seed, Frames *frames) {
+  Document behind = any_document(seed, below(seed, LOOK_COUNT + 1));
+  int64_t gap = maybe_below(seed, 40), edge = MIN_SIDE + below(seed, window_width - gap - 2 * MIN_SIDE + 1), cost = 0;
+  draw_shifted(frames, (repaint_Rect){edge, 0, edge + gap, window_height}, &behind, 0, 0);
+
+  repaint_Rect panes[] = {{0, 0, edge, window_height}, {edge + gap, 0, window_width, window_height}};
+  Document document = any_document(seed, below(seed, 4) ? CODE : PROSE);
+  int distance = 0;
+  for (int n = 0; n < 2; n++) {
+    document.seed = scramble(++*seed);
+    if (n == 0 || below(seed, 2)) distance = 1 + below(seed, below(seed, 2) ? 16 : 128);
+    bool goes_left = below(seed, 4) ? n : !n;
+    cost += draw_shifted(frames, panes[n], &document, goes_left ? distance : -distance, 0);
+  }
+  return cost;
+}
+
 static double try_scene(uint32_t number) {
+  uint32_t state = number << 12;
   Frames frames = blank_frames(4);
-  int64_t own_cost = draw_code(number, &frames);
+  int64_t own_cost = number % 8 < 3 ? draw_code(number, &frames) : draw_any_pair(&state, &frames);
   return judged(number, frames, CAPACITY, true, own_cost);
 }
