@@ -105,7 +105,7 @@ fn chosen_moves(
     best = tried.filter_map(it => it).max_by(it => i128(it.gain) * it.weight) else break
     if i128(best.gain) * min_share < tiles_left { break }
 
-    move = fitted_move(frames, best.rough, best.widest)
+    move = fitted_move(frames, best.rough, best.room_beside(moves))
     var others = moves.filter(earlier => not replaces(move, earlier))
     (place, spoiled) = best_place(others, move)
     wasted = spoiled + move.to.total_overlap(others.map(earlier => earlier.to))
@@ -152,6 +152,19 @@ fn replaces(move: Move, earlier: Move) -> Bool {
 // A move by whole tiles, what they gain, the weight of its votes, and how far it could reach.
 data Candidate { rough: Move, gain: Int, weight: Int, widest: Move }
 
+// How far it could reach without entering a pane that went another way. That pane's blank space
+// would fit at any shift, but to copy it twice would seem too wasteful to pay.
+fn Candidate.room_beside(self, moves: [Move]) -> Move {
+  var to = @widest.to
+  for move in moves {
+    if move.shift() == @rough.shift() or to.overlap(move.to) == 0 { continue }
+    sides = to.sides_beyond(move.to)
+    to = @rough.to.joined(sides.max_by(side => side.overlap(@rough.to)) else @rough.to)
+  }
+
+  @widest.onto(to)
+}
+
 // The tiles are kept to where the votes are. Beyond those, blank rows could make any seem right.
 fn candidate(ground: Ground, tally: Tally, area: Rect) -> Candidate? {
   proved require ground.is_valid(), tally.seed.is_inside(ground.frames.layout)
@@ -173,9 +186,9 @@ fn pays(move: Move, credited: Rect, wasted: i128, steps: [Step], costs: Costs) -
   proved require wasted.abs() <= 1 << 71
   claim never panics
 
-  var total: i128 = 0
+  var total: i128 = 0, pieces_cost: i128 = 0
   for at, step in steps {
-    invariant total.abs() <= i128(at) << 95
+    invariant total.abs() <= i128(at) << 95, pieces_cost.abs() <= i128(at) << 34
 
     area = Rect.from_raw(step.area()) else continue
     (to, per_step, per_pixel) = if step is :upload(_) {
@@ -185,9 +198,12 @@ fn pays(move: Move, credited: Rect, wasted: i128, steps: [Step], costs: Costs) -
     }
 
     if area.overlap(to) == 0 { continue }
-    total += i128(area.overlap(to)) * per_pixel + i128(1 - area.sides_beyond(to).size) * per_step
+    total += i128(area.overlap(to)) * per_pixel
+    pieces_cost += i128(area.sides_beyond(to).size - 1) * per_step
   }
 
+  // Lines of text leave a piece each, but those on one side can be merged.
+  total -= min(pieces_cost, 3 * i128(max(costs.per_upload, costs.per_scroll)))
   total - costs.of_step(copy_step(move)) > wasted * costs.per_uploaded_pixel
 }
 

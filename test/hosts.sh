@@ -76,7 +76,7 @@ grep -x 'lists 59684dc2' "$out/threads.txt"
 
 # The search for moves has no plain version, so these only show that each build gives the same lists.
 "$out/checks" 400 1000 moves > "$out/checks.txt"
-grep -x 'lists 453db329' "$out/checks.txt"
+grep -x 'lists ec5cb0ba' "$out/checks.txt"
 "$out/load" 100 moves > "$out/load.txt"
 grep -x 'lists f0638dec' "$out/load.txt"
 "$out/threads" moves > "$out/threads.txt"
@@ -86,6 +86,6 @@ grep -x 'lists ab45578f' "$out/threads.txt"
 "$out/checks" 1500 260 no-moves blocks > "$out/checks.txt"
 grep -x 'lists 3781c626' "$out/checks.txt"
 "$out/checks" 400 1000 moves blocks > "$out/checks.txt"
-grep -x 'lists 51f6584b' "$out/checks.txt"
+grep -x 'lists 4701c31f' "$out/checks.txt"
 "$out/load" 100 moves 16 > "$out/load.txt"
-grep -x 'lists 663f863f' "$out/load.txt"
+grep -x 'lists 3cc18741' "$out/load.txt"
