@@ -19,7 +19,7 @@ compile() {
     "$out/c/librepaint.a" -pthread -o "$out/$program" "$@"
 }
 
-for program in demo checks refusals pans gaps grids merges pairs bench moves load; do compile "$program"; done
+for program in demo checks refusals pans gaps grids merges pairs memory bench moves load; do compile "$program"; done
 compile threads -Wl,--wrap=pthread_create,--wrap=pthread_join
 
 "$out/demo" > "$out/demo.txt"
@@ -59,6 +59,10 @@ for scene in 1215 8340; do "$out/pans" 640 480 $scene $scene; done
 "$out/merges" 1920 1080 0 399
 "$out/pairs" 1920 1080 0 149
 "$out/pairs" 640 480 0 499
+
+"$out/memory" 640 480 0 1
+"$out/memory" 1280 720 0 1
+"$out/memory" 1920 1080 0 1
 
 "$out/bench" 1920 1080 1
 "$out/bench" 7680 4320 1

@@ -1,30 +1,11 @@
 // Times planning with moves beside planning without them, and checks the memory that it takes. The
 // arguments are the window's width and height, the pane's, and how many times to run each case.
-#include <malloc.h>
-#include <stdatomic.h>
+#include "counting.h"
 #include "documents.h"
 
 enum { CAPACITY = 16 };
 static const char *const names[LOOK_COUNT] = {"noise", "prose", "code", "numbers", "a photograph"};
 static int width = 3840, height = 2160, pane_width = 3300, pane_height = 2000, rounds = 25;
-
-static atomic_size_t bytes_in_use, most_bytes;
-
-static void *counted(void *block) {
-  size_t size = malloc_usable_size(block), now = bytes_in_use += size, most = most_bytes;
-  while (most < now && !atomic_compare_exchange_weak(&most_bytes, &most, now)) {}
-  return block;
-}
-
-static void *forgotten(void *block) {
-  bytes_in_use -= malloc_usable_size(block);
-  return block;
-}
-
-static void *allocate(size_t size) { return counted(malloc(size)); }
-static void *allocate_zeros(size_t size) { return counted(calloc(size, 1)); }
-static void *resize(void *block, size_t size) { return counted(realloc(forgotten(block), size)); }
-static void release(void *block) { free(forgotten(block)); }
 
 int main(int argument_count, char **arguments) {
   if (argument_count == 6) {
@@ -37,8 +18,7 @@ int main(int argument_count, char **arguments) {
     {"it scrolls right", 57, 0, false}, {"it pans diagonally", 13, 57, false}, {"it jumps", 0, 70001, false},
   };
 
-  static const repaint_Allocator allocator = {allocate, allocate_zeros, resize, release};
-  repaint_use_allocator(&allocator);
+  count_memory();
 
   size_t size = (size_t)width * height * 4;
   Frames frames = {{width, height, 4, width * 4}, size, calloc(size, 1), calloc(size, 1)};
