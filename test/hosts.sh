@@ -60,9 +60,8 @@ for scene in 1215 8340; do "$out/pans" 640 480 $scene $scene; done
 "$out/pairs" 1920 1080 0 149
 "$out/pairs" 640 480 0 499
 
-"$out/memory" 640 480 0 1
-"$out/memory" 1280 720 0 1
-"$out/memory" 1920 1080 0 1
+for size in '256 256' '257 257' '640 480'; do "$out/memory" $size 0 499; done
+for size in '1280 720' '1920 1080' '257 2050' '2050 257'; do "$out/memory" $size 0 59; done
 
 "$out/bench" 1920 1080 1
 "$out/bench" 7680 4320 1

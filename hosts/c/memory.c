@@ -1,8 +1,9 @@
 // Requires that planning with moves takes at most a quarter of a frame's memory, on one thread and on several.
 // Arguments give the window's width and height, and the numbers of the first and last scenes.
 #include "counting.h"
-#include "rules.h"
+#include "documents.h"
 
+enum { TILE = 32 };
 static int width, height;
 static uint32_t *before, *after;
 
@@ -16,6 +17,60 @@ static void pan_ruled_paper(int cell_width, int cell_height, int across, int dow
   }
 }
 
+// Each kind of frame makes the most of one of the planner's lists.
+static void draw_any_scene(uint32_t *seed) {
+  int cell_width = 2 + below(seed, 1 << below(seed, 8)), cell_height = 1 + below(seed, 1 << below(seed, 9));
+  int across = maybe_below(seed, 60), down = maybe_below(seed, 60), run = 4 + maybe_below(seed, 30);
+  uint32_t salt = scramble(++*seed);
+  EACH_PIXEL AT(before, x, y) = AT(after, x, y) = scramble(scramble(salt + y) + x);
+
+  switch (below(seed, 10)) {
+    case 0: pan_ruled_paper(cell_width, cell_height, across, down); break;
+    case 1:  // A texture pans, so each patch is found in many places.
+      EACH_PIXEL {
+        AT(before, x, y) = AT(before, x % cell_width, y % cell_height);
+        AT(after, x, y) = scramble(scramble(salt + (y + down) % cell_height) + (x + across) % cell_width);
+      }
+      break;
+    case 2:  // Stripes give way to noise, except for a little, whose few patches are found everywhere.
+      EACH_PIXEL AT(before, x, y) = scramble(salt + x % cell_width);
+      EACH_PIXEL if (x < 70 + across && y < 60 + down) AT(after, x, y) = AT(before, x + 1, y);
+      break;
+    case 3:  // Short runs of rows are shuffled within each column of tiles, by many different distances.
+      EACH_PIXEL AT(after, x, y) = AT(before, x, scramble(scramble(salt + y / run) + x / TILE) % (height - run) + y % run);
+
+      // Lines that stay still keep each tile's changes apart.
+      if (salt % 2) EACH_PIXEL if (x % TILE == 0 || y % TILE == 0) AT(before, x, y) = AT(after, x, y) = 0;
+      break;
+    case 4:  // Patches are shuffled.
+      EACH_PIXEL {
+        uint32_t from = scramble(scramble(salt + y / (60 + down)) + x / (70 + across));
+        AT(after, x, y) = AT(before, (x + from % width) % width, (y + from / width) % height);
+      }
+      break;
+    case 5:  // Each tile has a small change, or every other one does.
+      EACH_PIXEL AT(after, x, y) += x % TILE == run % TILE && y % TILE == 9 && (salt % 2 || (x / TILE + y / TILE) % 2);
+      break;
+    case 6:  // Everything pans, under dots that stay still.
+      EACH_PIXEL if (x % cell_width || y % (8 * run)) AT(after, x, y) = AT(before, (x + across) % width, (y + down) % height);
+      break;
+    case 7:  // Each row repeats itself, and the left half scrolls while the rest is shuffled.
+      EACH_PIXEL AT(before, x, y) = AT(before, x % cell_width, y);
+      EACH_PIXEL {
+        int shuffled = scramble(scramble(salt + y / run) + x / TILE) % (height - run) + y % run;
+        AT(after, x, y) = AT(before, x, x < width / 2 ? (y + down) % height : shuffled);
+      }
+      break;
+    default: {
+      Document document = {below(seed, 2) ? SHEET : CODE, salt, .paper = 0xffffff, .letter = 7, .line = 10 + run};
+      document.cell = 20 + cell_width, document.digits = 1 + salt % 3, document.filled = below(seed, 9);
+      repaint_Layout layout = {width, height, 4, width * 4};
+      draw((uint8_t *)before, layout, (repaint_Rect){0, 0, width, height}, &document, 0, 0);
+      draw((uint8_t *)after, layout, (repaint_Rect){0, 0, width, height}, &document, across, down);
+    }
+  }
+}
+
 // Returns the most bytes that planning had at once.
 static size_t try_scene(uint32_t number, const Frames *frames, repaint_Helpers *helpers) {
   repaint_Costs costs = repaint_default_costs();
@@ -23,6 +78,13 @@ static size_t try_scene(uint32_t number, const Frames *frames, repaint_Helpers *
   int64_t block_size = 1;
   if (number == 0) pan_ruled_paper(20, 20, 3, 0);
   if (number == 1) pan_ruled_paper(5, 37, 22, 6);
+  if (number > 1) {
+    uint32_t seed = number << 12;
+    draw_any_scene(&seed);
+    if (below(&seed, 2)) costs.per_upload = costs.per_scroll = maybe_below(&seed, 1000);
+    if (below(&seed, 2)) capacity = UINT64_MAX;
+    block_size += maybe_below(&seed, 40);
+  }
 
   most_bytes = 0;
   for (int has_helpers = 0; has_helpers < 2; has_helpers++) {
