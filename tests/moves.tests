@@ -4,6 +4,7 @@ import ../src/costs { Costs }
 import ../src/raw { Step }
 import ../src/steps { upload_step }
 import ./model { move, plain_cost, plainly_applied, rect, scroll, step_costing, upload }
+import ./plain/blocks { whole_blocks }
 import ./scene { Scene, any_pane, busy_scene }
 
 fn unasked(scene: Scene, capacity: u64 = 16, costs: Costs = default_costs()) -> List<Step> {
@@ -87,18 +88,38 @@ test "dragging a splitter moves the pane beyond it, and not that pane's scroll b
   expect asked(scene) == [move(rect(430, 0, 886, 400), 400, 0), upload(400, 0, 430, 400)]
 }
 
-test "a caret or a scroll bar adds only about its own upload to a pan" (seed: u64) {
-  set_time_limit(120s)
+fn expect_cheap_detail(seed: u64) {
   var rng = random.new(seed), scene = busy_scene(330, 300)
   (left, top) = (rng.below(40), rng.below(40))
   across = (1 + rng.below(40)) * [1, -1][rng.below(2)]
-  scene.pan(rect(left, top, left + 256, top + 256), across, rng.below(81) - 40)
+  down = rng.below(81) - 40
+  scene.pan(rect(left, top, left + 256, top + 256), across, down)
   alone = cost(asked(scene))
 
   (x, y) = (left + rng.below(255), top + rng.below(190))
   detail = [rect(x, y, x + 2, y + 20), rect(left + 256, y, left + 270, y + 66)][rng.below(2)]
   scene.scribble(detail, 5)
-  expect cost(asked(scene)) <= alone + cost([upload_step(detail)]) * 3 / 2
+  added = cost(asked(scene)) - alone
+
+  // A tile's changes go together. So at the move's edge, a detail may cost its whole tiles, and cut
+  // an upload in two. In the last few columns, it may end the move too.
+  tiles = whole_blocks(detail, 32, scene.layout)
+  (to_left, to_top) = (left + max(-across, 0), top + max(-down, 0))
+  inside = rect(to_left + 8, to_top, to_left + 248 - across.abs(), to_top + 256 - down.abs())
+  if inside.contains(tiles) {
+    expect added <= cost([upload_step(detail)]) * 3 / 2
+  } else {
+    expect added <= cost([upload_step(tiles)]) + 2 * default_costs().per_upload
+  }
+}
+
+test "a caret or a scroll bar adds only about its own upload to a pan" (seed: u64) {
+  set_time_limit(120s)
+  expect_cheap_detail(seed)
+}
+
+test "so do these, which are at the edges of their moves" {
+  expect_cheap_detail(each(758_484_428, 501_328_454))
 }
 
 test "two panes that go the same way leave the gutter between them alone" {
