@@ -24,6 +24,8 @@
 11. With a block size of 1, or none, I get the same list. It needn't match an earlier version's.
 12. Two panes of text or noise that scroll cost at most 1.5 times my own list at a capacity of 16,
     whatever stays still between them.
+13. Planning with moves takes at most a quarter of a frame's memory, whatever the frames show, if
+    they're at least 256 by 256 with pixels of 4 bytes.
 
 ## Other rules
 - The padding after each row is never compared or written.
@@ -50,7 +52,6 @@
 - If two bands trade places, only one is copied, since it overwrites the other.
 - A frame with no width or no height gives an empty list, and needs no buffer.
 - No move is looked for if the list without moves writes fewer than 4,096 pixels.
-- Planning with moves takes at most a quarter of a frame's memory, if its pixels have 4 bytes.
 - With moves, a large striped grid may take 3.6 times as long to plan as its vertical scroll does.
 - A list needn't be the cheapest. These dear cases are accepted as known limits.
   - With less than about two steps of capacity for each scrolled pane, scrolls can crowd out the

@@ -8,7 +8,7 @@ import ./signatures { after_at, before_at, has_hashes }
 
 // The rows from `top` in one column now show what was `shift` rows below them. `fixed` counts those
 // that changed, and that a scroll would therefore put right.
-pub data Match { column: i32, top: i32, shift: i32, fixed: i32 }
+pub data Match { column: i32, top: i32, shift: i32, fixed: u32 }
 
 // Whether the match starts in these columns, and both it and its source start in the frame.
 pub spec fn is_within(found: Match, columns: Span, height: Int) -> Bool {
@@ -27,18 +27,33 @@ const block = 32
 const no_row = u32.max_value()
 
 // A part with fewer columns than this wouldn't be worth its own table.
-const min_part_size = 8
+const min_part_size = 16
 
-// The columns share a table of where each key first occurs in the old frame. An entry that's left
-// from an earlier column is just a bad guess, but it can change where the next match starts. So
-// that the answer doesn't depend on how the columns are divided, each part first works out what it
-// will leave in the table, and then starts from what the earlier parts left.
 pub fn find_matches(tile_rows: [TileRow], columns: Span, height: Extent) -> List<Match> {
   proved require are_hashed(tile_rows, height), columns.end <= max_tiles
   claim never panics
   claim every found in result { is_within(found, columns, height) }
 
   if height < key_rows { return [] }
+
+  // `flatten` could leave as much again to spare, which a small frame has no memory for.
+  parts = matches_by_part(tile_rows, columns, height)
+  var matches = List<Match>()
+  matches.reserve(parts.sum(part => part.size))
+  for part in parts { matches.extend(part) }
+  matches
+}
+
+// The columns share a table of where each key first occurs in the old frame. An entry that's left
+// from an earlier column is just a bad guess, but it can change where the next match starts. So
+// that the answer doesn't depend on how the columns are divided, each part first works out what it
+// will leave in the table, and then starts from what the earlier parts left.
+fn matches_by_part(tile_rows: [TileRow], columns: Span, height: Extent) -> List<List<Match>> {
+  proved require are_hashed(tile_rows, height), columns.end <= max_tiles, height >= key_rows
+  claim never panics
+  claim every part in result {
+    every found in part { is_within(found, columns, height) }
+  }
 
   parts = columns.parts(min_part_size)
   var tables = parallel.filled_by(parts.size, at => if at == 0 {
@@ -68,7 +83,7 @@ pub fn find_matches(tile_rows: [TileRow], columns: Span, height: Extent) -> List
     matches[at] = match_part(edit tables[at], tile_rows, parts[at], height)
   })
 
-  matches.flatten()
+  matches
 }
 
 // Whether there's a row of tiles for each of the frame's, with hashes for any that has marks.
@@ -127,7 +142,9 @@ fn match_part(
   claim has_rows(first_rows, height, false),
     every found in result { is_within(found, part, height) }
 
+  // A list that doubles as it grows could take too much of a small frame's memory.
   var matches = List<Match>(), column = Column.new(height)
+  matches.reserve(min(part.size() * (height / key_rows), 2048))
   for at in part.start..part.end {
     if column.load(tile_rows, at) {
       column.add_keys(edit first_rows)
@@ -246,7 +263,7 @@ simd fn Column.add_matches(self, edit matches: List<Match>, first_rows: [u32], a
           column: i32(at),
           top: i32(y),
           shift: i32(from_y - y),
-          fixed: i32(fixed),
+          fixed: u32(fixed),
         })
       }
 

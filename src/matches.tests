@@ -34,7 +34,7 @@ test "short runs, flat areas and short columns give no match" {
 // With few kinds of strip, entries that earlier columns left in the table often match for a while.
 test "many columns give the plain version's matches, however they're divided" (seed: u64) {
   var rng = random.new(seed)
-  (count, height, kinds) = (1 + rng.below(30), 1 + rng.below(100), 2 + rng.below(4))
+  (count, height, kinds) = (1 + rng.below(60), 1 + rng.below(100), 2 + rng.below(4))
   var tile_rows = List.filled_by(height.ceil_div(tile_size), _ => TileRow {
     marks: List.filled_by(count, _ => Marks { rows: u32(rng.below(4)), columns: 1 }),
     hashes: blank_hashes(count),

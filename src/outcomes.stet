@@ -66,17 +66,23 @@ fn is_seam(tiles: [Outcome], at: Size) -> Bool {
     and tiles[at + 1..].first_items(2).any(tile => tile.wrong == 0)
 }
 
-// The box around each row's fixed strips, from the top.
+// Rows are taken this many at a time, since a box for each would take too much memory.
+const row_group = 4
+
+// The box around the fixed strips in each group of rows, from the top.
 pub fn Outcomes.fixed_rows(self) -> List<Rect> {
   var boxes = List<Rect>()
-  boxes.reserve(@band.rows.size())
-  for top in @band.rows.start..@band.rows.end {
-    (tiles, bit) =
-      (@rows[top / tile_size - @band.tile_rows().start][..], u32(1) << (top % tile_size))
-    first = tiles.find_where(tile => tile.fixed & bit != 0) else continue
-    last = tiles.find_last_where(tile => tile.fixed & bit != 0) else continue
-    start = @band.columns.start
-    boxes.push(Rect { left: start + first, top, right: start + last + 1, bottom: top + 1 })
+  boxes.reserve(@rows.size * (tile_size / row_group))
+  for down, tiles in @rows {
+    for top in 0..tile_size by row_group {
+      group = u32((1 << row_group) - 1) << top
+      first = tiles.find_where(tile => tile.fixed & group != 0) else continue
+      last = tiles.find_last_where(tile => tile.fixed & group != 0) else continue
+
+      var strips: u32 = 0
+      for tile in tiles { strips |= tile.fixed & group }
+      boxes.push(@box(strips, first, down).joined(@box(strips, last, down)))
+    }
   }
 
   boxes

@@ -181,7 +181,7 @@ pub fn best_place(copies: [Move], added: Move) -> (Size, i128) {
 // are all tried, and the one that explains the most wins.
 pub const shifts_to_try = 6
 
-data Tally { fixed: i128, longest: Match }
+data Tally { fixed: u32, longest: Match }
 
 fn best_band(
   tile_rows: [TileRow],
@@ -215,36 +215,26 @@ fn popular_seeds(matches: [Match], height: Extent) -> List<Match> {
 
   if matches.is_empty() { return [] }
 
-  // Each shift's place among the tallies, counted from 1.
-  var places = List.filled(2 * height, u32(0)), tallies = List<Tally>()
-  for at, found in matches {
-    invariant tallies.size == places.count(place => place != 0),
-      every place in places { place <= tallies.size }
-    invariant every tally in tallies {
-      tally.fixed.abs() <= at << 31 and matches.has(tally.longest)
-    }
-
-    edit place = places[Int(found.shift) + height]
-    if place == 0 {
-      tallies.push(Tally { fixed: 0, longest: found })
-      place = u32(tallies.size)
-    }
-
-    edit tally = tallies[Int(place) - 1]
-    tally.fixed += found.fixed
-    if found.fixed > tally.longest.fixed { tally.longest = found }
+  // Only a frame with over 2^36 pixels could fill a total, and then some shifts just tie.
+  var totals = List.filled(2 * height, u32(0))
+  for found in matches {
+    edit total = totals[Int(found.shift) + height]
+    total = total.saturating_add(found.fixed)
   }
 
   var popular = List<Tally>()
-  for tally in tallies {
+  for found in matches {
     invariant every other in popular { matches.has(other.longest) }
 
-    if popular.size == shifts_to_try and tally.fixed <= popular[shifts_to_try - 1].fixed {
-      continue
-    }
+    fixed = totals[Int(found.shift) + height]
+    if popular.size == shifts_to_try and fixed < popular[shifts_to_try - 1].fixed { continue }
 
-    popular.insert(popular.count(other => other.fixed >= tally.fixed), tally)
-    popular.truncate(shifts_to_try)
+    if popular.find_where(other => other.longest.shift == found.shift) is some(at) {
+      if found.fixed > popular[at].longest.fixed { popular[at].longest = found }
+    } else {
+      popular.insert(popular.count(other => other.fixed >= fixed), Tally { fixed, longest: found })
+      popular.truncate(shifts_to_try)
+    }
   }
 
   popular.map(tally => tally.longest)

@@ -43,6 +43,11 @@ spec fn Probe.is_inside(self, layout: Layout) -> Bool {
 // part of the damage.
 const max_probes = 512
 
+// A pattern can match almost everywhere. To keep within a quarter of a frame's memory, there's at
+// most one vote for so many of the frame's pixels, and one hit for so many of a line's.
+const pixels_per_vote = 192
+const pixels_per_hit = 4
+
 // `boxes` are those of the damaged tiles. What went straight up or down gets no votes.
 pub fn find_votes(frames: Frames, tile_rows: [TileRow], boxes: [Rect]) -> List<Vote> {
   proved require can_be_boxed(tile_rows)
@@ -59,9 +64,10 @@ pub fn find_votes(frames: Frames, tile_rows: [TileRow], boxes: [Rect]) -> List<V
   parallel.each_index(probes.size, at => probes[at].read(edit keys.chunk(at, tile_size), frames))
   table = KeyTable.new(keys)
   lines = parallel.filled_by(tile_rows.size, at => hits_in(frames, tile_rows[at], at, table))
-  counts = kept_counts(lines, table.keys.size)
+  counts = kept_counts(lines, table, layout.width * layout.height / pixels_per_vote)
 
   var votes = List<Vote>()
+  votes.reserve(table.vote_count(counts))
   for at, hits in lines {
     from_top = line_top(at, layout)
     for hit in hits {
@@ -87,31 +93,36 @@ pub fn find_votes(frames: Frames, tile_rows: [TileRow], boxes: [Rect]) -> List<V
 // If what's shown repeats itself, only about this many hits are kept for each probe.
 const hits_per_probe = 16
 
-// How many hits each key has, or 0 if they're left out. If there are too many, each key gets the
-// same share: one with twice the hits is half as likely to be kept.
-fn kept_counts(lines: [List<Hit>], key_count: Size) -> List<u16> {
-  proved require key_count <= max_keys,
+// How many hits each key has, or 0 if they're left out, so that they give at most `max_votes`. If
+// there are too many, each key gets the same share: one with twice the hits is half as likely to be
+// kept.
+fn kept_counts(lines: [List<Hit>], table: KeyTable, max_votes: Size) -> List<u16> {
+  proved require table.keys.size <= max_keys,
     every hits in lines {
-      every hit in hits { hit.key < key_count }
+      every hit in hits { hit.key < table.keys.size }
     }
 
   claim never panics
-  claim result.size == key_count
+  claim result.size == table.keys.size, table.vote_count(result) <= max_votes
 
-  var counts = List.filled(key_count, u16(0))
+  var counts = List.filled(table.keys.size, u16(0))
   for hits in lines {
     for hit in hits {
       edit count = counts[Int(hit.key)]
-      count = count.saturating_add(1)  // By then, one more would change nothing.
+      count = count.saturating_add(1)  // A key with that many is left out.
     }
   }
 
-  (keys_hit, room) = (counts.count(count => count > 0), key_count / tile_size * hits_per_probe)
-  for key, edit count in counts {
-    if scrambled(key, Int(count) * keys_hit) >= room { count = 0 }
-  }
+  keys_hit = counts.count(count => count > 0)
+  var room = counts.size / tile_size * hits_per_probe
+  loop {
+    for key, edit count in counts {
+      if count == u16.max_value() or scrambled(key, Int(count) * keys_hit) >= room { count = 0 }
+    }
 
-  counts
+    if table.vote_count(counts) <= max_votes { return counts }
+    room /= 2
+  }
 }
 
 // Each box has two places for a probe, half a tile apart. This takes one from each of some equal
@@ -121,8 +132,10 @@ fn chosen_probes(boxes: [Rect], layout: Layout) -> List<Probe> {
   claim never panics
   claim result.size <= max_probes, every probe in result { probe.is_inside(layout) }
 
-  // A small frame has no more probes than tiles, so that they take a small share of its memory.
-  run_count = min(layout.width * layout.height / (tile_size * tile_size), max_probes)
+  // A small frame has no more probes than tiles, so that they take a small share of its memory. A
+  // 64th would double their table, which the smallest can't afford beside the threads' own 16 KB.
+  tile_count = layout.width * layout.height / (tile_size * tile_size)
+  run_count = min(tile_count, if tile_count < 88 { 63 } else { max_probes })
   place_count = 2 * boxes.size
   var probes = List<Probe>()
   for turn in 0..run_count {
@@ -201,6 +214,21 @@ fn KeyTable.run_from(self, first: Size) -> Size {
   run.find_where(key => key != @keys[first]) else run.size
 }
 
+// How many votes there are, if each key has so many hits.
+fn KeyTable.vote_count(self, counts: [u16]) -> Size {
+  proved require counts.size == @keys.size, counts.size <= max_keys
+  claim never panics
+
+  var total = 0
+  for key, count in counts {
+    invariant 0 <= total <= key * (tile_size << 16)
+
+    if count > 0 { total += Int(count) * @run_from(key) }
+  }
+
+  total
+}
+
 // The patch at `left` on a line of the old frame has the probes' key with this number.
 data Hit { left: i32, key: u16 }
 
@@ -213,6 +241,7 @@ fn hits_in(frames: Frames, tile_row: TileRow, at: Size, table: KeyTable) -> List
   proved require patch_width <= frames.layout.width, patch_height <= frames.layout.height
   proved require at < max_tiles, tile_row.marks.size <= max_tiles
   claim never panics
+  claim result.size <= frames.layout.width / pixels_per_hit
   claim every hit in result {
     0 <= hit.left <= frames.layout.width - patch_width and hit.key < table.keys.size
   }
@@ -227,12 +256,21 @@ fn hits_in(frames: Frames, tile_row: TileRow, at: Size, table: KeyTable) -> List
   set_keys(edit keys, edit blend, frames.before, layout, left, line_top(at, layout))
 
   slot_mask = table.places.size - 1
+  var first_key = 0
   for x, key in keys {
     place = table.places[Int(key) & slot_mask]
 
     // A patch that's the same as its neighbor would match at any shift.
-    if table.keys[Int(place)] == key and (x == 0 or keys[x - 1] != key) {
-      hits.push(Hit { left: i32(left + x), key: place })
+    if table.keys[Int(place)] != key or (x > 0 and keys[x - 1] == key) or place < first_key {
+      continue
+    }
+
+    hits.push(Hit { left: i32(left + x), key: place })
+
+    // The first probe with a key keeps it, so the commonest keys have the lowest numbers.
+    while hits.size > layout.width / pixels_per_hit {
+      first_key = 2 * first_key + tile_size
+      hits.retain(hit => hit.key >= first_key)
     }
   }
 

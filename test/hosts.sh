@@ -69,26 +69,26 @@ for size in '1280 720' '1920 1080' '257 2050' '2050 257'; do "$out/memory" $size
 
 # These are hashes of the lists that the plain version gives, when it's built as the library.
 "$out/checks" > "$out/checks.txt"
-grep -x 'lists a17cadbd' "$out/checks.txt"
+grep -x 'lists d3f1bc8c' "$out/checks.txt"
 "$out/checks" 60 2000 > "$out/large.txt"
-grep -x 'lists dadf3167' "$out/large.txt"
+grep -x 'lists d187bae3' "$out/large.txt"
 "$out/load" 100 > "$out/load.txt"
-grep -x 'lists eb9cdf73' "$out/load.txt"
+grep -x 'lists e8e00b97' "$out/load.txt"
 "$out/threads" > "$out/threads.txt"
 grep -x 'lists 59684dc2' "$out/threads.txt"
 
 # The search for moves has no plain version, so these only show that each build gives the same lists.
 "$out/checks" 400 1000 moves > "$out/checks.txt"
-grep -x 'lists ec5cb0ba' "$out/checks.txt"
+grep -x 'lists 3a4165de' "$out/checks.txt"
 "$out/load" 100 moves > "$out/load.txt"
-grep -x 'lists f0638dec' "$out/load.txt"
+grep -x 'lists 6f572864' "$out/load.txt"
 "$out/threads" moves > "$out/threads.txt"
 grep -x 'lists ab45578f' "$out/threads.txt"
 
 # The same for blocks, whose plain version is compared in tests/blocks.tests.
 "$out/checks" 1500 260 no-moves blocks > "$out/checks.txt"
-grep -x 'lists 3781c626' "$out/checks.txt"
+grep -x 'lists 55a52311' "$out/checks.txt"
 "$out/checks" 400 1000 moves blocks > "$out/checks.txt"
-grep -x 'lists 4701c31f' "$out/checks.txt"
+grep -x 'lists 46375ac6' "$out/checks.txt"
 "$out/load" 100 moves 16 > "$out/load.txt"
-grep -x 'lists 3cc18741' "$out/load.txt"
+grep -x 'lists ec80c635' "$out/load.txt"

@@ -71,6 +71,20 @@ static void draw_any_scene(uint32_t *seed) {
   }
 }
 
+// A heap that's limited to the quarter is enough, and one that's far too small leaks nothing. This is on one
+// thread, since a heap also counts what the runtime keeps in it for each other one.
+static void plan_in_heap(const Frames *frames, repaint_Costs costs, uint64_t capacity, int64_t block_size) {
+  repaint_Heap heap = {.limit = frames->size / 4}, tiny = {.limit = 256};
+  repaint_limit_threads(1);
+  size_t held = bytes_in_use;  // The helpers keep a block.
+  repaint_StepList steps;
+  EXPECT(repaint_TRY(&heap, steps = planned_in_blocks(frames, costs, capacity, block_size, true)) == repaint_RETURNED);
+  EXPECT(steps.size <= capacity);
+  repaint_free_heap(&heap);
+  EXPECT(repaint_TRY(&tiny, planned_with_moves(frames, costs, capacity)) == repaint_OUT_OF_MEMORY);
+  EXPECT(bytes_in_use == held);
+}
+
 // Returns the most bytes that planning had at once.
 static size_t try_scene(uint32_t number, const Frames *frames, repaint_Helpers *helpers) {
   repaint_Costs costs = repaint_default_costs();
@@ -94,7 +108,9 @@ static size_t try_scene(uint32_t number, const Frames *frames, repaint_Helpers *
     check_rules(frames, costs, capacity, steps);
     repaint_drop_StepList(&steps);
   }
-  return most_bytes;
+  size_t bytes = most_bytes;
+  if (bytes <= frames->size / 4) plan_in_heap(frames, costs, capacity, block_size);
+  return bytes;
 }
 
 int main(int argument_count, char **arguments) {

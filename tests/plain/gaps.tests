@@ -108,7 +108,8 @@ pub fn wrong_boxes(band: Band, columns: [Column]) -> List<Rect> {
   })
 }
 
-// The boxes around what the band puts right in each column that divides no panes, and in each row.
+// The boxes around what the band puts right in each column that divides no panes, and in each
+// group of four rows.
 fn fixed_lines(band: Band, columns: [Column]) -> (List<Rect>, List<Rect>) {
   (fixed, wrong) = (strips_with(1, band, columns), wrong_tiles(band, columns))
   seams = wrong.filter(tile => {
@@ -118,5 +119,5 @@ fn fixed_lines(band: Band, columns: [Column]) -> (List<Rect>, List<Rect>) {
 
   upright = boxes_by(fixed, strip => (strip.left, 0))
     .filter(box => seams.count(seam => seam.left == box.left) < 4)
-  (upright, boxes_by(fixed, strip => (strip.top, 0)))
+  (upright, boxes_by(fixed, strip => (strip.top / 4, 0)))
 }
