@@ -1,5 +1,6 @@
 // Widens uploads to whole blocks, for a platform that takes nothing smaller.
 
+import ./cores { both }
 import ./costs { Costs }
 import ./geometry { Extent, Layout, Rect, max_extent }
 import ./meaning { are_whole, cost_of_uploads, enclose, is_whole }
@@ -47,12 +48,17 @@ pub fn cover_in_blocks(
   claim cost_of_uploads(result, costs)
     <= Int(costs.per_upload) + layout.width * layout.height * costs.per_uploaded_pixel
 
-  tight = cover_tiles(boxes, strips, costs, limit)
-  if block_size == 1 { return tight }
+  if block_size == 1 { return cover_tiles(boxes, strips, costs, limit) }
 
   // If the boxes are widened first, each merge is judged at the size that would be uploaded. But
   // they can then overlap, which hides what a merge wastes. So it's tried in both orders.
+  wide_boxes = all_widened(boxes, block_size, layout)
   wide_strips = all_widened(strips, block_size, layout)
-  widened_first = cover_tiles(all_widened(boxes, block_size, layout), wide_strips, costs, limit)
-  cheaper_of(widened_first, cover(all_widened(tight, block_size, layout), costs, limit), costs)
+  (wide, tight) = both(
+    layout,
+    () => cover_tiles(wide_boxes, wide_strips, costs, limit),
+    () => cover_tiles(boxes, strips, costs, limit),
+  )
+
+  cheaper_of(wide, cover(all_widened(tight, block_size, layout), costs, limit), costs)
 }

@@ -1,9 +1,9 @@
 // Makes one list with scrolls and one without, and chooses between them. If moves are wanted, a
 // third list then has to beat that one.
 
-import parallel
 import ./blocks { BlockSize, cover_in_blocks }
 import ./boxing { boxes_are_exact, clean_means_finished }
+import ./cores { both }
 import ./costs { Costs }
 import ./damage { TileRow, boxes_of, compare_moved, damaged_columns }
 import ./geometry { Extent, Frames, Rect, bounds, is_in_range, max_extent }
@@ -38,9 +38,6 @@ spec fn Draft.suits(self, frames: Frames) -> Bool {
     and every scroll in @scrolls { scroll.is_inside(frames.layout) }
 }
 
-// In a smaller frame, merging and matching at once could take over a quarter of its memory.
-const min_shared_pixels = 512 * 512
-
 pub fn without_moves(frames: Frames, costs: Costs, block_size: BlockSize, limit: Extent) -> Draft {
   require limit > 0, frames.layout.width > 0, frames.layout.height > 0
   claim result.steps.size <= limit, is_right(result.steps, frames), result.suits(frames)
@@ -60,17 +57,11 @@ pub fn without_moves(frames: Frames, costs: Costs, block_size: BlockSize, limit:
     else return Draft { steps: [], uploads: [], scrolls: [], tile_rows }
 
   // Merging takes only one core, so the others start looking for scrolls meanwhile.
-  (matches, uploads) = if can_scroll and whole.pixel_count() >= min_shared_pixels {
-    parallel.both_complete(
-      () => find_matches(tile_rows, columns, whole.bottom),
-      () => uploads_for(tile_rows, frames, [], costs, block_size, limit),
-    )
-  } else {
-    (
-      if can_scroll { find_matches(tile_rows, columns, whole.bottom) } else { [] },
-      uploads_for(tile_rows, frames, [], costs, block_size, limit),
-    )
-  }
+  (matches, uploads) = both(
+    frames.layout,
+    () => if can_scroll { find_matches(tile_rows, columns, frames.layout.height) } else { [] },
+    () => uploads_for(tile_rows, frames, [], costs, block_size, limit),
+  )
 
   plain = as_steps(frames, [], uploads)
 

@@ -7,7 +7,6 @@ import ../../src/raw { Step }
 import ../../src/steps { copy_step, upload_step }
 import ./blocks { cover_in_blocks, paying_scrolls }
 import ./damage { find_damage }
-import ./merge { cover_tiles }
 import ./scrolls { find_scrolls }
 
 pub fn plain_plan(frames: Frames, costs: Costs, limit: Extent, block_size: Int = 1) -> List<Step> {
