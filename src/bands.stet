@@ -2,9 +2,10 @@
 
 import masks
 import parallel
+import ./bits { ends_are_set }
 import ./damage { TileRow, max_tiles, tile_size }
 import ./geometry { Extent, Rect, Span, max_extent, part_count }
-import ./marking { have_same_marks }
+import ./marking { end_of, have_same_marks, start_of }
 import ./matches { Match, is_within }
 import ./meaning { are_within }
 import ./signatures { after_at, before_at, have_columns }
@@ -306,10 +307,28 @@ pub fn best_span(gains: [Int]) -> (Span, Int)? {
 // A bit for each of a tile's strips that a band puts right, and for each that it leaves wrong.
 pub data Outcome { fixed: u32 = 0, wrong: u32 = 0 }
 
+// Whether the bits are all for rows of the band, in this row of tiles.
+pub spec fn are_strips(bits: u32, band: Band, at: Int) -> Bool {
+  top = at * tile_size
+  bits == 0 or (band.rows.start <= top + start_of(bits) and top + end_of(bits) <= band.rows.end)
+}
+
+spec fn is_outcome_row(tiles: [Outcome], band: Band, at: Int) -> Bool {
+  tiles.size == band.columns.size() and every tile in tiles {
+    are_strips(tile.fixed, band, at) and are_strips(tile.wrong, band, at)
+  }
+}
+
+pub spec fn are_outcomes(rows: [List<Outcome>], band: Band) -> Bool {
+  rows.size == band.tile_rows().size()
+    and every down, tiles in rows { is_outcome_row(tiles, band, band.tile_rows().start + down) }
+}
+
 // The outcomes of the band's tiles, by rows.
 pub fn Band.outcomes(self, tile_rows: [TileRow]) -> List<List<Outcome>> {
   proved require can_score(self, tile_rows)
   claim never panics
+  claim are_outcomes(result, self)
 
   span = @tile_rows()
   parallel.filled_by(span.size(), at => outcomes_in(tile_rows, self, span.start + at))
@@ -318,13 +337,19 @@ pub fn Band.outcomes(self, tile_rows: [TileRow]) -> List<List<Outcome>> {
 simd fn outcomes_in(tile_rows: [TileRow], band: Band, at: Size) -> List<Outcome> {
   proved require can_score(band, tile_rows), band.tile_rows().start <= at < band.tile_rows().end
   claim never panics
+  claim is_outcome_row(result, band, at)
 
   slab = band.slab(tile_rows, at)
   var outcomes = List.filled(band.columns.size(), Outcome {})
   for column, edit outcome in outcomes {
+    invariant is_outcome_row(outcomes, band, at)
+
     scores = slab.scores(band.columns.start + column)
-    outcome.fixed = masks.bitmask_x32(k => scores[k] > 0)
-    outcome.wrong = masks.bitmask_x32(k => scores[k] < 0)
+    fixed = masks.bitmask_x32(k => scores[k] > 0)
+    wrong = masks.bitmask_x32(k => scores[k] < 0)
+    prove are_strips(fixed, band, at) by { ends_are_set(fixed) }
+    prove are_strips(wrong, band, at) by { ends_are_set(wrong) }
+    outcome = Outcome { fixed, wrong }
   }
 
   outcomes

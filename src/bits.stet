@@ -19,6 +19,13 @@ pub inline fn joined(a: u32, b: u32) -> u32 {
   a | b
 }
 
+pub inline fn common(a: u32, b: u32) -> u32 {
+  claim start_of(result) >= max(start_of(a), start_of(b))
+  claim end_of(result) <= min(end_of(a), end_of(b))
+
+  a & b
+}
+
 pub inline fn lone_bit(is_set: Bool, at: Int) -> u32 {
   require 0 <= at < tile_size
   claim if is_set { start_of(result) == at and end_of(result) == at + 1 } else { result == 0 }
@@ -44,4 +51,8 @@ pub proof fn bits_are_spanned(mask: u32) {
   }
 
   claim mask == 0 or has_bit32(mask, start_of(mask))
+}
+
+pub proof fn ends_are_set(mask: u32) {
+  claim mask == 0 or (has_bit32(mask, start_of(mask)) and has_bit32(mask, end_of(mask) - 1))
 }

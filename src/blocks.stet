@@ -2,9 +2,10 @@
 
 import ./cores { both }
 import ./costs { Costs }
-import ./geometry { Extent, Layout, Rect, max_extent }
-import ./meaning { are_whole, cost_of_uploads, enclose, is_whole }
-import ./merge { cheaper_of, cover, cover_tiles }
+import ./geometry { Extent, Layout, Rect, bounds, max_extent }
+import ./meaning { are_whole, cost_of_step, cost_of_uploads, enclose, is_whole }
+import ./merge { cheaper_of, cover, cover_tiles, stay_within }
+import ./steps { upload_step }
 
 // The side of a block, in pixels. Blocks are counted from the frame's first pixel.
 pub type BlockSize = Int where 1 <= it <= max_extent
@@ -32,6 +33,34 @@ fn all_widened(areas: [Rect], block_size: BlockSize, layout: Layout) -> List<Rec
   areas.map(area => widened(area, block_size, layout))
 }
 
+// Whether the areas are inside the frame, and cost no more than one upload of all of it.
+spec fn suit(areas: [Rect], layout: Layout, costs: Costs) -> Bool {
+  areas.all(area => layout.contains(area))
+    and cost_of_uploads(areas, costs)
+      <= Int(costs.per_upload) + layout.width * layout.height * costs.per_uploaded_pixel
+}
+
+// Any cover of some boxes in the frame does.
+proof fn cover_suits(areas: [Rect], boxes: [Rect], layout: Layout, costs: Costs) {
+  require layout.width > 0, layout.height > 0, every box in boxes { layout.contains(box) }
+  require stay_within(areas, boxes)
+  require if bounds(boxes) is some(box) {
+    cost_of_uploads(areas, costs) <= cost_of_step(upload_step(box), costs)
+  } else {
+    areas.is_empty()
+  }
+
+  claim suit(areas, layout, costs)
+
+  whole = Rect { left: 0, top: 0, right: layout.width, bottom: layout.height }
+  prove every area in areas { whole.contains(area) }
+  prove if bounds(boxes) is some(box) {
+    whole.contains(box)
+      and box.pixel_count() <= whole.pixel_count()
+      and cost_of_step(upload_step(box), costs) <= cost_of_step(upload_step(whole), costs)
+  }
+}
+
 // Covers the boxes of tiles as `cover_tiles` does, but with whole blocks.
 pub fn cover_in_blocks(
   boxes: [Rect],
@@ -42,13 +71,16 @@ pub fn cover_in_blocks(
   limit: Extent,
 ) -> List<Rect> {
   proved require limit > 0, layout.width > 0, layout.height > 0
-  proved require every area in boxes + strips { layout.contains(area) }
+  proved require every box in boxes { layout.contains(box) }
+  proved require every strip in strips { layout.contains(strip) }
   claim result.size <= limit, enclose(result, boxes), are_whole(result, block_size, layout)
-  claim every area in result { layout.contains(area) }
-  claim cost_of_uploads(result, costs)
-    <= Int(costs.per_upload) + layout.width * layout.height * costs.per_uploaded_pixel
+  claim suit(result, layout, costs)
 
-  if block_size == 1 { return cover_tiles(boxes, strips, costs, limit) }
+  if block_size == 1 {
+    areas = cover_tiles(boxes, strips, costs, limit)
+    proof cover_suits(areas, boxes, layout, costs)
+    return areas
+  }
 
   // If the boxes are widened first, each merge is judged at the size that would be uploaded. But
   // they can then overlap, which hides what a merge wastes. So it's tried in both orders.
@@ -60,5 +92,13 @@ pub fn cover_in_blocks(
     () => cover_tiles(boxes, strips, costs, limit),
   )
 
-  cheaper_of(wide, cover(all_widened(tight, block_size, layout), costs, limit), costs)
+  proof {
+    cover_suits(wide, wide_boxes, layout, costs)
+    cover_suits(tight, boxes, layout, costs)
+  }
+
+  loose = all_widened(tight, block_size, layout)
+  merged_again = cover(loose, costs, limit)
+  proof cover_suits(merged_again, loose, layout, costs)
+  cheaper_of(wide, merged_again, costs)
 }

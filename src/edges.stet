@@ -2,7 +2,7 @@
 
 import parallel
 import ./damage { tile_size }
-import ./geometry { Frames, Rect, Span, max_extent, part_count }
+import ./geometry { Extent, Frames, Rect, Span, max_extent, part_count }
 import ./lines { rows_of }
 import ./meaning { are_within }
 import ./steps { Move }
@@ -22,7 +22,7 @@ const max_part_size = max_extent.ceil_div(batch_size * part_count)
 pub fn fitted_to_pane(frames: Frames, scroll: Move) -> Move {
   require scroll.is_inside(frames.layout), scroll.is_vertical()
   claim never panics
-  claim result.is_inside(frames.layout), result.is_vertical()
+  claim result.is_inside(frames.layout), result.shift() == scroll.shift()
 
   to = scroll.to
   (left_inner, right_inner) =
@@ -38,6 +38,10 @@ pub fn fitted_to_pane(frames: Frames, scroll: Move) -> Move {
 // Two panes that scroll together may both reach into the tiles between them, and each scroll would
 // then spoil the other. Returns the two with only the columns that each does better on.
 pub fn pulled_apart(frames: Frames, one: Move, other: Move) -> (Move, Move) {
+  proved require one.is_inside(frames.layout), other.is_inside(frames.layout)
+  claim never panics
+  claim one.has_part(result.0), other.has_part(result.1)
+
   if one.shift() != other.shift() or one.to.overlap(other.to) == 0 { return (one, other) }
   if one.to.left < other.to.left { return shared_out(frames, one, other) }
 
@@ -46,6 +50,11 @@ pub fn pulled_apart(frames: Frames, one: Move, other: Move) -> (Move, Move) {
 }
 
 fn shared_out(frames: Frames, left: Move, right: Move) -> (Move, Move) {
+  proved require left.is_inside(frames.layout), right.is_inside(frames.layout)
+  proved require right.to.left < left.to.right
+  claim never panics
+  claim left.has_part(result.0), right.has_part(result.1)
+
   start = max(left.to.right - side_size, left.to.left + 1)
   end = min(right.to.left + side_size, right.to.right - 1)
   if right.to.left < start or end < left.to.right { return (left, right) }
@@ -68,32 +77,46 @@ fn shared_out(frames: Frames, left: Move, right: Move) -> (Move, Move) {
 // Adds the rows above and below a fitted scroll that it puts wholly right, unless they're `taken`.
 // Whole strips can miss those in a narrow pane, since its outer ones hold something else too.
 pub fn lengthened(frames: Frames, scroll: Move, taken: [Rect]) -> Move {
+  proved require scroll.is_inside(frames.layout)
+  claim never panics
+  claim result.is_inside(frames.layout), result.has_part(scroll)
+
   (to, source) = (scroll.to, scroll.source())
-  above = rows_to_add(frames, scroll, taken, min(to.top, source.top), done => to.top - 1 - done)
-  room_below = frames.layout.height - max(to.bottom, source.bottom)
-  below = rows_to_add(frames, scroll, taken, room_below, done => to.bottom + done)
-  scroll.onto(Rect { ..to, top: to.top - above, bottom: to.bottom + below })
+  highest = to.top - min(to.top, source.top)
+  lowest = to.bottom - 1 + frames.layout.height - max(to.bottom, source.bottom)
+  top = last_fixed_row(frames, scroll, taken, to.top, highest)
+  bottom = last_fixed_row(frames, scroll, taken, to.bottom - 1, lowest) + 1
+  scroll.onto(Rect { ..to, top, bottom })
 }
 
 // A scroll is lengthened over no more blank rows than this at a time.
 const max_blank_rows = 64
 
-inline fn rows_to_add(
+// Goes up or down from the scroll's row at `start`, no further than `end`.
+fn last_fixed_row(
   frames: Frames,
   scroll: Move,
   taken: [Rect],
-  most: Int,
-  row_at: fn(Int) -> Int,
-) -> Size {
-  var count = 0
-  for done in 0..most {
-    row = Rect { ..scroll.to, top: row_at(done), bottom: row_at(done) + 1 }
+  start: Extent,
+  end: Extent,
+) -> Extent {
+  proved require scroll.is_inside(frames.layout), scroll.to.top <= start < scroll.to.bottom
+  proved require end < frames.layout.height, 0 <= end + scroll.shift().1 < frames.layout.height
+  claim never panics
+  claim min(start, end) <= result <= max(start, end)
+
+  var y = start, last = start
+  while y != end and (y - last).abs() <= max_blank_rows {
+    invariant min(start, end) <= y <= max(start, end), min(start, end) <= last <= max(start, end)
+
+    y += if y < end { 1 } else { -1 }
+    row = Rect { ..scroll.to, top: y, bottom: y + 1 }
     (before, moved, after) = rows_of(frames, scroll.onto(row), 0)
-    if moved != after or done - count > max_blank_rows or row.total_overlap(taken) > 0 { break }
-    if before != after { count = done + 1 }
+    if moved != after or row.total_overlap(taken) > 0 { break }
+    if before != after { last = y }
   }
 
-  count
+  last
 }
 
 // For each column of pixels in `side`, the bytes that scrolling it would put right, less those that
@@ -185,7 +208,7 @@ inline fn total_of(pixel: [i8]) -> Int {
 
 // The fewest gains from the start that give the largest total, and that total.
 fn best_reach(gains: [Int]) -> (Size, i128) {
-  claim result.0 <= gains.size
+  claim result.0 <= gains.size, 0 <= result.1 <= gains.size << 63
 
   var best: Size = 0, best_total: i128 = 0, total: i128 = 0
   for at, gain in gains {

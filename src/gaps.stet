@@ -5,11 +5,18 @@ import ./bands { Band, can_score, grown_band }
 import ./costs { Costs }
 import ./damage { TileRow, tile_size }
 import ./geometry { Rect }
-import ./merge { thinned }
-import ./outcomes { Outcomes }
+import ./meaning { lie_within }
+import ./merge { stay_within, thinned }
+import ./outcomes { Outcomes, are_level, are_upright }
 
 // A band, its gain, and the strips that it may grow over.
 data Piece { band: Band, gain: Int, limits: Rect }
+
+spec fn Piece.is_within(self, widest: Band) -> Bool {
+  widest.strips().contains(@limits)
+    and @limits.contains(@band.strips())
+    and @band.shift == widest.shift
+}
 
 // Returns the parts of a band that are worth a scroll each, grown again within `widest`, with the
 // best first. It's only cut while there are fewer than `room` of them.
@@ -27,6 +34,8 @@ pub fn panes_of(
 
   var pieces: List<Piece> = [Piece { band, gain, limits: widest.strips() }], done = 0
   while done < pieces.size < room {
+    invariant pieces.size <= max(room, 1), every piece in pieces { piece.is_within(widest) }
+
     // Ragged text has many cuts that would save a little more than their step, and it needs none.
     piece = pieces[done]
     least = copy_cost(piece.band.strips().pixel_count(), costs) / 8 + costs.per_scroll
@@ -51,6 +60,11 @@ fn copy_cost(strip_count: Int, costs: Costs) -> i128 {
 
 // Cuts a piece in two, if that should save more than `least`.
 fn parted(piece: Piece, tile_rows: [TileRow], costs: Costs, least: i128) -> (Piece, Piece)? {
+  spec widest = piece.band.onto(piece.limits)
+  proved require can_score(widest, tile_rows), piece.is_within(widest)
+  claim never panics
+  claim if result is some((first, second)) { first.is_within(widest) and second.is_within(widest) }
+
   cut = try best_cut(Outcomes(piece.band, tile_rows), costs)
   if cut.saving <= least / 2 { return none }
 
@@ -63,6 +77,10 @@ fn parted(piece: Piece, tile_rows: [TileRow], costs: Costs, least: i128) -> (Pie
 }
 
 fn regrown(band: Band, limits: Rect, tile_rows: [TileRow]) -> Piece? {
+  proved require can_score(band.onto(limits), tile_rows), limits.contains(band.strips())
+  claim never panics
+  claim if result is some(piece) { piece.is_within(band.onto(limits)) }
+
   (grown, gain) = try grown_band(tile_rows, band.onto(limits), band.columns)
   Piece { band: grown, gain, limits }
 }
@@ -70,8 +88,20 @@ fn regrown(band: Band, limits: Rect, tile_rows: [TileRow]) -> Piece? {
 // Two parts of a band, which hold what it puts right. The first is left of the second, or above it.
 data Cut { first: Rect, second: Rect, saving: i128 }
 
+spec fn Cut.is_within(self, area: Rect) -> Bool {
+  (@first.right <= @second.left or @first.bottom <= @second.top)
+    and area.contains(@first)
+    and area.contains(@second)
+    and @saving < 1 << 126
+}
+
 // Divides an area that holds both parts, midway between them.
 fn Cut.halves(self, area: Rect) -> (Rect, Rect) {
+  proved require @is_within(area)
+  claim never panics
+  claim area.contains(result.0), area.contains(result.1)
+  claim result.0.contains(@first), result.1.contains(@second)
+
   if @first.right <= @second.left {
     middle = (@first.right + @second.left) / 2
     (Rect { ..area, right: middle }, Rect { ..area, left: middle })
@@ -85,6 +115,9 @@ fn Cut.halves(self, area: Rect) -> (Rect, Rect) {
 const max_uploads = 16
 
 fn best_cut(outcomes: Outcomes, costs: Costs) -> Cut? {
+  claim never panics
+  claim if result is some(cut) { cut.is_within(outcomes.band.strips()) }
+
   uploads = thinned(outcomes.wrong_boxes(), costs.affordable_waste() / tile_size, max_uploads)
   upright = cut_between(outcomes.fixed_columns(), uploads, costs)
   level = cut_between(outcomes.fixed_rows(), uploads, costs)
@@ -93,12 +126,35 @@ fn best_cut(outcomes: Outcomes, costs: Costs) -> Cut? {
 
 // The best place to cut between some lines, which are in order, if any saves something.
 fn cut_between(lines: [Rect], uploads: [Rect], costs: Costs) -> Cut? {
+  proved require are_upright(lines) or are_level(lines)
+  claim never panics
+  claim every outer: Rect {
+    if result is some(cut) and lie_within(lines, outer) { cut.is_within(outer) }
+  }
+
+  // Each of these is the box around the lines from there on.
   var rests = copy lines
-  for at in reverse 1..rests.size { rests[at - 1] = rests[at - 1].joined(rests[at]) }
+  for at in reverse 1..rests.size {
+    invariant rests.size == lines.size
+    invariant every n, rest in rests { rest.left == lines[n].left or not are_upright(lines) }
+
+    invariant every n, rest in rests { rest.top == lines[n].top or not are_level(lines) }
+    invariant stay_within(rests, lines)
+
+    rests[at - 1] = rests[at - 1].joined(rests[at])
+  }
 
   whole = try rests.first()
   var first = lines[0], best: Cut? = none
   for at in 1..lines.size {
+    invariant first.right == lines[at - 1].right or not are_upright(lines)
+    invariant first.bottom == lines[at - 1].bottom or not are_level(lines)
+    invariant every outer: Rect {
+      if lie_within(lines, outer) {
+        outer.contains(first) and if best is some(cut) { cut.is_within(outer) }
+      }
+    }
+
     saving = saving_of(whole, first, rests[at], uploads, costs)
     if saving > (best?.saving else 0) { best = Cut { first, second: rests[at], saving } }
     first = first.joined(lines[at])
@@ -109,17 +165,24 @@ fn cut_between(lines: [Rect], uploads: [Rect], costs: Costs) -> Cut? {
 
 // What's saved by scrolling just two parts of an area. The rest is neither copied nor spoiled.
 fn saving_of(whole: Rect, first: Rect, second: Rect, uploads: [Rect], costs: Costs) -> i128 {
-  left_out = whole.pixel_count() - first.pixel_count() - second.pixel_count()
-  if left_out == 0 { return 0 }
+  claim never panics
+  claim result < 1 << 126
 
-  var strips: i128 = 0, steps: i128 = 0
-  for area in uploads {
+  left_out = whole.pixel_count() - first.pixel_count() - second.pixel_count()
+  if left_out <= 0 { return 0 }
+
+  var strips: i128 = 0, steps = 0
+  for at, area in uploads {
+    invariant 0 <= strips <= left_out, 0 <= steps <= at
+
+    // Uploads may overlap, but no more can be spared than is left out.
     spared = area.overlap(whole) - area.overlap(first) - area.overlap(second)
-    strips += spared
-    steps += i128(spared > 0)
+    if spared > 0 {
+      (strips, steps) = (min(strips + spared, left_out), steps + 1)
+    }
   }
 
   copy_cost(left_out, costs)
     + strips * tile_size * costs.per_uploaded_pixel
-    + steps * costs.per_upload
+    + i128(steps) * costs.per_upload
 }

@@ -155,8 +155,14 @@ data Candidate { rough: Move, gain: Int, weight: Int, widest: Move }
 // How far it could reach without entering a pane that went another way. That pane's blank space
 // would fit at any shift, but to copy it twice would seem too wasteful to pay.
 fn Candidate.room_beside(self, moves: [Move]) -> Move {
+  proved require @widest.has_source(), @widest.has_part(@rough)
+  claim never panics
+  claim @widest.has_part(result), result.has_part(@rough)
+
   var to = @widest.to
   for move in moves {
+    invariant @widest.to.contains(to), to.contains(@rough.to)
+
     if move.shift() == @rough.shift() or to.overlap(move.to) == 0 { continue }
     sides = to.sides_beyond(move.to)
     to = @rough.to.joined(sides.max_by(side => side.overlap(@rough.to)) else @rough.to)

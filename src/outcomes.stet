@@ -1,21 +1,33 @@
 // Where a band puts strips right, and where it leaves them wrong. As in gaps.stet, a rectangle is
 // one of strips.
 
-import ./bands { Band, Outcome, can_score }
+import ./bands { Band, Outcome, are_outcomes, are_strips, can_score }
+import ./bits { common, joined, moved_up }
 import ./damage { TileRow, tile_size }
 import ./geometry { Rect }
+import ./marking { end_of, start_of }
+import ./meaning { lie_within }
 
 // The outcome of each of a band's tiles, by rows.
-pub type Outcomes { band: Band, rows: List<List<Outcome>> }
+pub type Outcomes { pub readonly band: Band, rows: List<List<Outcome>> }
+  claim are_outcomes(@rows, @band)
 
 pub fn Outcomes.new(band: Band, tile_rows: [TileRow]) -> Outcomes {
   proved require can_score(band, tile_rows)
+  claim never panics
+  claim result.band == band
 
   Outcomes { band, rows: band.outcomes(tile_rows) }
 }
 
 // The box around some strips of one tile.
 inline fn Outcomes.box(self, strips: u32, across: Size, down: Size) -> Rect {
+  proved require strips != 0, across < @band.columns.size(), down < @rows.size
+  proved require are_strips(strips, @band, @band.tile_rows().start + down)
+  claim never panics
+  claim @band.strips().contains(result)
+
+  prove start_of(strips) < end_of(strips)
   (left, top) = (@band.columns.start + across, (@band.tile_rows().start + down) * tile_size)
   Rect {
     left,
@@ -28,6 +40,9 @@ inline fn Outcomes.box(self, strips: u32, across: Size, down: Size) -> Rect {
 // The box around each tile's wrong strips, in reading order. Those at the band's sides are left out
 // unless their whole row of tiles is wrong, since they're mended when it's fitted to its pane.
 pub fn Outcomes.wrong_boxes(self) -> List<Rect> {
+  claim never panics
+  claim every box in result { box.height() <= tile_size }
+
   var boxes = List<Rect>()
   for down, tiles in @rows {
     margin = Int(tiles.any(tile => tile.wrong == 0))
@@ -39,6 +54,13 @@ pub fn Outcomes.wrong_boxes(self) -> List<Rect> {
   boxes
 }
 
+// How many strips those boxes have.
+pub fn Outcomes.wrong_count(self) -> Int {
+  claim never panics
+
+  @wrong_boxes().sum(box => box.height())
+}
+
 // A column with this many seams has something narrow in it that divides two panes. A caret has
 // fewer.
 const min_seams = 4
@@ -46,8 +68,14 @@ const min_seams = 4
 // The box around each column's fixed strips, from the left. A column that divides two panes is left
 // out, since each will take its own part of that when it's fitted.
 pub fn Outcomes.fixed_columns(self) -> List<Rect> {
+  claim never panics
+  claim lie_within(result, @band.strips()), are_upright(result)
+
   var boxes = List<Rect>()
   for across in 0..@band.columns.size() {
+    invariant lie_within(boxes, @band.strips()), are_upright(boxes)
+    invariant every box in boxes { box.right <= @band.columns.start + across }
+
     first = @rows.find_where(tiles => tiles[across].fixed != 0) else continue
     last = @rows.find_last_where(tiles => tiles[across].fixed != 0) else continue
     if @rows.count(tiles => is_seam(tiles, across)) >= min_seams { continue }
@@ -71,19 +99,52 @@ const row_group = 4
 
 // The box around the fixed strips in each group of rows, from the top.
 pub fn Outcomes.fixed_rows(self) -> List<Rect> {
-  var boxes = List<Rect>()
-  boxes.reserve(@rows.size * (tile_size / row_group))
-  for down, tiles in @rows {
-    for top in 0..tile_size by row_group {
-      group = u32((1 << row_group) - 1) << top
-      first = tiles.find_where(tile => tile.fixed & group != 0) else continue
-      last = tiles.find_last_where(tile => tile.fixed & group != 0) else continue
+  claim never panics
+  claim lie_within(result, @band.strips()), are_level(result)
 
-      var strips: u32 = 0
-      for tile in tiles { strips |= tile.fixed & group }
-      boxes.push(@box(strips, first, down).joined(@box(strips, last, down)))
-    }
+  var boxes = List<Rect>()
+  (start, end) = (@band.rows.start / row_group, @band.rows.end.ceil_div(row_group))
+  boxes.reserve(end - start)
+  for group in start..end {
+    invariant lie_within(boxes, @band.strips()), are_level(boxes)
+    invariant every box in boxes { box.bottom <= group * row_group }
+
+    if @fixed_from(group * row_group) is some(box) { boxes.push(box) }
   }
 
   boxes
+}
+
+inline fn Outcomes.fixed_from(self, top: Size) -> Rect? {
+  proved require top % row_group == 0, @band.rows.start - row_group < top < @band.rows.end
+  claim never panics
+  claim if result is some(box) {
+    @band.strips().contains(box) and top <= box.top and box.bottom <= top + row_group
+  }
+
+  down = top / tile_size - @band.tile_rows().start
+  (tiles, group) = (@rows[down][..], moved_up((1 << row_group) - 1, top % tile_size))
+  var all: u32 = 0
+  for tile in tiles {
+    invariant are_strips(all, @band, top / tile_size)
+
+    all = joined(all, tile.fixed)
+  }
+
+  strips = common(all, group)
+  if strips == 0 { return none }
+
+  first = try tiles.find_where(tile => tile.fixed & group != 0)
+  last = try tiles.find_last_where(tile => tile.fixed & group != 0)
+  @box(strips, first, down).joined(@box(strips, last, down))
+}
+
+// Whether each box is left of the next.
+pub spec fn are_upright(boxes: [Rect]) -> Bool {
+  every at in 1..boxes.size { boxes[at - 1].right <= boxes[at].left }
+}
+
+// Whether each box is above the next.
+pub spec fn are_level(boxes: [Rect]) -> Bool {
+  every at in 1..boxes.size { boxes[at - 1].bottom <= boxes[at].top }
 }

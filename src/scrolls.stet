@@ -2,7 +2,7 @@
 // is uploaded afterward.
 
 import parallel
-import ./bands { Band, fits, grown_band, widest_band }
+import ./bands { Band, can_score, fits, grown_band, widest_band }
 import ./blocks { BlockSize, widened }
 import ./costs { Costs }
 import ./damage { TileRow, tile_size }
@@ -18,6 +18,10 @@ import ./steps { Move, copy_step }
 // The most bands that are tried. Each takes another search, so this bounds the time spent on a
 // frame that was shuffled.
 pub const max_copies = 16
+
+spec fn are_scrolls(scrolls: [Move], layout: Layout) -> Bool {
+  every scroll in scrolls { scroll.is_inside(layout) and scroll.is_vertical() }
+}
 
 // Returns the scrolls for a list of at most `limit` steps, in the order to apply them. `columns`
 // holds all of the damage, and `uploads` is what would cover it without any scrolls. This spoils
@@ -53,8 +57,7 @@ pub fn find_scrolls(
   most = min(limit.ceil_div(2), max_copies)
   var scrolls = List<Move>()
   for _ in 0..max_copies {
-    invariant scrolls.size <= most,
-      every scroll in scrolls { scroll.is_inside(frames.layout) and scroll.is_vertical() }
+    invariant scrolls.size <= most, are_scrolls(scrolls, frames.layout)
     invariant have_same_marks(tile_rows, old tile_rows), have_columns(tile_rows, columns.end)
     invariant every found in matches { is_within(found, columns, frames.layout.height) }
 
@@ -64,6 +67,10 @@ pub fn find_scrolls(
     count = scrolls.size
     panes = panes_of(band, gain, widest, tile_rows, costs, min(limit / 2, most) - count)
     for at, pane in panes {
+      invariant scrolls.size <= count + at, are_scrolls(scrolls, frames.layout)
+      invariant have_same_marks(tile_rows, old tile_rows), have_columns(tile_rows, columns.end)
+      invariant every found in matches { is_within(found, columns, frames.layout.height) }
+
       waiting = panes[at + 1..].map(later => scroll_of(later, frames.layout).to)
       rows = try_pane(edit scrolls, pane, waiting, frames, tile_rows, uploads, costs, block_size)
       tried = Band { ..pane, rows }
@@ -106,13 +113,21 @@ fn try_pane(
   costs: Costs,
   block_size: BlockSize,
 ) -> Span {
+  spec layout = frames.layout
+  proved require scrolls.size < max_copies, are_scrolls(scrolls, layout), uploads.size <= max_extent
+  proved require fits(pane, layout.height), can_score(pane, tile_rows)
+  proved require pane.columns.end <= layout.width.ceil_div(tile_size)
+  claim never panics
+  claim scrolls.size <= old scrolls.size + 1, are_scrolls(scrolls, layout)
+  claim fits(Band { ..pane, rows: result }, layout.height)
+
   var scroll = fitted_to_pane(frames, scroll_of(pane, frames.layout)), others = copy scrolls
   for edit other in others { (other, scroll) = pulled_apart(frames, other, scroll) }
 
   taken = others.map(other => other.to)
   scroll = lengthened(frames, scroll, taken + waiting)
   (place, spoiled) = best_place(others, scroll)
-  wrong_strips = pane.strips().total_overlap(Outcomes(pane, tile_rows).wrong_boxes())
+  wrong_strips = i128(Outcomes(pane, tile_rows).wrong_count())
   left_wrong = spoiled + scroll.to.total_overlap(taken) + wrong_strips * tile_size
   credited = credited_area(scroll, spoiled, block_size, frames.layout)
   if pays(scroll, credited, left_wrong, uploads, costs) {

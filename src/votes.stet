@@ -116,7 +116,12 @@ fn kept_counts(lines: [List<Hit>], table: KeyTable, max_votes: Size) -> List<u16
   keys_hit = counts.count(count => count > 0)
   var room = counts.size / tile_size * hits_per_probe
   loop {
+    invariant room >= 0, counts.size == table.keys.size
+    decreases room
+
     for key, edit count in counts {
+      invariant room > 0 or every done in 0..key { counts[done] == 0 }
+
       if count == u16.max_value() or scrambled(key, Int(count) * keys_hit) >= room { count = 0 }
     }
 
@@ -218,10 +223,12 @@ fn KeyTable.run_from(self, first: Size) -> Size {
 fn KeyTable.vote_count(self, counts: [u16]) -> Size {
   proved require counts.size == @keys.size, counts.size <= max_keys
   claim never panics
+  claim result == 0 or any count in counts { count > 0 }
 
   var total = 0
   for key, count in counts {
     invariant 0 <= total <= key * (tile_size << 16)
+    invariant total == 0 or any other in counts { other > 0 }
 
     if count > 0 { total += Int(count) * @run_from(key) }
   }
@@ -258,6 +265,8 @@ fn hits_in(frames: Frames, tile_row: TileRow, at: Size, table: KeyTable) -> List
   slot_mask = table.places.size - 1
   var first_key = 0
   for x, key in keys {
+    invariant first_key >= 0, every hit in hits { first_key <= hit.key }
+
     place = table.places[Int(key) & slot_mask]
 
     // A patch that's the same as its neighbor would match at any shift.
@@ -269,6 +278,9 @@ fn hits_in(frames: Frames, tile_row: TileRow, at: Size, table: KeyTable) -> List
 
     // The first probe with a key keeps it, so the commonest keys have the lowest numbers.
     while hits.size > layout.width / pixels_per_hit {
+      invariant first_key >= 0, every hit in hits { first_key <= hit.key }
+      decreases max(table.keys.size - first_key, 0)
+
       first_key = 2 * first_key + tile_size
       hits.retain(hit => hit.key >= first_key)
     }
