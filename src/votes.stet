@@ -69,13 +69,19 @@ pub fn find_votes(frames: Frames, tile_rows: [TileRow], boxes: [Rect]) -> List<V
   var votes = List<Vote>()
   votes.reserve(table.vote_count(counts))
   for at, hits in lines {
+    invariant every vote in votes { vote.is_inside(layout) }
+
     from_top = line_top(at, layout)
     for hit in hits {
+      invariant every vote in votes { vote.is_inside(layout) }
+
       (key, count) = (Int(hit.key), counts[Int(hit.key)])
       probe = probes[key / tile_size]
       if count == 0 or hit.left == probe.left { continue }
 
       for row in key % tile_size..key % tile_size + table.run_from(key) {
+        invariant every vote in votes { vote.is_inside(layout) }
+
         votes.push(Vote {
           left: i32(probe.left),
           top: i32(probe.top + row),
