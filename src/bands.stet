@@ -76,18 +76,20 @@ pub fn grown_band(tile_rows: [TileRow], widest: Band, first_columns: Span) -> (B
   claim if result is some((band, _)) { widest.has_part(band) }
 
   var band = Band { ..widest, columns: first_columns }, gain = 0
-  for turn in 0..max_turns {
+  for _ in 0..max_turns {
     invariant widest.has_part(band)
 
-    rows = try best_rows(tile_rows, Band { ..widest, columns: band.columns })
-    if turn > 0 and rows == band.rows { break }
+    rows = best_rows(tile_rows, Band { ..widest, columns: band.columns }) else break
+    if gain > 0 and rows == band.rows { break }
 
-    earlier = band.columns
-    (band, gain) = try best_columns(tile_rows, Band { ..widest, rows })
-    if band.columns == earlier { break }
+    // A turn can lose, since rows are chosen as if all of each tile were scrolled.
+    (grown, total) = best_columns(tile_rows, Band { ..widest, rows }) else break
+    if total <= gain { break }
+    if grown.columns == band.columns { return (grown, total) }
+    (band, gain) = (grown, total)
   }
 
-  (band, gain)
+  if gain > 0 { (band, gain) } else { none }
 }
 
 // What a band covers of one row of tiles. Its strips come from `upper`, starting `offset` rows into
@@ -374,10 +376,12 @@ pub fn Band.reserve(self, edit tile_rows: [TileRow]) {
 }
 
 // Whether the band has taken the middle of a match. Its first row says too little, since that may
-// be a blank one just above. A match at the band's own shift may also be in a tile at its pane's
-// edge.
+// be a blank one just above. A match at the band's own shift would only lead back to the same pane,
+// so it's enough that its first half reaches the band, or a tile beside that.
 pub fn Band.rules_out(self, found: Match) -> Bool {
-  (middle, margin) = (Int(found.top) + Int(found.fixed).ceil_div(2), Int(found.shift == @shift))
+  middle = Int(found.top) + Int(found.fixed).ceil_div(2)
+  (top, margin) = if found.shift == @shift { (Int(found.top), 1) } else { (middle, 0) }
   @columns.start - margin <= found.column < @columns.end + margin
-    and @rows.start <= middle < @rows.end
+    and @rows.start <= middle
+    and top < @rows.end
 }

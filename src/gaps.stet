@@ -18,8 +18,8 @@ spec fn Piece.is_within(self, widest: Band) -> Bool {
     and @band.shift == widest.shift
 }
 
-// Returns the parts of a band that are worth a scroll each, grown again within `widest`, with the
-// best first. It's only cut while there are fewer than `room` of them.
+// Returns the parts of a band that are worth a scroll each, grown again within `widest`, in the
+// order to try them. It's only cut while there are fewer than `room` of them.
 pub fn panes_of(
   band: Band,
   gain: Int,
@@ -50,7 +50,9 @@ pub fn panes_of(
     }
   }
 
-  pieces.sort_with((a, b) => a.gain > b.gain)
+  // Going down lets each scroll be placed where it spoils no other. But a lone column goes last,
+  // since its neighbor may take it in when that's fitted.
+  pieces.sort_by(piece => (piece.band.columns.size() == 1, piece.band.rows.start))
   pieces.map(piece => piece.band)
 }
 

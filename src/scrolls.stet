@@ -55,7 +55,7 @@ pub fn find_scrolls(
 
   // A scroll usually brings new rows into view, so half of the list is kept for uploads.
   most = min(limit.ceil_div(2), max_copies)
-  var scrolls = List<Move>()
+  var scrolls = List<Move>(), has_second_chance = true
   for _ in 0..max_copies {
     invariant scrolls.size <= most, are_scrolls(scrolls, frames.layout)
     invariant have_same_marks(tile_rows, old tile_rows), have_columns(tile_rows, columns.end)
@@ -80,15 +80,20 @@ pub fn find_scrolls(
 
     // A large band may not pay where a smaller one would, so the search goes on. But they come in
     // order of their gain, and once that's worth less than a step, the rest are unlikely to pay.
-    // Only another pane at one of the same shifts might, since each shift is grown from one match.
-    if scrolls.size == count {
-      shifts = scrolls.map(scroll => scroll.shift().1) + [band.shift]
-      hope = max(fixed_at(shifts, matches), gain)
-      if hope * tile_size * costs.per_uploaded_pixel <= costs.per_scroll { break }
-    }
+    if scrolls.size > count or is_worth_a_step(gain, costs) { continue }
+
+    // Each shift is grown from just one match, so another pane may be left at one of these.
+    shifts = scrolls.map(scroll => scroll.shift().1) + [band.shift]
+    if not has_second_chance or not is_worth_a_step(fixed_at(shifts, matches), costs) { break }
+    has_second_chance = false
   }
 
   scrolls
+}
+
+// Whether uploading so many strips would cost more than a scroll's own price.
+inline fn is_worth_a_step(strip_count: i128, costs: Costs) -> Bool {
+  strip_count * tile_size * costs.per_uploaded_pixel > costs.per_scroll
 }
 
 // How many strips the matches at these shifts would put right.

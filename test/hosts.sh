@@ -54,6 +54,10 @@ for scene in 1215 8340; do "$out/pans" 640 480 $scene $scene; done
 "$out/gaps" 1920 1080 0 99
 "$out/gaps" 640 480 0 199 16
 
+# Each of these once lost its second pane.
+for scene in 385 1600; do "$out/gaps" 1920 1080 $scene $scene; done
+"$out/gaps" 640 480 2785 2785
+
 "$out/grids" 640 480 0 999
 "$out/grids" 1920 1080 0 399
 "$out/merges" 1920 1080 0 399
@@ -69,26 +73,26 @@ for size in '1280 720' '1920 1080' '257 2050' '2050 257'; do "$out/memory" $size
 
 # These are hashes of the lists that the plain version gives, when it's built as the library.
 "$out/checks" > "$out/checks.txt"
-grep -x 'lists d3f1bc8c' "$out/checks.txt"
+grep -x 'lists b8b20da7' "$out/checks.txt"
 "$out/checks" 60 2000 > "$out/large.txt"
-grep -x 'lists d187bae3' "$out/large.txt"
+grep -x 'lists c2bb96d6' "$out/large.txt"
 "$out/load" 100 > "$out/load.txt"
-grep -x 'lists e8e00b97' "$out/load.txt"
+grep -x 'lists 0774d779' "$out/load.txt"
 "$out/threads" > "$out/threads.txt"
-grep -x 'lists 59684dc2' "$out/threads.txt"
+grep -x 'lists 08693496' "$out/threads.txt"
 
 # The search for moves has no plain version, so these only show that each build gives the same lists.
 "$out/checks" 400 1000 moves > "$out/checks.txt"
-grep -x 'lists 3a4165de' "$out/checks.txt"
+grep -x 'lists a61575ba' "$out/checks.txt"
 "$out/load" 100 moves > "$out/load.txt"
-grep -x 'lists 6f572864' "$out/load.txt"
+grep -x 'lists 384a85c4' "$out/load.txt"
 "$out/threads" moves > "$out/threads.txt"
-grep -x 'lists ab45578f' "$out/threads.txt"
+grep -x 'lists f585fc66' "$out/threads.txt"
 
 # The same for blocks, whose plain version is compared in tests/blocks.tests.
 "$out/checks" 1500 260 no-moves blocks > "$out/checks.txt"
-grep -x 'lists 55a52311' "$out/checks.txt"
+grep -x 'lists 74e2e783' "$out/checks.txt"
 "$out/checks" 400 1000 moves blocks > "$out/checks.txt"
-grep -x 'lists 46375ac6' "$out/checks.txt"
+grep -x 'lists 31087907' "$out/checks.txt"
 "$out/load" 100 moves 16 > "$out/load.txt"
-grep -x 'lists ec80c635' "$out/load.txt"
+grep -x 'lists 70a0268d' "$out/load.txt"

@@ -49,6 +49,7 @@ static int any_shift(uint32_t *seed, const repaint_Rect panes[2]) {
 
 static double try_scene(uint32_t number) {
   uint32_t state = number << 12, *seed = &state;
+  if (number % 5 == 0) prices.per_upload = prices.per_scroll = number % 3 ? 0 : 4000;
   Frames frames = blank_frames(below(seed, 2) ? 4 : 1 + below(seed, 4));
   draw_background(seed, frames.before, frames.layout);
   memcpy(frames.after, frames.before, frames.size);

@@ -38,25 +38,24 @@ pub fn Band.gains_in(self, column: Column) -> List<Int> {
 
 // Takes turns choosing the best rows for the columns and the best columns for the rows.
 pub fn grown_band(columns: [Column], seed: Rect, limits: Rect, shift: Shift) -> Band? {
-  var band = Band { strips: seed, limits, shift }
+  var best = Band { strips: seed, limits, shift }
   for _ in 0..4 {
-    band.strips = Rect { ..band.strips, top: limits.top, bottom: limits.bottom }
-    gains = columns[band.strips.left..band.strips.right].map(column => band.gains_in(column))
-    (rows, _) = try best_span(List.filled_by(limits.height(), y => gains.sum(it => it[y])))
+    tall = Band { ..best, strips: Rect { ..best.strips, top: limits.top, bottom: limits.bottom } }
+    gains = columns[tall.strips.left..tall.strips.right].map(column => tall.gains_in(column))
+    (rows, _) = best_span(List.filled_by(limits.height(), y => gains.sum(it => it[y]))) else break
 
-    band.strips = Rect { ..limits, top: limits.top + rows.start, bottom: limits.top + rows.end }
-    (best, gain) =
-      try best_span(columns[limits.left..limits.right].map(column => band.gains_in(column).sum()))
-    band.strips = Rect {
-      ..band.strips,
-      left: limits.left + best.start,
-      right: limits.left + best.end,
+    (top, bottom) = (limits.top + rows.start, limits.top + rows.end)
+    wide = Band { ..best, strips: Rect { ..limits, top, bottom } }
+    totals = columns[limits.left..limits.right].map(column => wide.gains_in(column).sum())
+    (span, gain) = best_span(totals) else break
+
+    (left, right) = (limits.left + span.start, limits.left + span.end)
+    if gain > best.gain {
+      best = Band { ..best, strips: Rect { left, top, right, bottom }, gain }
     }
-
-    band.gain = gain
   }
 
-  band
+  if best.gain > 0 { best } else { none }
 }
 
 // Returns the span with the largest total, without any ends that add nothing, and that total.
@@ -79,8 +78,10 @@ pub fn Band.reserve(self, edit columns: [Column]) {
   }
 }
 
-// Whether a match's middle is in the band, or is beside it and has its shift.
+// Whether a match's middle is in the band, or it has the band's shift and its first half is in or
+// beside it.
 pub fn Band.rules_out(self, found: Match) -> Bool {
   (x, y) = (found.column, found.top + found.fixed.ceil_div(2))
-  @strips.has(x, y) or (found.shift == @shift and (@strips.has(x - 1, y) or @strips.has(x + 1, y)))
+  around = Rect { left: max(x - 1, 0), top: found.top, right: x + 2, bottom: y + 1 }
+  @strips.has(x, y) or (found.shift == @shift and @strips.overlap(around) > 0)
 }

@@ -8,7 +8,7 @@ import ./damage { tile_size }
 import ./matches { Column }
 import ./merge { thinned }
 
-// Cuts the band into at most `room` panes, and returns them with the best first.
+// Cuts the band into at most `room` panes, and returns them from the top, with lone columns last.
 pub fn panes_of(band: Band, columns: [Column], costs: Costs, room: Int) -> List<Band> {
   var panes: List<Band> = [band], done = 0
   while done < panes.size < room {
@@ -21,7 +21,7 @@ pub fn panes_of(band: Band, columns: [Column], costs: Costs, room: Int) -> List<
     }
   }
 
-  panes.sorted_by(pane => -pane.gain)
+  panes.sorted_by(pane => (pane.strips.width() == 1, pane.strips.top))
 }
 
 fn parted(band: Band, columns: [Column], costs: Costs, copy_price: Int) -> (Band, Band)? {

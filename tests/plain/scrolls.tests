@@ -32,7 +32,7 @@ pub fn find_scrolls(
   if matches.is_empty() { return [] }
 
   hash_clean_tiles(edit columns, frames)
-  var scrolls = List<Move>()
+  var scrolls = List<Move>(), chances = 1
   for _ in 0..max_scrolls {
     count = scrolls.size
     if count == min(limit.ceil_div(2), max_scrolls) { break }
@@ -69,14 +69,16 @@ pub fn find_scrolls(
       matches.retain(found => not tried.rules_out(found))
     }
 
-    // Later bands gain even less, so they're unlikely to pay, unless they share a shift.
-    alike = matches.filter(found => {
-      found.shift == band.shift or scrolls.any(scroll => scroll.shift().1 == found.shift)
-    })
+    // Later bands gain even less, so they're unlikely to pay. One more is tried if it may share a
+    // shift.
+    strip_price = tile_size * i128(costs.per_uploaded_pixel)
+    if scrolls.size == count and band.gain * strip_price <= costs.per_scroll {
+      alike = matches.filter(found => {
+        found.shift == band.shift or scrolls.any(scroll => scroll.shift().1 == found.shift)
+      })
 
-    hope = max(band.gain, alike.sum(found => i128(found.fixed)))
-    if scrolls.size == count and hope * tile_size * costs.per_uploaded_pixel <= costs.per_scroll {
-      break
+      if chances == 0 or alike.sum(found => found.fixed) * strip_price <= costs.per_scroll { break }
+      chances -= 1
     }
   }
 
