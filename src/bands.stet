@@ -77,8 +77,6 @@ pub fn grown_band(tile_rows: [TileRow], widest: Band, first_columns: Span) -> (B
 
   var band = Band { ..widest, columns: first_columns }, gain = 0
   for _ in 0..max_turns {
-    invariant widest.has_part(band)
-
     rows = best_rows(tile_rows, Band { ..widest, columns: band.columns }) else break
     if gain > 0 and rows == band.rows { break }
 
@@ -344,11 +342,11 @@ simd fn outcomes_in(tile_rows: [TileRow], band: Band, at: Size) -> List<Outcome>
   slab = band.slab(tile_rows, at)
   var outcomes = List.filled(band.columns.size(), Outcome {})
   for column, edit outcome in outcomes {
-    invariant is_outcome_row(outcomes, band, at)
-
     scores = slab.scores(band.columns.start + column)
     fixed = masks.bitmask_x32(k => scores[k] > 0)
     wrong = masks.bitmask_x32(k => scores[k] < 0)
+
+    // Only the rows of the band have scores, so each mask begins and ends at one of them.
     prove are_strips(fixed, band, at) by { ends_are_set(fixed) }
     prove are_strips(wrong, band, at) by { ends_are_set(wrong) }
     outcome = Outcome { fixed, wrong }

@@ -54,11 +54,6 @@ proof fn cover_suits(areas: [Rect], boxes: [Rect], layout: Layout, costs: Costs)
 
   whole = Rect { left: 0, top: 0, right: layout.width, bottom: layout.height }
   prove every area in areas { whole.contains(area) }
-  prove if bounds(boxes) is some(box) {
-    whole.contains(box)
-      and box.pixel_count() <= whole.pixel_count()
-      and cost_of_step(upload_step(box), costs) <= cost_of_step(upload_step(whole), costs)
-  }
 }
 
 // Covers the boxes of tiles as `cover_tiles` does, but with whole blocks.

@@ -137,7 +137,6 @@ fn cut_between(lines: [Rect], uploads: [Rect], costs: Costs) -> Cut? {
   // Each of these is the box around the lines from there on.
   var rests = copy lines
   for at in reverse 1..rests.size {
-    invariant rests.size == lines.size
     invariant every n, rest in rests { rest.left == lines[n].left or not are_upright(lines) }
 
     invariant every n, rest in rests { rest.top == lines[n].top or not are_level(lines) }

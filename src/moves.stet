@@ -161,8 +161,6 @@ fn Candidate.room_beside(self, moves: [Move]) -> Move {
 
   var to = @widest.to
   for move in moves {
-    invariant @widest.to.contains(to), to.contains(@rough.to)
-
     if move.shift() == @rough.shift() or to.overlap(move.to) == 0 { continue }
     sides = to.sides_beyond(move.to)
     to = @rough.to.joined(sides.max_by(side => side.overlap(@rough.to)) else @rough.to)

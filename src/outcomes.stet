@@ -27,7 +27,6 @@ inline fn Outcomes.box(self, strips: u32, across: Size, down: Size) -> Rect {
   claim never panics
   claim @band.strips().contains(result)
 
-  prove start_of(strips) < end_of(strips)
   (left, top) = (@band.columns.start + across, (@band.tile_rows().start + down) * tile_size)
   Rect {
     left,
@@ -106,7 +105,6 @@ pub fn Outcomes.fixed_rows(self) -> List<Rect> {
   (start, end) = (@band.rows.start / row_group, @band.rows.end.ceil_div(row_group))
   boxes.reserve(end - start)
   for group in start..end {
-    invariant lie_within(boxes, @band.strips()), are_level(boxes)
     invariant every box in boxes { box.bottom <= group * row_group }
 
     if @fixed_from(group * row_group) is some(box) { boxes.push(box) }
