@@ -1,10 +1,10 @@
 # Notes
 
 ## Open questions
-- What should an upload do at the right or bottom edge of a frame that isn't a whole number of
-  blocks, such as 1080 rows in blocks of 16? A whole block there would reach outside the window, which
-  rules 5 and 7 forbid, and leaving it out would break rule 1. So the upload stops at the frame's edge,
-  and is priced at that size. The encoder has to pad those blocks, unless the frame is padded first.
+- Is a rare miss of rule 12 acceptable for narrow panes? Scrolls are found by whole tiles, and a pane of
+  up to about 130 pixels wide has few of its own. About 1 drawn pair in 4,000 at 640 by 480 still costs
+  over 1.5 times, as README.md says. `gaps 640 480 11778 11778` shows one. Only panes under 63 pixels
+  wide are an accepted limit so far.
 
 ## Rules that must always hold
 1. After I apply the list, my old buffer shows the new frame byte for byte, even if a scroll
@@ -44,6 +44,7 @@
 - A list has its scrolls and moves first, in any mix, and its uploads last. Uploads may overlap each
   other.
 - The changes within one 32 by 32 tile are uploaded together, with whatever lies between them.
+- One pane may be copied in several parts, if that leaves out enough that's blank or stays still.
 - A list has at most 16 scrolls and moves together, and they take at most half of the capacity,
   rounded up.
 - A list uses scrolls only if that makes it cheaper than the one found with uploads alone.
@@ -52,6 +53,7 @@
 - If two bands trade places, only one is copied, since it overwrites the other.
 - A frame with no width or no height gives an empty list, and needs no buffer.
 - No move is looked for if the list without moves writes fewer than 4,096 pixels.
+- To keep rule 13, the move of a pattern that repeats itself may be missed.
 - With moves, a large striped grid may take 3.6 times as long to plan as its vertical scroll does.
 - A list needn't be the cheapest. These dear cases are accepted as known limits.
   - With less than about two steps of capacity for each scrolled pane, scrolls can crowd out the
@@ -62,4 +64,7 @@
     about 6 times the obvious list.
   - A pane that scrolls under a video or a popup that covers half of it may be copied only in part, at
     up to twice the cost of copying it all.
-  - A nearly empty area that moves along with a busy one is copied with it, or neither is.
+  - A nearly empty area that moves along with a busy one may be copied with it, or neither may be.
+  - A list occasionally has a step that could be left out.
+  - A pane that's under 63 pixels wide may be uploaded, and not scrolled.
+- It's a known limit too that applying aborts for two views that lie side by side in one picture.

@@ -80,7 +80,7 @@ bool present(uint8_t *shown, const uint8_t *drawn, int width, int height) {
 - **What can stop a call.** Overlapping buffers in `repaint_apply`, a step of no known kind, and
   running out of memory abort the process. Buffers overlap if the old one shares any byte with
   another argument, so two views that lie side by side in one picture do. Make the call inside
-  `repaint_TRY` to get a status instead.
+  `repaint_TRY` to get a status instead, as shown under Memory.
 
 The library keeps no state, so any thread may call it. `repaint_plan` shares a large frame among the
 idle cores, on threads that end before it returns, and gives the same list on any number of them.
@@ -88,9 +88,43 @@ Call `repaint_limit_threads(1)` to keep it on your own thread, or `repaint_use_h
 threads between frames, until `repaint_end_helpers`. That saves about 0.1 ms a call. `repaint_apply`
 always stays on your thread.
 
-While it looks for scrolls, `repaint_plan` needs about a twelfth of one frame's memory, at 4 bytes a
-pixel. That's 2.8 MB at 4K, and its threads take about 1.5 MB more. It can reach an eighth if the rows
-are shuffled, and a larger share in a small or narrow frame, where each row takes up to about 50 bytes.
+## Memory
+
+While it looks for scrolls, `repaint_plan` needs about a tenth of one frame's memory, at 4 bytes a
+pixel. That's 3.2 MB at 4K, and its threads' stacks take about 1.5 MB more. The search for moves starts
+when that has been freed, so it seldom raises the peak. The bytes are about the same for smaller pixels,
+so at 1 byte they're four times the share.
+
+With or without moves, planning allocates at most a quarter of a frame's memory, whatever the frames
+show, if they're at least 256 by 256 with pixels of 4 bytes. The most that's been seen is 23% at that
+size, 18% at 640 by 480 and 15% at 1080p. A smaller frame can take more than its quarter, even without
+moves: up to about 60 KB if both sides are under 256. A narrow one can too, such as 150 KB at 33 by 2000.
+
+A call that runs out of memory inside `repaint_TRY(NULL, ...)` returns a status, but **leaks what it had
+allocated.** Give it a heap, and all of that is freed:
+
+```c
+repaint_Heap heap = {.limit = size / 4};  // A limit of 0 means none.
+repaint_StepListOrProblem plan;
+repaint_TryStatus status = repaint_TRY(&heap, plan = repaint_plan_with_moves(before, after, &layout, &costs, 16));
+if (status == repaint_RETURNED && plan.kind == repaint_StepListOrProblem_ok) {
+  // Use plan.ok here.
+}
+repaint_free_heap(&heap);  // This frees the list too, so don't drop that.
+```
+
+A heap's limit also counts what the heap itself keeps for each thread. Under about 400 by 300, that
+now and then takes it over the quarter, so allow more there, or call `repaint_limit_threads(1)`.
+
+## What thin lines cost
+
+The changes within one 32 by 32 tile are uploaded together, with whatever lies between them.
+
+- **Lines that cross** may have each upright one sent as wide as its tiles. Given a step of
+  capacity for each line, a grid costs at most 1.5 times that. Against the lines' own thin uploads,
+  eight each way across a 1080p frame cost 4 times as much, at the default prices.
+- **Two lines in one row of tiles** are sent with all of the rows between them, which can be 32 rows in
+  place of 2. Across a 1080p frame, that costs up to 5.4 times their own uploads.
 
 ## Ask for moves
 
@@ -200,10 +234,8 @@ With blocks of 16 or 160, the desktop load takes as long as it does without, to 
 Blocks of 160 or more have added up to two fifths to the planning of one kind of frame, since more
 copies are tried. `load 600 moves 16` times it.
 
-Asking for moves doesn't raise the peak of memory at 4K or 1080p, since the search for them starts
-when that for scrolls has freed its own. It's 2.8 MB at 4K, a twelfth of a frame of 4-byte pixels.
-That's the same for any size of pixel, so at 1 byte it's a third. At 640 by 480, moves take up to 0.3 MB,
-which is just under a quarter.
+The tables were measured before the planner looked for still parts between panes. Side by side with that
+version, a scroll now takes about a tenth to a fifth longer to plan, or up to a third at 4K in blocks.
 
 ## What's proved
 
@@ -223,8 +255,7 @@ repaint.stet and proved.stet, and src/meaning.stet defines their terms.
 - A planned move never goes straight up or down.
 - Each side of an upload is a multiple of the block size, or else is the frame's right or bottom
   edge. So in a frame that's a whole number of blocks, all four are multiples.
-- A block size of 1 gives the same list as none. That this is also the list from before there were
-  blocks is only tested.
+- A block size of 1 gives the same list as none.
 - Applying a move fills its rectangle with what its source held before, however the two overlap, and
   changes no other byte.
 - Planning is refused exactly for a bad layout or block size, a short buffer, or a capacity of 0 when
@@ -251,22 +282,29 @@ The proofs have these limits.
   tight, and that merges pay. It's a search, and needn't find the cheapest list. A planner that
   answered every change with a full repaint would meet all of the claims.
   tests/thrift.tests compares its cost with the list that the application would write itself: at most
-  1.5 times that for one scrolled pane, or two of text or noise, and 3 times for lines that meet.
-  NOTES.md lists the cases where it's known to do worse.
+  1.5 times that for one scrolled pane. NOTES.md lists the cases where it's known to do worse.
+- That two scrolled panes of text or noise cost at most 1.5 times too, whatever stays still between
+  them. hosts/c/gaps.c draws panes from 63 pixels a side, side by side or one above the other, and the
+  mean is 0.9. By hand, none of 4,000 scenes was over at 1080p. At 640 by 480, 10 of 40,000 were, at up
+  to 1.64 times, or 1.86 where steps were free. Each had a pane of at most 130 pixels wide.
+- That a grid's lines cost what's said above. By hand, none of 10,000 in hosts/c/grids.c was over.
 - That moves are found. A planner that never gave one would meet all of the claims too.
   hosts/c/pans.c pans and drags text, numbers and photographs, some with a caret, a scroll bar or a
   second pane, and requires at most 1.5 times the cost of the application's own list. The mean is
-  just under 1. slow/moves.sh runs 7,550 such scenes, up to 4K. Of 50,000 in a run by hand, one was
-  over, at 1.50: a grid that's mostly empty.
+  just under 1. slow/moves.sh runs 7,550 such scenes, up to 4K. Of 32,000 in a run by hand, one was
+  over, at 1.79: a grid that's mostly empty. hosts/c/pairs.c requires the same of two panes of text
+  that move sideways, and none of 12,000 was over.
 - That lists in blocks are good ones, and that each of their copies pays, which the planner only
   estimates. pans.c requires the same 1.5 times in blocks of 10, 16 and 64, against the application's
-  list with its uploads widened. In blocks of 160, by hand, 2 scenes of 3,200 cost 1.7 times: mostly
-  empty grids, whose moves aren't found. On the desktop load in blocks of 16, by hand, about 1 copy
-  in 20 didn't pay, and the worst made its list 7% dearer.
+  list with its uploads widened. hosts/c/merges.c requires it in blocks of 2 to 160, against the list
+  without blocks once that's widened. By hand, 1 scene of 24,000 was over, at 1.51: two small panes
+  weren't moved where an upload cost ten times the default. In earlier runs by hand, 2 pans of 3,200
+  cost 1.7 times in blocks of 160: mostly empty grids, whose moves aren't found. And on the desktop load
+  in blocks of 16, about 1 copy in 20 didn't pay, and the worst made its list 7% dearer.
 - That the frame's edge cuts an upload short only if something changed beyond the last whole block.
-- That the lists without a block size are those from before there were blocks, by their hashes.
-- That planning with moves takes at most a quarter of a frame's memory, at 4 bytes a pixel. Times are
-  only measured.
+- That planning takes at most a quarter of a frame's memory. hosts/c/memory.c counts it on patterns,
+  shuffled rows and other frames that fill the planner's lists, on one thread and on eight. It also
+  checks that a call with a heap leaks nothing. Times are only measured.
 - That `repaint_plan` gives exactly the lists of its plain version, which is in tests/plain, and so
   does `repaint_plan_in_blocks` without moves. The search for moves has none.
 - The built library as C calls it, on random windows from four threads and on frames up to 8K.
