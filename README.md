@@ -20,8 +20,8 @@ The demo asks for moves. It ends with a document that scrolls under a caret, bes
       upload 650x48 at (150, 552)
     It scrolls right by 24 columns
       move 626x570 at (150, 30) from (174, 30)
-      upload 26x16 at (376, 200)
       upload 24x570 at (776, 30)
+      upload 26x16 at (376, 200)
 
 ## Call it
 

@@ -35,8 +35,8 @@ The document scrolls by 48 rows
   upload 650x48 at (150, 552)
 It scrolls right by 24 columns
   move 626x570 at (150, 30) from (174, 30)
-  upload 26x16 at (376, 200)
   upload 24x570 at (776, 30)
+  upload 26x16 at (376, 200)
 END
 
 "$out/refusals"
