@@ -313,7 +313,7 @@ The proofs have these limits.
 - That the lists are the same with a limit of 1 to 4 threads, with no limit, and with up to 7
   helpers, which several callers may share. The same test counts threads: a limit of 1 starts none,
   only helpers outlast a call, and applying starts none.
-- That a build without AVX-512 passes all of those C tests, with the same lists. The other build
+- That a build without AVX-512 passes test/hosts.sh too, with the same lists. The other build
   only runs its AVX-512 code if the testing machine has it. Neither tests the machine code for ARM,
   or for an x86 processor without AVX2, unless it's run on one.
 

@@ -1,5 +1,5 @@
 #!/bin/sh
-# Runs the tests of costs and memory on many more scenes than test/hosts.sh has time for. It takes a few
+# Runs the tests of costs and memory on many more scenes than the gate has time for. It takes a few
 # minutes. Run it from the project's top after a change to the searches or to merging.
 set -eu
 

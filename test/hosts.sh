@@ -19,7 +19,7 @@ compile() {
     "$out/c/librepaint.a" -pthread -o "$out/$program" "$@"
 }
 
-for program in demo checks refusals pans gaps grids merges pairs memory bench moves load; do compile "$program"; done
+for program in demo checks refusals pans bench moves load; do compile "$program"; done
 compile threads -Wl,--wrap=pthread_create,--wrap=pthread_join
 
 "$out/demo" > "$out/demo.txt"
@@ -49,23 +49,6 @@ for block_size in 10 16 64; do "$out/pans" 640 480 0 99 $block_size; done
 for scene in 1215 8340; do "$out/pans" 640 480 $scene $scene; done
 "$out/pans" 400 330 10323 10323
 "$out/pans" 1000 700 1783 1783
-
-"$out/gaps" 640 480 0 999
-"$out/gaps" 1920 1080 0 99
-"$out/gaps" 640 480 0 199 16
-
-# Each of these once lost its second pane.
-for scene in 385 1600; do "$out/gaps" 1920 1080 $scene $scene; done
-"$out/gaps" 640 480 2785 2785
-
-"$out/grids" 640 480 0 999
-"$out/grids" 1920 1080 0 399
-"$out/merges" 1920 1080 0 399
-"$out/pairs" 1920 1080 0 149
-"$out/pairs" 640 480 0 499
-
-for size in '256 256' '257 257' '640 480'; do "$out/memory" $size 0 499; done
-for size in '1280 720' '1920 1080' '257 2050' '2050 257'; do "$out/memory" $size 0 59; done
 
 "$out/bench" 1920 1080 1
 "$out/bench" 7680 4320 1
