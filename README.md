@@ -59,7 +59,7 @@ bool present(uint8_t *shown, const uint8_t *drawn, int width, int height) {
   diagonally, and a few more. 16 suits most windows. With too few, the list is still right, but may
   cost much more.
 - **Frames.** Both have the same layout, in any pixel format with whole bytes. The stride is in
-  bytes. After a resize, repaint everything.
+  bytes, and the padding after each row is never compared or written. After a resize, repaint everything.
 - **Bottom-up bitmaps.** A negative stride is refused. So pass the lowest address, where the picture's
   bottom row starts, and the stride without its sign. The steps' rows then count up from the bottom,
   and `repaint_apply` takes them as they are. Counted from the top of the picture, a step covers the
@@ -192,6 +192,24 @@ would any other.
   So a pane that fills just one block is uploaded, and not scrolled. Uploads can still overlap, as
   where two long ones cross, and a block that's in both is then paid for twice.
 
+## Known limits
+
+A list is always right, but it needn't be the cheapest. These misses are accepted. Each cost is
+compared with the list that you'd write yourself, knowing what you drew.
+
+- A pane under 63 pixels wide may be uploaded, and not scrolled. Two scrolled panes cost over 1.5
+  times in rare cases, where one is up to about 130 pixels wide.
+- With less than about two steps of capacity for each pane, scrolls can crowd out the uploads. Two
+  panes may get a full repaint at a capacity of 3, and one more step can make a list a little dearer.
+- A popup over a scrolling pane needs spare capacity. It can cost 4.3 times at a capacity of 4, and
+  is seldom over 1.5 at 8 or more. If a popup or a video covers half of the pane, the pane may be
+  copied only in part, at up to twice the cost.
+- A pane that only repeats itself, such as stripes, may be missed if the same pattern is above it.
+  Panes of flat color that scroll side by side may be taken for one. Either can cost about 6 times.
+- A nearly empty area that moves along with a busy one may be copied with it, or neither may be.
+- A list occasionally has a step that could be left out.
+- With moves, a large striped grid may take 3.6 times as long to plan as its vertical scroll does.
+
 ## Speed
 
 hosts/c/load.c plans and applies 1,200 successive frames of a desktop window, half at each size.
@@ -282,7 +300,7 @@ The proofs have these limits.
   tight, and that merges pay. It's a search, and needn't find the cheapest list. A planner that
   answered every change with a full repaint would meet all of the claims.
   tests/thrift.tests compares its cost with the list that the application would write itself: at most
-  1.5 times that for one scrolled pane. NOTES.md lists the cases where it's known to do worse.
+  1.5 times that for one scrolled pane. "Known limits" has the cases where it does worse.
 - That two scrolled panes of text or noise cost at most 1.5 times too, whatever stays still between
   them. hosts/c/gaps.c draws panes from 63 pixels a side, side by side or one above the other, and the
   mean is 0.9. By hand, none of 4,000 scenes was over at 1080p. At 640 by 480, 10 of 40,000 were, at up
