@@ -1,46 +1,18 @@
 import random
-import ../repaint { apply, default_costs, plan, plan_in_blocks, plan_with_moves }
+import ../repaint { default_costs, plan_in_blocks }
 import ../src/costs { Costs }
 import ../src/geometry { Rect }
 import ../src/raw { Layout, Step }
 import ./model { move, plain_cost, rect, scroll, step_costing, upload }
-import ./plain/planner { plain_plan }
-import ./scene { Scene, any_pane, busy_scene }
-
-// Plans a scene in blocks, and checks the rules that every such list has to keep.
-fn planned(
-  scene: Scene,
-  block_size: Int,
-  wants_moves: Bool,
-  capacity: u64 = 16,
-  costs: Costs = default_costs(),
-) -> List<Step> {
-  layout = scene.layout
-  steps =
-    plan_in_blocks(scene.before, scene.after, layout, costs, capacity, block_size, wants_moves)
-  expect steps.size <= capacity
-  expect plain_cost(steps, costs) <= plain_cost([upload(0, 0, layout.width, layout.height)], costs)
-  for step in steps {
-    :upload(area) = step else continue
-    expect area.left % block_size == 0 and area.top % block_size == 0
-    expect area.right % block_size == 0 or area.right == layout.width
-    expect area.bottom % block_size == 0 or area.bottom == layout.height
-  }
-
-  var buffer = copy scene.before
-  apply(edit buffer, scene.after, layout, steps)
-  expect buffer == scene.wanted()
-  steps
-}
+import ./rules { cost, planned }
+import ./scene { Scene, any_pans, busy_scene }
 
 // The list of a scene that asking for moves makes no difference to.
 fn either_way(scene: Scene, block_size: Int, costs: Costs = default_costs()) -> List<Step> {
-  steps = planned(scene, block_size, false, costs: costs)
-  expect planned(scene, block_size, true, costs: costs) == steps
+  steps = planned(scene, 16, costs, block_size)
+  expect planned(scene, 16, costs, block_size, wants_moves: true) == steps
   steps
 }
-
-fn cost(steps: [Step]) -> Int { plain_cost(steps, default_costs()) }
 
 fn changed_in(areas: [Rect], width: Int = 640, height: Int = 480) -> Scene {
   var scene = busy_scene(width, height, 4)
@@ -84,8 +56,8 @@ test "nor need a move" {
   var scene = busy_scene(640, 480, 4)
   scene.pan(rect(0, 0, 640, 480), 24, 0)
   wanted = [move(rect(0, 0, 616, 480), 24, 0), upload(608, 0, 640, 480)]
-  expect planned(scene, 16, true) == wanted and cost(wanted) == 531_200
-  expect planned(scene, 16, false) == [upload(0, 0, 640, 480)]
+  expect planned(scene, block_size: 16, wants_moves: true) == wanted and cost(wanted) == 531_200
+  expect planned(scene, block_size: 16) == [upload(0, 0, 640, 480)]
 }
 
 test "a pane that's one block is uploaded, and not copied" {
@@ -97,7 +69,7 @@ test "a pane that's one block is uploaded, and not copied" {
 
   copied = [scroll(rect(160, 160, 320, 312), 168), upload(160, 312, 320, 320)]
   expect either_way(scrolled, 1) == copied and cost(copied) == 119_040
-  expect planned(panned, 1, true)
+  expect planned(panned, wants_moves: true)
     == [move(rect(160, 160, 312, 320), 168, 160), upload(312, 160, 320, 320)]
 
   uploaded = [upload(160, 160, 320, 320)]
@@ -110,12 +82,13 @@ test "a pane that's one block isn't copied along with a larger one that is" {
   (large, small) = (each(0, 8), each(0, 8))  // Each goes up, or else as far to the left.
   scene.pan(rect(320, 0, 640, 480), large, 8 - large)
   scene.pan(rect(0, 160, 160, 320), small, 8 - small, 98)
-  expect planned(scene, 1, true).count(step => step is not :upload(_)) == 2
+  expect planned(scene, wants_moves: true).count(step => step is not :upload(_)) == 2
 
-  steps = planned(scene, 160, true)
+  steps = planned(scene, block_size: 160, wants_moves: true)
   expect steps.size == 3 and steps.has(upload(0, 160, 160, 320))
   if large == 0 {
-    expect steps[0] == scroll(rect(320, 0, 640, 472), 8) and steps == planned(scene, 160, false)
+    expect steps[0] == scroll(rect(320, 0, 640, 472), 8)
+      and steps == planned(scene, block_size: 160)
   } else {
     expect steps[0] == move(rect(320, 0, 632, 480), 328, 0)
   }
@@ -165,7 +138,7 @@ test "a small pane is scrolled if that spares large blocks" {
 test "a pane is moved if that pays, though its blocks stick out on every side" {
   var scene = busy_scene(640, 480, 4)
   scene.pan(rect(33, 33, 159, 159), 8, 0)
-  expect planned(scene, 16, true)
+  expect planned(scene, block_size: 16, wants_moves: true)
     == [move(rect(33, 33, 151, 159), 41, 33), upload(144, 32, 160, 160)]
 }
 
@@ -174,7 +147,7 @@ test "two panes that scroll together in blocks don't spoil what's between them" 
   var scene = busy_scene(1920, 1080, 4)
   scene.scroll(rect(0, 0, 800, 1080), 3)
   scene.scroll(rect(1120, 0, 1920, 1080), 3, 98)
-  expect cost(planned(scene, 16, true)) <= 3_022_560
+  expect cost(planned(scene, block_size: 16, wants_moves: true)) <= 3_022_560
 }
 
 test "two thin lines that meet aren't merged in blocks that don't divide a tile" {
@@ -185,7 +158,7 @@ test "two thin lines that meet aren't merged in blocks that don't divide a tile"
     (rect(274, 198, 1838, 199), rect(274, 153, 275, 377), 44, 1_342_560),
   )
 
-  expect cost(planned(changed_in([level, upright], 1920, 1080), block_size, false)) <= most
+  expect cost(planned(changed_in([level, upright], 1920, 1080), block_size: block_size)) <= most
 }
 
 test "two panes are both moved in blocks, though each upload is dear" {
@@ -194,7 +167,8 @@ test "two panes are both moved in blocks, though each upload is dear" {
   scene.pan(rect(380, 200, 700, 690), -35, 25)
   scene.pan(rect(1100, 170, 1820, 950), 8, -38, 98)
   costs = Costs { ..default_costs(), per_upload: 400_000 }
-  expect plain_cost(planned(scene, 10, true, costs: costs), costs) <= 4_484_623
+  steps = planned(scene, costs: costs, block_size: 10, wants_moves: true)
+  expect plain_cost(steps, costs) <= 4_484_623
 }
 
 test "identical frames give an empty list in blocks" { expect either_way(changed_in([]), 16) == [] }
@@ -221,29 +195,9 @@ test "a block that's larger than the frame gives a full repaint" {
 test "any pans and scrolls keep the rules in blocks of any size" (seed: u64, any_costs: Costs) {
   set_time_limit(120s)
   var rng = random.new(seed)
-  var scene = busy_scene(60 + rng.below(240), 75 + rng.below(150), [1, 1, 1, 3, 4][rng.below(5)])
-  if rng.below(2) == 0 { scene.write(any_pane(edit rng, scene), seed) }
-  scene.settle()
-  for n in 0..1 + rng.below(3) {
-    across = rng.below(2) * (rng.below(61) - 30)
-    scene.pan(any_pane(edit rng, scene), across, rng.below(41) - 20, u64(2 + n))
-  }
-
+  scene = any_pans(edit rng, seed)
   block_size = 1 + rng.below([1, 16, 16, 64, 300][rng.below(5)])
   capacity = [u64(1), 2, 3, 5, 16, 99][rng.below(6)]
   costs = if rng.below(4) == 0 { any_costs } else { step_costing(u32(rng.below(300))) }
-  unasked = planned(scene, block_size, false, capacity, costs)
-  expect unasked == plain_plan(scene.frames(), costs, Int(capacity), block_size)
-
-  asked = planned(scene, block_size, true, capacity, costs)
-  if asked.any(step => step is :move(_)) {
-    expect plain_cost(asked, costs) < plain_cost(unasked, costs)
-  } else {
-    expect asked == unasked
-  }
-
-  if block_size == 1 {
-    expect unasked == plan(scene.before, scene.after, scene.layout, costs, capacity)
-    expect asked == plan_with_moves(scene.before, scene.after, scene.layout, costs, capacity)
-  }
+  for wants_moves in [false, true] { _ = planned(scene, capacity, costs, block_size, wants_moves) }
 }

@@ -1,65 +1,41 @@
 import random
-import ../repaint { apply, default_costs, plan, plan_with_moves }
+import ../repaint { default_costs, plan_with_moves }
 import ../src/costs { Costs }
 import ../src/raw { Step }
 import ../src/steps { upload_step }
-import ./model { move, plain_cost, plainly_applied, rect, scroll, step_costing, upload }
+import ./model { move, rect, scroll, step_costing, upload }
 import ./plain/blocks { whole_blocks }
-import ./scene { Scene, any_pane, busy_scene }
+import ./rules { cost, planned }
+import ./scene { Scene, any_pans, busy_scene }
 
-fn unasked(scene: Scene, capacity: u64 = 16, costs: Costs = default_costs()) -> List<Step> {
-  plan(scene.before, scene.after, scene.layout, costs, capacity)
+fn with_moves(scene: Scene, capacity: u64 = 16, costs: Costs = default_costs()) -> List<Step> {
+  planned(scene, capacity, costs, wants_moves: true)
 }
-
-// Plans a scene with moves, and checks the rules that every such list has to keep.
-fn asked(scene: Scene, capacity: u64 = 16, costs: Costs = default_costs()) -> List<Step> {
-  steps = plan_with_moves(scene.before, scene.after, scene.layout, costs, capacity)
-  copy_count = steps.count(step => step is not :upload(_))
-  expect steps.size <= capacity and copy_count <= 16 and 2 * copy_count - 1 <= capacity
-  expect steps[copy_count..].all(step => step is :upload(_))
-  expect not steps.any(step => step is :move(moved) and moved.from_left == moved.to.left)
-
-  other = unasked(scene, capacity, costs)
-  expect not other.any(step => step is :move(_))
-  if steps.any(step => step is :move(_)) {
-    expect plain_cost(steps, costs) < plain_cost(other, costs)
-  } else {
-    expect steps == other
-  }
-
-  var buffer = copy scene.before
-  apply(edit buffer, scene.after, scene.layout, steps)
-  expect buffer == scene.wanted()
-  expect plainly_applied(scene.before, scene.after, scene.layout, steps) == buffer
-  steps
-}
-
-fn cost(steps: [Step]) -> Int { plain_cost(steps, default_costs()) }
 
 test "a frame that shifted left is a move and an upload, if that's asked for and pays" {
   var scene = busy_scene(640, 480, 4)
   scene.pan(rect(0, 0, 640, 480), 24, 0)
   wanted = [move(rect(0, 0, 616, 480), 24, 0), upload(616, 0, 640, 480)]
   expect cost(wanted) == 492_800
-  expect asked(scene) == wanted and asked(scene, 2) == wanted
+  expect with_moves(scene) == wanted and with_moves(scene, 2) == wanted
 
   whole = [upload(0, 0, 640, 480)]
-  expect unasked(scene) == whole and asked(scene, 1) == whole
-  expect asked(scene, costs: Costs { ..default_costs(), per_scrolled_pixel: 10 }) == whole
+  expect planned(scene) == whole and with_moves(scene, 1) == whole
+  expect with_moves(scene, costs: Costs { ..default_costs(), per_scrolled_pixel: 10 }) == whole
 }
 
 test "a frame that shifted up is a scroll, whether or not moves are asked for" {
   var scene = busy_scene(640, 480, 4)
   scene.scroll(rect(0, 0, 640, 480), 24)
-  expect asked(scene) == [scroll(rect(0, 0, 640, 456), 24), upload(0, 456, 640, 480)]
+  expect with_moves(scene) == [scroll(rect(0, 0, 640, 456), 24), upload(0, 456, 640, 480)]
 }
 
 test "a pane that's panned diagonally is moved, unless there's no room for both uploads" {
   set_time_limit(120s)
   var scene = busy_scene(1920, 1080, each(1, 3, 4))
   scene.pan(rect(300, 100, 1500, 900), each(5, -5), each(20, -20))
-  expect cost(asked(scene)) <= 2_000_970
-  expect asked(scene, 2) == [upload(300, 100, 1500, 900)]
+  expect cost(with_moves(scene)) <= 2_000_970
+  expect with_moves(scene, 2) == [upload(300, 100, 1500, 900)]
 }
 
 test "a dialog that's dragged is moved" {
@@ -69,14 +45,14 @@ test "a dialog that's dragged is moved" {
   dragged.scribble(rect(512, 305, 1112, 705), 2)
   scene.before = scene.after
   scene.after = dragged.after
-  expect cost(asked(scene)) <= 660_420
+  expect cost(with_moves(scene)) <= 660_420
 }
 
 test "one list has a scroll and a move, for panes that went different ways" {
   var scene = busy_scene(1920, 1080, 4)
   scene.scroll(rect(0, 0, 400, 1080), 38)
   scene.pan(rect(400, 0, 1920, 1080), -1, 0, 98)
-  steps = asked(scene)
+  steps = with_moves(scene)
   expect steps.has(scroll(rect(0, 0, 400, 1042), 38))
   expect steps.has(move(rect(401, 0, 1920, 1080), 400, 0))
   expect cost(steps) <= 3_575_940
@@ -85,7 +61,7 @@ test "one list has a scroll and a move, for panes that went different ways" {
 test "dragging a splitter moves the pane beyond it, and not that pane's scroll bar" {
   var scene = busy_scene(900, 400)
   scene.pan(rect(400, 0, 886, 400), -30, 0)
-  expect asked(scene) == [move(rect(430, 0, 886, 400), 400, 0), upload(400, 0, 430, 400)]
+  expect with_moves(scene) == [move(rect(430, 0, 886, 400), 400, 0), upload(400, 0, 430, 400)]
 }
 
 fn expect_cheap_detail(seed: u64) {
@@ -94,12 +70,12 @@ fn expect_cheap_detail(seed: u64) {
   across = (1 + rng.below(40)) * [1, -1][rng.below(2)]
   down = rng.below(81) - 40
   scene.pan(rect(left, top, left + 256, top + 256), across, down)
-  alone = cost(asked(scene))
+  alone = cost(with_moves(scene))
 
   (x, y) = (left + rng.below(255), top + rng.below(190))
   detail = [rect(x, y, x + 2, y + 20), rect(left + 256, y, left + 270, y + 66)][rng.below(2)]
   scene.scribble(detail, 5)
-  added = cost(asked(scene)) - alone
+  added = cost(with_moves(scene)) - alone
 
   // A tile's changes go together. So at the move's edge, a detail may cost its whole tiles, and cut
   // an upload in two. In the last few columns, it may end the move too.
@@ -126,7 +102,7 @@ test "two panes that go the same way leave the gutter between them alone" {
   var scene = busy_scene(1400, 300)
   scene.pan(rect(0, 0, 680, 300), 9, 0)
   scene.pan(rect(720, 0, 1400, 300), 9, 0, 98)
-  steps = asked(scene)
+  steps = with_moves(scene)
   expect steps.size == 4
   expect steps.has(move(rect(0, 0, 671, 300), 9, 0))
   expect steps.has(move(rect(720, 0, 1391, 300), 729, 0))
@@ -140,13 +116,13 @@ test "many panes take no more than 16 copies, nor half of the capacity" {
   }
 
   capacity = each(u64(21), 99)
-  steps = asked(scene, capacity, step_costing(10))
+  steps = with_moves(scene, capacity, step_costing(10))
   expect steps.count(step => step is not :upload(_)) == min(16, (capacity + 1) / 2)
 }
 
 test "asking for moves changes no refusal" {
   var scene = busy_scene(4, 4)
-  expect asked(scene, 0) == []
+  expect with_moves(scene, 0) == []
   scene.scribble(rect(0, 0, 1, 1), 2)
   (before, after, layout, costs) = (scene.before, scene.after, scene.layout, default_costs())
   expect plan_with_moves(before, after, layout, costs, 0) fails :no_capacity
@@ -157,16 +133,9 @@ test "asking for moves changes no refusal" {
 test "any pans and scrolls, at any prices and capacity, keep the rules" (seed: u64, costs: Costs) {
   set_time_limit(120s)
   var rng = random.new(seed)
-  var scene = busy_scene(60 + rng.below(240), 75 + rng.below(150), [1, 1, 2, 3, 4, 5][rng.below(6)])
-  if rng.below(2) == 0 { scene.write(any_pane(edit rng, scene), seed) }
-  scene.settle()
-  for n in 0..1 + rng.below(3) {
-    across = if rng.below(4) == 0 { 0 } else { rng.below(61) - 30 }
-    scene.pan(any_pane(edit rng, scene), across, rng.below(41) - 20, u64(2 + n))
-  }
-
+  scene = any_pans(edit rng, seed)
   capacity = [1, 2, 3, 4, 5, 16, u64.max_value()][rng.below(7)]
-  _ = asked(
+  _ = with_moves(
     scene,
     capacity,
     if rng.below(4) == 0 { costs } else { step_costing(u32(rng.below(300))) },

@@ -1,56 +1,35 @@
 import random
-import ../repaint { apply, default_costs, plan }
+import ../repaint { default_costs, plan }
 import ../src/costs { Costs }
-import ../src/geometry { Rect, max_extent }
+import ../src/geometry { Rect }
 import ../src/raw { Layout, Step }
 import ../src/steps { upload_step }
-import ./model { plain_cost, plainly_applied, rect, scroll, step_costing, upload }
-import ./plain/planner { plain_plan }
+import ./model { plain_cost, rect, scroll, step_costing, upload }
+import ./rules { planned }
 import ./scene { Scene, busy_scene }
 
-// Plans a scene, and checks the rules that every list has to keep, and that it's the plain
-// version's.
-fn checked_plan(scene: Scene, capacity: u64 = 16, costs: Costs = default_costs()) -> List<Step> {
-  steps = plan(scene.before, scene.after, scene.layout, costs, capacity)
-  expect steps.size <= capacity
-
-  pixel_count = scene.layout.width * scene.layout.height
-  expect plain_cost(steps, costs) <= pixel_count * costs.per_uploaded_pixel + costs.per_upload
-
-  wanted = scene.wanted()
-  expect steps.is_empty() == (scene.before == wanted)
-  expect plainly_applied(scene.before, scene.after, scene.layout, steps) == wanted
-
-  var buffer = copy scene.before
-  apply(edit buffer, scene.after, scene.layout, steps)
-  expect buffer == wanted
-
-  expect steps == plain_plan(scene.frames(), costs, Int(min(capacity, max_extent)))
-  steps
-}
-
 test "identical frames give an empty list, whatever the capacity" {
-  expect checked_plan(Scene(each(0, 1, 70), each(0, 1, 40)), each(0, 1, 8)) == []
+  expect planned(Scene(each(0, 1, 70), each(0, 1, 40)), each(0, 1, 8)) == []
 }
 
 test "one changed byte gives an upload of its pixel" {
   (x, y) = (each(0, 31, 32, 69), each(0, 31, 32, 33))
   var scene = Scene(70, 34, 3)
   scene.after[y * scene.layout.stride + x * 3 + each(0..3)] = 1
-  expect checked_plan(scene) == [upload(x, y, x + 1, y + 1)]
+  expect planned(scene) == [upload(x, y, x + 1, y + 1)]
 }
 
 test "a change that crosses tiles gives one tight upload" {
   var scene = Scene(100, 80, each(1, 4))
   scene.scribble(rect(5, 20, 91, 70))
-  expect checked_plan(scene) == [upload(5, 20, 91, 70)]
+  expect planned(scene) == [upload(5, 20, 91, 70)]
 }
 
 test "frames that differ need a capacity of at least 1" {
   var scene = Scene(4, 4)
   scene.scribble(rect(0, 0, 1, 1))
-  expect checked_plan(scene, 0) fails :no_capacity
-  expect checked_plan(scene, each(1, u64.max_value())).size == 1
+  expect planned(scene, 0) fails :no_capacity
+  expect planned(scene, each(1, u64.max_value())).size == 1
 }
 
 test "a bad layout or a short frame isn't planned" {
@@ -70,9 +49,8 @@ test "two changes are merged only if the pixels between them cost less than an u
   var scene = Scene(100, 20)
   scene.scribble(rect(0, 0, 10, 10))
   scene.scribble(rect(70, 0, 80, 10))
-  expect checked_plan(scene, costs: step_costing(599))
-    == [upload(0, 0, 10, 10), upload(70, 0, 80, 10)]
-  expect checked_plan(scene, costs: step_costing(601)) == [upload(0, 0, 80, 10)]
+  expect planned(scene, costs: step_costing(599)) == [upload(0, 0, 10, 10), upload(70, 0, 80, 10)]
+  expect planned(scene, costs: step_costing(601)) == [upload(0, 0, 80, 10)]
 }
 
 test "a small capacity merges the closest changes" {
@@ -81,9 +59,9 @@ test "a small capacity merges the closest changes" {
     scene.scribble(area)
   }
 
-  expect checked_plan(scene, 3, step_costing(1)).size == 3
-  expect checked_plan(scene, 2, step_costing(1)) == [upload(0, 0, 8, 8), upload(190, 0, 200, 48)]
-  expect checked_plan(scene, 1, step_costing(1)) == [upload(0, 0, 200, 48)]
+  expect planned(scene, 3, step_costing(1)).size == 3
+  expect planned(scene, 2, step_costing(1)) == [upload(0, 0, 8, 8), upload(190, 0, 200, 48)]
+  expect planned(scene, 1, step_costing(1)) == [upload(0, 0, 200, 48)]
 }
 
 test "an outline is uploaded without its inside" {
@@ -97,7 +75,7 @@ test "an outline is uploaded without its inside" {
     scene.scribble(side)
   }
 
-  steps = checked_plan(scene)
+  steps = planned(scene)
   expect steps.size == 5
   expect plain_cost(steps, default_costs())
     < plain_cost([upload(0, 0, 400, 300)], default_costs()) * 26 / 100
@@ -108,7 +86,7 @@ test "two lines that meet at a corner are uploaded without the space between the
   scene.scribble(rect(0, 0, 2, 120))
   scene.scribble(rect(0, 118, 1000, 120))
   lines = [upload(0, 0, 2, 120), upload(0, 118, 1000, 120)]
-  expect plain_cost(checked_plan(scene), default_costs()) < 2 * plain_cost(lines, default_costs())
+  expect plain_cost(planned(scene), default_costs()) < 2 * plain_cost(lines, default_costs())
 }
 
 test "a line along the edge of two rows of tiles stays thin where others cross it" {
@@ -116,7 +94,7 @@ test "a line along the edge of two rows of tiles stays thin where others cross i
   lines = [rect(4, 2, 6, 200), rect(274, 2, 276, 200), rect(4, 127, 560, 129)]
   for line in lines { scene.scribble(line) }
   costs = step_costing(2108)
-  expect plain_cost(checked_plan(scene, costs: costs), costs)
+  expect plain_cost(planned(scene, costs: costs), costs)
     < 3 * plain_cost(lines.map(line => upload_step(line)), costs)
 }
 
@@ -127,7 +105,7 @@ test "a dot in every tile fills the capacity, however large that is" {
   }
 
   capacity = each(1, 10, 64, 65, 129, 130)
-  expect checked_plan(scene, u64(capacity), step_costing(0)).size == capacity
+  expect planned(scene, u64(capacity), step_costing(0)).size == capacity
 }
 
 test "a window that scrolled gives one copy, and an upload of the new rows" {
@@ -136,16 +114,16 @@ test "a window that scrolled gives one copy, and an upload of the new rows" {
   var down = copy up
   up.scroll(rect(0, 0, 100, 200), shift)
   down.scroll(rect(0, 0, 100, 200), -shift)
-  expect checked_plan(up)
+  expect planned(up)
     == [scroll(rect(0, 0, 100, 200 - shift), shift), upload(0, 200 - shift, 100, 200)]
-  expect checked_plan(down) == [scroll(rect(0, shift, 100, 200), 0), upload(0, 0, 100, shift)]
+  expect planned(down) == [scroll(rect(0, shift, 100, 200), 0), upload(0, 0, 100, shift)]
 }
 
 test "a pane scrolls without what's around it, and a pointer above it is mended afterward" {
   var scene = busy_scene(200, 200)
   scene.scroll(rect(32, 15, 160, 190), 10)
   scene.scribble(rect(70, 50, 76, 58), 5)
-  expect checked_plan(scene, costs: step_costing(500))
+  expect planned(scene, costs: step_costing(500))
     == [scroll(rect(32, 15, 160, 180), 25), upload(70, 50, 76, 58), upload(32, 180, 160, 190)]
 }
 
@@ -153,9 +131,9 @@ test "a scroll is passed over if it costs more, or leaves no room for its upload
   var scene = busy_scene(100, 200)
   scene.scroll(rect(0, 0, 100, 200), 5)
   full = [upload(0, 0, 100, 200)]
-  expect checked_plan(scene, 1) == full
-  expect checked_plan(scene, costs: Costs { ..default_costs(), per_scrolled_pixel: 10 }) == full
-  expect checked_plan(scene, costs: Costs { ..default_costs(), per_scroll: 200_000 }) == full
+  expect planned(scene, 1) == full
+  expect planned(scene, costs: Costs { ..default_costs(), per_scrolled_pixel: 10 }) == full
+  expect planned(scene, costs: Costs { ..default_costs(), per_scroll: 200_000 }) == full
 }
 
 test "a striped table scrolls by its text, and not by its stripes" {
@@ -167,7 +145,7 @@ test "a striped table scrolls by its text, and not by its stripes" {
   scene.scribble(rect(96, 0, 128, 200))
   scene.settle()
   scene.scroll(rect(0, 0, 256, 200), 19)
-  expect checked_plan(scene) == [scroll(rect(0, 0, 256, 181), 19), upload(0, 181, 256, 200)]
+  expect planned(scene) == [scroll(rect(0, 0, 256, 181), 19), upload(0, 181, 256, 200)]
 }
 
 // A window of bands in one color each, whose contents move up by `shift` rows.
@@ -182,14 +160,14 @@ fn banded_scene(height: Int, band_height: Int, shift: Int) -> Scene {
 }
 
 test "bands of one color are copied, whichever way they scroll" {
-  expect checked_plan(banded_scene(200, 20, -12), costs: step_costing(10))
+  expect planned(banded_scene(200, 20, -12), costs: step_costing(10))
     == [scroll(rect(0, 20, 128, 192), 8), upload(0, 0, 128, 12)]
-  expect checked_plan(banded_scene(200, 20, 12), costs: step_costing(10))
+  expect planned(banded_scene(200, 20, 12), costs: step_costing(10))
     == [scroll(rect(0, 8, 128, 180), 20), upload(0, 188, 128, 200)]
 }
 
 test "a copy is used if it saves enough uploads, though it saves few pixels" {
-  expect checked_plan(banded_scene(400, 40, -2), costs: step_costing(1000))
+  expect planned(banded_scene(400, 40, -2), costs: step_costing(1000))
     == [scroll(rect(0, 40, 128, 362), 38), upload(0, 0, 128, 2)]
 }
 
@@ -197,7 +175,7 @@ test "two panes scroll separately, in opposite directions" {
   var scene = busy_scene(192, 200)
   scene.scroll(rect(0, 0, 64, 200), 10)
   scene.scroll(rect(96, 0, 192, 200), -20, 98)
-  steps = checked_plan(scene, costs: step_costing(500))
+  steps = planned(scene, costs: step_costing(500))
   expect steps.size == 4
   expect steps.has(scroll(rect(0, 0, 64, 190), 10)) and steps.has(scroll(rect(96, 20, 192, 200), 0))
 }
@@ -208,7 +186,7 @@ test "a pane's scroll doesn't take in its neighbor, whose blank lines happen to 
   scene.settle()
   scene.scroll(rect(0, 0, 128, 200), 3)
   scene.scroll(rect(128, 0, 256, 200), 15, 98)
-  steps = checked_plan(scene, costs: step_costing(500))
+  steps = planned(scene, costs: step_costing(500))
   expect steps.has(scroll(rect(0, 0, 128, 197), 3))
     and steps.has(scroll(rect(128, 0, 256, 185), 15))
 }
@@ -217,7 +195,7 @@ test "the scrolls of two panes that meet inside a tile don't overlap" {
   var scene = busy_scene(256, 200)
   scene.scroll(rect(0, 0, 110, 200), 10)
   scene.scroll(rect(110, 0, 256, 200), -20, 98)
-  steps = checked_plan(scene, costs: step_costing(500))
+  steps = planned(scene, costs: step_costing(500))
   expect steps.has(scroll(rect(0, 0, 110, 190), 10))
     and steps.has(scroll(rect(110, 20, 256, 200), 0))
 }
@@ -226,7 +204,7 @@ test "two panes with the same shift leave what's between them alone" {
   var scene = busy_scene(288, 200)
   scene.scroll(rect(0, 0, 64, 200), 10)
   scene.scroll(rect(192, 0, 288, 200), 10, 98)
-  steps = checked_plan(scene, costs: step_costing(500))
+  steps = planned(scene, costs: step_costing(500))
   expect steps.has(scroll(rect(0, 0, 64, 190), 10))
     and steps.has(scroll(rect(192, 0, 288, 190), 10))
 }
@@ -236,7 +214,7 @@ test "when rows are inserted in two places, the lower band moves before it's ove
   var scene = busy_scene(128, 300)
   scene.scroll(rect(0, second, 128, 300), -10)
   scene.scroll(rect(0, 0, 128, 300), -10, 98)
-  expect checked_plan(scene, costs: step_costing(500)) == [
+  expect planned(scene, costs: step_costing(500)) == [
     scroll(rect(0, second + 20, 128, 300), second),
     scroll(rect(0, 10, 128, second + 10), 0),
     upload(0, 0, 128, 10),
@@ -248,7 +226,7 @@ test "when two bands trade places, the larger is copied and the other uploaded" 
   var scene = busy_scene(128, 200)
   scene.after = scene.before + [0, 0, 0]
   scene.after.rotate_left(60 * scene.layout.stride)
-  expect checked_plan(scene) == [scroll(rect(0, 0, 128, 140), 60), upload(0, 140, 128, 200)]
+  expect planned(scene) == [scroll(rect(0, 0, 128, 140), 60), upload(0, 140, 128, 200)]
 }
 
 test "a pane is still copied when two larger bands trade places beside it" {
@@ -259,14 +237,14 @@ test "a pane is still copied when two larger bands trade places beside it" {
   }
 
   scene.scroll(rect(288, 0, 352, 200), 10)
-  expect checked_plan(scene, costs: step_costing(500)).has(scroll(rect(288, 0, 352, 190), 10))
+  expect planned(scene, costs: step_costing(500)).has(scroll(rect(288, 0, 352, 190), 10))
 }
 
 test "a pane's sides needn't lie on a tile's edge" {
   (left, right) = (each(0, 1, 31, 45), each(97, 127, 139, 140))
   var scene = busy_scene(140, 120, each(1, 3))
   scene.scroll(rect(left, 0, right, 120), 9)
-  expect checked_plan(scene, costs: step_costing(500))
+  expect planned(scene, costs: step_costing(500))
     == [scroll(rect(left, 0, right, 111), 9), upload(left, 111, right, 120)]
 }
 
@@ -296,8 +274,8 @@ test "any changes at any prices keep the rules" (
     }
   }
 
-  _ = checked_plan(scene, capacity, costs)
-  _ = checked_plan(scene, capacity, step_costing(10))  // Generated prices seldom favor scrolls.
+  _ = planned(scene, capacity, costs)
+  _ = planned(scene, capacity, step_costing(10))  // Generated prices seldom favor scrolls.
 }
 
 fn any_area(edit rng: random.Rng, layout: Layout) -> Rect {
@@ -330,7 +308,7 @@ test "two panes that scroll together over anything give the plain version's list
   scene.settle()
   shift = rng.below(41) - 20
   for pane in panes { scene.scroll(pane, shift) }
-  _ = checked_plan(scene, u64(1 + rng.below(40)), step_costing(u32([0, 10, 200][rng.below(3)])))
+  _ = planned(scene, u64(1 + rng.below(40)), step_costing(u32([0, 10, 200][rng.below(3)])))
 }
 
 test "windows of text, in any size and format, give the plain version's list" (seed: u64) {
@@ -353,5 +331,5 @@ test "windows of text, in any size and format, give the plain version's list" (s
     }
   }
 
-  _ = checked_plan(scene, u64(1 + rng.below(20)), step_costing(u32([0, 10, 200][rng.below(3)])))
+  _ = planned(scene, u64(1 + rng.below(20)), step_costing(u32([0, 10, 200][rng.below(3)])))
 }

@@ -89,7 +89,20 @@ pub fn Scene.write(edit self, area: Rect, seed: u64) {
   }
 }
 
-pub fn any_pane(edit rng: random.Rng, scene: Scene) -> Rect {
+// A small window of noise, perhaps with some text, in which up to three panes scroll or pan.
+pub fn any_pans(edit rng: random.Rng, text_seed: u64) -> Scene {
+  var scene = busy_scene(60 + rng.below(240), 75 + rng.below(150), [1, 1, 2, 3, 4, 5][rng.below(6)])
+  if rng.below(2) == 0 { scene.write(any_pane(edit rng, scene), text_seed) }
+  scene.settle()
+  for n in 0..1 + rng.below(3) {
+    across = if rng.below(3) == 0 { 0 } else { rng.below(61) - 30 }
+    scene.pan(any_pane(edit rng, scene), across, rng.below(41) - 20, u64(2 + n))
+  }
+
+  scene
+}
+
+fn any_pane(edit rng: random.Rng, scene: Scene) -> Rect {
   (width, height) = (scene.layout.width, scene.layout.height)
   (left, top) = (rng.below(2) * rng.below(width / 2), rng.below(2) * rng.below(height / 2))
   rect(left, top, width - rng.below(width / 2), height - rng.below(height / 2))
