@@ -52,6 +52,15 @@ pub fn plan_and_apply(
 
 // Asking for moves gives either a cheaper list that has one, or the list that's given without
 // asking.
+spec fn moves_only_if_cheaper(unasked: [Step], asked: [Step], costs: Costs) -> Bool {
+  not has_move(unasked)
+    and if has_move(asked) {
+      cost_of(asked, costs) < cost_of(unasked, costs)
+    } else {
+      asked == unasked
+    }
+}
+
 pub fn plan_both_ways(
   before: [u8],
   after: [u8],
@@ -59,15 +68,7 @@ pub fn plan_both_ways(
   costs: Costs,
   capacity: u64,
 ) -> (List<Step>, List<Step>) {
-  claim if succeeds {
-    (unasked, asked) = result
-    not has_move(unasked)
-      and if has_move(asked) {
-        cost_of(asked, costs) < cost_of(unasked, costs)
-      } else {
-        asked == unasked
-      }
-  }
+  claim if succeeds { moves_only_if_cheaper(result.0, result.1, costs) }
 
   (
     plan(before, after, layout, costs, capacity),
@@ -84,15 +85,7 @@ pub fn plan_both_ways_in_blocks(
   capacity: u64,
   block_size: Int,
 ) -> (List<Step>, List<Step>) {
-  claim if succeeds {
-    (unasked, asked) = result
-    not has_move(unasked)
-      and if has_move(asked) {
-        cost_of(asked, costs) < cost_of(unasked, costs)
-      } else {
-        asked == unasked
-      }
-  }
+  claim if succeeds { moves_only_if_cheaper(result.0, result.1, costs) }
 
   (
     plan_in_blocks(before, after, layout, costs, capacity, block_size, false),

@@ -6,8 +6,8 @@ import ./src/costs { Costs }
 import ./src/damage { damaged_columns }
 import ./src/geometry { Extent, Frames, Layout, Rect, max_extent }
 import ./src/meaning {
-  byte_after, byte_at, cost_of, has_copies_first, has_move, has_pixels, has_room, has_scrolls_first,
-  has_whole_uploads, makes_sense, moves_go_sideways, stays_inside,
+  are_identical, byte_after, byte_at, cost_of, full_repaint_cost, has_copies_first, has_move,
+  has_room, has_whole_uploads, makes_sense, moves_go_sideways, repaints, stays_inside,
 }
 import ./src/planner { with_moves, without_moves }
 import ./src/raw { Step }
@@ -28,6 +28,37 @@ export fn default_costs() -> Costs {
   Costs { per_upload: 40_960, per_uploaded_pixel: 10, per_scroll: 40_960, per_scrolled_pixel: 1 }
 }
 
+// What every planned list is like, with or without moves and blocks.
+spec fn keeps_the_rules(
+  steps: [Step],
+  before: [u8],
+  after: [u8],
+  layout: raw.Layout,
+  costs: Costs,
+  capacity: u64,
+) -> Bool {
+  repaints(steps, before, after, layout)
+    and steps.is_empty() == are_identical(before, after, layout)
+    and steps.size <= capacity
+    and cost_of(steps, costs) <= full_repaint_cost(layout, costs)
+    and has_copies_first(steps, min(16, (capacity + 1) / 2))
+    and moves_go_sideways(steps)
+}
+
+// Why planning is refused, if it is. It's the first thing that's wrong.
+spec fn refusal(
+  before: [u8],
+  after: [u8],
+  layout: raw.Layout,
+  capacity: u64,
+  block_size: Int,
+) -> Problem? {
+  if not makes_sense(layout) or not 1 <= block_size <= 2_147_483_647 { return :bad_layout }
+  if not has_room(layout, min(before.size, after.size)) { return :buffer_too_small }
+  if capacity == 0 and not are_identical(before, after, layout) { return :no_capacity }
+  none
+}
+
 // Returns at most `capacity` steps that turn the frame `before` into `after`, and that cost no more
 // than one upload of the whole frame. Both frames have the given layout. The list has no moves.
 export fn plan(
@@ -37,44 +68,15 @@ export fn plan(
   costs: Costs,
   capacity: u64,
 ) -> List<Step> fails Problem {
+  spec refused = refusal(before, after, layout, capacity, 1)
   claim never panics
   claim terminates
-
-  // The list turns each byte of the old frame's pixels into the new frame's.
+  claim if refused is some(problem) { fails problem } else { succeeds }
   claim if succeeds {
-    every y in 0..layout.height, column in 0..layout.width * layout.bytes_per_pixel {
-      byte_after(result, before, after, layout, column, y) == byte_at(after, layout, column, y)
-    }
+    keeps_the_rules(result, before, after, layout, costs, capacity)
   }
 
-  claim if succeeds {
-    every step in result { has_pixels(step) and stays_inside(step, layout) }
-  }
-
-  claim if succeeds { result.size <= capacity }
-  claim if succeeds {
-    cost_of(result, costs)
-      <= Int(costs.per_upload) + layout.width * layout.height * costs.per_uploaded_pixel
-  }
-
-  // At most 16 scrolls come first, in at most half of the capacity, and the rest are uploads.
-  claim if succeeds { has_scrolls_first(result, min(16, (capacity + 1) / 2)) }
   claim if succeeds { not has_move(result) }
-
-  // Identical frames give an empty list, and any that fit the layout give some list.
-  spec fits = has_room(layout, before.size) and has_room(layout, after.size)
-  spec is_identical = every y in 0..layout.height, column in 0
-      ..layout.width * layout.bytes_per_pixel {
-    byte_at(before, layout, column, y) == byte_at(after, layout, column, y)
-  }
-
-  claim if succeeds { result.is_empty() == is_identical }
-  claim succeeds == (fits and (capacity > 0 or is_identical))
-
-  // A refusal names the first thing that's wrong: the layout, a buffer or the capacity.
-  claim (fails :bad_layout) == not makes_sense(layout)
-  claim (fails :buffer_too_small) == (makes_sense(layout) and not fits)
-  claim never fails :step_outside_frame
 
   plan_in_blocks(before, after, layout, costs, capacity, 1, false)
 }
@@ -88,45 +90,13 @@ export fn plan_with_moves(
   costs: Costs,
   capacity: u64,
 ) -> List<Step> fails Problem {
+  spec refused = refusal(before, after, layout, capacity, 1)
   claim never panics
   claim terminates
-
-  // The list turns each byte of the old frame's pixels into the new frame's.
+  claim if refused is some(problem) { fails problem } else { succeeds }
   claim if succeeds {
-    every y in 0..layout.height, column in 0..layout.width * layout.bytes_per_pixel {
-      byte_after(result, before, after, layout, column, y) == byte_at(after, layout, column, y)
-    }
+    keeps_the_rules(result, before, after, layout, costs, capacity)
   }
-
-  claim if succeeds {
-    every step in result { has_pixels(step) and stays_inside(step, layout) }
-  }
-
-  claim if succeeds { result.size <= capacity }
-  claim if succeeds {
-    cost_of(result, costs)
-      <= Int(costs.per_upload) + layout.width * layout.height * costs.per_uploaded_pixel
-  }
-
-  // At most 16 scrolls and moves come first, in at most half of the capacity, and the rest are
-  // uploads.
-  claim if succeeds { has_copies_first(result, min(16, (capacity + 1) / 2)) }
-  claim if succeeds { moves_go_sideways(result) }
-
-  // Identical frames give an empty list, and any that fit the layout give some list.
-  spec fits = has_room(layout, before.size) and has_room(layout, after.size)
-  spec is_identical = every y in 0..layout.height, column in 0
-      ..layout.width * layout.bytes_per_pixel {
-    byte_at(before, layout, column, y) == byte_at(after, layout, column, y)
-  }
-
-  claim if succeeds { result.is_empty() == is_identical }
-  claim succeeds == (fits and (capacity > 0 or is_identical))
-
-  // A refusal names the first thing that's wrong: the layout, a buffer or the capacity.
-  claim (fails :bad_layout) == not makes_sense(layout)
-  claim (fails :buffer_too_small) == (makes_sense(layout) and not fits)
-  claim never fails :step_outside_frame
 
   plan_in_blocks(before, after, layout, costs, capacity, 1, true)
 }
@@ -143,51 +113,16 @@ export fn plan_in_blocks(
   block_size: Int,
   wants_moves: Bool,
 ) -> List<Step> fails Problem {
+  spec refused = refusal(before, after, layout, capacity, block_size)
   claim never panics
   claim terminates
-
-  // The list turns each byte of the old frame's pixels into the new frame's.
+  claim if refused is some(problem) { fails problem } else { succeeds }
   claim if succeeds {
-    every y in 0..layout.height, column in 0..layout.width * layout.bytes_per_pixel {
-      byte_after(result, before, after, layout, column, y) == byte_at(after, layout, column, y)
-    }
+    keeps_the_rules(result, before, after, layout, costs, capacity)
   }
 
-  claim if succeeds {
-    every step in result { has_pixels(step) and stays_inside(step, layout) }
-  }
-
-  claim if succeeds { result.size <= capacity }
-  claim if succeeds {
-    cost_of(result, costs)
-      <= Int(costs.per_upload) + layout.width * layout.height * costs.per_uploaded_pixel
-  }
-
-  // At most 16 scrolls and moves come first, in at most half of the capacity, and the rest are
-  // uploads.
-  claim if succeeds { has_copies_first(result, min(16, (capacity + 1) / 2)) }
-  claim if succeeds {
-    moves_go_sideways(result) and (wants_moves or not has_move(result))
-  }
-
+  claim if succeeds { wants_moves or not has_move(result) }
   claim if succeeds { has_whole_uploads(result, block_size, layout) }
-
-  // Identical frames give an empty list, and any that fit the layout give some list.
-  spec is_block_size = 1 <= block_size <= 2_147_483_647
-  spec fits = is_block_size and has_room(layout, before.size) and has_room(layout, after.size)
-  spec is_identical = every y in 0..layout.height, column in 0
-      ..layout.width * layout.bytes_per_pixel {
-    byte_at(before, layout, column, y) == byte_at(after, layout, column, y)
-  }
-
-  claim if succeeds { result.is_empty() == is_identical }
-  claim succeeds == (fits and (capacity > 0 or is_identical))
-
-  // A refusal names the first thing that's wrong: the layout or block size, a buffer or the
-  // capacity.
-  claim (fails :bad_layout) == not (is_block_size and makes_sense(layout))
-  claim (fails :buffer_too_small) == (is_block_size and makes_sense(layout) and not fits)
-  claim never fails :step_outside_frame
 
   checked_block_size = BlockSize.of(block_size) else fail :bad_layout
   checked = checked_layout(layout, before.size, after.size)

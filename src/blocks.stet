@@ -2,10 +2,9 @@
 
 import ./cores { both }
 import ./costs { Costs }
-import ./geometry { Extent, Layout, Rect, bounds, max_extent }
-import ./meaning { are_whole, cost_of_step, cost_of_uploads, enclose, is_whole }
-import ./merge { cheaper_of, cover, cover_tiles, stay_within }
-import ./steps { upload_step }
+import ./geometry { Extent, Layout, Rect, max_extent }
+import ./meaning { are_whole, cost_of_uploads, enclose, full_repaint_cost, is_cover, is_whole }
+import ./merge { cheaper_of, cover, cover_tiles }
 
 // The side of a block, in pixels. Blocks are counted from the frame's first pixel.
 pub type BlockSize = Int where 1 <= it <= max_extent
@@ -36,20 +35,13 @@ fn all_widened(areas: [Rect], block_size: BlockSize, layout: Layout) -> List<Rec
 // Whether the areas are inside the frame, and cost no more than one upload of all of it.
 spec fn suit(areas: [Rect], layout: Layout, costs: Costs) -> Bool {
   areas.all(area => layout.contains(area))
-    and cost_of_uploads(areas, costs)
-      <= Int(costs.per_upload) + layout.width * layout.height * costs.per_uploaded_pixel
+    and cost_of_uploads(areas, costs) <= full_repaint_cost(layout, costs)
 }
 
 // Any cover of some boxes in the frame does.
 proof fn cover_suits(areas: [Rect], boxes: [Rect], layout: Layout, costs: Costs) {
   require layout.width > 0, layout.height > 0, every box in boxes { layout.contains(box) }
-  require stay_within(areas, boxes)
-  require if bounds(boxes) is some(box) {
-    cost_of_uploads(areas, costs) <= cost_of_step(upload_step(box), costs)
-  } else {
-    areas.is_empty()
-  }
-
+  require is_cover(areas, boxes, costs)
   claim suit(areas, layout, costs)
 
   whole = Rect { left: 0, top: 0, right: layout.width, bottom: layout.height }

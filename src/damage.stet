@@ -11,7 +11,7 @@ import ./marking {
   is_in_frame, is_sound, is_wider, is_wrong_pixel, shows, spans, unwritten_tiles, write_within,
   wrong_byte_is_damage,
 }
-import ./meaning { is_wrong, moved_byte }
+import ./meaning { are_inside, is_wrong, moved_byte }
 import ./steps { Move }
 
 // The side of a tile, in pixels.
@@ -45,7 +45,7 @@ pub inline fn TileRow.box(self, across: Size, down: Size) -> Rect? {
 // tiles that some of them write to are compared again.
 pub fn compare_moved(edit tile_rows: [TileRow], frames: Frames, earlier: [Move], moves: [Move]) {
   proved require are_exact_rows(tile_rows, frames, earlier), frames.layout.width > 0
-  proved require every move in earlier + moves { move.is_inside(frames.layout) }
+  proved require are_inside(earlier + moves, frames.layout)
   claim never panics
   claim are_exact_rows(tile_rows, frames, moves)
 
@@ -70,7 +70,7 @@ fn compare_row(
   down: Size,
 ) {
   proved require frames.layout.width > 0, down * tile_size < frames.layout.height
-  proved require every move in earlier + moves { move.is_inside(frames.layout) }
+  proved require are_inside(earlier + moves, frames.layout)
   proved require is_exact_row(marks, frames, earlier, down)
   claim never panics
   claim is_exact_row(marks, frames, moves, down)
@@ -178,7 +178,7 @@ pub fn tile_row_area(layout: Layout, at: Int) -> Rect {
 // frame.
 fn mark_moved(edit marks: [Marks], frames: Frames, moves: [Move], area: Rect) {
   spec down = area.top / tile_size
-  proved require every move in moves { move.is_inside(frames.layout) }
+  proved require are_inside(moves, frames.layout)
   proved require frames.layout.contains(area), (area.bottom - 1) / tile_size == down
   proved require area.right <= marks.size * tile_size, are_sound(marks, frames, moves, down)
   claim never panics
@@ -208,7 +208,7 @@ fn mark_moved(edit marks: [Marks], frames: Frames, moves: [Move], area: Rect) {
 // Follows an area's top left corner back through the moves. Returns a part of the area that came
 // the same way, as one move from the old frame.
 fn traced(frames: Frames, moves: [Move], area: Rect) -> Move {
-  proved require every move in moves { move.is_inside(frames.layout) }
+  proved require are_inside(moves, frames.layout)
   proved require frames.layout.contains(area), area.top / tile_size == (area.bottom - 1) / tile_size
   claim never panics
   claim result.to.left == area.left, result.to.top == area.top, area.contains(result.to)

@@ -5,8 +5,8 @@ import ./bands { Band, can_score, grown_band }
 import ./costs { Costs }
 import ./damage { TileRow, tile_size }
 import ./geometry { Rect }
-import ./meaning { lie_within }
-import ./merge { stay_within, thinned }
+import ./meaning { lie_within, stay_within }
+import ./merge { thinned }
 import ./outcomes { Outcomes, are_level, are_upright }
 
 // A band, its gain, and the strips that it may grow over.

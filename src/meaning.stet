@@ -2,7 +2,7 @@
 // the start of a row.
 
 import ./costs { Costs }
-import ./geometry { Frames, Rect }
+import ./geometry { Frames, Rect, bounds }
 import ./raw { Layout, Step }
 import ./steps { Move, upload_step }
 
@@ -47,7 +47,7 @@ spec fn is_in_frame(area: raw.Rect, layout: Layout) -> Bool {
 }
 
 // Whether the step writes at least one pixel.
-pub spec fn has_pixels(step: Step) -> Bool {
+spec fn has_pixels(step: Step) -> Bool {
   area = match step {
     :upload(uploaded) => uploaded
     :scroll(scroll) => scroll.to
@@ -94,16 +94,23 @@ pub spec fn byte_after(
   }
 }
 
-// Whether the list has all of its scrolls first, and no more than `most` of them.
-pub spec fn has_scrolls_first(steps: [Step], most: Int) -> Bool {
-  every at, step in steps {
-    if step is :scroll(_) {
-      at < most and every earlier in steps[..at] { earlier is :scroll(_) }
+// Whether the steps all have pixels and stay inside the frame, and turn each byte of the old
+// frame's pixels into the new frame's.
+pub spec fn repaints(steps: [Step], before: [u8], after: [u8], layout: Layout) -> Bool {
+  steps.all(step => has_pixels(step) and stays_inside(step, layout))
+    and every y in 0..layout.height, column in 0..layout.width * layout.bytes_per_pixel {
+      byte_after(steps, before, after, layout, column, y) == byte_at(after, layout, column, y)
     }
+}
+
+// Whether the two frames have the same pixels, whatever is in their padding.
+pub spec fn are_identical(before: [u8], after: [u8], layout: Layout) -> Bool {
+  every y in 0..layout.height, column in 0..layout.width * layout.bytes_per_pixel {
+    byte_at(before, layout, column, y) == byte_at(after, layout, column, y)
   }
 }
 
-// The same for its scrolls and moves together.
+// Whether the list has all of its scrolls and moves first, and no more than `most` of them.
 pub spec fn has_copies_first(steps: [Step], most: Int) -> Bool {
   every at, step in steps {
     if step is not :upload(_) {
@@ -153,6 +160,11 @@ pub spec fn covers(areas: [Rect], layout: Layout, column: Int, y: Int) -> Bool {
   any area in areas { holds(area, layout, column, y) }
 }
 
+// Whether all that the moves read and write is inside the frame.
+pub spec fn are_inside(moves: [Move], layout: geometry.Layout) -> Bool {
+  every move in moves { move.is_inside(layout) }
+}
+
 // What a byte of the old frame becomes after some moves.
 pub spec fn moved_byte(frames: Frames, moves: [Move], column: Int, y: Int) -> u8 {
   layout = frames.layout
@@ -188,6 +200,28 @@ pub spec fn enclose(areas: [Rect], boxes: [Rect]) -> Bool {
   }
 }
 
+// Whether the areas lie within the box around `boxes`.
+pub spec fn stay_within(areas: [Rect], boxes: [Rect]) -> Bool {
+  every outer: Rect {
+    if lie_within(boxes, outer) { lie_within(areas, outer) }
+  }
+}
+
+// Whether the areas hold all of the boxes, within the box around those and on the same blocks.
+pub spec fn are_merged_from(areas: [Rect], boxes: [Rect]) -> Bool {
+  enclose(areas, boxes) and stay_within(areas, boxes) and stay_whole(areas, boxes)
+}
+
+// Whether they also cost no more than one upload of the box around them all.
+pub spec fn is_cover(areas: [Rect], boxes: [Rect], costs: Costs) -> Bool {
+  are_merged_from(areas, boxes)
+    and if bounds(boxes) is some(box) {
+      cost_of_uploads(areas, costs) <= cost_of_step(upload_step(box), costs)
+    } else {
+      areas.is_empty()
+    }
+}
+
 // Whether no gain is further than `most` from 0.
 pub spec fn are_within(gains: [Int], most: Int) -> Bool {
   every gain in gains { -most <= gain <= most }
@@ -195,6 +229,10 @@ pub spec fn are_within(gains: [Int], most: Int) -> Bool {
 
 pub spec fn cost_of(steps: [Step], costs: Costs) -> Int {
   steps.sum(step => cost_of_step(step, costs))
+}
+
+pub spec fn full_repaint_cost(layout: Layout, costs: Costs) -> Int {
+  Int(costs.per_upload) + layout.width * layout.height * costs.per_uploaded_pixel
 }
 
 pub spec fn cost_of_uploads(areas: [Rect], costs: Costs) -> Int {

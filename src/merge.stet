@@ -2,10 +2,9 @@
 
 import ./costs { Costs }
 import ./geometry { Extent, Rect, bounds, max_extent }
-import ./meaning { cost_of_step, cost_of_uploads, enclose, lie_within, stay_whole }
+import ./meaning { are_merged_from, cost_of_uploads, is_cover }
 import ./nearest { Sieve, waste }
 import ./runs { straight_runs }
-import ./steps { upload_step }
 
 // With no more rectangles than this, there's time to compare every pair before each merge.
 const few = 64
@@ -19,15 +18,7 @@ const very_few = 32
 pub fn cover(damage: [Rect], costs: Costs, limit: Extent) -> List<Rect> {
   require limit > 0
   claim never panics
-  claim result.size <= limit,
-    enclose(result, damage),
-    stay_within(result, damage),
-    stay_whole(result, damage)
-  claim if bounds(damage) is some(box) {
-    cost_of_uploads(result, costs) <= cost_of_step(upload_step(box), costs)
-  } else {
-    result.is_empty()
-  }
+  claim result.size <= limit, is_cover(result, damage, costs)
 
   areas = merged(damage, costs, limit)
   if not is_wasteful(areas, damage, costs) { return areas }
@@ -44,15 +35,7 @@ pub fn cover(damage: [Rect], costs: Costs, limit: Extent) -> List<Rect> {
 pub fn cover_tiles(damage: [Rect], strips: [Rect], costs: Costs, limit: Extent) -> List<Rect> {
   require limit > 0
   claim never panics
-  claim result.size <= limit,
-    enclose(result, damage),
-    stay_within(result, damage),
-    stay_whole(result, damage)
-  claim if bounds(damage) is some(box) {
-    cost_of_uploads(result, costs) <= cost_of_step(upload_step(box), costs)
-  } else {
-    result.is_empty()
-  }
+  claim result.size <= limit, is_cover(result, damage, costs)
 
   var areas = cover(damage, costs, limit)
   if could_be_cheaper(areas, damage, costs) {
@@ -65,7 +48,7 @@ pub fn cover_tiles(damage: [Rect], strips: [Rect], costs: Costs, limit: Extent) 
 
   var boxes = copy damage
   for strip in strips {
-    invariant enclose(boxes, damage), stay_within(boxes, damage), stay_whole(boxes, damage)
+    invariant are_merged_from(boxes, damage)
 
     joined = bounds(boxes.filter(box => strip.contains(box))) else continue
     boxes = [joined] + boxes.filter(box => not strip.contains(box))
@@ -114,15 +97,7 @@ fn pixel_total(areas: [Rect]) -> i128 {
 fn merged(damage: [Rect], costs: Costs, limit: Extent) -> List<Rect> {
   require limit > 0
   claim never panics
-  claim result.size <= limit,
-    enclose(result, damage),
-    stay_within(result, damage),
-    stay_whole(result, damage)
-  claim if bounds(damage) is some(box) {
-    cost_of_uploads(result, costs) <= cost_of_step(upload_step(box), costs)
-  } else {
-    result.is_empty()
-  }
+  claim result.size <= limit, is_cover(result, damage, costs)
 
   var best: List<Rect> = [bounds(damage) else return []]
   var areas = if damage.size <= very_few {
@@ -133,11 +108,8 @@ fn merged(damage: [Rect], costs: Costs, limit: Extent) -> List<Rect> {
 
   // A merge that loses can lead to one that gains more, so go all the way and keep the best.
   loop {
-    invariant best.size <= limit,
-      enclose(best, damage),
-      stay_within(best, damage),
-      stay_whole(best, damage)
-    invariant enclose(areas, damage), stay_within(areas, damage), stay_whole(areas, damage)
+    invariant best.size <= limit, are_merged_from(best, damage)
+    invariant are_merged_from(areas, damage)
 
     if areas.size <= limit and costs.of_uploads(areas) < costs.of_uploads(best) { best = areas }
     if not 2 < areas.size <= few { return best }
@@ -149,7 +121,7 @@ fn merged(damage: [Rect], costs: Costs, limit: Extent) -> List<Rect> {
 // left.
 pub fn thinned(damage: [Rect], affordable_waste: Int, goal: Size) -> List<Rect> {
   proved require affordable_waste >= 0
-  claim enclose(result, damage), stay_within(result, damage), stay_whole(result, damage)
+  claim are_merged_from(result, damage)
 
   var areas = swept(damage, affordable_waste, 1)
   for power in 8..63 {
@@ -167,15 +139,13 @@ const reach = 64
 // wastes at most `max_waste` pixels at a time and leaves at least `goal` rectangles.
 simd fn swept(boxes: [Rect], max_waste: Int, goal: Size) -> List<Rect> {
   proved require max_waste >= 0
-  claim enclose(result, boxes), stay_within(result, boxes), stay_whole(result, boxes)
+  claim are_merged_from(result, boxes)
 
   var areas = List<Rect>(), sieve = Sieve.new()
   for at, box in boxes {
     var grown = box
     while areas.size + boxes.size - at > goal {
-      invariant enclose(areas + [grown], boxes[..at + 1]),
-        stay_within(areas + [grown], boxes),
-        stay_whole(areas + [grown], boxes)
+      invariant are_merged_from(areas + [grown], boxes[..at + 1])
 
       if areas.is_empty() { break }
       closest = sieve.nearest(areas, max(areas.size - reach, 0), grown, max_waste)
@@ -192,10 +162,7 @@ simd fn swept(boxes: [Rect], max_waste: Int, goal: Size) -> List<Rect> {
 
 fn merge_closest_pair(edit areas: List<Rect>) {
   require areas.size >= 2
-  claim areas.size == old areas.size - 1,
-    enclose(areas, old areas),
-    stay_within(areas, old areas),
-    stay_whole(areas, old areas)
+  claim areas.size == old areas.size - 1, are_merged_from(areas, old areas)
 
   var first = 0, second = 1, least = waste(areas[0], areas[1])
   for j in 2..areas.size {
@@ -207,11 +174,4 @@ fn merge_closest_pair(edit areas: List<Rect>) {
 
   removed = areas.remove(second)
   areas[first] = areas[first].joined(removed)
-}
-
-// Whether the areas lie within the box around `boxes`.
-pub spec fn stay_within(areas: [Rect], boxes: [Rect]) -> Bool {
-  every outer: Rect {
-    if lie_within(boxes, outer) { lie_within(areas, outer) }
-  }
 }

@@ -7,6 +7,7 @@ import ./boxing { can_be_boxed }
 import ./costs { Costs }
 import ./damage { TileRow, boxes_of, tile_size }
 import ./geometry { Extent, Frames, Layout, Rect, bounds, is_in_range, max_extent }
+import ./meaning { are_inside }
 import ./panes { Ground, fitted_move, rough_move, widest_move }
 import ./raw { Step }
 import ./scrolls { best_place, credited_area, max_copies, shifts_to_try }
@@ -19,10 +20,6 @@ const min_pixel_count = 64 * 64
 // Nor is one tried unless it puts right one in this many of the tiles that are still wrong. Any two
 // pages have small parts in common, which would take long to follow up and save little.
 const min_share = 64
-
-pub spec fn are_inside(moves: [Move], layout: Layout) -> Bool {
-  every move in moves { move.is_inside(layout) }
-}
 
 // Returns up to `limit` moves and scrolls, in the order to apply them, or none at all if it finds
 // no move. `steps` is the best list without moves, and `tile_rows` has what `scrolls` leave wrong.

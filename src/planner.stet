@@ -10,9 +10,9 @@ import ./geometry { Extent, Frames, Rect, bounds, is_in_range, max_extent }
 import ./marking { are_exact_rows }
 import ./matches { find_matches }
 import ./meaning {
-  are_whole, has_whole_uploads, byte_after, byte_at, cost_of, cost_of_step, cost_of_uploads, covers,
-  has_copies_first, has_move, has_pixels, moves_go_sideways, has_scrolls_first, holds, is_finished,
-  is_wrong, moved_byte, stays_inside,
+  are_inside, are_whole, byte_after, byte_at, cost_of, cost_of_uploads, covers, full_repaint_cost,
+  has_copies_first, has_move, has_whole_uploads, holds, is_finished, is_wrong, moved_byte,
+  moves_go_sideways, repaints,
 }
 import ./merge { cover_tiles }
 import ./moves { find_moves, uncovered_strips }
@@ -35,7 +35,7 @@ pub data Draft {
 spec fn Draft.suits(self, frames: Frames) -> Bool {
   are_exact_rows(@tile_rows, frames, @scrolls)
     and @scrolls.size <= max_copies
-    and every scroll in @scrolls { scroll.is_inside(frames.layout) }
+    and are_inside(@scrolls, frames.layout)
 }
 
 pub fn without_moves(frames: Frames, costs: Costs, block_size: BlockSize, limit: Extent) -> Draft {
@@ -43,10 +43,9 @@ pub fn without_moves(frames: Frames, costs: Costs, block_size: BlockSize, limit:
   claim result.steps.size <= limit, is_right(result.steps, frames), result.suits(frames)
   claim has_whole_uploads(result.steps, block_size, frames.layout)
   claim result.steps.is_empty() == is_finished(frames, [])
-  claim has_scrolls_first(result.steps, min(max_copies, limit.ceil_div(2))),
+  claim has_copies_first(result.steps, min(max_copies, limit.ceil_div(2))),
     not has_move(result.steps)
-  claim cost_of(result.steps, costs)
-    <= Int(costs.per_upload) + frames.layout.width * frames.layout.height * costs.per_uploaded_pixel
+  claim cost_of(result.steps, costs) <= full_repaint_cost(frames.layout, costs)
 
   // No scroll is looked for if one would cost more than a full repaint.
   whole = Rect { left: 0, top: 0, right: frames.layout.width, bottom: frames.layout.height }
@@ -127,8 +126,7 @@ fn pruned(
   block_size: BlockSize,
   limit: Extent,
 ) -> List<Move> {
-  proved require copies.size <= limit.ceil_div(2),
-    every move in copies { move.is_inside(frames.layout) }
+  proved require copies.size <= limit.ceil_div(2), are_inside(copies, frames.layout)
   proved require are_exact_rows(tile_rows, frames, copies),
     frames.layout.width > 0,
     frames.layout.height > 0
@@ -168,7 +166,7 @@ fn completed(
   block_size: BlockSize,
   limit: Extent,
 ) -> List<Step>? {
-  proved require 0 < copies.size <= limit, every move in copies { move.is_inside(frames.layout) }
+  proved require 0 < copies.size <= limit, are_inside(copies, frames.layout)
   proved require are_exact_rows(tile_rows, frames, copies),
     frames.layout.width > 0,
     frames.layout.height > 0
@@ -203,12 +201,11 @@ fn uploads_for(
 ) -> List<Rect> {
   proved require limit > 0, frames.layout.width > 0, frames.layout.height > 0
   proved require are_exact_rows(tile_rows, frames, moves)
-  proved require every move in moves { move.is_inside(frames.layout) }
+  proved require are_inside(moves, frames.layout)
   claim result.size <= limit, can_finish(frames, moves, result)
   claim are_whole(result, block_size, frames.layout)
   claim is_finished(frames, moves) or not result.is_empty()
-  claim cost_of_uploads(result, costs)
-    <= Int(costs.per_upload) + frames.layout.width * frames.layout.height * costs.per_uploaded_pixel
+  claim cost_of_uploads(result, costs) <= full_repaint_cost(frames.layout, costs)
 
   boxes = boxes_of(tile_rows)
   proof boxes_are_exact(boxes, tile_rows, frames, moves)
@@ -234,21 +231,14 @@ fn as_steps(frames: Frames, moves: [Move], uploads: [Rect]) -> List<Step> {
 // Whether these all stay inside the frame, and the uploads hold all that the moves leave wrong.
 pub spec fn can_finish(frames: Frames, moves: [Move], uploads: [Rect]) -> Bool {
   layout = frames.layout
-  is_inside =
-    moves.all(move => move.is_inside(layout)) and uploads.all(area => layout.contains(area))
+  is_inside = are_inside(moves, layout) and uploads.all(area => layout.contains(area))
   is_inside and every y in 0..layout.height, column in 0..layout.row_size() {
     if is_wrong(frames, moves, column, y) { covers(uploads, layout, column, y) }
   }
 }
 
-// Whether the steps all have pixels, stay inside the frame, and turn the old one into the new.
-pub spec fn is_right(steps: [Step], frames: Frames) -> Bool {
-  layout = frames.layout
-  steps.all(step => has_pixels(step) and stays_inside(step, layout))
-    and every y in 0..layout.height, column in 0..layout.row_size() {
-      byte_after(steps, frames.before, frames.after, layout, column, y)
-        == byte_at(frames.after, layout, column, y)
-    }
+spec fn is_right(steps: [Step], frames: Frames) -> Bool {
+  repaints(steps, frames.before, frames.after, frames.layout)
 }
 
 // With the moves first, a byte ends up as the new frame's if an upload holds it, and otherwise as

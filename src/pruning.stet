@@ -4,6 +4,7 @@
 import ./blocks { BlockSize, widened }
 import ./costs { Costs }
 import ./geometry { Extent, Layout, Rect, max_extent }
+import ./meaning { are_inside }
 import ./merge { cover }
 import ./steps { Move, copy_step }
 
@@ -19,7 +20,7 @@ pub fn paying_copies(
   limit: Extent,
 ) -> List<Move> {
   proved require copies.size <= limit, uploads.size <= max_extent
-  proved require every move in copies { move.is_inside(layout) }
+  proved require are_inside(copies, layout)
   claim never panics
   claim result.size <= copies.size, every move in result { copies.has(move) }
 

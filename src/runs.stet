@@ -3,15 +3,14 @@
 
 import ./damage { tile_size }
 import ./geometry { Rect }
-import ./meaning { enclose, stay_whole }
-import ./merge { stay_within }
+import ./meaning { are_merged_from }
 import ./nearest { waste }
 
 // `boxes` should be in reading order. An upright line takes the tiles where level ones cross it,
 // and a level one may then waste `max_waste` pixels to get across.
 pub fn straight_runs(boxes: [Rect], max_waste: Int) -> List<Rect> {
   claim never panics
-  claim enclose(result, boxes), stay_within(result, boxes), stay_whole(result, boxes)
+  claim are_merged_from(result, boxes)
 
   var columns = copy boxes
   columns.sort_by_int(box => box.left / tile_size)
@@ -31,7 +30,7 @@ inline fn is_upright_run(upper: Rect, lower: Rect) -> Bool {
 
 // Joins each box to the run before it, if it carries that on.
 inline fn joined_runs(boxes: [Rect], carries_on: fn(Rect, Rect) -> Bool) -> List<Rect> {
-  claim enclose(result, boxes), stay_within(result, boxes), stay_whole(result, boxes)
+  claim are_merged_from(result, boxes)
 
   var runs = List<Rect>()
   for box in boxes {

@@ -11,6 +11,7 @@ import ./gaps { panes_of }
 import ./geometry { Extent, Frames, Layout, Rect, Span, max_extent }
 import ./marking { have_same_marks }
 import ./matches { Match, is_within }
+import ./meaning { are_inside }
 import ./outcomes { Outcomes }
 import ./signatures { has_columns, hash_clean_rows, have_columns }
 import ./steps { Move, copy_step }
@@ -20,7 +21,7 @@ import ./steps { Move, copy_step }
 pub const max_copies = 16
 
 spec fn are_scrolls(scrolls: [Move], layout: Layout) -> Bool {
-  every scroll in scrolls { scroll.is_inside(layout) and scroll.is_vertical() }
+  are_inside(scrolls, layout) and every scroll in scrolls { scroll.is_vertical() }
 }
 
 // Returns the scrolls for a list of at most `limit` steps, in the order to apply them. `columns`
@@ -45,8 +46,7 @@ pub fn find_scrolls(
   proved require uploads.size <= max_extent
   proved require every found in matches { is_within(found, columns, frames.layout.height) }
   claim never panics
-  claim result.size <= min(limit.ceil_div(2), max_copies),
-    every scroll in result { scroll.is_inside(frames.layout) and scroll.is_vertical() }
+  claim result.size <= min(limit.ceil_div(2), max_copies), are_scrolls(result, frames.layout)
   claim have_same_marks(tile_rows, old tile_rows)
 
   if matches.is_empty() or costs.of_uploads(uploads) <= costs.per_scroll { return [] }
