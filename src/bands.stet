@@ -4,6 +4,7 @@ import masks
 import parallel
 import ./bits { ends_are_set }
 import ./damage { TileRow, max_tiles, tile_size }
+import ./gains { best_span, magnitude_is_bounded }
 import ./geometry { Extent, Rect, Span, max_extent, part_count }
 import ./marking { end_of, have_same_marks, start_of }
 import ./matches { Match, is_within }
@@ -263,45 +264,6 @@ simd fn gains_by_column(tile_rows: [TileRow], band: Band, part: Span) -> List<In
   }
 
   gains
-}
-
-// No sum of some of the gains is further than this from 0.
-spec fn magnitude(gains: [Int]) -> Int { gains.sum(gain => gain.abs()) }
-
-proof fn magnitude_is_bounded(gains: [Int], most: Int) {
-  require are_within(gains, most)
-  claim magnitude(gains) <= most * gains.size
-}
-
-// Returns the span with the largest total, without any ends that add nothing, and that total.
-// Returns none if no gain is positive.
-pub fn best_span(gains: [Int]) -> (Span, Int)? {
-  proved require magnitude(gains) < 1 << 62, every at in max_extent..gains.size { gains[at] == 0 }
-  claim never panics
-  claim if result is some((span, _)) {
-    span.end <= gains.size and gains[span.start] != 0 and gains[span.end - 1] != 0
-  }
-
-  // The loop only finds the end, which it can do without a branch that's hard to predict.
-  var end = 0, best_total = 0, total = 0
-  for at, gain in gains {
-    invariant 0 <= best_total <= magnitude(gains[..at]), total <= best_total
-    invariant 0 <= end <= at, end == 0 or gains[end - 1] != 0, (end == 0) == (best_total == 0)
-
-    total = max(total, 0) + gain
-    end = if total > best_total { at + 1 } else { end }
-    best_total = max(best_total, total)
-  }
-
-  var missing = best_total
-  for start in reverse 0..end {
-    invariant missing != 0 or end == 0, (missing - best_total).abs() <= magnitude(gains[start..end])
-
-    missing -= gains[start]
-    if missing == 0 { return (Span { start, end }, best_total) }
-  }
-
-  none
 }
 
 // A bit for each of a tile's strips that a band puts right, and for each that it leaves wrong.

@@ -1,9 +1,9 @@
 // Moves a scroll's edges from where whole strips put them to the edges of its pane.
 
 import parallel
+import ./copies { rows_of }
 import ./damage { tile_size }
 import ./geometry { Extent, Frames, Rect, Span, max_extent, part_count }
-import ./lines { rows_of }
 import ./meaning { are_within }
 import ./steps { Move }
 

@@ -1,6 +1,7 @@
 // Judges a move by whole rows or columns of pixels, to find where its pane ends.
 
 import parallel
+import ./copies { rows_of }
 import ./geometry { Extent, Frames, max_extent }
 import ./steps { Move }
 
@@ -114,17 +115,4 @@ simd fn column_lines(frames: Frames, move: Move, first: Size) -> List<Line> {
 // This is 0 unless the move puts the byte right.
 inline fn fixed_bits(before: u8, moved: u8, after: u8) -> u8 {
   if moved == after { before ^ after } else { 0 }
-}
-
-// One of a move's rows as it was, as the move would leave it, and as it should be.
-pub inline fn rows_of(frames: Frames, move: Move, row: Size) -> ([u8], [u8], [u8]) {
-  proved require move.is_inside(frames.layout), row < move.to.height()
-
-  (layout, to, source) = (frames.layout, move.to, move.source())
-  size = layout.column(to.width())
-  (
-    layout.pixels(frames.before, to.left, to.right, to.top + row)[..size],
-    layout.pixels(frames.before, source.left, source.right, source.top + row)[..size],
-    layout.pixels(frames.after, to.left, to.right, to.top + row)[..size],
-  )
 }

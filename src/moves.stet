@@ -4,13 +4,13 @@
 import parallel
 import ./blocks { BlockSize, widened }
 import ./boxing { can_be_boxed }
+import ./copies { best_place, credited_area, max_copies, shifts_to_try }
 import ./costs { Costs }
 import ./damage { TileRow, boxes_of, tile_size }
 import ./geometry { Extent, Frames, Layout, Rect, bounds, is_in_range, max_extent }
 import ./meaning { are_inside }
 import ./panes { Ground, fitted_move, rough_move, widest_move }
 import ./raw { Step }
-import ./scrolls { best_place, credited_area, max_copies, shifts_to_try }
 import ./steps { Move, copy_step, upload_step }
 import ./votes { Tally, Vote, find_votes, leaders }
 

@@ -2,13 +2,14 @@
 // and then to the pixel.
 
 import parallel
-import ./bands { best_span }
 import ./boxing { can_be_boxed }
 import ./compare { first_difference }
+import ./copies { rows_of }
 import ./damage { TileRow, max_tiles, tile_size }
+import ./gains { best_span }
 import ./geometry { Extent, Frames, Rect, Span, max_extent }
 import ./keys { patch_width }
-import ./lines { column_gains, row_gains, rows_of }
+import ./lines { column_gains, row_gains }
 import ./meaning { are_within }
 import ./steps { Move }
 import ./votes { Vote }

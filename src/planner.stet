@@ -3,6 +3,7 @@
 
 import ./blocks { BlockSize, cover_in_blocks }
 import ./boxing { boxes_are_exact, clean_means_finished }
+import ./copies { max_copies }
 import ./cores { both }
 import ./costs { Costs }
 import ./damage { TileRow, boxes_of, compare_moved, damaged_columns }
@@ -18,7 +19,7 @@ import ./merge { cover_tiles }
 import ./moves { find_moves, uncovered_strips }
 import ./pruning { paying_copies }
 import ./raw { Step }
-import ./scrolls { find_scrolls, max_copies }
+import ./scrolls { find_scrolls }
 import ./signatures { free_hashes }
 import ./steps { Move, copy_step, upload_step }
 import ./survey { survey }

@@ -3,7 +3,8 @@
 
 import parallel
 import ./bands { Band, can_score, fits, grown_band, widest_band }
-import ./blocks { BlockSize, widened }
+import ./blocks { BlockSize }
+import ./copies { best_place, credited_area, max_copies, shifts_to_try }
 import ./costs { Costs }
 import ./damage { TileRow, tile_size }
 import ./edges { fitted_to_pane, lengthened, pulled_apart }
@@ -15,10 +16,6 @@ import ./meaning { are_inside }
 import ./outcomes { Outcomes }
 import ./signatures { has_columns, hash_clean_rows, have_columns }
 import ./steps { Move, copy_step }
-
-// The most bands that are tried. Each takes another search, so this bounds the time spent on a
-// frame that was shuffled.
-pub const max_copies = 16
 
 spec fn are_scrolls(scrolls: [Move], layout: Layout) -> Bool {
   are_inside(scrolls, layout) and every scroll in scrolls { scroll.is_vertical() }
@@ -143,14 +140,6 @@ fn try_pane(
   Span { start: scroll.to.top, end: scroll.to.bottom }
 }
 
-// Where a copy may spare the uploads: in all of the blocks that it reaches. But one that clashes
-// with the other copies in some pixels costs whole blocks too, so it's credited with only its own.
-pub fn credited_area(move: Move, clashing: i128, block_size: BlockSize, layout: Layout) -> Rect {
-  proved require layout.contains(move.to)
-
-  if clashing > 0 { move.to } else { widened(move.to, block_size, layout) }
-}
-
 // Whether a scroll should save more than it costs. It spares the uploads their pixels inside
 // `credited`, less those that it leaves wrong, and does away with any upload that's wholly inside.
 fn pays(scroll: Move, credited: Rect, left_wrong: i128, uploads: [Rect], costs: Costs) -> Bool {
@@ -178,28 +167,6 @@ fn scroll_of(band: Band, layout: Layout) -> Move {
 
   Move.vertical(to, to.top + band.shift)
 }
-
-// One copy can overwrite what a later one reads. Returns the place in the list where a new one
-// would spoil the fewest pixels in that way, and how many.
-pub fn best_place(copies: [Move], added: Move) -> (Size, i128) {
-  proved require copies.size <= 2 * max_copies
-  proved require every move in copies + [added] { move.has_source() }
-  claim never panics
-  claim result.0 <= copies.size, -(1 << 70) <= result.1 <= 1 << 70
-
-  var spoiled = added.to.total_overlap(copies.map(later => later.source()))
-  var best = (Size(0), spoiled)
-  for at, passed in copies {
-    spoiled += passed.to.overlap(added.source()) - added.to.overlap(passed.source())
-    if spoiled < best.1 { best = (at + 1, spoiled) }
-  }
-
-  best
-}
-
-// Repeated content, such as a table's stripes, matches at several shifts. So the most popular few
-// are all tried, and the one that explains the most wins.
-pub const shifts_to_try = 6
 
 data Tally { fixed: u32, longest: Match }
 
