@@ -2,11 +2,11 @@
 // so they don't depend on what src/meaning.stet says that a list means.
 
 import ./repaint { apply, plan, plan_in_blocks, plan_with_moves }
-import ./src/blocks { BlockSize }
 import ./src/costs { Costs }
 import ./src/geometry { Layout }
 import ./src/meaning { byte_at, cost_of, has_move }
 import ./src/raw { Move, Step }
+import ./src/settings { BlockSize }
 
 // Given buffers that fit and room for one step, planning and then applying is never refused. It
 // leaves the new frame's pixels in the buffer, and every other byte as it was.

@@ -1,16 +1,16 @@
 // Finds a short list of copies and uploads that turns a window's old frame into its new one.
 
-import ./src/blocks { BlockSize }
 import ./src/boxing { clean_means_finished }
 import ./src/costs { Costs }
 import ./src/damage { damaged_columns }
-import ./src/geometry { Extent, Frames, Layout, Rect, max_extent }
+import ./src/geometry { Frames, Layout, Rect, max_extent }
 import ./src/meaning {
   are_identical, byte_after, byte_at, cost_of, full_repaint_cost, has_copies_first, has_move,
   has_room, has_whole_uploads, makes_sense, moves_go_sideways, repaints, stays_inside,
 }
 import ./src/planner { with_moves, without_moves }
 import ./src/raw { Step }
+import ./src/settings { BlockSize, Capacity, Settings }
 import ./src/steps { Move, move_rows, upload_rows }
 import ./src/survey { survey }
 
@@ -136,14 +136,11 @@ export fn plan_in_blocks(
     return []
   }
 
-  // A shorter list is always allowed, and with this many steps at most, their costs can't overflow.
-  limit = Extent(min(capacity, max_extent))
-  draft = without_moves(frames, costs, checked_block_size, limit)
-  if wants_moves {
-    with_moves(draft, frames, costs, checked_block_size, limit)
-  } else {
-    draft.steps
-  }
+  // A shorter list is always allowed.
+  usable_capacity = Capacity(min(capacity, max_extent))
+  settings = Settings { costs, block_size: checked_block_size, capacity: usable_capacity }
+  draft = without_moves(frames, settings)
+  if wants_moves { with_moves(draft, frames, settings) } else { draft.steps }
 }
 
 // Carries out the steps on `buffer`, in order and in place. Uploads are read from `after`, the new

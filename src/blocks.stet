@@ -5,9 +5,7 @@ import ./costs { Costs }
 import ./geometry { Extent, Layout, Rect, max_extent }
 import ./meaning { are_whole, cost_of_uploads, enclose, full_repaint_cost, is_cover, is_whole }
 import ./merge { cheaper_of, cover, cover_tiles }
-
-// The side of a block, in pixels. Blocks are counted from the frame's first pixel.
-pub type BlockSize = Int where 1 <= it <= max_extent
+import ./settings { BlockSize, Settings }
 
 // The blocks that the area reaches into. No step may leave the frame, so they stop at its edge.
 pub inline fn widened(area: Rect, block_size: BlockSize, layout: Layout) -> Rect {
@@ -52,18 +50,18 @@ proof fn cover_suits(areas: [Rect], boxes: [Rect], layout: Layout, costs: Costs)
 pub fn cover_in_blocks(
   boxes: [Rect],
   strips: [Rect],
-  costs: Costs,
-  block_size: BlockSize,
   layout: Layout,
+  settings: Settings,
   limit: Extent,
 ) -> List<Rect> {
   proved require limit > 0, layout.width > 0, layout.height > 0
   proved require every box in boxes { layout.contains(box) }
   proved require every strip in strips { layout.contains(strip) }
-  claim result.size <= limit, enclose(result, boxes), are_whole(result, block_size, layout)
-  claim suit(result, layout, costs)
+  claim result.size <= limit, enclose(result, boxes), are_whole(result, settings.block_size, layout)
+  claim suit(result, layout, settings.costs)
 
-  if block_size == 1 {
+  Settings { costs, block_size, .. } = settings
+  if not settings.has_blocks() {
     areas = cover_tiles(boxes, strips, costs, limit)
     proof cover_suits(areas, boxes, layout, costs)
     return areas

@@ -1,12 +1,9 @@
 // What the search for scrolls and the search for moves have in common.
 
-import ./blocks { BlockSize, widened }
+import ./blocks { widened }
 import ./geometry { Frames, Layout, Rect }
+import ./settings { BlockSize, max_copies }
 import ./steps { Move }
-
-// The most copies in a list, and the most rounds in a search for them. That bounds the time spent
-// on a frame that was shuffled.
-pub const max_copies = 16
 
 // Repeated content, such as a table's stripes, matches at several shifts. So the most popular few
 // are all tried, and the one that explains the most wins.

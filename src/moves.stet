@@ -2,15 +2,16 @@
 // has to be right.
 
 import parallel
-import ./blocks { BlockSize, widened }
+import ./blocks { widened }
 import ./boxing { can_be_boxed }
-import ./copies { best_place, credited_area, max_copies, shifts_to_try }
+import ./copies { best_place, credited_area, shifts_to_try }
 import ./costs { Costs }
 import ./damage { TileRow, boxes_of, tile_size }
-import ./geometry { Extent, Frames, Layout, Rect, bounds, is_in_range, max_extent }
+import ./geometry { Frames, Layout, Rect, bounds, is_in_range, max_extent }
 import ./meaning { are_inside }
 import ./panes { Ground, fitted_move, rough_move, widest_move }
 import ./raw { Step }
+import ./settings { Settings, max_copies }
 import ./steps { Move, copy_step, upload_step }
 import ./votes { Tally, Vote, find_votes, leaders }
 
@@ -21,39 +22,33 @@ const min_pixel_count = 64 * 64
 // pages have small parts in common, which would take long to follow up and save little.
 const min_share = 64
 
-// Returns up to `limit` moves and scrolls, in the order to apply them, or none at all if it finds
-// no move. `steps` is the best list without moves, and `tile_rows` has what `scrolls` leave wrong.
+// Returns the moves and scrolls in the order to apply them, or none at all if it finds no move.
+// `steps` is the best list without moves, and `tile_rows` has what `scrolls` leave wrong.
 pub fn find_moves(
   frames: Frames,
   tile_rows: [TileRow],
   scrolls: [Move],
   steps: [Step],
-  costs: Costs,
-  block_size: BlockSize,
-  limit: Extent,
+  settings: Settings,
 ) -> List<Move> {
   proved require can_be_boxed(tile_rows), tile_rows.size == frames.layout.height.ceil_div(tile_size)
   proved require scrolls.size <= max_copies, are_inside(scrolls, frames.layout)
   proved require steps.size <= max_extent, every step in steps { is_in_range(step.area()) }
   claim never panics
-  claim result.size <= min(limit, max_copies), are_inside(result, frames.layout)
+  claim result.size <= settings.copy_limit(), are_inside(result, frames.layout)
 
   if written_pixels(steps) < min_pixel_count { return [] }
 
-  boxes = boxes_of(tile_rows)
-  changed = bounds(boxes) else return []
-  votes = find_votes(frames, tile_rows, boxes)
-  area = changed.joined(bounds(scrolls.map(scroll => scroll.to)) else changed)
-  moves = chosen_moves(frames, tile_rows, area, boxes.size, votes, steps, costs, block_size)
+  moves = chosen_moves(frames, tile_rows, scrolls, steps, settings)
   if moves.is_empty() { return [] }
 
   var copies = copy moves
   for scroll in scrolls {
-    kept = clear_of(scroll, moves, costs, block_size, frames.layout) else continue
+    kept = clear_of(scroll, moves, frames.layout, settings) else continue
     copies.insert(best_place(copies, kept).0, kept)
   }
 
-  while copies.size > min(limit, max_copies) {
+  while copies.size > settings.copy_limit() {
     _ = copies.remove(copies.find_min_by(move => move.to.pixel_count()) else break)
   }
 
@@ -74,24 +69,26 @@ fn written_pixels(steps: [Step]) -> i128 {
   total
 }
 
-// The moves within `area` that should pay, in the order to apply them.
+// The moves that should pay, in the order to apply them.
 fn chosen_moves(
   frames: Frames,
   tile_rows: [TileRow],
-  area: Rect,
-  tile_count: Size,
-  take votes: List<Vote>,
+  scrolls: [Move],
   steps: [Step],
-  costs: Costs,
-  block_size: BlockSize,
+  settings: Settings,
 ) -> List<Move> {
   proved require can_be_boxed(tile_rows), tile_rows.size == frames.layout.height.ceil_div(tile_size)
-  proved require every vote in votes { vote.is_inside(frames.layout) }
   proved require steps.size <= max_extent, every step in steps { is_in_range(step.area()) }
   claim never panics
   claim result.size <= max_copies, are_inside(result, frames.layout)
 
-  var moves = List<Move>(), taken = List<Rect>(), tiles_left: i128 = tile_count
+  boxes = boxes_of(tile_rows)
+  changed = bounds(boxes) else return []
+  var votes = find_votes(frames, tile_rows, boxes)
+  area = changed.joined(bounds(scrolls.map(scroll => scroll.to)) else changed)
+
+  Settings { costs, block_size, .. } = settings
+  var moves = List<Move>(), taken = List<Rect>(), tiles_left: i128 = boxes.size
   for round in 0..max_copies {
     invariant moves.size <= round, are_inside(moves, frames.layout)
     invariant every vote in votes { vote.is_inside(frames.layout) }
@@ -210,13 +207,7 @@ fn pays(move: Move, credited: Rect, wasted: i128, steps: [Step], costs: Costs) -
 
 // The part of a scroll that's still worth making beside the moves. A grid's lines can pass for a
 // scroll when their pane has really panned, and the pane holds both a move and its source.
-fn clear_of(
-  scroll: Move,
-  moves: [Move],
-  costs: Costs,
-  block_size: BlockSize,
-  layout: Layout,
-) -> Move? {
+fn clear_of(scroll: Move, moves: [Move], layout: Layout, settings: Settings) -> Move? {
   proved require every move in moves + [scroll] { move.has_source() }, layout.contains(scroll.to)
   claim never panics
   claim if result is some(kept) { scroll.has_part(kept) }
@@ -229,6 +220,7 @@ fn clear_of(
     }
   }
 
+  Settings { costs, block_size, .. } = settings
   kept = scroll.onto(to)
   instead = upload_step(widened(to, block_size, layout))
   is_worth_it = costs.of_step(instead) - costs.per_upload > costs.of_step(copy_step(kept))

@@ -1,13 +1,12 @@
 // Makes one list with scrolls and one without, and chooses between them. If moves are wanted, a
 // third list then has to beat that one.
 
-import ./blocks { BlockSize, cover_in_blocks }
+import ./blocks { cover_in_blocks }
 import ./boxing { boxes_are_exact, clean_means_finished }
-import ./copies { max_copies }
 import ./cores { both }
 import ./costs { Costs }
 import ./damage { TileRow, boxes_of, compare_moved, damaged_columns }
-import ./geometry { Extent, Frames, Rect, bounds, is_in_range, max_extent }
+import ./geometry { Frames, Rect, is_in_range, max_extent }
 import ./marking { are_exact_rows }
 import ./matches { find_matches }
 import ./meaning {
@@ -15,11 +14,11 @@ import ./meaning {
   has_copies_first, has_move, has_whole_uploads, holds, is_finished, is_wrong, moved_byte,
   moves_go_sideways, repaints,
 }
-import ./merge { cover_tiles }
 import ./moves { find_moves, uncovered_strips }
 import ./pruning { paying_copies }
 import ./raw { Step }
 import ./scrolls { find_scrolls }
+import ./settings { Settings, max_copies }
 import ./signatures { free_hashes }
 import ./steps { Move, copy_step, upload_step }
 import ./survey { survey }
@@ -39,18 +38,17 @@ spec fn Draft.suits(self, frames: Frames) -> Bool {
     and are_inside(@scrolls, frames.layout)
 }
 
-pub fn without_moves(frames: Frames, costs: Costs, block_size: BlockSize, limit: Extent) -> Draft {
-  require limit > 0, frames.layout.width > 0, frames.layout.height > 0
-  claim result.steps.size <= limit, is_right(result.steps, frames), result.suits(frames)
-  claim has_whole_uploads(result.steps, block_size, frames.layout)
+pub fn without_moves(frames: Frames, settings: Settings) -> Draft {
+  require frames.layout.width > 0, frames.layout.height > 0
+  claim result.steps.size <= settings.capacity, is_right(result.steps, frames), result.suits(frames)
+  claim has_whole_uploads(result.steps, settings.block_size, frames.layout)
   claim result.steps.is_empty() == is_finished(frames, [])
-  claim has_copies_first(result.steps, min(max_copies, limit.ceil_div(2))),
-    not has_move(result.steps)
-  claim cost_of(result.steps, costs) <= full_repaint_cost(frames.layout, costs)
+  claim has_copies_first(result.steps, settings.copy_limit()), not has_move(result.steps)
+  claim cost_of(result.steps, settings.costs) <= full_repaint_cost(frames.layout, settings.costs)
 
   // No scroll is looked for if one would cost more than a full repaint.
   whole = Rect { left: 0, top: 0, right: frames.layout.width, bottom: frames.layout.height }
-  can_scroll = costs.of_step(upload_step(whole)) > costs.per_scroll
+  can_scroll = settings.costs.of_step(upload_step(whole)) > settings.costs.per_scroll
   var tile_rows = survey(frames, can_scroll)
   proof clean_means_finished(tile_rows, frames, [])
   columns = damaged_columns(tile_rows)
@@ -60,12 +58,12 @@ pub fn without_moves(frames: Frames, costs: Costs, block_size: BlockSize, limit:
   (matches, uploads) = both(
     frames.layout,
     () => if can_scroll { find_matches(tile_rows, columns, frames.layout.height) } else { [] },
-    () => uploads_for(tile_rows, frames, [], costs, block_size, limit),
+    () => uploads_for(tile_rows, frames, [], settings),
   )
 
   plain = as_steps(frames, [], uploads)
 
-  found = find_scrolls(frames, edit tile_rows, columns, matches, uploads, costs, block_size, limit)
+  found = find_scrolls(frames, edit tile_rows, columns, matches, uploads, settings)
   free_hashes(edit tile_rows)
 
   if found.is_empty() {
@@ -73,47 +71,36 @@ pub fn without_moves(frames: Frames, costs: Costs, block_size: BlockSize, limit:
   }
 
   compare_moved(edit tile_rows, frames, [], found)
-  scrolls = pruned(edit tile_rows, frames, found, uploads, costs, block_size, limit)
+  scrolls = pruned(edit tile_rows, frames, found, uploads, settings)
   if scrolls.is_empty() { return Draft { steps: plain, uploads, scrolls, tile_rows } }
 
-  steps = cheaper(plain, completed(frames, tile_rows, scrolls, costs, block_size, limit), costs)
+  steps = cheaper(plain, completed(frames, tile_rows, scrolls, settings), settings.costs)
   Draft { steps, uploads, scrolls, tile_rows }
 }
 
 // Returns a cheaper list that has a move, or else the draft's.
-pub fn with_moves(
-  take draft: Draft,
-  frames: Frames,
-  costs: Costs,
-  block_size: BlockSize,
-  limit: Extent,
-) -> List<Step> {
-  proved require limit > 0, frames.layout.width > 0, frames.layout.height > 0
-  proved require draft.suits(frames), draft.steps.size <= limit, is_right(draft.steps, frames)
+pub fn with_moves(take draft: Draft, frames: Frames, settings: Settings) -> List<Step> {
+  proved require frames.layout.width > 0, frames.layout.height > 0
+  proved require draft.suits(frames),
+    draft.steps.size <= settings.capacity,
+    is_right(draft.steps, frames)
   claim result == old draft.steps
-    or (has_move(result) and cost_of(result, costs) < cost_of(old draft.steps, costs))
+    or (has_move(result)
+      and cost_of(result, settings.costs) < cost_of(old draft.steps, settings.costs))
   claim result == old draft.steps
-    or (moves_go_sideways(result) and has_copies_first(result, min(max_copies, limit.ceil_div(2))))
-  claim result.size <= limit, is_right(result, frames)
+    or (moves_go_sideways(result) and has_copies_first(result, settings.copy_limit()))
+  claim result.size <= settings.capacity, is_right(result, frames)
   claim if (old draft.steps).is_empty() { result.is_empty() }
-  claim result == old draft.steps or has_whole_uploads(result, block_size, frames.layout)
+  claim result == old draft.steps or has_whole_uploads(result, settings.block_size, frames.layout)
 
-  found = find_moves(
-    frames,
-    draft.tile_rows,
-    draft.scrolls,
-    draft.steps,
-    costs,
-    block_size,
-    limit.ceil_div(2),
-  )
+  found = find_moves(frames, draft.tile_rows, draft.scrolls, draft.steps, settings)
   if found.all(move => move.is_vertical()) { return draft.steps }
 
   compare_moved(edit draft.tile_rows, frames, draft.scrolls, found)
-  copies = pruned(edit draft.tile_rows, frames, found, draft.uploads, costs, block_size, limit)
+  copies = pruned(edit draft.tile_rows, frames, found, draft.uploads, settings)
   if copies.all(move => move.is_vertical()) { return draft.steps }
 
-  cheaper(draft.steps, completed(frames, draft.tile_rows, copies, costs, block_size, limit), costs)
+  cheaper(draft.steps, completed(frames, draft.tile_rows, copies, settings), settings.costs)
 }
 
 // Returns the copies that pay in whole blocks, and changes `tile_rows` to what those leave wrong.
@@ -123,11 +110,9 @@ fn pruned(
   frames: Frames,
   copies: [Move],
   plain: [Rect],
-  costs: Costs,
-  block_size: BlockSize,
-  limit: Extent,
+  settings: Settings,
 ) -> List<Move> {
-  proved require copies.size <= limit.ceil_div(2), are_inside(copies, frames.layout)
+  proved require copies.size <= settings.copy_limit(), are_inside(copies, frames.layout)
   proved require are_exact_rows(tile_rows, frames, copies),
     frames.layout.width > 0,
     frames.layout.height > 0
@@ -135,10 +120,10 @@ fn pruned(
   claim result.size <= copies.size, every move in result { copies.has(move) }
 
   // Without blocks, the search has judged them already. A lone copy is judged with its whole list.
-  if block_size == 1 or copies.size < 2 { return copy copies }
+  if not settings.has_blocks() or copies.size < 2 { return copy copies }
 
-  uploads = uploads_for(tile_rows, frames, copies, costs, block_size, limit - copies.size)
-  kept = paying_copies(copies, uploads, plain, costs, block_size, frames.layout, limit)
+  uploads = uploads_for(tile_rows, frames, copies, settings)
+  kept = paying_copies(copies, uploads, plain, frames.layout, settings)
   if kept != copies { compare_moved(edit tile_rows, frames, copies, kept) }
   kept
 }
@@ -163,22 +148,19 @@ fn completed(
   frames: Frames,
   tile_rows: [TileRow],
   copies: [Move],
-  costs: Costs,
-  block_size: BlockSize,
-  limit: Extent,
+  settings: Settings,
 ) -> List<Step>? {
-  proved require 0 < copies.size <= limit, are_inside(copies, frames.layout)
+  proved require 0 < copies.size <= settings.capacity, are_inside(copies, frames.layout)
   proved require are_exact_rows(tile_rows, frames, copies),
     frames.layout.width > 0,
     frames.layout.height > 0
-  claim if result is some(steps) { steps.size <= limit and is_right(steps, frames) }
+  claim if result is some(steps) { steps.size <= settings.capacity and is_right(steps, frames) }
   claim if result is some(steps) { starts_with_copies(steps, copies) }
-  claim if result is some(steps) { has_whole_uploads(steps, block_size, frames.layout) }
+  claim if result is some(steps) { has_whole_uploads(steps, settings.block_size, frames.layout) }
 
   proof clean_means_finished(tile_rows, frames, copies)
-  if copies.size < limit {
-    uploads = uploads_for(tile_rows, frames, copies, costs, block_size, limit - copies.size)
-    return as_steps(frames, copies, uploads)
+  if settings.upload_limit(copies.size) > 0 {
+    return as_steps(frames, copies, uploads_for(tile_rows, frames, copies, settings))
   }
 
   if damaged_columns(tile_rows) is none { as_steps(frames, copies, []) } else { none }
@@ -191,26 +173,25 @@ spec fn starts_with_copies(steps: [Step], copies: [Move]) -> Bool {
   }
 }
 
-// At most `limit` rectangles of whole blocks, which hold all that's marked.
+// The uploads to follow these moves. They're made of whole blocks, and hold all that's marked.
 fn uploads_for(
   tile_rows: [TileRow],
   frames: Frames,
   moves: [Move],
-  costs: Costs,
-  block_size: BlockSize,
-  limit: Extent,
+  settings: Settings,
 ) -> List<Rect> {
-  proved require limit > 0, frames.layout.width > 0, frames.layout.height > 0
+  proved require moves.size < settings.capacity, frames.layout.width > 0, frames.layout.height > 0
   proved require are_exact_rows(tile_rows, frames, moves)
   proved require are_inside(moves, frames.layout)
-  claim result.size <= limit, can_finish(frames, moves, result)
-  claim are_whole(result, block_size, frames.layout)
+  claim moves.size + result.size <= settings.capacity, can_finish(frames, moves, result)
+  claim are_whole(result, settings.block_size, frames.layout)
   claim is_finished(frames, moves) or not result.is_empty()
-  claim cost_of_uploads(result, costs) <= full_repaint_cost(frames.layout, costs)
+  claim cost_of_uploads(result, settings.costs) <= full_repaint_cost(frames.layout, settings.costs)
 
   boxes = boxes_of(tile_rows)
   proof boxes_are_exact(boxes, tile_rows, frames, moves)
-  cover_in_blocks(boxes, uncovered_strips(moves), costs, block_size, frames.layout, limit)
+  limit = settings.upload_limit(moves.size)
+  cover_in_blocks(boxes, uncovered_strips(moves), frames.layout, settings, limit)
 }
 
 fn as_steps(frames: Frames, moves: [Move], uploads: [Rect]) -> List<Step> {

@@ -3,8 +3,7 @@
 
 import parallel
 import ./bands { Band, can_score, fits, grown_band, widest_band }
-import ./blocks { BlockSize }
-import ./copies { best_place, credited_area, max_copies, shifts_to_try }
+import ./copies { best_place, credited_area, shifts_to_try }
 import ./costs { Costs }
 import ./damage { TileRow, tile_size }
 import ./edges { fitted_to_pane, lengthened, pulled_apart }
@@ -14,6 +13,7 @@ import ./marking { have_same_marks }
 import ./matches { Match, is_within }
 import ./meaning { are_inside }
 import ./outcomes { Outcomes }
+import ./settings { Settings, max_copies }
 import ./signatures { has_columns, hash_clean_rows, have_columns }
 import ./steps { Move, copy_step }
 
@@ -21,18 +21,15 @@ spec fn are_scrolls(scrolls: [Move], layout: Layout) -> Bool {
   are_inside(scrolls, layout) and every scroll in scrolls { scroll.is_vertical() }
 }
 
-// Returns the scrolls for a list of at most `limit` steps, in the order to apply them. `columns`
-// holds all of the damage, and `uploads` is what would cover it without any scrolls. This spoils
-// the hashes.
+// Returns the scrolls in the order to apply them. `columns` holds all of the damage, and `uploads`
+// is what would cover it without any scrolls. This spoils the hashes.
 pub fn find_scrolls(
   frames: Frames,
   edit tile_rows: [TileRow],
   columns: Span,
   take matches: List<Match>,
   uploads: [Rect],
-  costs: Costs,
-  block_size: BlockSize,
-  limit: Extent,
+  settings: Settings,
 ) -> List<Move> {
   proved require tile_rows.size == frames.layout.height.ceil_div(tile_size)
   proved require columns.end <= frames.layout.width.ceil_div(tile_size)
@@ -43,33 +40,32 @@ pub fn find_scrolls(
   proved require uploads.size <= max_extent
   proved require every found in matches { is_within(found, columns, frames.layout.height) }
   claim never panics
-  claim result.size <= min(limit.ceil_div(2), max_copies), are_scrolls(result, frames.layout)
+  claim result.size <= settings.copy_limit(), are_scrolls(result, frames.layout)
   claim have_same_marks(tile_rows, old tile_rows)
 
+  costs = settings.costs
   if matches.is_empty() or costs.of_uploads(uploads) <= costs.per_scroll { return [] }
 
   hash_clean_rows(edit tile_rows, frames, columns)
 
-  // A scroll usually brings new rows into view, so half of the list is kept for uploads.
-  most = min(limit.ceil_div(2), max_copies)
   var scrolls = List<Move>(), has_second_chance = true
   for _ in 0..max_copies {
-    invariant scrolls.size <= most, are_scrolls(scrolls, frames.layout)
+    invariant scrolls.size <= settings.copy_limit(), are_scrolls(scrolls, frames.layout)
     invariant have_same_marks(tile_rows, old tile_rows), have_columns(tile_rows, columns.end)
     invariant every found in matches { is_within(found, columns, frames.layout.height) }
 
-    if scrolls.size == most { break }
+    if scrolls.size == settings.copy_limit() { break }
     (band, gain) = best_band(tile_rows, columns, frames.layout.height, matches) else break
     widest = widest_band(columns, frames.layout.height, band.shift)
     count = scrolls.size
-    panes = panes_of(band, gain, widest, tile_rows, costs, min(limit / 2, most) - count)
+    panes = panes_of(band, gain, widest, tile_rows, costs, settings.cut_limit() - count)
     for at, pane in panes {
       invariant scrolls.size <= count + at, are_scrolls(scrolls, frames.layout)
       invariant have_same_marks(tile_rows, old tile_rows), have_columns(tile_rows, columns.end)
       invariant every found in matches { is_within(found, columns, frames.layout.height) }
 
       waiting = panes[at + 1..].map(later => scroll_of(later, frames.layout).to)
-      rows = try_pane(edit scrolls, pane, waiting, frames, tile_rows, uploads, costs, block_size)
+      rows = try_pane(edit scrolls, pane, waiting, frames, tile_rows, uploads, settings)
       tried = Band { ..pane, rows }
       tried.reserve(edit tile_rows)
       matches.retain(found => not tried.rules_out(found))
@@ -112,8 +108,7 @@ fn try_pane(
   frames: Frames,
   tile_rows: [TileRow],
   uploads: [Rect],
-  costs: Costs,
-  block_size: BlockSize,
+  settings: Settings,
 ) -> Span {
   spec layout = frames.layout
   proved require scrolls.size < max_copies, are_scrolls(scrolls, layout), uploads.size <= max_extent
@@ -131,8 +126,8 @@ fn try_pane(
   (place, spoiled) = best_place(others, scroll)
   wrong_strips = i128(Outcomes(pane, tile_rows).wrong_count())
   left_wrong = spoiled + scroll.to.total_overlap(taken) + wrong_strips * tile_size
-  credited = credited_area(scroll, spoiled, block_size, frames.layout)
-  if pays(scroll, credited, left_wrong, uploads, costs) {
+  credited = credited_area(scroll, spoiled, settings.block_size, frames.layout)
+  if pays(scroll, credited, left_wrong, uploads, settings.costs) {
     others.insert(place, scroll)
     scrolls = others
   }
