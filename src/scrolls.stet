@@ -1,18 +1,18 @@
 // Guesses which areas scrolled. Nothing here has to be right, since whatever a scroll leaves wrong
 // is uploaded afterward.
 
-import parallel
-import ./bands { Band, can_score, fits, grown_band, widest_band }
-import ./copies { best_place, credited_area, shifts_to_try }
+import ./bands { Band, fits, widest_band }
+import ./copies { best_place, credited_area }
 import ./costs { Costs }
 import ./damage { TileRow, tile_size }
 import ./edges { fitted_to_pane, lengthened, pulled_apart }
 import ./gaps { panes_of }
-import ./geometry { Extent, Frames, Layout, Rect, Span, max_extent }
+import ./geometry { Frames, Layout, Rect, Span, max_extent }
 import ./marking { have_same_marks }
 import ./matches { Match, is_within }
 import ./meaning { are_inside }
 import ./outcomes { Outcomes }
+import ./seeds { best_band }
 import ./settings { Settings, max_copies }
 import ./signatures { has_columns, hash_clean_rows, have_columns }
 import ./steps { Move, copy_step }
@@ -48,88 +48,111 @@ pub fn find_scrolls(
 
   hash_clean_rows(edit tile_rows, frames, columns)
 
-  var scrolls = List<Move>(), has_second_chance = true
+  var search = Search { frames, settings, columns, uploads, matches }, dead_ends = 0
   for _ in 0..max_copies {
-    invariant scrolls.size <= settings.copy_limit(), are_scrolls(scrolls, frames.layout)
-    invariant have_same_marks(tile_rows, old tile_rows), have_columns(tile_rows, columns.end)
-    invariant every found in matches { is_within(found, columns, frames.layout.height) }
+    invariant search.suits(tile_rows), have_same_marks(tile_rows, old tile_rows)
 
-    if scrolls.size == settings.copy_limit() { break }
-    (band, gain) = best_band(tile_rows, columns, frames.layout.height, matches) else break
-    widest = widest_band(columns, frames.layout.height, band.shift)
-    count = scrolls.size
-    panes = panes_of(band, gain, widest, tile_rows, costs, settings.cut_limit() - count)
-    for at, pane in panes {
-      invariant scrolls.size <= count + at, are_scrolls(scrolls, frames.layout)
-      invariant have_same_marks(tile_rows, old tile_rows), have_columns(tile_rows, columns.end)
-      invariant every found in matches { is_within(found, columns, frames.layout.height) }
+    if search.is_full() { break }
+    (band, gain) = best_band(tile_rows, columns, frames.layout.height, search.matches) else break
+    has_paid = search.try_band(edit tile_rows, band, gain)
 
-      waiting = panes[at + 1..].map(later => scroll_of(later, frames.layout).to)
-      rows = try_pane(edit scrolls, pane, waiting, frames, tile_rows, uploads, settings)
-      tried = Band { ..pane, rows }
-      tried.reserve(edit tile_rows)
-      matches.retain(found => not tried.rules_out(found))
-    }
-
-    // A large band may not pay where a smaller one would, so the search goes on. But they come in
-    // order of their gain, and once that's worth less than a step, the rest are unlikely to pay.
-    if scrolls.size > count or is_worth_a_step(gain, costs) { continue }
-
-    // Each shift is grown from just one match, so another pane may be left at one of these.
-    shifts = scrolls.map(scroll => scroll.shift().1) + [band.shift]
-    if not has_second_chance or not is_worth_a_step(fixed_at(shifts, matches), costs) { break }
-    has_second_chance = false
+    // A large band may not pay where a smaller one would, so only a small one is a dead end.
+    if has_paid or is_worth_a_step(gain, costs) { continue }
+    dead_ends += 1
+    if dead_ends == max_dead_ends or not search.may_have_missed_a_pane(band) { break }
   }
 
-  scrolls
+  search.scrolls
 }
+
+// Bands come in order of their gain, so those after a dead end are unlikely to pay. Going on past
+// each one would double the time for a jump in prose.
+const max_dead_ends = 2
 
 // Whether uploading so many strips would cost more than a scroll's own price.
 inline fn is_worth_a_step(strip_count: i128, costs: Costs) -> Bool {
   strip_count * tile_size * costs.per_uploaded_pixel > costs.per_scroll
 }
 
-// How many strips the matches at these shifts would put right.
-fn fixed_at(shifts: [Int], matches: [Match]) -> i128 {
-  var total: i128 = 0
-  for found in matches {
-    if shifts.has(found.shift) { total += found.fixed }
+// What `find_scrolls` was given, with the matches that are left and the scrolls found so far.
+data Search {
+  frames: Frames,
+  settings: Settings,
+  columns: Span,
+  uploads: [Rect],
+  matches: List<Match>,
+  scrolls: List<Move> = [],
+}
+
+spec fn Search.suits(self, tile_rows: [TileRow]) -> Bool {
+  layout = @frames.layout
+  tile_rows.size == layout.height.ceil_div(tile_size)
+    and @columns.end <= layout.width.ceil_div(tile_size)
+    and have_columns(tile_rows, @columns.end)
+    and @uploads.size <= max_extent
+    and @scrolls.size <= @settings.copy_limit()
+    and are_scrolls(@scrolls, layout)
+    and every found in @matches { is_within(found, @columns, layout.height) }
+}
+
+fn Search.is_full(self) -> Bool { @scrolls.size == @settings.copy_limit() }
+
+// Each shift is grown from just one match, so another pane may be left at a scroll's shift, or at
+// this band's. Returns whether the matches at those are worth a step.
+fn Search.may_have_missed_a_pane(self, band: Band) -> Bool {
+  shifts = @scrolls.map(scroll => scroll.shift().1) + [band.shift]
+  var fixed: i128 = 0
+  for found in @matches {
+    if shifts.has(found.shift) { fixed += found.fixed }
   }
 
-  total
+  is_worth_a_step(fixed, @settings.costs)
+}
+
+// Cuts a band into panes, tries each, and keeps later bands out of them. Returns whether any paid.
+fn Search.try_band(edit self, edit tile_rows: [TileRow], band: Band, gain: Int) -> Bool {
+  proved require @suits(tile_rows), not @is_full()
+  proved require fits(band, @frames.layout.height), @columns.contains(band.columns)
+  claim never panics
+  claim @suits(tile_rows), have_same_marks(tile_rows, old tile_rows)
+
+  (layout, count) = (@frames.layout, @scrolls.size)
+  widest = widest_band(@columns, layout.height, band.shift)
+  panes = panes_of(band, gain, widest, tile_rows, @settings.costs, @settings.cut_limit() - count)
+  for at, pane in panes {
+    invariant @scrolls.size <= count + at
+    invariant @suits(tile_rows), have_same_marks(tile_rows, old tile_rows)
+
+    waiting = panes[at + 1..].map(later => scroll_of(later, layout).to)
+    tried = Band { ..pane, rows: @try_pane(tile_rows, pane, waiting) }
+    tried.reserve(edit tile_rows)
+    @matches.retain(found => not tried.rules_out(found))
+  }
+
+  @scrolls.size > count
 }
 
 // Fits a band to its pane, and adds its scroll if that pays. `waiting` has the areas of the panes
 // that will be tried next. Returns the rows that it was fitted to.
-fn try_pane(
-  edit scrolls: List<Move>,
-  pane: Band,
-  waiting: [Rect],
-  frames: Frames,
-  tile_rows: [TileRow],
-  uploads: [Rect],
-  settings: Settings,
-) -> Span {
-  spec layout = frames.layout
-  proved require scrolls.size < max_copies, are_scrolls(scrolls, layout), uploads.size <= max_extent
-  proved require fits(pane, layout.height), can_score(pane, tile_rows)
-  proved require pane.columns.end <= layout.width.ceil_div(tile_size)
+fn Search.try_pane(edit self, tile_rows: [TileRow], pane: Band, waiting: [Rect]) -> Span {
+  proved require @suits(tile_rows), not @is_full()
+  proved require fits(pane, @frames.layout.height), @columns.contains(pane.columns)
   claim never panics
-  claim scrolls.size <= old scrolls.size + 1, are_scrolls(scrolls, layout)
-  claim fits(Band { ..pane, rows: result }, layout.height)
+  claim @scrolls.size <= old @scrolls.size + 1, are_scrolls(@scrolls, @frames.layout)
+  claim fits(Band { ..pane, rows: result }, @frames.layout.height)
 
-  var scroll = fitted_to_pane(frames, scroll_of(pane, frames.layout)), others = copy scrolls
-  for edit other in others { (other, scroll) = pulled_apart(frames, other, scroll) }
+  var scroll = fitted_to_pane(@frames, scroll_of(pane, @frames.layout)), others = copy @scrolls
+  for edit other in others { (other, scroll) = pulled_apart(@frames, other, scroll) }
 
   taken = others.map(other => other.to)
-  scroll = lengthened(frames, scroll, taken + waiting)
+  scroll = lengthened(@frames, scroll, taken + waiting)
   (place, spoiled) = best_place(others, scroll)
   wrong_strips = i128(Outcomes(pane, tile_rows).wrong_count())
   left_wrong = spoiled + scroll.to.total_overlap(taken) + wrong_strips * tile_size
-  credited = credited_area(scroll, spoiled, settings.block_size, frames.layout)
-  if pays(scroll, credited, left_wrong, uploads, settings.costs) {
+  credited = credited_area(scroll, spoiled, @settings.block_size, @frames.layout)
+  if pays(scroll, credited, left_wrong, @uploads, @settings.costs) {
     others.insert(place, scroll)
-    scrolls = others
+    @scrolls = others
   }
 
   Span { start: scroll.to.top, end: scroll.to.bottom }
@@ -161,63 +184,4 @@ fn scroll_of(band: Band, layout: Layout) -> Move {
   }
 
   Move.vertical(to, to.top + band.shift)
-}
-
-data Tally { fixed: u32, longest: Match }
-
-fn best_band(
-  tile_rows: [TileRow],
-  columns: Span,
-  height: Extent,
-  matches: [Match],
-) -> (Band, Int)? {
-  proved require tile_rows.size == height.ceil_div(tile_size), have_columns(tile_rows, columns.end)
-  proved require every found in matches { is_within(found, columns, height) }
-  claim never panics
-  claim if result is some((band, _)) { fits(band, height) and columns.contains(band.columns) }
-
-  seeds = popular_seeds(matches, height)
-  bands = parallel.map(seeds, seed => {
-    column = Span { start: seed.column, end: seed.column + 1 }
-    grown_band(tile_rows, widest_band(columns, height, seed.shift), column)
-  })
-
-  // One that's filled from far away may be reading another view of the same text. Two views can't
-  // be copied from each other, so it has to do much better than a pane's own scroll.
-  bands
-    .filter_map(band => band)
-    .max_by(((band, gain)) => if band.shift.abs() <= band.rows.size() { gain } else { gain / 2 })
-}
-
-// The longest match at each of the shifts that would fix the most. Ties go to the earliest.
-fn popular_seeds(matches: [Match], height: Extent) -> List<Match> {
-  proved require every found in matches { -height < found.shift < height }
-  claim never panics
-  claim every seed in result { matches.has(seed) }
-
-  if matches.is_empty() { return [] }
-
-  // Only a frame with over 2^36 pixels could fill a total, and then some shifts just tie.
-  var totals = List.filled(2 * height, u32(0))
-  for found in matches {
-    edit total = totals[Int(found.shift) + height]
-    total = total.saturating_add(found.fixed)
-  }
-
-  var popular = List<Tally>()
-  for found in matches {
-    invariant every other in popular { matches.has(other.longest) }
-
-    fixed = totals[Int(found.shift) + height]
-    if popular.size == shifts_to_try and fixed < popular[shifts_to_try - 1].fixed { continue }
-
-    if popular.find_where(other => other.longest.shift == found.shift) is some(at) {
-      if found.fixed > popular[at].longest.fixed { popular[at].longest = found }
-    } else {
-      popular.insert(popular.count(other => other.fixed >= fixed), Tally { fixed, longest: found })
-      popular.truncate(shifts_to_try)
-    }
-  }
-
-  popular.map(tally => tally.longest)
 }

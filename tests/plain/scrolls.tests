@@ -1,4 +1,4 @@
-// The plain version of src/scrolls.stet and src/edges.stet.
+// The plain version of src/scrolls.stet, src/seeds.stet and src/edges.stet.
 
 import ../../src/costs { Costs }
 import ../../src/geometry { Extent, Frames, Layout, Rect, bounds }
