@@ -5,11 +5,12 @@ import parallel
 import ./bits { ends_are_set }
 import ./damage { TileRow, max_tiles, tile_size }
 import ./gains { best_span, magnitude_is_bounded }
-import ./geometry { Extent, Rect, Span, max_extent, part_count }
+import ./geometry { Extent, Span, max_extent, part_count }
 import ./marking { end_of, have_same_marks, start_of }
 import ./matches { Match, is_within }
 import ./meaning { are_within }
 import ./signatures { after_at, before_at, have_columns }
+import ./strips { Strips }
 
 type Shift = Int where -max_extent <= it <= max_extent
 
@@ -21,15 +22,11 @@ pub spec fn Band.has_part(self, other: Band) -> Bool {
   @columns.contains(other.columns) and @rows.contains(other.rows) and other.shift == @shift
 }
 
-// Its columns and rows as a rectangle, in which each strip counts as one pixel.
-pub fn Band.strips(self) -> Rect {
-  Rect { left: @columns.start, top: @rows.start, right: @columns.end, bottom: @rows.end }
-}
+pub fn Band.strips(self) -> Strips { Strips { columns: @columns, rows: @rows } }
 
 // The band that fills other strips from the same distance away.
-pub fn Band.onto(self, strips: Rect) -> Band {
-  columns = Span { start: strips.left, end: strips.right }
-  Band { columns, rows: Span { start: strips.top, end: strips.bottom }, shift: @shift }
+pub fn Band.onto(self, strips: Strips) -> Band {
+  Band { columns: strips.columns, rows: strips.rows, shift: @shift }
 }
 
 // Whether the band and its source lie in the frame's first `height` rows.

@@ -1,16 +1,13 @@
 // Cuts a band apart where it has taken in two panes, and whatever lies between or beside them.
-// Here a rectangle is one of strips, so its left and right count tiles and not pixels.
 
 import ./bands { Band, can_score, grown_band }
 import ./costs { Costs }
 import ./damage { TileRow, tile_size }
-import ./geometry { Rect }
-import ./meaning { lie_within, stay_within }
-import ./merge { thinned }
 import ./outcomes { Outcomes, are_level, are_upright }
+import ./strips { Strips, thinned_strips }
 
 // A band, its gain, and the strips that it may grow over.
-data Piece { band: Band, gain: Int, limits: Rect }
+data Piece { band: Band, gain: Int, limits: Strips }
 
 spec fn Piece.is_within(self, widest: Band) -> Bool {
   widest.strips().contains(@limits)
@@ -38,7 +35,7 @@ pub fn panes_of(
 
     // Ragged text has many cuts that would save a little more than their step, and it needs none.
     piece = pieces[done]
-    least = copy_cost(piece.band.strips().pixel_count(), costs) / 8 + costs.per_scroll
+    least = copy_cost(piece.band.strips().count(), costs) / 8 + costs.per_scroll
 
     // Copying blank space is cheap, so half of the room is kept for cuts that save uploads.
     prices = if pieces.size < room / 2 { costs } else { Costs { ..costs, per_scrolled_pixel: 0 } }
@@ -78,7 +75,7 @@ fn parted(piece: Piece, tile_rows: [TileRow], costs: Costs, least: i128) -> (Pie
   if cut.saving + gained > least { (first, second) } else { none }
 }
 
-fn regrown(band: Band, limits: Rect, tile_rows: [TileRow]) -> Piece? {
+fn regrown(band: Band, limits: Strips, tile_rows: [TileRow]) -> Piece? {
   proved require can_score(band.onto(limits), tile_rows), limits.contains(band.strips())
   claim never panics
   claim if result is some(piece) { piece.is_within(band.onto(limits)) }
@@ -88,28 +85,28 @@ fn regrown(band: Band, limits: Rect, tile_rows: [TileRow]) -> Piece? {
 }
 
 // Two parts of a band, which hold what it puts right. The first is left of the second, or above it.
-data Cut { first: Rect, second: Rect, saving: i128 }
+data Cut { first: Strips, second: Strips, saving: i128 }
 
-spec fn Cut.is_within(self, area: Rect) -> Bool {
-  (@first.right <= @second.left or @first.bottom <= @second.top)
+spec fn Cut.is_within(self, area: Strips) -> Bool {
+  (@first.columns.end <= @second.columns.start or @first.rows.end <= @second.rows.start)
     and area.contains(@first)
     and area.contains(@second)
     and @saving < 1 << 126
 }
 
 // Divides an area that holds both parts, midway between them.
-fn Cut.halves(self, area: Rect) -> (Rect, Rect) {
+fn Cut.halves(self, area: Strips) -> (Strips, Strips) {
   proved require @is_within(area)
   claim never panics
   claim area.contains(result.0), area.contains(result.1)
   claim result.0.contains(@first), result.1.contains(@second)
 
-  if @first.right <= @second.left {
-    middle = (@first.right + @second.left) / 2
-    (Rect { ..area, right: middle }, Rect { ..area, left: middle })
+  if @first.columns.end <= @second.columns.start {
+    (left, right) = area.columns.split((@first.columns.end + @second.columns.start) / 2)
+    (Strips { ..area, columns: left }, Strips { ..area, columns: right })
   } else {
-    middle = (@first.bottom + @second.top) / 2
-    (Rect { ..area, bottom: middle }, Rect { ..area, top: middle })
+    (upper, lower) = area.rows.split((@first.rows.end + @second.rows.start) / 2)
+    (Strips { ..area, rows: upper }, Strips { ..area, rows: lower })
   }
 }
 
@@ -120,27 +117,35 @@ fn best_cut(outcomes: Outcomes, costs: Costs) -> Cut? {
   claim never panics
   claim if result is some(cut) { cut.is_within(outcomes.band.strips()) }
 
-  uploads = thinned(outcomes.wrong_boxes(), costs.affordable_waste() / tile_size, max_uploads)
+  affordable_strips = costs.affordable_waste() / tile_size
+  uploads = thinned_strips(outcomes.wrong_boxes(), affordable_strips, max_uploads)
   upright = cut_between(outcomes.fixed_columns(), uploads, costs)
   level = cut_between(outcomes.fixed_rows(), uploads, costs)
   if (level?.saving else 0) > (upright?.saving else 0) { level } else { upright }
 }
 
 // The best place to cut between some lines, which are in order, if any saves something.
-fn cut_between(lines: [Rect], uploads: [Rect], costs: Costs) -> Cut? {
+fn cut_between(lines: [Strips], uploads: [Strips], costs: Costs) -> Cut? {
   proved require are_upright(lines) or are_level(lines)
   claim never panics
-  claim every outer: Rect {
-    if result is some(cut) and lie_within(lines, outer) { cut.is_within(outer) }
+  claim every outer: Strips {
+    if result is some(cut) and outer.contains_all(lines) { cut.is_within(outer) }
   }
 
   // Each of these is the box around the lines from there on.
   var rests = copy lines
   for at in reverse 1..rests.size {
-    invariant every n, rest in rests { rest.left == lines[n].left or not are_upright(lines) }
+    invariant every n, rest in rests {
+      rest.columns.start == lines[n].columns.start or not are_upright(lines)
+    }
 
-    invariant every n, rest in rests { rest.top == lines[n].top or not are_level(lines) }
-    invariant stay_within(rests, lines)
+    invariant every n, rest in rests {
+      rest.rows.start == lines[n].rows.start or not are_level(lines)
+    }
+
+    invariant every outer: Strips {
+      if outer.contains_all(lines) { outer.contains_all(rests) }
+    }
 
     rests[at - 1] = rests[at - 1].joined(rests[at])
   }
@@ -148,10 +153,10 @@ fn cut_between(lines: [Rect], uploads: [Rect], costs: Costs) -> Cut? {
   whole = try rests.first()
   var first = lines[0], best: Cut? = none
   for at in 1..lines.size {
-    invariant first.right == lines[at - 1].right or not are_upright(lines)
-    invariant first.bottom == lines[at - 1].bottom or not are_level(lines)
-    invariant every outer: Rect {
-      if lie_within(lines, outer) {
+    invariant first.columns.end == lines[at - 1].columns.end or not are_upright(lines)
+    invariant first.rows.end == lines[at - 1].rows.end or not are_level(lines)
+    invariant every outer: Strips {
+      if outer.contains_all(lines) {
         outer.contains(first) and if best is some(cut) { cut.is_within(outer) }
       }
     }
@@ -165,11 +170,17 @@ fn cut_between(lines: [Rect], uploads: [Rect], costs: Costs) -> Cut? {
 }
 
 // What's saved by scrolling just two parts of an area. The rest is neither copied nor spoiled.
-fn saving_of(whole: Rect, first: Rect, second: Rect, uploads: [Rect], costs: Costs) -> i128 {
+fn saving_of(
+  whole: Strips,
+  first: Strips,
+  second: Strips,
+  uploads: [Strips],
+  costs: Costs,
+) -> i128 {
   claim never panics
   claim result < 1 << 126
 
-  left_out = whole.pixel_count() - first.pixel_count() - second.pixel_count()
+  left_out = whole.count() - first.count() - second.count()
   if left_out <= 0 { return 0 }
 
   var strips: i128 = 0, steps = 0

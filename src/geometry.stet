@@ -19,6 +19,21 @@ pub fn Span.moved(self, distance: Int) -> Span {
 
 pub fn Span.contains(self, other: Span) -> Bool { @start <= other.start and other.end <= @end }
 
+// How many rows or columns are in both.
+pub fn Span.overlap(self, other: Span) -> Extent {
+  max(min(@end, other.end) - max(@start, other.start), 0)
+}
+
+// The smallest span that holds both.
+pub fn Span.joined(self, other: Span) -> Span {
+  Span { start: min(@start, other.start), end: max(@end, other.end) }
+}
+
+// What there is of it before `at`, and from there on.
+pub fn Span.split(self, at: Extent) -> (Span, Span) {
+  (Span { ..self, end: at }, Span { ..self, start: at })
+}
+
 // How many parts a job is cut into for several cores, where their results have to be joined.
 pub const part_count = 8
 

@@ -1,4 +1,5 @@
-// The plain version of src/gaps.stet and src/outcomes.stet. Its rectangles are of strips too.
+// The plain version of src/gaps.stet and src/outcomes.stet. As in this folder's bands, each strip
+// counts as one pixel of its rectangles.
 
 import ../../src/costs { Costs }
 import ../../src/geometry { Rect, bounds }
