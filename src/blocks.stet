@@ -49,20 +49,20 @@ proof fn cover_suits(areas: [Rect], boxes: [Rect], layout: Layout, costs: Costs)
 // Covers the boxes of tiles as `cover_tiles` does, but with whole blocks.
 pub fn cover_in_blocks(
   boxes: [Rect],
-  strips: [Rect],
+  uncovered: [Rect],
   layout: Layout,
   settings: Settings,
   limit: Extent,
 ) -> List<Rect> {
   proved require limit > 0, layout.width > 0, layout.height > 0
   proved require every box in boxes { layout.contains(box) }
-  proved require every strip in strips { layout.contains(strip) }
+  proved require every area in uncovered { layout.contains(area) }
   claim result.size <= limit, enclose(result, boxes), are_whole(result, settings.block_size, layout)
   claim suit(result, layout, settings.costs)
 
   Settings { costs, block_size, .. } = settings
   if not settings.has_blocks() {
-    areas = cover_tiles(boxes, strips, costs, limit)
+    areas = cover_tiles(boxes, uncovered, costs, limit)
     proof cover_suits(areas, boxes, layout, costs)
     return areas
   }
@@ -70,11 +70,11 @@ pub fn cover_in_blocks(
   // If the boxes are widened first, each merge is judged at the size that would be uploaded. But
   // they can then overlap, which hides what a merge wastes. So it's tried in both orders.
   wide_boxes = all_widened(boxes, block_size, layout)
-  wide_strips = all_widened(strips, block_size, layout)
+  wide_uncovered = all_widened(uncovered, block_size, layout)
   (wide, tight) = both(
     layout,
-    () => cover_tiles(wide_boxes, wide_strips, costs, limit),
-    () => cover_tiles(boxes, strips, costs, limit),
+    () => cover_tiles(wide_boxes, wide_uncovered, costs, limit),
+    () => cover_tiles(boxes, uncovered, costs, limit),
   )
 
   proof {

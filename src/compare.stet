@@ -3,7 +3,8 @@
 import masks
 import ./geometry { Extent }
 
-const block = 32
+// How many bytes are compared at once.
+const vector_size = 32
 
 // Memory is read fastest as several streams at once, so rows are gone through in groups.
 pub const group_size = 8
@@ -83,7 +84,7 @@ inline fn add_differences(edit lanes: [u8; 64], a: [u8], b: [u8]) {
   for k in 0..64 { lanes[k] |= (a[k] ^ b[k]) | (a[k + 64] ^ b[k + 64]) }
 }
 
-// Whether two blocks of rows differ at a byte. `column` counts bytes from the start of a row.
+// Whether two groups of rows differ at a byte. `column` counts bytes from the start of a row.
 pub spec fn differs(a: [u8], b: [u8], stride: Int, row: Int, column: Int) -> Bool {
   a.get(row * stride + column) != b.get(row * stride + column)
 }
@@ -96,10 +97,10 @@ pub inline fn first_difference(a: [u8], b: [u8], start: Size) -> Size {
   claim result == a.size or a[result] != b[result]
 
   var at = start
-  while at + block <= a.size {
+  while at + vector_size <= a.size {
     found = differences(a, b, at)
     if found != 0 { return at + found.trailing_zeros() }
-    at += block
+    at += vector_size
   }
 
   while at < a.size and a[at] == b[at] { at += 1 }
@@ -113,20 +114,20 @@ pub inline fn end_of_differences(a: [u8], b: [u8], end: Size) -> Size {
   claim every i in result..end { a[i] == b[i] }
 
   var at = end
-  while at >= block {
-    found = differences(a, b, at - block)
+  while at >= vector_size {
+    found = differences(a, b, at - vector_size)
     if found != 0 { return at - found.leading_zeros() }
-    at -= block
+    at -= vector_size
   }
 
   while at > 0 and a[at - 1] == b[at - 1] { at -= 1 }
   at
 }
 
-// A bit for each byte of a block, which is set if they differ there.
+// A bit for each byte of a vector, which is set if they differ there.
 inline fn differences(a: [u8], b: [u8], at: Size) -> u32 {
-  require at + block <= a.size, a.size == b.size
-  claim every k in 0..block { has_bit32(result, k) == (a[at + k] != b[at + k]) }
+  require at + vector_size <= a.size, a.size == b.size
+  claim every k in 0..vector_size { has_bit32(result, k) == (a[at + k] != b[at + k]) }
 
   masks.bitmask_x32(k => a[at + k] != b[at + k])
 }

@@ -174,7 +174,7 @@ pub fn tile_row_area(layout: Layout, at: Int) -> Rect {
   Rect { left: 0, top, right: layout.width, bottom: min(top + tile_size, layout.height) }
 }
 
-// Cuts the area into blocks that each moved as a whole. This saves making a moved copy of the
+// Cuts the area into regions that each moved as a whole. This saves making a moved copy of the
 // frame.
 fn mark_moved(edit marks: [Marks], frames: Frames, moves: [Move], area: Rect) {
   spec down = area.top / tile_size
@@ -189,16 +189,16 @@ fn mark_moved(edit marks: [Marks], frames: Frames, moves: [Move], area: Rect) {
   while left < area.right {
     invariant are_sound(marks, frames, moves, down), have_grown(marks, old marks)
 
-    // A block may be narrower than those above it. What they had beyond it is then marked twice,
+    // A region may be narrower than those above it. What they had beyond it is then marked twice,
     // which does no harm.
     var top = area.top, right = area.right
     while top < area.bottom {
       invariant are_complete(marks, frames, moves, area.left, area.top, left, area.bottom)
       invariant are_complete(marks, frames, moves, left, area.top, right, top)
 
-      block = traced(frames, moves, Rect { left, top, right, bottom: area.bottom })
-      mark_block(edit marks, frames, block, proof_only(moves))
-      (top, right) = (block.to.bottom, block.to.right)
+      region = traced(frames, moves, Rect { left, top, right, bottom: area.bottom })
+      mark_region(edit marks, frames, region, proof_only(moves))
+      (top, right) = (region.to.bottom, region.to.right)
     }
 
     left = right
@@ -245,31 +245,31 @@ fn traced(frames: Frames, moves: [Move], area: Rect) -> Move {
   Move { to, from_left: left, from_top: top }
 }
 
-// Marks where a block, within one row of tiles, differs from its source in the old frame. That's
+// Marks where a region, within one row of tiles, differs from its source in the old frame. That's
 // what it shows after the moves.
-pub simd fn mark_block(
+pub simd fn mark_region(
   edit marks: [Marks],
   frames: Frames,
-  block: Move,
+  region: Move,
   moves: ProofOnly<List<Move>>,
 ) {
-  spec down = block.to.top / tile_size
-  proved require shows(frames, moves, block), block.to.right <= marks.size * tile_size
+  spec down = region.to.top / tile_size
+  proved require shows(frames, moves, region), region.to.right <= marks.size * tile_size
   proved require are_sound(marks, frames, moves, down)
   claim never panics
   claim are_sound(marks, frames, moves, down), have_grown(marks, old marks)
   claim are_complete(
-    marks, frames, moves, block.to.left, block.to.top, block.to.right, block.to.bottom,
+    marks, frames, moves, region.to.left, region.to.top, region.to.right, region.to.bottom,
   )
 
-  area = block.to
+  area = region.to
   var top = area.top
   while top < area.bottom {
     // Whatever is wrong above `top` is marked already.
     invariant are_complete(marks, frames, moves, area.left, area.top, area.right, top)
 
     group = Rect { ..area, top, bottom: min(top + group_size, area.bottom) }
-    mark_group(edit marks, frames, block.onto(group), moves)
+    mark_group(edit marks, frames, region.onto(group), moves)
     top = group.bottom
   }
 }
@@ -277,26 +277,26 @@ pub simd fn mark_block(
 inline fn mark_group(
   edit marks: [Marks],
   frames: Frames,
-  block: Move,
+  region: Move,
   moves: ProofOnly<List<Move>>,
 ) {
-  spec down = block.to.top / tile_size
-  proved require shows(frames, moves, block), block.to.height() <= group_size
-  proved require block.to.right <= marks.size * tile_size, are_sound(marks, frames, moves, down)
+  spec down = region.to.top / tile_size
+  proved require shows(frames, moves, region), region.to.height() <= group_size
+  proved require region.to.right <= marks.size * tile_size, are_sound(marks, frames, moves, down)
   claim never panics
   claim are_sound(marks, frames, moves, down), have_grown(marks, old marks)
   claim are_complete(
-    marks, frames, moves, block.to.left, block.to.top, block.to.right, block.to.bottom,
+    marks, frames, moves, region.to.left, region.to.top, region.to.right, region.to.bottom,
   )
 
-  group = block.to
+  group = region.to
   var left = group.left
   while left < group.right {
     invariant are_sound(marks, frames, moves, down), have_grown(marks, old marks)
     invariant are_complete(marks, frames, moves, group.left, group.top, left, group.bottom)
     decreases group.right - left
 
-    step = next_wrong_step(frames, block, left, moves) else break
+    step = next_wrong_step(frames, region, left, moves) else break
 
     // Look closely at each tile that this step reaches into.
     left = step.start
@@ -305,7 +305,7 @@ inline fn mark_group(
 
       right = min((left / tile_size + 1) * tile_size, group.right)
       part = Rect { ..group, left, right }
-      mark_part(edit marks[left / tile_size], frames, block.onto(part), moves)
+      mark_part(edit marks[left / tile_size], frames, region.onto(part), moves)
       left = right
     }
   }
@@ -314,22 +314,23 @@ inline fn mark_group(
 // The pixels that the group's first step with a difference reaches into, from `left` on.
 pub inline fn next_wrong_step(
   frames: Frames,
-  block: Move,
+  region: Move,
   left: Extent,
   moves: ProofOnly<List<Move>>,
 ) -> Span? {
-  proved require shows(frames, moves, block), block.to.height() <= group_size
-  proved require block.to.left <= left < block.to.right
+  proved require shows(frames, moves, region), region.to.height() <= group_size
+  proved require region.to.left <= left < region.to.right
   claim never panics
-  claim if result is some(step) { left <= step.start and step.end <= block.to.right }
-  claim every x in left..(result?.start else block.to.right), y in block.to.top..block.to.bottom {
-    not is_wrong_pixel(frames, moves, x, y)
-  }
+  claim if result is some(step) { left <= step.start and step.end <= region.to.right }
+  claim every x in left..(result?.start
+    else region.to.right), y in region.to.top..region.to.bottom {
+      not is_wrong_pixel(frames, moves, x, y)
+    }
 
-  group = block.to
+  group = region.to
   (stride, size) = (frames.layout.stride, frames.layout.bytes_per_pixel)
   start = group.left * size
-  shown = frames.before[block.from_top * stride + block.from_left * size..]
+  shown = frames.before[region.from_top * stride + region.from_left * size..]
   wanted = frames.after[group.top * stride + start..]
   row_size = group.width() * size
   at = start + skip_equal(shown, wanted, stride, group.height(), row_size, left * size - start)
@@ -346,19 +347,19 @@ pub inline fn next_wrong_step(
 }
 
 // Marks a part of one tile.
-inline fn mark_part(edit tile: Marks, frames: Frames, block: Move, moves: ProofOnly<List<Move>>) {
-  spec across = block.to.left / tile_size
-  spec down = block.to.top / tile_size
-  proved require shows(frames, moves, block)
-  proved require (block.to.right - 1) / tile_size == across,
+inline fn mark_part(edit tile: Marks, frames: Frames, region: Move, moves: ProofOnly<List<Move>>) {
+  spec across = region.to.left / tile_size
+  spec down = region.to.top / tile_size
+  proved require shows(frames, moves, region)
+  proved require (region.to.right - 1) / tile_size == across,
     is_sound(tile, frames, moves, across, down)
   claim never panics
   claim is_sound(tile, frames, moves, across, down), has_grown(tile, old tile)
-  claim every x in block.to.left..block.to.right, y in block.to.top..block.to.bottom {
+  claim every x in region.to.left..region.to.right, y in region.to.top..region.to.bottom {
     if is_wrong_pixel(frames, moves, x, y) { spans(tile.columns, x) and spans(tile.rows, y) }
   }
 
-  (part, source) = (block.to, block.source())
+  (part, source) = (region.to, region.source())
   layout = frames.layout
   size = layout.column(part.width())
   spec start = layout.column(part.left)

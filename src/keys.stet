@@ -40,6 +40,9 @@ pub simd fn set_keys(
   }
 }
 
+// How many bytes are blended at once.
+const vector_size = 64
+
 // Mixes the sampled rows into one, byte by byte.
 inline fn blend_rows(edit blend: [u8], rows: [u8], stride: Extent) {
   proved require (patch_height - 1) * stride + blend.size <= rows.size
@@ -47,15 +50,15 @@ inline fn blend_rows(edit blend: [u8], rows: [u8], stride: Extent) {
 
   size = blend.size
   var at: Size = 0
-  while at + block <= size {
-    var sums = [u8(0); block]
+  while at + vector_size <= size {
+    var sums = [u8(0); vector_size]
     for row in 0..sampled_rows {
-      bytes = rows[row * row_spacing * stride + at..][..block]
-      for k in 0..block { sums[k] = sums[k] +% sums[k] +% sums[k] +% bytes[k] }
+      bytes = rows[row * row_spacing * stride + at..][..vector_size]
+      for k in 0..vector_size { sums[k] = sums[k] +% sums[k] +% sums[k] +% bytes[k] }
     }
 
-    blend[at..][..block].copy_from(sums)
-    at += block
+    blend[at..][..vector_size].copy_from(sums)
+    at += vector_size
   }
 
   for rest in at..size {
@@ -65,7 +68,6 @@ inline fn blend_rows(edit blend: [u8], rows: [u8], stride: Extent) {
   }
 }
 
-const block = 64
 const word_size = 4
 
 // Hashes each run of `patch_width` pixels in a row, which has a word to spare at its end. Each

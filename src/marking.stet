@@ -111,16 +111,16 @@ pub spec fn have_same_marks(tile_rows: [TileRow], earlier: [TileRow]) -> Bool {
     and every down in 0..earlier.size { tile_rows[down].marks == earlier[down].marks }
 }
 
-// Whether the block is inside the frame and one row of tiles, and the moves together do for its
+// Whether the region is inside the frame and one row of tiles, and the moves together do for its
 // pixels what it would alone.
-pub spec fn shows(frames: Frames, moves: [Move], block: Move) -> Bool {
-  (layout, area) = (frames.layout, block.to)
+pub spec fn shows(frames: Frames, moves: [Move], region: Move) -> Bool {
+  (layout, area) = (frames.layout, region.to)
   size = layout.bytes_per_pixel
-  block.is_inside(layout)
+  region.is_inside(layout)
     and area.top / tile_size == (area.bottom - 1) / tile_size
     and every y in area.top..area.bottom, column in area.left * size..area.right * size {
       moved_byte(frames, moves, column, y)
-        == byte_at(frames.before, layout, block.from_column(layout, column), block.from_row(y))
+        == byte_at(frames.before, layout, region.from_column(layout, column), region.from_row(y))
     }
 }
 

@@ -21,7 +21,7 @@ pub spec fn is_within(found: Match, columns: Span, height: Int) -> Bool {
 const key_rows = 4
 
 // Rows are looked at this many at a time, with a bit for each.
-const block = 32
+const vector_size = 32
 
 // Marks a slot that no column has filled. It's above every row.
 const no_row = u32.max_value()
@@ -129,6 +129,11 @@ fn entries_left_by(tile_rows: [TileRow], part: Span, height: Extent) -> List<u32
   first_rows
 }
 
+// A list that doubles as it grows could take too much of a small frame's memory. So a part starts
+// with room for all the matches that it could have, up to those of 512 by 512 pixels. A larger
+// frame can afford the doubling.
+const max_reserved_matches = (512 / tile_size) * (512 / key_rows)
+
 fn match_part(
   edit first_rows: [u32],
   tile_rows: [TileRow],
@@ -142,9 +147,8 @@ fn match_part(
   claim has_rows(first_rows, height, false),
     every found in result { is_within(found, part, height) }
 
-  // A list that doubles as it grows could take too much of a small frame's memory.
   var matches = List<Match>(), column = Column.new(height)
-  matches.reserve(min(part.size() * (height / key_rows), 2048))
+  matches.reserve(min(part.size() * (height / key_rows), max_reserved_matches))
   for at in part.start..part.end {
     if column.load(tile_rows, at) {
       column.add_keys(edit first_rows)
@@ -156,13 +160,13 @@ fn match_part(
 }
 
 // One column's hashes, with 0 for the strips of tiles that have no damage. Those that aren't 0 lie
-// from `top` up to `bottom`. The lists run on below the frame, so a block can start at any row.
+// from `top` up to `bottom`. The lists run on below the frame, so a vector can start at any row.
 type Column { before: List<u32>, after: List<u32>, height: Extent, top: Size = 0, bottom: Size = 0 }
-  claim @before.size == @height + block + key_rows, @after.size == @before.size
+  claim @before.size == @height + vector_size + key_rows, @after.size == @before.size
   claim @top <= @bottom < @height + tile_size
 
 fn Column.new(height: Extent) -> Column {
-  size = height + block + key_rows
+  size = height + vector_size + key_rows
   Column { before: List.filled(size, u32(0)), after: List.filled(size, u32(0)), height }
 }
 
@@ -205,8 +209,8 @@ simd fn Column.add_keys(self, edit first_rows: [u32]) {
   // Going upward leaves each key's first row in its slot.
   var end = min(@bottom, @height - key_rows + 1)
   while end > start {
-    top = max(end - block, start)
-    strips = @before[top..][..block + key_rows]
+    top = max(end - vector_size, start)
+    strips = @before[top..][..vector_size + key_rows]
     keys = keys_of(strips)
 
     // A flat area matches at any shift, so a key has to begin at an edge.
@@ -236,7 +240,7 @@ simd fn Column.add_matches(self, edit matches: List<Match>, first_rows: [u32], a
   end = min(@bottom, @height - key_rows + 1)
   var top = max(@top - 1, 0)
   while top < end {
-    (before, after) = (@before[top..][..block + 1], @after[top..][..block + key_rows])
+    (before, after) = (@before[top..][..vector_size + 1], @after[top..][..vector_size + key_rows])
     keys = keys_of(after)
 
     // A match starts at an edge that's new. If it lies between two flat areas, only the row on one
@@ -245,11 +249,11 @@ simd fn Column.add_matches(self, edit matches: List<Match>, first_rows: [u32], a
       (after[k] != after[k + 1]) & ((after[k] != before[k]) | (after[k + 1] != before[k + 1]))
     })
 
-    starts &= first_bits(min(end - top, block))
+    starts &= first_bits(min(end - top, vector_size))
 
-    var next = top + block
+    var next = top + vector_size
     while starts != 0 {
-      invariant starts < 1 << min(end - top, block)
+      invariant starts < 1 << min(end - top, vector_size)
 
       k = starts.trailing_zeros()
       starts &= starts - 1
@@ -267,7 +271,7 @@ simd fn Column.add_matches(self, edit matches: List<Match>, first_rows: [u32], a
         })
       }
 
-      if k + length >= block {
+      if k + length >= vector_size {
         next = y + length
         break
       }
@@ -291,29 +295,29 @@ inline fn Column.run(self, y: Size, from_y: Size) -> (Size, Size) {
   loop {
     invariant 0 <= fixed <= length <= limit
 
-    (before, after) = (@before[y + length..][..block], @after[y + length..][..block])
-    moved = @before[from_y + length..][..block]
+    (before, after) = (@before[y + length..][..vector_size], @after[y + length..][..vector_size])
+    moved = @before[from_y + length..][..vector_size]
     count = min(masks.bitmask_x32(k => after[k] != moved[k]).trailing_zeros(), limit - length)
     fixed += (masks.bitmask_x32(k => after[k] != before[k]) & first_bits(count)).count_ones()
     length += count
-    if count < block { return (length, fixed) }
+    if count < vector_size { return (length, fixed) }
   }
 }
 
-// The key that starts at each row of a block.
-inline fn keys_of(strips: [u32]) -> [u32; block] {
-  require strips.size == block + key_rows
+// The key that starts at each row of a vector.
+inline fn keys_of(strips: [u32]) -> [u32; vector_size] {
+  require strips.size == vector_size + key_rows
 
-  var keys = [u32(0); block]
+  var keys = [u32(0); vector_size]
   for row in 0..key_rows {
-    for k in 0..block { keys[k] = keys[k].rotate_left(5) +% strips[k + row] }
+    for k in 0..vector_size { keys[k] = keys[k].rotate_left(5) +% strips[k + row] }
   }
 
   keys
 }
 
 inline fn first_bits(count: Int) -> u32 {
-  require 0 <= count <= block
+  require 0 <= count <= vector_size
   claim result == (1 << count) - 1
 
   u32((1 << count) - 1)

@@ -13,6 +13,10 @@ const few = 64
 // come.
 const very_few = 32
 
+// Two boxes are a close fit if it would take this many such merges to waste the price of an upload.
+// It's a rule of thumb, since a try that comes out dearer is thrown away.
+const close_fits_per_upload = 16
+
 // Returns at most `limit` rectangles that hold all of `damage`, which should be in reading order.
 // They never cost more than the one box around it.
 pub fn cover(damage: [Rect], costs: Costs, limit: Extent) -> List<Rect> {
@@ -24,38 +28,41 @@ pub fn cover(damage: [Rect], costs: Costs, limit: Extent) -> List<Rect> {
   if not is_wasteful(areas, damage, costs) { return areas }
 
   // A rectangle can creep along a line, wasting a little at each box, though the whole line would
-  // have taken just one upload. So try again, with the boxes that fit well together joined first.
-  fitted = swept(damage, costs.affordable_waste() / 16, 1)
+  // have taken just one upload. So try again, with the close fits joined first.
+  fitted = swept(damage, costs.affordable_waste() / close_fits_per_upload, 1)
   cheaper_of(areas, merged(fitted, costs, limit), costs)
 }
 
 // The same for the boxes of tiles, but it also tries joining them first: along straight lines, and
-// within each of these strips. Merging alone can be led astray by sparse text, or by a caret near a
-// strip.
-pub fn cover_tiles(damage: [Rect], strips: [Rect], costs: Costs, limit: Extent) -> List<Rect> {
+// within each area that a move has uncovered. Merging alone can be led astray by sparse text, or by
+// a caret near such an area.
+pub fn cover_tiles(damage: [Rect], uncovered: [Rect], costs: Costs, limit: Extent) -> List<Rect> {
   require limit > 0
   claim never panics
   claim result.size <= limit, is_cover(result, damage, costs)
 
   var areas = cover(damage, costs, limit)
   if could_be_cheaper(areas, damage, costs) {
-    // Far more runs than steps mean text and not lines, and would take long to merge.
     runs = straight_runs(damage, costs.affordable_waste())
-    if runs.size <= 2 * limit + 16 { areas = cheaper_of(areas, merged(runs, costs, limit), costs) }
+    if could_be_lines(runs, limit) { areas = cheaper_of(areas, merged(runs, costs, limit), costs) }
   }
 
-  if strips.is_empty() { return areas }
+  if uncovered.is_empty() { return areas }
 
   var boxes = copy damage
-  for strip in strips {
+  for outer in uncovered {
     invariant are_merged_from(boxes, damage)
 
-    joined = bounds(boxes.filter(box => strip.contains(box))) else continue
-    boxes = [joined] + boxes.filter(box => not strip.contains(box))
+    joined = bounds(boxes.filter(box => outer.contains(box))) else continue
+    boxes = [joined] + boxes.filter(box => not outer.contains(box))
   }
 
   cheaper_of(areas, cover(boxes, costs, limit), costs)
 }
+
+// Far more runs than steps mean text and not lines, and would take long to merge. A line may be in
+// two runs, and a few more are quick to merge at any limit.
+fn could_be_lines(runs: [Rect], limit: Extent) -> Bool { runs.size <= 2 * limit + 16 }
 
 // A tie goes to the first.
 pub fn cheaper_of(take first: List<Rect>, take second: List<Rect>, costs: Costs) -> List<Rect> {

@@ -235,7 +235,7 @@ fn largest_part_outside(area: Rect, hole: Rect) -> Rect? {
 }
 
 // What comes into view beside each move that goes sideways, if it's a pane's.
-pub fn uncovered_strips(copies: [Move]) -> List<Rect> {
+pub fn uncovered_areas(copies: [Move]) -> List<Rect> {
   proved require every move in copies { move.has_source() }
   claim never panics
 

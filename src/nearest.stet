@@ -12,7 +12,7 @@ const min_to_sift = 4
 type Side = i32 where it >= 0
 
 // The sides of some rectangles, in a form that suits vectors.
-data Block {
+data Batch {
   left: [Side; lanes] = [0; lanes],
   top: [Side; lanes] = [0; lanes],
   right: [Side; lanes] = [0; lanes],
@@ -20,8 +20,8 @@ data Block {
 }
 
 // A copy of the first `count` rectangles of a list. It catches up with the list when it's used.
-pub type Sieve { blocks: List<Block> = [], count: Size = 0 }
-  claim @count <= @blocks.size * lanes
+pub type Sieve { batches: List<Batch> = [], count: Size = 0 }
+  claim @count <= @batches.size * lanes
 
 pub fn Sieve.new() -> Sieve { Sieve {} }
 
@@ -52,7 +52,7 @@ pub inline fn Sieve.nearest(
   if @count < last { @catch_up(areas[..last]) }
   var best = last, least = limit + 1
   for number in start / lanes..last.ceil_div(lanes) {
-    var found = @blocks[number].sift(box, limit)
+    var found = @batches[number].sift(box, limit)
     while found != 0 {
       at = number * lanes + found.trailing_zeros()
       found &= found - 1
@@ -68,13 +68,13 @@ pub inline fn Sieve.nearest(
 fn Sieve.catch_up(edit self, areas: [Rect]) {
   claim @count == areas.size
 
-  @blocks.grow_to(areas.size.ceil_div(lanes), Block {})
+  @batches.grow_to(areas.size.ceil_div(lanes), Batch {})
   for at in @count..areas.size {
-    edit block = @blocks[at / lanes]
-    block.left[at % lanes] = i32(areas[at].left)
-    block.top[at % lanes] = i32(areas[at].top)
-    block.right[at % lanes] = i32(areas[at].right)
-    block.bottom[at % lanes] = i32(areas[at].bottom)
+    edit batch = @batches[at / lanes]
+    batch.left[at % lanes] = i32(areas[at].left)
+    batch.top[at % lanes] = i32(areas[at].top)
+    batch.right[at % lanes] = i32(areas[at].right)
+    batch.bottom[at % lanes] = i32(areas[at].bottom)
   }
 
   @count = areas.size
@@ -83,7 +83,7 @@ fn Sieve.catch_up(edit self, areas: [Rect]) {
 // Sets a bit for each rectangle that wastes at most `limit` with the box, and perhaps for others.
 // The sums are meant to wrap: a waste is at least minus the box's area, so any that's within the
 // limit fits an i32 and comes out exact.
-inline fn Block.sift(self, box: Rect, limit: Int) -> u32 {
+inline fn Batch.sift(self, box: Rect, limit: Int) -> u32 {
   proved require box.pixel_count() <= i32.max_value(), limit.abs() <= i32.max_value()
   claim never panics
 

@@ -208,11 +208,11 @@ fn fitted_side(frames: Frames, widest: Move, to: Rect, side: Side, inset: Extent
     invariant 0 < best <= done <= limit, -2 * done <= total <= done
 
     end = min(done + tile_size, limit)
-    strip = widest.onto(side.lines(to, done, end))
+    lines_ahead = widest.onto(side.lines(to, done, end))
     var gains = if side is :top | :bottom {
-      row_gains(frames, strip)
+      row_gains(frames, lines_ahead)
     } else {
-      column_gains(frames, strip)
+      column_gains(frames, lines_ahead)
     }
 
     if side is :top | :left { gains.reverse() }

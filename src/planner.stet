@@ -14,7 +14,7 @@ import ./meaning {
   has_copies_first, has_move, has_whole_uploads, holds, is_finished, is_wrong, moved_byte,
   moves_go_sideways, repaints,
 }
-import ./moves { find_moves, uncovered_strips }
+import ./moves { find_moves, uncovered_areas }
 import ./pruning { paying_copies }
 import ./raw { Step }
 import ./scrolls { find_scrolls }
@@ -191,7 +191,7 @@ fn uploads_for(
   boxes = boxes_of(tile_rows)
   proof boxes_are_exact(boxes, tile_rows, frames, moves)
   limit = settings.upload_limit(moves.size)
-  cover_in_blocks(boxes, uncovered_strips(moves), frames.layout, settings, limit)
+  cover_in_blocks(boxes, uncovered_areas(moves), frames.layout, settings, limit)
 }
 
 fn as_steps(frames: Frames, moves: [Move], uploads: [Rect]) -> List<Step> {

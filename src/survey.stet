@@ -6,7 +6,7 @@ import parallel
 import cpu/simd512
 import ./bits { bits_are_spanned, joined, lone_bit, moved_up }
 import ./compare { ahead_of, group_size, prefetch_step, step_size }
-import ./damage { Marks, TileRow, mark_block, next_wrong_step, tile_row_area, tile_size }
+import ./damage { Marks, TileRow, mark_region, next_wrong_step, tile_row_area, tile_size }
 import ./geometry { Extent, Frames, Rect, Span }
 import ./marking {
   are_complete, are_exact_rows, are_sound, end_of, has_damage, has_grown, have_grown, is_exact_row,
@@ -41,7 +41,7 @@ fn surveyed_row(frames: Frames, at: Size, wants_hashes: Bool) -> TileRow {
   count = area.right.ceil_div(tile_size)
   var tile_row = TileRow { marks: List.filled(count, Marks {}) }
   if not wants_hashes {
-    mark_block(edit tile_row.marks, frames, in_place(area), proof_only([]))
+    mark_region(edit tile_row.marks, frames, in_place(area), proof_only([]))
     return tile_row
   }
 
@@ -54,7 +54,7 @@ fn surveyed_row(frames: Frames, at: Size, wants_hashes: Bool) -> TileRow {
 
   if done < count {
     rest = Rect { ..area, left: done * tile_size }
-    mark_block(edit tile_row.marks, frames, in_place(rest), proof_only([]))
+    mark_region(edit tile_row.marks, frames, in_place(rest), proof_only([]))
     hash_tiles(edit tile_row, frames, at, Span { start: done, end: count })
   }
 

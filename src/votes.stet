@@ -43,6 +43,18 @@ spec fn Probe.is_inside(self, layout: Layout) -> Bool {
 // part of the damage.
 const max_probes = 512
 
+// A 64th probe would double their `KeyTable`. Beside the threads' own 16 KB, that only fits in a
+// quarter of a frame's memory from about 300 by 300 pixels, which is 88 tiles.
+const max_probes_in_small_table = 63
+const min_tiles_for_large_table = 88
+
+// A frame has no more probes than tiles, so that they take a small share of its memory.
+fn probe_limit(layout: Layout) -> Size {
+  tile_count = layout.width * layout.height / (tile_size * tile_size)
+  is_small = tile_count < min_tiles_for_large_table
+  min(tile_count, if is_small { max_probes_in_small_table } else { max_probes })
+}
+
 // A pattern can match almost everywhere. To keep within a quarter of a frame's memory, there's at
 // most one vote for so many of the frame's pixels, and one hit for so many of a line's.
 const pixels_per_vote = 192
@@ -143,10 +155,7 @@ fn chosen_probes(boxes: [Rect], layout: Layout) -> List<Probe> {
   claim never panics
   claim result.size <= max_probes, every probe in result { probe.is_inside(layout) }
 
-  // A small frame has no more probes than tiles, so that they take a small share of its memory. A
-  // 64th would double their table, which the smallest can't afford beside the threads' own 16 KB.
-  tile_count = layout.width * layout.height / (tile_size * tile_size)
-  run_count = min(tile_count, if tile_count < 88 { 63 } else { max_probes })
+  run_count = probe_limit(layout)
   place_count = 2 * boxes.size
   var probes = List<Probe>()
   for turn in 0..run_count {

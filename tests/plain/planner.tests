@@ -1,5 +1,5 @@
-// The planner as it was before it was tuned. The library has to give exactly the same lists, so to
-// change what it answers, change this folder first.
+// The planner without moves, written plainly, with no vectors or threads. The library has to give
+// exactly the same lists, so to change what it answers, change this folder first.
 
 import ../../src/costs { Costs }
 import ../../src/geometry { Extent, Frames }
