@@ -8,18 +8,18 @@ import ./costs { Costs }
 import ./damage { TileRow, boxes_of, compare_moved, damaged_columns }
 import ./geometry { Frames, Rect, is_in_range, max_extent }
 import ./marking { are_exact_rows }
-import ./matches { find_matches }
 import ./meaning {
   are_inside, are_whole, byte_after, byte_at, cost_of, cost_of_uploads, covers, full_repaint_cost,
   has_copies_first, has_move, has_whole_uploads, holds, is_finished, is_wrong, moved_byte,
   moves_go_sideways, repaints,
 }
-import ./moves { find_moves, uncovered_areas }
+import ./moves/moves { find_moves, uncovered_areas }
 import ./pruning { paying_copies }
 import ./raw { Step }
-import ./scrolls { find_scrolls }
+import ./scrolls/matches { find_matches }
+import ./scrolls/scrolls { find_scrolls }
+import ./scrolls/signatures { free_hashes }
 import ./settings { Settings, max_copies }
-import ./signatures { free_hashes }
 import ./steps { Move, copy_step, upload_step }
 import ./survey { survey }
 

@@ -12,7 +12,7 @@ import ./marking {
   are_complete, are_exact_rows, are_sound, end_of, has_damage, has_grown, have_grown, is_exact_row,
   is_sound, is_wrong_pixel, spans, start_of, wrong_pixel_is_damage,
 }
-import ./signatures {
+import ./scrolls/signatures {
   after_at, before_at, blank_hashes, has_hashes, hash_tiles, pair_hashes, pair_lanes,
 }
 import ./steps { Move }

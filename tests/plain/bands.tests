@@ -1,4 +1,4 @@
-// The plain version of src/bands.stet.
+// The plain version of bands.stet, in src/scrolls.
 
 import ../../src/geometry { Extent, Rect }
 import ./damage { tile_size }

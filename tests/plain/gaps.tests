@@ -1,4 +1,4 @@
-// The plain version of src/gaps.stet and src/outcomes.stet. As in this folder's bands, each strip
+// The plain version of gaps.stet and outcomes.stet, in src/scrolls. As in bands.tests, each strip
 // counts as one pixel of its rectangles.
 
 import ../../src/costs { Costs }

@@ -1,4 +1,4 @@
-// The plain version of src/signatures.stet and src/matches.stet.
+// The plain version of signatures.stet and matches.stet, in src/scrolls.
 
 import ../../src/geometry { Extent, Frames, Layout, Rect, max_extent }
 import ./damage { tile_size }

@@ -1,4 +1,4 @@
-// The plain version of src/scrolls.stet, src/seeds.stet and src/edges.stet.
+// The plain version of scrolls.stet, seeds.stet and edges.stet, in src/scrolls.
 
 import ../../src/costs { Costs }
 import ../../src/geometry { Extent, Frames, Layout, Rect, bounds }

@@ -2,16 +2,16 @@
 // and then to the pixel.
 
 import parallel
-import ./boxing { can_be_boxed }
-import ./compare { first_difference }
-import ./copies { rows_of }
-import ./damage { TileRow, max_tiles, tile_size }
-import ./gains { best_span }
-import ./geometry { Extent, Frames, Rect, Span, max_extent }
+import ../boxing { can_be_boxed }
+import ../compare { first_difference }
+import ../copies { rows_of }
+import ../damage { TileRow, max_tiles, tile_size }
+import ../gains { best_span }
+import ../geometry { Extent, Frames, Rect, Span, max_extent }
+import ../meaning { are_within }
+import ../steps { Move }
 import ./keys { patch_width }
 import ./lines { column_gains, row_gains }
-import ./meaning { are_within }
-import ./steps { Move }
 import ./votes { Vote }
 
 // The largest move by the vote's shift that writes only inside `area`.

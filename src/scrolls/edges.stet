@@ -1,11 +1,11 @@
 // Moves a scroll's edges from where whole strips put them to the edges of its pane.
 
 import parallel
-import ./copies { rows_of }
-import ./damage { tile_size }
-import ./geometry { Extent, Frames, Rect, Span, max_extent, part_count }
-import ./meaning { are_within }
-import ./steps { Move }
+import ../copies { rows_of }
+import ../damage { tile_size }
+import ../geometry { Extent, Frames, Rect, Span, max_extent, part_count }
+import ../meaning { are_within }
+import ../steps { Move }
 
 const side_size = 2 * tile_size
 

@@ -1,6 +1,6 @@
 import random
-import ../tests/plain/matches as plain
-import ./damage { Marks }
+import ../../tests/plain/matches as plain
+import ../damage { Marks }
 import ./signatures { blank_hashes }
 
 fn matches_of(before: [u32], after: [u32]) -> List<Match> {

@@ -2,17 +2,17 @@
 // has to be right.
 
 import parallel
-import ./blocks { widened }
-import ./boxing { can_be_boxed }
-import ./copies { best_place, credited_area, shifts_to_try }
-import ./costs { Costs }
-import ./damage { TileRow, boxes_of, tile_size }
-import ./geometry { Frames, Layout, Rect, bounds, is_in_range, max_extent }
-import ./meaning { are_inside }
-import ./panes { Ground, fitted_move, rough_move, widest_move }
-import ./raw { Step }
-import ./settings { Settings, max_copies }
-import ./steps { Move, copy_step, upload_step }
+import ../blocks { widened }
+import ../boxing { can_be_boxed }
+import ../copies { best_place, credited_area, shifts_to_try }
+import ../costs { Costs }
+import ../damage { TileRow, boxes_of, tile_size }
+import ../geometry { Frames, Layout, Rect, bounds, is_in_range, max_extent }
+import ../meaning { are_inside }
+import ../raw { Step }
+import ../settings { Settings, max_copies }
+import ../steps { Move, copy_step, upload_step }
+import ./growth { Ground, fitted_move, rough_move, widest_move }
 import ./votes { Tally, Vote, find_votes, leaders }
 
 // No move is looked for if the list writes fewer pixels than this, as it does for a caret.

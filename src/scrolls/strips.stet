@@ -1,8 +1,8 @@
 // A strip is one row of one tile. The search for scrolls measures areas in those, and not in
 // pixels.
 
-import ./geometry { Rect, Span }
-import ./merge { thinned }
+import ../geometry { Rect, Span }
+import ../merge { thinned }
 
 // The strips in some columns of tiles, and some rows of pixels.
 pub data Strips { columns: Span, rows: Span }

@@ -1,10 +1,10 @@
 // Where a band puts strips right, and where it leaves them wrong.
 
+import ../bits { common, joined, moved_up }
+import ../damage { TileRow, tile_size }
+import ../geometry { Span }
+import ../marking { end_of, start_of }
 import ./bands { Band, Outcome, are_outcomes, are_strips, can_score }
-import ./bits { common, joined, moved_up }
-import ./damage { TileRow, tile_size }
-import ./geometry { Span }
-import ./marking { end_of, start_of }
 import ./strips { Strips }
 
 // The outcome of each of a band's tiles, by rows.

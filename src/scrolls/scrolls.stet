@@ -1,21 +1,21 @@
 // Guesses which areas scrolled. Nothing here has to be right, since whatever a scroll leaves wrong
 // is uploaded afterward.
 
+import ../copies { best_place, credited_area }
+import ../costs { Costs }
+import ../damage { TileRow, tile_size }
+import ../geometry { Frames, Layout, Rect, Span, max_extent }
+import ../marking { have_same_marks }
+import ../meaning { are_inside }
+import ../settings { Settings, max_copies }
+import ../steps { Move, copy_step }
 import ./bands { Band, fits, widest_band }
-import ./copies { best_place, credited_area }
-import ./costs { Costs }
-import ./damage { TileRow, tile_size }
 import ./edges { fitted_to_pane, lengthened, pulled_apart }
 import ./gaps { panes_of }
-import ./geometry { Frames, Layout, Rect, Span, max_extent }
-import ./marking { have_same_marks }
 import ./matches { Match, is_within }
-import ./meaning { are_inside }
 import ./outcomes { Outcomes }
 import ./seeds { best_band }
-import ./settings { Settings, max_copies }
 import ./signatures { has_columns, hash_clean_rows, have_columns }
-import ./steps { Move, copy_step }
 
 spec fn are_scrolls(scrolls: [Move], layout: Layout) -> Bool {
   are_inside(scrolls, layout) and every scroll in scrolls { scroll.is_vertical() }

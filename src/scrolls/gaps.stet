@@ -1,8 +1,8 @@
 // Cuts a band apart where it has taken in two panes, and whatever lies between or beside them.
 
+import ../costs { Costs }
+import ../damage { TileRow, tile_size }
 import ./bands { Band, can_score, grown_band }
-import ./costs { Costs }
-import ./damage { TileRow, tile_size }
 import ./outcomes { Outcomes, are_level, are_upright }
 import ./strips { Strips, thinned_strips }
 

@@ -1,6 +1,6 @@
 import random
-import ./raw { Layout }
-import ./survey { survey }
+import ../raw { Layout }
+import ../survey { survey }
 
 test "every byte of a strip counts, whatever its length" {
   blank = List.filled(each(1, 7, 9, 15, 16, 17, 96, 128), each(u8(0), 0xff))

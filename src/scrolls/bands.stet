@@ -2,13 +2,13 @@
 
 import masks
 import parallel
-import ./bits { ends_are_set }
-import ./damage { TileRow, max_tiles, tile_size }
-import ./gains { best_span, magnitude_is_bounded }
-import ./geometry { Extent, Span, max_extent, part_count }
-import ./marking { end_of, have_same_marks, start_of }
+import ../bits { ends_are_set }
+import ../damage { TileRow, max_tiles, tile_size }
+import ../gains { best_span, magnitude_is_bounded }
+import ../geometry { Extent, Span, max_extent, part_count }
+import ../marking { end_of, have_same_marks, start_of }
+import ../meaning { are_within }
 import ./matches { Match, is_within }
-import ./meaning { are_within }
 import ./signatures { after_at, before_at, have_columns }
 import ./strips { Strips }
 

@@ -1,7 +1,7 @@
-import ../tests/model { rect }
-import ../tests/scene { Scene, busy_scene }
-import ./damage { boxes_of }
-import ./survey { survey }
+import ../../tests/model { rect }
+import ../../tests/scene { Scene, busy_scene }
+import ../damage { boxes_of }
+import ../survey { survey }
 
 fn votes_in(scene: Scene) -> List<Vote> {
   tile_rows = survey(scene.frames(), false)

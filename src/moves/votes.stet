@@ -5,9 +5,9 @@
 // tile's height of patches, one below another, and wherever they came from, one was on such a line.
 
 import parallel
-import ./boxing { can_be_boxed }
-import ./damage { TileRow, max_tiles, tile_size }
-import ./geometry { Extent, Frames, Layout, Rect, bounds, max_extent }
+import ../boxing { can_be_boxed }
+import ../damage { TileRow, max_tiles, tile_size }
+import ../geometry { Extent, Frames, Layout, Rect, bounds, max_extent }
 import ./keys { patch_height, patch_width, set_keys }
 
 // The patch at (left, top) in the new frame was `across` and `down` from there in the old one.

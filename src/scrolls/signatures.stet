@@ -2,10 +2,10 @@
 // one tile, and each strip is reduced to a hash. Two strips may share a hash by accident. That can
 // only lead to a worse list, since pixels are compared again before anything is left out of one.
 
-import ./compare { prefetch_step }
-import ./damage { TileRow, max_tiles, tile_row_area, tile_size }
-import ./geometry { Frames, Span }
-import ./marking { have_same_marks }
+import ../compare { prefetch_step }
+import ../damage { TileRow, max_tiles, tile_row_area, tile_size }
+import ../geometry { Frames, Span }
+import ../marking { have_same_marks }
 
 // A row of tiles keeps its hashes tile by tile: first the new frame's strips, and then the old
 // one's. Strips below the frame are 0. There's room at the end to read a tile's worth from any

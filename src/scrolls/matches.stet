@@ -2,8 +2,8 @@
 
 import masks
 import parallel
-import ./damage { TileRow, max_tiles, tile_size }
-import ./geometry { Extent, Span, max_extent }
+import ../damage { TileRow, max_tiles, tile_size }
+import ../geometry { Extent, Span, max_extent }
 import ./signatures { after_at, before_at, has_hashes }
 
 // The rows from `top` in one column now show what was `shift` rows below them. `fixed` counts those

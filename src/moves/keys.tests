@@ -1,5 +1,5 @@
 import random
-import ./raw
+import ../raw
 
 fn keys_at(frame: [u8], layout: Layout, left: Extent, top: Extent, count: Size = 1) -> List<u32> {
   var keys = List.filled(count, u32(0)), blend = List.filled(999, u8(77))

@@ -1,6 +1,6 @@
 // Reduces a patch of pixels to a key, by which it can be recognized anywhere in the other frame.
 
-import ./geometry { Extent, Layout, max_extent }
+import ../geometry { Extent, Layout, max_extent }
 
 // A patch is large enough to hold several letters, so that it seldom occurs twice. It's small
 // enough to fit many times into half of a 256 by 256 pane.

@@ -1,10 +1,10 @@
 // Picks the next band to try, by growing a match at each of the most popular shifts.
 
 import parallel
+import ../copies { shifts_to_try }
+import ../damage { TileRow, tile_size }
+import ../geometry { Extent, Span }
 import ./bands { Band, fits, grown_band, widest_band }
-import ./copies { shifts_to_try }
-import ./damage { TileRow, tile_size }
-import ./geometry { Extent, Span }
 import ./matches { Match, is_within }
 import ./signatures { have_columns }
 

@@ -1,9 +1,9 @@
 // Judges a move by whole rows or columns of pixels, to find where its pane ends.
 
 import parallel
-import ./copies { rows_of }
-import ./geometry { Extent, Frames, max_extent }
-import ./steps { Move }
+import ../copies { rows_of }
+import ../geometry { Extent, Frames, max_extent }
+import ../steps { Move }
 
 // How many of a line's bytes a move leaves wrong, and whether it puts any right.
 data Line { wrong: Int = 0, is_fixed: Bool = false }

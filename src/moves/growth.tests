@@ -1,6 +1,6 @@
-import ../tests/model { rect }
-import ../tests/scene { Scene, busy_scene }
-import ./survey { survey }
+import ../../tests/model { rect }
+import ../../tests/scene { Scene, busy_scene }
+import ../survey { survey }
 
 // Grows a vote for the patch at (100, 100).
 fn grown(scene: Scene, across: Int, down: Int, taken: [Rect] = []) -> Move? {
