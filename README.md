@@ -212,7 +212,7 @@ compared with the list that you'd write yourself, knowing what you drew.
 
 ## Speed
 
-hosts/c/load.c plans and applies 1,200 successive frames of a desktop window, half at each size.
+hosts/c/timing/desktop_session.c plans and applies 1,200 successive frames of a desktop window, half at each size.
 That takes 3.8 s on four cores of a busy, shared Xeon server, 3.9 s without AVX-512, and 8.1 s on one
 core. These are its mean times on four cores, where `memcmp` of two equal 4K frames takes 6 ms. Most of
 the time goes on waiting for memory, so it can be nearly twice as fast when the server is quiet.
@@ -226,7 +226,7 @@ the time goes on waiting for memory, so it can be nearly twice as fast when the 
 | A pane jumped to another page | 1.4 ms | 0.8 ms | 4.8 ms | 3.7 ms |
 | A video played | 0.6 ms | 0.3 ms | 2.2 ms | 1.4 ms |
 
-hosts/c/bench.c times single frames, and says what each list costs. Scrolling one of two documents
+hosts/c/timing/editor_frames.c times single frames, and says what each list costs. Scrolling one of two documents
 at 4K costs 5% of a full repaint. Its slowest case, with the rows shuffled, takes about 6 ms to plan.
 
 With moves asked for, the same load takes about a fifth longer. These are its mean times from one
@@ -242,7 +242,7 @@ session, both ways. Applying a move takes as long as applying a scroll of the sa
 | A pane jumped to another page | 1.2 ms | 2.2 ms | 4.3 ms | 5.6 ms |
 | A video played | 0.5 ms | 1.5 ms | 2.0 ms | 3.4 ms |
 
-hosts/c/moves.c times single frames of a 3300 by 2000 pane at 4K. Without moves, its vertical scroll
+hosts/c/timing/moved_pane.c times single frames of a 3300 by 2000 pane at 4K. Without moves, its vertical scroll
 takes about 2.5 ms to plan. With them, a pan or a jump takes 2.3 to 4.3 ms for text or a photograph,
 and a diagonal pan costs 10.5% of a full repaint in place of 80%. The slowest is a striped grid of
 numbers, at 5.1 ms sideways, 8.4 ms diagonally and 7.7 ms for a jump. About 6 ms of those last two go
@@ -250,7 +250,7 @@ on the list without moves, which has to be made first, since the stripes look li
 
 With blocks of 16 or 160, the desktop load takes as long as it does without, to within a tenth.
 Blocks of 160 or more have added up to two fifths to the planning of one kind of frame, since more
-copies are tried. `load 600 moves 16` times it.
+copies are tried. `desktop_session 600 moves 16` times it.
 
 The tables were measured before the planner looked for still parts between panes. Side by side with that
 version, a scroll now takes about a tenth to a fifth longer to plan, or up to a third at 4K in blocks.
@@ -302,25 +302,25 @@ The proofs have these limits.
   tests/thrift.tests compares its cost with the list that the application would write itself: at most
   1.5 times that for one scrolled pane. "Known limits" has the cases where it does worse.
 - That two scrolled panes of text or noise cost at most 1.5 times too, whatever stays still between
-  them. hosts/c/gaps.c draws panes from 63 pixels a side, side by side or one above the other, and the
+  them. hosts/c/costs/two_scrolled_panes.c draws panes from 63 pixels a side, side by side or one above the other, and the
   mean is 0.9. By hand, none of 4,000 scenes was over at 1080p. At 640 by 480, 10 of 40,000 were, at up
   to 1.64 times, or 1.86 where steps were free. Each had a pane of at most 130 pixels wide.
-- That a grid's lines cost what's said above. By hand, none of 10,000 in hosts/c/grids.c was over.
+- That a grid's lines cost what's said above. By hand, none of 10,000 in hosts/c/costs/grid_lines.c was over.
 - That moves are found. A planner that never gave one would meet all of the claims too.
-  hosts/c/pans.c pans and drags text, numbers and photographs, some with a caret, a scroll bar or a
+  hosts/c/costs/pans_and_drags.c pans and drags text, numbers and photographs, some with a caret, a scroll bar or a
   second pane, and requires at most 1.5 times the cost of the application's own list. The mean is
   just under 1. slow/moves.sh runs 7,550 such scenes, up to 4K. Of 32,000 in a run by hand, one was
-  over, at 1.79: a grid that's mostly empty. hosts/c/pairs.c requires the same of two panes of text
+  over, at 1.79: a grid that's mostly empty. hosts/c/costs/two_moved_panes.c requires the same of two panes of text
   that move sideways, and none of 12,000 was over.
 - That lists in blocks are good ones, and that each of their copies pays, which the planner only
-  estimates. pans.c requires the same 1.5 times in blocks of 10, 16 and 64, against the application's
-  list with its uploads widened. hosts/c/merges.c requires it in blocks of 2 to 160, against the list
+  estimates. pans_and_drags.c requires the same 1.5 times in blocks of 10, 16 and 64, against the application's
+  list with its uploads widened. hosts/c/costs/uploads_in_blocks.c requires it in blocks of 2 to 160, against the list
   without blocks once that's widened. By hand, 1 scene of 24,000 was over, at 1.51: two small panes
   weren't moved where an upload cost ten times the default. In earlier runs by hand, 2 pans of 3,200
   cost 1.7 times in blocks of 160: mostly empty grids, whose moves aren't found. And on the desktop load
   in blocks of 16, about 1 copy in 20 didn't pay, and the worst made its list 7% dearer.
 - That the frame's edge cuts an upload short only if something changed beyond the last whole block.
-- That planning takes at most a quarter of a frame's memory. hosts/c/memory.c counts it on patterns,
+- That planning takes at most a quarter of a frame's memory. hosts/c/tests/memory.c counts it on patterns,
   shuffled rows and other frames that fill the planner's lists, on one thread and on eight. It also
   checks that a call with a heap leaks nothing. Times are only measured.
 - That `repaint_plan` gives exactly the lists of its plain version, which is in tests/plain, and so

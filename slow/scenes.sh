@@ -4,18 +4,14 @@
 set -eu
 
 out=dist/slow
-stet build --lib c repaint.stet -o "$out/c"
-for program in gaps grids merges pairs memory; do
-  cc -O2 -iquote "$out/c" "hosts/c/$program.c" "$out/c/repaint_rt.c" "$out/c/librepaint.a" -pthread \
-    -o "$out/$program"
-done
+hosts/c/build.sh "$out" hosts/c/costs/*.c hosts/c/tests/memory.c
 
-"$out/gaps" 1920 1080 0 1999
-"$out/gaps" 3840 2160 0 99
-"$out/grids" 1920 1080 0 4999
-"$out/grids" 3840 2160 0 499 24
-"$out/merges" 1920 1080 0 1999
-"$out/pairs" 1920 1080 0 999
+"$out/two_scrolled_panes" 1920 1080 0 1999
+"$out/two_scrolled_panes" 3840 2160 0 99
+"$out/grid_lines" 1920 1080 0 4999
+"$out/grid_lines" 3840 2160 0 499 24
+"$out/uploads_in_blocks" 1920 1080 0 1999
+"$out/two_moved_panes" 1920 1080 0 999
 "$out/memory" 257 257 0 4999
 "$out/memory" 3840 2160 0 39
 "$out/memory" 256 30000 0 19

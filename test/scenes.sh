@@ -3,22 +3,18 @@
 set -eu
 
 out=dist/scenes
-stet build --lib c repaint.stet -o "$out/c"
-for program in gaps grids merges pairs; do
-  cc -O2 -Wall -Wextra -Werror -iquote "$out/c" "hosts/c/$program.c" "$out/c/repaint_rt.c" \
-    "$out/c/librepaint.a" -pthread -o "$out/$program"
-done
+hosts/c/build.sh "$out" hosts/c/costs/*.c
 
-"$out/gaps" 640 480 0 999
-"$out/gaps" 1920 1080 0 99
-"$out/gaps" 640 480 0 199 16
+"$out/two_scrolled_panes" 640 480 0 999
+"$out/two_scrolled_panes" 1920 1080 0 99
+"$out/two_scrolled_panes" 640 480 0 199 16
 
 # Each of these once lost its second pane.
-for scene in 385 1600; do "$out/gaps" 1920 1080 $scene $scene; done
-"$out/gaps" 640 480 2785 2785
+for scene in 385 1600; do "$out/two_scrolled_panes" 1920 1080 $scene $scene; done
+"$out/two_scrolled_panes" 640 480 2785 2785
 
-"$out/grids" 640 480 0 999
-"$out/grids" 1920 1080 0 399
-"$out/merges" 1920 1080 0 399
-"$out/pairs" 1920 1080 0 149
-"$out/pairs" 640 480 0 499
+"$out/grid_lines" 640 480 0 999
+"$out/grid_lines" 1920 1080 0 399
+"$out/uploads_in_blocks" 1920 1080 0 399
+"$out/two_moved_panes" 1920 1080 0 149
+"$out/two_moved_panes" 640 480 0 499

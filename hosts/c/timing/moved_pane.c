@@ -1,7 +1,7 @@
 // Times planning with moves beside planning without them, and checks the memory that it takes. The
 // arguments are the window's width and height, the pane's, and how many times to run each case.
-#include "counting.h"
-#include "documents.h"
+#include "../support/counting.h"
+#include "../support/documents.h"
 
 enum { CAPACITY = 16 };
 static const char *const names[LOOK_COUNT] = {"noise", "prose", "code", "numbers", "a photograph"};

@@ -3,7 +3,7 @@
 // areas go sideways too and moves are asked for. With a fourth, `blocks`, each window is planned in blocks
 // of some size. It prints a hash of the lists.
 #include <pthread.h>
-#include "rules.h"
+#include "../support/rules.h"
 
 enum { THREADS = 4 };
 static int windows_per_thread = 1500, max_side = 260;

@@ -1,6 +1,6 @@
 // Times the library on a text editor's frames, and checks each list. The arguments are the window's
 // width and height, and how many times to run each case.
-#include "rules.h"
+#include "../support/rules.h"
 
 enum { CAPACITY = 16, SIDEBAR = 301, TOOLBAR = 45, STATUS = 25, SCROLLBAR = 14, LINE = 22, LETTER = 11 };
 static int width = 3840, height = 2160, rounds = 9;

@@ -1,7 +1,7 @@
 // Requires that planning with moves takes at most a quarter of a frame's memory, on one thread and on several.
 // Arguments give the window's width and height, and the numbers of the first and last scenes.
-#include "counting.h"
-#include "documents.h"
+#include "../support/counting.h"
+#include "../support/documents.h"
 
 enum { TILE = 32 };
 static int width, height;

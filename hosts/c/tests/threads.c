@@ -5,7 +5,7 @@
 #include <pthread.h>
 #include <sched.h>
 #include <stdatomic.h>
-#include "desktop.h"
+#include "../support/desktop.h"
 
 enum { WIDTH = 1920, HEIGHT = 1080, CAPACITY = 16, FRAME_COUNT = 75, CALLERS = 3 };
 

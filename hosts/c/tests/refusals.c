@@ -1,6 +1,6 @@
 // Tests that the built library refuses what doesn't fit the window. The calls are made outside
 // repaint_TRY, so one that stops aborts this program, as it would an application.
-#include "rules.h"
+#include "../support/rules.h"
 
 // How a call ended: with a repaint_Problem, or with this.
 enum { OK = -1 };

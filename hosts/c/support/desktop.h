@@ -1,4 +1,4 @@
-// Draws a desktop window for load.c, and changes it from frame to frame as a user would.
+// Draws a desktop window for desktop_session.c, and changes it from frame to frame as a user would.
 #include "rules.h"
 
 typedef struct { int left, top, right, bottom; } Box;

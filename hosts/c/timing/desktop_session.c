@@ -1,7 +1,7 @@
 // Plans and applies successive frames of a desktop window, at 4K and then at 1080p, and times the two
 // calls. An argument gives the number of frames at each size, and a second one, `moves`, asks for moves.
 // A third gives a block size, and then the second may be `no-moves`. The last line is a hash of all the lists.
-#include "desktop.h"
+#include "../support/desktop.h"
 
 enum { CAPACITY = 16 };
 static const char *const names[CHANGE_COUNT] = {

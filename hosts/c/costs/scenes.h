@@ -2,7 +2,7 @@
 // write itself. Arguments give the window's width and height, and the numbers of the first and last scenes.
 // A fifth gives a block size, to which the application widens its own uploads. The last line is a hash of all
 // the lists.
-#include "documents.h"
+#include "../support/documents.h"
 
 enum { CAPACITY = 16 };
 
