@@ -30,18 +30,17 @@ static void draw_line(Frames *frames, repaint_Rect line, bool is_dashed) {
   }
 }
 
-static double try_scene(uint32_t number) {
-  uint32_t state = number << 12, *seed = &state;
-  if (below(seed, 4) == 0) prices.per_upload = below(seed, 2) ? below(seed, 40960) : below(seed, 400000);
+static int64_t draw_scene(uint32_t *seed, Scene *scene) {
+  if (below(seed, 4) == 0) scene->prices.per_upload = below(seed, 2) ? below(seed, 40960) : below(seed, 400000);
 
-  Frames frames = blank_frames(1);
+  Frames *frames = blank_frames(scene, 1, 0);
   Document behind = any_document(seed, below(seed, 2) ? NOISE : BLANK);
-  draw(frames.before, frames.layout, (repaint_Rect){0, 0, window_width, window_height}, &behind, 0, 0);
-  memcpy(frames.after, frames.before, frames.size);
+  draw(frames->before, frames->layout, (repaint_Rect){0, 0, scene->width, scene->height}, &behind, 0, 0);
+  memcpy(frames->after, frames->before, frames->size);
 
-  int left = maybe_below(seed, window_width - TILE), top = maybe_below(seed, window_height - TILE);
-  int right = window_width - maybe_below(seed, window_width - TILE - left);
-  int bottom = window_height - maybe_below(seed, window_height - TILE - top);
+  int left = maybe_below(seed, scene->width - TILE), top = maybe_below(seed, scene->height - TILE);
+  int right = scene->width - maybe_below(seed, scene->width - TILE - left);
+  int bottom = scene->height - maybe_below(seed, scene->height - TILE - top);
   int thickness = 1 + maybe_below(seed, 4), xs[MAX_LINES], ys[MAX_LINES];
   int upright_count = place_lines(seed, xs, left, right, thickness);
   int level_count = place_lines(seed, ys, top, bottom, thickness);
@@ -51,16 +50,19 @@ static double try_scene(uint32_t number) {
   int64_t own_cost = 0;
   for (int n = 0; n < upright_count; n++) {
     repaint_Rect line = {xs[n], top, xs[n] + thickness, bottom - is_ragged * maybe_below(seed, bottom - top)};
-    draw_line(&frames, line, is_dashed);
+    draw_line(frames, line, is_dashed);
     int64_t tiles_end = (line.right + TILE - 1) / TILE * TILE;
-    own_cost += upload_cost((repaint_Rect){line.left / TILE * TILE, line.top, tiles_end, line.bottom});
+    own_cost += upload_cost(scene, (repaint_Rect){line.left / TILE * TILE, line.top, tiles_end, line.bottom});
   }
 
   for (int n = 0; n < level_count; n++) {
     repaint_Rect line = {left + is_ragged * maybe_below(seed, right - left), ys[n], right, ys[n] + thickness};
-    draw_line(&frames, line, is_dashed);
-    own_cost += upload_cost(line);
+    draw_line(frames, line, is_dashed);
+    own_cost += upload_cost(scene, line);
   }
 
-  return judged(number, frames, upright_count + level_count + maybe_below(seed, 100), false, own_cost);
+  scene->capacity = upright_count + level_count + maybe_below(seed, 100);
+  return own_cost;
 }
+
+int main(int argument_count, char **arguments) { run_scenes(argument_count, arguments, draw_scene); }

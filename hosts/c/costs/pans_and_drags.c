@@ -13,12 +13,13 @@ static int any_distance(uint32_t *seed, int most) {
 static int any_side(uint32_t *seed, int most) { return MIN_SIDE + maybe_below(seed, most - MIN_SIDE + 1); }
 
 // Changes a caret in the pane, a scroll bar's thumb beside it, or neither. Returns the cost of its upload.
-static int64_t add_detail(uint32_t *seed, Frames *frames, repaint_Rect pane, int line, bool has_scroll_bar) {
+static int64_t add_detail(uint32_t *seed, Scene *scene, repaint_Rect pane, int line, bool has_scroll_bar) {
+  Frames *frames = &scene->frames;
   int64_t kind = below(seed, 3), height = pane.bottom - pane.top;
   if (kind == 1) {
     int64_t x = pane.left + below(seed, pane.right - pane.left - 2), y = pane.top + below(seed, height - line);
     fill(below(seed, 2) ? frames->before : frames->after, frames->layout, (repaint_Rect){x, y, x + 2, y + line}, 0);
-    return upload_cost((repaint_Rect){x, y, x + 2, y + line});
+    return upload_cost(scene, (repaint_Rect){x, y, x + 2, y + line});
   }
 
   if (kind != 2 || !has_scroll_bar) return 0;
@@ -26,12 +27,13 @@ static int64_t add_detail(uint32_t *seed, Frames *frames, repaint_Rect pane, int
   repaint_Rect thumb = {pane.right, y, pane.right + SCROLL_BAR, y + 60};
   fill(frames->before, frames->layout, thumb, 0x808080);
   fill(frames->after, frames->layout, (repaint_Rect){thumb.left, y + slide, thumb.right, y + slide + 60}, 0x808080);
-  return upload_cost((repaint_Rect){thumb.left, y, thumb.right, y + slide + 60});
+  return upload_cost(scene, (repaint_Rect){thumb.left, y, thumb.right, y + slide + 60});
 }
 
 // Shifts another document in the space left of the pane, if there's room. It often goes as far up or down as
 // the pane does, as a sheet's row headings do. Returns the cost of its own steps.
-static int64_t add_sidebar(uint32_t *seed, Frames *frames, repaint_Rect pane, int pane_down) {
+static int64_t add_sidebar(uint32_t *seed, Scene *scene, repaint_Rect pane, int pane_down) {
+  Frames *frames = &scene->frames;
   int64_t width = pane.left, height = pane.bottom - pane.top;
   if (width < MIN_SIDE) return 0;
 
@@ -40,11 +42,12 @@ static int64_t add_sidebar(uint32_t *seed, Frames *frames, repaint_Rect pane, in
   repaint_Rect sidebar = {0, pane.top, width, pane.bottom};
   draw(frames->before, frames->layout, sidebar, &document, 0, 5000);
   draw(frames->after, frames->layout, sidebar, &document, across, 5000 + down);
-  return prices.per_scroll + (width - across) * (height - abs(down)) + uncovered_cost(sidebar, across, down);
+  return scene->prices.per_scroll + (width - across) * (height - abs(down)) + uncovered_cost(scene, sidebar, across, down);
 }
 
 // Draws one frame after the other, and returns the cost of the application's own list.
-static int64_t draw_pan(uint32_t *seed, Frames *frames, const Document *document, bool is_dialog, bool has_sidebar) {
+static int64_t draw_pan(uint32_t *seed, Scene *scene, const Document *document, bool is_dialog, bool has_sidebar) {
+  Frames *frames = &scene->frames;
   repaint_Layout layout = frames->layout;
   int width = any_side(seed, layout.width - SCROLL_BAR), height = any_side(seed, layout.height);
   int left = below(seed, layout.width - SCROLL_BAR - width + 1), top = below(seed, layout.height - height + 1);
@@ -70,24 +73,21 @@ static int64_t draw_pan(uint32_t *seed, Frames *frames, const Document *document
   draw(frames->after, layout, pane, document, is_dialog ? x : x + across, is_dialog ? y : y + down);
 
   int64_t kept_width = width - abs(across), kept_height = height - abs(down);
-  int64_t cost = prices.per_scroll + (is_dialog ? width * height : kept_width * kept_height);
-  cost += uncovered_cost((repaint_Rect){left, top, left + width, top + height}, across, down);
-  cost += add_detail(seed, frames, pane, document->line, !is_dialog);
-  return has_sidebar && !is_dialog ? cost + add_sidebar(seed, frames, pane, down) : cost;
+  int64_t cost = scene->prices.per_scroll + (is_dialog ? width * height : kept_width * kept_height);
+  cost += uncovered_cost(scene, (repaint_Rect){left, top, left + width, top + height}, across, down);
+  cost += add_detail(seed, scene, pane, document->line, !is_dialog);
+  return has_sidebar && !is_dialog ? cost + add_sidebar(seed, scene, pane, down) : cost;
 }
 
-static double try_scene(uint32_t number) {
-  Look look = number % LOOK_COUNT;
-  int width = window_width, height = window_height;
-  uint32_t state = number << 12, *seed = &state;
+static int64_t draw_scene(uint32_t *seed, Scene *scene) {
+  Look look = scene->number % LOOK_COUNT;
   int pixel_size = below(seed, 2) ? 4 : 1 + below(seed, 4);
-  repaint_Layout layout = {width, height, pixel_size, width * pixel_size + maybe_below(seed, 9)};
-  size_t size = layout.height * layout.stride;
-  Frames frames = {layout, size, calloc(size, 1), NULL};
-  EXPECT(frames.before);
+  Frames *frames = blank_frames(scene, pixel_size, maybe_below(seed, 9));
   Document behind = any_document(seed, below(seed, LOOK_COUNT + 1)), document = any_document(seed, look);
-  draw(frames.before, layout, (repaint_Rect){0, 0, width, height}, &behind, 0, 0);
-  frames.after = copy_of(frames.before, size);
-  int64_t own_cost = draw_pan(seed, &frames, &document, below(seed, 2), number / LOOK_COUNT % 2);
-  return judged(number, frames, CAPACITY, true, own_cost);
+  draw(frames->before, frames->layout, (repaint_Rect){0, 0, scene->width, scene->height}, &behind, 0, 0);
+  memcpy(frames->after, frames->before, frames->size);
+  scene->wants_moves = true;
+  return draw_pan(seed, scene, &document, below(seed, 2), scene->number / LOOK_COUNT % 2);
 }
+
+int main(int argument_count, char **arguments) { run_scenes(argument_count, arguments, draw_scene); }

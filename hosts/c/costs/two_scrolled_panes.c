@@ -47,19 +47,18 @@ static int any_shift(uint32_t *seed, const repaint_Rect panes[2]) {
   return below(seed, 2) ? distance : -distance;
 }
 
-static double try_scene(uint32_t number) {
-  uint32_t state = number << 12, *seed = &state;
-  if (number % 5 == 0) prices.per_upload = prices.per_scroll = number % 3 ? 0 : 4000;
-  Frames frames = blank_frames(below(seed, 2) ? 4 : 1 + below(seed, 4));
-  draw_background(seed, frames.before, frames.layout);
-  memcpy(frames.after, frames.before, frames.size);
+static int64_t draw_scene(uint32_t *seed, Scene *scene) {
+  if (scene->number % 5 == 0) scene->prices.per_upload = scene->prices.per_scroll = scene->number % 3 ? 0 : 4000;
+  Frames *frames = blank_frames(scene, below(seed, 2) ? 4 : 1 + below(seed, 4), 0);
+  draw_background(seed, frames->before, frames->layout);
+  memcpy(frames->after, frames->before, frames->size);
 
   repaint_Rect panes[2];
-  if (number % 2) {
-    place_panes(seed, panes, window_height, window_width);
+  if (scene->number % 2) {
+    place_panes(seed, panes, scene->height, scene->width);
     for (int n = 0; n < 2; n++) panes[n] = transposed(panes[n]);
   } else {
-    place_panes(seed, panes, window_width, window_height);
+    place_panes(seed, panes, scene->width, scene->height);
   }
 
   // As in a diff view, the second pane usually goes as far as the first, and may show the same text.
@@ -68,8 +67,10 @@ static double try_scene(uint32_t number) {
   for (int n = 0; n < 2; n++) {
     if (n == 0 || below(seed, 4)) document = any_document(seed, below(seed, CODE + 1));
     if (n == 0 || below(seed, 4) == 0) shift = any_shift(seed, panes);
-    own_cost += draw_shifted(&frames, panes[n], &document, 0, shift);
+    own_cost += draw_shifted(scene, panes[n], &document, 0, shift);
   }
 
-  return judged(number, frames, CAPACITY, false, own_cost);
+  return own_cost;
 }
+
+int main(int argument_count, char **arguments) { run_scenes(argument_count, arguments, draw_scene); }

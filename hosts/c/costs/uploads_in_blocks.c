@@ -7,7 +7,8 @@ enum { MIN_SIDE = 256 };
 
 static void invert(Frames *frames, repaint_Rect area) {
   for (int64_t y = area.top; y < area.bottom; y++) {
-    for (int64_t x = area.left; x < area.right; x++) frames->after[y * window_width + x] = ~frames->before[y * window_width + x];
+    size_t row = y * frames->layout.stride;
+    for (int64_t x = area.left; x < area.right; x++) frames->after[row + x] = ~frames->before[row + x];
   }
 }
 
@@ -31,52 +32,56 @@ static void draw_lines(uint32_t *seed, Frames *frames, repaint_Rect whole) {
 
 static void scatter(uint32_t *seed, Frames *frames) {
   for (int64_t n = below(seed, 60); n >= 0; n--) {
-    int64_t left = below(seed, window_width - 100), top = below(seed, window_height - 30);
+    int64_t left = below(seed, frames->layout.width - 100), top = below(seed, frames->layout.height - 30);
     invert(frames, any_area(seed, (repaint_Rect){left, top, left + 100, top + 30}, 1));
   }
 }
 
 // Returns the cost of the panes' own steps.
-static int64_t pan_panes(uint32_t *seed, Frames *frames) {
-  int64_t edge = MIN_SIDE + below(seed, window_width - 2 * MIN_SIDE + 1), cost = 0;
-  repaint_Rect halves[] = {{0, 0, edge, window_height}, {edge, 0, window_width, window_height}};
+static int64_t pan_panes(uint32_t *seed, Scene *scene) {
+  int64_t edge = MIN_SIDE + below(seed, scene->width - 2 * MIN_SIDE + 1), cost = 0;
+  repaint_Rect halves[] = {{0, 0, edge, scene->height}, {edge, 0, scene->width, scene->height}};
   for (int n = 0; n < 2; n++) {
     Document document = any_document(seed, NOISE);
     repaint_Rect pane = any_area(seed, halves[n], MIN_SIDE);
     int across = 1 + below(seed, 40), down = below(seed, 81) - 40;
-    cost += draw_shifted(frames, pane, &document, below(seed, 2) ? across : -across, down);
+    cost += draw_shifted(scene, pane, &document, below(seed, 2) ? across : -across, down);
   }
   return cost;
 }
 
-static int64_t widened_cost(const Frames *frames, bool wants_moves) {
-  repaint_StepList steps = (wants_moves ? planned_with_moves : planned)(frames, prices, CAPACITY);
+static int64_t widened_cost(const Scene *scene) {
+  Scene without_blocks = *scene;
+  without_blocks.block_size = 1;
+  repaint_StepList steps = planned_scene(&without_blocks);
   int64_t cost = 0;
   for (size_t i = 0; i < steps.size; i++) {
     repaint_StepList alone = {.data = &steps.data[i], .size = 1};
-    cost += steps.data[i].kind == repaint_Step_upload ? upload_cost(steps.data[i].upload) : cost_of(alone, prices);
+    bool is_upload = steps.data[i].kind == repaint_Step_upload;
+    cost += is_upload ? upload_cost(scene, steps.data[i].upload) : cost_of(alone, scene->prices);
   }
   repaint_drop_StepList(&steps);
   return cost;
 }
 
-static double try_scene(uint32_t number) {
-  uint32_t state = number << 12, *seed = &state;
-  block_size = 2 + below(seed, below(seed, 4) ? 47 : 159);
-  if (below(seed, 2)) prices.per_upload = below(seed, 2) ? below(seed, 40960) : below(seed, 500000);
+static int64_t draw_scene(uint32_t *seed, Scene *scene) {
+  scene->block_size = 2 + below(seed, below(seed, 4) ? 47 : 159);
+  if (below(seed, 2)) scene->prices.per_upload = below(seed, 2) ? below(seed, 40960) : below(seed, 500000);
 
-  Frames frames = blank_frames(1);
+  Frames *frames = blank_frames(scene, 1, 0);
   Document behind = any_document(seed, NOISE);
-  repaint_Rect whole = {0, 0, window_width, window_height};
-  draw(frames.before, frames.layout, whole, &behind, 0, 0);
-  memcpy(frames.after, frames.before, frames.size);
+  repaint_Rect whole = {0, 0, scene->width, scene->height};
+  draw(frames->before, frames->layout, whole, &behind, 0, 0);
+  memcpy(frames->after, frames->before, frames->size);
 
   int64_t own_cost = INT64_MAX;
-  bool has_panes = number % 4 == 0;
-  if (has_panes) own_cost = pan_panes(seed, &frames);
-  else if (number % 4 == 1) scatter(seed, &frames);
-  else draw_lines(seed, &frames, whole);
+  scene->wants_moves = scene->number % 4 == 0;
+  if (scene->wants_moves) own_cost = pan_panes(seed, scene);
+  else if (scene->number % 4 == 1) scatter(seed, frames);
+  else draw_lines(seed, frames, whole);
 
-  int64_t by_hand = widened_cost(&frames, has_panes);
-  return judged(number, frames, CAPACITY, has_panes, by_hand < own_cost ? by_hand : own_cost);
+  int64_t by_hand = widened_cost(scene);
+  return by_hand < own_cost ? by_hand : own_cost;
 }
+
+int main(int argument_count, char **arguments) { run_scenes(argument_count, arguments, draw_scene); }
