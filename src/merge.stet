@@ -115,6 +115,7 @@ fn merged(damage: [Rect], costs: Costs, limit: Extent) -> List<Rect> {
 
   // A merge that loses can lead to one that gains more, so go all the way and keep the best.
   loop {
+    // `best` would always do as the answer, though `areas` may still be too many.
     invariant best.size <= limit, are_merged_from(best, damage)
     invariant are_merged_from(areas, damage)
 

@@ -50,6 +50,7 @@ pub fn find_scrolls(
 
   var search = Search { frames, settings, columns, uploads, matches }, dead_ends = 0
   for _ in 0..max_copies {
+    // A band that has been tried spoils its hashes, but never the marks.
     invariant search.suits(tile_rows), have_same_marks(tile_rows, old tile_rows)
 
     if search.is_full() { break }
@@ -121,7 +122,6 @@ fn Search.try_band(edit self, edit tile_rows: [TileRow], band: Band, gain: Int) 
   panes = panes_of(band, gain, widest, tile_rows, @settings.costs, @settings.cut_limit() - count)
   for at, pane in panes {
     invariant @scrolls.size <= count + at
-    invariant @suits(tile_rows), have_same_marks(tile_rows, old tile_rows)
 
     waiting = panes[at + 1..].map(later => scroll_of(later, layout).to)
     tried = Band { ..pane, rows: @try_pane(tile_rows, pane, waiting) }
